@@ -1,0 +1,21 @@
+// The callers and requests that the scenario tests share.
+import server/scenarios { Reply, TestClient, as_user }
+
+const admin_token = "the-administrators-token"
+
+pub fn server_settings() -> List<Text> { ["ADMIN_TOKENS=ada:{admin_token}"] }
+
+pub fn with_token(name: Str, token: Str) -> TestClient {
+  as_user(name).with_header("authorization", "Bearer {token}")
+}
+
+pub fn admin() -> TestClient { with_token("ada", admin_token) }
+
+// Sets the rings, which all get the same soak time and quota.
+pub fn arrange(names: [Str], soak: Duration = 1h, quota: Int = 100) -> Reply {
+  rings = names.map(name => {
+    "\{\"name\":\"{name}\",\"soak_seconds\":{soak.seconds()},\"quota_percent\":{quota}}"
+  })
+
+  admin().put("/rings", "\{\"rings\":[{rings.join(",")}]}")
+}

@@ -1,0 +1,43 @@
+// A service that moves patches through rings of hosts. NOTES.md lists what must always hold.
+//
+// Settings: ADMIN_TOKENS (name:token pairs, one for each administrator), HOST, PORT, HOSTS (the
+// names that the server answers to) and DATA (the folder for its data).
+
+import cores
+import settings
+import system
+import server/config
+import server/http
+import server/saved_state
+import ./access
+import ./rings
+import ./state { database }
+
+fn add_routes(edit router: http.Router<Text>) {
+  rings.add_routes(edit router)
+  router.health("/healthz", () => true)
+}
+
+fn main() {
+  system.private_file_modes()
+  host = settings.host("HOST") else "127.0.0.1"
+  port = settings.port("PORT") else 8080
+  admins = config.tokens_from_env("ADMIN_TOKENS")
+  http_config = http.Config { max_body: 65_536, logged_params: ["id", "name"] }
+
+  // Check the settings first, since opening the data may upgrade it, and that can't be undone.
+  http_config.validate(host)
+  with saved_state.Store = database.open() {
+    cores.each(config.core_count(port), _ => {
+      http.serve(
+        host,
+        port,
+        http_config,
+        request => access.sign_in(admins, request),
+        http.coded_errors,
+        add_routes,
+        store: database.upkeep(),
+      )
+    })
+  }
+}

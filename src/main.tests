@@ -1,0 +1,40 @@
+// These tests run the real server on a simulated network, disk and clock.
+import server/scenarios { anonymous, kill, start }
+import ./clients { admin, arrange, server_settings, with_token }
+
+with scenarios
+
+fn with_server(scene: fn()) { scenarios.run(main, settings: server_settings(), scene) }
+
+// ## Rings
+
+test "rings keep their order, and outlast a crash" {
+  with_server(() => {
+    expect arrange(["test", "pilot", "fleet"]).status() == 200
+    expect arrange(["pilot", "canary"], soak: 2h, quota: 90).status() == 200
+    kill()
+    start([])
+    rings = admin().get("/rings")
+    expect rings.int_at("rings.size") == 2 and rings.text_at("rings.1.name") == "canary"
+    expect rings.json_at("rings.0")
+      == `{"name":"pilot","soak_seconds":7200,"quota_percent":90,"stale_after_seconds":86400}`
+  })
+}
+
+test "a ring needs a name of its own, and a quota and soak time that make sense" {
+  with_server(() => {
+    expect arrange(["test", "test"]).status() == 400
+    expect arrange(["a/b"]).status() == 400
+    expect arrange(["test"], quota: 0).status() == 400
+    expect arrange(["test"], quota: 101).status() == 400
+    expect arrange(["test"], soak: -1s).status() == 400
+    expect admin().get("/rings").int_at("rings.size") == 0
+  })
+}
+
+test "a caller needs a token that was issued" {
+  with_server(() => {
+    expect anonymous().get("/rings").status() == 401
+    expect with_token("eve", "a-token-that-was-guessed").get("/rings").status() == 401
+  })
+}
