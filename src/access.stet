@@ -1,13 +1,21 @@
 // Signing in, and the kinds of caller that a route can ask for.
+import codec
 import error
 import server/auth
 import server/config
 import server/http { SignedIn }
 import server/verbs { NoDatabase }
-import ./state { Role }
+import ./state { database, Role }
 
 pub fn sign_in(admins: config.Tokens, request: http.SignInRequest) -> auth.SignIn<Text> {
-  auth.by_proof(auth.verify_token(request.bearer(), admins), Role.admin.code)
+  if auth.verify_token(request.bearer(), admins) is some(proof) {
+    return auth.by_proof(proof, Role.admin.code)
+  }
+
+  auth.by_hash(request.bearer(), hash => {
+    (id, role) = database.state().holder_of(codec.hex(hash)) else return :unknown
+    :found(id, role.code)
+  })
 }
 
 fn permit(caller: SignedIn<Text>, roles: [Role]) {
@@ -21,5 +29,17 @@ pub Admin is verbs.Caller<Text> {
   fn admit(take by: SignedIn<Text>, _given: (), edit _tx: NoDatabase) -> Admin {
     permit(by, [:admin])
     Admin { caller: by }
+  }
+}
+
+// Anyone but an agent.
+pub check Reader {}
+
+pub Reader is verbs.Caller<Text> {
+  checks = ["not an agent"]
+  may_write = false
+  fn admit(take by: SignedIn<Text>, _given: (), edit _tx: NoDatabase) -> Reader {
+    permit(by, [:auditor, :release_manager, :admin])
+    Reader {}
   }
 }

@@ -1,4 +1,5 @@
 // The callers and requests that the scenario tests share.
+import json
 import server/scenarios { Reply, TestClient, as_user }
 
 const admin_token = "the-administrators-token"
@@ -18,4 +19,12 @@ pub fn arrange(names: [Str], soak: Duration = 1h, quota: Int = 100) -> Reply {
   })
 
   admin().put("/rings", "\{\"rings\":[{rings.join(",")}]}")
+}
+
+pub fn add_person(name: Str, role: Str) -> Reply {
+  admin().post("/people", json.object().put("name", name).put("role", role).finish())
+}
+
+pub fn person(name: Str, role: Str) -> TestClient {
+  with_token(name, add_person(name, role).text_at("token"))
 }

@@ -10,10 +10,12 @@ import server/config
 import server/http
 import server/saved_state
 import ./access
+import ./people
 import ./rings
 import ./state { database }
 
 fn add_routes(edit router: http.Router<Text>) {
+  people.add_routes(edit router)
   rings.add_routes(edit router)
   router.health("/healthz", () => true)
 }

@@ -1,6 +1,6 @@
 // These tests run the real server on a simulated network, disk and clock.
 import server/scenarios { anonymous, kill, start }
-import ./clients { admin, arrange, server_settings, with_token }
+import ./clients { add_person, admin, arrange, person, server_settings, with_token }
 
 with scenarios
 
@@ -36,5 +36,34 @@ test "a caller needs a token that was issued" {
   with_server(() => {
     expect anonymous().get("/rings").status() == 401
     expect with_token("eve", "a-token-that-was-guessed").get("/rings").status() == 401
+  })
+}
+
+// ## People
+
+test "a person's token works until they're removed" {
+  with_server(() => {
+    auditor = person("aud", "auditor")
+    expect auditor.get("/rings").status() == 200
+    expect admin().get("/people").json_at("items") == `[{"name":"aud","role":"auditor"}]`
+    expect add_person("aud", "release_manager").status() == 409
+
+    expect admin().delete("/people/aud").status() == 204
+    expect admin().delete("/people/aud").status() == 404
+    expect add_person("aud", "auditor").status() == 201
+    expect auditor.get("/rings").status() == 401
+  })
+}
+
+test "only an administrator arranges rings and issues tokens, and never an administrator's" {
+  with_server(() => {
+    for role in ["auditor", "release_manager"] {
+      caller = person(role, role)
+      expect caller.put("/rings", `{"rings":[]}`).status() == 403
+      expect caller.post("/people", `{"name":"bo","role":"auditor"}`).status() == 403
+      expect caller.get("/people").status() == 403
+    }
+
+    expect add_person("bo", "admin").status() == 400
   })
 }

@@ -3,7 +3,7 @@ import error
 import json { Json }
 import server/http { Request, Response }
 import server/verbs { Verbs }
-import ./access { Admin }
+import ./access { Admin, Reader }
 import ./state { database, Ring }
 
 pub fn add_routes(edit router: http.Router<Text>) {
@@ -18,7 +18,7 @@ const max_rings = 100
 type RingList = List<Ring> where it.size <= max_rings
 data Arrangement is Json { rings: RingList }
 
-fn show(_: Admin, request: Request) -> Arrangement {
+fn show(_: Reader, request: Request) -> Arrangement {
   database.read(request, state => Arrangement { rings: state.rings.all().values() })
 }
 

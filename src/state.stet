@@ -1,4 +1,5 @@
 // The stored data, and the rules that every change to it has to follow.
+import error
 import json { Json }
 import server/saved_state { Tx }
 import server/store
@@ -11,6 +12,21 @@ pub table Role    | code: Int {
   release_manager | 3
   admin           | 4
 }
+
+// Administrators come from a setting, so a stored token can never be one's.
+pub table PersonRole | role: Role {
+  auditor            | :auditor
+  release_manager    | :release_manager
+}
+
+pub data Person { role: PersonRole, token_hash: Text }
+pub data PersonIndexes { token_hash: store.Index<Text> }
+
+PersonIndexes is store.Indexes<Name, Person> {
+  fn add_keys(edit self, _name: Name, person: Person) { @token_hash.add_unique(person.token_hash) }
+}
+
+pub fn person_id(name: Str) -> Text { "person:{name}" }
 
 const year_seconds = 365 * 86_400
 
@@ -32,6 +48,7 @@ RingIndexes is store.Indexes<Int, Ring> {
 }
 
 pub type State {
+  pub people: store.Table<Name, Person, store.InMemory, PersonIndexes> = store.Table(),
   pub rings: store.Table<Int, Ring, store.InMemory, RingIndexes> = store.Table(),  // by position
 }
 
@@ -39,14 +56,27 @@ pub State is store.Tables
 
 pub const database = saved_state.Database<State>.new()
 
-pub State is saved_state.Stored {
-  fn rules(before: State, after: State, edit tx: Tx) {
-    State { rings } = after
+// Returns the id and the role of whoever was given this token, unless it has been revoked.
+pub fn State.holder_of(self, token_hash: Str) -> (Text, Role)? {
+  (name, person) = try @people.find(it => it.token_hash, token_hash)
+  (person_id(name), person.role.role)
+}
 
-    is_admin = tx.role == Role.admin.code
+pub State is saved_state.Stored {
+  // A token may be revoked while a request that used it is still running.
+  fn check_caller(self, user: saved_state.AppUser, _now: Moment) {
+    token_hash = user.key_hash else return
+    if @holder_of(token_hash) is none { fail error.new(401, code: "token_revoked") }
+  }
+
+  fn rules(before: State, after: State, edit tx: Tx) {
+    State { people, rings } = after
+
+    is_set_up_unchanged = people.all_changes(before.people, (_, _, _) => false)
+      and rings.all_changes(before.rings, (_, _, _) => false)
     tx.guard_rule(
-      "only an administrator arranges rings",
-      rings.all_changes(before.rings, (_, _, _) => is_admin),
+      "only an administrator changes the set-up",
+      is_set_up_unchanged or tx.role == Role.admin.code,
     )
   }
 }

@@ -1,0 +1,20 @@
+// These tests break each rule in `State.rules` on purpose. The routes never do, so nothing else
+// would notice if a rule were weakened or removed.
+
+const test_ring = Ring { name: "test", soak_seconds: 60, quota_percent: 100 }
+
+// Returns the name of the first rule that this edit breaks, or "" if it's allowed.
+fn broken_rule(before: State, role: Role, make_edit: fn(edit State)) -> Text {
+  var after = copy before, tx = saved_state.fake_tx("someone", Moment.epoch(), role.code)
+  make_edit(edit after)
+  saved_state.run_rules(before, after, edit tx)
+  tx.broken_rule.map(rule => rule.text()) else ""
+}
+
+test "only an administrator arranges rings or lets people in" {
+  role = each(Role.all)
+  person = Person { role: :auditor, token_hash: "00" }
+  expected = if role == :admin { "" } else { "only an administrator changes the set-up" }
+  expect broken_rule(State {}, role, state => state.rings.put(0, test_ring)) == expected
+  expect broken_rule(State {}, role, state => state.people.put("bo", person)) == expected
+}
