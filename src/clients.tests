@@ -28,3 +28,16 @@ pub fn add_person(name: Str, role: Str) -> Reply {
 pub fn person(name: Str, role: Str) -> TestClient {
   with_token(name, add_person(name, role).text_at("token"))
 }
+
+pub fn add_host(name: Str, ring: Str) -> Reply {
+  admin().post("/hosts", json.object().put("name", name).put("ring", ring).finish())
+}
+
+// Enrolls a host, and returns its agent.
+pub fn enroll(name: Str, ring: Str) -> TestClient {
+  with_token(name, add_host(name, ring).text_at("token"))
+}
+
+pub fn move_host(name: Str, ring: Str) -> Reply {
+  admin().put("/hosts/{name}/ring", json.object().put("ring", ring).finish())
+}

@@ -1,6 +1,8 @@
 // These tests run the real server on a simulated network, disk and clock.
 import server/scenarios { anonymous, kill, start }
-import ./clients { add_person, admin, arrange, person, server_settings, with_token }
+import ./clients {
+  add_host, add_person, admin, arrange, enroll, move_host, person, server_settings, with_token,
+}
 
 with scenarios
 
@@ -65,5 +67,49 @@ test "only an administrator arranges rings and issues tokens, and never an admin
     }
 
     expect add_person("bo", "admin").status() == 400
+  })
+}
+
+// ## Hosts
+
+test "a host is in exactly one ring, which can't be dropped from under it" {
+  with_server(() => {
+    _ = arrange(["test", "fleet"])
+    expect add_host("a", "test").status() == 201
+    expect add_host("a", "fleet").text_at("error") == "name_taken"
+    expect add_host("A", "fleet").status() == 400
+    expect add_host("b", "nowhere").text_at("error") == "unknown_ring"
+    expect move_host("a", "nowhere").text_at("error") == "unknown_ring"
+    expect arrange(["fleet"]).text_at("error") == "ring_in_use"
+
+    expect move_host("a", "fleet").status() == 200
+    expect admin().get("/hosts").json_at("items") == `[{"name":"a","ring":"fleet"}]`
+    expect arrange(["fleet"]).status() == 200
+  })
+}
+
+// A token that still signs in gets 403 here, since agents can't list the fleet.
+test "an agent's token ends when it's replaced, or its host is removed" {
+  with_server(() => {
+    _ = arrange(["test"])
+    first = enroll("a", "test")
+    expect first.get("/hosts").status() == 403
+
+    second = with_token("a", admin().post("/hosts/a/token", "").text_at("token"))
+    expect first.get("/hosts").status() == 401 and second.get("/hosts").status() == 403
+
+    expect admin().delete("/hosts/a").status() == 204
+    expect second.get("/hosts").status() == 401
+  })
+}
+
+test "a list is read a page at a time" {
+  with_server(() => {
+    _ = arrange(["test"])
+    for name in ["a", "b", "c"] { _ = add_host(name, "test") }
+    first = admin().get("/hosts?limit=2")
+    last = admin().get("/hosts?limit=2&from={first.text_at("next")}")
+    expect first.int_at("items.size") == 2
+    expect last.body == `{"items":[{"name":"c","ring":"test"}],"next":null}`
   })
 }

@@ -3,6 +3,9 @@
 pub type Name = Text
   where is_name(it), "must be 1 to 253 letters, digits or ._+-, and begin with a letter or digit"
 
+// A host has only one spelling, so that one machine can't be counted as both Web1 and web1.
+pub type HostName = Name where it == it.lower_ascii(), "must be in lower case"
+
 fn is_name(text: Str) -> Bool {
   first = text.bytes.first() else return false
   text.size <= 253

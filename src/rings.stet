@@ -27,7 +27,14 @@ fn arrange(admin: Admin, request: Request, wanted: Arrangement) -> Response {
   error.check(names.size == wanted.rings.size, "two rings have one name", code: "duplicate_ring")
 
   database.write(request, admin.caller, (state, _) => {
-    for position in state.rings.all().keys() { state.rings.remove(position) }
+    for (position, ring) in state.rings.all().to_list() {
+      if not names.has(ring.name) and state.hosts.count_by(it => it.ring, ring.name) > 0 {
+        fail error.conflict("a ring that has hosts can't be left out", code: "ring_in_use")
+      }
+
+      state.rings.remove(position)
+    }
+
     for position, ring in wanted.rings { state.rings.put(position, ring) }
     http.json_of(200, wanted)
   })

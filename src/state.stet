@@ -3,7 +3,7 @@ import error
 import json { Json }
 import server/saved_state { Tx }
 import server/store
-import ./names { Name }
+import ./names { HostName, Name }
 
 // `code` is the role's number in the server library. No role includes another.
 pub table Role    | code: Int {
@@ -47,9 +47,22 @@ RingIndexes is store.Indexes<Int, Ring> {
   fn add_keys(edit self, _position: Int, ring: Ring) { @name.add_unique(ring.name) }
 }
 
+pub data Host { ring: Name, token_hash: Text }
+pub data HostIndexes { ring: store.Index<Text>, token_hash: store.Index<Text> }
+
+HostIndexes is store.Indexes<HostName, Host> {
+  fn add_keys(edit self, _name: HostName, host: Host) {
+    @ring.add(host.ring)
+    @token_hash.add_unique(host.token_hash)
+  }
+}
+
+pub fn agent_id(host: Str) -> Text { "host:{host}" }
+
 pub type State {
   pub people: store.Table<Name, Person, store.InMemory, PersonIndexes> = store.Table(),
   pub rings: store.Table<Int, Ring, store.InMemory, RingIndexes> = store.Table(),  // by position
+  pub hosts: store.Table<HostName, Host, store.InMemory, HostIndexes> = store.Table(),
 }
 
 pub State is store.Tables
@@ -58,9 +71,15 @@ pub const database = saved_state.Database<State>.new()
 
 // Returns the id and the role of whoever was given this token, unless it has been revoked.
 pub fn State.holder_of(self, token_hash: Str) -> (Text, Role)? {
+  if @hosts.find(it => it.token_hash, token_hash) is some((host, _)) {
+    return (agent_id(host), :agent)
+  }
+
   (name, person) = try @people.find(it => it.token_hash, token_hash)
   (person_id(name), person.role.role)
 }
+
+pub fn State.has_ring(self, name: Str) -> Bool { @rings.count_by(it => it.name, name) > 0 }
 
 pub State is saved_state.Stored {
   // A token may be revoked while a request that used it is still running.
@@ -70,13 +89,25 @@ pub State is saved_state.Stored {
   }
 
   fn rules(before: State, after: State, edit tx: Tx) {
-    State { people, rings } = after
+    State { people, rings, hosts } = after
 
     is_set_up_unchanged = people.all_changes(before.people, (_, _, _) => false)
       and rings.all_changes(before.rings, (_, _, _) => false)
+      and hosts.all_changes(before.hosts, (_, _, _) => false)
     tx.guard_rule(
       "only an administrator changes the set-up",
       is_set_up_unchanged or tx.role == Role.admin.code,
     )
+
+    is_each_in_a_ring = hosts.all_new_values(
+      before.hosts,
+      host => host.ring,
+      ring => after.has_ring(ring),
+    )
+      and rings.all_old_rows(before.rings, ring => {
+        after.has_ring(ring.name) or hosts.count_by(it => it.ring, ring.name) == 0
+      })
+
+    tx.guard_rule("each host is in a ring", is_each_in_a_ring)
   }
 }

@@ -18,3 +18,23 @@ test "only an administrator arranges rings or lets people in" {
   expect broken_rule(State {}, role, state => state.rings.put(0, test_ring)) == expected
   expect broken_rule(State {}, role, state => state.people.put("bo", person)) == expected
 }
+
+fn with_one_host() -> State {
+  var state = State {}
+  state.rings.put(0, test_ring)
+  state.hosts.put("a", Host { ring: "test", token_hash: "0a" })
+  state
+}
+
+test "only an administrator removes a host" {
+  role = each(Role.all)
+  expect (broken_rule(with_one_host(), role, state => state.hosts.remove("a")) == "")
+    == (role == :admin)
+}
+
+test "each host is in a ring" {
+  rule = "each host is in a ring"
+  stray = Host { ring: "nowhere", token_hash: "0b" }
+  expect broken_rule(with_one_host(), :admin, state => state.hosts.put("b", stray)) == rule
+  expect broken_rule(with_one_host(), :admin, state => state.rings.remove(0)) == rule
+}

@@ -1,0 +1,78 @@
+// The routes for the hosts. Each is in one ring, and has one token, which its agent signs in with.
+import codec
+import error
+import json { Json }
+import server/auth
+import server/http { Request, Response }
+import server/verbs { Verbs }
+import ./access { Admin, Reader }
+import ./names { HostName, Name }
+import ./paging { Listing, Wanted }
+import ./state { database, Host, State }
+
+pub fn add_routes(edit router: http.Router<Text>) {
+  router.read("GET /hosts", list)
+  router.write("POST /hosts", enroll)
+  router.write("PUT /hosts/:name/ring", move)
+  router.write("POST /hosts/:name/token", replace_token)
+  router.write("DELETE /hosts/:name", remove)
+}
+
+const max_hosts = 50_000
+
+data Placement is Json { name: HostName, ring: Name }
+
+fn list(_: Reader, request: Request, wanted: Wanted) -> Listing<Placement> {
+  database.read(request, state => {
+    hosts = state.hosts.all()
+    Listing(hosts.page(wanted.from, wanted.limit, (name, host) => Placement {
+      name,
+      ring: host.ring,
+    }))
+  })
+}
+
+fn check_ring(state: State, ring: Name) {
+  if not state.has_ring(ring) { fail error.conflict(code: "unknown_ring") }
+}
+
+fn enroll(admin: Admin, request: Request, new: Placement) -> Response {
+  token = auth.new_token()
+  database.write(request, admin.caller, (state, _) => {
+    check_ring(state, new.ring)
+    if state.hosts.has(new.name) { fail error.conflict(code: "name_taken") }
+    if state.hosts.size() >= max_hosts { fail error.conflict(code: "too_many_hosts") }
+    state.hosts.insert(new.name, Host { ring: new.ring, token_hash: codec.hex(token.hash) })
+    http.json_of(201, new).with_token("token", token)
+  })
+}
+
+data Destination is Json { ring: Name }
+
+fn move(admin: Admin, request: Request, name: HostName, to: Destination) -> Response {
+  database.write(request, admin.caller, (state, _) => {
+    var host = error.found(state.hosts.get(name))
+    check_ring(state, to.ring)
+    host.ring = to.ring
+    state.hosts.put(name, host)
+    http.json_of(200, Placement { name, ring: to.ring })
+  })
+}
+
+fn replace_token(admin: Admin, request: Request, name: HostName) -> Response {
+  token = auth.new_token()
+  database.write(request, admin.caller, (state, _) => {
+    var host = error.found(state.hosts.get(name))
+    host.token_hash = codec.hex(token.hash)
+    state.hosts.put(name, host)
+    http.json_of(200, Placement { name, ring: host.ring }).with_token("token", token)
+  })
+}
+
+fn remove(admin: Admin, request: Request, name: HostName) -> Response {
+  database.write(request, admin.caller, (state, _) => {
+    if not state.hosts.has(name) { fail error.not_found() }
+    state.hosts.remove(name)
+    http.empty(204)
+  })
+}
