@@ -1,8 +1,8 @@
 // The stored data, and the rules that every change to it has to follow.
 import error
-import json { Json }
 import server/saved_state { Tx }
 import server/store
+import ./gate { Ring }
 import ./names { HostName, Name }
 
 // `code` is the role's number in the server library. No role includes another.
@@ -27,19 +27,6 @@ PersonIndexes is store.Indexes<Name, Person> {
 }
 
 pub fn person_id(name: Str) -> Text { "person:{name}" }
-
-const year_seconds = 365 * 86_400
-
-pub type SoakSeconds = Int where 0 <= it <= year_seconds
-pub type FreshSeconds = Int where 1 <= it <= year_seconds
-pub type Percent = Int where 1 <= it <= 100
-
-pub data Ring is Json {
-  name: Name,
-  soak_seconds: SoakSeconds,
-  quota_percent: Percent,
-  stale_after_seconds: FreshSeconds = 86_400,
-}
 
 pub data RingIndexes { name: store.Index<Text> }
 

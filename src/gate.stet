@@ -1,0 +1,154 @@
+// Decides whether a patch may leave a ring, from the ring's terms, its hosts' reports and the time.
+import json { Json }
+import ./names { Name }
+
+const year_seconds = 365 * 86_400
+
+pub type SoakSeconds = Int where 0 <= it <= year_seconds
+pub type FreshSeconds = Int where 1 <= it <= year_seconds
+pub type Percent = Int where 1 <= it <= 100
+
+pub data Ring is Json {
+  name: Name,
+  soak_seconds: SoakSeconds,
+  quota_percent: Percent,
+  stale_after_seconds: FreshSeconds = 86_400,
+}
+
+pub fn Ring.soak(self) -> Duration { Duration.from_seconds(@soak_seconds) }
+pub fn Ring.stale_after(self) -> Duration { Duration.from_seconds(@stale_after_seconds) }
+
+// Returns the fewest successes that meet the quota. It's never 0, even for no hosts.
+pub fn Ring.needed(self, hosts: Size) -> Int {
+  claim result >= 1 and result * 100 >= hosts * @quota_percent
+  claim result == 1 or (result - 1) * 100 < hosts * @quota_percent
+
+  max((hosts * @quota_percent).ceil_div(100), 1)
+}
+
+// ## One host
+
+pub type Outcome = succeeded | failed
+pub type Detail = Text where it.size <= 500
+
+// A host's latest report. It has been reporting this outcome, and no other, from `since` on.
+pub data Report { outcome: Outcome, detail: Detail, at: Moment, since: Moment }
+
+// Returns the report that replaces `previous`.
+pub fn next_report(
+  previous: Report?,
+  outcome: Outcome,
+  take detail: Detail,
+  now: Moment,
+) -> Report {
+  claim result.outcome == outcome and result.at == now
+
+  // The soak starts at the first success. Saying it again changes nothing, and a failure ends it.
+  claim if previous is some(earlier) and earlier.outcome == outcome {
+    result.since == earlier.since
+  } else {
+    result.since == now
+  }
+
+  since = if previous is some(earlier) and earlier.outcome == outcome { earlier.since } else { now }
+  Report { outcome, detail, at: now, since }
+}
+
+// A host's part in one rollout. `counts_in` is the position of the ring whose quota it's part of.
+pub data Seat { counts_in: Size?, report: Report? = none }
+
+pub type Standing = silent | failed | stale | soaking | soaked
+
+pub fn Ring.standing(self, seat: Seat, now: Moment) -> Standing {
+  claim (result is :soaked) == has_soaked(self, seat, now)
+
+  report = seat.report else return :silent
+  if report.outcome is :failed { return :failed }
+  if now - report.at >= @stale_after() { return :stale }
+  if now - report.since >= @soak() { :soaked } else { :soaking }
+}
+
+spec fn has_soaked(ring: Ring, seat: Seat, now: Moment) -> Bool {
+  seat.report is some(report)
+    and report.outcome is :succeeded
+    and now - report.since >= Duration.from_seconds(ring.soak_seconds)
+    and now - report.at < Duration.from_seconds(ring.stale_after_seconds)
+}
+
+// ## A whole ring
+
+// `soaked` has to reach `needed`. Each host is in just one of the last five counts.
+pub data Tally is Json {
+  hosts: Size,
+  needed: Int,
+  soaked: Size,
+  soaking: Size,
+  stale: Size,
+  failed: Size,
+  silent: Size,
+}
+
+// Counts this ring's hosts, among all of a rollout's seats.
+pub fn Ring.tally(self, position: Size, seats: [Seat], now: Moment) -> Tally {
+  claim (result.soaked >= result.needed) == has_passed(self, position, seats, now)
+
+  hosts = seats.count(seat => seat.counts_in == some(position))
+  Tally {
+    hosts,
+    needed: @needed(hosts),
+    soaked: @count(position, seats, now, :soaked),
+    soaking: @count(position, seats, now, :soaking),
+    stale: @count(position, seats, now, :stale),
+    failed: @count(position, seats, now, :failed),
+    silent: @count(position, seats, now, :silent),
+  }
+}
+
+fn Ring.count(self, position: Size, seats: [Seat], now: Moment, standing: Standing) -> Size {
+  seats.count(seat => seat.counts_in == some(position) and @standing(seat, now) == standing)
+}
+
+// The brief's rule: the quota's share of all the ring's hosts have run the patch for the soak time.
+pub spec fn has_passed(ring: Ring, position: Size, seats: [Seat], now: Moment) -> Bool {
+  hosts = seats.count(seat => seat.counts_in == some(position))
+  soaked = seats.count(seat => seat.counts_in == some(position) and has_soaked(ring, seat, now))
+  soaked > 0 and soaked * 100 >= hosts * ring.quota_percent
+}
+
+pub type Hold = soaking | awaiting_reports | too_many_failures
+
+// Returns why the patch has to stay in the ring, or none if it may move on.
+pub fn Tally.hold(self) -> Hold? {
+  claim (result is none) == (@soaked >= @needed)
+
+  if @soaked >= @needed { return none }
+  if @soaked + @soaking >= @needed { return :soaking }
+  if @hosts - @failed >= @needed { :awaiting_reports } else { :too_many_failures }
+}
+
+// A host that says nothing never helps a patch through.
+pub proof fn silence_never_helps(
+  ring: Ring,
+  position: Size,
+  seats: [Seat],
+  quiet: Seat,
+  now: Moment,
+) {
+  require quiet.report is none
+
+  claim if has_passed(ring, position, seats + [quiet], now) {
+    has_passed(ring, position, seats, now)
+  }
+}
+
+// A patch never leaves a ring in which no host has been running it for the soak time.
+pub proof fn never_passes_untried(ring: Ring, position: Size, seats: [Seat], now: Moment) {
+  require has_passed(ring, position, seats, now)
+
+  claim any seat in seats {
+    seat.counts_in == some(position)
+      and seat.report is some(report)
+      and report.outcome is not :failed
+      and now - report.since >= Duration.from_seconds(ring.soak_seconds)
+  }
+}

@@ -1,0 +1,63 @@
+const pilot = Ring {
+  name: "pilot",
+  soak_seconds: 3_600,
+  quota_percent: 50,
+  stale_after_seconds: 7_200,
+}
+
+const start = Moment.epoch()
+
+fn reported(outcome: Outcome, after: Duration = 0s) -> Seat {
+  Seat { counts_in: 0, report: next_report(none, outcome, "", start + after) }
+}
+
+test "a quota is rounded up, and always takes at least one success" {
+  expect pilot.needed(0) == 1 and pilot.needed(1) == 1
+  expect pilot.needed(4) == 2 and pilot.needed(5) == 3
+}
+
+test "a success soaks, and later goes stale" {
+  seat = reported(:succeeded)
+  expect pilot.standing(seat, start + 1h - 1ms) == :soaking
+  expect pilot.standing(seat, start + 1h) == :soaked
+  expect pilot.standing(seat, start + 2h - 1ms) == :soaked
+  expect pilot.standing(seat, start + 2h) == :stale
+}
+
+test "a clock that's set back doesn't finish a soak" {
+  expect pilot.standing(reported(:succeeded), start - 100h) == :soaking
+}
+
+test "repeating a success keeps it fresh, and a failure starts the soak again" {
+  first = next_report(none, :succeeded, "", start)
+  again = next_report(first, :succeeded, "", start + 3h)
+  expect pilot.standing(Seat { counts_in: 0, report: again }, start + 3h) == :soaked
+
+  failure = next_report(again, :failed, "crashed", start + 4h)
+  recovery = next_report(failure, :succeeded, "", start + 5h)
+  expect pilot.standing(Seat { counts_in: 0, report: recovery }, start + 5h) == :soaking
+}
+
+test "a tally has each of the ring's hosts once, and no other ring's" {
+  seats = [
+    reported(:succeeded),
+    reported(:succeeded, after: 1h),
+    reported(:succeeded, after: 2h),
+    reported(:failed),
+    Seat { counts_in: 0 },
+    Seat { ..reported(:succeeded, after: 1h), counts_in: 1 },
+    Seat { ..reported(:succeeded, after: 1h), counts_in: none },
+  ]
+
+  expect pilot.tally(0, seats, start + 2h)
+    == Tally { hosts: 5, needed: 3, soaked: 1, soaking: 1, stale: 1, failed: 1, silent: 1 }
+}
+
+test "a hold says what the ring is waiting for" {
+  (good, bad, quiet) = (reported(:succeeded), reported(:failed), Seat { counts_in: 0 })
+  expect pilot.tally(0, [good, quiet], start + 1h).hold() is none
+  expect pilot.tally(0, [good, quiet], start).hold() == :soaking
+  expect pilot.tally(0, [good, quiet, bad], start + 1h).hold() == :awaiting_reports
+  expect pilot.tally(0, [good, bad, bad], start + 1h).hold() == :too_many_failures
+  expect pilot.tally(0, [], start + 1h).hold() is not none
+}
