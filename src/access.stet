@@ -32,6 +32,16 @@ pub Admin is verbs.Caller<Text> {
   }
 }
 
+pub check ReleaseManager { pub readonly caller: SignedIn<Text> }
+
+pub ReleaseManager is verbs.Caller<Text> {
+  checks = ["release manager"]
+  fn admit(take by: SignedIn<Text>, _given: (), edit _tx: NoDatabase) -> ReleaseManager {
+    permit(by, [:release_manager])
+    ReleaseManager { caller: by }
+  }
+}
+
 // Anyone but an agent.
 pub check Reader {}
 

@@ -41,3 +41,7 @@ pub fn enroll(name: Str, ring: Str) -> TestClient {
 pub fn move_host(name: Str, ring: Str) -> Reply {
   admin().put("/hosts/{name}/ring", json.object().put("ring", ring).finish())
 }
+
+pub fn add_patch(manager: TestClient, name: Str) -> Reply {
+  manager.post("/patches", json.object().put("name", name).put("artifact", "{name}.deb").finish())
+}

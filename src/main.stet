@@ -11,6 +11,7 @@ import server/http
 import server/saved_state
 import ./access
 import ./hosts
+import ./patches
 import ./people
 import ./rings
 import ./state { database }
@@ -19,6 +20,7 @@ fn add_routes(edit router: http.Router<Text>) {
   people.add_routes(edit router)
   rings.add_routes(edit router)
   hosts.add_routes(edit router)
+  patches.add_routes(edit router)
   router.health("/healthz", () => true)
 }
 

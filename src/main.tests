@@ -1,7 +1,8 @@
 // These tests run the real server on a simulated network, disk and clock.
 import server/scenarios { anonymous, kill, start }
 import ./clients {
-  add_host, add_person, admin, arrange, enroll, move_host, person, server_settings, with_token,
+  add_host, add_patch, add_person, admin, arrange, enroll, move_host, person, server_settings,
+  with_token,
 }
 
 with scenarios
@@ -111,5 +112,17 @@ test "a list is read a page at a time" {
     last = admin().get("/hosts?limit=2&from={first.text_at("next")}")
     expect first.int_at("items.size") == 2
     expect last.body == `{"items":[{"name":"c","ring":"test"}],"next":null}`
+  })
+}
+
+// ## Patches
+
+test "a release manager adds a patch, whose name can't be used again" {
+  with_server(() => {
+    manager = person("rita", "release_manager")
+    expect add_patch(admin(), "KB1").status() == 403
+    expect add_patch(manager, "KB1").status() == 201
+    expect add_patch(manager, "KB1").text_at("error") == "name_taken"
+    expect admin().get("/patches").json_at("items") == `[{"name":"KB1","artifact":"KB1.deb"}]`
   })
 }

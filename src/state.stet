@@ -46,10 +46,16 @@ HostIndexes is store.Indexes<HostName, Host> {
 
 pub fn agent_id(host: Str) -> Text { "host:{host}" }
 
+// What an agent needs to find and check a patch, such as a URL and a hash. It's only passed on.
+pub type Artifact = Text where 1 <= it.size <= 2_000
+
+pub data Patch { artifact: Artifact }
+
 pub type State {
   pub people: store.Table<Name, Person, store.InMemory, PersonIndexes> = store.Table(),
   pub rings: store.Table<Int, Ring, store.InMemory, RingIndexes> = store.Table(),  // by position
   pub hosts: store.Table<HostName, Host, store.InMemory, HostIndexes> = store.Table(),
+  pub patches: store.Table<Name, Patch> = store.Table(),
 }
 
 pub State is store.Tables
@@ -76,7 +82,7 @@ pub State is saved_state.Stored {
   }
 
   fn rules(before: State, after: State, edit tx: Tx) {
-    State { people, rings, hosts } = after
+    State { people, rings, hosts, patches } = after
 
     is_set_up_unchanged = people.all_changes(before.people, (_, _, _) => false)
       and rings.all_changes(before.rings, (_, _, _) => false)
@@ -96,5 +102,11 @@ pub State is saved_state.Stored {
       })
 
     tx.guard_rule("each host is in a ring", is_each_in_a_ring)
+
+    is_manager = tx.role == Role.release_manager.code
+    tx.guard_rule(
+      "a release manager adds a patch, and it never changes",
+      patches.all_changes(before.patches, (_, was, _) => was is none and is_manager),
+    )
   }
 }

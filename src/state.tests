@@ -38,3 +38,13 @@ test "each host is in a ring" {
   expect broken_rule(with_one_host(), :admin, state => state.hosts.put("b", stray)) == rule
   expect broken_rule(with_one_host(), :admin, state => state.rings.remove(0)) == rule
 }
+
+test "a release manager adds a patch, and it never changes" {
+  rule = "a release manager adds a patch, and it never changes"
+  var before = State {}
+  before.patches.put("p", Patch { artifact: "p.deb" })
+  other = Patch { artifact: "other.deb" }
+  expect broken_rule(before, :release_manager, state => state.patches.put("q", other)) == ""
+  expect broken_rule(before, :admin, state => state.patches.put("q", other)) == rule
+  expect broken_rule(before, :release_manager, state => state.patches.put("p", other)) == rule
+}
