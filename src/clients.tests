@@ -45,3 +45,9 @@ pub fn move_host(name: Str, ring: Str) -> Reply {
 pub fn add_patch(manager: TestClient, name: Str) -> Reply {
   manager.post("/patches", json.object().put("name", name).put("artifact", "{name}.deb").finish())
 }
+
+// Adds a patch, starts its rollout, and returns the rollout's id.
+pub fn roll_out(manager: TestClient, patch: Str) -> Text {
+  _ = add_patch(manager, patch)
+  manager.post("/rollouts", json.object().put("patch", patch).finish()).text_at("id")
+}

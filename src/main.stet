@@ -9,11 +9,13 @@ import system
 import server/config
 import server/http
 import server/saved_state
+import server/saved_state_disk
 import ./access
 import ./hosts
 import ./patches
 import ./people
 import ./rings
+import ./rollouts
 import ./state { database }
 
 fn add_routes(edit router: http.Router<Text>) {
@@ -21,6 +23,7 @@ fn add_routes(edit router: http.Router<Text>) {
   rings.add_routes(edit router)
   hosts.add_routes(edit router)
   patches.add_routes(edit router)
+  rollouts.add_routes(edit router)
   router.health("/healthz", () => true)
 }
 
@@ -33,7 +36,7 @@ fn main() {
 
   // Check the settings first, since opening the data may upgrade it, and that can't be undone.
   http_config.validate(host)
-  with saved_state.Store = database.open() {
+  with saved_state.Store = saved_state_disk.open(database) {
     cores.each(config.core_count(port), _ => {
       http.serve(
         host,

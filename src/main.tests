@@ -1,8 +1,8 @@
 // These tests run the real server on a simulated network, disk and clock.
-import server/scenarios { anonymous, kill, start }
+import server/scenarios { Reply, TestClient, anonymous, kill, start }
 import ./clients {
-  add_host, add_patch, add_person, admin, arrange, enroll, move_host, person, server_settings,
-  with_token,
+  add_host, add_patch, add_person, admin, arrange, enroll, move_host, person, roll_out,
+  server_settings, with_token,
 }
 
 with scenarios
@@ -124,5 +124,64 @@ test "a release manager adds a patch, whose name can't be used again" {
     expect add_patch(manager, "KB1").status() == 201
     expect add_patch(manager, "KB1").text_at("error") == "name_taken"
     expect admin().get("/patches").json_at("items") == `[{"name":"KB1","artifact":"KB1.deb"}]`
+  })
+}
+
+// ## Starting a rollout
+
+// Hosts t1, t2 and t3 are in the ring "test", p1 is in "pilot" and f1 is in "fleet". Each ring
+// soaks for an hour and has a quota of 60%, so "test" needs two successes.
+data Scene { manager: TestClient, agents: Map<Text, TestClient>, id: Text }
+
+fn with_rollout(steps: fn(Scene)) {
+  with_server(() => {
+    _ = arrange(["test", "pilot", "fleet"], soak: 1h, quota: 60)
+    hosts = [("t1", "test"), ("t2", "test"), ("t3", "test"), ("p1", "pilot"), ("f1", "fleet")]
+    var agents = Map<Text, TestClient>()
+    for (name, ring) in hosts { agents[name] = enroll(name, ring) }
+    manager = person("rita", "release_manager")
+    steps(Scene { manager, agents, id: roll_out(manager, "KB1") })
+  })
+}
+
+fn Scene.show(self) -> Reply { @manager.get("/rollouts/{@id}") }
+
+test "a rollout starts in the first ring, with every host silent" {
+  with_rollout(scene => {
+    shown = scene.show()
+    expect shown.text_at("status") == "running" and shown.text_at("ring") == "test"
+    expect shown.text_at("rings.0.state") == "open" and shown.text_at("rings.1.state") == "closed"
+    expect shown.text_at("rings.0.hold") == "awaiting_reports"
+    expect shown.json_at("rings.0.tally")
+      == `{"hosts":3,"needed":2,"soaked":0,"soaking":0,"stale":0,"failed":0,"silent":3}`
+    expect admin().get("/rollouts").text_at("items.0.id") == scene.id
+    expect admin().get("/rollouts/unknown").status() == 404
+  })
+}
+
+test "a rollout needs a patch that has none yet, and hosts in every ring" {
+  with_server(() => {
+    manager = person("rita", "release_manager")
+    body = `{"patch":"KB1"}`
+    expect manager.post("/rollouts", body).text_at("error") == "unknown_patch"
+    _ = add_patch(manager, "KB1")
+    expect manager.post("/rollouts", body).text_at("error") == "no_rings"
+    _ = arrange(["test", "fleet"])
+    _ = add_host("f1", "fleet")
+    expect manager.post("/rollouts", body).text_at("error") == "empty_ring"
+    _ = add_host("t1", "test")
+    expect admin().post("/rollouts", body).status() == 403
+    expect manager.post("/rollouts", body).status() == 201
+    expect manager.post("/rollouts", body).text_at("error") == "already_started"
+  })
+}
+
+test "removing or moving hosts, or easing the quota, doesn't change what a ring needs" {
+  with_rollout(scene => {
+    before = scene.show().body
+    expect admin().delete("/hosts/t2").status() == 204
+    expect move_host("t3", "fleet").status() == 200
+    expect arrange(["fleet", "pilot", "test"], soak: 0s, quota: 1).status() == 200
+    expect scene.show().body == before
   })
 }

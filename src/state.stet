@@ -2,8 +2,9 @@
 import error
 import server/saved_state { Tx }
 import server/store
-import ./gate { Ring }
+import ./gate { Ring, Seat }
 import ./names { HostName, Name }
+import ./progress { Rollout }
 
 // `code` is the role's number in the server library. No role includes another.
 pub table Role    | code: Int {
@@ -51,11 +52,24 @@ pub type Artifact = Text where 1 <= it.size <= 2_000
 
 pub data Patch { artifact: Artifact }
 
+// A rollout is live until it's withdrawn, and a patch has at most one such.
+pub data RolloutIndexes { live_patch: store.Index<Text> }
+
+RolloutIndexes is store.Indexes<Text, Rollout> {
+  fn add_keys(edit self, _id: Text, rollout: Rollout) {
+    if rollout.status is not :withdrawn { @live_patch.add_unique(rollout.patch) }
+  }
+}
+
 pub type State {
   pub people: store.Table<Name, Person, store.InMemory, PersonIndexes> = store.Table(),
   pub rings: store.Table<Int, Ring, store.InMemory, RingIndexes> = store.Table(),  // by position
   pub hosts: store.Table<HostName, Host, store.InMemory, HostIndexes> = store.Table(),
   pub patches: store.Table<Name, Patch> = store.Table(),
+  pub rollouts: store.Table<Text, Rollout, store.InMemory, RolloutIndexes> = store.Table(),
+
+  // By rollout and host, so a host can't count twice. A seat outlasts its host's removal.
+  pub seats: store.Table<(Text, Text), Seat, store.OnDisk> = store.Table(),
 }
 
 pub State is store.Tables
@@ -74,6 +88,10 @@ pub fn State.holder_of(self, token_hash: Str) -> (Text, Role)? {
 
 pub fn State.has_ring(self, name: Str) -> Bool { @rings.count_by(it => it.name, name) > 0 }
 
+pub fn State.seats_of(self, rollout_id: Str) -> List<Seat> {
+  @seats.all().under(rollout_id).values()
+}
+
 pub State is saved_state.Stored {
   // A token may be revoked while a request that used it is still running.
   fn check_caller(self, user: saved_state.AppUser, _now: Moment) {
@@ -82,7 +100,7 @@ pub State is saved_state.Stored {
   }
 
   fn rules(before: State, after: State, edit tx: Tx) {
-    State { people, rings, hosts, patches } = after
+    State { people, rings, hosts, patches, rollouts, seats } = after
 
     is_set_up_unchanged = people.all_changes(before.people, (_, _, _) => false)
       and rings.all_changes(before.rings, (_, _, _) => false)
@@ -108,5 +126,27 @@ pub State is saved_state.Stored {
       "a release manager adds a patch, and it never changes",
       patches.all_changes(before.patches, (_, was, _) => was is none and is_manager),
     )
+
+    is_steered_by_manager = rollouts.all_changes(before.rollouts, (_, was, now) => {
+      is_manager or was?.status == now?.status
+    })
+
+    tx.guard_rule("only a release manager starts or stops a rollout", is_steered_by_manager)
+
+    are_terms_fixed = rollouts.all_changes(before.rollouts, (_, was, now) => {
+      earlier = was else return true
+      now is some(later) and later.patch == earlier.patch and later.rings == earlier.rings
+    })
+
+    kept_terms = tx.keeps_rule("a rollout keeps its patch and its rings' terms", are_terms_fixed)
+    proved require kept_terms
+
+    are_seats_fixed = seats.all_changes(before.seats, (_, was, now) => {
+      earlier = was else return true
+      now is some(later) and later.counts_in == earlier.counts_in
+    })
+
+    kept_seats = tx.keeps_rule("a host never stops counting in its ring", are_seats_fixed)
+    proved require kept_seats
   }
 }

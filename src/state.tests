@@ -48,3 +48,42 @@ test "a release manager adds a patch, and it never changes" {
   expect broken_rule(before, :admin, state => state.patches.put("q", other)) == rule
   expect broken_rule(before, :release_manager, state => state.patches.put("p", other)) == rule
 }
+
+// Rollout "r" is in the first of two rings, where host "a" counts.
+fn with_a_rollout() -> State {
+  var state = with_one_host()
+  state.rollouts.put("r", Rollout {
+    patch: "p",
+    rings: [test_ring, Ring { ..test_ring, name: "fleet" }],
+  })
+
+  state.seats.put(("r", "a"), Seat { counts_in: 0 })
+  state
+}
+
+fn broken_by_editing(before: State, role: Role, change: fn(edit Rollout)) -> Text {
+  broken_rule(before, role, state => { _ = state.rollouts.update("r", change) })
+}
+
+test "only a release manager starts or stops a rollout" {
+  role = each(Role.admin, :auditor, :agent)
+  rule = "only a release manager starts or stops a rollout"
+  another = Rollout { patch: "q", rings: [test_ring] }
+  expect broken_rule(with_a_rollout(), role, state => state.rollouts.put("s", another)) == rule
+  expect broken_by_editing(with_a_rollout(), role, rollout => rollout.status = :paused) == rule
+}
+
+test "a rollout keeps its patch and its rings' terms" {
+  rule = "a rollout keeps its patch and its rings' terms"
+  before = with_a_rollout()
+  expect broken_by_editing(before, :admin, rollout => rollout.patch = "q") == rule
+  expect broken_by_editing(before, :admin, rollout => rollout.rings[0].quota_percent = 1) == rule
+}
+
+test "a host never stops counting in its ring" {
+  rule = "a host never stops counting in its ring"
+  before = with_a_rollout()
+  expect broken_rule(before, :admin, state => state.seats.remove(("r", "a"))) == rule
+  expect broken_rule(before, :admin, state => state.seats.put(("r", "a"), Seat { counts_in: 1 }))
+    == rule
+}

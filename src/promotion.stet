@@ -1,0 +1,37 @@
+// The changes that take a rollout through its rings.
+import error
+import server/saved_state { Tx }
+import ./gate { Seat }
+import ./names { Name }
+import ./progress { Rollout }
+import ./state { State }
+
+const max_live_rollouts = 5_000
+
+// Opens the first ring, gives each host a seat, and returns the rollout's id.
+pub fn start(edit state: State, edit tx: Tx, patch: Name) -> Text {
+  if not state.patches.has(patch) { fail error.conflict(code: "unknown_patch") }
+  if state.rollouts.find(it => it.live_patch, patch) is not none {
+    fail error.conflict("the patch has a rollout that isn't withdrawn", code: "already_started")
+  }
+
+  if state.rollouts.all_by(it => it.live_patch).count() >= max_live_rollouts {
+    fail error.conflict(code: "too_many_rollouts")
+  }
+
+  rings = state.rings.all().values()
+  if rings.is_empty() { fail error.conflict(code: "no_rings") }
+  if rings.any(ring => state.hosts.count_by(it => it.ring, ring.name) == 0) {
+    fail error.conflict("a ring with no hosts can't try a patch", code: "empty_ring")
+  }
+
+  id = tx.new_id()
+  for position, ring in rings {
+    for host in state.hosts.all_with_key(it => it.ring, ring.name).keys() {
+      state.seats.insert((id, host), Seat { counts_in: position })
+    }
+  }
+
+  state.rollouts.insert(id, Rollout { patch, rings })
+  id
+}

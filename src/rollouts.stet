@@ -1,0 +1,79 @@
+// The routes by which people steer rollouts, and see how they stand.
+import error
+import format
+import json { Json }
+import server/http { Request, Response }
+import server/verbs { Verbs }
+import ./access { Reader, ReleaseManager }
+import ./gate { Hold, Ring, Tally }
+import ./names { Name }
+import ./paging { Listing, Wanted }
+import ./progress { Rollout, Status }
+import ./promotion
+import ./state { database }
+
+pub fn add_routes(edit router: http.Router<Text>) {
+  router.read("GET /rollouts", list)
+  router.read("GET /rollouts/:id", show)
+  router.write("POST /rollouts", start)
+}
+
+// `ring` is the ring that the patch is in, or null once it has passed them all.
+data Summary { id: Text, patch: Name, status: Status, is_complete: Bool, ring: Name? }
+Summary is Json { writes_null = true }
+
+fn summarize(id: Str, rollout: Rollout) -> Summary {
+  Summary {
+    id,
+    patch: rollout.patch,
+    status: rollout.status,
+    is_complete: rollout.is_complete(),
+    ring: rollout.rings.get(rollout.passed)?.name,
+  }
+}
+
+fn list(_: Reader, request: Request, wanted: Wanted) -> Listing<Summary> {
+  database.read(request, state => {
+    newest_first = state.rollouts.all().reversed()
+    Listing(newest_first.page(wanted.from, wanted.limit, (id, rollout) => summarize(id, rollout)))
+  })
+}
+
+type RingState = passed | open | closed
+
+// Only the open ring can have a `hold`.
+data RingView { terms: format.Flat<Ring>, state: RingState, hold: Hold?, tally: Tally }
+data RolloutView is Json { summary: format.Flat<Summary>, rings: List<RingView> }
+
+fn show(_: Reader, request: Request, id: Str) -> RolloutView {
+  now = Clock.now()
+  database.read(request, state => {
+    rollout = error.found(state.rollouts.get(id))
+    seats = state.seats_of(id)
+    rings = List.filled_by(rollout.rings.size, position => {
+      terms = rollout.rings[position]
+      tally = terms.tally(position, seats, now)
+      if position == rollout.passed {
+        RingView { terms: format.Flat(terms), state: :open, hold: tally.hold(), tally }
+      } else {
+        RingView {
+          terms: format.Flat(terms),
+          state: if position < rollout.passed { :passed } else { :closed },
+          hold: none,
+          tally,
+        }
+      }
+    })
+
+    RolloutView { summary: format.Flat(summarize(id, rollout)), rings }
+  })
+}
+
+data NewRollout is Json { patch: Name }
+
+fn start(manager: ReleaseManager, request: Request, new: NewRollout) -> Response {
+  database.write(request, manager.caller, (state, tx) => {
+    id = promotion.start(edit state, edit tx, new.patch)
+    http.json_of(201, summarize(id, state.rollouts.get(id) else panic("it has just been added")))
+  })
+}
