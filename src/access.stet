@@ -5,7 +5,8 @@ import server/auth
 import server/config
 import server/http { SignedIn }
 import server/verbs { NoDatabase }
-import ./state { database, Role }
+import ./names { HostName }
+import ./state { database, host_of, Role }
 
 pub fn sign_in(admins: config.Tokens, request: http.SignInRequest) -> auth.SignIn<Text> {
   if auth.verify_token(request.bearer(), admins) is some(proof) {
@@ -39,6 +40,17 @@ pub ReleaseManager is verbs.Caller<Text> {
   fn admit(take by: SignedIn<Text>, _given: (), edit _tx: NoDatabase) -> ReleaseManager {
     permit(by, [:release_manager])
     ReleaseManager { caller: by }
+  }
+}
+
+pub check Agent { pub readonly caller: SignedIn<Text>, pub readonly host: HostName }
+
+pub Agent is verbs.Caller<Text> {
+  checks = ["agent"]
+  fn admit(take by: SignedIn<Text>, _given: (), edit _tx: NoDatabase) -> Agent {
+    permit(by, [:agent])
+    host = host_of(by.id) else panic("an agent's id names its host")
+    Agent { caller: by, host }
   }
 }
 

@@ -11,6 +11,7 @@ import server/http
 import server/saved_state
 import server/saved_state_disk
 import ./access
+import ./agents
 import ./hosts
 import ./patches
 import ./people
@@ -24,6 +25,7 @@ fn add_routes(edit router: http.Router<Text>) {
   hosts.add_routes(edit router)
   patches.add_routes(edit router)
   rollouts.add_routes(edit router)
+  agents.add_routes(edit router)
   router.health("/healthz", () => true)
 }
 

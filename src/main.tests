@@ -1,4 +1,5 @@
 // These tests run the real server on a simulated network, disk and clock.
+import json
 import server/scenarios { Reply, TestClient, anonymous, kill, start }
 import ./clients {
   add_host, add_patch, add_person, admin, arrange, enroll, move_host, person, roll_out,
@@ -183,5 +184,63 @@ test "removing or moving hosts, or easing the quota, doesn't change what a ring 
     expect move_host("t3", "fleet").status() == 200
     expect arrange(["fleet", "pilot", "test"], soak: 0s, quota: 1).status() == 200
     expect scene.show().body == before
+  })
+}
+
+// ## Offers and reports
+
+fn Scene.agent(self, host: Str) -> TestClient { @agents.get(host) else panic("no such host") }
+
+fn Scene.report(self, host: Str, outcome: Str = "succeeded") -> Reply {
+  @agent(host).put("/agent/reports/{@id}", json.object().put("outcome", outcome).finish())
+}
+
+// Returns what the host's agent is told to do, or "" if it's offered nothing.
+fn Scene.action(self, host: Str) -> Text {
+  offers = @agent(host).get("/agent/offers")
+  if offers.int_at("items.size") == 0 { "" } else { offers.text_at("items.0.action") }
+}
+
+test "only the first ring's hosts are offered a new patch, or may report on it" {
+  with_rollout(scene => {
+    offers = scene.agent("t1").get("/agent/offers")
+    expect offers.text_at("items.0.rollout") == scene.id
+    expect offers.text_at("items.0.artifact") == "KB1.deb"
+    expect offers.int_at("items.0.stale_after_seconds") == 86_400
+    expect scene.action("t1") == "install" and scene.action("p1") == ""
+    expect scene.report("p1").text_at("error") == "ring_not_open"
+  })
+}
+
+test "a host counts once, by its latest report" {
+  with_rollout(scene => {
+    for _ in 0..3 { expect scene.report("t1").status() == 204 }
+    expect scene.show().int_at("rings.0.tally.soaking") == 1 and scene.action("t1") == "confirm"
+
+    _ = scene.report("t1", "failed")
+    expect scene.show().json_at("rings.0.tally")
+      == `{"hosts":3,"needed":2,"soaked":0,"soaking":0,"stale":0,"failed":1,"silent":2}`
+    expect scene.action("t1") == "retry"
+  })
+}
+
+test "nobody can report for another host" {
+  with_rollout(scene => {
+    path = "/agent/reports/{scene.id}"
+    expect scene.agent("t1").put(path, `{"outcome":"succeeded","host":"t2"}`).status() == 400
+    for caller in [admin(), scene.manager, person("t2", "auditor")] {
+      expect caller.put(path, `{"outcome":"succeeded"}`).status() == 403
+    }
+
+    expect admin().delete("/hosts/t3").status() == 204
+    expect scene.report("t3").status() == 401
+    expect scene.show().int_at("rings.0.tally.silent") == 3
+  })
+}
+
+test "an agent that floods the server is slowed down, and no other is" {
+  with_rollout(scene => {
+    expect List.filled_by(700, _ => scene.report("t1").status()).has(429)
+    expect scene.report("t2").status() == 204
   })
 }

@@ -1,5 +1,5 @@
 // A rollout, and how far it has come.
-import ./gate { Ring }
+import ./gate { Ring, Seat }
 import ./names { Name }
 
 pub type Status = running | paused | withdrawn
@@ -12,3 +12,49 @@ pub data Rollout { patch: Name, rings: List<Ring>, status: Status = :running, pa
   where passed <= rings.size
 
 pub fn Rollout.is_complete(self) -> Bool { @passed == @rings.size }
+
+// A ring that was added after the rollout started comes after all the others.
+pub fn Rollout.position_of(self, ring_name: Str) -> Size {
+  @rings.find_where(ring => ring.name == ring_name) else @rings.size
+}
+
+// Returns whether this host counts in the ring that the patch is in.
+pub fn Rollout.waits_on(self, seat: Seat?) -> Bool {
+  not @is_complete() and seat?.counts_in == some(@passed)
+}
+
+// Returns whether this host may have been offered the patch, and so may have something to report.
+pub fn Rollout.has_reached(self, ring_name: Str, seat: Seat?) -> Bool {
+  (seat?.counts_in else @position_of(ring_name)) <= @passed
+}
+
+// `retry` follows a failure. `confirm` asks a host that has the patch to say that it still works.
+pub type Action = install | retry | confirm
+
+// Returns what a host that's now in this ring should do about the patch, if anything.
+pub fn Rollout.action_for(self, ring_name: Str, seat: Seat?) -> Action? {
+  claim if result is not none { is_offered_in(self, ring_name) }
+
+  // A host that hasn't been moved is offered the patch as soon as that's allowed.
+  claim if is_offered_in(self, ring_name)
+      and seat == some(Seat { counts_in: @position_of(ring_name) }) {
+    result == some(:install)
+  }
+
+  // A host that was moved waits for both the ring that it's in and the one that it counts in.
+  is_open = @position_of(ring_name) <= @passed and (seat?.counts_in else 0) <= @passed
+  if @status is not :running or not is_open { return none }
+
+  match seat?.report?.outcome {
+    none => :install
+    some(:failed) => :retry
+    some(:succeeded) => if @waits_on(seat) { :confirm } else { none }
+  }
+}
+
+// The rollout is running, and every ring that comes before this one has been passed.
+pub spec fn is_offered_in(rollout: Rollout, ring_name: Str) -> Bool {
+  rollout.status is :running
+    and (rollout.passed == rollout.rings.size
+      or any i in 0..=rollout.passed { rollout.rings[i].name == ring_name })
+}

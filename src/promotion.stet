@@ -1,8 +1,8 @@
 // The changes that take a rollout through its rings.
 import error
 import server/saved_state { Tx }
-import ./gate { Seat }
-import ./names { Name }
+import ./gate { next_report, Detail, Outcome, Seat }
+import ./names { HostName, Name }
 import ./progress { Rollout }
 import ./state { State }
 
@@ -34,4 +34,23 @@ pub fn start(edit state: State, edit tx: Tx, patch: Name) -> Text {
 
   state.rollouts.insert(id, Rollout { patch, rings })
   id
+}
+
+// Saves a host's report, in place of its last one.
+pub fn record(
+  edit state: State,
+  tx: Tx,
+  id: Str,
+  host_name: HostName,
+  outcome: Outcome,
+  detail: Detail,
+) {
+  rollout = error.found(state.rollouts.get(id))
+  host = state.hosts.get(host_name) else panic("a removed host's token is refused")
+  found = state.seats.get((id, host_name))
+  if not rollout.has_reached(host.ring, found) { fail error.conflict(code: "ring_not_open") }
+
+  var seat = found else Seat { counts_in: none }
+  seat.report = next_report(seat.report, outcome, detail, tx.now)
+  state.seats.put((id, host_name), seat)
 }

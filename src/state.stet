@@ -45,7 +45,10 @@ HostIndexes is store.Indexes<HostName, Host> {
   }
 }
 
-pub fn agent_id(host: Str) -> Text { "host:{host}" }
+fn agent_id(host: Str) -> Text { "host:{host}" }
+
+// Returns the host whose agent has this id, or none if it's a person's.
+pub fn host_of(user_id: Str) -> HostName? { HostName.of(try user_id.strip_prefix("host:")) }
 
 // What an agent needs to find and check a patch, such as a URL and a hash. It's only passed on.
 pub type Artifact = Text where 1 <= it.size <= 2_000
@@ -148,5 +151,12 @@ pub State is saved_state.Stored {
 
     kept_seats = tx.keeps_rule("a host never stops counting in its ring", are_seats_fixed)
     proved require kept_seats
+
+    is_own_report = seats.all_changes(before.seats, ((_, host), was, now) => {
+      was?.report == now?.report or host_of(tx.user_id) == some(host)
+    })
+
+    kept_own_report = tx.keeps_rule("an agent speaks only for its own host", is_own_report)
+    proved require kept_own_report
   }
 }

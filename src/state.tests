@@ -87,3 +87,16 @@ test "a host never stops counting in its ring" {
   expect broken_rule(before, :admin, state => state.seats.put(("r", "a"), Seat { counts_in: 1 }))
     == rule
 }
+
+test "an agent speaks only for its own host" {
+  before = with_a_rollout()
+  speaker = each("host:a", "host:b", "person:a", "a", "")
+  var after = copy before, tx = saved_state.fake_tx(speaker, Moment.epoch(), Role.agent.code)
+  after.seats.put(("r", "a"), Seat {
+    counts_in: 0,
+    report: gate.next_report(none, :succeeded, "", tx.now),
+  })
+
+  saved_state.run_rules(before, after, edit tx)
+  expect (tx.broken_rule is none) == (speaker == "host:a")
+}

@@ -1,0 +1,71 @@
+// The routes for agents. None takes a host's name, which only ever comes from the token.
+import json { Json }
+import server/http { Request, Response }
+import server/rate
+import server/rules
+import server/verbs { Verbs }
+import ./access { Agent }
+import ./gate { Detail, Outcome }
+import ./names { HostName, Name }
+import ./paging { Listing, Wanted }
+import ./progress { Action, Rollout }
+import ./promotion
+import ./state { database, host_of, Artifact, State }
+
+pub fn add_routes(edit router: http.Router<Text>) {
+  router.read("GET /agent/offers", list_offers)
+  router.write("PUT /agent/reports/:id", report)
+}
+
+data Offer is Json {
+  rollout: Text,
+  patch: Name,
+  artifact: Artifact,
+  action: Action,
+  stale_after_seconds: Int?,  // for as long as the rollout is waiting on this host's ring
+}
+
+fn list_offers(agent: Agent, request: Request, wanted: Wanted) -> Listing<Offer> {
+  database.read(request, state => {
+    Listing(state.rollouts.all()
+      .page(wanted.from, wanted.limit, (id, rollout) => { offer(state, agent.host, id, rollout) }))
+  })
+}
+
+fn offer(state: State, host_name: HostName, id: Str, rollout: Rollout) -> Offer? {
+  claim if result is not none {
+    state.hosts.row(host_name) is some(host) and progress.is_offered_in(rollout, host.ring)
+  }
+
+  host = try state.hosts.get(host_name)
+  seat = state.seats.get((id, host_name))
+  action = try rollout.action_for(host.ring, seat)
+  patch = state.patches.get(rollout.patch) else panic("a patch is never removed")
+  Offer {
+    rollout: id,
+    patch: rollout.patch,
+    artifact: patch.artifact,
+    action,
+    stale_after_seconds: if rollout.waits_on(seat) {
+      rollout.rings[rollout.passed].stale_after_seconds
+    } else {
+      none
+    },
+  }
+}
+
+const report_rate = rate.Rate { name: "reports", n: 600, per: 1m }
+
+data NewReport is Json { outcome: Outcome, detail: Detail = "" }
+
+fn report(agent: Agent, request: Request, id: Str, new: NewReport) -> Response {
+  rate.enforce(report_rate, agent.host)
+
+  // A repeated report has to be saved again, since that's what keeps it fresh.
+  author = rules.caller(agent.caller).ignore_idempotency_key()
+  database.write(request, author, (state, tx) => {
+    host = host_of(tx.user_id) else panic("an agent's id names its host")
+    promotion.record(edit state, tx, id, host, new.outcome, new.detail)
+    http.empty(204)
+  })
+}
