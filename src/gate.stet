@@ -68,6 +68,17 @@ pub fn Ring.standing(self, seat: Seat, now: Moment) -> Standing {
   if now - report.since >= @soak() { :soaked } else { :soaking }
 }
 
+// Returns when the host's standing will next change if it says no more, or none if it never will.
+pub fn Ring.next_change(self, seat: Seat, now: Moment) -> Moment? {
+  report = try seat.report
+  stale_at = report.at + @stale_after()
+  match @standing(seat, now) {
+    :soaking => min(report.since + @soak(), stale_at)
+    :soaked => stale_at
+    :silent | :failed | :stale => none
+  }
+}
+
 spec fn has_soaked(ring: Ring, seat: Seat, now: Moment) -> Bool {
   seat.report is some(report)
     and report.outcome is :succeeded

@@ -8,6 +8,7 @@ import settings
 import system
 import server/config
 import server/http
+import server/jobs
 import server/saved_state
 import server/saved_state_disk
 import ./access
@@ -15,6 +16,7 @@ import ./agents
 import ./hosts
 import ./patches
 import ./people
+import ./promotion
 import ./rings
 import ./rollouts
 import ./state { database }
@@ -26,6 +28,10 @@ fn add_routes(edit router: http.Router<Text>) {
   patches.add_routes(edit router)
   rollouts.add_routes(edit router)
   agents.add_routes(edit router)
+  router.background(() => {
+    jobs.when_due(database, state => state.rollouts.times(it => it.review_at), promotion.review)
+  })
+
   router.health("/healthz", () => true)
 }
 

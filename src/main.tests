@@ -1,6 +1,6 @@
 // These tests run the real server on a simulated network, disk and clock.
 import json
-import server/scenarios { Reply, TestClient, anonymous, kill, start }
+import server/scenarios { Reply, TestClient, anonymous, kill, start, wait }
 import ./clients {
   add_host, add_patch, add_person, admin, arrange, enroll, move_host, person, roll_out,
   server_settings, with_token,
@@ -242,5 +242,78 @@ test "an agent that floods the server is slowed down, and no other is" {
   with_rollout(scene => {
     expect List.filled_by(700, _ => scene.report("t1").status()).has(429)
     expect scene.report("t2").status() == 204
+  })
+}
+
+// ## Promotion
+
+fn Scene.ring(self) -> Text {
+  shown = @show()
+  if shown.json_at("is_complete") == "true" { "complete" } else { shown.text_at("ring") }
+}
+
+// Has these hosts report success, and waits out the soak.
+fn Scene.soak(self, hosts: [Str]) {
+  for host in hosts { expect @report(host).status() == 204 }
+  wait(1h + 5s)
+}
+
+test "a patch goes through each ring in turn" {
+  with_rollout(scene => {
+    scene.soak(["t1", "t2"])
+    expect scene.ring() == "pilot"
+    expect ["t1", "t3", "p1", "f1"].map(host => scene.action(host))
+      == ["", "install", "install", ""]
+
+    scene.soak(["p1"])
+    expect scene.ring() == "fleet" and scene.action("f1") == "install"
+    scene.soak(["f1"])
+    expect scene.ring() == "complete"
+  })
+}
+
+test "time alone doesn't promote a patch, and the soak counts from each host's success" {
+  with_rollout(scene => {
+    for _ in 0..3 { scene.soak(["t1"]) }
+    expect scene.ring() == "test"
+
+    _ = scene.report("t2")
+    wait(59m)
+    expect scene.ring() == "test" and scene.show().text_at("rings.0.hold") == "soaking"
+    wait(65s)
+    expect scene.ring() == "pilot"
+  })
+}
+
+test "removing the silent hosts doesn't promote a patch" {
+  with_rollout(scene => {
+    for host in ["t2", "t3"] { expect admin().delete("/hosts/{host}").status() == 204 }
+    scene.soak(["t1"])
+    expect scene.ring() == "test" and scene.action("p1") == ""
+  })
+}
+
+test "a success that has gone stale counts only once it's confirmed" {
+  with_rollout(scene => {
+    _ = scene.report("t1")
+    wait(24h)
+    scene.soak(["t2"])
+    expect scene.ring() == "test" and scene.show().int_at("rings.0.tally.stale") == 1
+
+    _ = scene.report("t1")
+    wait(5s)
+    expect scene.ring() == "pilot"
+  })
+}
+
+test "a soak that ends while the server is down counts, unless the reports have gone stale" {
+  downtime = each(2h, 25h)
+  with_rollout(scene => {
+    for host in ["t1", "t2"] { _ = scene.report(host) }
+    kill()
+    wait(downtime)
+    start([])
+    wait(5s)
+    expect scene.ring() == if downtime == 2h { "pilot" } else { "test" }
   })
 }

@@ -8,10 +8,45 @@ pub type Status = running | paused | withdrawn
 //
 // `passed` counts the rings that the patch has left behind, so it's also the position of the ring
 // that it's in. Once it has passed them all, it's complete.
-pub data Rollout { patch: Name, rings: List<Ring>, status: Status = :running, passed: Size = 0 }
-  where passed <= rings.size
+pub data Rollout {
+  patch: Name,
+  rings: List<Ring>,
+  status: Status = :running,
+  passed: Size = 0,
+  review_at: Moment? = none,  // when to look again at whether it may advance
+} where passed <= rings.size
+
+pub fn Rollout.may_advance(self) -> Bool { @status is :running and not @is_complete() }
 
 pub fn Rollout.is_complete(self) -> Bool { @passed == @rings.size }
+
+pub fn Rollout.has_earned_advance(self, seats: [Seat], now: Moment) -> Bool {
+  claim result
+    == (@status is :running
+      and @passed < @rings.size
+      and gate.has_passed(@rings[@passed], @passed, seats, now))
+
+  @may_advance() and @rings[@passed].tally(@passed, seats, now).hold() is none
+}
+
+// Opens the next ring if the patch has earned it. The next review won't be before `soonest`.
+pub fn Rollout.review(edit self, seats: [Seat], now: Moment, soonest: Moment) {
+  require @may_advance()
+  claim @passed == old @passed + if (old self).has_earned_advance(seats, now) { 1 } else { 0 }
+
+  if @has_earned_advance(seats, now) {
+    @passed += 1
+    @review_at = soonest
+  } else {
+    changes = seats.filter_map(seat => if @waits_on(seat) {
+      @rings[@passed].next_change(seat, now)
+    } else {
+      none
+    })
+
+    @review_at = changes.min().map(first => max(first, soonest))
+  }
+}
 
 // A ring that was added after the rollout started comes after all the others.
 pub fn Rollout.position_of(self, ring_name: Str) -> Size {

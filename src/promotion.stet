@@ -45,7 +45,7 @@ pub fn record(
   outcome: Outcome,
   detail: Detail,
 ) {
-  rollout = error.found(state.rollouts.get(id))
+  var rollout = error.found(state.rollouts.get(id))
   host = state.hosts.get(host_name) else panic("a removed host's token is refused")
   found = state.seats.get((id, host_name))
   if not rollout.has_reached(host.ring, found) { fail error.conflict(code: "ring_not_open") }
@@ -53,4 +53,24 @@ pub fn record(
   var seat = found else Seat { counts_in: none }
   seat.report = next_report(seat.report, outcome, detail, tx.now)
   state.seats.put((id, host_name), seat)
+  if rollout.waits_on(seat) {
+    ask_for_review(state, edit rollout, tx.now)
+    state.rollouts.put(id, rollout)
+  }
+}
+
+// A review reads all of a rollout's seats, so a large fleet's reports are gathered into fewer.
+fn review_delay(state: State) -> Duration { 1ms + 200us * state.hosts.size() }
+
+fn ask_for_review(state: State, edit rollout: Rollout, now: Moment) {
+  soon = now + review_delay(state)
+  rollout.review_at = min(rollout.review_at else soon, soon)
+}
+
+// The job that runs when a rollout's `review_at` has come.
+pub fn review(edit state: State, edit tx: Tx, id: Str) {
+  var rollout = state.rollouts.get(id) else panic("a rollout is never removed")
+  if not rollout.may_advance() { panic("only a rollout that may advance comes due") }
+  rollout.review(state.seats_of(id), tx.now, tx.now + review_delay(state))
+  state.rollouts.put(id, rollout)
 }

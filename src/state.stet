@@ -56,11 +56,12 @@ pub type Artifact = Text where 1 <= it.size <= 2_000
 pub data Patch { artifact: Artifact }
 
 // A rollout is live until it's withdrawn, and a patch has at most one such.
-pub data RolloutIndexes { live_patch: store.Index<Text> }
+pub data RolloutIndexes { live_patch: store.Index<Text>, review_at: store.Due }
 
 RolloutIndexes is store.Indexes<Text, Rollout> {
   fn add_keys(edit self, _id: Text, rollout: Rollout) {
     if rollout.status is not :withdrawn { @live_patch.add_unique(rollout.patch) }
+    if rollout.may_advance() { @review_at.add(rollout.review_at) }
   }
 }
 
@@ -143,6 +144,17 @@ pub State is saved_state.Stored {
 
     kept_terms = tx.keeps_rule("a rollout keeps its patch and its rings' terms", are_terms_fixed)
     proved require kept_terms
+
+    is_advance_earned = rollouts.all_changes(before.rollouts, (id, was, now) => {
+      later = now else return true
+      earlier = was else return later.passed == 0
+      later.passed <= earlier.passed
+        or (later.passed == earlier.passed + 1
+          and earlier.has_earned_advance(after.seats_of(id), tx.now))
+    })
+
+    kept_advance = tx.keeps_rule("a patch advances only on soak time and quota", is_advance_earned)
+    proved require kept_advance
 
     are_seats_fixed = seats.all_changes(before.seats, (_, was, now) => {
       earlier = was else return true

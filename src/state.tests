@@ -100,3 +100,28 @@ test "an agent speaks only for its own host" {
   saved_state.run_rules(before, after, edit tx)
   expect (tx.broken_rule is none) == (speaker == "host:a")
 }
+
+// Host "a" has just reported a success, and its ring has this soak time.
+fn with_a_success(soak_seconds: gate.SoakSeconds) -> State {
+  var state = with_a_rollout()
+  report = gate.next_report(none, :succeeded, "", Moment.epoch())
+  state.seats.put(("r", "a"), Seat { counts_in: 0, report })
+  _ = state.rollouts.update("r", rollout => rollout.rings[0].soak_seconds = soak_seconds)
+  state
+}
+
+test "a patch advances only on soak time and quota, one ring at a time, and while it's running" {
+  rule = "a patch advances only on soak time and quota"
+  expect broken_by_editing(with_a_success(0), :admin, rollout => rollout.passed = 1) == ""
+  expect broken_by_editing(with_a_success(0), :admin, rollout => rollout.passed = 2) == rule
+  expect broken_by_editing(with_a_success(1), :admin, rollout => rollout.passed = 1) == rule
+  expect broken_by_editing(with_a_rollout(), :admin, rollout => rollout.passed = 1) == rule
+
+  var paused = with_a_success(0)
+  _ = paused.rollouts.update("r", rollout => rollout.status = :paused)
+  expect broken_by_editing(paused, :admin, rollout => rollout.passed = 1) == rule
+
+  head_start = Rollout { patch: "q", rings: [test_ring], passed: 1 }
+  expect broken_rule(State {}, :release_manager, state => state.rollouts.put("s", head_start))
+    == rule
+}
