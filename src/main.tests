@@ -317,3 +317,49 @@ test "a soak that ends while the server is down counts, unless the reports have 
     expect scene.ring() == if downtime == 2h { "pilot" } else { "test" }
   })
 }
+
+// ## The history
+
+// Returns each entry's event, or for a hold, its reason.
+fn Scene.events(self) -> List<Text> {
+  entries = @manager.get("/rollouts/{@id}/history")
+  List.filled_by(Size(entries.int_at("items.size")), i => {
+    event = entries.text_at("items.{i}.event")
+    if event == "held" { entries.text_at("items.{i}.because") } else { event }
+  })
+}
+
+test "an auditor reads why a patch was held, and why it advanced" {
+  with_rollout(scene => {
+    for outcome in ["failed", "failed", "succeeded"] {
+      wait(5s)
+      for host in ["t1", "t2"] { _ = scene.report(host, outcome) }
+    }
+
+    wait(2h)
+    expect scene.events() == [
+      "started", "awaiting_reports", "too_many_failures", "soaking", "advanced", "awaiting_reports",
+    ]
+
+    entries = person("aud", "auditor").get("/rollouts/{scene.id}/history")
+    expect entries.text_at("items.0.by") == "person:rita"
+    expect entries.text_at("items.4.ring.name") == "test"
+    expect entries.int_at("items.4.ring.soak_seconds") == 3_600
+    expect entries.json_at("items.4.tally")
+      == `{"hosts":3,"needed":2,"soaked":2,"soaking":0,"stale":0,"failed":0,"silent":1}`
+    expect scene.agent("t1").get("/rollouts/{scene.id}/history").status() == 403
+  })
+}
+
+test "the results name each host, even one that has been removed" {
+  with_rollout(scene => {
+    _ = scene.agent("t1")
+      .put("/agent/reports/{scene.id}", `{"outcome":"failed","detail":"no disk"}`)
+    _ = admin().delete("/hosts/t2")
+    results = person("aud", "auditor").get("/rollouts/{scene.id}/results")
+    expect results.text_at("items.2.host") == "t1"
+      and results.text_at("items.2.standing") == "failed"
+    expect results.text_at("items.2.report.detail") == "no disk"
+    expect results.json_at("items.3") == `{"host":"t2","counts_in":"test","standing":"silent"}`
+  })
+}

@@ -1,5 +1,6 @@
 // A rollout, and how far it has come.
-import ./gate { Ring, Seat }
+import ./gate { Hold, Ring, Seat }
+import ./history { Advanced, Event, Held }
 import ./names { Name }
 
 pub type Status = running | paused | withdrawn
@@ -14,6 +15,8 @@ pub data Rollout {
   status: Status = :running,
   passed: Size = 0,
   review_at: Moment? = none,  // when to look again at whether it may advance
+  last_hold: Hold? = none,    // what its history says that it's held for
+  history_size: Int = 0,
 } where passed <= rings.size
 
 pub fn Rollout.may_advance(self) -> Bool { @status is :running and not @is_complete() }
@@ -29,23 +32,27 @@ pub fn Rollout.has_earned_advance(self, seats: [Seat], now: Moment) -> Bool {
   @may_advance() and @rings[@passed].tally(@passed, seats, now).hold() is none
 }
 
-// Opens the next ring if the patch has earned it. The next review won't be before `soonest`.
-pub fn Rollout.review(edit self, seats: [Seat], now: Moment, soonest: Moment) {
+// Opens the next ring if the patch has earned it, and returns anything new for the history. The
+// next review won't be before `soonest`.
+pub fn Rollout.review(edit self, seats: [Seat], now: Moment, soonest: Moment) -> Event? {
   require @may_advance()
   claim @passed == old @passed + if (old self).has_earned_advance(seats, now) { 1 } else { 0 }
 
-  if @has_earned_advance(seats, now) {
+  ring = @rings[@passed]
+  tally = ring.tally(@passed, seats, now)
+  because = tally.hold() else {
     @passed += 1
+    @last_hold = none
     @review_at = soonest
-  } else {
-    changes = seats.filter_map(seat => if @waits_on(seat) {
-      @rings[@passed].next_change(seat, now)
-    } else {
-      none
-    })
-
-    @review_at = changes.min().map(first => max(first, soonest))
+    return :advanced(Advanced { ring, tally })
   }
+
+  changes =
+    seats.filter_map(seat => if @waits_on(seat) { ring.next_change(seat, now) } else { none })
+  @review_at = changes.min().map(first => max(first, soonest))
+  if @last_hold == some(because) { return none }
+  @last_hold = because
+  :held(Held { because, ring, tally })
 }
 
 // A ring that was added after the rollout started comes after all the others.

@@ -2,6 +2,7 @@
 import error
 import server/saved_state { Tx }
 import ./gate { next_report, Detail, Outcome, Seat }
+import ./history { Entry, Event, Started }
 import ./names { HostName, Name }
 import ./progress { Rollout }
 import ./state { State }
@@ -32,8 +33,22 @@ pub fn start(edit state: State, edit tx: Tx, patch: Name) -> Text {
     }
   }
 
-  state.rollouts.insert(id, Rollout { patch, rings })
+  var rollout = Rollout { patch, rings }
+  add_to_history(edit state, id, edit rollout, tx.now, :started(Started { by: tx.user_id }))
+  ask_for_review(state, edit rollout, tx.now)
+  state.rollouts.insert(id, rollout)
   id
+}
+
+fn add_to_history(
+  edit state: State,
+  id: Str,
+  edit rollout: Rollout,
+  at: Moment,
+  take event: Event,
+) {
+  state.history.insert((id, rollout.history_size), Entry { at, event })
+  rollout.history_size += 1
 }
 
 // Saves a host's report, in place of its last one.
@@ -71,6 +86,7 @@ fn ask_for_review(state: State, edit rollout: Rollout, now: Moment) {
 pub fn review(edit state: State, edit tx: Tx, id: Str) {
   var rollout = state.rollouts.get(id) else panic("a rollout is never removed")
   if not rollout.may_advance() { panic("only a rollout that may advance comes due") }
-  rollout.review(state.seats_of(id), tx.now, tx.now + review_delay(state))
+  news = rollout.review(state.seats_of(id), tx.now, tx.now + review_delay(state))
+  if news is some(event) { add_to_history(edit state, id, edit rollout, tx.now, event) }
   state.rollouts.put(id, rollout)
 }

@@ -5,7 +5,8 @@ import json { Json }
 import server/http { Request, Response }
 import server/verbs { Verbs }
 import ./access { Reader, ReleaseManager }
-import ./gate { Hold, Ring, Tally }
+import ./gate { Hold, Report, Ring, Standing, Tally }
+import ./history { Event }
 import ./names { Name }
 import ./paging { Listing, Wanted }
 import ./progress { Rollout, Status }
@@ -15,6 +16,8 @@ import ./state { database }
 pub fn add_routes(edit router: http.Router<Text>) {
   router.read("GET /rollouts", list)
   router.read("GET /rollouts/:id", show)
+  router.read("GET /rollouts/:id/history", list_history)
+  router.read("GET /rollouts/:id/results", list_results)
   router.write("POST /rollouts", start)
 }
 
@@ -66,6 +69,35 @@ fn show(_: Reader, request: Request, id: Str) -> RolloutView {
     })
 
     RolloutView { summary: format.Flat(summarize(id, rollout)), rings }
+  })
+}
+
+data EntryView is Json { at: Moment, event: format.Flat<Event> }
+
+fn list_history(_: Reader, request: Request, id: Str, wanted: Wanted) -> Listing<EntryView> {
+  database.read(request, state => {
+    if not state.rollouts.has(id) { fail error.not_found() }
+    entries = state.history.all().under(id)
+    Listing(entries.page(wanted.from, wanted.limit, (_, entry) => EntryView {
+      at: entry.at,
+      event: format.Flat(entry.event),
+    }))
+  })
+}
+
+// A host that counts in no ring has no `standing`.
+data HostResult is Json { host: Text, counts_in: Name?, standing: Standing?, report: Report? }
+
+fn list_results(_: Reader, request: Request, id: Str, wanted: Wanted) -> Listing<HostResult> {
+  now = Clock.now()
+  database.read(request, state => {
+    rollout = error.found(state.rollouts.get(id))
+    seats = state.seats.all().under(id)
+    Listing(seats.page(wanted.from, wanted.limit, ((_, host), seat) => {
+      ring = seat.counts_in.map(position => rollout.rings[position])
+      standing = ring.map(terms => terms.standing(seat, now))
+      HostResult { host, counts_in: ring?.name, standing, report: seat.report }
+    }))
   })
 }
 

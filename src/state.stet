@@ -3,6 +3,7 @@ import error
 import server/saved_state { Tx }
 import server/store
 import ./gate { Ring, Seat }
+import ./history { Entry }
 import ./names { HostName, Name }
 import ./progress { Rollout }
 
@@ -74,6 +75,9 @@ pub type State {
 
   // By rollout and host, so a host can't count twice. A seat outlasts its host's removal.
   pub seats: store.Table<(Text, Text), Seat, store.OnDisk> = store.Table(),
+
+  // By rollout, and numbered from 0.
+  pub history: store.Table<(Text, Int), Entry, store.OnDisk> = store.Table(),
 }
 
 pub State is store.Tables
@@ -104,7 +108,7 @@ pub State is saved_state.Stored {
   }
 
   fn rules(before: State, after: State, edit tx: Tx) {
-    State { people, rings, hosts, patches, rollouts, seats } = after
+    State { people, rings, hosts, patches, rollouts, seats, history } = after
 
     is_set_up_unchanged = people.all_changes(before.people, (_, _, _) => false)
       and rings.all_changes(before.rings, (_, _, _) => false)
@@ -170,5 +174,31 @@ pub State is saved_state.Stored {
 
     kept_own_report = tx.keeps_rule("an agent speaks only for its own host", is_own_report)
     proved require kept_own_report
+
+    is_history_fixed = history.all_old_rows(before.history, _ => false)
+    kept_history = tx.keeps_rule("the history is never rewritten", is_history_fixed)
+    proved require kept_history
+
+    is_explained = rollouts.all_changes(before.rollouts, (id, was, now) => {
+      later = now else return true
+      if was?.passed == some(later.passed) and was?.status == some(later.status) { return true }
+      key = (id, was?.history_size else 0)
+      not before.history.has(key)
+        and history.get(key) is some(entry)
+        and explains(entry, was, later)
+    })
+
+    kept_explained = tx.keeps_rule("each step of a rollout is in its history", is_explained)
+    proved require kept_explained
+  }
+}
+
+// Returns whether this entry describes the step that a rollout took from `was` to `later`.
+fn explains(entry: Entry, was: Rollout?, later: Rollout) -> Bool {
+  earlier = was else return entry.event is :started(_)
+  match entry.event {
+    :advanced(step) =>
+      later.passed > earlier.passed and earlier.rings.get(earlier.passed) == some(step.ring)
+    :started(_) | :held(_) => false
   }
 }

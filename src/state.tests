@@ -110,9 +110,25 @@ fn with_a_success(soak_seconds: gate.SoakSeconds) -> State {
   state
 }
 
+type Excuse = advanced | held | nothing
+
+// Moves rollout "r" out of its first ring, and puts this in its history.
+fn advance(edit state: State, excuse: Excuse) {
+  _ = state.rollouts.update("r", rollout => rollout.passed = 1)
+  ring = Ring { ..test_ring, soak_seconds: 0 }
+  tally = ring.tally(0, state.seats_of("r"), Moment.epoch())
+  event: history.Event = match excuse {
+    :advanced => :advanced(history.Advanced { ring, tally })
+    :held => :held(history.Held { because: :soaking, ring, tally })
+    :nothing => return
+  }
+
+  state.history.put(("r", 0), Entry { at: Moment.epoch(), event })
+}
+
 test "a patch advances only on soak time and quota, one ring at a time, and while it's running" {
   rule = "a patch advances only on soak time and quota"
-  expect broken_by_editing(with_a_success(0), :admin, rollout => rollout.passed = 1) == ""
+  expect broken_rule(with_a_success(0), :admin, state => advance(edit state, :advanced)) == ""
   expect broken_by_editing(with_a_success(0), :admin, rollout => rollout.passed = 2) == rule
   expect broken_by_editing(with_a_success(1), :admin, rollout => rollout.passed = 1) == rule
   expect broken_by_editing(with_a_rollout(), :admin, rollout => rollout.passed = 1) == rule
@@ -124,4 +140,18 @@ test "a patch advances only on soak time and quota, one ring at a time, and whil
   head_start = Rollout { patch: "q", rings: [test_ring], passed: 1 }
   expect broken_rule(State {}, :release_manager, state => state.rollouts.put("s", head_start))
     == rule
+}
+
+test "each step of a rollout is in its history" {
+  excuse = each(Excuse.held, :nothing)
+  expect broken_rule(with_a_success(0), :admin, state => advance(edit state, excuse))
+    == "each step of a rollout is in its history"
+}
+
+test "the history is never rewritten" {
+  rule = "the history is never rewritten"
+  var before = with_a_success(0)
+  advance(edit before, :advanced)
+  expect broken_rule(before, :admin, state => state.history.remove(("r", 0))) == rule
+  expect broken_rule(before, :admin, state => advance(edit state, :held)) == rule
 }

@@ -1,0 +1,16 @@
+// What an auditor reads: each thing that happened to a rollout, with the facts that it rested on.
+import json { Json }
+import ./gate { Hold, Ring, Tally }
+
+// `by` is the release manager's id.
+pub data Started { by: Text }
+
+// `ring` is the one that the patch left.
+pub data Advanced { ring: Ring, tally: Tally }
+
+pub data Held { because: Hold, ring: Ring, tally: Tally }
+
+pub type Event = started(Started) | advanced(Advanced) | held(Held)
+pub Event is Json { tag = :member("event") }
+
+pub data Entry { at: Moment, event: Event }
