@@ -10,7 +10,17 @@ pub data Advanced { ring: Ring, tally: Tally }
 
 pub data Held { because: Hold, ring: Ring, tally: Tally }
 
-pub type Event = started(Started) | advanced(Advanced) | held(Held)
+pub type Reason = Text where not it.is_blank() and it.size <= 1_000, "must be 1 to 1,000 bytes"
+pub data Decision { by: Text, reason: Reason }
+
+pub type Event =
+  | started(Started)
+  | advanced(Advanced)
+  | held(Held)
+  | paused(Decision)
+  | resumed(Decision)
+  | withdrawn(Decision)
+
 pub Event is Json { tag = :member("event") }
 
 pub data Entry { at: Moment, event: Event }

@@ -363,3 +363,48 @@ test "the results name each host, even one that has been removed" {
     expect results.json_at("items.3") == `{"host":"t2","counts_in":"test","standing":"silent"}`
   })
 }
+
+// ## Pausing and withdrawing
+
+fn Scene.steer(self, verb: Str) -> Reply {
+  @manager.post("/rollouts/{@id}/{verb}", `{"reason":"ticket 7"}`)
+}
+
+test "a paused patch is neither offered nor promoted, but it goes on soaking" {
+  with_rollout(scene => {
+    expect scene.steer("resume").text_at("error") == "same_status"
+    expect scene.steer("pause").text_at("status") == "paused"
+    scene.soak(["t1", "t2"])
+    expect scene.ring() == "test" and scene.action("t3") == ""
+
+    expect scene.steer("resume").text_at("status") == "running"
+    wait(5s)
+    expect scene.ring() == "pilot" and scene.action("t3") == "install"
+    expect scene.events().last_items(4) == ["paused", "resumed", "advanced", "awaiting_reports"]
+  })
+}
+
+test "a withdrawal is final, and a new rollout of the patch starts from nothing" {
+  with_rollout(scene => {
+    scene.soak(["t1", "t2"])
+    expect scene.steer("withdraw").text_at("status") == "withdrawn"
+    expect scene.action("p1") == "" and scene.report("p1").text_at("error") == "withdrawn"
+    expect scene.steer("resume").text_at("error") == "withdrawn"
+    expect scene.manager.get("/rollouts/{scene.id}/history").contains("ticket 7")
+
+    again = Scene { ..scene, id: roll_out(scene.manager, "KB1") }
+    wait(2h)
+    expect again.ring() == "test" and again.show().int_at("rings.0.tally.silent") == 3
+  })
+}
+
+test "only a release manager steers a rollout, and has to say why" {
+  with_rollout(scene => {
+    callers = [admin(), person("aud", "auditor"), scene.agent("t1")]
+    for verb in ["pause", "resume", "withdraw"] {
+      path = "/rollouts/{scene.id}/{verb}"
+      expect callers.all(caller => caller.post(path, `{"reason":"no"}`).status() == 403)
+      expect scene.manager.post(path, `{"reason":" "}`).status() == 400
+    }
+  })
+}

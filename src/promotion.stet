@@ -2,9 +2,9 @@
 import error
 import server/saved_state { Tx }
 import ./gate { next_report, Detail, Outcome, Seat }
-import ./history { Entry, Event, Started }
+import ./history { Decision, Entry, Event, Reason, Started }
 import ./names { HostName, Name }
-import ./progress { Rollout }
+import ./progress { Rollout, Status }
 import ./state { State }
 
 const max_live_rollouts = 5_000
@@ -40,6 +40,26 @@ pub fn start(edit state: State, edit tx: Tx, patch: Name) -> Text {
   id
 }
 
+// Pauses, resumes or withdraws a rollout.
+pub fn set_status(edit state: State, tx: Tx, id: Str, status: Status, reason: Reason) {
+  var rollout = error.found(state.rollouts.get(id))
+  if rollout.status is :withdrawn { fail error.conflict(code: "withdrawn") }
+  if rollout.status == status { fail error.conflict(code: "same_status") }
+
+  decision = Decision { by: tx.user_id, reason }
+  event: Event = match status {
+    :running => :resumed(decision)
+    :paused => :paused(decision)
+    :withdrawn => :withdrawn(decision)
+  }
+
+  rollout.status = status
+  rollout.last_hold = none
+  add_to_history(edit state, id, edit rollout, tx.now, event)
+  ask_for_review(state, edit rollout, tx.now)
+  state.rollouts.put(id, rollout)
+}
+
 fn add_to_history(
   edit state: State,
   id: Str,
@@ -61,6 +81,7 @@ pub fn record(
   detail: Detail,
 ) {
   var rollout = error.found(state.rollouts.get(id))
+  if rollout.status is :withdrawn { fail error.conflict(code: "withdrawn") }
   host = state.hosts.get(host_name) else panic("a removed host's token is refused")
   found = state.seats.get((id, host_name))
   if not rollout.has_reached(host.ring, found) { fail error.conflict(code: "ring_not_open") }

@@ -6,7 +6,7 @@ import server/http { Request, Response }
 import server/verbs { Verbs }
 import ./access { Reader, ReleaseManager }
 import ./gate { Hold, Report, Ring, Standing, Tally }
-import ./history { Event }
+import ./history { Event, Reason }
 import ./names { Name }
 import ./paging { Listing, Wanted }
 import ./progress { Rollout, Status }
@@ -19,6 +19,9 @@ pub fn add_routes(edit router: http.Router<Text>) {
   router.read("GET /rollouts/:id/history", list_history)
   router.read("GET /rollouts/:id/results", list_results)
   router.write("POST /rollouts", start)
+  router.write("POST /rollouts/:id/pause", pause)
+  router.write("POST /rollouts/:id/resume", resume)
+  router.write("POST /rollouts/:id/withdraw", withdraw)
 }
 
 // `ring` is the ring that the patch is in, or null once it has passed them all.
@@ -107,5 +110,34 @@ fn start(manager: ReleaseManager, request: Request, new: NewRollout) -> Response
   database.write(request, manager.caller, (state, tx) => {
     id = promotion.start(edit state, edit tx, new.patch)
     http.json_of(201, summarize(id, state.rollouts.get(id) else panic("it has just been added")))
+  })
+}
+
+data Why is Json { reason: Reason }
+
+fn pause(manager: ReleaseManager, request: Request, id: Str, why: Why) -> Response {
+  set_status(manager, request, id, :paused, why)
+}
+
+fn resume(manager: ReleaseManager, request: Request, id: Str, why: Why) -> Response {
+  set_status(manager, request, id, :running, why)
+}
+
+fn withdraw(manager: ReleaseManager, request: Request, id: Str, why: Why) -> Response {
+  set_status(manager, request, id, :withdrawn, why)
+}
+
+fn set_status(
+  manager: ReleaseManager,
+  request: Request,
+  id: Str,
+  status: Status,
+  why: Why,
+) -> Response {
+  database.write(request, manager.caller, (state, tx) => {
+    // A full disk mustn't keep a bad patch on offer.
+    if status is not :running { tx.allow_when_full() }
+    promotion.set_status(edit state, tx, id, status, why.reason)
+    http.json_of(200, summarize(id, state.rollouts.get(id) else panic("it has just been saved")))
   })
 }

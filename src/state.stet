@@ -149,6 +149,11 @@ pub State is saved_state.Stored {
     kept_terms = tx.keeps_rule("a rollout keeps its patch and its rings' terms", are_terms_fixed)
     proved require kept_terms
 
+    is_withdrawal_final =
+      rollouts.all_old_rows(before.rollouts, was => was.status is not :withdrawn)
+    kept_withdrawal = tx.keeps_rule("a withdrawn rollout never changes", is_withdrawal_final)
+    proved require kept_withdrawal
+
     is_advance_earned = rollouts.all_changes(before.rollouts, (id, was, now) => {
       later = now else return true
       earlier = was else return later.passed == 0
@@ -199,6 +204,9 @@ fn explains(entry: Entry, was: Rollout?, later: Rollout) -> Bool {
   match entry.event {
     :advanced(step) =>
       later.passed > earlier.passed and earlier.rings.get(earlier.passed) == some(step.ring)
+    :paused(_) => later.status is :paused
+    :resumed(_) => later.status is :running
+    :withdrawn(_) => later.status is :withdrawn
     :started(_) | :held(_) => false
   }
 }

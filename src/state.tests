@@ -155,3 +155,10 @@ test "the history is never rewritten" {
   expect broken_rule(before, :admin, state => state.history.remove(("r", 0))) == rule
   expect broken_rule(before, :admin, state => advance(edit state, :held)) == rule
 }
+
+test "a withdrawn rollout never changes" {
+  var before = with_a_rollout()
+  _ = before.rollouts.update("r", rollout => rollout.status = :withdrawn)
+  expect broken_by_editing(before, :release_manager, rollout => rollout.status = :running)
+    == "a withdrawn rollout never changes"
+}
