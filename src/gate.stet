@@ -121,6 +121,7 @@ fn Ring.count(self, position: Size, seats: [Seat], now: Moment, standing: Standi
 
 // The brief's rule: the quota's share of all the ring's hosts have run the patch for the soak time.
 pub spec fn has_passed(ring: Ring, position: Size, seats: [Seat], now: Moment) -> Bool {
+  opaque
   hosts = seats.count(seat => seat.counts_in == some(position))
   soaked = seats.count(seat => seat.counts_in == some(position) and has_soaked(ring, seat, now))
   soaked > 0 and soaked * 100 >= hosts * ring.quota_percent

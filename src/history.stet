@@ -10,6 +10,9 @@ pub data Advanced { ring: Ring, tally: Tally }
 
 pub data Held { because: Hold, ring: Ring, tally: Tally }
 
+// A failure on `host` left `ring`, which had passed, with fewer successes than it needs.
+pub data FellBack { ring: Ring, host: Text, detail: Text, succeeded: Int, needed: Int }
+
 pub type Reason = Text where not it.is_blank() and it.size <= 1_000, "must be 1 to 1,000 bytes"
 pub data Decision { by: Text, reason: Reason }
 
@@ -17,6 +20,7 @@ pub type Event =
   | started(Started)
   | advanced(Advanced)
   | held(Held)
+  | fell_back(FellBack)
   | paused(Decision)
   | resumed(Decision)
   | withdrawn(Decision)

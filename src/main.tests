@@ -408,3 +408,43 @@ test "only a release manager steers a rollout, and has to say why" {
     }
   })
 }
+
+// ## Late failures
+
+test "a late failure that leaves a ring short closes the later rings, until it passes again" {
+  with_rollout(scene => {
+    scene.soak(["t1", "t2"])
+    scene.soak(["p1"])
+    _ = scene.report("t1", "failed")
+    expect scene.ring() == "test" and scene.action("f1") == "" and scene.action("t2") == "confirm"
+    expect scene.events().last_items(2) == ["fell_back", "awaiting_reports"]
+
+    // A host in a closed ring may already have been installing the patch.
+    expect scene.report("f1", "failed").status() == 204
+
+    _ = scene.report("t1")
+    wait(59m)
+    expect scene.ring() == "test"
+    wait(2m)
+    expect scene.ring() == "fleet" and scene.action("f1") == "retry"
+  })
+}
+
+test "a late failure that the quota allows for changes nothing, nor does a passed ring's silence" {
+  with_rollout(scene => {
+    scene.soak(["t1", "t2", "t3"])
+    wait(48h)
+    _ = scene.report("t1", "failed")
+    expect scene.ring() == "pilot" and scene.action("p1") == "install"
+  })
+}
+
+test "a late failure counts while a rollout is paused, and once it's complete" {
+  is_paused = each(true, false)
+  with_rollout(scene => {
+    for hosts in [["t1", "t2"][..], ["p1"], ["f1"]] { scene.soak(hosts) }
+    if is_paused { _ = scene.steer("pause") }
+    _ = scene.report("p1", "failed")
+    expect scene.ring() == "pilot"
+  })
+}

@@ -14,6 +14,7 @@ pub data Rollout {
   rings: List<Ring>,
   status: Status = :running,
   passed: Size = 0,
+  most_passed: Size = 0,      // higher than `passed` if it has fallen back
   review_at: Moment? = none,  // when to look again at whether it may advance
   last_hold: Hold? = none,    // what its history says that it's held for
   history_size: Int = 0,
@@ -42,6 +43,7 @@ pub fn Rollout.review(edit self, seats: [Seat], now: Moment, soonest: Moment) ->
   tally = ring.tally(@passed, seats, now)
   because = tally.hold() else {
     @passed += 1
+    @most_passed = max(@most_passed, @passed)
     @last_hold = none
     @review_at = soonest
     return :advanced(Advanced { ring, tally })
@@ -53,6 +55,14 @@ pub fn Rollout.review(edit self, seats: [Seat], now: Moment, soonest: Moment) ->
   if @last_hold == some(because) { return none }
   @last_hold = because
   :held(Held { because, ring, tally })
+}
+
+// Takes the patch back to a ring that it had passed, which closes every later one.
+pub fn Rollout.fall_back(edit self, position: Size) {
+  require position < @passed
+
+  @passed = position
+  @last_hold = none
 }
 
 // A ring that was added after the rollout started comes after all the others.
@@ -67,7 +77,7 @@ pub fn Rollout.waits_on(self, seat: Seat?) -> Bool {
 
 // Returns whether this host may have been offered the patch, and so may have something to report.
 pub fn Rollout.has_reached(self, ring_name: Str, seat: Seat?) -> Bool {
-  (seat?.counts_in else @position_of(ring_name)) <= @passed
+  (seat?.counts_in else @position_of(ring_name)) <= @most_passed
 }
 
 // `retry` follows a failure. `confirm` asks a host that has the patch to say that it still works.

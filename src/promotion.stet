@@ -2,7 +2,7 @@
 import error
 import server/saved_state { Tx }
 import ./gate { next_report, Detail, Outcome, Seat }
-import ./history { Decision, Entry, Event, Reason, Started }
+import ./history { Decision, Entry, Event, FellBack, Reason, Started }
 import ./names { HostName, Name }
 import ./progress { Rollout, Status }
 import ./state { State }
@@ -89,6 +89,21 @@ pub fn record(
   var seat = found else Seat { counts_in: none }
   seat.report = next_report(seat.report, outcome, detail, tx.now)
   state.seats.put((id, host_name), seat)
+  position = seat.counts_in else return
+
+  // A ring that has passed has to keep its quota of successes, though they no longer go stale.
+  if position < rollout.passed and outcome is :failed {
+    ring = rollout.rings[position]
+    hosts = Size(state.seats.count_by(it => it.counted, (id, position)))
+    succeeded = state.seats.count_by(it => it.succeeded, (id, position))
+    needed = ring.needed(hosts)
+    if succeeded < needed {
+      rollout.fall_back(position)
+      event = Event.fell_back(FellBack { ring, host: host_name, detail, succeeded, needed })
+      add_to_history(edit state, id, edit rollout, tx.now, event)
+    }
+  }
+
   if rollout.waits_on(seat) {
     ask_for_review(state, edit rollout, tx.now)
     state.rollouts.put(id, rollout)

@@ -66,6 +66,17 @@ RolloutIndexes is store.Indexes<Text, Rollout> {
   }
 }
 
+// Both are by rollout and the ring's position.
+pub data SeatIndexes { counted: store.Index<(Text, Int)>, succeeded: store.Index<(Text, Int)> }
+
+SeatIndexes is store.Indexes<(Text, Text), Seat> {
+  fn add_keys(edit self, key: (Text, Text), seat: Seat) {
+    position = seat.counts_in else return
+    @counted.add((key.0, position))
+    if seat.report?.outcome == some(:succeeded) { @succeeded.add((key.0, position)) }
+  }
+}
+
 pub type State {
   pub people: store.Table<Name, Person, store.InMemory, PersonIndexes> = store.Table(),
   pub rings: store.Table<Int, Ring, store.InMemory, RingIndexes> = store.Table(),  // by position
@@ -74,7 +85,7 @@ pub type State {
   pub rollouts: store.Table<Text, Rollout, store.InMemory, RolloutIndexes> = store.Table(),
 
   // By rollout and host, so a host can't count twice. A seat outlasts its host's removal.
-  pub seats: store.Table<(Text, Text), Seat, store.OnDisk> = store.Table(),
+  pub seats: store.Table<(Text, Text), Seat, store.OnDisk, SeatIndexes> = store.Table(),
 
   // By rollout, and numbered from 0.
   pub history: store.Table<(Text, Int), Entry, store.OnDisk> = store.Table(),
@@ -204,6 +215,8 @@ fn explains(entry: Entry, was: Rollout?, later: Rollout) -> Bool {
   match entry.event {
     :advanced(step) =>
       later.passed > earlier.passed and earlier.rings.get(earlier.passed) == some(step.ring)
+    :fell_back(step) =>
+      later.passed < earlier.passed and later.rings.get(later.passed) == some(step.ring)
     :paused(_) => later.status is :paused
     :resumed(_) => later.status is :running
     :withdrawn(_) => later.status is :withdrawn
