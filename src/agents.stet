@@ -38,7 +38,7 @@ fn offer(state: State, host_name: HostName, id: Str, rollout: Rollout) -> Offer?
   }
 
   host = try state.hosts.get(host_name)
-  seat = state.seats.get((id, host_name))
+  seat = state.seats.get((id, host_name)).map(found => host.without_earlier_report(found))
   action = try rollout.action_for(host.ring, seat)
   patch = state.patches.get(rollout.patch) else panic("a patch is never removed")
   Offer {

@@ -8,6 +8,7 @@ import server/verbs { Verbs }
 import ./access { Admin, Reader }
 import ./names { HostName, Name }
 import ./paging { Listing, Wanted }
+import ./promotion
 import ./state { database, Host, State }
 
 pub fn add_routes(edit router: http.Router<Text>) {
@@ -38,11 +39,13 @@ fn check_ring(state: State, ring: Name) {
 
 fn enroll(admin: Admin, request: Request, new: Placement) -> Response {
   token = auth.new_token()
-  database.write(request, admin.caller, (state, _) => {
+  database.write(request, admin.caller, (state, tx) => {
     check_ring(state, new.ring)
     if state.hosts.has(new.name) { fail error.conflict(code: "name_taken") }
     if state.hosts.size() >= max_hosts { fail error.conflict(code: "too_many_hosts") }
-    state.hosts.insert(new.name, Host { ring: new.ring, token_hash: codec.hex(token.hash) })
+    host = Host { ring: new.ring, token_hash: codec.hex(token.hash), enrolled_at: tx.now }
+    state.hosts.insert(new.name, host)
+    promotion.seat_newcomer(edit state, tx, new.name, new.ring)
     http.json_of(201, new).with_token("token", token)
   })
 }
@@ -50,11 +53,12 @@ fn enroll(admin: Admin, request: Request, new: Placement) -> Response {
 data Destination is Json { ring: Name }
 
 fn move(admin: Admin, request: Request, name: HostName, to: Destination) -> Response {
-  database.write(request, admin.caller, (state, _) => {
+  database.write(request, admin.caller, (state, tx) => {
     var host = error.found(state.hosts.get(name))
     check_ring(state, to.ring)
     host.ring = to.ring
     state.hosts.put(name, host)
+    promotion.seat_newcomer(edit state, tx, name, to.ring)
     http.json_of(200, Placement { name, ring: to.ring })
   })
 }

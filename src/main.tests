@@ -448,3 +448,52 @@ test "a late failure counts while a rollout is paused, and once it's complete" {
     expect scene.ring() == "pilot"
   })
 }
+
+// ## Hosts that come midway
+
+fn Scene.with_host(self, name: Str, ring: Str) -> Scene {
+  var agents = copy @agents
+  agents[name] = enroll(name, ring)
+  Scene { ..self, agents }
+}
+
+test "a new host counts in a ring that the patch has yet to pass" {
+  with_rollout(first => {
+    scene = first.with_host("t4", "test").with_host("p2", "pilot")
+    scene.soak(["t1", "t2"])
+    expect scene.ring() == "test" and scene.action("p2") == ""
+    scene.soak(["t4"])
+    expect scene.ring() == "pilot" and scene.show().int_at("rings.1.tally.hosts") == 2
+  })
+}
+
+test "a new host in a ring that has passed gets the patch, but doesn't count" {
+  with_rollout(first => {
+    first.soak(["t1", "t2"])
+    scene = first.with_host("t4", "test")
+    expect scene.action("t4") == "install"
+    expect scene.report("t4").status() == 204 and scene.action("t4") == ""
+    expect scene.show().int_at("rings.0.tally.hosts") == 3
+  })
+}
+
+test "a host that's moved on with the patch isn't counted a second time" {
+  with_rollout(scene => {
+    scene.soak(["t1", "t2"])
+    _ = move_host("t1", "pilot")
+    scene.soak(["t1"])
+    expect scene.ring() == "pilot" and scene.show().int_at("rings.1.tally.hosts") == 1
+  })
+}
+
+test "a host that's enrolled again counts once, and has to install and soak the patch again" {
+  with_rollout(first => {
+    first.soak(["t1"])
+    _ = admin().delete("/hosts/t1")
+    scene = first.with_host("t1", "test")
+    expect scene.action("t1") == "install"
+    _ = scene.report("t1")
+    expect scene.show().json_at("rings.0.tally")
+      == `{"hosts":3,"needed":2,"soaked":0,"soaking":1,"stale":0,"failed":0,"silent":2}`
+  })
+}

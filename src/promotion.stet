@@ -40,6 +40,21 @@ pub fn start(edit state: State, edit tx: Tx, patch: Name) -> Text {
   id
 }
 
+// Counts a host that has just come into a ring, in each rollout that has yet to pass that ring and
+// doesn't have a seat for it already.
+pub fn seat_newcomer(edit state: State, tx: Tx, host: HostName, ring_name: Name) {
+  for id in state.rollouts.all_with_key(it => it.unpassed_ring, ring_name).keys() {
+    if state.seats.has((id, host)) { continue }
+    var rollout = state.rollouts.get(id) else panic("the index has just found it")
+    seat = Seat { counts_in: rollout.position_of(ring_name) }
+    state.seats.insert((id, host), seat)
+    if rollout.may_advance() and rollout.waits_on(seat) {
+      ask_for_review(state, edit rollout, tx.now)
+      state.rollouts.put(id, rollout)
+    }
+  }
+}
+
 // Pauses, resumes or withdraws a rollout.
 pub fn set_status(edit state: State, tx: Tx, id: Str, status: Status, reason: Reason) {
   var rollout = error.found(state.rollouts.get(id))
@@ -86,7 +101,7 @@ pub fn record(
   found = state.seats.get((id, host_name))
   if not rollout.has_reached(host.ring, found) { fail error.conflict(code: "ring_not_open") }
 
-  var seat = found else Seat { counts_in: none }
+  var seat = host.without_earlier_report(found else Seat { counts_in: none })
   seat.report = next_report(seat.report, outcome, detail, tx.now)
   state.seats.put((id, host_name), seat)
   position = seat.counts_in else return

@@ -36,7 +36,18 @@ RingIndexes is store.Indexes<Int, Ring> {
   fn add_keys(edit self, _position: Int, ring: Ring) { @name.add_unique(ring.name) }
 }
 
-pub data Host { ring: Name, token_hash: Text }
+pub data Host { ring: Name, token_hash: Text, enrolled_at: Moment }
+
+// A host that's enrolled again under its old name keeps its seats, so that it counts once. But it
+// may have been rebuilt, so it has to install each patch, and soak it, again.
+pub fn Host.without_earlier_report(self, seat: Seat) -> Seat {
+  if seat.report is some(report) and report.at < @enrolled_at {
+    return Seat { ..seat, report: none }
+  }
+
+  seat
+}
+
 pub data HostIndexes { ring: store.Index<Text>, token_hash: store.Index<Text> }
 
 HostIndexes is store.Indexes<HostName, Host> {
@@ -57,11 +68,17 @@ pub type Artifact = Text where 1 <= it.size <= 2_000
 pub data Patch { artifact: Artifact }
 
 // A rollout is live until it's withdrawn, and a patch has at most one such.
-pub data RolloutIndexes { live_patch: store.Index<Text>, review_at: store.Due }
+pub data RolloutIndexes {
+  live_patch: store.Index<Text>,
+  unpassed_ring: store.Index<Text>,
+  review_at: store.Due,
+}
 
 RolloutIndexes is store.Indexes<Text, Rollout> {
   fn add_keys(edit self, _id: Text, rollout: Rollout) {
-    if rollout.status is not :withdrawn { @live_patch.add_unique(rollout.patch) }
+    if rollout.status is :withdrawn { return }
+    @live_patch.add_unique(rollout.patch)
+    for ring in rollout.rings[rollout.passed..] { @unpassed_ring.add(ring.name) }
     if rollout.may_advance() { @review_at.add(rollout.review_at) }
   }
 }

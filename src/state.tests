@@ -22,7 +22,7 @@ test "only an administrator arranges rings or lets people in" {
 fn with_one_host() -> State {
   var state = State {}
   state.rings.put(0, test_ring)
-  state.hosts.put("a", Host { ring: "test", token_hash: "0a" })
+  state.hosts.put("a", Host { ring: "test", token_hash: "0a", enrolled_at: Moment.epoch() })
   state
 }
 
@@ -34,7 +34,7 @@ test "only an administrator removes a host" {
 
 test "each host is in a ring" {
   rule = "each host is in a ring"
-  stray = Host { ring: "nowhere", token_hash: "0b" }
+  stray = Host { ring: "nowhere", token_hash: "0b", enrolled_at: Moment.epoch() }
   expect broken_rule(with_one_host(), :admin, state => state.hosts.put("b", stray)) == rule
   expect broken_rule(with_one_host(), :admin, state => state.rings.remove(0)) == rule
 }
