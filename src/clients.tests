@@ -13,9 +13,22 @@ pub fn with_token(name: Str, token: Str) -> TestClient {
 pub fn admin() -> TestClient { with_token("ada", admin_token) }
 
 // Sets the rings, which all get the same soak time and quota.
-pub fn arrange(names: [Str], soak: Duration = 1h, quota: Int = 100) -> Reply {
+pub fn arrange(
+  names: [Str],
+  soak: Duration = 1h,
+  quota: Int = 100,
+  stale_after: Duration? = none,
+) -> Reply {
   rings = names.map(name => {
-    "\{\"name\":\"{name}\",\"soak_seconds\":{soak.seconds()},\"quota_percent\":{quota}}"
+    ring = json.object()
+      .put("name", name)
+      .put("soak_seconds", soak.seconds())
+      .put("quota_percent", quota)
+    if stale_after is some(time) {
+      ring.put("stale_after_seconds", time.seconds()).finish()
+    } else {
+      ring.finish()
+    }
   })
 
   admin().put("/rings", "\{\"rings\":[{rings.join(",")}]}")

@@ -5,6 +5,7 @@ import ./clients {
   add_host, add_patch, add_person, admin, arrange, enroll, move_host, person, roll_out,
   server_settings, with_token,
 }
+import ./model { Model, ring_names }
 
 with scenarios
 
@@ -495,5 +496,93 @@ test "a host that's enrolled again counts once, and has to install and soak the 
     _ = scene.report("t1")
     expect scene.show().json_at("rings.0.tally")
       == `{"hosts":3,"needed":2,"soaked":0,"soaking":1,"stale":0,"failed":0,"silent":2}`
+  })
+}
+
+// ## Against the model
+
+type Machine = a | b | c | d | e | f
+type Position = Int where 0 <= it <= 2
+type Hours = Int where 1 <= it <= 4
+
+type Step =
+  | report(Machine, Bool)
+  | all_succeed
+  | pass(Hours)
+  | place(Machine, Position)
+  | remove(Machine)
+  | pause_or_resume
+  | crash
+
+type Steps = List<Step> where it.size <= 24
+
+fn Scene.follow(edit self, edit plain: Model, step: Step) {
+  match step {
+    :report(host, is_success) => if @agents.has(host.name) {
+      reply = @report(host.name, if is_success { "succeeded" } else { "failed" })
+      expect reply.status() == plain.report(host.name, is_success)
+    }
+    :all_succeed => for host in Machine.all {
+      @follow(edit plain, :report(host, true))
+      wait(1s)
+      plain.promote()
+    }
+    :pass(hours) => {
+      wait(1h * hours)
+      plain.wait(60 * hours)
+    }
+    :place(host, position) => {
+      ring = ring_names[position]
+      if plain.is_enrolled(host.name) {
+        expect move_host(host.name, ring).status() == 200
+      } else {
+        @agents[host.name] = enroll(host.name, ring)
+      }
+
+      plain.place(host.name, position)
+    }
+    :remove(host) => if plain.is_enrolled(host.name) {
+      expect admin().delete("/hosts/{host.name}").status() == 204
+      plain.remove(host.name)
+    }
+    :pause_or_resume => {
+      expect @steer(if plain.is_paused { "resume" } else { "pause" }).status() == 200
+      plain.is_paused = not plain.is_paused
+    }
+    :crash => {
+      kill()
+      start([])
+    }
+  }
+}
+
+// The first steps take the rollout as far as `head_start`, which chance alone would seldom do.
+test "the server agrees with a plain model" (head_start: Position, steps: Steps) {
+  set_time_limit(120s)
+  with_server(() => {
+    _ = arrange(
+      ["test", "pilot", "fleet"],
+      1m * model.soak_minutes,
+      model.quota_percent,
+      1m * model.stale_minutes,
+    )
+    var scene = Scene { manager: person("rita", "release_manager"), agents: Map(), id: "" }
+    var plain = Model()
+    for (host, position) in [(Machine.a, 0), (:b, 0), (:c, 0), (:d, 1), (:e, 2)] {
+      scene.follow(edit plain, :place(host, Position(position)))
+    }
+
+    scene.id = roll_out(scene.manager, "KB1")
+    first_steps =
+      List.filled_by(2 * head_start, i => if i % 2 == 0 { Step.all_succeed } else { :pass(2) })
+    for step in first_steps + steps {
+      scene.follow(edit plain, step)
+      wait(1s)
+      plain.promote()
+      expect scene.ring() == (ring_names.get(plain.passed) else "complete")
+      for host in scene.agents.keys() {
+        if plain.is_enrolled(host) { expect scene.action(host) == plain.action(host) }
+      }
+    }
   })
 }

@@ -1,0 +1,105 @@
+// A plain version of one rollout, written from NOTES.md, which calls none of the server's code.
+// Its times are in minutes.
+
+pub const ring_names: List<Text> = ["test", "pilot", "fleet"]
+pub const quota_percent = 50
+
+// Steps happen on the hour, so a soak never ends at the same time as one, or as a report goes
+// stale.
+pub const soak_minutes = 80
+pub const stale_minutes = 220
+
+data Machine {
+  ring: Int?,  // none once it's removed
+  counts_in: Int? = none,
+  has_reported: Bool = false,
+  is_rebuilt: Bool = false,  // since its last report
+  good_since: Int? = none,
+  heard_at: Int = 0,
+}
+
+pub type Model {
+  machines: Map<Text, Machine> = Map(),
+  now: Int = 0,
+  pub readonly passed: Int = 0,
+  most_passed: Int = 0,
+  pub is_paused: Bool = false,
+}
+
+pub fn Model.new() -> Model { Model {} }
+
+pub fn Model.is_enrolled(self, name: Str) -> Bool { @machines.get(name)?.ring is not none }
+
+// Enrolls a host, or moves it.
+pub fn Model.place(edit self, name: Str, ring: Int) {
+  var machine = @machines.get(name) else Machine { ring: none }
+  if machine.ring is none { machine.is_rebuilt = true }
+  machine.ring = ring
+  if machine.counts_in is none and not machine.has_reported and ring >= @passed {
+    machine.counts_in = ring
+  }
+
+  @machines[name] = machine
+}
+
+pub fn Model.remove(edit self, name: Str) { @machines[name].ring = none }
+
+// Returns the status that the agent should get.
+pub fn Model.report(edit self, name: Str, is_success: Bool) -> Int {
+  var machine = copy @machines[name]
+  ring = machine.ring else return 401
+  if (machine.counts_in else ring) > @most_passed { return 409 }
+
+  since = if machine.is_rebuilt { @now } else { machine.good_since else @now }
+  machine.good_since = if is_success { since } else { none }
+  machine.heard_at = @now
+  machine.has_reported = true
+  machine.is_rebuilt = false
+  @machines[name] = machine
+
+  for earlier in 0..@passed {
+    if not @meets_quota(earlier, other => other.good_since is not none) {
+      @passed = earlier
+      break
+    }
+  }
+
+  204
+}
+
+fn Model.meets_quota(self, ring: Int, is_good: fn(Machine) -> Bool) -> Bool {
+  counted = @machines.values().filter(machine => machine.counts_in == some(ring))
+  counted.count(is_good) * 100 >= counted.size * quota_percent
+}
+
+fn Model.has_soaked(self, machine: Machine) -> Bool {
+  machine.good_since is some(since)
+    and @now >= since + soak_minutes
+    and @now < machine.heard_at + stale_minutes
+}
+
+pub fn Model.promote(edit self) {
+  while not @is_paused
+      and @passed < ring_names.size
+      and @meets_quota(@passed, machine => @has_soaked(machine)) {
+    @passed += 1
+    @most_passed = max(@most_passed, @passed)
+  }
+}
+
+pub fn Model.wait(edit self, minutes: Int) {
+  for _ in 0..minutes {
+    @now += 1
+    @promote()
+  }
+}
+
+// Returns what the host's agent should be told to do, or "" for nothing.
+pub fn Model.action(self, name: Str) -> Text {
+  machine = @machines[name]
+  is_open = machine.ring is some(ring) and ring <= @passed and (machine.counts_in else 0) <= @passed
+  if @is_paused or not is_open { return "" }
+  if machine.is_rebuilt { return "install" }
+  if machine.good_since is none { return "retry" }
+  if machine.counts_in == some(@passed) { "confirm" } else { "" }
+}
