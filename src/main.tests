@@ -1,5 +1,9 @@
 // These tests run the real server on a simulated network, disk and clock.
 import json
+import sim
+import tasks
+import server/access_test { Customer }
+import server/request_search
 import server/scenarios { Reply, TestClient, anonymous, kill, start, wait }
 import ./clients {
   add_host, add_patch, add_person, admin, arrange, enroll, move_host, person, roll_out,
@@ -585,4 +589,123 @@ test "the server agrees with a plain model" (head_start: Position, steps: Steps)
       }
     }
   })
+}
+
+// ## Races and faults
+
+test "reports that arrive together count each host once" {
+  with_rollout(scene => {
+    hosts = ["t1", "t1", "t2", "t1"]
+    statuses = simulate(only: [], () => tasks.map_index(4, i => scene.report(hosts[i]).status()))
+    expect statuses == [204, 204, 204, 204]
+    expect scene.show().json_at("rings.0.tally")
+      == `{"hosts":3,"needed":2,"soaked":0,"soaking":2,"stale":0,"failed":0,"silent":1}`
+  })
+}
+
+test "when two managers start a patch as a host is enrolled, there's one rollout and it has the host" {
+  with_rollout(scene => {
+    _ = add_patch(scene.manager, "KB2")
+    managers = [scene.manager, person("rob", "release_manager")]
+    replies = simulate(only: [], () => tasks.map_index(3, i => {
+      if i == 2 { add_host("t4", "test") } else { managers[i].post("/rollouts", `{"patch":"KB2"}`) }
+    }))
+
+    expect replies[..2].map(reply => reply.status()).sorted() == [201, 409]
+    id = scene.manager.get("/rollouts").text_at("items.0.id")
+    expect Scene { ..scene, id }.show().int_at("rings.0.tally.hosts") == 4
+  })
+}
+
+test "a patch never advances after a pause that raced with the report that it was waiting for" {
+  with_rollout(scene => {
+    scene.soak(["t1"])
+    wait(24h)
+    scene.soak(["t2"])
+    _ = simulate(only: [], () => {
+      tasks.map_index(2, i => if i == 0 { scene.report("t1") } else { scene.steer("pause") })
+    })
+
+    wait(1h)
+    expect scene.events().last() == "paused"
+    expect scene.events().has("advanced") == (scene.ring() == "pilot")
+  })
+}
+
+test "whatever fails, an acknowledged report is kept" {
+  set_time_limit(120s)
+  with_rollout(scene => {
+    hosts = ["t1", "t2"]
+    replies = simulate(() => tasks.map_index(2, i => scene.report(hosts[i])))
+    for i, reply in replies {
+      if reply.end is :status(204) { expect scene.action(hosts[i]) == "confirm" }
+      expect scene.report(hosts[i]).status() == 204
+    }
+
+    wait(1h + 5s)
+    expect scene.ring() == "pilot"
+  })
+}
+
+fn expect_one_advance(despite_faults: fn()) {
+  with_rollout(scene => {
+    for host in ["t1", "t2"] { _ = scene.report(host) }
+    wait(59m)
+    despite_faults()
+    wait(5m)
+    expect scene.ring() == "pilot" and scene.events().count(event => event == "advanced") == 1
+  })
+}
+
+test "a patch advances just once through crashes and power failures" {
+  set_time_limit(120s)
+  expect_one_advance(() => simulate(except: [:error], () => wait(2m)))
+}
+
+// The store ends a review whose read of the disk fails, and a simulation counts that as a panic.
+// There's one for each try that's made while the disk is failing.
+test "a patch advances just once through errors of the disk" {
+  set_time_limit(120s)
+  expect_one_advance(() => {
+    sim.allow_panics(20)
+    simulate(only: [:error], () => wait(2m))
+  })
+}
+
+// ## Every route, as every role
+
+// There's one fleet, which all of its people share. The ring has no soak time, so that a few
+// requests can take a rollout through it.
+fn set_up_fleet(name: Str) -> Customer {
+  _ = arrange(["test", "fleet"], soak: 0s, quota: 50, stale_after: 1h)
+  manager = person("{name}-manager", "release_manager")
+  auditor = person("{name}-auditor", "auditor")
+  agent = enroll("{name}-host".lower_ascii(), "test")
+  _ = add_host("{name}-server".lower_ascii(), "fleet")
+  scene = Scene {
+    manager,
+    agents: Map.of_pairs([("host", agent)]),
+    id: roll_out(manager, "{name}-patch"),
+  }
+
+  for outcome in ["succeeded", "failed"] { _ = scene.report("host", outcome) }
+  for verb in ["pause", "resume"] { _ = scene.steer(verb) }
+  Customer {
+    people: [admin(), manager, auditor, agent],
+    refused: [
+      (admin(), "POST PUT DELETE /* except /people/* /rings /hosts/*"),
+      (manager, "POST PUT DELETE /* except /patches /rollouts/*"),
+      (auditor, "POST PUT DELETE /*"),
+      (agent, "/* except /agent/* /healthz"),
+    ],
+  }
+}
+
+test "each role is refused the other roles' routes" {
+  set_time_limit(5m)
+  access_test.run(with_server, set_up_fleet, [:shared("/*")])
+}
+
+test "no sequence of requests breaks a rule" (seed: request_search.Seed) {
+  request_search.run(with_server, seed, set_up_fleet)
 }
