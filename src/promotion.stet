@@ -41,17 +41,12 @@ pub fn start(edit state: State, edit tx: Tx, patch: Name) -> Text {
 }
 
 // Counts a host that has just come into a ring, in each rollout that has yet to pass that ring and
-// doesn't have a seat for it already.
-pub fn seat_newcomer(edit state: State, tx: Tx, host: HostName, ring_name: Name) {
+// doesn't have a seat for it already. A silent host can't help a patch, so no review is needed.
+pub fn seat_newcomer(edit state: State, host: HostName, ring_name: Name) {
   for id in state.rollouts.all_with_key(it => it.unpassed_ring, ring_name).keys() {
     if state.seats.has((id, host)) { continue }
-    var rollout = state.rollouts.get(id) else panic("the index has just found it")
-    seat = Seat { counts_in: rollout.position_of(ring_name) }
-    state.seats.insert((id, host), seat)
-    if rollout.may_advance() and rollout.waits_on(seat) {
-      ask_for_review(state, edit rollout, tx.now)
-      state.rollouts.put(id, rollout)
-    }
+    rollout = state.rollouts.get(id) else panic("the index has just found it")
+    state.seats.insert((id, host), Seat { counts_in: rollout.position_of(ring_name) })
   }
 }
 
