@@ -1,0 +1,21 @@
+// Enrolls a host in the built server while it has as many rollouts, and as many rings, as it
+// allows.
+import client
+import exec
+import tasks
+import ./support/service { check, count_offers, enroll }
+
+fn main() {
+  with Http = client.new_pool() {
+    server = service.start()
+    rings = List.filled_by(100, i => "{i}".pad_end(253, 'x'))
+    service.arrange(rings)
+    agents = List.filled_by(rings.size, i => enroll("host-{i}", rings[i]))
+    manager = service.add_manager()
+    _ = tasks.map_index(5_000, 8, i => service.roll_out(manager, "KB{i}"))
+
+    check(count_offers(agents[1]) == 0, "the second ring is offered nothing")
+    check(count_offers(enroll("newcomer", rings[0])) > 100, "a new host is offered the patches")
+    check(exec.stop(server, :term, 30s) is :exited(0), "the server stops cleanly")
+  }
+}

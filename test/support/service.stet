@@ -1,0 +1,69 @@
+// Starts the built server, which is PROGRAM, and calls it at URL.
+import exec
+import json { Json }
+import settings
+import web
+
+const admin_token = "the-administrators-token"
+
+pub fn start() -> exec.Child {
+  program = settings.program("PROGRAM") else panic("PROGRAM isn't set")
+  options = exec.Start {
+    output: :pipe,
+    env: [exec.Variable { name: "ADMIN_TOKENS", value: "ada:{admin_token}" }],
+    overrides: exec.any_environment(),
+  }
+
+  :started(server) = exec.start(program, options) else panic("the server didn't start")
+  if Exec.stream(server, :output)?.next() is none { panic("the server didn't say that it's ready") }
+  server
+}
+
+pub fn check(holds: Bool, what: Literal) {
+  if not holds { panic("it isn't so that {what}") }
+}
+
+pub fn client(token: Str) -> web.Client {
+  url = settings.url("URL") else panic("URL isn't set")
+  web.Client { site: web.site(url), auth: web.bearer_from_secret(copy token, url) }
+}
+
+data Issued is Json { token: Text }
+data Started is Json { id: Text }
+data Ring is Json { name: Text, soak_seconds: Int = 1, quota_percent: Int = 90 }
+
+pub fn arrange(names: [Text]) {
+  body = json.object().put("rings", names.map(name => Ring { name })).finish()
+  _ = client(admin_token).request("/rings", web.Request { method: "PUT", body: :json(body) })
+}
+
+// Returns its agent's token.
+pub fn enroll(name: Str, ring: Str) -> Text {
+  body = json.object().put("name", name).put("ring", ring).finish()
+  client(admin_token).post_json<Issued>("/hosts", body).token
+}
+
+pub fn add_manager() -> web.Client {
+  body = json.object().put("name", "rita").put("role", "release_manager").finish()
+  client(client(admin_token).post_json<Issued>("/people", body).token)
+}
+
+// Returns the rollout's id.
+pub fn roll_out(manager: web.Client, patch: Str) -> Text {
+  body = json.object().put("name", patch).put("artifact", "a".repeat(2_000)).finish()
+  _ = manager.post("/patches", :json(body))
+  manager.post_json<Started>("/rollouts", json.object().put("patch", patch).finish()).id
+}
+
+pub fn report(token: Str, id: Str, outcome: Str) {
+  body = json.object().put("outcome", outcome).put("detail", "d".repeat(500)).finish()
+  _ = client(token).request("/agent/reports/{id}", web.Request { method: "PUT", body: :json(body) })
+}
+
+data Offer is Json { rollout: Text }
+data Offers is Json { items: List<Offer> }
+
+// Returns how many offers are on the agent's first page, which is as long as a page can be.
+pub fn count_offers(token: Str) -> Int {
+  client(token).get_json<Offers>("/agent/offers?limit=1000").items.size
+}
