@@ -2,7 +2,7 @@
 import error
 import server/saved_state { Tx }
 import server/store
-import ./gate { Ring, Seat }
+import ./gate { Report, Ring, Seat }
 import ./history { Entry }
 import ./names { HostName, Name }
 import ./progress { Rollout }
@@ -208,6 +208,14 @@ pub State is saved_state.Stored {
     kept_own_report = tx.keeps_rule("an agent speaks only for its own host", is_own_report)
     proved require kept_own_report
 
+    is_dated_truly = seats.all_changes(before.seats, (_, was, now) => {
+      report = now?.report else return was?.report is none
+      was?.report == some(report) or follows(report, was?.report, tx.now)
+    })
+
+    kept_dates = tx.keeps_rule("a report is never backdated", is_dated_truly)
+    proved require kept_dates
+
     is_history_fixed = history.all_old_rows(before.history, _ => false)
     kept_history = tx.keeps_rule("the history is never rewritten", is_history_fixed)
     proved require kept_history
@@ -239,4 +247,12 @@ fn explains(entry: Entry, was: Rollout?, later: Rollout) -> Bool {
     :withdrawn(_) => later.status is :withdrawn
     :started(_) | :held(_) => false
   }
+}
+
+// Returns whether a report that's made now claims no longer a run than its host has had.
+fn follows(report: Report, previous: Report?, now: Moment) -> Bool {
+  is_continued = previous is some(earlier)
+    and earlier.outcome == report.outcome
+    and earlier.since == report.since
+  report.at == now and (report.since == now or is_continued)
 }

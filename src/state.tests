@@ -162,3 +162,30 @@ test "a withdrawn rollout never changes" {
   expect broken_by_editing(before, :release_manager, rollout => rollout.status = :running)
     == "a withdrawn rollout never changes"
 }
+
+// Returns whether host "a", which reported this outcome an hour ago, may now save this success.
+fn may_save_success(earlier: gate.Outcome, at: Moment, since: Moment) -> Bool {
+  var before = with_a_rollout()
+  before.seats.put(("r", "a"), Seat {
+    counts_in: 0,
+    report: gate.next_report(none, earlier, "", Moment.epoch()),
+  })
+
+  var after = copy before, tx = saved_state.fake_tx("host:a", Moment.epoch() + 1h, Role.agent.code)
+  after.seats.put(("r", "a"), Seat {
+    counts_in: 0,
+    report: Report { outcome: :succeeded, detail: "", at, since },
+  })
+
+  saved_state.run_rules(before, after, edit tx)
+  tx.broken_rule is none
+}
+
+test "a report is never backdated" {
+  (then, now) = (Moment.epoch(), Moment.epoch() + 1h)
+  expect may_save_success(:succeeded, now, since: then)
+    and may_save_success(:failed, now, since: now)
+  expect not may_save_success(:failed, now, since: then)
+  expect not may_save_success(:succeeded, now, since: then - 1s)
+  expect not may_save_success(:succeeded, now + 1s, since: then)
+}
