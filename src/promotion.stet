@@ -1,7 +1,7 @@
 // The changes that take a rollout through its rings.
 import error
 import server/saved_state { Tx }
-import ./gate { next_report, Detail, Outcome, Seat }
+import ./gate { next_report, Detail, Outcome, Ring, Seat }
 import ./history { Decision, Entry, Event, FellBack, Reason, Started }
 import ./names { HostName, Name }
 import ./progress { Rollout, Status }
@@ -81,7 +81,7 @@ fn add_to_history(
   rollout.history_size += 1
 }
 
-// Saves a host's report, in place of its last one.
+// Saves a host's report, in place of its last one. A late failure takes effect in the same change.
 pub fn record(
   edit state: State,
   tx: Tx,
@@ -99,15 +99,9 @@ pub fn record(
   var seat = host.without_earlier_report(found else Seat { counts_in: none })
   seat.report = next_report(seat.report, outcome, detail, tx.now)
   state.seats.put((id, host_name), seat)
-  position = seat.counts_in else return
-
-  // A ring that has passed has to keep its quota of successes, though they no longer go stale.
-  if position < rollout.passed and outcome is :failed {
+  if seat.counts_in is some(position) and position < rollout.passed and outcome is :failed {
     ring = rollout.rings[position]
-    hosts = Size(state.seats.count_by(it => it.counted, (id, position)))
-    succeeded = state.seats.count_by(it => it.succeeded, (id, position))
-    needed = ring.needed(hosts)
-    if succeeded < needed {
+    if shortfall(state, id, position, ring) is some((succeeded, needed)) {
       rollout.fall_back(position)
       event = Event.fell_back(FellBack { ring, host: host_name, detail, succeeded, needed })
       add_to_history(edit state, id, edit rollout, tx.now, event)
@@ -118,6 +112,15 @@ pub fn record(
     ask_for_review(state, edit rollout, tx.now)
     state.rollouts.put(id, rollout)
   }
+}
+
+// A ring that has passed has to keep its quota of successes, though they no longer go stale. If it
+// hasn't, this returns how many it has and how many it needs.
+fn shortfall(state: State, id: Str, position: Size, ring: Ring) -> (Int, Int)? {
+  hosts = Size(state.seats.count_by(it => it.counted, (id, position)))
+  succeeded = state.seats.count_by(it => it.succeeded, (id, position))
+  needed = ring.needed(hosts)
+  if succeeded < needed { (succeeded, needed) } else { none }
 }
 
 // A review reads all of a rollout's seats, so a large fleet's reports are gathered into fewer.

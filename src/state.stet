@@ -2,7 +2,7 @@
 import error
 import server/saved_state { Tx }
 import server/store
-import ./gate { Report, Ring, Seat }
+import ./gate { Ring, Seat }
 import ./history { Entry }
 import ./names { HostName, Name }
 import ./progress { Rollout }
@@ -136,102 +136,129 @@ pub State is saved_state.Stored {
   }
 
   fn rules(before: State, after: State, edit tx: Tx) {
-    State { people, rings, hosts, patches, rollouts, seats, history } = after
+    // A new table won't compile until it's listed here, as a reminder to give it a rule.
+    State { people: _, rings: _, hosts: _, patches, rollouts, seats: _, history } = after
+    is_admin = tx.role == Role.admin.code
+    is_manager = tx.role == Role.release_manager.code
 
-    is_set_up_unchanged = people.all_changes(before.people, (_, _, _) => false)
-      and rings.all_changes(before.rings, (_, _, _) => false)
-      and hosts.all_changes(before.hosts, (_, _, _) => false)
     tx.guard_rule(
       "only an administrator changes the set-up",
-      is_set_up_unchanged or tx.role == Role.admin.code,
+      is_admin or is_same_set_up(before, after),
     )
-
-    is_each_in_a_ring = hosts.all_new_values(
-      before.hosts,
-      host => host.ring,
-      ring => after.has_ring(ring),
-    )
-      and rings.all_old_rows(before.rings, ring => {
-        after.has_ring(ring.name) or hosts.count_by(it => it.ring, ring.name) == 0
-      })
-
-    tx.guard_rule("each host is in a ring", is_each_in_a_ring)
-
-    is_manager = tx.role == Role.release_manager.code
+    tx.guard_rule("each host is in a ring", is_each_in_a_ring(before, after))
     tx.guard_rule(
       "a release manager adds a patch, and it never changes",
       patches.all_changes(before.patches, (_, was, _) => was is none and is_manager),
     )
 
-    is_steered_by_manager = rollouts.all_changes(before.rollouts, (_, was, now) => {
-      is_manager or was?.status == now?.status
-    })
+    tx.guard_rule(
+      "only a release manager starts or stops a rollout",
+      is_manager
+        or rollouts.all_changes(before.rollouts, (_, was, saved) => was?.status == saved?.status),
+    )
 
-    tx.guard_rule("only a release manager starts or stops a rollout", is_steered_by_manager)
-
-    are_terms_fixed = rollouts.all_changes(before.rollouts, (_, was, now) => {
-      earlier = was else return true
-      now is some(later) and later.patch == earlier.patch and later.rings == earlier.rings
-    })
-
-    kept_terms = tx.keeps_rule("a rollout keeps its patch and its rings' terms", are_terms_fixed)
+    kept_terms = tx.keeps_rule(
+      "a rollout keeps its patch and its rings' terms",
+      are_terms_fixed(before, after),
+    )
     proved require kept_terms
 
-    is_withdrawal_final =
-      rollouts.all_old_rows(before.rollouts, was => was.status is not :withdrawn)
-    kept_withdrawal = tx.keeps_rule("a withdrawn rollout never changes", is_withdrawal_final)
+    is_final = rollouts.all_old_rows(before.rollouts, was => was.status is not :withdrawn)
+    kept_withdrawal = tx.keeps_rule("a withdrawn rollout never changes", is_final)
     proved require kept_withdrawal
 
-    is_advance_earned = rollouts.all_changes(before.rollouts, (id, was, now) => {
-      later = now else return true
-      earlier = was else return later.passed == 0
-      later.passed <= earlier.passed
-        or (later.passed == earlier.passed + 1
-          and earlier.has_earned_advance(after.seats_of(id), tx.now))
-    })
-
-    kept_advance = tx.keeps_rule("a patch advances only on soak time and quota", is_advance_earned)
+    is_earned = is_each_advance_earned(before, after, tx.now)
+    kept_advance = tx.keeps_rule("a patch advances only on soak time and quota", is_earned)
     proved require kept_advance
 
-    are_seats_fixed = seats.all_changes(before.seats, (_, was, now) => {
-      earlier = was else return true
-      now is some(later) and later.counts_in == earlier.counts_in
-    })
-
-    kept_seats = tx.keeps_rule("a host never stops counting in its ring", are_seats_fixed)
+    kept_seats =
+      tx.keeps_rule("a host never stops counting in its ring", are_seats_fixed(before, after))
     proved require kept_seats
 
-    is_own_report = seats.all_changes(before.seats, ((_, host), was, now) => {
-      was?.report == now?.report or host_of(tx.user_id) == some(host)
-    })
-
-    kept_own_report = tx.keeps_rule("an agent speaks only for its own host", is_own_report)
+    is_own = is_each_report_from(before, after, host_of(tx.user_id))
+    kept_own_report = tx.keeps_rule("an agent speaks only for its own host", is_own)
     proved require kept_own_report
 
-    is_dated_truly = seats.all_changes(before.seats, (_, was, now) => {
-      report = now?.report else return was?.report is none
-      was?.report == some(report) or follows(report, was?.report, tx.now)
-    })
-
-    kept_dates = tx.keeps_rule("a report is never backdated", is_dated_truly)
+    kept_dates =
+      tx.keeps_rule("a report is never backdated", is_each_report_dated(before, after, tx.now))
     proved require kept_dates
 
     is_history_fixed = history.all_old_rows(before.history, _ => false)
     kept_history = tx.keeps_rule("the history is never rewritten", is_history_fixed)
     proved require kept_history
 
-    is_explained = rollouts.all_changes(before.rollouts, (id, was, now) => {
-      later = now else return true
-      if was?.passed == some(later.passed) and was?.status == some(later.status) { return true }
-      key = (id, was?.history_size else 0)
-      not before.history.has(key)
-        and history.get(key) is some(entry)
-        and explains(entry, was, later)
-    })
-
+    is_explained = is_each_step_explained(before, after)
     kept_explained = tx.keeps_rule("each step of a rollout is in its history", is_explained)
     proved require kept_explained
   }
+}
+
+// ## What the rules test
+
+fn is_same_set_up(before: State, after: State) -> Bool {
+  after.people.all_changes(before.people, (_, _, _) => false)
+    and after.rings.all_changes(before.rings, (_, _, _) => false)
+    and after.hosts.all_changes(before.hosts, (_, _, _) => false)
+}
+
+fn is_each_in_a_ring(before: State, after: State) -> Bool {
+  after.hosts.all_new_values(before.hosts, host => host.ring, ring => after.has_ring(ring))
+    and after.rings.all_old_rows(before.rings, ring => {
+      after.has_ring(ring.name) or after.hosts.count_by(it => it.ring, ring.name) == 0
+    })
+}
+
+fn are_terms_fixed(before: State, after: State) -> Bool {
+  after.rollouts.all_changes(before.rollouts, (_, was, saved) => {
+    earlier = was else return true
+    saved is some(later) and later.patch == earlier.patch and later.rings == earlier.rings
+  })
+}
+
+fn is_each_advance_earned(before: State, after: State, now: Moment) -> Bool {
+  after.rollouts.all_changes(before.rollouts, (id, was, saved) => {
+    later = saved else return true
+    earlier = was else return later.passed == 0
+    later.passed <= earlier.passed
+      or (later.passed == earlier.passed + 1
+        and earlier.has_earned_advance(after.seats_of(id), now))
+  })
+}
+
+fn are_seats_fixed(before: State, after: State) -> Bool {
+  after.seats.all_changes(before.seats, (_, was, saved) => {
+    earlier = was else return true
+    saved is some(later) and later.counts_in == earlier.counts_in
+  })
+}
+
+fn is_each_report_from(before: State, after: State, speaker: HostName?) -> Bool {
+  after.seats.all_changes(before.seats, ((_, host), was, saved) => {
+    was?.report == saved?.report or speaker == some(host)
+  })
+}
+
+// A new report has the present time, and claims no longer a run than its host has had.
+fn is_each_report_dated(before: State, after: State, now: Moment) -> Bool {
+  after.seats.all_changes(before.seats, (_, was, saved) => {
+    if was?.report == saved?.report { return true }
+    report = saved?.report else return false
+    is_continued = was?.report is some(earlier)
+      and earlier.outcome == report.outcome
+      and earlier.since == report.since
+    report.at == now and (report.since == now or is_continued)
+  })
+}
+
+fn is_each_step_explained(before: State, after: State) -> Bool {
+  after.rollouts.all_changes(before.rollouts, (id, was, saved) => {
+    later = saved else return true
+    if was?.passed == some(later.passed) and was?.status == some(later.status) { return true }
+    key = (id, was?.history_size else 0)
+    not before.history.has(key)
+      and after.history.get(key) is some(entry)
+      and explains(entry, was, later)
+  })
 }
 
 // Returns whether this entry describes the step that a rollout took from `was` to `later`.
@@ -247,12 +274,4 @@ fn explains(entry: Entry, was: Rollout?, later: Rollout) -> Bool {
     :withdrawn(_) => later.status is :withdrawn
     :started(_) | :held(_) => false
   }
-}
-
-// Returns whether a report that's made now claims no longer a run than its host has had.
-fn follows(report: Report, previous: Report?, now: Moment) -> Bool {
-  is_continued = previous is some(earlier)
-    and earlier.outcome == report.outcome
-    and earlier.since == report.since
-  report.at == now and (report.since == now or is_continued)
 }

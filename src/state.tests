@@ -174,7 +174,7 @@ fn may_save_success(earlier: gate.Outcome, at: Moment, since: Moment) -> Bool {
   var after = copy before, tx = saved_state.fake_tx("host:a", Moment.epoch() + 1h, Role.agent.code)
   after.seats.put(("r", "a"), Seat {
     counts_in: 0,
-    report: Report { outcome: :succeeded, detail: "", at, since },
+    report: gate.Report { outcome: :succeeded, detail: "", at, since },
   })
 
   saved_state.run_rules(before, after, edit tx)
