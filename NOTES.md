@@ -23,3 +23,35 @@ The brief leaves these open. Each says what the program does until the owner dec
 5. An auditor can read why a patch advanced or was held, and nobody can rewrite that.
 6. Only administrators arrange rings and hosts, and only release managers start, pause or withdraw
    rollouts.
+
+## Other rules
+
+- A rollout can't start while a ring has no hosts, and a patch has one rollout at a time. After a
+  withdrawal it can be started again, and earlier reports don't carry over.
+- The successes that a ring needs are its quota of its hosts, rounded up.
+- A host counts in the ring that it was in when the rollout started. One that's enrolled later
+  counts in the first ring that it joins before the patch has passed it.
+- A host that joins a ring after the patch has passed it is offered the patch, but doesn't count.
+  Once it has reported, it never does.
+- A host that's moved still counts in its old ring, and is offered the patch only when both its old
+  ring and its new one are open.
+- A removed host's last success counts until it goes stale.
+- A host that's enrolled again under its old name is the same host to a quota. It's offered each
+  patch again, and its next success starts a new soak.
+- A ring is known by its name. One that's added after a rollout has started gets the patch once
+  that rollout is complete. A ring that has hosts can't be dropped.
+- A complete rollout stays on offer to new hosts and stragglers until it's paused or withdrawn.
+- A report is refused until its host's ring has opened, and after a withdrawal. It's accepted during
+  a pause, and in a ring that a late failure has closed again.
+- Reports are timed by the server's clock, and the last to arrive wins. An idempotency key has no
+  effect on one.
+- Soaking goes on, and reports go stale, during a pause and while the server is down.
+- A promotion, or a new reason for a hold, may show up a little late: 1 ms, and 0.2 ms for each host
+  in the fleet. Pauses, withdrawals and late failures take effect at once.
+- The history has a hold when its reason changes, and not for each report.
+- No role includes another, so an administrator can't steer a rollout without issuing a release
+  manager's token. Every person may read everything but the list of people.
+- A name has up to 253 letters, digits or `._+-`, and begins with a letter or a digit. A host's is
+  in lower case.
+- The limits are 100 rings, 50,000 hosts, 10,000 people, 100,000 patches, 5,000 rollouts that aren't
+  withdrawn, 365 days for a soak or until a report is stale, and 600 reports a minute from a host.

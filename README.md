@@ -1,3 +1,91 @@
 # Patch Ring Promoter
 
 An HTTP service that moves software patches through rings, which are widening groups of machines.
+
+- **A patch advances** when its ring's quota of hosts have each run it for the soak time. A silent
+  host counts against the quota, even after it's removed.
+- **Soaking starts** for each host at its first report of success. A failure starts it again.
+- **A success goes stale** when its host hasn't repeated it for the ring's `stale_after_seconds`, a
+  day by default. It then counts against the quota until it's repeated.
+- **A late failure** that leaves a passed ring with too few successes takes the patch back to that
+  ring. Later rings close, and each has to pass again. Age alone never undoes a pass.
+
+NOTES.md has the finer points, and the questions that the brief leaves open.
+
+## Running it
+
+    stet release
+    export ADMIN=$(openssl rand -hex 24)
+    ADMIN_TOKENS=ada:$ADMIN out/main &
+
+`ADMIN_TOKENS` has a `name:token` pair for each administrator, with commas between them. The server
+listens on `HOST` and `PORT` (127.0.0.1:8080), and keeps its data in `DATA` (data/). It speaks plain
+HTTP, so put it behind a proxy that has TLS, and list its names in `HOSTS`.
+
+This takes a patch through a ring of one host:
+
+    call() { curl -s -H "authorization: Bearer $1" -X "$2" "127.0.0.1:8080$3" ${4:+--json "$4"}; }
+    field() { sed "s/.*\"$1\":\"\([^\"]*\)\".*/\1/"; }
+
+    call $ADMIN PUT /rings '{"rings":[{"name":"test","soak_seconds":2,"quota_percent":100}]}'
+    AGENT=$(call $ADMIN POST /hosts '{"name":"lab-1","ring":"test"}' | field token)
+    RITA=$(call $ADMIN POST /people '{"name":"rita","role":"release_manager"}' | field token)
+
+    call $RITA POST /patches '{"name":"KB1","artifact":"https://mirror.example/kb1.deb"}'
+    ID=$(call $RITA POST /rollouts '{"patch":"KB1"}' | field id)
+
+    call $AGENT GET /agent/offers
+    call $AGENT PUT /agent/reports/$ID '{"outcome":"succeeded"}'
+    sleep 3
+    call $RITA GET /rollouts/$ID/history
+
+## Routes
+
+Send a token as `authorization: Bearer TOKEN`. A new token is shown once, and only its hash is kept.
+
+| Who | Route | Body, or what it gives |
+|-|-|-|
+| Administrator | `PUT /rings` | `rings`, in order, each with `name`, `soak_seconds`, `quota_percent` and optionally `stale_after_seconds` |
+| | `POST /hosts` | `name`, `ring`. Gives the agent's `token` |
+| | `PUT /hosts/:name/ring` | `ring` |
+| | `POST /hosts/:name/token` | Gives a new `token`, and ends the old one |
+| | `POST /people` | `name`, and `role`, which is `release_manager` or `auditor`. Gives a `token` |
+| | `GET /people`, `DELETE /people/:name`, `DELETE /hosts/:name` | |
+| Release manager | `POST /patches` | `name`, and `artifact`, a text that's passed on to agents |
+| | `POST /rollouts` | `patch` |
+| | `POST /rollouts/:id/pause`, `/resume`, `/withdraw` | `reason` |
+| Auditor, or either of those | `GET /rings`, `/hosts`, `/patches`, `/rollouts` | |
+| | `GET /rollouts/:id` | Each ring's terms and tally, and what the open one is held for |
+| | `GET /rollouts/:id/history` | Each start, hold, advance, fall back, pause, resumption and withdrawal, and why |
+| | `GET /rollouts/:id/results` | Each host's standing and latest report |
+| Agent | `GET /agent/offers` | Each patch to `install`, to `retry` after a failure, or to `confirm` by reporting again |
+| | `PUT /agent/reports/:id` | `outcome`, which is `succeeded` or `failed`, and optionally `detail`. The id is the offer's `rollout` |
+| Anyone | `GET /healthz` | |
+
+A ring is held for `soaking`, `awaiting_reports` or `too_many_failures`. A list other than the rings
+is `{"items": […], "next": …}`, and takes `?limit=` and `?from=`, which is the previous page's
+`next`. A refusal is `{"error": CODE, "message": …}`.
+
+## What's proved, and what's tested
+
+These are proved for every route and job, assuming that the store works as it says. They're also
+checked before each change is saved.
+
+- A patch advances one ring at a time, only while it's running, and only if the quota of the hosts
+  counted in that ring have a fresh success that has lasted for the soak time.
+- A rollout's soak times and quotas never change, and a host that's counted in a ring never stops
+  counting there. A withdrawn rollout never moves or resumes.
+- A host's report is changed only by a request that's signed in as that host's agent, and is never
+  backdated.
+- Each start, advance, fall back, pause, resumption and withdrawal adds an entry of that kind to
+  the history, and no entry is ever changed or removed.
+
+It's also proved that an offer is made only while the rollout is running and the host's present
+ring is open, that a silent host never helps a patch through, and that a review of a rollout
+advances it whenever the quota and the soak time are met.
+
+Which role may change what is checked on each change, and tested. These are only tested: that each
+host is counted in the right ring to begin with, that a review comes on time and reads the right
+rollout's reports, late failures, the figures and holds in the history, and signing in. The tests
+compare the server with a plain model, run it through races, crashes and disk faults, and take the
+built program to 50,000 hosts and to 5,000 rollouts.
