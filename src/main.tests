@@ -503,6 +503,60 @@ test "a host that's enrolled again counts once, and has to install and soak the 
   })
 }
 
+// ## Hosts that die
+
+// Starts a rollout through these rings, which each soak for 4 seconds unless `soak` says otherwise.
+// A ring's hosts are named by its first letter and a number, from 1 up to its size.
+fn with_quick_rollout(
+  rings: [(Str, Int)],
+  soak: Duration = 4s,
+  quota: Int = 100,
+  stale_after: Duration? = none,
+  steps: fn(Scene),
+) {
+  with_server(() => {
+    _ = arrange(rings.map(ring => ring.0), soak, quota, stale_after)
+    var agents = Map<Text, TestClient>()
+    for (ring, size) in rings {
+      for number in 1..=size {
+        name = "{ring.first_bytes(1)}{number}"
+        agents[name] = enroll(name, ring)
+      }
+    }
+
+    manager = person("rita", "release_manager")
+    steps(Scene { manager, agents, id: roll_out(manager, "KB1") })
+  })
+}
+
+test "a patch that kills each host after its first success stays in the first ring" {
+  with_quick_rollout([("test", 3), ("pilot", 10), ("fleet", 50)], scene => {
+    var reached = List<Text>()
+    for _ in 0..3 {
+      for host in scene.agents.keys() {
+        if scene.action(host) != "install" { continue }
+        expect scene.report(host).status() == 204
+        reached.push(host)
+      }
+
+      wait(6s)
+    }
+
+    expect reached == ["t1", "t2", "t3"] and scene.ring() == "test"
+    expect not scene.events().has("advanced")
+  })
+}
+
+test "a host that's removed just after its one success hasn't soaked" {
+  with_quick_rollout([("test", 1), ("fleet", 1)], scene => {
+    _ = scene.report("t1")
+    wait(1s)
+    expect admin().delete("/hosts/t1").status() == 204
+    wait(5s)
+    expect scene.ring() == "test" and scene.show().int_at("rings.0.tally.soaked") == 0
+  })
+}
+
 // ## Against the model
 
 type Machine = a | b | c | d | e | f
