@@ -83,6 +83,7 @@ spec fn has_soaked(ring: Ring, seat: Seat, now: Moment) -> Bool {
   seat.report is some(report)
     and report.outcome is :succeeded
     and now - report.since >= Duration.from_seconds(ring.soak_seconds)
+    and report.at - report.since >= Duration.from_seconds(ring.soak_seconds)
     and now - report.at < Duration.from_seconds(ring.stale_after_seconds)
 }
 
@@ -163,4 +164,20 @@ pub proof fn never_passes_untried(ring: Ring, position: Size, seats: [Seat], now
       and report.outcome is not :failed
       and now - report.since >= Duration.from_seconds(ring.soak_seconds)
   }
+}
+
+// A patch never leaves a ring on the word of a host that hasn't been heard from since its soak time
+// ended. The hosts that have been heard from meet the quota without it.
+pub proof fn never_passes_on_the_dead(ring: Ring, position: Size, seats: [Seat], now: Moment) {
+  require has_passed(ring, position, seats, now)
+
+  spec hosts = seats.count(seat => seat.counts_in == some(position))
+  spec survivors = seats.count(seat => {
+    seat.counts_in == some(position)
+      and seat.report is some(report)
+      and report.outcome is not :failed
+      and report.at - report.since >= Duration.from_seconds(ring.soak_seconds)
+  })
+
+  claim survivors > 0 and survivors * 100 >= hosts * ring.quota_percent
 }

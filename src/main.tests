@@ -632,7 +632,7 @@ test "the server agrees with a plain model" (head_start: Position, steps: Steps)
 
     scene.id = roll_out(scene.manager, "KB1")
     first_steps =
-      List.filled_by(2 * head_start, i => if i % 2 == 0 { Step.all_succeed } else { :pass(2) })
+      List.filled_by(3 * head_start, i => if i % 3 == 1 { Step.pass(2) } else { :all_succeed })
     for step in first_steps + steps {
       scene.follow(edit plain, step)
       wait(1s)

@@ -15,6 +15,7 @@ data Machine {
   has_reported: Bool = false,
   is_rebuilt: Bool = false,  // since its last report
   good_since: Int? = none,
+  has_finished: Bool = false,  // its soak, and hasn't failed or begun another since
   heard_at: Int = 0,
 }
 
@@ -52,6 +53,7 @@ pub fn Model.report(edit self, name: Str, is_success: Bool) -> Int {
 
   since = if machine.is_rebuilt { @now } else { machine.good_since else @now }
   machine.good_since = if is_success { since } else { none }
+  machine.has_finished = is_success and @now >= since + soak_minutes
   machine.heard_at = @now
   machine.has_reported = true
   machine.is_rebuilt = false
@@ -73,9 +75,7 @@ fn Model.meets_quota(self, ring: Int, is_good: fn(Machine) -> Bool) -> Bool {
 }
 
 fn Model.has_soaked(self, machine: Machine) -> Bool {
-  machine.good_since is some(since)
-    and @now >= since + soak_minutes
-    and @now < machine.heard_at + stale_minutes
+  machine.has_finished and @now < machine.heard_at + stale_minutes
 }
 
 pub fn Model.promote(edit self) {
