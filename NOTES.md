@@ -16,7 +16,8 @@ The brief leaves these open. Each says what the program does until the owner dec
 ## What must always hold
 
 1. A patch never leaves a ring until the quota of that ring's hosts have run it, with success, for
-   the whole soak time.
+   the whole soak time. It never leaves on the word of a host that hasn't been heard from since its
+   soak time ended.
 2. No host is offered a patch before its ring opens, or while the rollout is paused or withdrawn.
 3. A silent host counts against success, and removing or moving it can't improve the result.
 4. An agent speaks only for its own host, which counts once however often it reports.
@@ -35,7 +36,8 @@ The brief leaves these open. Each says what the program does until the owner dec
   Once it has reported, it never does.
 - A host that's moved still counts in its old ring, and is offered the patch only when both its old
   ring and its new one are open.
-- A removed host's last success counts until it goes stale.
+- A removed host that had finished its soak counts as `soaked` until its last success goes stale.
+  One that hadn't never does, unless it's enrolled again and soaks anew.
 - A host that's enrolled again under its old name is the same host to a quota. It's offered each
   patch again, and its next success starts a new soak.
 - A ring is known by its name. One that's added after a rollout has started gets the patch once
@@ -45,10 +47,13 @@ The brief leaves these open. Each says what the program does until the owner dec
   a pause, and in a ring that a late failure has closed again.
 - Reports are timed by the server's clock, and the last to arrive wins. An idempotency key has no
   effect on one.
-- Soaking goes on, and reports go stale, during a pause and while the server is down.
+- Soak time passes, and reports go stale, during a pause and while the server is down.
+- A ring is held for `soaking` only if its soaked and soaking hosts would meet the quota. So the
+  hold may go back and forth with `awaiting_reports`, as hosts become `unconfirmed` and confirm.
 - A promotion, or a new reason for a hold, may show up a little late: 1 ms, and 0.2 ms for each host
   in the fleet. Pauses, withdrawals and late failures take effect at once.
-- The history has a hold when its reason changes, and not for each report.
+- The history has a hold when its reason changes, and not for each report. An entry that was saved
+  before tallies had `unconfirmed` keeps its figures, and has 0 for it.
 - No role includes another, so an administrator can't steer a rollout without issuing a release
   manager's token. Every person may read everything but the list of people.
 - A name has up to 253 letters, digits or `._+-`, and begins with a letter or a digit. A host's is

@@ -5,6 +5,9 @@ An HTTP service that moves software patches through rings, which are widening gr
 - **A patch advances** when its ring's quota of hosts have each run it for the soak time. A silent
   host counts against the quota, even after it's removed.
 - **Soaking starts** for each host at its first report of success. A failure starts it again.
+- **Soaking is finished** only by a success that arrives the full soak time later, or more. With a
+  soak of 0, the first is enough. A host whose time is up, but which hasn't reported since, is
+  `unconfirmed`, and counts against the quota like a silent one.
 - **A success goes stale** when its host hasn't repeated it for the ring's `stale_after_seconds`, a
   day by default. It then counts against the quota until it's repeated.
 - **A late failure** that leaves a passed ring with too few successes takes the patch back to that
@@ -37,6 +40,8 @@ This takes a patch through a ring of one host:
     call $AGENT GET /agent/offers
     call $AGENT PUT /agent/reports/$ID '{"outcome":"succeeded"}'
     sleep 3
+    call $AGENT PUT /agent/reports/$ID '{"outcome":"succeeded"}'
+    sleep 1
     call $RITA GET /rollouts/$ID/history
 
 ## Routes
@@ -62,9 +67,10 @@ Send a token as `authorization: Bearer TOKEN`. A new token is shown once, and on
 | | `PUT /agent/reports/:id` | `outcome`, which is `succeeded` or `failed`, and optionally `detail`. The id is the offer's `rollout` |
 | Anyone | `GET /healthz` | |
 
-A ring is held for `soaking`, `awaiting_reports` or `too_many_failures`. A list other than the rings
-is `{"items": […], "next": …}`, and takes `?limit=` and `?from=`, which is the previous page's
-`next`. A refusal is `{"error": CODE, "message": …}`.
+A host's standing is `silent`, `failed`, `stale`, `soaking`, `unconfirmed` or `soaked`, and a tally
+counts each. A ring is held for `soaking`, `awaiting_reports` or `too_many_failures`. A list other
+than the rings is `{"items": […], "next": …}`, and takes `?limit=` and `?from=`, which is the
+previous page's `next`. A refusal is `{"error": CODE, "message": …}`.
 
 ## What's proved, and what's tested
 
@@ -72,7 +78,8 @@ These are proved for every route and job, assuming that the store works as it sa
 checked before each change is saved.
 
 - A patch advances one ring at a time, only while it's running, and only if the quota of the hosts
-  counted in that ring have a fresh success that has lasted for the soak time.
+  counted in that ring have a fresh success that arrived at least the soak time after their first,
+  with no failure in between.
 - A rollout's soak times and quotas never change, and a host that's counted in a ring never stops
   counting there. A withdrawn rollout never moves or resumes.
 - A host's report is changed only by a request that's signed in as that host's agent, and is never

@@ -34,6 +34,9 @@ pub type Detail = Text where it.size <= 500
 // A host's latest report. It has been reporting this outcome, and no other, from `since` on.
 pub data Report { outcome: Outcome, detail: Detail, at: Moment, since: Moment }
 
+// Returns for how long the host is known to have had this outcome. Silence adds nothing to it.
+pub fn Report.lasted(self) -> Duration { @at - @since }
+
 // Returns the report that replaces `previous`.
 pub fn next_report(
   previous: Report?,
@@ -57,7 +60,8 @@ pub fn next_report(
 // A host's part in one rollout. `counts_in` is the position of the ring whose quota it's part of.
 pub data Seat { counts_in: Size?, report: Report? = none }
 
-pub type Standing = silent | failed | stale | soaking | soaked
+// A host is `unconfirmed` if its soak time is up, but it hasn't reported since then.
+pub type Standing = silent | failed | stale | soaking | unconfirmed | soaked
 
 pub fn Ring.standing(self, seat: Seat, now: Moment) -> Standing {
   claim (result is :soaked) == has_soaked(self, seat, now)
@@ -65,7 +69,8 @@ pub fn Ring.standing(self, seat: Seat, now: Moment) -> Standing {
   report = seat.report else return :silent
   if report.outcome is :failed { return :failed }
   if now - report.at >= @stale_after() { return :stale }
-  if now - report.since >= @soak() { :soaked } else { :soaking }
+  if now - report.since < @soak() { return :soaking }
+  if report.lasted() >= @soak() { :soaked } else { :unconfirmed }
 }
 
 // Returns when the host's standing will next change if it says no more, or none if it never will.
@@ -74,7 +79,7 @@ pub fn Ring.next_change(self, seat: Seat, now: Moment) -> Moment? {
   stale_at = report.at + @stale_after()
   match @standing(seat, now) {
     :soaking => min(report.since + @soak(), stale_at)
-    :soaked => stale_at
+    :unconfirmed | :soaked => stale_at
     :silent | :failed | :stale => none
   }
 }
@@ -89,12 +94,13 @@ spec fn has_soaked(ring: Ring, seat: Seat, now: Moment) -> Bool {
 
 // ## A whole ring
 
-// `soaked` has to reach `needed`. Each host is in just one of the last five counts.
+// `soaked` has to reach `needed`. Each host is in just one of the last six counts.
 pub data Tally is Json {
   hosts: Size,
   needed: Int,
   soaked: Size,
   soaking: Size,
+  unconfirmed: Size = 0,  // The default is for history entries that were saved without it.
   stale: Size,
   failed: Size,
   silent: Size,
@@ -110,6 +116,7 @@ pub fn Ring.tally(self, position: Size, seats: [Seat], now: Moment) -> Tally {
     needed: @needed(hosts),
     soaked: @count(position, seats, now, :soaked),
     soaking: @count(position, seats, now, :soaking),
+    unconfirmed: @count(position, seats, now, :unconfirmed),
     stale: @count(position, seats, now, :stale),
     failed: @count(position, seats, now, :failed),
     silent: @count(position, seats, now, :silent),

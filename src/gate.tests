@@ -11,17 +11,31 @@ fn reported(outcome: Outcome, after: Duration = 0s) -> Seat {
   Seat { counts_in: 0, report: next_report(none, outcome, "", start + after) }
 }
 
+// Returns the seat once its host has reported success again, this long after the start.
+fn Seat.confirmed(self, after: Duration) -> Seat {
+  Seat { ..self, report: next_report(@report, :succeeded, "", start + after) }
+}
+
 test "a quota is rounded up, and always takes at least one success" {
   expect pilot.needed(0) == 1 and pilot.needed(1) == 1
   expect pilot.needed(4) == 2 and pilot.needed(5) == 3
 }
 
-test "a success soaks, and later goes stale" {
+test "a success that isn't repeated soaks, is left unconfirmed, and goes stale" {
   seat = reported(:succeeded)
   expect pilot.standing(seat, start + 1h - 1ms) == :soaking
-  expect pilot.standing(seat, start + 1h) == :soaked
-  expect pilot.standing(seat, start + 2h - 1ms) == :soaked
+  expect pilot.standing(seat, start + 1h) == :unconfirmed
+  expect pilot.standing(seat, start + 2h - 1ms) == :unconfirmed
   expect pilot.standing(seat, start + 2h) == :stale
+}
+
+test "a success that comes the whole soak time later finishes the soak, and later goes stale" {
+  expect pilot.standing(reported(:succeeded).confirmed(1h - 1us), start + 1h) == :unconfirmed
+
+  seat = reported(:succeeded).confirmed(1h)
+  expect pilot.standing(seat, start + 1h) == :soaked
+  expect pilot.standing(seat, start + 3h - 1ms) == :soaked
+  expect pilot.standing(seat, start + 3h) == :stale
 }
 
 test "a clock that's set back doesn't finish a soak" {
@@ -41,22 +55,33 @@ test "repeating a success keeps it fresh, and a failure starts the soak again" {
 test "a tally has each of the ring's hosts once, and no other ring's" {
   seats = [
     reported(:succeeded),
+    reported(:succeeded).confirmed(1h),
     reported(:succeeded, after: 1h),
     reported(:succeeded, after: 2h),
     reported(:failed),
     Seat { counts_in: 0 },
-    Seat { ..reported(:succeeded, after: 1h), counts_in: 1 },
-    Seat { ..reported(:succeeded, after: 1h), counts_in: none },
+    Seat { ..reported(:succeeded).confirmed(1h), counts_in: 1 },
+    Seat { ..reported(:succeeded).confirmed(1h), counts_in: none },
   ]
 
-  expect pilot.tally(0, seats, start + 2h)
-    == Tally { hosts: 5, needed: 3, soaked: 1, soaking: 1, stale: 1, failed: 1, silent: 1 }
+  expect pilot.tally(0, seats, start + 2h) == Tally {
+    hosts: 6,
+    needed: 3,
+    soaked: 1,
+    soaking: 1,
+    unconfirmed: 1,
+    stale: 1,
+    failed: 1,
+    silent: 1,
+  }
 }
 
 test "a hold says what the ring is waiting for" {
-  (good, bad, quiet) = (reported(:succeeded), reported(:failed), Seat { counts_in: 0 })
+  (fresh, bad, quiet) = (reported(:succeeded), reported(:failed), Seat { counts_in: 0 })
+  good = fresh.confirmed(1h)
   expect pilot.tally(0, [good, quiet], start + 1h).hold() is none
-  expect pilot.tally(0, [good, quiet], start).hold() == :soaking
+  expect pilot.tally(0, [fresh, quiet], start).hold() == :soaking
+  expect pilot.tally(0, [fresh, bad], start + 1h).hold() == :awaiting_reports
   expect pilot.tally(0, [good, quiet, bad], start + 1h).hold() == :awaiting_reports
   expect pilot.tally(0, [good, bad, bad], start + 1h).hold() == :too_many_failures
   expect pilot.tally(0, [], start + 1h).hold() is not none

@@ -159,7 +159,7 @@ test "a rollout starts in the first ring, with every host silent" {
     expect shown.text_at("rings.0.state") == "open" and shown.text_at("rings.1.state") == "closed"
     expect shown.text_at("rings.0.hold") == "awaiting_reports"
     expect shown.json_at("rings.0.tally")
-      == `{"hosts":3,"needed":2,"soaked":0,"soaking":0,"stale":0,"failed":0,"silent":3}`
+      == `{"hosts":3,"needed":2,"soaked":0,"soaking":0,"unconfirmed":0,"stale":0,"failed":0,"silent":3}`
     expect admin().get("/rollouts").text_at("items.0.id") == scene.id
     expect admin().get("/rollouts/unknown").status() == 404
   })
@@ -224,7 +224,7 @@ test "a host counts once, by its latest report" {
 
     _ = scene.report("t1", "failed")
     expect scene.show().json_at("rings.0.tally")
-      == `{"hosts":3,"needed":2,"soaked":0,"soaking":0,"stale":0,"failed":1,"silent":2}`
+      == `{"hosts":3,"needed":2,"soaked":0,"soaking":0,"unconfirmed":0,"stale":0,"failed":1,"silent":2}`
     expect scene.action("t1") == "retry"
   })
 }
@@ -257,10 +257,17 @@ fn Scene.ring(self) -> Text {
   if shown.json_at("is_complete") == "true" { "complete" } else { shown.text_at("ring") }
 }
 
-// Has these hosts report success, and waits out the soak.
-fn Scene.soak(self, hosts: [Str]) {
+// Has these hosts report success, and waits for the review that follows.
+fn Scene.succeed(self, hosts: [Str]) {
   for host in hosts { expect @report(host).status() == 204 }
-  wait(1h + 5s)
+  wait(100ms)
+}
+
+// Has these hosts report success, wait out the soak, and report it again.
+fn Scene.soak(self, hosts: [Str]) {
+  @succeed(hosts)
+  wait(1h)
+  @succeed(hosts)
 }
 
 test "a patch goes through each ring in turn" {
@@ -286,6 +293,8 @@ test "time alone doesn't promote a patch, and the soak counts from each host's s
     wait(59m)
     expect scene.ring() == "test" and scene.show().text_at("rings.0.hold") == "soaking"
     wait(65s)
+    expect scene.ring() == "test"
+    scene.succeed(["t2"])
     expect scene.ring() == "pilot"
   })
 }
@@ -311,14 +320,17 @@ test "a success that has gone stale counts only once it's confirmed" {
   })
 }
 
-test "a soak that ends while the server is down counts, unless the reports have gone stale" {
+test "a soak goes on, and a report goes stale, while the server is down" {
   downtime = each(2h, 25h)
   with_rollout(scene => {
-    for host in ["t1", "t2"] { _ = scene.report(host) }
+    scene.soak(["t1"])
+    _ = scene.report("t2")
     kill()
     wait(downtime)
     start([])
     wait(5s)
+    expect scene.ring() == "test"
+    scene.succeed(["t2"])
     expect scene.ring() == if downtime == 2h { "pilot" } else { "test" }
   })
 }
@@ -342,16 +354,18 @@ test "an auditor reads why a patch was held, and why it advanced" {
     }
 
     wait(2h)
+    scene.succeed(["t1", "t2"])
     expect scene.events() == [
-      "started", "awaiting_reports", "too_many_failures", "soaking", "advanced", "awaiting_reports",
+      "started", "awaiting_reports", "too_many_failures", "soaking", "awaiting_reports", "advanced",
+      "awaiting_reports",
     ]
 
     entries = person("aud", "auditor").get("/rollouts/{scene.id}/history")
     expect entries.text_at("items.0.by") == "person:rita"
-    expect entries.text_at("items.4.ring.name") == "test"
-    expect entries.int_at("items.4.ring.soak_seconds") == 3_600
-    expect entries.json_at("items.4.tally")
-      == `{"hosts":3,"needed":2,"soaked":2,"soaking":0,"stale":0,"failed":0,"silent":1}`
+    expect entries.text_at("items.5.ring.name") == "test"
+    expect entries.int_at("items.5.ring.soak_seconds") == 3_600
+    expect entries.json_at("items.5.tally")
+      == `{"hosts":3,"needed":2,"soaked":2,"soaking":0,"unconfirmed":0,"stale":0,"failed":0,"silent":1}`
     expect scene.agent("t1").get("/rollouts/{scene.id}/history").status() == 403
   })
 }
@@ -429,8 +443,10 @@ test "a late failure that leaves a ring short closes the later rings, until it p
 
     _ = scene.report("t1")
     wait(59m)
+    scene.succeed(["t1"])
     expect scene.ring() == "test"
     wait(2m)
+    scene.succeed(["t1"])
     expect scene.ring() == "fleet" and scene.action("f1") == "retry"
   })
 }
@@ -499,7 +515,7 @@ test "a host that's enrolled again counts once, and has to install and soak the 
     expect scene.action("t1") == "install"
     _ = scene.report("t1")
     expect scene.show().json_at("rings.0.tally")
-      == `{"hosts":3,"needed":2,"soaked":0,"soaking":1,"stale":0,"failed":0,"silent":2}`
+      == `{"hosts":3,"needed":2,"soaked":0,"soaking":1,"unconfirmed":0,"stale":0,"failed":0,"silent":2}`
   })
 }
 
@@ -653,7 +669,7 @@ test "reports that arrive together count each host once" {
     statuses = simulate(only: [], () => tasks.map_index(4, i => scene.report(hosts[i]).status()))
     expect statuses == [204, 204, 204, 204]
     expect scene.show().json_at("rings.0.tally")
-      == `{"hosts":3,"needed":2,"soaked":0,"soaking":2,"stale":0,"failed":0,"silent":1}`
+      == `{"hosts":3,"needed":2,"soaked":0,"soaking":2,"unconfirmed":0,"stale":0,"failed":0,"silent":1}`
   })
 }
 
@@ -697,14 +713,22 @@ test "whatever fails, an acknowledged report is kept" {
     }
 
     wait(1h + 5s)
+    scene.succeed(hosts)
     expect scene.ring() == "pilot"
   })
 }
 
+// The faults begin just as the review that promotes the patch comes due. The pause puts that off
+// until the reports are in the store's files and out of its cache, so that it has to read the disk.
 fn expect_one_advance(despite_faults: fn()) {
   with_rollout(scene => {
-    for host in ["t1", "t2"] { _ = scene.report(host) }
-    wait(59m)
+    _ = scene.steer("pause")
+    scene.soak(["t1", "t2"])
+    wait(2h)
+    kill()
+    start([])
+    wait(1m)
+    expect scene.steer("resume").text_at("ring") == "test"
     despite_faults()
     wait(5m)
     expect scene.ring() == "pilot" and scene.events().count(event => event == "advanced") == 1
@@ -713,7 +737,7 @@ fn expect_one_advance(despite_faults: fn()) {
 
 test "a patch advances just once through crashes and power failures" {
   set_time_limit(120s)
-  expect_one_advance(() => simulate(except: [:error], () => wait(2m)))
+  expect_one_advance(() => simulate(except: [:error], () => wait(5s)))
 }
 
 // The store ends a review whose read of the disk fails, and a simulation counts that as a panic.
@@ -722,7 +746,7 @@ test "a patch advances just once through errors of the disk" {
   set_time_limit(120s)
   expect_one_advance(() => {
     sim.allow_panics(20)
-    simulate(only: [:error], () => wait(2m))
+    simulate(only: [:error], () => wait(5s))
   })
 }
 

@@ -21,6 +21,8 @@ fn main() {
     manager = service.add_manager()
     id = service.roll_out(manager, "KB1")
 
+    _ = tasks.map(agents[..needed], 32, token => report(token, id, "succeeded"))
+    _ = tasks.sleep(1s)  // the soak
     _ = tasks.map(agents[1..needed], 32, token => report(token, id, "succeeded"))
     _ = exec.stop(server, :kill, 0s)
     server = service.start()
