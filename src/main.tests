@@ -573,6 +573,24 @@ test "a host that's removed just after its one success hasn't soaked" {
   })
 }
 
+// At 0 seconds t1 to t4 succeed, and at 5 t1 and t2 do again, which meets the quota of 50%.
+fn with_half_confirmed(steps: fn(Scene)) {
+  with_quick_rollout([("test", 4), ("fleet", 1)], quota: 50, scene => {
+    scene.succeed(["t1", "t2", "t3", "t4"])
+    wait(5s)
+    scene.succeed(["t1", "t2"])
+    expect scene.ring() == "fleet"
+    steps(scene)
+  })
+}
+
+test "hosts that died while soaking don't hide the late failures of the others" {
+  with_half_confirmed(scene => {
+    for host in ["t1", "t2"] { _ = scene.report(host, "failed") }
+    expect scene.ring() == "test" and scene.action("f1") == ""
+  })
+}
+
 // ## Against the model
 
 type Machine = a | b | c | d | e | f
