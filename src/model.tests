@@ -59,11 +59,11 @@ pub fn Model.report(edit self, name: Str, is_success: Bool) -> Int {
   machine.is_rebuilt = false
   @machines[name] = machine
 
-  for earlier in 0..@passed {
-    if not @meets_quota(earlier, other => other.good_since is not none) {
-      @passed = earlier
-      break
-    }
+  if not is_success
+      and machine.counts_in is some(earlier)
+      and earlier < @passed
+      and not @meets_quota(earlier, other => other.has_finished) {
+    @passed = earlier
   }
 
   204

@@ -1,0 +1,66 @@
+import server/saved_state
+import ./gate { Percent }
+import ./state { Host }
+
+type Machine = a | b | c | d | e | f
+type Soak = Int where 0 <= it <= 3
+
+// A report that comes this many half seconds after the one before it.
+type Gap = Int where 0 <= it <= 4
+data Said { host: Machine, gap: Gap, is_success: Bool }
+
+// Hosts a to d count in the ring "test" of rollout "r", and e and f in the next. The patch has
+// reached both, and is back in "test".
+fn with_two_rings(soak_seconds: Soak, quota_percent: Percent) -> State {
+  var state = State {}
+  rings = ["test", "fleet"].map(name => Ring { name, soak_seconds, quota_percent })
+  for host in Machine.all {
+    position = if host is :e | :f { 1 } else { 0 }
+    state.hosts.put(host.name, Host {
+      ring: rings[position].name,
+      token_hash: host.name,
+      enrolled_at: Moment.epoch(),
+    })
+
+    state.seats.put(("r", host.name), Seat { counts_in: position })
+  }
+
+  state.rollouts.put("r", Rollout { patch: "p", rings, most_passed: 1 })
+  state
+}
+
+fn say(edit state: State, host: Machine, outcome: Outcome, now: Moment) {
+  record(edit state, saved_state.fake_tx("host:{host.name}", now), "r", host.name, outcome, "")
+}
+
+// Host "a" fails once "test" has passed, whatever its hosts have said before, and however long ago.
+test "a late failure is judged by the hosts that finished their soak and haven't failed since" (
+  soak: Soak,
+  quota: Percent,
+  earlier: List<Said>,
+  is_much_later: Bool,
+) {
+  var state = with_two_rings(soak, quota), now = Moment.epoch()
+  var successes = Map<Machine, List<Moment>>()  // since each host's last failure
+  for said in earlier {
+    now += 500ms * said.gap
+    say(edit state, said.host, if said.is_success { :succeeded } else { :failed }, now)
+    edit times = successes.get_or_insert(said.host, [])
+    if said.is_success { times.push(now) } else { times.clear() }
+  }
+
+  _ = state.rollouts.update("r", rollout => rollout.passed = 1)
+  say(edit state, :a, :failed, now + if is_much_later { 100h } else { 0s })
+
+  finished = successes.count((host, times) => {
+    host is :b | :c | :d and times.any(time => time >= times[0] + 1s * soak)
+  })
+
+  if finished * 100 >= 4 * quota {
+    expect state.rollouts.get("r")?.passed == some(1)
+  } else {
+    expect state.rollouts.get("r")?.passed == some(0)
+    expect state.history.get(("r", 0))?.event is some(:fell_back(step))
+      and step.succeeded == finished
+  }
+}
