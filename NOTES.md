@@ -24,6 +24,7 @@ The brief leaves these open. Each says what the program does until the owner dec
 5. An auditor can read why a patch advanced or was held, and nobody can rewrite that.
 6. Only administrators arrange rings and hosts, and only release managers start, pause or withdraw
    rollouts.
+7. A host that falls silent before it has finished its soak never keeps a failing patch on offer.
 
 ## Other rules
 
@@ -39,14 +40,17 @@ The brief leaves these open. Each says what the program does until the owner dec
 - A removed host that had finished its soak counts as `soaked` until its last success goes stale.
   One that hadn't never does, unless it's enrolled again and soaks anew.
 - A host that's enrolled again under its old name is the same host to a quota. It's offered each
-  patch again, and its next success starts a new soak.
+  patch again, and its next success starts a new soak, which it has to finish before it counts again.
+- A passed ring is judged again only when one of its own hosts reports a failure. That goes too for
+  one that an older release passed on unconfirmed hosts.
 - A ring is known by its name. One that's added after a rollout has started gets the patch once
   that rollout is complete. A ring that has hosts can't be dropped.
 - A complete rollout stays on offer to new hosts and stragglers until it's paused or withdrawn.
 - A report is refused until its host's ring has opened, and after a withdrawal. It's accepted during
   a pause, and in a ring that a late failure has closed again.
 - Reports are timed by the server's clock, and the last to arrive wins. An idempotency key has no
-  effect on one.
+  effect on one. If the clock is set back, a host that then reports may have to finish its soak
+  again.
 - Soak time passes, and reports go stale, during a pause and while the server is down.
 - A ring is held for `soaking` only if its soaked and soaking hosts would meet the quota. So the
   hold may go back and forth with `awaiting_reports`, as hosts become `unconfirmed` and confirm.

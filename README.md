@@ -10,8 +10,9 @@ An HTTP service that moves software patches through rings, which are widening gr
   `unconfirmed`, and counts against the quota like a silent one.
 - **A success goes stale** when its host hasn't repeated it for the ring's `stale_after_seconds`, a
   day by default. It then counts against the quota until it's repeated.
-- **A late failure** that leaves a passed ring with too few successes takes the patch back to that
-  ring. Later rings close, and each has to pass again. Age alone never undoes a pass.
+- **A late failure** takes the patch back to a ring that had passed, if too few of that ring's hosts
+  have finished their soak and haven't failed since. Only those are in the history's `succeeded`.
+  Later rings close, and each has to pass again. Age alone never undoes a pass.
 
 NOTES.md has the finer points, and the questions that the brief leaves open.
 

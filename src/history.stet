@@ -11,6 +11,7 @@ pub data Advanced { ring: Ring, tally: Tally }
 pub data Held { because: Hold, ring: Ring, tally: Tally }
 
 // A failure on `host` left `ring`, which had passed, with fewer successes than it needs.
+// `succeeded` counts the hosts that had finished their soak, and hadn't failed since.
 pub data FellBack { ring: Ring, host: Text, detail: Text, succeeded: Int, needed: Int }
 
 pub type Reason = Text where not it.is_blank() and it.size <= 1_000, "must be 1 to 1,000 bytes"

@@ -114,11 +114,12 @@ pub fn record(
   }
 }
 
-// A ring that has passed has to keep its quota of successes, though they no longer go stale. If it
-// hasn't, this returns how many it has and how many it needs.
+// A ring that has passed has to keep its quota of hosts that have finished their soak, though they
+// no longer go stale. If it hasn't, this returns how many it has and how many it needs.
 fn shortfall(state: State, id: Str, position: Size, ring: Ring) -> (Int, Int)? {
   hosts = Size(state.seats.count_by(it => it.counted, (id, position)))
-  succeeded = state.seats.count_by(it => it.succeeded, (id, position))
+  successes = state.seats.all_by(it => it.succeeded).under((id, position))
+  succeeded = successes.from((id, position, ring.soak().micros())).count()
   needed = ring.needed(hosts)
   if succeeded < needed { (succeeded, needed) } else { none }
 }

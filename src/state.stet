@@ -83,14 +83,17 @@ RolloutIndexes is store.Indexes<Text, Rollout> {
   }
 }
 
-// Both are by rollout and the ring's position.
-pub data SeatIndexes { counted: store.Index<(Text, Int)>, succeeded: store.Index<(Text, Int)> }
+// Both are by rollout and the ring's position. A seat doesn't know its ring's soak time, so
+// `succeeded` then goes by how many microseconds the success has lasted.
+pub data SeatIndexes { counted: store.Index<(Text, Int)>, succeeded: store.Index<(Text, Int, Int)> }
 
 SeatIndexes is store.Indexes<(Text, Text), Seat> {
   fn add_keys(edit self, key: (Text, Text), seat: Seat) {
     position = seat.counts_in else return
     @counted.add((key.0, position))
-    if seat.report?.outcome == some(:succeeded) { @succeeded.add((key.0, position)) }
+    if seat.report is some(report) and report.outcome is :succeeded {
+      @succeeded.add((key.0, position, report.lasted().micros()))
+    }
   }
 }
 
