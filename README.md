@@ -13,6 +13,8 @@ An HTTP service that moves software patches through rings, which are widening gr
 - **A late failure** takes the patch back to a ring that had passed, if too few of that ring's hosts
   have finished their soak and haven't failed since. Only those are in the history's `succeeded`.
   Later rings close, and each has to pass again. Age alone never undoes a pass.
+- **A host is asked to `confirm`** its success while the patch is in its ring, and after that until
+  it has finished its soak.
 
 NOTES.md has the finer points, and the questions that the brief leaves open.
 

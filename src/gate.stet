@@ -37,6 +37,11 @@ pub data Report { outcome: Outcome, detail: Detail, at: Moment, since: Moment }
 // Returns for how long the host is known to have had this outcome. Silence adds nothing to it.
 pub fn Report.lasted(self) -> Duration { @at - @since }
 
+// Returns whether this is a success that has finished its host's soak, however long ago.
+pub fn Ring.is_finished_by(self, report: Report) -> Bool {
+  report.outcome is :succeeded and report.lasted() >= @soak()
+}
+
 // Returns the report that replaces `previous`.
 pub fn next_report(
   previous: Report?,
@@ -70,7 +75,7 @@ pub fn Ring.standing(self, seat: Seat, now: Moment) -> Standing {
   if report.outcome is :failed { return :failed }
   if now - report.at >= @stale_after() { return :stale }
   if now - report.since < @soak() { return :soaking }
-  if report.lasted() >= @soak() { :soaked } else { :unconfirmed }
+  if @is_finished_by(report) { :soaked } else { :unconfirmed }
 }
 
 // Returns when the host's standing will next change if it says no more, or none if it never will.

@@ -101,5 +101,6 @@ pub fn Model.action(self, name: Str) -> Text {
   if @is_paused or not is_open { return "" }
   if machine.is_rebuilt { return "install" }
   if machine.good_since is none { return "retry" }
-  if machine.counts_in == some(@passed) { "confirm" } else { "" }
+  counts_in = machine.counts_in else return ""
+  if counts_in == @passed or not machine.has_finished { "confirm" } else { "" }
 }

@@ -97,11 +97,12 @@ pub fn Rollout.action_for(self, ring_name: Str, seat: Seat?) -> Action? {
   is_open = @position_of(ring_name) <= @passed and (seat?.counts_in else 0) <= @passed
   if @status is not :running or not is_open { return none }
 
-  match seat?.report?.outcome {
-    none => :install
-    some(:failed) => :retry
-    some(:succeeded) => if @waits_on(seat) { :confirm } else { none }
-  }
+  report = seat?.report else return :install
+  if report.outcome is :failed { return :retry }
+
+  // Once its ring has passed, a host that hasn't finished its soak still matters to a late failure.
+  position = try seat?.counts_in
+  if @waits_on(seat) or not @rings[position].is_finished_by(report) { :confirm } else { none }
 }
 
 // The rollout is running, and every ring that comes before this one has been passed.

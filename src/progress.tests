@@ -15,9 +15,24 @@ test "a host installs a patch once its ring opens, and even after the ring has p
   expect after_passing(each(1, 2)).action_for("fleet", seat_in(1, :failed)) == :retry
 }
 
-test "a host confirms its success only until its ring has passed" {
-  expect after_passing(0).action_for("test", seat_in(0, :succeeded)) == :confirm
-  expect after_passing(1).action_for("test", seat_in(0, :succeeded)) is none
+// Returns the seat of a host whose latest success came this long after its first.
+fn confirmed_after(time: Duration) -> Seat {
+  first = seat_in(0, :succeeded)
+  Seat { ..first, report: next_report(first.report, :succeeded, "", Moment.epoch() + time) }
+}
+
+test "a host confirms its success until its ring has passed and it has finished its soak" {
+  expect after_passing(0).action_for("test", confirmed_after(each(0s, 60s))) == :confirm
+  expect after_passing(each(1, 2)).action_for("test", confirmed_after(60s - 1us)) == :confirm
+  expect after_passing(each(1, 2)).action_for("test", confirmed_after(60s)) is none
+}
+
+test "a host's soak is that of the ring that it counts in, and one that doesn't count has none" {
+  var rollout = after_passing(2)
+  rollout.rings[1].soak_seconds = 0
+  expect rollout.action_for("fleet", confirmed_after(0s)) == :confirm
+  expect rollout.action_for("test", seat_in(1, :succeeded)) is none
+  expect rollout.action_for("test", Seat { ..confirmed_after(0s), counts_in: none }) is none
 }
 
 test "a host that was moved waits for both its rings" {
