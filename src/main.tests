@@ -563,13 +563,102 @@ test "a patch that kills each host after its first success stays in the first ri
   })
 }
 
-test "a host that's removed just after its one success hasn't soaked" {
+// Returns how many of the first ring's hosts have this standing.
+fn Scene.count(self, standing: Str) -> Int { @show().int_at("rings.0.tally.{standing}") }
+
+// Returns a field of the history's last entry of this kind.
+fn Scene.recorded(self, event: Str, field: Str) -> Int {
+  index = @events().find_last_where(it => it == event) else panic("there's no such entry")
+  @manager.get("/rollouts/{@id}/history").int_at("items.{index}.{field}")
+}
+
+test "a ring waits for its unconfirmed hosts, and passes when the last of them reports" {
+  with_quick_rollout([("test", 3), ("fleet", 1)], scene => {
+    scene.succeed(["t1", "t2", "t3"])
+    wait(2s)
+    expect scene.show().text_at("rings.0.hold") == "soaking" and scene.count("soaking") == 3
+
+    wait(4s)
+    expect scene.ring() == "test" and scene.show().text_at("rings.0.hold") == "awaiting_reports"
+    expect scene.show().json_at("rings.0.tally")
+      == `{"hosts":3,"needed":3,"soaked":0,"soaking":0,"unconfirmed":3,"stale":0,"failed":0,"silent":0}`
+    expect scene.events().last_items(2) == ["soaking", "awaiting_reports"]
+    results = scene.manager.get("/rollouts/{scene.id}/results")
+    for i in 1..=3 {
+      expect results.text_at("items.{i}.standing") == "unconfirmed"
+    }
+
+    expect scene.action("f1") == ""
+
+    wait(1s)
+    scene.succeed(["t1", "t2"])
+    expect scene.ring() == "test" and scene.count("soaked") == 2 and scene.count("unconfirmed") == 1
+
+    wait(1s)
+    scene.succeed(["t3"])
+    expect scene.recorded("advanced", "tally.soaked") == 3 and scene.action("f1") == "install"
+  })
+}
+
+test "an early success doesn't finish a soak, nor does one that follows a failure" {
   with_quick_rollout([("test", 1), ("fleet", 1)], scene => {
-    _ = scene.report("t1")
+    for _ in 0..2 {
+      scene.succeed(["t1"])
+      wait(3s)
+    }
+
+    expect scene.count("unconfirmed") == 1
+    wait(1s)
+    _ = scene.report("t1", "failed")
+    for gap in [1s, 2s] {
+      wait(gap)
+      scene.succeed(["t1"])
+    }
+
+    wait(1s)
+    expect scene.ring() == "test" and scene.count("soaking") == 1
+    wait(2s)
+    scene.succeed(["t1"])
+    expect scene.ring() == "fleet"
+  })
+}
+
+test "a host that's removed just after its one success hasn't soaked, and starts again if it's back" {
+  with_quick_rollout([("test", 1), ("fleet", 1)], first => {
+    _ = first.report("t1")
     wait(1s)
     expect admin().delete("/hosts/t1").status() == 204
     wait(5s)
-    expect scene.ring() == "test" and scene.show().int_at("rings.0.tally.soaked") == 0
+    expect first.ring() == "test" and first.count("soaked") == 0 and first.count("unconfirmed") == 1
+
+    wait(1s)
+    scene = first.with_host("t1", "test")
+    scene.succeed(["t1"])
+    expect scene.ring() == "test" and scene.count("soaking") == 1
+    wait(5s)
+    scene.succeed(["t1"])
+    expect scene.ring() == "fleet"
+  })
+}
+
+test "a stale host isn't also unconfirmed, and its next success can finish its soak" {
+  with_quick_rollout([("test", 1), ("fleet", 1)], stale_after: 2s, scene => {
+    scene.succeed(["t1"])
+    for _ in 0..2 {
+      wait(3s)
+      expect scene.count("stale") == 1 and scene.count("unconfirmed") == 0
+    }
+
+    wait(1s)
+    scene.succeed(["t1"])
+    expect scene.ring() == "fleet"
+  })
+}
+
+test "with no soak time, one success is enough" {
+  with_quick_rollout([("test", 1), ("fleet", 1)], soak: 0s, scene => {
+    scene.succeed(["t1"])
+    expect scene.ring() == "fleet" and scene.action("t1") == ""
   })
 }
 
@@ -588,6 +677,29 @@ test "hosts that died while soaking don't hide the late failures of the others" 
   with_half_confirmed(scene => {
     for host in ["t1", "t2"] { _ = scene.report(host, "failed") }
     expect scene.ring() == "test" and scene.action("f1") == ""
+  })
+}
+
+test "a late failure is judged without the hosts that have yet to confirm" {
+  with_half_confirmed(scene => {
+    expect ["t1", "t2", "t3", "t4"].map(host => scene.action(host))
+      == ["", "", "confirm", "confirm"]
+    wait(2s)
+    _ = scene.report("t1", "failed")
+    expect scene.ring() == "test" and scene.action("f1") == ""
+    expect scene.recorded("fell_back", "succeeded") == 1
+      and scene.recorded("fell_back", "needed") == 2
+  })
+}
+
+test "a host that confirms after its ring has passed counts when a late failure is judged" {
+  with_half_confirmed(scene => {
+    wait(1s)
+    scene.succeed(["t3"])
+    expect scene.action("t3") == ""
+    wait(1s)
+    _ = scene.report("t1", "failed")
+    expect scene.ring() == "fleet" and scene.action("f1") == "install"
   })
 }
 
