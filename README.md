@@ -91,11 +91,13 @@ checked before each change is saved.
   the history, and no entry is ever changed or removed.
 
 It's also proved that an offer is made only while the rollout is running and the host's present
-ring is open, that a silent host never helps a patch through, and that a review of a rollout
-advances it whenever the quota and the soak time are met.
+ring is open, that a silent host never helps a patch through, nor one that hasn't been heard from
+since its soak time ended, and that a review of a rollout advances it whenever the quota and the
+soak time are met.
 
 Which role may change what is checked on each change, and tested. These are only tested: that each
 host is counted in the right ring to begin with, that a review comes on time and reads the right
-rollout's reports, late failures, the figures and holds in the history, and signing in. The tests
-compare the server with a plain model, run it through races, crashes and disk faults, and take the
-built program to 50,000 hosts and to 5,000 rollouts.
+rollout's reports, late failures and which hosts they're judged by, who is asked to `confirm`, the
+figures and holds in the history, and signing in. The tests compare the server with a plain model,
+run it through races, crashes and disk faults, and take the built program to 50,000 hosts and to
+5,000 rollouts.
