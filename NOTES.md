@@ -40,8 +40,8 @@ The brief leaves these open. Each says what the program does until the owner dec
 - A removed host that had finished its soak counts as `soaked` until its last success goes stale.
   One that hadn't never does, unless it's enrolled again and soaks anew.
 - A host that's enrolled again under its old name is the same host to a quota. It's offered each
-  patch again, and its next success starts a new soak. Until it finishes that, it doesn't help the
-  quota, even when a late failure is judged.
+  patch again, and its next success starts a new soak. Its old report stands until then. From then
+  until it finishes the new soak it doesn't help the quota, even when a late failure is judged.
 - A passed ring is judged again only when one of its own hosts reports a failure. That goes too for
   one that an older release passed on unconfirmed hosts.
 - A ring is known by its name. One that's added after a rollout has started gets the patch once
