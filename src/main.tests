@@ -200,10 +200,14 @@ fn Scene.report(self, host: Str, outcome: Str = "succeeded") -> Reply {
   @agent(host).put("/agent/reports/{@id}", json.object().put("outcome", outcome).finish())
 }
 
-// Returns what the host's agent is told to do, or "" if it's offered nothing.
+// Returns what the host's agent is told to do about this rollout, or "" if it isn't offered it.
 fn Scene.action(self, host: Str) -> Text {
   offers = @agent(host).get("/agent/offers")
-  if offers.int_at("items.size") == 0 { "" } else { offers.text_at("items.0.action") }
+  for i in 0..offers.int_at("items.size") {
+    if offers.text_at("items.{i}.rollout") == @id { return offers.text_at("items.{i}.action") }
+  }
+
+  ""
 }
 
 test "only the first ring's hosts are offered a new patch, or may report on it" {
@@ -700,6 +704,77 @@ test "a host that confirms after its ring has passed counts when a late failure 
     wait(1s)
     _ = scene.report("t1", "failed")
     expect scene.ring() == "fleet" and scene.action("f1") == "install"
+  })
+}
+
+// ## Data that the first release saved
+
+// fixtures/record.sh says what happened to each of its rollouts. The test's clock is weeks later.
+const first_release = embed "../fixtures/first_release/data/"
+const told_by_first_release: [u8] = embed "../fixtures/first_release/told.json"
+
+fn with_old_rollout(patch: Str, steps: fn(Scene)) {
+  told = json.parse(told_by_first_release)
+  paths = first_release.map(((name, _)) => "data/{name}")
+  files = List.filled_by(paths.size, i => (paths[i][..], first_release[i].1))
+  scenarios.run(main, settings: server_settings(), files: files, () => {
+    var agents = Map<Text, TestClient>()
+    for host in ["t1", "t2", "t3", "t4", "f1"] {
+      agents[host] = with_token(host, told.at("tokens").at(host).text())
+    }
+
+    manager = with_token("rita", told.at("tokens").at("rita").text())
+    wait(5s)
+    steps(Scene { manager, agents, id: told.at(patch).at("id").text() })
+  })
+}
+
+test "the first release's history keeps its figures, and has 0 for unconfirmed" {
+  patch = each("KB1", "KB2", "KB3")
+  with_old_rollout(patch, scene => {
+    told = json.parse(told_by_first_release)
+    entries = scene.manager.get("/rollouts/{scene.id}/history")
+    old_entries = told.at(patch).at("history").at("items").list(entry => entry.json())
+    expect old_entries.size >= 3 and not old_entries.any(entry => entry.contains("unconfirmed"))
+    for i, entry in old_entries {
+      expect entries.json_at("items.{i}") == entry.replace(`"stale":`, `"unconfirmed":0,"stale":`)
+    }
+  })
+}
+
+test "a ring that the first release passed on unconfirmed hosts stays passed until one fails" {
+  with_old_rollout("KB2", scene => {
+    expect scene.ring() == "fleet" and scene.count("unconfirmed") == 4
+    expect scene.action("f1") == "install" and scene.action("t1") == "confirm"
+
+    _ = scene.report("t1", "failed")
+    expect scene.ring() == "test" and scene.action("f1") == ""
+    expect scene.recorded("fell_back", "succeeded") == 0
+  })
+}
+
+// The first release's index of successes didn't say how long each had lasted.
+test "soaks that were finished under the first release count when a late failure is judged" {
+  with_old_rollout("KB1", scene => {
+    _ = scene.report("t3", "failed")
+    expect scene.ring() == "fleet" and scene.action("t1") == ""
+
+    _ = scene.report("t1", "failed")
+    expect scene.ring() == "test" and scene.recorded("fell_back", "succeeded") == 1
+  })
+}
+
+test "a soak that began under the first release needs confirming, and then goes on to the end" {
+  with_old_rollout("KB3", scene => {
+    expect scene.ring() == "test"
+      and scene.events().last_items(2) == ["soaking", "awaiting_reports"]
+    expect scene.recorded("awaiting_reports", "tally.unconfirmed") == 2
+
+    scene.succeed(["t1", "t2"])
+    scene.soak(["f1"])
+    kill()
+    start([])
+    expect scene.ring() == "complete"
   })
 }
 
