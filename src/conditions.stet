@@ -1,0 +1,83 @@
+// What each of `State.rules` tests.
+part of state
+
+fn is_same_set_up(before: State, after: State) -> Bool {
+  after.people.all_changes(before.people, (_, _, _) => false)
+    and after.rings.all_changes(before.rings, (_, _, _) => false)
+    and after.hosts.all_changes(before.hosts, (_, _, _) => false)
+}
+
+fn is_each_in_a_ring(before: State, after: State) -> Bool {
+  after.hosts.all_new_values(before.hosts, host => host.ring, ring => after.has_ring(ring))
+    and after.rings.all_old_rows(before.rings, ring => {
+      after.has_ring(ring.name) or after.hosts.count_by(it => it.ring, ring.name) == 0
+    })
+}
+
+fn are_terms_fixed(before: State, after: State) -> Bool {
+  after.rollouts.all_changes(before.rollouts, (_, was, saved) => {
+    earlier = was else return true
+    saved is some(later) and later.patch == earlier.patch and later.rings == earlier.rings
+  })
+}
+
+fn is_each_advance_earned(before: State, after: State, now: Moment) -> Bool {
+  after.rollouts.all_changes(before.rollouts, (id, was, saved) => {
+    later = saved else return true
+    earlier = was else return later.passed == 0
+    later.passed <= earlier.passed
+      or (later.passed == earlier.passed + 1
+        and earlier.has_earned_advance(after.seats_of(id), now))
+  })
+}
+
+fn are_seats_fixed(before: State, after: State) -> Bool {
+  after.seats.all_changes(before.seats, (_, was, saved) => {
+    earlier = was else return true
+    saved is some(later) and later.counts_in == earlier.counts_in
+  })
+}
+
+fn is_each_report_from(before: State, after: State, speaker: HostName?) -> Bool {
+  after.seats.all_changes(before.seats, ((_, host), was, saved) => {
+    was?.report == saved?.report or speaker == some(host)
+  })
+}
+
+// A new report has the present time, and claims no longer a run than its host has had.
+fn is_each_report_dated(before: State, after: State, now: Moment) -> Bool {
+  after.seats.all_changes(before.seats, (_, was, saved) => {
+    if was?.report == saved?.report { return true }
+    report = saved?.report else return false
+    is_continued = was?.report is some(earlier)
+      and earlier.outcome == report.outcome
+      and earlier.since == report.since
+    report.at == now and (report.since == now or is_continued)
+  })
+}
+
+fn is_each_step_explained(before: State, after: State) -> Bool {
+  after.rollouts.all_changes(before.rollouts, (id, was, saved) => {
+    later = saved else return true
+    if was?.passed == some(later.passed) and was?.status == some(later.status) { return true }
+    key = (id, was?.history_size else 0)
+    not before.history.has(key)
+      and after.history.get(key) is some(entry)
+      and explains(entry, was, later)
+  })
+}
+
+// Returns whether this entry describes the step that a rollout took from `was` to `later`.
+fn explains(entry: Entry, was: Rollout?, later: Rollout) -> Bool {
+  earlier = was else return entry.event is :started(_)
+  match entry.event {
+    :advanced(step) =>
+      later.passed > earlier.passed and earlier.rings.get(earlier.passed) == some(step.ring)
+    :fell_back(step) =>
+      later.passed < earlier.passed and later.rings.get(later.passed) == some(step.ring)
+    :paused(_) => later.status is :paused
+    :resumed(_) => later.status is :running
+    :withdrawn(_) => later.status is :withdrawn
+    :started(_) | :held(_) => false
+  }
+}
