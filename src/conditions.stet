@@ -81,3 +81,65 @@ fn explains(entry: Entry, was: Rollout?, later: Rollout) -> Bool {
     :started(_) | :held(_) => false
   }
 }
+
+fn is_each_start_as_arranged(before: State, after: State) -> Bool {
+  after.rollouts.all_changes(before.rollouts, (_, was, saved) => {
+    later = saved else return true
+    was is not none or later.rings == after.rings.all().values()
+  })
+}
+
+// ## Who counts
+
+// A new rollout counts every host, as a silent one, in the ring that the host is in.
+spec fn is_each_host_counted_at_start(before: State, after: State) -> Bool {
+  every id: Text, name: HostName {
+    if before.rollouts.row(id) is none
+        and after.rollouts.row(id) is some(rollout)
+        and after.hosts.row(name) is some(host) {
+      is_silent_in(after.seats.row((id, name)), rollout, host.ring)
+    }
+  }
+}
+
+// So does each rollout that has yet to pass the ring that a host is enrolled in or moved to, unless
+// the host has a seat there already.
+spec fn is_each_newcomer_counted(before: State, after: State) -> Bool {
+  every id: Text, name: HostName {
+    if after.hosts.row(name) is some(host)
+        and before.hosts.row(name)?.ring != some(host.ring)
+        and after.rollouts.row(id) is some(rollout)
+        and has_yet_to_pass(rollout, host.ring)
+        and before.seats.row((id, name)) is none {
+      is_silent_in(after.seats.row((id, name)), rollout, host.ring)
+    }
+  }
+}
+
+// Only a host that's enrolled begins to count, and only in its own ring, before that has passed.
+spec fn is_nobody_else_counted(before: State, after: State) -> Bool {
+  every id: Text, name: Text {
+    if before.seats.row((id, name)) is none
+        and after.seats.row((id, name)) is some(seat)
+        and seat.counts_in is not none {
+      HostName.of(name) is some(host_name)
+        and after.hosts.row(host_name) is some(host)
+        and after.rollouts.row(id) is some(rollout)
+        and has_yet_to_pass(rollout, host.ring)
+        and is_silent_in(seat, rollout, host.ring)
+    }
+  }
+}
+
+pub spec fn is_silent_in(found: Seat?, rollout: Rollout, ring_name: Str) -> Bool {
+  found is some(seat)
+    and seat.report is none
+    and seat.counts_in is some(position)
+    and position < rollout.rings.size
+    and rollout.rings[position].name == ring_name
+}
+
+pub spec fn has_yet_to_pass(rollout: Rollout, ring_name: Str) -> Bool {
+  rollout.status is not :withdrawn
+    and any i in rollout.passed..rollout.rings.size { rollout.rings[i].name == ring_name }
+}

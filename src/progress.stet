@@ -67,6 +67,9 @@ pub fn Rollout.fall_back(edit self, position: Size) {
 
 // A ring that was added after the rollout started comes after all the others.
 pub fn Rollout.position_of(self, ring_name: Str) -> Size {
+  claim result <= @rings.size and every i in 0..result { @rings[i].name != ring_name }
+  claim result == @rings.size or @rings[result].name == ring_name
+
   @rings.find_where(ring => ring.name == ring_name) else @rings.size
 }
 

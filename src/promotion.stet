@@ -5,7 +5,7 @@ import ./gate { next_report, Detail, Outcome, Ring, Seat }
 import ./history { Decision, Entry, Event, FellBack, Reason, Started }
 import ./names { HostName, Name }
 import ./progress { Rollout, Status }
-import ./state { State }
+import ./state { has_yet_to_pass, is_silent_in, State }
 
 const max_live_rollouts = 5_000
 
@@ -27,23 +27,71 @@ pub fn start(edit state: State, edit tx: Tx, patch: Name) -> Text {
   }
 
   id = tx.new_id()
-  for position, ring in rings {
-    for host in state.hosts.all_with_key(it => it.ring, ring.name).keys() {
-      state.seats.insert((id, host), Seat { counts_in: position })
-    }
-  }
-
   var rollout = Rollout { patch, rings }
+  seat_fleet(edit state, id, rollout)
   add_to_history(edit state, id, edit rollout, tx.now, :started(Started { by: tx.user_id }))
   ask_for_review(state, edit rollout, tx.now)
   state.rollouts.insert(id, rollout)
   id
 }
 
+// Counts each host in the ring that it's in.
+fn seat_fleet(edit state: State, id: Str, rollout: Rollout) {
+  claim every name: HostName {
+    if state.hosts.row(name) is some(host) {
+      is_silent_in(state.seats.row((id, name)), rollout, host.ring)
+    }
+  }
+
+  for row in state.hosts.all() {
+    invariant every name: HostName {
+      if state.hosts.row(name) is some(host) and _rest.rows_left().get(name) is none {
+        is_silent_in(state.seats.row((id, name)), rollout, host.ring)
+      }
+    }
+
+    // No other seat has changed.
+    invariant every key: (Text, Text) {
+      state.seats.row(key) == (old state).seats.row(key)
+        or (key.0 == id
+          and (old state).seats.row(key) is none
+          and HostName.of(key.1) is some(name)
+          and state.hosts.row(name) is some(host)
+          and is_silent_in(state.seats.row(key), rollout, host.ring))
+    }
+
+    position = row.read(host => rollout.position_of(host.ring))
+    if position == rollout.rings.size { panic("each host is in a ring") }
+    state.seats.insert((id, row.key()), Seat { counts_in: position })
+  }
+}
+
 // Counts a host that has just come into a ring, in each rollout that has yet to pass that ring and
 // doesn't have a seat for it already. A silent host can't help a patch, so no review is needed.
 pub fn seat_newcomer(edit state: State, host: HostName, ring_name: Name) {
-  for id in state.rollouts.all_with_key(it => it.unpassed_ring, ring_name).keys() {
+  claim every id: Text {
+    if state.rollouts.row(id) is some(rollout)
+        and has_yet_to_pass(rollout, ring_name)
+        and (old state).seats.row((id, host)) is none {
+      is_silent_in(state.seats.row((id, host)), rollout, ring_name)
+    }
+  }
+
+  ids = state.rollouts.all_with_key(it => it.unpassed_ring, ring_name).keys()
+  prove every id: Text {
+    if state.rollouts.row(id) is some(rollout) {
+      has_yet_to_pass(rollout, ring_name) == ids.has(id)
+    }
+  }
+
+  for done, id in ids {
+    invariant every i in 0..done { state.seats.row((ids[i], host)) is not none }
+    invariant every other: Text {
+      state.seats.row((other, host)) == (old state).seats.row((other, host))
+        or (state.rollouts.row(other) is some(rollout)
+          and is_silent_in(state.seats.row((other, host)), rollout, ring_name))
+    }
+
     if state.seats.has((id, host)) { continue }
     rollout = state.rollouts.get(id) else panic("the index has just found it")
     state.seats.insert((id, host), Seat { counts_in: rollout.position_of(ring_name) })

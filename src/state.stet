@@ -78,6 +78,10 @@ pub data RolloutIndexes {
 
 RolloutIndexes is store.Indexes<Text, Rollout> {
   fn add_keys(edit self, _id: Text, rollout: Rollout) {
+    claim every name: Text {
+      @unpassed_ring.has(name) == (old @unpassed_ring.has(name) or has_yet_to_pass(rollout, name))
+    }
+
     if rollout.status is :withdrawn { return }
     @live_patch.add_unique(rollout.patch)
     for ring in rollout.rings[rollout.passed..] { @unpassed_ring.add(ring.name) }
@@ -195,5 +199,17 @@ pub State is saved_state.Stored {
     is_explained = is_each_step_explained(before, after)
     kept_explained = tx.keeps_rule("each step of a rollout is in its history", is_explained)
     proved require kept_explained
+
+    is_as_arranged = is_each_start_as_arranged(before, after)
+    kept_start =
+      tx.keeps_rule("a rollout starts with the rings as they're arranged", is_as_arranged)
+    proved require kept_start
+
+    // These are only proved, since testing them would repeat the largest changes' work.
+    if not tx.skips_proof {
+      proved require is_each_host_counted_at_start(before, after)
+      proved require is_each_newcomer_counted(before, after)
+      proved require is_nobody_else_counted(before, after)
+    }
   }
 }

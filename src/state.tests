@@ -80,6 +80,23 @@ test "a rollout keeps its patch and its rings' terms" {
   expect broken_by_editing(before, :admin, rollout => rollout.rings[0].quota_percent = 1) == rule
 }
 
+fn broken_by_starting(take rings: List<Ring>) -> Text {
+  broken_rule(with_one_host(), :release_manager, state => {
+    state.rollouts.put("r", Rollout { patch: "p", rings, history_size: 1 })
+    state.history.put(("r", 0), Entry {
+      at: Moment.epoch(),
+      event: :started(history.Started { by: "someone" }),
+    })
+  })
+}
+
+test "a rollout starts with the rings as they're arranged" {
+  rule = "a rollout starts with the rings as they're arranged"
+  expect broken_by_starting([test_ring]) == ""
+  expect broken_by_starting([]) == rule
+  expect broken_by_starting([Ring { ..test_ring, quota_percent: 1 }]) == rule
+}
+
 test "a host never stops counting in its ring" {
   rule = "a host never stops counting in its ring"
   before = with_a_rollout()
