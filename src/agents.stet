@@ -32,9 +32,23 @@ fn list_offers(agent: Agent, request: Request, wanted: Wanted) -> Listing<Offer>
   })
 }
 
+spec fn may_offer(state: State, host_name: HostName, id: Str, rollout: Rollout) -> Bool {
+  state.hosts.row(host_name) is some(host)
+    and progress.is_offered_to(rollout, host.ring, state.seats.row((id, host_name)))
+}
+
 fn offer(state: State, host_name: HostName, id: Str, rollout: Rollout) -> Offer? {
-  claim if result is not none {
-    state.hosts.row(host_name) is some(host) and progress.is_offered_in(rollout, host.ring)
+  claim if result is some(made) {
+    may_offer(state, host_name, id, rollout)
+      and made.rollout == id
+      and made.patch == rollout.patch
+      and state.patches.row(rollout.patch)?.artifact == some(made.artifact)
+  }
+
+  // A host that has yet to report is offered the patch as soon as that's allowed.
+  claim if may_offer(state, host_name, id, rollout)
+      and state.seats.row((id, host_name))?.report is none {
+    result?.action == some(:install)
   }
 
   host = try state.hosts.get(host_name)

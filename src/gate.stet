@@ -89,6 +89,13 @@ pub fn Ring.next_change(self, seat: Seat, now: Moment) -> Moment? {
   }
 }
 
+// The host has reported a success the whole soak time after its first, and hasn't failed since.
+pub spec fn has_finished(ring: Ring, seat: Seat) -> Bool {
+  seat.report is some(report)
+    and report.outcome is :succeeded
+    and report.at - report.since >= Duration.from_seconds(ring.soak_seconds)
+}
+
 spec fn has_soaked(ring: Ring, seat: Seat, now: Moment) -> Bool {
   seat.report is some(report)
     and report.outcome is :succeeded

@@ -511,6 +511,23 @@ test "a host that's moved on with the patch isn't counted a second time" {
   })
 }
 
+test "a host that's moved to an open ring waits for the one that it counts in" {
+  with_rollout(scene => {
+    _ = move_host("p1", "test")
+    expect scene.action("p1") == "" and scene.report("p1").text_at("error") == "ring_not_open"
+    scene.soak(["t1", "t2"])
+    expect scene.action("p1") == "install" and scene.report("p1").status() == 204
+  })
+}
+
+test "a host that's moved to a closed ring is offered nothing, but may report on what it has" {
+  with_rollout(scene => {
+    _ = move_host("t1", "fleet")
+    expect scene.action("t1") == "" and scene.report("t1", "failed").status() == 204
+    expect scene.show().int_at("rings.0.tally.failed") == 1
+  })
+}
+
 test "a host that's enrolled again counts once, and has to install and soak the patch again" {
   with_rollout(first => {
     first.soak(["t1"])

@@ -88,12 +88,22 @@ pub type Action = install | retry | confirm
 
 // Returns what a host that's now in this ring should do about the patch, if anything.
 pub fn Rollout.action_for(self, ring_name: Str, seat: Seat?) -> Action? {
-  claim if result is not none { is_offered_in(self, ring_name) }
+  claim if result is not none { is_offered_to(self, ring_name, seat) }
 
   // A host that hasn't been moved is offered the patch as soon as that's allowed.
   claim if is_offered_in(self, ring_name)
       and seat == some(Seat { counts_in: @position_of(ring_name) }) {
     result == some(:install)
+  }
+
+  // Once it's allowed, a host is always asked for what's missing from it, and for nothing else.
+  claim if is_offered_to(self, ring_name, seat) {
+    match seat?.report?.outcome {
+      none => result == some(:install)
+      some(:failed) => result == some(:retry)
+      some(:succeeded) => result
+        == if has_to_confirm(self, seat) { some(Action.confirm) } else { none }
+    }
   }
 
   // A host that was moved waits for both the ring that it's in and the one that it counts in.
@@ -108,8 +118,22 @@ pub fn Rollout.action_for(self, ring_name: Str, seat: Seat?) -> Action? {
   if @waits_on(seat) or not @rings[position].is_finished_by(report) { :confirm } else { none }
 }
 
+// The host's ring is the open one, or the host counts and has yet to finish its soak.
+spec fn has_to_confirm(rollout: Rollout, found: Seat?) -> Bool {
+  found is some(seat)
+    and seat.counts_in is some(position)
+    and rollout.rings.get(position) is some(ring)
+    and (position == rollout.passed or not gate.has_finished(ring, seat))
+}
+
+// Both the ring that the host is in and any that it counts in have opened.
+pub spec fn is_offered_to(rollout: Rollout, ring_name: Str, seat: Seat?) -> Bool {
+  is_offered_in(rollout, ring_name)
+    and if seat?.counts_in is some(position) { position <= rollout.passed } else { true }
+}
+
 // The rollout is running, and every ring that comes before this one has been passed.
-pub spec fn is_offered_in(rollout: Rollout, ring_name: Str) -> Bool {
+spec fn is_offered_in(rollout: Rollout, ring_name: Str) -> Bool {
   rollout.status is :running
     and (rollout.passed == rollout.rings.size
       or any i in 0..=rollout.passed { rollout.rings[i].name == ring_name })
