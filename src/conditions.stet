@@ -56,6 +56,28 @@ fn is_each_report_dated(before: State, after: State, now: Moment) -> Bool {
   })
 }
 
+// `most_passed` is how far the patch has ever come, so it says which rings have opened.
+fn is_each_opening_an_advance(before: State, after: State) -> Bool {
+  after.rollouts.all_changes(before.rollouts, (_, was, saved) => {
+    later = saved else return true
+    earlier = was else return later.most_passed == 0
+    reached = if later.passed > earlier.passed { later.passed } else { 0 }
+    later.most_passed == max(earlier.most_passed, reached)
+  })
+}
+
+// A host's ring is the one that it counts in, or else the one that it's in.
+fn is_each_report_in_turn(before: State, after: State) -> Bool {
+  after.seats.all_changes(before.seats, ((id, name), was, saved) => {
+    seat = saved else return true
+    if was?.report == seat.report { return true }
+    rollout = before.rollouts.get(id) else return false
+    host = before.hosts.get(HostName.of(name) else return false) else return false
+    position = seat.counts_in else rollout.position_of(host.ring)
+    rollout.status is not :withdrawn and position <= rollout.most_passed
+  })
+}
+
 fn is_each_step_explained(before: State, after: State) -> Bool {
   after.rollouts.all_changes(before.rollouts, (id, was, saved) => {
     later = saved else return true
@@ -117,11 +139,12 @@ spec fn is_each_newcomer_counted(before: State, after: State) -> Bool {
 }
 
 // Only a host that's enrolled begins to count, and only in its own ring, before that has passed.
+// A seat that doesn't count would keep its host from ever doing so, and is only made for a report.
 spec fn is_nobody_else_counted(before: State, after: State) -> Bool {
   every id: Text, name: Text {
     if before.seats.row((id, name)) is none
         and after.seats.row((id, name)) is some(seat)
-        and seat.counts_in is not none {
+        and (seat.counts_in is not none or seat.report is none) {
       HostName.of(name) is some(host_name)
         and after.hosts.row(host_name) is some(host)
         and after.rollouts.row(id) is some(rollout)

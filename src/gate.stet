@@ -49,7 +49,7 @@ pub fn next_report(
   take detail: Detail,
   now: Moment,
 ) -> Report {
-  claim result.outcome == outcome and result.at == now
+  claim result.outcome == outcome and result.detail == detail and result.at == now
 
   // The soak starts at the first success. Saying it again changes nothing, and a failure ends it.
   claim if previous is some(earlier) and earlier.outcome == outcome {

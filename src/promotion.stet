@@ -138,6 +138,14 @@ pub fn record(
   outcome: Outcome,
   detail: Detail,
 ) {
+  claim succeeds == may_report(old state, id, host_name)
+  claim if succeeds {
+    state.seats.row((id, host_name))?.report is some(report)
+      and report.outcome == outcome
+      and report.detail == detail
+      and report.at == tx.now
+  }
+
   var rollout = error.found(state.rollouts.get(id))
   if rollout.status is :withdrawn { fail error.conflict(code: "withdrawn") }
   host = state.hosts.get(host_name) else panic("a removed host's token is refused")
@@ -160,6 +168,15 @@ pub fn record(
     ask_for_review(state, edit rollout, tx.now)
     state.rollouts.put(id, rollout)
   }
+}
+
+// The rollout isn't withdrawn, and the ring that the host counts in, or else is in, has been open.
+spec fn may_report(state: State, id: Str, host_name: HostName) -> Bool {
+  state.rollouts.row(id) is some(rollout)
+    and rollout.status is not :withdrawn
+    and state.hosts.row(host_name) is some(host)
+    and (state.seats.row((id, host_name))?.counts_in else rollout.position_of(host.ring))
+      <= rollout.most_passed
 }
 
 // A ring that has passed has to keep its quota of hosts that have finished their soak, though they

@@ -184,13 +184,23 @@ pub State is saved_state.Stored {
       tx.keeps_rule("a host never stops counting in its ring", are_seats_fixed(before, after))
     proved require kept_seats
 
-    is_own = is_each_report_from(before, after, host_of(tx.user_id))
+    speaker = host_of(tx.user_id)
+    is_own = is_each_report_from(before, after, speaker)
     kept_own_report = tx.keeps_rule("an agent speaks only for its own host", is_own)
     proved require kept_own_report
 
     kept_dates =
       tx.keeps_rule("a report is never backdated", is_each_report_dated(before, after, tx.now))
     proved require kept_dates
+
+    kept_opened =
+      tx.keeps_rule("a ring opens only by an advance", is_each_opening_an_advance(before, after))
+    proved require kept_opened
+
+    // Only an agent's change can have a report, so a start is spared a walk of all its seats.
+    is_in_turn = speaker is none or is_each_report_in_turn(before, after)
+    kept_turn = tx.keeps_rule("no host reports before its ring has opened", is_in_turn)
+    proved require kept_turn
 
     is_history_fixed = history.all_old_rows(before.history, _ => false)
     kept_history = tx.keeps_rule("the history is never rewritten", is_history_fixed)

@@ -4,8 +4,8 @@
 const test_ring = Ring { name: "test", soak_seconds: 60, quota_percent: 100 }
 
 // Returns the name of the first rule that this edit breaks, or "" if it's allowed.
-fn broken_rule(before: State, role: Role, make_edit: fn(edit State)) -> Text {
-  var after = copy before, tx = saved_state.fake_tx("someone", Moment.epoch(), role.code)
+fn broken_rule(before: State, role: Role, by: Str = "someone", make_edit: fn(edit State)) -> Text {
+  var after = copy before, tx = saved_state.fake_tx(by, Moment.epoch(), role.code)
   make_edit(edit after)
   saved_state.run_rules(before, after, edit tx)
   tx.broken_rule.map(rule => rule.text()) else ""
@@ -131,7 +131,7 @@ type Excuse = advanced | held | nothing
 
 // Moves rollout "r" out of its first ring, and puts this in its history.
 fn advance(edit state: State, excuse: Excuse) {
-  _ = state.rollouts.update("r", rollout => rollout.passed = 1)
+  _ = state.rollouts.update("r", rollout => { (rollout.passed, rollout.most_passed) = (1, 1) })
   ring = Ring { ..test_ring, soak_seconds: 0 }
   tally = ring.tally(0, state.seats_of("r"), Moment.epoch())
   event: history.Event = match excuse {
@@ -205,4 +205,39 @@ test "a report is never backdated" {
   expect not may_save_success(:failed, now, since: then)
   expect not may_save_success(:succeeded, now, since: then - 1s)
   expect not may_save_success(:succeeded, now + 1s, since: then)
+}
+
+test "a ring opens only by an advance" {
+  rule = "a ring opens only by an advance"
+  expect broken_by_editing(with_a_rollout(), :admin, rollout => rollout.most_passed = 1) == rule
+  expect broken_by_editing(with_a_success(0), :admin, rollout => rollout.passed = 1) == rule
+
+  head_start = Rollout { patch: "q", rings: [test_ring], most_passed: 1 }
+  expect broken_rule(State {}, :release_manager, state => state.rollouts.put("s", head_start))
+    == rule
+}
+
+// Host "a" is in this ring, and counts in that one. Returns the rule that its first report breaks.
+fn broken_by_reporting(start: State, ring: Name, counts_in: Size?) -> Text {
+  var before = copy start
+  _ = before.hosts.update("a", host => host.ring = ring)
+  before.seats.put(("r", "a"), Seat { counts_in })
+  report = gate.next_report(none, :succeeded, "", Moment.epoch())
+  broken_rule(before, :agent, by: "host:a", state => {
+    state.seats.put(("r", "a"), Seat { counts_in, report })
+  })
+}
+
+test "no host reports before its ring has opened, or after a withdrawal" {
+  rule = "no host reports before its ring has opened"
+  var before = with_a_rollout()
+  expect broken_by_reporting(before, "fleet", 0) == ""
+  expect broken_by_reporting(before, "test", none) == ""
+  expect broken_by_reporting(before, "test", 1) == rule
+  expect broken_by_reporting(before, "fleet", none) == rule
+
+  _ = before.rollouts.update("r", rollout => rollout.most_passed = 1)
+  expect broken_by_reporting(before, "fleet", 1) == ""
+  _ = before.rollouts.update("r", rollout => rollout.status = :withdrawn)
+  expect broken_by_reporting(before, "fleet", 1) == rule
 }
