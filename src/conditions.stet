@@ -78,6 +78,24 @@ fn is_each_report_in_turn(before: State, after: State) -> Bool {
   })
 }
 
+// A ring is still passed after one of its hosts has failed only if those that have finished their
+// soak meet its quota.
+fn is_each_late_failure_judged(before: State, after: State) -> Bool {
+  after.seats.all_changes(before.seats, ((id, _), was, saved) => {
+    seat = saved else return true
+    if was?.report == seat.report or seat.report?.outcome != some(:failed) { return true }
+    position = seat.counts_in else return true
+    rollout = after.rollouts.get(id) else return false
+    position >= rollout.passed
+      or has_quota_of_finished(after, id, position, rollout.rings[position])
+  })
+}
+
+fn has_quota_of_finished(state: State, id: Str, position: Size, ring: Ring) -> Bool {
+  finished = state.count_finished(id, position, ring)
+  finished > 0 and finished * 100 >= state.count_hosts(id, position) * ring.quota_percent
+}
+
 fn is_each_step_explained(before: State, after: State) -> Bool {
   after.rollouts.all_changes(before.rollouts, (id, was, saved) => {
     later = saved else return true

@@ -77,6 +77,10 @@ pub fn seat_newcomer(edit state: State, host: HostName, ring_name: Name) {
     }
   }
 
+  claim every key: (Text, Text) {
+    state.seats.row(key)?.report == (old state).seats.row(key)?.report
+  }
+
   ids = state.rollouts.all_with_key(it => it.unpassed_ring, ring_name).keys()
   prove every id: Text {
     if state.rollouts.row(id) is some(rollout) {
@@ -182,10 +186,8 @@ spec fn may_report(state: State, id: Str, host_name: HostName) -> Bool {
 // A ring that has passed has to keep its quota of hosts that have finished their soak, though they
 // no longer go stale. If it hasn't, this returns how many it has and how many it needs.
 fn shortfall(state: State, id: Str, position: Size, ring: Ring) -> (Int, Int)? {
-  hosts = Size(state.seats.count_by(it => it.counted, (id, position)))
-  successes = state.seats.all_by(it => it.succeeded).under((id, position))
-  succeeded = successes.from((id, position, ring.soak().micros())).count()
-  needed = ring.needed(hosts)
+  succeeded = state.count_finished(id, position, ring)
+  needed = ring.needed(state.count_hosts(id, position))
   if succeeded < needed { (succeeded, needed) } else { none }
 }
 

@@ -95,6 +95,24 @@ pub data SeatIndexes { counted: store.Index<(Text, Int)>, succeeded: store.Index
 
 SeatIndexes is store.Indexes<(Text, Text), Seat> {
   fn add_keys(edit self, key: (Text, Text), seat: Seat) {
+    claim every id: Text, at: Size {
+      @counted.has((id, at))
+        == (old @counted.has((id, at)) or (id == key.0 and seat.counts_in == some(at)))
+    }
+
+    // A seat that has finished its soak gets one key from `least_to_finish` up, and no other gets
+    // any.
+    claim every id: Text, at: Size, lasted: Int, ring: Ring {
+      if lasted >= least_to_finish(ring) and not old @succeeded.has((id, at, lasted)) {
+        @succeeded.has((id, at, lasted))
+          == (id == key.0
+            and seat.counts_in == some(at)
+            and gate.has_finished(ring, seat)
+            and seat.report is some(report)
+            and lasted == report.lasted().micros())
+      }
+    }
+
     position = seat.counts_in else return
     @counted.add((key.0, position))
     if seat.report is some(report) and report.outcome is :succeeded {
@@ -102,6 +120,8 @@ SeatIndexes is store.Indexes<(Text, Text), Seat> {
     }
   }
 }
+
+fn least_to_finish(ring: Ring) -> Int { ring.soak().micros() }
 
 pub type State {
   pub people: store.Table<Name, Person, store.InMemory, PersonIndexes> = store.Table(),
@@ -132,6 +152,18 @@ pub fn State.holder_of(self, token_hash: Str) -> (Text, Role)? {
 }
 
 pub fn State.has_ring(self, name: Str) -> Bool { @rings.count_by(it => it.name, name) > 0 }
+
+// Returns how many hosts count in a rollout's ring. A proof can't follow an index on disk, so this
+// count and the next rest on the claims of `SeatIndexes.add_keys`, and on tests.
+pub fn State.count_hosts(self, id: Str, position: Size) -> Size {
+  Size(@seats.count_by(it => it.counted, (id, position)))
+}
+
+// Returns how many of those have finished their soak, however long ago, and haven't failed since.
+pub fn State.count_finished(self, id: Str, position: Size, ring: Ring) -> Size {
+  successes = @seats.all_by(it => it.succeeded).under((id, position))
+  successes.from((id, position, least_to_finish(ring))).count()
+}
 
 pub fn State.seats_of(self, rollout_id: Str) -> List<Seat> {
   @seats.all().under(rollout_id).values()
@@ -201,6 +233,11 @@ pub State is saved_state.Stored {
     is_in_turn = speaker is none or is_each_report_in_turn(before, after)
     kept_turn = tx.keeps_rule("no host reports before its ring has opened", is_in_turn)
     proved require kept_turn
+
+    is_judged = speaker is none or is_each_late_failure_judged(before, after)
+    kept_judged =
+      tx.keeps_rule("a failure that leaves a ring short takes the patch back", is_judged)
+    proved require kept_judged
 
     is_history_fixed = history.all_old_rows(before.history, _ => false)
     kept_history = tx.keeps_rule("the history is never rewritten", is_history_fixed)

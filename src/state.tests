@@ -241,3 +241,73 @@ test "no host reports before its ring has opened, or after a withdrawal" {
   _ = before.rollouts.update("r", rollout => rollout.status = :withdrawn)
   expect broken_by_reporting(before, "fleet", 1) == rule
 }
+
+// Returns a report that has just been made, this long after the first with its outcome.
+fn lasting(time: Duration, outcome: gate.Outcome = :succeeded) -> gate.Report {
+  gate.Report { outcome, detail: "", at: Moment.epoch(), since: Moment.epoch() - time }
+}
+
+// The ring "test" has passed, and needs one of "a" and "b". The success of "b" has lasted this
+// long.
+fn with_a_passed_ring(lasted: Duration) -> State {
+  var state = with_a_rollout()
+  state.seats.put(("r", "a"), Seat { counts_in: 0, report: lasting(60s) })
+  state.seats.put(("r", "b"), Seat { counts_in: 0, report: lasting(lasted) })
+  _ = state.rollouts.update("r", rollout => {
+    rollout.rings[0].quota_percent = 50
+    (rollout.passed, rollout.most_passed) = (1, 1)
+  })
+
+  state
+}
+
+fn fail_a(edit state: State) {
+  state.seats.put(("r", "a"), Seat { counts_in: 0, report: lasting(0s, :failed) })
+}
+
+test "a failure that leaves a ring short takes the patch back" {
+  expect broken_rule(with_a_passed_ring(60s), :agent, by: "host:a", fail_a) == ""
+  expect broken_rule(with_a_passed_ring(60s - 1us), :agent, by: "host:a", fail_a)
+    == "a failure that leaves a ring short takes the patch back"
+}
+
+// One rollout's id begins with the other's. A success lasts less than no time if the clock goes
+// back.
+type RolloutId = r | r2
+type Position = Int where 0 <= it <= 2
+type Few = Int where -2 <= it <= 2
+
+data DrawnSeat {
+  id: RolloutId,
+  counts_in: Position?,
+  outcome: gate.Outcome?,
+  seconds: Few,
+  micros: Few,
+}
+
+test "the indexes count what a plain walk of the seats would" (
+  drawn: List<DrawnSeat>,
+  soak: Position,
+) {
+  var state = State {}
+  for i, seat in drawn {
+    report = seat.outcome.map(outcome => lasting(1s * seat.seconds + 1us * seat.micros, outcome))
+    state.seats.put((seat.id.name, "{i}"), Seat {
+      counts_in: seat.counts_in.map(it => Size(it)),
+      report,
+    })
+  }
+
+  for id in RolloutId.all {
+    for position in 0..=2 {
+      counted = drawn.filter(seat => seat.id == id and seat.counts_in == some(position))
+      finished = counted.count(seat => {
+        seat.outcome == some(:succeeded) and (seat.seconds, seat.micros) >= (soak, 0)
+      })
+
+      expect state.count_hosts(id.name, position) == counted.size
+      expect state.count_finished(id.name, position, Ring { ..test_ring, soak_seconds: soak })
+        == finished
+    }
+  }
+}
