@@ -70,6 +70,7 @@ pub type Standing = silent | failed | stale | soaking | unconfirmed | soaked
 
 pub fn Ring.standing(self, seat: Seat, now: Moment) -> Standing {
   claim (result is :soaked) == has_soaked(self, seat, now)
+  claim every standing: Standing { (result == standing) == stands_as(self, seat, now, standing) }
 
   report = seat.report else return :silent
   if report.outcome is :failed { return :failed }
@@ -104,6 +105,22 @@ spec fn has_soaked(ring: Ring, seat: Seat, now: Moment) -> Bool {
     and now - report.at < Duration.from_seconds(ring.stale_after_seconds)
 }
 
+// What each standing tells an auditor.
+spec fn stands_as(ring: Ring, seat: Seat, now: Moment, standing: Standing) -> Bool {
+  report = seat.report else return standing is :silent
+  is_fresh = now - report.at < Duration.from_seconds(ring.stale_after_seconds)
+  is_time_up = now - report.since >= Duration.from_seconds(ring.soak_seconds)
+  match standing {
+    :silent => false
+    :failed => report.outcome is :failed
+    :stale => report.outcome is :succeeded and not is_fresh
+    :soaking => report.outcome is :succeeded and is_fresh and not is_time_up
+    :unconfirmed =>
+      report.outcome is :succeeded and is_fresh and is_time_up and not has_finished(ring, seat)
+    :soaked => has_soaked(ring, seat, now)
+  }
+}
+
 // ## A whole ring
 
 // `soaked` has to reach `needed`. Each host is in just one of the last six counts.
@@ -121,6 +138,14 @@ pub data Tally is Json {
 // Counts this ring's hosts, among all of a rollout's seats.
 pub fn Ring.tally(self, position: Size, seats: [Seat], now: Moment) -> Tally {
   claim (result.soaked >= result.needed) == has_passed(self, position, seats, now)
+  claim is_tally_of(result, self, position, seats, now)
+  claim result.hosts
+    == result.soaked
+      + result.soaking
+      + result.unconfirmed
+      + result.stale
+      + result.failed
+      + result.silent
 
   hosts = seats.count(seat => seat.counts_in == some(position))
   Tally {
@@ -139,6 +164,29 @@ fn Ring.count(self, position: Size, seats: [Seat], now: Moment, standing: Standi
   seats.count(seat => seat.counts_in == some(position) and @standing(seat, now) == standing)
 }
 
+// Each figure is what the ring's hosts have reported.
+spec fn is_tally_of(tally: Tally, ring: Ring, position: Size, seats: [Seat], now: Moment) -> Bool {
+  opaque
+  tally.hosts == seats.count(seat => seat.counts_in == some(position))
+    and tally.needed == max((tally.hosts * ring.quota_percent).ceil_div(100), 1)
+    and tally.soaked == number_standing(ring, position, seats, now, :soaked)
+    and tally.soaking == number_standing(ring, position, seats, now, :soaking)
+    and tally.unconfirmed == number_standing(ring, position, seats, now, :unconfirmed)
+    and tally.stale == number_standing(ring, position, seats, now, :stale)
+    and tally.failed == number_standing(ring, position, seats, now, :failed)
+    and tally.silent == number_standing(ring, position, seats, now, :silent)
+}
+
+spec fn number_standing(
+  ring: Ring,
+  position: Size,
+  seats: [Seat],
+  now: Moment,
+  standing: Standing,
+) -> Int {
+  seats.count(seat => seat.counts_in == some(position) and stands_as(ring, seat, now, standing))
+}
+
 // The brief's rule: the quota's share of all the ring's hosts have run the patch for the soak time.
 pub spec fn has_passed(ring: Ring, position: Size, seats: [Seat], now: Moment) -> Bool {
   opaque
@@ -152,6 +200,12 @@ pub type Hold = soaking | awaiting_reports | too_many_failures
 // Returns why the patch has to stay in the ring, or none if it may move on.
 pub fn Tally.hold(self) -> Hold? {
   claim (result is none) == (@soaked >= @needed)
+  claim (result == some(:soaking)) == (@soaked < @needed <= @soaked + @soaking)
+
+  // Failures get the blame only if no word from the other hosts could meet the quota.
+  claim if @soaked + @soaking + @failed <= @hosts {
+    (result == some(:too_many_failures)) == (@hosts - @failed < @needed)
+  }
 
   if @soaked >= @needed { return none }
   if @soaked + @soaking >= @needed { return :soaking }

@@ -169,6 +169,23 @@ pub fn State.seats_of(self, rollout_id: Str) -> List<Seat> {
   @seats.all().under(rollout_id).values()
 }
 
+// `seats_of` gives each of a rollout's seats, and no other. Nothing calls this. With the claim on
+// `seats_of` itself, a proof would no longer know that a review and the rules get the same list.
+pub fn reads_the_right_seats(state: State, id: Str) -> ProofOnly<Bool> {
+  claim result
+
+  seats = state.seats_of(id)
+  spec has_each = every host: Text {
+    if state.seats.row((id, host)) is some(seat) { seats.has(seat) }
+  }
+
+  spec has_no_other = every seat in seats {
+    any (key, stored) in state.seats.entries() { key.0 == id and stored == seat }
+  }
+
+  proof_only(has_each and has_no_other and seats.size == state.seats.count_in(:under(id)))
+}
+
 pub State is saved_state.Stored {
   // A token may be revoked while a request that used it is still running.
   fn check_caller(self, user: saved_state.AppUser, _now: Moment) {
