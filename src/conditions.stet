@@ -96,10 +96,17 @@ fn has_quota_of_finished(state: State, id: Str, position: Size, ring: Ring) -> B
   finished > 0 and finished * 100 >= state.count_hosts(id, position) * ring.quota_percent
 }
 
+// ## The history
+
 fn is_each_step_explained(before: State, after: State) -> Bool {
   after.rollouts.all_changes(before.rollouts, (id, was, saved) => {
     later = saved else return true
-    if was?.passed == some(later.passed) and was?.status == some(later.status) { return true }
+    is_same = was is some(earlier)
+      and earlier.passed == later.passed
+      and earlier.status == later.status
+      and earlier.last_hold == later.last_hold
+      and earlier.history_size == later.history_size
+    if is_same { return true }
     key = (id, was?.history_size else 0)
     not before.history.has(key)
       and after.history.get(key) is some(entry)
@@ -107,20 +114,66 @@ fn is_each_step_explained(before: State, after: State) -> Bool {
   })
 }
 
-// Returns whether this entry describes the step that a rollout took from `was` to `later`.
+// Returns whether this entry describes the step that a rollout took from `was` to `later`, and the
+// whole of it.
 fn explains(entry: Entry, was: Rollout?, later: Rollout) -> Bool {
-  earlier = was else return entry.event is :started(_)
+  hold = if entry.event is :held(step) { some(step.because) } else { none }
+  if later.last_hold != hold or later.history_size - 1 != (was?.history_size else 0) {
+    return false
+  }
+
+  earlier = was else return entry.event is :started(_) and later.status is :running
+  is_in_same_ring = later.passed == earlier.passed
+  has_same_status = later.status == earlier.status
+  open_ring = earlier.rings.get(earlier.passed)
   match entry.event {
     :advanced(step) =>
-      later.passed > earlier.passed and earlier.rings.get(earlier.passed) == some(step.ring)
-    :fell_back(step) =>
-      later.passed < earlier.passed and later.rings.get(later.passed) == some(step.ring)
-    :paused(_) => later.status is :paused
-    :resumed(_) => later.status is :running
-    :withdrawn(_) => later.status is :withdrawn
-    :started(_) | :held(_) => false
+      has_same_status and later.passed > earlier.passed and open_ring == some(step.ring)
+    :fell_back(step) => has_same_status
+      and later.passed < earlier.passed
+      and later.rings.get(later.passed) == some(step.ring)
+    :held(step) => has_same_status and is_in_same_ring and open_ring == some(step.ring)
+    :paused(_) => is_in_same_ring and not has_same_status and later.status is :paused
+    :resumed(_) => is_in_same_ring and not has_same_status and later.status is :running
+    :withdrawn(_) => is_in_same_ring and not has_same_status and later.status is :withdrawn
+    :started(_) => false
   }
 }
+
+// Each new entry is about a step that its rollout has just taken.
+fn is_each_entry_true(before: State, after: State, user_id: Str, now: Moment) -> Bool {
+  after.history.all_changes(before.history, ((id, number), _, saved) => {
+    entry = saved else return false
+    later = after.rollouts.get(id) else return false
+    was = before.rollouts.get(id)
+    number == (was?.history_size else 0)
+      and entry.at == now
+      and explains(entry, was, later)
+      and has_true_facts(entry, after, id, later, user_id)
+  })
+}
+
+fn has_true_facts(entry: Entry, state: State, id: Str, rollout: Rollout, user_id: Str) -> Bool {
+  match entry.event {
+    :started(step) => step.by == user_id
+    :paused(step) | :resumed(step) | :withdrawn(step) => step.by == user_id
+    :advanced(step) =>
+      step.tally == step.ring.tally(rollout.passed - 1, state.seats_of(id), entry.at)
+    :held(step) => step.tally == step.ring.tally(rollout.passed, state.seats_of(id), entry.at)
+      and step.tally.hold() == some(step.because)
+    :fell_back(step) => state.seats.get((id, step.host)) is some(seat)
+      and seat.counts_in == some(rollout.passed)
+      and seat.report is some(report)
+      and report.outcome is :failed
+      and report.at == entry.at
+      and report.detail == step.detail
+      and step.succeeded == state.count_finished(id, rollout.passed, step.ring)
+      and step.needed == step.ring.needed(state.count_hosts(id, rollout.passed))
+      and step.succeeded < step.needed
+  }
+}
+
+// ## Who counts
 
 fn is_each_start_as_arranged(before: State, after: State) -> Bool {
   after.rollouts.all_changes(before.rollouts, (_, was, saved) => {
@@ -128,8 +181,6 @@ fn is_each_start_as_arranged(before: State, after: State) -> Bool {
     was is not none or later.rings == after.rings.all().values()
   })
 }
-
-// ## Who counts
 
 // A new rollout counts every host, as a silent one, in the ring that the host is in.
 spec fn is_each_host_counted_at_start(before: State, after: State) -> Bool {

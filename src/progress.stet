@@ -39,6 +39,19 @@ pub fn Rollout.review(edit self, seats: [Seat], now: Moment, soonest: Moment) ->
   require @may_advance()
   claim @passed == old @passed + if (old self).has_earned_advance(seats, now) { 1 } else { 0 }
 
+  // The history hears of each advance, and of each new reason for a hold.
+  spec open_ring = (old @rings)[old @passed]
+  spec figures = open_ring.tally(old @passed, seats, now)
+  claim @last_hold == figures.hold()
+  claim match result {
+    some(:advanced(step)) =>
+      figures.hold() is none and step.ring == open_ring and step.tally == figures
+    some(:held(step)) =>
+      figures.hold() == some(step.because) and step.ring == open_ring and step.tally == figures
+    none => figures.hold() is not none and figures.hold() == old @last_hold
+    else => false
+  }
+
   ring = @rings[@passed]
   tally = ring.tally(@passed, seats, now)
   because = tally.hold() else {

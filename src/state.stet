@@ -264,6 +264,10 @@ pub State is saved_state.Stored {
     kept_explained = tx.keeps_rule("each step of a rollout is in its history", is_explained)
     proved require kept_explained
 
+    is_true = is_each_entry_true(before, after, tx.user_id, tx.now)
+    kept_true = tx.keeps_rule("each entry in the history is true", is_true)
+    proved require kept_true
+
     is_as_arranged = is_each_start_as_arranged(before, after)
     kept_start =
       tx.keeps_rule("a rollout starts with the rings as they're arranged", is_as_arranged)

@@ -131,7 +131,10 @@ type Excuse = advanced | held | nothing
 
 // Moves rollout "r" out of its first ring, and puts this in its history.
 fn advance(edit state: State, excuse: Excuse) {
-  _ = state.rollouts.update("r", rollout => { (rollout.passed, rollout.most_passed) = (1, 1) })
+  _ = state.rollouts.update("r", rollout => {
+    (rollout.passed, rollout.most_passed, rollout.history_size) = (1, 1, 1)
+  })
+
   ring = Ring { ..test_ring, soak_seconds: 0 }
   tally = ring.tally(0, state.seats_of("r"), Moment.epoch())
   event: history.Event = match excuse {
@@ -310,4 +313,105 @@ test "the indexes count what a plain walk of the seats would" (
         == finished
     }
   }
+}
+
+// Makes this change to rollout "r", and adds this event to its history.
+fn take_step(edit state: State, take event: history.Event, change: fn(edit Rollout)) {
+  state.history.put(("r", 0), Entry { at: Moment.epoch(), event })
+  _ = state.rollouts.update("r", rollout => {
+    change(edit rollout)
+    rollout.history_size = 1
+  })
+}
+
+const untrue = "each entry in the history is true"
+
+const one_silent = gate.Tally {
+  hosts: 1,
+  needed: 1,
+  soaked: 0,
+  soaking: 0,
+  stale: 0,
+  failed: 0,
+  silent: 1,
+}
+
+fn broken_by_holding(because: gate.Hold, tally: gate.Tally) -> Text {
+  event = history.Event.held(history.Held { because, ring: test_ring, tally })
+  broken_rule(with_a_rollout(), :admin, state => {
+    take_step(edit state, copy event, rollout => rollout.last_hold = because)
+  })
+}
+
+test "a hold's entry has the true reason and figures" {
+  one_failed = gate.Tally { ..one_silent, silent: 0, failed: 1 }
+  expect broken_by_holding(:awaiting_reports, one_silent) == ""
+  expect broken_by_holding(each(gate.Hold.soaking, :too_many_failures), one_silent) == untrue
+  expect broken_by_holding(:too_many_failures, one_failed) == untrue
+  expect broken_by_editing(with_a_rollout(), :admin, rollout => rollout.last_hold = :soaking)
+    == "each step of a rollout is in its history"
+}
+
+test "an advance's entry has the true figures" {
+  hosts = each(1, 2)
+  tally = gate.Tally { ..one_silent, hosts, soaked: hosts, silent: 0 }
+  ring = Ring { ..test_ring, soak_seconds: 0 }
+  broken = broken_rule(with_a_success(0), :admin, state => {
+    take_step(edit state, :advanced(history.Advanced { ring, tally }), rollout => {
+      (rollout.passed, rollout.most_passed) = (1, 1)
+    })
+  })
+
+  expect broken == if hosts == 1 { "" } else { untrue }
+}
+
+// Host "a" fails, and the patch is taken back. The success of "b" has lasted this long.
+fn broken_by_falling_back(lasted: Duration, host: Str, succeeded: Int, needed: Int) -> Text {
+  ring = Ring { ..test_ring, quota_percent: 50 }
+  broken_rule(with_a_passed_ring(lasted), :agent, by: "host:a", state => {
+    fail_a(edit state)
+    step = history.FellBack { ring, host, detail: "", succeeded, needed }
+    take_step(edit state, :fell_back(step), rollout => rollout.passed = 0)
+  })
+}
+
+test "a fall back's entry names the host that failed, and a ring that's truly short" {
+  expect broken_by_falling_back(0s, "a", succeeded: 0, needed: 1) == ""
+  expect broken_by_falling_back(0s, "b", succeeded: 0, needed: 1) == untrue
+  expect broken_by_falling_back(0s, "a", succeeded: 0, needed: 2) == untrue
+  expect broken_by_falling_back(60s, "a", succeeded: each(0, 1), needed: 1) == untrue
+}
+
+fn pause_by(person: Str) -> history.Event {
+  :paused(history.Decision { by: person, reason: "why" })
+}
+
+fn broken_by_pausing(before: State, person: Str, change: fn(edit Rollout)) -> Text {
+  broken_rule(before, :release_manager, state => take_step(edit state, pause_by(person), change))
+}
+
+test "a pause's entry names who paused, and excuses no other step" {
+  expect broken_by_pausing(with_a_rollout(), "someone", it => it.status = :paused) == ""
+  expect broken_by_pausing(with_a_rollout(), "another", it => it.status = :paused) == untrue
+  expect broken_by_pausing(
+    with_a_passed_ring(0s),
+    "someone",
+    it => (it.status, it.passed) = (:paused, 0),
+  ) == "each step of a rollout is in its history"
+}
+
+test "an entry isn't backdated, or added when nothing has happened" {
+  entry = Entry { at: Moment.epoch(), event: pause_by("someone") }
+  expect broken_rule(
+    with_a_rollout(),
+    :release_manager,
+    state => state.history.put(("r", 0), entry),
+  ) == untrue
+
+  backdated = broken_rule(with_a_rollout(), :release_manager, state => {
+    take_step(edit state, pause_by("someone"), it => it.status = :paused)
+    state.history.put(("r", 0), Entry { ..entry, at: entry.at - 1s })
+  })
+
+  expect backdated == untrue
 }
