@@ -56,6 +56,24 @@ fn is_each_report_dated(before: State, after: State, now: Moment) -> Bool {
   })
 }
 
+fn is_each_enrollment_dated(before: State, after: State, now: Moment) -> Bool {
+  after.hosts.all_changes(before.hosts, (_, was, saved) => {
+    host = saved else return true
+    host.enrolled_at == (was?.enrolled_at else now)
+  })
+}
+
+// A new report doesn't carry on from one that's older than its host's enrollment.
+fn is_each_soak_since_enrollment(before: State, after: State, now: Moment) -> Bool {
+  after.seats.all_changes(before.seats, ((_, name), was, saved) => {
+    earlier = was?.report else return true
+    report = saved?.report else return true
+    if report == earlier or report.since == now { return true }
+    host = before.hosts.get(HostName.of(name) else return false) else return false
+    earlier.at >= host.enrolled_at
+  })
+}
+
 // `most_passed` is how far the patch has ever come, so it says which rings have opened.
 fn is_each_opening_an_advance(before: State, after: State) -> Bool {
   after.rollouts.all_changes(before.rollouts, (_, was, saved) => {

@@ -256,6 +256,11 @@ pub State is saved_state.Stored {
       tx.keeps_rule("a failure that leaves a ring short takes the patch back", is_judged)
     proved require kept_judged
 
+    is_anew = is_each_enrollment_dated(before, after, tx.now)
+      and (speaker is none or is_each_soak_since_enrollment(before, after, tx.now))
+    kept_anew = tx.keeps_rule("a host that's enrolled again soaks anew", is_anew)
+    proved require kept_anew
+
     is_history_fixed = history.all_old_rows(before.history, _ => false)
     kept_history = tx.keeps_rule("the history is never rewritten", is_history_fixed)
     proved require kept_history

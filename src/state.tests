@@ -415,3 +415,22 @@ test "an entry isn't backdated, or added when nothing has happened" {
 
   expect backdated == untrue
 }
+
+test "a host that's enrolled again soaks anew" {
+  rule = "a host that's enrolled again soaks anew"
+  earlier = Moment.epoch() - 1h
+  var before = with_a_rollout()
+  first = gate.next_report(none, :succeeded, "", earlier)
+  before.seats.put(("r", "a"), Seat { counts_in: 0, report: first })
+  for lasted in [0s, 1h] {
+    broken = broken_rule(before, :agent, by: "host:a", state => {
+      state.seats.put(("r", "a"), Seat { counts_in: 0, report: lasting(lasted) })
+    })
+
+    expect broken == if lasted == 0s { "" } else { rule }
+  }
+
+  backdated = Host { ring: "test", token_hash: "0b", enrolled_at: earlier }
+  name = each("a", "b")
+  expect broken_rule(before, :admin, state => state.hosts.put(HostName(name), backdated)) == rule
+}
