@@ -253,3 +253,25 @@ pub spec fn has_yet_to_pass(rollout: Rollout, ring_name: Str) -> Bool {
   rollout.status is not :withdrawn
     and any i in rollout.passed..rollout.rings.size { rollout.rings[i].name == ring_name }
 }
+
+// ## Reviews
+
+// A start, a resumption, a change of ring and a report from the open ring each bring on a review,
+// within the delay that NOTES.md allows.
+spec fn is_each_review_asked_for(before: State, after: State, now: Moment) -> Bool {
+  every id: Text, name: Text {
+    if after.rollouts.row(id) is some(later)
+        and later.status is :running
+        and later.passed < later.rings.size {
+      was = before.rollouts.row(id)
+      seat = after.seats.row((id, name))
+      has_news = was?.status != some(later.status)
+        or was?.passed != some(later.passed)
+        or (seat?.counts_in == some(later.passed)
+          and seat?.report != before.seats.row((id, name))?.report)
+      if has_news {
+        later.review_at is some(time) and time <= now + (1ms + 200us * after.hosts.count_in(:all))
+      }
+    }
+  }
+}

@@ -81,6 +81,12 @@ pub fn Ring.standing(self, seat: Seat, now: Moment) -> Standing {
 
 // Returns when the host's standing will next change if it says no more, or none if it never will.
 pub fn Ring.next_change(self, seat: Seat, now: Moment) -> Moment? {
+  claim every later: Moment {
+    if now <= later and (result is none or result is some(time) and later < time) {
+      @standing(seat, later) == @standing(seat, now)
+    }
+  }
+
   report = try seat.report
   stale_at = report.at + @stale_after()
   match @standing(seat, now) {

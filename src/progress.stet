@@ -52,6 +52,16 @@ pub fn Rollout.review(edit self, seats: [Seat], now: Moment, soonest: Moment) ->
     else => false
   }
 
+  // The next review comes as soon as it may after an advance, or else once a standing has changed.
+  claim if figures.hold() is none { @review_at == some(soonest) }
+  claim every seat in seats {
+    if figures.hold() is not none
+        and seat.counts_in == some(@passed)
+        and open_ring.next_change(seat, now) is some(change) {
+      @review_at is some(time) and time <= max(change, soonest)
+    }
+  }
+
   ring = @rings[@passed]
   tally = ring.tally(@passed, seats, now)
   because = tally.hold() else {
