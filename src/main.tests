@@ -341,9 +341,11 @@ test "a soak goes on, and a report goes stale, while the server is down" {
 
 // ## The history
 
+fn Scene.history(self) -> Reply { @manager.get("/rollouts/{@id}/history?limit=1000") }
+
 // Returns each entry's event, or for a hold, its reason.
 fn Scene.events(self) -> List<Text> {
-  entries = @manager.get("/rollouts/{@id}/history")
+  entries = @history()
   List.filled_by(Size(entries.int_at("items.size")), i => {
     event = entries.text_at("items.{i}.event")
     if event == "held" { entries.text_at("items.{i}.because") } else { event }
@@ -590,7 +592,7 @@ fn Scene.count(self, standing: Str) -> Int { @show().int_at("rings.0.tally.{stan
 // Returns a field of the history's last entry of this kind.
 fn Scene.recorded(self, event: Str, field: Str) -> Int {
   index = @events().find_last_where(it => it == event) else panic("there's no such entry")
-  @manager.get("/rollouts/{@id}/history").int_at("items.{index}.{field}")
+  @history().int_at("items.{index}.{field}")
 }
 
 test "a ring waits for its unconfirmed hosts, and passes when the last of them reports" {
@@ -815,8 +817,13 @@ type Steps = List<Step> where it.size <= 24
 fn Scene.follow(edit self, edit plain: Model, step: Step) {
   match step {
     :report(host, is_success) => if @agents.has(host.name) {
+      passed_before = plain.passed
       reply = @report(host.name, if is_success { "succeeded" } else { "failed" })
       expect reply.status() == plain.report(host.name, is_success)
+      if plain.passed < passed_before {
+        expect @recorded("fell_back", "succeeded") == plain.finished(plain.passed)
+        expect @recorded("fell_back", "needed") == plain.needed(plain.passed)
+      }
     }
     :all_succeed => for host in Machine.all {
       @follow(edit plain, :report(host, true))
@@ -852,6 +859,19 @@ fn Scene.follow(edit self, edit plain: Model, step: Step) {
   }
 }
 
+// An auditor is shown the model's figures, and the history ends with the present reason for a hold.
+fn Scene.expect_same_account(self, plain: Model) {
+  shown = @show()
+  for ring in 0..ring_names.size {
+    expect shown.json_at("rings.{ring}.tally") == plain.tally(ring)
+  }
+
+  if plain.is_paused or plain.passed == ring_names.size { return }
+
+  entries = @history()
+  expect entries.text_at("items.{entries.int_at("items.size") - 1}.because") == plain.hold()
+}
+
 // The first steps take the rollout as far as `head_start`, which chance alone would seldom do.
 test "the server agrees with a plain model" (head_start: Position, steps: Steps) {
   set_time_limit(120s)
@@ -876,6 +896,7 @@ test "the server agrees with a plain model" (head_start: Position, steps: Steps)
       wait(1s)
       plain.promote()
       expect scene.ring() == (ring_names.get(plain.passed) else "complete")
+      scene.expect_same_account(plain)
       for host in scene.agents.keys() {
         if plain.is_enrolled(host) { expect scene.action(host) == plain.action(host) }
       }

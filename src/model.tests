@@ -70,12 +70,48 @@ pub fn Model.report(edit self, name: Str, is_success: Bool) -> Int {
 }
 
 fn Model.meets_quota(self, ring: Int, is_good: fn(Machine) -> Bool) -> Bool {
-  counted = @machines.values().filter(machine => machine.counts_in == some(ring))
+  counted = @counted(ring)
   counted.count(is_good) * 100 >= counted.size * quota_percent
 }
 
 fn Model.has_soaked(self, machine: Machine) -> Bool {
   machine.has_finished and @now < machine.heard_at + stale_minutes
+}
+
+fn Model.standing(self, machine: Machine) -> Text {
+  if not machine.has_reported { return "silent" }
+  since = machine.good_since else return "failed"
+  if @now >= machine.heard_at + stale_minutes { return "stale" }
+  if machine.has_finished { return "soaked" }
+  if @now < since + soak_minutes { "soaking" } else { "unconfirmed" }
+}
+
+fn Model.counted(self, ring: Int) -> List<Machine> {
+  @machines.values().filter(machine => machine.counts_in == some(ring))
+}
+
+fn Model.count(self, ring: Int, standing: Str) -> Int {
+  @counted(ring).count(machine => @standing(machine) == standing)
+}
+
+pub fn Model.needed(self, ring: Int) -> Int { (@counted(ring).size * quota_percent + 99) / 100 }
+
+pub fn Model.finished(self, ring: Int) -> Int {
+  @counted(ring).count(machine => machine.has_finished)
+}
+
+// Returns the ring's tally as JSON.
+pub fn Model.tally(self, ring: Int) -> Text {
+  standings = ["soaked", "soaking", "unconfirmed", "stale", "failed", "silent"]
+  counts = standings.map(standing => "\"{standing}\":{@count(ring, standing)}")
+  "\{\"hosts\":{@counted(ring).size},\"needed\":{@needed(ring)},{counts.join(",")}}"
+}
+
+// Returns what the open ring is held for.
+pub fn Model.hold(self) -> Text {
+  (hosts, needed) = (@counted(@passed).size, @needed(@passed))
+  if @count(@passed, "soaked") + @count(@passed, "soaking") >= needed { return "soaking" }
+  if @count(@passed, "failed") > hosts - needed { "too_many_failures" } else { "awaiting_reports" }
 }
 
 pub fn Model.promote(edit self) {
