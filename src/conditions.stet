@@ -256,8 +256,7 @@ pub spec fn has_yet_to_pass(rollout: Rollout, ring_name: Str) -> Bool {
 
 // ## Reviews
 
-// A start, a resumption, a change of ring and a report from the open ring each bring on a review,
-// within the delay that NOTES.md allows.
+// A start, a resumption, a change of ring and a report from the open ring each bring on a review.
 spec fn is_each_review_asked_for(before: State, after: State, now: Moment) -> Bool {
   every id: Text, name: Text {
     if after.rollouts.row(id) is some(later)
@@ -269,9 +268,24 @@ spec fn is_each_review_asked_for(before: State, after: State, now: Moment) -> Bo
         or was?.passed != some(later.passed)
         or (seat?.counts_in == some(later.passed)
           and seat?.report != before.seats.row((id, name))?.report)
-      if has_news {
-        later.review_at is some(time) and time <= now + (1ms + 200us * after.hosts.count_in(:all))
-      }
+      if has_news { is_soon(later.review_at, after, now) }
     }
   }
+}
+
+// So does a newcomer to the open ring, if it could change the reason that the history gives.
+spec fn is_each_recount_asked_for(before: State, after: State, now: Moment) -> Bool {
+  every id: Text, name: Text {
+    if after.rollouts.row(id) is some(rollout)
+        and rollout.last_hold is some(:soaking | :too_many_failures)
+        and before.seats.row((id, name)) is none
+        and after.seats.row((id, name))?.counts_in == some(rollout.passed) {
+      is_soon(after.recounts.row(id)?.at, after, now)
+    }
+  }
+}
+
+// It's within the delay that NOTES.md allows.
+pub spec fn is_soon(time: Moment?, state: State, now: Moment) -> Bool {
+  time is some(at) and (at - now).micros() <= 1_000 + 200 * state.hosts.count_in(:all)
 }

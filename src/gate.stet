@@ -233,6 +233,16 @@ pub proof fn silence_never_helps(
   }
 }
 
+// A ring that's awaiting reports still is once a silent host has joined it.
+pub proof fn newcomer_is_awaited_too(ring: Ring, tally: Tally, joined: Tally) {
+  require tally.needed == ring.needed(tally.hosts) and tally.hold() == some(:awaiting_reports)
+  require joined.hosts == tally.hosts + 1 and joined.needed == ring.needed(joined.hosts)
+  require (joined.soaked, joined.soaking, joined.failed)
+    == (tally.soaked, tally.soaking, tally.failed)
+
+  claim joined.hold() == some(:awaiting_reports)
+}
+
 // A patch never leaves a ring in which no host has been running it for the soak time.
 pub proof fn never_passes_untried(ring: Ring, position: Size, seats: [Seat], now: Moment) {
   require has_passed(ring, position, seats, now)

@@ -45,7 +45,7 @@ fn enroll(admin: Admin, request: Request, new: Placement) -> Response {
     if state.hosts.size() >= max_hosts { fail error.conflict(code: "too_many_hosts") }
     host = Host { ring: new.ring, token_hash: codec.hex(token.hash), enrolled_at: tx.now }
     state.hosts.insert(new.name, host)
-    promotion.seat_newcomer(edit state, new.name, new.ring)
+    promotion.seat_newcomer(edit state, new.name, new.ring, tx.now)
     http.json_of(201, new).with_token("token", token)
   })
 }
@@ -53,12 +53,12 @@ fn enroll(admin: Admin, request: Request, new: Placement) -> Response {
 data Destination is Json { ring: Name }
 
 fn move(admin: Admin, request: Request, name: HostName, to: Destination) -> Response {
-  database.write(request, admin.caller, (state, _) => {
+  database.write(request, admin.caller, (state, tx) => {
     var host = error.found(state.hosts.get(name))
     check_ring(state, to.ring)
     host.ring = to.ring
     state.hosts.put(name, host)
-    promotion.seat_newcomer(edit state, name, to.ring)
+    promotion.seat_newcomer(edit state, name, to.ring, tx.now)
     http.json_of(200, Placement { name, ring: to.ring })
   })
 }

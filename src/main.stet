@@ -32,6 +32,10 @@ fn add_routes(edit router: http.Router<Text>) {
     jobs.when_due(database, state => state.rollouts.times(it => it.review_at), promotion.review)
   })
 
+  router.background(() => {
+    jobs.when_due(database, state => state.recounts.times(it => it.at), promotion.recount)
+  })
+
   router.health("/healthz", () => true)
 }
 

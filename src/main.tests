@@ -494,6 +494,44 @@ test "a new host counts in a ring that the patch has yet to pass" {
   })
 }
 
+// With a fourth host, "test" needs three successes. With a fifth it still does.
+test "a newcomer that changes the reason for a hold changes it in the history too" {
+  has_crash = each(false, true)
+  with_rollout(scene => {
+    scene.succeed(["t1", "t2"])
+    expect scene.events().last() == "soaking"
+    _ = add_host("t4", "test")
+    wait(100ms)
+    expect scene.events().last() == "awaiting_reports"
+
+    for host in ["t1", "t2"] { _ = scene.report(host, "failed") }
+    wait(100ms)
+    expect scene.events().last() == "too_many_failures"
+    _ = add_host("t5", "test")
+    if has_crash {
+      kill()
+      start([])
+    }
+
+    wait(5s)
+    expect scene.events().last() == "awaiting_reports"
+    expect scene.recorded("awaiting_reports", "tally.hosts") == 5
+  })
+}
+
+test "a newcomer adds no hold to a rollout that's stopped before it's recounted" {
+  (verb, event) = each(("pause", "paused"), ("withdraw", "withdrawn"))
+  with_rollout(scene => {
+    scene.succeed(["t1", "t2"])
+    _ = simulate(only: [], () => {
+      tasks.map_index(2, i => if i == 0 { add_host("t4", "test") } else { scene.steer(verb) })
+    })
+
+    wait(5s)
+    expect scene.events().last() == event
+  })
+}
+
 test "a new host in a ring that has passed gets the patch, but doesn't count" {
   with_rollout(first => {
     first.soak(["t1", "t2"])

@@ -5,7 +5,7 @@ import ./gate { next_report, Detail, Outcome, Ring, Seat }
 import ./history { Decision, Entry, Event, FellBack, Reason, Started }
 import ./names { HostName, Name }
 import ./progress { Rollout, Status }
-import ./state { has_yet_to_pass, is_silent_in, State }
+import ./state { has_yet_to_pass, is_silent_in, is_soon, Recount, State }
 
 const max_live_rollouts = 5_000
 
@@ -67,8 +67,8 @@ fn seat_fleet(edit state: State, id: Str, rollout: Rollout) {
 }
 
 // Counts a host that has just come into a ring, in each rollout that has yet to pass that ring and
-// doesn't have a seat for it already. A silent host can't help a patch, so no review is needed.
-pub fn seat_newcomer(edit state: State, host: HostName, ring_name: Name) {
+// doesn't have a seat for it already.
+pub fn seat_newcomer(edit state: State, host: HostName, ring_name: Name, now: Moment) {
   claim every id: Text {
     if state.rollouts.row(id) is some(rollout)
         and has_yet_to_pass(rollout, ring_name)
@@ -96,9 +96,25 @@ pub fn seat_newcomer(edit state: State, host: HostName, ring_name: Name) {
           and is_silent_in(state.seats.row((other, host)), rollout, ring_name))
     }
 
+    invariant every key: (Text, Text) {
+      if state.rollouts.row(key.0) is some(rollout)
+          and rollout.last_hold is some(:soaking | :too_many_failures)
+          and (old state).seats.row(key) is none
+          and state.seats.row(key)?.counts_in == some(rollout.passed) {
+        is_soon(state.recounts.row(key.0)?.at, state, now)
+      }
+    }
+
     if state.seats.has((id, host)) { continue }
     rollout = state.rollouts.get(id) else panic("the index has just found it")
-    state.seats.insert((id, host), Seat { counts_in: rollout.position_of(ring_name) })
+    position = rollout.position_of(ring_name)
+    state.seats.insert((id, host), Seat { counts_in: position })
+
+    // A silent host can't help a patch, but it can change the reason for any other hold.
+    if position == rollout.passed and rollout.last_hold is some(:soaking | :too_many_failures) {
+      soon = now + review_delay(state)
+      state.recounts.put(id, Recount { at: min(state.recounts.get(id)?.at else soon, soon) })
+    }
   }
 }
 
@@ -206,4 +222,11 @@ pub fn review(edit state: State, edit tx: Tx, id: Str) {
   news = rollout.review(state.seats_of(id), tx.now, tx.now + review_delay(state))
   if news is some(event) { add_to_history(edit state, id, edit rollout, tx.now, event) }
   state.rollouts.put(id, rollout)
+}
+
+// The job that runs when a recount's time has come.
+pub fn recount(edit state: State, edit tx: Tx, id: Str) {
+  state.recounts.remove(id)
+  rollout = state.rollouts.get(id) else panic("a rollout is never removed")
+  if rollout.may_advance() { review(edit state, edit tx, id) }
 }

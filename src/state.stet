@@ -123,12 +123,22 @@ SeatIndexes is store.Indexes<(Text, Text), Seat> {
 
 fn least_to_finish(ring: Ring) -> Int { ring.soak().micros() }
 
+// When to review a rollout that has a new host. It's kept apart from `review_at`, since thousands
+// of rollouts are too large to rewrite in one change.
+pub data Recount { at: Moment }
+pub data RecountIndexes { at: store.Due }
+
+RecountIndexes is store.Indexes<Text, Recount> {
+  fn add_keys(edit self, _id: Text, recount: Recount) { @at.add(recount.at) }
+}
+
 pub type State {
   pub people: store.Table<Name, Person, store.InMemory, PersonIndexes> = store.Table(),
   pub rings: store.Table<Int, Ring, store.InMemory, RingIndexes> = store.Table(),  // by position
   pub hosts: store.Table<HostName, Host, store.InMemory, HostIndexes> = store.Table(),
   pub patches: store.Table<Name, Patch> = store.Table(),
   pub rollouts: store.Table<Text, Rollout, store.InMemory, RolloutIndexes> = store.Table(),
+  pub recounts: store.Table<Text, Recount, store.InMemory, RecountIndexes> = store.Table(),
 
   // By rollout and host, so a host can't count twice. A seat outlasts its host's removal.
   pub seats: store.Table<(Text, Text), Seat, store.OnDisk, SeatIndexes> = store.Table(),
@@ -195,7 +205,8 @@ pub State is saved_state.Stored {
 
   fn rules(before: State, after: State, edit tx: Tx) {
     // A new table won't compile until it's listed here, as a reminder to give it a rule.
-    State { people: _, rings: _, hosts: _, patches, rollouts, seats: _, history } = after
+    State { people: _, rings: _, hosts: _, patches, rollouts, recounts: _, seats: _, history } =
+      after
     is_admin = tx.role == Role.admin.code
     is_manager = tx.role == Role.release_manager.code
 
@@ -284,6 +295,7 @@ pub State is saved_state.Stored {
       proved require is_each_newcomer_counted(before, after)
       proved require is_nobody_else_counted(before, after)
       proved require is_each_review_asked_for(before, after, tx.now)
+      proved require is_each_recount_asked_for(before, after, tx.now)
     }
   }
 }
