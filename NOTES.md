@@ -12,6 +12,10 @@ The brief leaves these open. Each says what the program does until the owner dec
 - **Should withdrawing a patch uninstall it?** It doesn't. The patch is only no longer offered.
 - **Should a change to the rings reach rollouts that have started?** It doesn't, so lowering a
   quota can't push a held patch through. Raising one doesn't slow a patch down either.
+- **Should enrolling a host again be safe against a clock that has been set back?** It isn't. An old
+  report is known by being dated before the enrollment, so if the clock has gone back to its time or
+  earlier, the rebuilt host isn't told to `install`, and carries on the old soak. To close that, each
+  report would have to be saved with its enrollment, which changes the rows that are in use.
 
 ## What must always hold
 
@@ -47,7 +51,8 @@ The brief leaves these open. Each says what the program does until the owner dec
 - A ring is known by its name. One that's added after a rollout has started gets the patch once
   that rollout is complete. A ring that has hosts can't be dropped.
 - A complete rollout stays on offer to new hosts and stragglers until it's paused or withdrawn.
-- A report is refused until its host's ring has opened, and after a withdrawal. It's accepted during
+- A report is refused until its host's ring has opened, and after a withdrawal. For a host that
+  counts, that's the ring that it counts in, wherever it has been moved. A report is accepted during
   a pause, and in a ring that a late failure has closed again.
 - Reports are timed by the server's clock, and the last to arrive wins. An idempotency key has no
   effect on one. If the clock is set back, a host that then reports may have to finish its soak

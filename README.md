@@ -77,27 +77,59 @@ previous page's `next`. A refusal is `{"error": CODE, "message": …}`.
 
 ## What's proved, and what's tested
 
-These are proved for every route and job, assuming that the store works as it says. They're also
-checked before each change is saved.
+The proofs assume that the store works as it says. They're about each new change, and not about what
+an earlier release saved.
+
+**Proved for every route and job, and checked again before each change is saved:**
 
 - A patch advances one ring at a time, only while it's running, and only if the quota of the hosts
   counted in that ring have a fresh success that arrived at least the soak time after their first,
   with no failure in between.
-- A rollout's soak times and quotas never change, and a host that's counted in a ring never stops
-  counting there. A withdrawn rollout never moves or resumes.
+- A rollout starts with the rings as they're arranged. Its soak times and quotas never change, and a
+  host that's counted in a ring never stops counting there. A withdrawn rollout never moves or
+  resumes.
 - A host's report is changed only by a request that's signed in as that host's agent, and is never
-  backdated.
+  backdated. None is saved after a withdrawal, or before the host's ring has opened.
+- A host's soak never carries on from a report that's dated before it was enrolled.
+- A failure that leaves a passed ring short of finished soaks takes the patch back to that ring, in
+  the same change, and nothing else takes a patch back.
 - Each start, advance, fall back, pause, resumption and withdrawal adds an entry of that kind to
   the history, and no entry is ever changed or removed.
+- Each entry is about a step that has just been taken, and has its time. It names the person who
+  took it, or has the ring's terms with the figures and the reason that its hosts' reports gave
+  then. A fall back's names the host that failed.
 
-It's also proved that an offer is made only while the rollout is running and the host's present
-ring is open, that a silent host never helps a patch through, nor one that hasn't been heard from
-since its soak time ended, and that a review of a rollout advances it whenever the quota and the
-soak time are met.
+A late failure, and the figures in its entry, go by two counts of an index on disk. It's proved that
+the index lists a host as finished just when it has finished its soak, so one that fell silent
+before then isn't. **That the counts read the right part of the index is only tested.**
 
-Which role may change what is checked on each change, and tested. These are only tested: that each
-host is counted in the right ring to begin with, that a review comes on time and reads the right
-rollout's reports, late failures and which hosts they're judged by, who is asked to `confirm`, the
-figures and holds in the history, and signing in. The tests compare the server with a plain model,
-run it through races, crashes and disk faults, and take the built program to 50,000 hosts and to
-5,000 rollouts.
+**Proved for every route and job, and not checked as it runs:**
+
+- A start counts every host, as a silent one, in the ring that it's in. A host that's enrolled or
+  moved is counted in each rollout that has yet to pass its ring, unless it already counts or has
+  reported there. Nobody else is ever counted.
+- A start, a resumption, a change of ring, a report from the open ring, and a newcomer that could
+  change the reason for a hold each schedule a review, within the delay that NOTES.md gives.
+
+**Proved of the function that decides it.** That the routes and jobs pass it the right things, and
+send or save its answer, is only tested.
+
+- An offer is made only while the rollout is running, and both the ring that the host is in and any
+  that it counts in are open. It has that rollout's patch and artifact. Once that's allowed, a host
+  is told to `install`, `retry` or `confirm` just as the top of this page says.
+- An enrolled host's report is saved, as it was sent, whenever its ring has opened and the rollout
+  isn't withdrawn.
+- A review advances the patch whenever the quota and the soak time are met, and otherwise gives an
+  entry whenever the reason for the hold is new. It schedules the next review for when a host's
+  standing will change.
+- A tally has each of the ring's hosts in one count, by its standing. A silent host never helps a
+  patch through, nor does one that hasn't been heard from since its soak time ended.
+
+**Checked before each change is saved, and tested:** which role may change what, that a patch never
+changes, and that each host is in a ring.
+
+**Only tested:** signing in, who may read what, that a scheduled review is run, that a valid start,
+enrollment, pause or withdrawal is accepted, that a host which is enrolled again is offered each
+patch again, and what the routes show of the saved data. The tests compare the server with a plain
+model, run it through races, crashes and disk faults, open data that the first release saved, and
+take the built program to 50,000 hosts and to 5,000 rollouts. slow/ has a script that's run by hand.
