@@ -107,9 +107,10 @@ before then isn't. **That the counts read the right part of the index is only te
 
 - A start counts every host, as a silent one, in the ring that it's in. A host that's enrolled or
   moved is counted in each rollout that has yet to pass its ring, unless it already counts or has
-  reported there. Nobody else is ever counted.
-- A start, a resumption, a change of ring, a report from the open ring, and a newcomer that could
-  change the reason for a hold each schedule a review, within the delay that NOTES.md gives.
+  reported there. No host begins to count in a ring that it isn't in, or that has passed.
+- A start, a resumption, an advance, a fall back, a report from the open ring, and a newcomer that
+  could change the reason for a hold each schedule a review of a running rollout that isn't
+  complete, within the delay that NOTES.md gives.
 
 **Proved of the function that decides it.** That the routes and jobs pass it the right things, and
 send or save its answer, is only tested.
