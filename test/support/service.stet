@@ -28,24 +28,26 @@ pub fn client(token: Str) -> web.Client {
   web.Client { site: web.site(url), auth: web.bearer_from_secret(copy token, url) }
 }
 
+pub fn admin() -> web.Client { client(admin_token) }
+
 data Issued is Json { token: Text }
 data Started is Json { id: Text }
 data Ring is Json { name: Text, soak_seconds: Int = 1, quota_percent: Int = 90 }
 
 pub fn arrange(names: [Text]) {
   body = json.object().put("rings", names.map(name => Ring { name })).finish()
-  _ = client(admin_token).request("/rings", web.Request { method: "PUT", body: :json(body) })
+  _ = admin().request("/rings", web.Request { method: "PUT", body: :json(body) })
 }
 
 // Returns its agent's token.
 pub fn enroll(name: Str, ring: Str) -> Text {
   body = json.object().put("name", name).put("ring", ring).finish()
-  client(admin_token).post_json<Issued>("/hosts", body).token
+  admin().post_json<Issued>("/hosts", body).token
 }
 
 pub fn add_manager() -> web.Client {
   body = json.object().put("name", "rita").put("role", "release_manager").finish()
-  client(client(admin_token).post_json<Issued>("/people", body).token)
+  client(admin().post_json<Issued>("/people", body).token)
 }
 
 // Returns the rollout's id.
