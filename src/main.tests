@@ -1031,6 +1031,77 @@ test "a patch advances just once through errors of the disk" {
   })
 }
 
+// ## Ending a token
+
+// Unlike `set_disk_fault(:full)`, this lets the store use the room that it has set aside.
+fn fill_disk() {
+  scenarios.main_host().edit_disk(disk => disk.free_bytes = 0)
+  var added = 0
+  while add_person("{added}".pad_end(253, 'x'), "auditor").status() == 201 { added += 1 }
+  expect add_person("one-too-many", "auditor").status() == 507
+}
+
+type Ending = remove_person | remove_host | replace_token
+
+fn Ending.send(self) -> Reply {
+  match self {
+    :remove_person => admin().delete("/people/rita")
+    :remove_host => admin().delete("/hosts/t1")
+    :replace_token => admin().post("/hosts/t1/token", "")
+  }
+}
+
+// Makes a write, under an idempotency key, with the token that's to be ended.
+fn Scene.use_token(self, ending: Ending, key: Int, takes: Duration = 0s) -> Reply {
+  holder = if ending is :remove_person { @manager } else { @agent("t1") }
+  caller = holder.with_header("idempotency-key", "key-{key}").with_slow_body(takes)
+  if ending is :remove_person { return add_patch(caller, "patch-{key}") }
+  caller.put("/agent/reports/{@id}", `{"outcome":"succeeded"}`)
+}
+
+test "a token can be ended whatever its holder has saved, even if the disk is full" {
+  (ending, writes, is_full) = (each(Ending.all), each(0, 300), each(false, true))
+  with_rollout(scene => {
+    for key in 0..writes { expect scene.use_token(ending, key).status() is 201 | 204 }
+    if is_full { fill_disk() }
+    expect ending.send().status() == if ending is :replace_token { 200 } else { 204 }
+    expect scene.use_token(ending, key: 0).status() == 401
+  })
+}
+
+// `check_caller` refuses the quicker one. The server library refuses the other before its handler
+// starts.
+test "a write is refused if its token ends while it's being sent" {
+  ending = each(Ending.all)
+  (takes, refusal) = each((200ms, 401), (4s, 503))
+  with_rollout(scene => {
+    replies = tasks.map_index(2, i => {
+      if i == 0 { return scene.use_token(ending, key: 0, takes: takes) }
+      wait(takes / 2)
+      ending.send()
+    })
+
+    expect replies[0].status() == refusal
+  })
+}
+
+test "whoever is given a removed person's name doesn't get their idempotency keys" {
+  with_rollout(scene => {
+    expect scene.use_token(:remove_person, key: 0).status() == 201
+    expect Ending.remove_person.send().status() == 204
+    successor = Scene { ..scene, manager: person("rita", "release_manager") }
+    expect successor.use_token(:remove_person, key: 0).text_at("error") == "name_taken"
+  })
+}
+
+test "a person keeps their idempotency keys when their name is refused to another" {
+  with_rollout(scene => {
+    expect scene.use_token(:remove_person, key: 0).status() == 201
+    expect add_person("rita", "auditor").text_at("error") == "name_taken"
+    expect scene.use_token(:remove_person, key: 0).status() == 201
+  })
+}
+
 // ## Every route, as every role
 
 // There's one fleet, which all of its people share. The ring has no soak time, so that a few

@@ -1,8 +1,9 @@
 // Enrolls a host in the built server while it has as many rollouts, and as many rings, as it
-// allows.
+// allows, and then ends the tokens that have the most saved under them.
 import client
 import exec
 import tasks
+import web
 import ./support/service { check, count_offers, enroll }
 
 fn main() {
@@ -16,6 +17,11 @@ fn main() {
 
     check(count_offers(agents[1]) == 0, "the second ring is offered nothing")
     check(count_offers(enroll("newcomer", rings[0])) > 100, "a new host is offered the patches")
+
+    admin = service.admin()
+    _ = admin.request("/hosts/newcomer/token", web.Request { method: "POST" })
+    _ = admin.request("/hosts/newcomer", web.Request { method: "DELETE" })
+    _ = admin.request("/people/rita", web.Request { method: "DELETE" })
     check(exec.stop(server, :term, 30s) is :exited(0), "the server stops cleanly")
   }
 }
