@@ -66,6 +66,9 @@ The brief leaves these open. Each says what the program does until the owner dec
   before tallies had `unconfirmed` keeps its figures, and has 0 for it.
 - No role includes another, so an administrator can't steer a rollout without issuing a release
   manager's token. Every person may read everything but the list of people.
+- A token can be ended, and a rollout paused or withdrawn, even when the disk is full.
+- A removed person's name can be given to someone else, who doesn't inherit their idempotency keys.
+  If there are very many, that takes some seconds.
 - A name has up to 253 letters, digits or `._+-`, and begins with a letter or a digit. A host's is
   in lower case.
 - The limits are 100 rings, 50,000 hosts, 10,000 people, 100,000 patches, 5,000 rollouts that aren't

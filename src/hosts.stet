@@ -65,7 +65,9 @@ fn move(admin: Admin, request: Request, name: HostName, to: Destination) -> Resp
 
 fn replace_token(admin: Admin, request: Request, name: HostName) -> Response {
   token = auth.new_token()
-  database.write(request, admin.caller, (state, _) => {
+  database.write(request, admin.caller, (state, tx) => {
+    // A full disk mustn't keep a stolen token working.
+    tx.allow_when_full()
     var host = error.found(state.hosts.get(name))
     host.token_hash = codec.hex(token.hash)
     state.hosts.put(name, host)

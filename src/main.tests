@@ -1031,8 +1031,6 @@ test "a patch advances just once through errors of the disk" {
   })
 }
 
-// ## Ending a token
-
 // Unlike `set_disk_fault(:full)`, this lets the store use the room that it has set aside.
 fn fill_disk() {
   scenarios.main_host().edit_disk(disk => disk.free_bytes = 0)
@@ -1040,6 +1038,16 @@ fn fill_disk() {
   while add_person("{added}".pad_end(253, 'x'), "auditor").status() == 201 { added += 1 }
   expect add_person("one-too-many", "auditor").status() == 507
 }
+
+test "a patch can be paused or withdrawn when the disk is full" {
+  verb = each("pause", "withdraw")
+  with_rollout(scene => {
+    fill_disk()
+    expect scene.steer(verb).status() == 200 and scene.action("t1") == ""
+  })
+}
+
+// ## Ending a token
 
 type Ending = remove_person | remove_host | replace_token
 

@@ -47,7 +47,10 @@ pub fn enroll(name: Str, ring: Str) -> Text {
 
 pub fn add_manager() -> web.Client {
   body = json.object().put("name", "rita").put("role", "release_manager").finish()
-  client(admin().post_json<Issued>("/people", body).token)
+
+  // An earlier rita's keys are removed first.
+  patient_admin = web.Client { ..admin(), timeout: 2m }
+  client(patient_admin.post_json<Issued>("/people", body).token)
 }
 
 // Returns the rollout's id.
