@@ -1,4 +1,5 @@
-// Takes a patch through the largest fleet that the built server allows, and kills it on the way.
+// Takes a patch through the largest fleet that the built server allows, with the longest names, and
+// kills it on the way.
 import client
 import exec
 import json { Json }
@@ -16,7 +17,7 @@ fn main() {
   with Http = client.new_pool() {
     var server = service.start()
     service.arrange(["wide", "last"])
-    agents = tasks.map_index(wide_hosts, 32, i => enroll("host-{i}.example.com", "wide"))
+    agents = tasks.map_index(wide_hosts, 32, i => enroll("{i}".pad_start(253, 'x'), "wide"))
     last_agent = enroll("last.example.com", "last")
     manager = service.add_manager()
     id = service.roll_out(manager, "KB1")
