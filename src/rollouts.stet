@@ -18,10 +18,12 @@ pub fn add_routes(edit router: http.Router<Text>) {
   router.read("GET /rollouts/:id", show)
   router.read("GET /rollouts/:id/history", list_history)
   router.read("GET /rollouts/:id/results", list_results)
-  router.write("POST /rollouts", start)
   router.write("POST /rollouts/:id/pause", pause)
   router.write("POST /rollouts/:id/resume", resume)
   router.write("POST /rollouts/:id/withdraw", withdraw)
+
+  // A start saves a seat for each host, which can take more than the second that a change is given.
+  router.with(http.Options { cpu: 10s }, group => group.write("POST /rollouts", start))
 }
 
 // `ring` is the ring that the patch is in, or null once it has passed them all.
