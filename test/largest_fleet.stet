@@ -1,46 +1,4 @@
-// Takes a patch through the largest fleet that the built server allows, with the most rings and
-// the longest names, and kills it on the way.
-import client
-import exec
-import json { Json }
-import tasks
-import web
-import ./support/service { check, count_offers, enroll, report }
+// Runs the built server with the largest fleet. slow/longest_names.stet adds the other limits.
+import ./support/fleet
 
-// With the one host of each later ring, that's 50,000.
-const wide_hosts = 49_901
-const needed = 44_911
-
-data Shown is Json { ring: Text }
-
-fn main() {
-  with Http = client.new_pool() {
-    var server = service.start()
-    rings = List.filled_by(100, i => "{i}".pad_start(253, 'x'))
-    service.arrange(rings)
-    agents = tasks.map_index(wide_hosts, 32, i => enroll("{i}".pad_start(253, 'x'), rings[0]))
-    next_agent = enroll("next", rings[1])
-    for i in 2..rings.size { _ = enroll("later-{i}", rings[i]) }
-    manager = service.add_manager()
-    id = service.roll_out(manager, "KB1")
-
-    _ = tasks.map(agents[..needed], 32, token => report(token, id, "succeeded"))
-    _ = tasks.sleep(1s)  // the soak
-    _ = tasks.map(agents[1..needed], 32, token => report(token, id, "succeeded"))
-    _ = exec.stop(server, :kill, 0s)
-    server = service.start()
-    check(count_offers(next_agent) == 0, "the next ring is closed, with one success too few")
-
-    report(agents[0], id, "succeeded")
-    deadline = Clock.monotonic() + 60s
-    while manager.get_json<Shown>("/rollouts/{id}").ring == rings[0] {
-      check(Clock.monotonic() < deadline, "the patch advances")
-      _ = tasks.sleep(200ms)
-    }
-
-    check(count_offers(next_agent) == 1, "the next ring is offered the patch")
-    report(agents[0], id, "failed")
-    check(count_offers(next_agent) == 0, "a late failure closes the next ring at once")
-    check(exec.stop(server, :term, 30s) is :exited(0), "the server stops cleanly")
-  }
-}
+fn main() { fleet.run(ring_count: 2, name_size: 22) }
