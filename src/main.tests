@@ -580,6 +580,28 @@ test "a host that's enrolled again counts once, and has to install and soak the 
   })
 }
 
+test "a host that's enrolled again after the clock is set back doesn't keep its old soak" {
+  with_rollout(first => {
+    first.soak(["t1"])
+    scenarios.move_clock(-10m)
+    _ = admin().delete("/hosts/t1")
+    scene = first.with_host("t1", "test")
+    expect scene.action("t1") == "install"
+
+    wait(15m)
+    scene.succeed(["t1"])
+    expect scene.count("soaking") == 1 and scene.count("soaked") == 0
+  })
+}
+
+test "a host can soak a patch after the clock is set back past its enrollment" {
+  with_rollout(scene => {
+    scenarios.move_clock(-24h)
+    scene.soak(["t1", "t2"])
+    expect scene.ring() == "pilot" and scene.action("t1") == ""
+  })
+}
+
 // ## Hosts that die
 
 // Starts a rollout through these rings, which each soak for 4 seconds unless `soak` says otherwise.
