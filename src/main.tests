@@ -602,6 +602,52 @@ test "a host can soak a patch after the clock is set back past its enrollment" {
   })
 }
 
+type ClockShift = Int where -3 <= it <= 3  // in hours
+type Happening = report(Bool) | enroll_again | move | new_token | move_clock(ClockShift) | crash
+type Life = List<Happening> where it.size <= 16
+
+// The other hosts are silent, so the patch stays in the first ring.
+test "only a new enrollment makes a host start again, whatever the clock does" (life: Life) {
+  with_rollout(first => {
+    var scene = copy first
+
+    // what t1 has been reporting since it was enrolled, and from when
+    var run: (Text, Text)? = none
+    for happening in [Happening.report(true)] + life {
+      match happening {
+        :report(is_success) => {
+          outcome: Text = if is_success { "succeeded" } else { "failed" }
+          expect scene.report("t1", outcome).status() == 204
+          results = scene.manager.get("/rollouts/{scene.id}/results")
+          if run?.0 != some(outcome) { run = (outcome, results.text_at("items.2.report.at")) }
+          expect run?.1 == some(results.text_at("items.2.report.since"))
+        }
+        :enroll_again => {
+          expect admin().delete("/hosts/t1").status() == 204
+          scene = scene.with_host("t1", "test")
+          run = none
+        }
+        :move => expect move_host("t1", "test").status() == 200
+        :new_token => {
+          scene.agents["t1"] =
+            with_token("t1", admin().post("/hosts/t1/token", "").text_at("token"))
+        }
+        :move_clock(hours) => scenarios.move_clock(1h * hours)
+        :crash => {
+          kill()
+          start([])
+        }
+      }
+
+      expect scene.action("t1") == match run?.0 {
+        none => "install"
+        some("failed") => "retry"
+        else => "confirm"
+      }
+    }
+  })
+}
+
 // ## Hosts that die
 
 // Starts a rollout through these rings, which each soak for 4 seconds unless `soak` says otherwise.
