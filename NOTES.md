@@ -12,10 +12,6 @@ The brief leaves these open. Each says what the program does until the owner dec
 - **Should withdrawing a patch uninstall it?** It doesn't. The patch is only no longer offered.
 - **Should a change to the rings reach rollouts that have started?** It doesn't, so lowering a
   quota can't push a held patch through. Raising one doesn't slow a patch down either.
-- **Should enrolling a host again be safe against a clock that has been set back?** It isn't. An old
-  report is known by being dated before the enrollment, so if the clock has gone back to its time or
-  earlier, the rebuilt host isn't told to `install`, and carries on the old soak. To close that,
-  each report would have to be saved with its enrollment, which changes the rows that are in use.
 
 ## What must always hold
 

@@ -90,7 +90,8 @@ an earlier release saved.
   resumes.
 - A host's report is changed only by a request that's signed in as that host's agent, and is never
   backdated. None is saved after a withdrawal, or before the host's ring has opened.
-- A host's soak never carries on from a report that's dated before it was enrolled.
+- Each enrollment gets a new number, each report has its host's, and a soak never carries on from a
+  report that has another. If both were saved before there were numbers, their dates decide.
 - A failure that leaves a passed ring short of finished soaks takes the patch back to that ring, in
   the same change, and nothing else takes a patch back.
 - Each start, advance, fall back, pause, resumption and withdrawal adds an entry of that kind to
@@ -119,7 +120,7 @@ send or save its answer, is only tested.
   that it counts in are open. It has that rollout's patch and artifact. Once that's allowed, a host
   is told to `install`, `retry` or `confirm` just as the top of this page says.
 - An enrolled host's report is saved, as it was sent, whenever its ring has opened and the rollout
-  isn't withdrawn.
+  isn't withdrawn. A repeated success carries on its soak.
 - A review advances the patch whenever the quota and the soak time are met, and otherwise gives an
   entry whenever the reason for the hold is new. It schedules the next review for when a host's
   standing will change.

@@ -10,7 +10,7 @@ import ./names { HostName, Name }
 import ./paging { Listing, Wanted }
 import ./progress { Action, Rollout }
 import ./promotion
-import ./state { database, host_of, Artifact, State }
+import ./state { database, host_of, own_report, Artifact, State }
 
 pub fn add_routes(edit router: http.Router<Text>) {
   router.read("GET /agent/offers", list_offers)
@@ -45,10 +45,12 @@ fn offer(state: State, host_name: HostName, id: Str, rollout: Rollout) -> Offer?
       and state.patches.row(rollout.patch)?.artifact == some(made.artifact)
   }
 
-  // A host that has yet to report is offered the patch as soon as that's allowed.
-  claim if may_offer(state, host_name, id, rollout)
-      and state.seats.row((id, host_name))?.report is none {
-    result?.action == some(:install)
+  // Once that's allowed, a host is told to install the patch until it reports, and to retry it
+  // after a failure.
+  claim if may_offer(state, host_name, id, rollout) {
+    outcome = own_report(state, id, host_name)?.outcome
+    (result?.action == some(:install)) == (outcome is none)
+      and (result?.action == some(:retry)) == (outcome == some(:failed))
   }
 
   host = try state.hosts.get(host_name)

@@ -56,21 +56,27 @@ fn is_each_report_dated(before: State, after: State, now: Moment) -> Bool {
   })
 }
 
-fn is_each_enrollment_dated(before: State, after: State, now: Moment) -> Bool {
+// A host is enrolled with the present time and a number that hasn't been used, and keeps both.
+fn is_each_enrollment_new(before: State, after: State, now: Moment) -> Bool {
+  if after.last_enrollment < before.last_enrollment { return false }
   after.hosts.all_changes(before.hosts, (_, was, saved) => {
     host = saved else return true
-    host.enrolled_at == (was?.enrolled_at else now)
+    if was is some(earlier) {
+      return host.enrolled_at == earlier.enrolled_at and host.enrollment == earlier.enrollment
+    }
+
+    host.enrolled_at == now and before.last_enrollment < host.enrollment <= after.last_enrollment
   })
 }
 
-// A new report doesn't carry on from one that's older than its host's enrollment.
+// A new report has its host's enrollment, and doesn't carry on from one that had another.
 fn is_each_soak_since_enrollment(before: State, after: State, now: Moment) -> Bool {
   after.seats.all_changes(before.seats, ((_, name), was, saved) => {
-    earlier = was?.report else return true
     report = saved?.report else return true
-    if report == earlier or report.since == now { return true }
+    if was?.report == some(report) { return true }
     host = before.hosts.get(HostName.of(name) else return false) else return false
-    earlier.at >= host.enrolled_at
+    report.enrollment == some(host.enrollment)
+      and (report.since == now or (was?.report is some(earlier) and host.has_sent(earlier)))
   })
 }
 

@@ -1,5 +1,6 @@
 // Decides whether a patch may leave a ring, from the ring's terms, its hosts' reports and the time.
 import json { Json }
+import server/store
 import ./names { Name }
 
 const year_seconds = 365 * 86_400
@@ -32,7 +33,16 @@ pub type Outcome = succeeded | failed
 pub type Detail = Text where it.size <= 500
 
 // A host's latest report. It has been reporting this outcome, and no other, from `since` on.
-pub data Report { outcome: Outcome, detail: Detail, at: Moment, since: Moment }
+pub data Report {
+  outcome: Outcome,
+  detail: Detail,
+  at: Moment,
+  since: Moment,
+  enrollment: Int? = none,  // its host's, or none if it was saved before those had numbers
+}
+
+pub Report is Json { skip enrollment }
+pub Report is store.Row
 
 // Returns for how long the host is known to have had this outcome. Silence adds nothing to it.
 pub fn Report.lasted(self) -> Duration { @at - @since }

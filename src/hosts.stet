@@ -43,8 +43,14 @@ fn enroll(admin: Admin, request: Request, new: Placement) -> Response {
     check_ring(state, new.ring)
     if state.hosts.has(new.name) { fail error.conflict(code: "name_taken") }
     if state.hosts.size() >= max_hosts { fail error.conflict(code: "too_many_hosts") }
-    host = Host { ring: new.ring, token_hash: codec.hex(token.hash), enrolled_at: tx.now }
-    state.hosts.insert(new.name, host)
+    state.last_enrollment += 1
+    state.hosts.insert(new.name, Host {
+      ring: new.ring,
+      token_hash: codec.hex(token.hash),
+      enrolled_at: tx.now,
+      enrollment: state.last_enrollment,
+    })
+
     promotion.seat_newcomer(edit state, new.name, new.ring, tx.now)
     http.json_of(201, new).with_token("token", token)
   })

@@ -903,6 +903,15 @@ test "a soak that began under the first release needs confirming, and then goes 
   })
 }
 
+test "a host that's enrolled again doesn't keep a soak that the first release saved" {
+  with_old_rollout("KB1", first => {
+    scenarios.move_clock(-24h * 365)
+    expect first.action("t1") == ""
+    _ = admin().delete("/hosts/t1")
+    expect first.with_host("t1", "test").action("t1") == "install"
+  })
+}
+
 // ## Against the model
 
 type Machine = a | b | c | d | e | f

@@ -1,11 +1,11 @@
 // The changes that take a rollout through its rings.
 import error
 import server/saved_state { Tx }
-import ./gate { next_report, Detail, Outcome, Ring, Seat }
+import ./gate { next_report, Detail, Outcome, Report, Ring, Seat }
 import ./history { Decision, Entry, Event, FellBack, Reason, Started }
 import ./names { HostName, Name }
 import ./progress { Rollout, Status }
-import ./state { has_yet_to_pass, is_silent_in, is_soon, Recount, State }
+import ./state { has_yet_to_pass, is_silent_in, is_soon, own_report, Recount, State }
 
 const max_live_rollouts = 5_000
 
@@ -166,6 +166,13 @@ pub fn record(
       and report.at == tx.now
   }
 
+  // Saying the same again doesn't start a soak again.
+  claim if succeeds
+      and own_report(old state, id, host_name) is some(earlier)
+      and earlier.outcome == outcome {
+    state.seats.row((id, host_name))?.report?.since == some(earlier.since)
+  }
+
   var rollout = error.found(state.rollouts.get(id))
   if rollout.status is :withdrawn { fail error.conflict(code: "withdrawn") }
   host = state.hosts.get(host_name) else panic("a removed host's token is refused")
@@ -173,7 +180,8 @@ pub fn record(
   if not rollout.has_reached(host.ring, found) { fail error.conflict(code: "ring_not_open") }
 
   var seat = host.without_earlier_report(found else Seat { counts_in: none })
-  seat.report = next_report(seat.report, outcome, detail, tx.now)
+  latest = next_report(seat.report, outcome, detail, tx.now)
+  seat.report = Report { ..latest, enrollment: host.enrollment }
   state.seats.put((id, host_name), seat)
   if seat.counts_in is some(position) and position < rollout.passed and outcome is :failed {
     ring = rollout.rings[position]

@@ -4,7 +4,7 @@ part conditions
 import error
 import server/saved_state { Tx }
 import server/store
-import ./gate { Ring, Seat }
+import ./gate { Report, Ring, Seat }
 import ./history { Entry }
 import ./names { HostName, Name }
 import ./progress { Rollout }
@@ -38,14 +38,20 @@ RingIndexes is store.Indexes<Int, Ring> {
   fn add_keys(edit self, _position: Int, ring: Ring) { @name.add_unique(ring.name) }
 }
 
-pub data Host { ring: Name, token_hash: Text, enrolled_at: Moment }
+// Each enrollment has a number of its own. It's 0 for a host that was saved before they had any.
+pub data Host { ring: Name, token_hash: Text, enrolled_at: Moment, enrollment: Int = 0 }
+
+// Returns whether the host sent this report, and not an earlier machine that had its name. Dates
+// decide it only if neither has a number, since the clock may have been set back.
+pub fn Host.has_sent(self, report: Report) -> Bool {
+  number = report.enrollment else return @enrollment == 0 and report.at >= @enrolled_at
+  number == @enrollment
+}
 
 // A host that's enrolled again under its old name keeps its seats, so that it counts once. But it
 // may have been rebuilt, so it has to install each patch, and soak it, again.
 pub fn Host.without_earlier_report(self, seat: Seat) -> Seat {
-  if seat.report is some(report) and report.at < @enrolled_at {
-    return Seat { ..seat, report: none }
-  }
+  if seat.report is some(report) and not @has_sent(report) { return Seat { ..seat, report: none } }
 
   seat
 }
@@ -145,6 +151,8 @@ pub type State {
 
   // By rollout, and numbered from 0.
   pub history: store.Table<(Text, Int), Entry, store.OnDisk> = store.Table(),
+
+  pub last_enrollment: Int = 0,
 }
 
 pub State is store.Tables
@@ -159,6 +167,16 @@ pub fn State.holder_of(self, token_hash: Str) -> (Text, Role)? {
 
   (name, person) = try @people.find(it => it.token_hash, token_hash)
   (person_id(name), person.role.role)
+}
+
+// What the host has last reported since it was enrolled.
+pub spec fn own_report(state: State, id: Str, name: HostName) -> Report? {
+  report = try state.seats.row((id, name))?.report
+  host = try state.hosts.row(name)
+  has_no_numbers = report.enrollment is none and host.enrollment == 0
+  is_own =
+    report.enrollment == some(host.enrollment) or (has_no_numbers and report.at >= host.enrolled_at)
+  if is_own { report } else { none }
 }
 
 pub fn State.has_ring(self, name: Str) -> Bool { @rings.count_by(it => it.name, name) > 0 }
@@ -205,8 +223,18 @@ pub State is saved_state.Stored {
 
   fn rules(before: State, after: State, edit tx: Tx) {
     // A new table won't compile until it's listed here, as a reminder to give it a rule.
-    State { people: _, rings: _, hosts: _, patches, rollouts, recounts: _, seats: _, history } =
-      after
+    State {
+      people: _,
+      rings: _,
+      hosts: _,
+      patches,
+      rollouts,
+      recounts: _,
+      seats: _,
+      history,
+      last_enrollment: _,
+    } = after
+
     is_admin = tx.role == Role.admin.code
     is_manager = tx.role == Role.release_manager.code
 
@@ -267,7 +295,7 @@ pub State is saved_state.Stored {
       tx.keeps_rule("a failure that leaves a ring short takes the patch back", is_judged)
     proved require kept_judged
 
-    is_anew = is_each_enrollment_dated(before, after, tx.now)
+    is_anew = is_each_enrollment_new(before, after, tx.now)
       and (speaker is none or is_each_soak_since_enrollment(before, after, tx.now))
     kept_anew = tx.keeps_rule("a host that's enrolled again soaks anew", is_anew)
     proved require kept_anew

@@ -109,10 +109,7 @@ test "an agent speaks only for its own host" {
   before = with_a_rollout()
   speaker = each("host:a", "host:b", "person:a", "a", "")
   var after = copy before, tx = saved_state.fake_tx(speaker, Moment.epoch(), Role.agent.code)
-  after.seats.put(("r", "a"), Seat {
-    counts_in: 0,
-    report: gate.next_report(none, :succeeded, "", tx.now),
-  })
+  after.seats.put(("r", "a"), Seat { counts_in: 0, report: lasting(0s) })
 
   saved_state.run_rules(before, after, edit tx)
   expect (tx.broken_rule is none) == (speaker == "host:a")
@@ -194,7 +191,7 @@ fn may_save_success(earlier: gate.Outcome, at: Moment, since: Moment) -> Bool {
   var after = copy before, tx = saved_state.fake_tx("host:a", Moment.epoch() + 1h, Role.agent.code)
   after.seats.put(("r", "a"), Seat {
     counts_in: 0,
-    report: gate.Report { outcome: :succeeded, detail: "", at, since },
+    report: gate.Report { outcome: :succeeded, detail: "", at, since, enrollment: 0 },
   })
 
   saved_state.run_rules(before, after, edit tx)
@@ -225,7 +222,7 @@ fn broken_by_reporting(start: State, ring: Name, counts_in: Size?) -> Text {
   var before = copy start
   _ = before.hosts.update("a", host => host.ring = ring)
   before.seats.put(("r", "a"), Seat { counts_in })
-  report = gate.next_report(none, :succeeded, "", Moment.epoch())
+  report = lasting(0s)
   broken_rule(before, :agent, by: "host:a", state => {
     state.seats.put(("r", "a"), Seat { counts_in, report })
   })
@@ -247,7 +244,13 @@ test "no host reports before its ring has opened, or after a withdrawal" {
 
 // Returns a report that has just been made, this long after the first with its outcome.
 fn lasting(time: Duration, outcome: gate.Outcome = :succeeded) -> gate.Report {
-  gate.Report { outcome, detail: "", at: Moment.epoch(), since: Moment.epoch() - time }
+  gate.Report {
+    outcome,
+    detail: "",
+    at: Moment.epoch(),
+    since: Moment.epoch() - time,
+    enrollment: 0,
+  }
 }
 
 // The ring "test" has passed, and needs one of "a" and "b". The success of "b" has lasted this
@@ -429,8 +432,41 @@ test "a host that's enrolled again soaks anew" {
 
     expect broken == if lasted == 0s { "" } else { rule }
   }
+}
 
-  backdated = Host { ring: "test", token_hash: "0b", enrolled_at: earlier }
-  name = each("a", "b")
-  expect broken_rule(before, :admin, state => state.hosts.put(HostName(name), backdated)) == rule
+// Host "a" has enrollment 0, and the last number to be given out was 5.
+test "an enrollment isn't backdated, and its number is new and never changes" {
+  rule = "a host that's enrolled again soaks anew"
+  (name, enrollment, age, last, expected) = each(
+    ("b", 6, 0s, 6, ""),
+    ("b", 6, 1h, 6, rule),
+    ("b", 5, 0s, 6, rule),
+    ("b", 6, 0s, 5, rule),
+    ("a", 0, 1h, 5, rule),
+    ("a", 6, 0s, 6, rule),
+    ("a", 0, 0s, 4, rule),
+  )
+
+  host = Host { ring: "test", token_hash: "0b", enrolled_at: Moment.epoch() - age, enrollment }
+  broken = broken_rule(State { ..with_one_host(), last_enrollment: 5 }, :admin, state => {
+    state.hosts.put(HostName(name), host)
+    state.last_enrollment = last
+  })
+
+  expect broken == expected
+}
+
+// Host "a" has enrollment 0, and was enrolled later than its earlier report is dated.
+test "a soak carries on only between two reports that have their host's enrollment" {
+  rule = "a host that's enrolled again soaks anew"
+  (earlier, later) = (each(0, 1), each(0, 1))
+  var before = with_a_rollout()
+  first = gate.Report { ..lasting(1h), at: Moment.epoch() - 1h, enrollment: earlier }
+  before.seats.put(("r", "a"), Seat { counts_in: 0, report: first })
+  report = gate.Report { ..lasting(1h), enrollment: later }
+  broken = broken_rule(before, :agent, by: "host:a", state => {
+    state.seats.put(("r", "a"), Seat { counts_in: 0, report })
+  })
+
+  expect broken == if (earlier, later) == (0, 0) { "" } else { rule }
 }
