@@ -542,6 +542,21 @@ test "a new host in a ring that has passed gets the patch, but doesn't count" {
   })
 }
 
+// "test" passes with three hosts and is joined by three more, so it then needs four successes.
+test "a ring doesn't pass again without the hosts that joined it while it was passed" {
+  with_rollout(first => {
+    first.soak(["t1", "t2"])
+    scene = first.with_host("t4", "test").with_host("t5", "test").with_host("t6", "test")
+    for host in ["t4", "t1"] { _ = scene.report(host, "failed") }
+    scene.soak(["t1", "t2"])
+    expect scene.ring() == "test" and scene.action("p1") == ""
+    expect scene.count("hosts") == 6 and scene.count("silent") == 3 and scene.count("failed") == 1
+
+    scene.soak(["t4", "t5"])
+    expect scene.ring() == "pilot"
+  })
+}
+
 test "a host that's moved on with the patch isn't counted a second time" {
   with_rollout(scene => {
     scene.soak(["t1", "t2"])
