@@ -247,6 +247,27 @@ spec fn is_nobody_else_counted(before: State, after: State) -> Bool {
   }
 }
 
+// A patch never leaves a ring that was reopened while a host that's in it counts nowhere.
+spec fn is_nobody_left_behind(before: State, after: State) -> Bool {
+  every id: Text, name: HostName {
+    if before.rollouts.row(id) is some(earlier)
+        and after.rollouts.row(id) is some(later)
+        and later.passed > earlier.passed
+        and after.hosts.row(name) is some(host)
+        and has_to_pass_again(earlier, host.ring) {
+      after.seats.row((id, name))?.counts_in is not none
+    }
+  }
+}
+
+// The patch has passed this ring before, and has since been taken back to it or to an earlier one.
+pub spec fn has_to_pass_again(rollout: Rollout, ring_name: Str) -> Bool {
+  rollout.status is not :withdrawn
+    and rollout.passed
+      <= rollout.position_of(ring_name)
+      < min(rollout.most_passed, rollout.rings.size)
+}
+
 pub spec fn is_silent_in(found: Seat?, rollout: Rollout, ring_name: Str) -> Bool {
   found is some(seat)
     and seat.report is none

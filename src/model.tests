@@ -115,6 +115,13 @@ pub fn Model.hold(self) -> Text {
 }
 
 pub fn Model.promote(edit self) {
+  for name in @machines.keys() {
+    edit machine = @machines[name]
+    if machine.counts_in is none and machine.ring is some(ring) and @passed <= ring < @most_passed {
+      machine.counts_in = ring
+    }
+  }
+
   while not @is_paused
       and @passed < ring_names.size
       and @meets_quota(@passed, machine => @has_soaked(machine)) {

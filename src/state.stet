@@ -321,6 +321,7 @@ pub State is saved_state.Stored {
     if not tx.skips_proof {
       proved require is_each_host_counted_at_start(before, after)
       proved require is_each_newcomer_counted(before, after)
+      proved require is_nobody_left_behind(before, after)
       proved require is_nobody_else_counted(before, after)
       proved require is_each_review_asked_for(before, after, tx.now)
       proved require is_each_recount_asked_for(before, after, tx.now)
