@@ -34,7 +34,8 @@ The brief leaves these open. Each says what the program does until the owner dec
 - A host counts in the ring that it was in when the rollout started. One that's enrolled later
   counts in the first ring that it joins before the patch has passed it.
 - A host that joins a ring after the patch has passed it is offered the patch, but doesn't count.
-  Once it has reported, it never does.
+  If a late failure means that the ring has to pass again, it then counts there, with any report
+  that it has made. That's the only way that a host begins to count once it has reported.
 - A host that's moved still counts in its old ring, and is offered the patch only when both its old
   ring and its new one are open.
 - A removed host that had finished its soak counts as `soaked` until its last success goes stale.
@@ -56,8 +57,9 @@ The brief leaves these open. Each says what the program does until the owner dec
 - Soak time passes, and reports go stale, during a pause and while the server is down.
 - A ring is held for `soaking` only if its soaked and soaking hosts would meet the quota. So the
   hold may go back and forth with `awaiting_reports`, as hosts become `unconfirmed` and confirm.
-- A promotion, or a new reason for a hold, may show up a little late: 1 ms, and 0.2 ms for each host
-  in the fleet. Pauses, withdrawals and late failures take effect at once.
+- A promotion, a new reason for a hold, or the counting of latecomers after a fall back may come a
+  little late: 1 ms, and 0.2 ms for each host in the fleet. A latecomer that's removed before it has
+  been counted doesn't count. Pauses, withdrawals and late failures take effect at once.
 - The history has a hold when its reason changes, and not for each report. An entry that was saved
   before tallies had `unconfirmed` keeps its figures, and has 0 for it.
 - No role includes another, so an administrator can't steer a rollout without issuing a release

@@ -12,7 +12,8 @@ An HTTP service that moves software patches through rings, which are widening gr
   day by default. It then counts against the quota until it's repeated.
 - **A late failure** takes the patch back to a ring that had passed, if too few of that ring's hosts
   have finished their soak and haven't failed since. Only those are in the history's `succeeded`.
-  Later rings close, and each has to pass again. Age alone never undoes a pass.
+  Later rings close, and each has to pass again, with any hosts that have joined it since. Age alone
+  never undoes a pass.
 - **A host is asked to `confirm`** its success while the patch is in its ring, and after that until
   it has finished its soak.
 
@@ -108,7 +109,9 @@ before then isn't. **That the counts read the right part of the index is only te
 
 - A start counts every host, as a silent one, in the ring that it's in. A host that's enrolled or
   moved is counted in each rollout that has yet to pass its ring, unless it already counts or has
-  reported there. No host begins to count in a ring that it isn't in, or that has passed.
+  reported there. No host begins to count in a ring that it isn't in, or that stands passed.
+- A patch never leaves a ring for a second time while a host that's in it counts nowhere. Each fall
+  back schedules a recount, which ends only when no ring that has to pass again has such a host.
 - A start, a resumption, an advance, a fall back, a report from the open ring, and a newcomer that
   could change the reason for a hold each schedule a review of a running rollout that isn't
   complete, within the delay that NOTES.md gives.
@@ -134,4 +137,4 @@ changes, and that each host is in a ring.
 enrollment, pause or withdrawal is accepted, that a host which is enrolled again is offered each
 patch again, and what the routes show of the saved data. The tests compare the server with a plain
 model, run it through races, crashes and disk faults, open data that the first release saved, and
-take the built program to 50,000 hosts and to 5,000 rollouts. slow/ has a script that's run by hand.
+take the built program to 50,000 hosts and to 5,000 rollouts. slow/ has scripts that are run by hand.

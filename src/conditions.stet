@@ -34,7 +34,7 @@ fn is_each_advance_earned(before: State, after: State, now: Moment) -> Bool {
 fn are_seats_fixed(before: State, after: State) -> Bool {
   after.seats.all_changes(before.seats, (_, was, saved) => {
     earlier = was else return true
-    saved is some(later) and later.counts_in == earlier.counts_in
+    saved is some(later) and (earlier.counts_in is none or later.counts_in == earlier.counts_in)
   })
 }
 
@@ -232,7 +232,7 @@ spec fn is_each_newcomer_counted(before: State, after: State) -> Bool {
 }
 
 // Only a host that's enrolled begins to count, and only in its own ring, before that has passed.
-// A seat that doesn't count would keep its host from ever doing so, and is only made for a report.
+// A seat that doesn't count could keep its host from doing so, and is only made for a report.
 spec fn is_nobody_else_counted(before: State, after: State) -> Bool {
   every id: Text, name: Text {
     if before.seats.row((id, name)) is none
@@ -240,19 +240,36 @@ spec fn is_nobody_else_counted(before: State, after: State) -> Bool {
         and (seat.counts_in is not none or seat.report is none) {
       HostName.of(name) is some(host_name)
         and after.hosts.row(host_name) is some(host)
-        and after.rollouts.row(id) is some(rollout)
+        and (before.rollouts.row(id) else after.rollouts.row(id)) is some(rollout)
         and has_yet_to_pass(rollout, host.ring)
         and is_silent_in(seat, rollout, host.ring)
     }
   }
 }
 
-// A patch never leaves a ring that was reopened while a host that's in it counts nowhere.
+// A host that has reported without counting only begins to in its own ring, if that's reopened.
+spec fn is_each_latecomer_in_its_ring(before: State, after: State) -> Bool {
+  every id: Text, name: Text {
+    if before.seats.row((id, name)) is some(seat)
+        and seat.counts_in is none
+        and after.seats.row((id, name))?.counts_in is some(position) {
+      HostName.of(name) is some(host_name)
+        and after.hosts.row(host_name) is some(host)
+        and before.rollouts.row(id) is some(rollout)
+        and has_to_pass_again(rollout, host.ring)
+        and position == rollout.position_of(host.ring)
+    }
+  }
+}
+
+// A patch never leaves a ring that was reopened while a host that's in it counts nowhere. Nor does
+// a recount end with such a host.
 spec fn is_nobody_left_behind(before: State, after: State) -> Bool {
   every id: Text, name: HostName {
     if before.rollouts.row(id) is some(earlier)
         and after.rollouts.row(id) is some(later)
-        and later.passed > earlier.passed
+        and (later.passed > earlier.passed
+          or (before.recounts.row(id) is not none and after.recounts.row(id) is none))
         and after.hosts.row(name) is some(host)
         and has_to_pass_again(earlier, host.ring) {
       after.seats.row((id, name))?.counts_in is not none
@@ -302,11 +319,23 @@ spec fn is_each_review_asked_for(before: State, after: State, now: Moment) -> Bo
 
 // So does a newcomer to the open ring, if it could change the reason that the history gives.
 spec fn is_each_recount_asked_for(before: State, after: State, now: Moment) -> Bool {
-  every id: Text, name: Text {
+  every id: Text, name: HostName {
     if after.rollouts.row(id) is some(rollout)
         and rollout.last_hold is some(:soaking | :too_many_failures)
+        and before.hosts.row(name) != after.hosts.row(name)
         and before.seats.row((id, name)) is none
         and after.seats.row((id, name))?.counts_in == some(rollout.passed) {
+      is_soon(after.recounts.row(id)?.at, after, now)
+    }
+  }
+}
+
+// A fall back brings on a recount, even during a pause.
+spec fn is_each_fall_back_recounted(before: State, after: State, now: Moment) -> Bool {
+  every id: Text {
+    if before.rollouts.row(id) is some(earlier)
+        and after.rollouts.row(id) is some(later)
+        and later.passed < earlier.passed {
       is_soon(after.recounts.row(id)?.at, after, now)
     }
   }

@@ -557,6 +557,25 @@ test "a ring doesn't pass again without the hosts that joined it while it was pa
   })
 }
 
+test "each reopened ring counts its latecomers, and removing them then doesn't help" {
+  is_paused = each(false, true)
+  with_rollout(first => {
+    for hosts in [["t1", "t2"][..], ["p1"], ["f1"]] { first.soak(hosts) }
+    scene = first.with_host("t4", "test").with_host("p2", "pilot").with_host("f2", "fleet")
+    if is_paused { _ = scene.steer("pause") }
+    _ = scene.report("p1", "failed")
+    wait(100ms)
+    for host in ["p2", "f2"] { _ = admin().delete("/hosts/{host}") }
+    expect [0, 1, 2].map(ring => scene.show().int_at("rings.{ring}.tally.hosts")) == [3, 2, 2]
+
+    // A latecomer that has reported counts too, if it's moved to a reopened ring.
+    _ = scene.report("t4", "failed")
+    _ = move_host("t4", "pilot")
+    wait(100ms)
+    expect scene.show().int_at("rings.1.tally.failed") == 2
+  })
+}
+
 test "a host that's moved on with the patch isn't counted a second time" {
   with_rollout(scene => {
     scene.soak(["t1", "t2"])

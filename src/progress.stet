@@ -88,6 +88,11 @@ pub fn Rollout.fall_back(edit self, position: Size) {
   @last_hold = none
 }
 
+// Returns whether the patch has passed this ring before, and has to pass it again.
+pub fn Rollout.has_reopened(self, position: Size) -> Bool {
+  @status is not :withdrawn and @passed <= position < min(@most_passed, @rings.size)
+}
+
 // A ring that was added after the rollout started comes after all the others.
 pub fn Rollout.position_of(self, ring_name: Str) -> Size {
   claim result <= @rings.size and every i in 0..result { @rings[i].name != ring_name }

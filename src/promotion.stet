@@ -5,7 +5,9 @@ import ./gate { next_report, Detail, Outcome, Report, Ring, Seat }
 import ./history { Decision, Entry, Event, FellBack, Reason, Started }
 import ./names { HostName, Name }
 import ./progress { Rollout, Status }
-import ./state { has_yet_to_pass, is_silent_in, is_soon, own_report, Recount, State }
+import ./state {
+  has_to_pass_again, has_yet_to_pass, is_silent_in, is_soon, own_report, Recount, State,
+}
 
 const max_live_rollouts = 5_000
 
@@ -105,17 +107,67 @@ pub fn seat_newcomer(edit state: State, host: HostName, ring_name: Name, now: Mo
       }
     }
 
-    if state.seats.has((id, host)) { continue }
+    if state.seats.get((id, host)) is some(seat) {
+      // It has reported without counting, so it only begins to if this ring was reopened.
+      if seat.counts_in is none { ask_for_recount(edit state, id, now) }
+      continue
+    }
+
     rollout = state.rollouts.get(id) else panic("the index has just found it")
     position = rollout.position_of(ring_name)
     state.seats.insert((id, host), Seat { counts_in: position })
 
     // A silent host can't help a patch, but it can change the reason for any other hold.
     if position == rollout.passed and rollout.last_hold is some(:soaking | :too_many_failures) {
-      soon = now + review_delay(state)
-      state.recounts.put(id, Recount { at: min(state.recounts.get(id)?.at else soon, soon) })
+      ask_for_recount(edit state, id, now)
     }
   }
+}
+
+const max_latecomers_at_once = 5_000
+
+// Counts the hosts that joined a ring while it was passed, in each ring that has to pass again.
+// Returns false if there are more of them than one change may count.
+fn seat_latecomers(edit state: State, id: Str, rollout: Rollout) -> Bool {
+  claim every name: HostName {
+    if result and state.hosts.row(name) is some(host) and has_to_pass_again(rollout, host.ring) {
+      state.seats.row((id, name))?.counts_in is not none
+    }
+  }
+
+  var seated = 0
+  for row in state.hosts.all() {
+    invariant every name: HostName {
+      if state.hosts.row(name) is some(host)
+          and has_to_pass_again(rollout, host.ring)
+          and _rest.rows_left().get(name) is none {
+        state.seats.row((id, name))?.counts_in is not none
+      }
+    }
+
+    // No other seat has changed, and nor has any report.
+    invariant every key: (Text, Text) {
+      was = (old state).seats.row(key)
+      state.seats.row(key) == was
+        or (key.0 == id
+          and was?.counts_in is none
+          and HostName.of(key.1) is some(name)
+          and state.hosts.row(name) is some(host)
+          and has_to_pass_again(rollout, host.ring)
+          and state.seats.row(key)?.counts_in == some(rollout.position_of(host.ring))
+          and state.seats.row(key)?.report == was?.report)
+    }
+
+    position = row.read(host => rollout.position_of(host.ring))
+    if not rollout.has_reopened(position) { continue }
+    found = state.seats.get((id, row.key()))
+    if found?.counts_in is not none { continue }
+    if seated >= max_latecomers_at_once { return false }
+    state.seats.put((id, row.key()), Seat { counts_in: position, report: found?.report })
+    seated += 1
+  }
+
+  true
 }
 
 // Pauses, resumes or withdraws a rollout.
@@ -189,6 +241,7 @@ pub fn record(
       rollout.fall_back(position)
       event = Event.fell_back(FellBack { ring, host: host_name, detail, succeeded, needed })
       add_to_history(edit state, id, edit rollout, tx.now, event)
+      ask_for_recount(edit state, id, tx.now)
     }
   }
 
@@ -223,10 +276,26 @@ fn ask_for_review(state: State, edit rollout: Rollout, now: Moment) {
   rollout.review_at = min(rollout.review_at else soon, soon)
 }
 
+fn ask_for_recount(edit state: State, id: Str, now: Moment) {
+  soon = now + review_delay(state)
+  state.recounts.put(id, Recount { at: min(state.recounts.get(id)?.at else soon, soon) })
+}
+
 // The job that runs when a rollout's `review_at` has come.
 pub fn review(edit state: State, edit tx: Tx, id: Str) {
   var rollout = state.rollouts.get(id) else panic("a rollout is never removed")
   if not rollout.may_advance() { panic("only a rollout that may advance comes due") }
+
+  // A review may come before the recount that follows a fall back.
+  if rollout.has_reopened(rollout.passed)
+      and rollout.has_earned_advance(state.seats_of(id), tx.now)
+      and not seat_latecomers(edit state, id, rollout) {
+    // A recount will count the rest, and review it then.
+    state.recounts.put(id, Recount { at: tx.now + 1ms })
+    state.rollouts.put(id, Rollout { ..rollout, review_at: none })
+    return
+  }
+
   news = rollout.review(state.seats_of(id), tx.now, tx.now + review_delay(state))
   if news is some(event) { add_to_history(edit state, id, edit rollout, tx.now, event) }
   state.rollouts.put(id, rollout)
@@ -236,5 +305,10 @@ pub fn review(edit state: State, edit tx: Tx, id: Str) {
 pub fn recount(edit state: State, edit tx: Tx, id: Str) {
   state.recounts.remove(id)
   rollout = state.rollouts.get(id) else panic("a rollout is never removed")
+  if rollout.has_reopened(rollout.passed) and not seat_latecomers(edit state, id, rollout) {
+    state.recounts.put(id, Recount { at: tx.now + 1ms })
+    return
+  }
+
   if rollout.may_advance() { review(edit state, edit tx, id) }
 }

@@ -64,3 +64,24 @@ test "a late failure is judged by the hosts that finished their soak and haven't
       and step.succeeded == finished
   }
 }
+
+type Job = review | recount
+
+// A review has to manage alone, since an earlier release took patches back without a recount.
+test "either job counts a reopened ring's latecomers, a batch at a time, and doesn't pass it" {
+  (job, latecomers) = (each(Job.all), each(1, max_latecomers_at_once + 1))
+  var state = with_two_rings(0, 100), tx = saved_state.fake_tx("", Moment.epoch())
+  for host in Machine.all { say(edit state, host, :succeeded, tx.now) }
+  for i in 0..latecomers {
+    state.hosts.put(HostName("{i}"), Host { ring: "test", token_hash: "{i}", enrolled_at: tx.now })
+  }
+
+  if job is :review { review(edit state, edit tx, "r") } else { recount(edit state, edit tx, "r") }
+  expect state.count_hosts("r", 0) == 4 + min(latecomers, max_latecomers_at_once)
+
+  if state.recounts.has("r") { recount(edit state, edit tx, "r") }
+  expect state.count_hosts("r", 0) == 4 + latecomers and not state.recounts.has("r")
+  expect state.rollouts.get("r") is some(rollout)
+    and rollout.passed == 0
+    and rollout.last_hold == some(:awaiting_reports)
+}

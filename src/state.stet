@@ -129,8 +129,8 @@ SeatIndexes is store.Indexes<(Text, Text), Seat> {
 
 fn least_to_finish(ring: Ring) -> Int { ring.soak().micros() }
 
-// When to review a rollout that has a new host. It's kept apart from `review_at`, since thousands
-// of rollouts are too large to rewrite in one change.
+// When to count a rollout's hosts again and review it, after a new host or a fall back. It's kept
+// apart from `review_at`, since thousands of rollouts are too large to rewrite in one change.
 pub data Recount { at: Moment }
 pub data RecountIndexes { at: store.Due }
 
@@ -322,9 +322,11 @@ pub State is saved_state.Stored {
       proved require is_each_host_counted_at_start(before, after)
       proved require is_each_newcomer_counted(before, after)
       proved require is_nobody_left_behind(before, after)
+      proved require is_each_latecomer_in_its_ring(before, after)
       proved require is_nobody_else_counted(before, after)
       proved require is_each_review_asked_for(before, after, tx.now)
       proved require is_each_recount_asked_for(before, after, tx.now)
+      proved require is_each_fall_back_recounted(before, after, tx.now)
     }
   }
 }
