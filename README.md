@@ -114,7 +114,7 @@ before then isn't. **That the counts read the right part of the index is only te
   back schedules a recount, which ends only when no ring that has to pass again has such a host.
 - A start, a resumption, an advance, a fall back, a report from the open ring, and a newcomer that
   could change the reason for a hold each schedule a review of a running rollout that isn't
-  complete, within the delay that NOTES.md gives.
+  complete, within the delay that NOTES.md gives. No request puts one off or cancels it.
 
 **Proved of the function that decides it.** That the routes and jobs pass it the right things, and
 send or save its answer, is only tested.

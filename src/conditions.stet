@@ -341,6 +341,19 @@ spec fn is_each_fall_back_recounted(before: State, after: State, now: Moment) ->
   }
 }
 
+// Nothing that's scheduled is canceled or put off, or steady reports could hold a patch for ever.
+spec fn is_nothing_put_off(before: State, after: State) -> Bool {
+  every id: Text {
+    is_no_later(after.rollouts.row(id)?.review_at, before.rollouts.row(id)?.review_at)
+      and is_no_later(after.recounts.row(id)?.at, before.recounts.row(id)?.at)
+  }
+}
+
+pub spec fn is_no_later(time: Moment?, planned: Moment?) -> Bool {
+  limit = planned else return true
+  time is some(at) and at <= limit
+}
+
 // It's within the delay that NOTES.md allows.
 pub spec fn is_soon(time: Moment?, state: State, now: Moment) -> Bool {
   time is some(at) and (at - now).micros() <= 1_000 + 200 * state.hosts.count_in(:all)

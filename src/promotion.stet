@@ -6,7 +6,8 @@ import ./history { Decision, Entry, Event, FellBack, Reason, Started }
 import ./names { HostName, Name }
 import ./progress { Rollout, Status }
 import ./state {
-  has_to_pass_again, has_yet_to_pass, is_silent_in, is_soon, own_report, Recount, State,
+  has_to_pass_again, has_yet_to_pass, is_no_later, is_silent_in, is_soon, own_report, Recount,
+  State,
 }
 
 const max_live_rollouts = 5_000
@@ -105,6 +106,10 @@ pub fn seat_newcomer(edit state: State, host: HostName, ring_name: Name, now: Mo
           and state.seats.row(key)?.counts_in == some(rollout.passed) {
         is_soon(state.recounts.row(key.0)?.at, state, now)
       }
+    }
+
+    invariant every other: Text {
+      is_no_later(state.recounts.row(other)?.at, (old state).recounts.row(other)?.at)
     }
 
     if state.seats.get((id, host)) is some(seat) {

@@ -327,6 +327,9 @@ pub State is saved_state.Stored {
       proved require is_each_review_asked_for(before, after, tx.now)
       proved require is_each_recount_asked_for(before, after, tx.now)
       proved require is_each_fall_back_recounted(before, after, tx.now)
+
+      // Only a job has no caller.
+      proved require tx.user_id == "" or is_nothing_put_off(before, after)
     }
   }
 }
