@@ -1245,6 +1245,11 @@ fn set_up_fleet(name: Str) -> Customer {
       (admin(), "POST PUT DELETE /* except /people/* /rings /hosts/*"),
       (manager, "POST PUT DELETE /* except /patches /rollouts/*"),
       (auditor, "POST PUT DELETE /*"),
+      (admin(), "/agent/*"),
+      (manager, "/agent/*"),
+      (manager, "/people/*"),
+      (auditor, "/agent/*"),
+      (auditor, "/people/*"),
       (agent, "/* except /agent/* /healthz"),
     ],
   }
