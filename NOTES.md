@@ -12,6 +12,21 @@ The brief leaves these open. Each says what the program does until the owner dec
 - **Should withdrawing a patch uninstall it?** It doesn't. The patch is only no longer offered.
 - **Should a change to the rings reach rollouts that have started?** It doesn't, so lowering a
   quota can't push a held patch through. Raising one doesn't slow a patch down either.
+- **Can the server's clock be trusted not to jump forward?** It is, since a jump looks like
+  downtime. A success that's reported after one can finish a soak early. Once the clock is put
+  right, that report stays fresh until its own date, and a soak that began then can't end before
+  its date. Treating such reports as stale would also hold rings after each small correction.
+- **Should a rebuilt host count as silent until it reports?** It doesn't. Its old machine's finished
+  soak helps the quota until it goes stale, as a removed host's does.
+- **Should every new host count?** One that joins a passed ring doesn't until that ring reopens, so
+  its failures never take a patch back. If it reports and is then moved, it doesn't count in a ring
+  that has never passed. Counting them all would let each new host reopen old, complete rollouts.
+- **Should a failure always be accepted?** A report gets 400 if its `detail` is over 500 bytes, and
+  507 on a full disk. The host's last success then stands, and the patch stays on offer. The detail
+  could be cut short, and failures could use the room that's kept for pauses and withdrawals.
+- **Should callers be limited further, or old data removed?** No rollout, result or history ever
+  is. An agent that decides its ring's result can add about 25 entries a second by changing its
+  report, and may ask for offers as often as it likes, at 10 to 50 ms each with 5,000 rollouts.
 
 ## What must always hold
 
@@ -71,3 +86,4 @@ The brief leaves these open. Each says what the program does until the owner dec
   in lower case.
 - The limits are 100 rings, 50,000 hosts, 10,000 people, 100,000 patches, 5,000 rollouts that aren't
   withdrawn, 365 days for a soak or until a report is stale, and 600 reports a minute from a host.
+  An artifact has up to 2,000 bytes, a reason 1,000, and a report's detail 500.

@@ -134,7 +134,8 @@ send or save its answer, is only tested.
 changes, and that each host is in a ring.
 
 **Only tested:** signing in, who may read what, that a scheduled review is run, that a valid start,
-enrollment, pause or withdrawal is accepted, that a host which is enrolled again is offered each
-patch again, and what the routes show of the saved data. The tests compare the server with a plain
-model, run it through races, crashes and disk faults, open data that the first release saved, and
-take the built program to 50,000 hosts and to 5,000 rollouts. slow/ has scripts that are run by hand.
+enrollment, pause or withdrawal is accepted, that a token can be ended, that a host which is
+enrolled again is offered each patch again, and what the routes show of the saved data. The tests
+compare the server with a plain model, run it through races, crashes and disk faults, open data that
+the first release saved, and take the built program to 50,000 hosts and to 5,000 rollouts. slow/ has
+scripts that are run by hand.
