@@ -866,6 +866,75 @@ test "a host that confirms after its ring has passed counts when a late failure 
   })
 }
 
+// ## A report's detail
+
+// Each ring has one host, no soak time and a quota of 100%, and t1 has taken the patch to "pilot".
+fn with_patch_in_pilot(steps: fn(Scene)) {
+  with_quick_rollout([("test", 1), ("pilot", 1), ("fleet", 1)], soak: 0s, scene => {
+    scene.succeed(["t1"])
+    expect scene.ring() == "pilot"
+    steps(scene)
+  })
+}
+
+// Reports with this JSON as the detail, waits for the review that follows, and returns the status.
+fn Scene.report_detail(self, host: Str, outcome: Str, detail_json: Str) -> Int {
+  body = "\{\"outcome\":\"{outcome}\",\"detail\":{detail_json}}"
+  reply = @agent(host).put("/agent/reports/{@id}", body)
+  wait(100ms)
+  reply.status()
+}
+
+// Returns a field of what the results say about this host.
+fn Scene.result_of(self, host: Str, field: Str) -> Text {
+  results = @manager.get("/rollouts/{@id}/results")
+  for i in 0..results.int_at("items.size") {
+    if results.text_at("items.{i}.host") == host { return results.text_at("items.{i}.{field}") }
+  }
+
+  panic("the results don't have that host")
+}
+
+test "a late failure with a long detail takes the patch back" {
+  with_patch_in_pilot(scene => {
+    expect scene.report_detail("t1", "failed", json.quote("x".repeat(5_000))) == 204
+    expect scene.ring() == "test" and scene.action("p1") == ""
+    expect scene.result_of("t1", "report.detail") == "x".repeat(500)
+    expect scene.events().find("fell_back") is some(i)
+      and scene.history().text_at("items.{i}.detail") == "x".repeat(500)
+  })
+}
+
+test "a detail is never cut inside a character" {
+  with_patch_in_pilot(scene => {
+    cases = [
+      ("x".repeat(498) + "é", "x".repeat(498) + "é"),
+      ("x".repeat(499) + "é", "x".repeat(499)),
+      ("€".repeat(200), "€".repeat(166)),
+    ]
+
+    for (sent, kept) in cases {
+      expect scene.report_detail("p1", "failed", json.quote(sent)) == 204
+      expect scene.result_of("p1", "report.detail") == kept
+    }
+  })
+}
+
+test "a detail may be null, but not a number, or too large for a request" {
+  with_patch_in_pilot(scene => {
+    expect scene.report_detail("p1", "failed", "null") == 204
+    expect scene.result_of("p1", "standing") == "failed"
+    expect scene.result_of("p1", "report.detail") == ""
+
+    expect scene.report_detail("p1", "succeeded", "5") == 400
+    expect scene.report_detail("p1", "succeeded", json.quote("x".repeat(70_000))) == 413
+    expect scene.result_of("p1", "standing") == "failed"
+
+    expect scene.report_detail("p1", "succeeded", json.quote("x".repeat(60_000))) == 204
+    expect scene.ring() == "fleet"
+  })
+}
+
 // ## Data that the first release saved
 
 // fixtures/record.sh says what happened to each of its rollouts. The test's clock is weeks later.
