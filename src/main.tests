@@ -935,6 +935,43 @@ test "a detail may be null, but not a number, or too large for a request" {
   })
 }
 
+// The drawn text comes at the start, across the 500th byte, or in a body of just the largest size.
+type Padding = bare | up_to_the_cut | up_to_the_limit
+type Output = Text where it.size <= 1_000
+
+test "a report does the same whatever its detail, and as much of that is kept as fits" (
+  output: Output,
+  padding: Padding,
+  is_success: Bool,
+) {
+  (host, outcome, ring) = if is_success {
+    ("p1", "succeeded", "fleet")
+  } else {
+    ("t1", "failed", "test")
+  }
+
+  unpadded = `{"outcome":"","detail":}`.size + outcome.size + json.quote(output).size
+  sent = match padding {
+    :bare => "{output}"
+    :up_to_the_cut => "x".repeat(500 - output.size / 2) + output
+    :up_to_the_limit => output + "x".repeat(65_536 - unpadded)
+  }
+
+  var kept = ""
+  for char in sent.chars {
+    if kept.size + char.utf8_size() > 500 { break }
+    kept.push_char(char)
+  }
+
+  with_patch_in_pilot(scene => {
+    expect scene.report_detail(host, outcome, json.quote(sent)) == 204
+    expect scene.ring() == ring and scene.result_of(host, "report.detail") == kept
+    if padding is :up_to_the_limit {
+      expect scene.report_detail(host, outcome, json.quote(sent + "x")) == 413
+    }
+  })
+}
+
 // ## Data that the first release saved
 
 // fixtures/record.sh says what happened to each of its rollouts. The test's clock is weeks later.
