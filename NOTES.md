@@ -21,9 +21,8 @@ The brief leaves these open. Each says what the program does until the owner dec
 - **Should every new host count?** One that joins a passed ring doesn't until that ring reopens, so
   its failures never take a patch back. If it reports and is then moved, it doesn't count in a ring
   that has never passed. Counting them all would let each new host reopen old, complete rollouts.
-- **Should a failure always be accepted?** A report gets 400 if its `detail` is over 500 bytes, and
-  507 on a full disk. The host's last success then stands, and the patch stays on offer. The detail
-  could be cut short, and failures could use the room that's kept for pauses and withdrawals.
+- **Should a failure always be accepted?** A report gets 507 on a full disk. The host's last success
+  then stands, and the patch stays on offer.
 - **Should callers be limited further, or old data removed?** No rollout, result or history ever
   is. An agent that decides its ring's result can add about 25 entries a second by changing its
   report, and may ask for offers as often as it likes, at 10 to 50 ms each with 5,000 rollouts.
@@ -40,6 +39,7 @@ The brief leaves these open. Each says what the program does until the owner dec
 6. Only administrators arrange rings and hosts, and only release managers start, pause or withdraw
    rollouts.
 7. A host that falls silent before it has finished its soak never keeps a failing patch on offer.
+8. Within the size limit of a request, the length of a `detail` never changes what a report does.
 
 ## Other rules
 
@@ -86,4 +86,4 @@ The brief leaves these open. Each says what the program does until the owner dec
   in lower case.
 - The limits are 100 rings, 50,000 hosts, 10,000 people, 100,000 patches, 5,000 rollouts that aren't
   withdrawn, 365 days for a soak or until a report is stale, and 600 reports a minute from a host.
-  An artifact has up to 2,000 bytes, a reason 1,000, and a report's detail 500.
+  An artifact has up to 2,000 bytes, and a reason 1,000.

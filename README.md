@@ -76,6 +76,16 @@ counts each. A ring is held for `soaking`, `awaiting_reports` or `too_many_failu
 than the rings is `{"items": […], "next": …}`, and takes `?limit=` and `?from=`, which is the
 previous page's `next`. A refusal is `{"error": CODE, "message": …}`.
 
+## Writing an agent
+
+- **A report's body may have up to 65,536 bytes,** counting JSON's escapes. A larger one gets 413
+  and isn't saved, so shorten an installer's output to fit. Any other bad body gets 400.
+- **`detail` is cut** to its first 500 bytes, or just under if that would split a character, and
+  nothing is added to it. The results and the history show what was kept, so put what matters first.
+  A `detail` of `null` is an empty one.
+- **A report that gets 429 or 507 must be sent again.** Those mean too many reports, and a full
+  disk. It wasn't saved, so the host's previous report still stands.
+
 ## What's proved, and what's tested
 
 The proofs assume that the store works as it says. They're about each new change, and not about what
@@ -122,8 +132,8 @@ send or save its answer, is only tested.
 - An offer is made only while the rollout is running, and both the ring that the host is in and any
   that it counts in are open. It has that rollout's patch and artifact. Once that's allowed, a host
   is told to `install`, `retry` or `confirm` just as the top of this page says.
-- An enrolled host's report is saved, as it was sent, whenever its ring has opened and the rollout
-  isn't withdrawn. A repeated success carries on its soak.
+- An enrolled host's report is saved, with its outcome and what was kept of its detail, whenever its
+  ring has opened and the rollout isn't withdrawn. A repeated success carries on its soak.
 - A review advances the patch whenever the quota and the soak time are met, and otherwise gives an
   entry whenever the reason for the hold is new. It schedules the next review for when a host's
   standing will change.
@@ -135,7 +145,7 @@ changes, and that each host is in a ring.
 
 **Only tested:** signing in, who may read what, that a scheduled review is run, that a valid start,
 enrollment, pause or withdrawal is accepted, that a token can be ended, that a host which is
-enrolled again is offered each patch again, and what the routes show of the saved data. The tests
-compare the server with a plain model, run it through races, crashes and disk faults, open data that
-the first release saved, and take the built program to 50,000 hosts and to 5,000 rollouts. slow/ has
-scripts that are run by hand.
+enrolled again is offered each patch again, how a detail is cut, that its length changes nothing
+else, and what the routes show of the saved data. The tests compare the server with a plain model,
+run it through races, crashes and disk faults, open data that the first release saved, and take the
+built program to 50,000 hosts and to 5,000 rollouts. slow/ has scripts that are run by hand.

@@ -5,7 +5,7 @@ import server/rate
 import server/rules
 import server/verbs { Verbs }
 import ./access { Agent }
-import ./gate { Detail, Outcome }
+import ./gate { max_detail_bytes, Detail, Outcome }
 import ./names { HostName, Name }
 import ./paging { Listing, Wanted }
 import ./progress { Action, Rollout }
@@ -72,16 +72,19 @@ fn offer(state: State, host_name: HostName, id: Str, rollout: Rollout) -> Offer?
 
 const report_rate = rate.Rate { name: "reports", n: 600, per: 1m }
 
-data NewReport is Json { outcome: Outcome, detail: Detail = "" }
+data NewReport is Json { outcome: Outcome, detail: Text? = none }
 
 fn report(agent: Agent, request: Request, id: Str, new: NewReport) -> Response {
   rate.enforce(report_rate, agent.host)
+
+  // A long detail is cut, since refusing it would leave a failure unheard.
+  detail = Detail((new.detail else "").first_bytes(max_detail_bytes))
 
   // A repeated report has to be saved again, since that's what keeps it fresh.
   author = rules.caller(agent.caller).ignore_idempotency_key()
   database.write(request, author, (state, tx) => {
     host = host_of(tx.user_id) else panic("an agent's id names its host")
-    promotion.record(edit state, tx, id, host, new.outcome, new.detail)
+    promotion.record(edit state, tx, id, host, new.outcome, detail)
     http.empty(204)
   })
 }

@@ -30,7 +30,10 @@ pub fn Ring.needed(self, hosts: Size) -> Int {
 // ## One host
 
 pub type Outcome = succeeded | failed
-pub type Detail = Text where it.size <= 500
+
+pub const max_detail_bytes = 500
+
+pub type Detail = Text where it.size <= max_detail_bytes
 
 // A host's latest report. It has been reporting this outcome, and no other, from `since` on.
 pub data Report {
