@@ -4,6 +4,9 @@
 
 The brief leaves these open. Each says what the program does until the owner decides otherwise.
 
+- **May a host that has reported, and is then enrolled again in a ring that hasn't opened, go on
+  reporting?** It may, like one that's moved there. It might have been rebuilt, and so not have the
+  patch. But if it wasn't, refusing its failure would leave its old success standing.
 - **What if a ring can never meet its quota, because too many of its hosts were retired?** They go
   on counting against it, so it stays held. There's no override: a release manager withdraws the
   rollout and starts another, which counts the fleet as it is then.
@@ -63,9 +66,10 @@ The brief leaves these open. Each says what the program does until the owner dec
 - A ring is known by its name. One that's added after a rollout has started gets the patch once
   that rollout is complete. A ring that has hosts can't be dropped.
 - A complete rollout stays on offer to new hosts and stragglers until it's paused or withdrawn.
-- A report is refused until its host's ring has opened, and after a withdrawal. For a host that
-  counts, that's the ring that it counts in, wherever it has been moved. A report is accepted during
-  a pause, and in a ring that a late failure has closed again.
+- A host's first report on a rollout is refused until its ring has opened. For a host that counts,
+  that's the ring that it counts in, wherever it has been moved. A host that has reported may go on
+  doing so from any ring. A report is accepted during a pause, and in a ring that a late failure has
+  closed again, but never after a withdrawal.
 - Reports are timed by the server's clock, and the last to arrive wins. An idempotency key has no
   effect on one. If the clock is set back, a host that then reports may have to finish its soak
   again.

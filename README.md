@@ -100,7 +100,7 @@ an earlier release saved.
   host that's counted in a ring never stops counting there. A withdrawn rollout never moves or
   resumes.
 - A host's report is changed only by a request that's signed in as that host's agent, and is never
-  backdated. None is saved after a withdrawal, or before the host's ring has opened.
+  backdated. None is saved after a withdrawal, and no first one before the host's ring has opened.
 - Each enrollment gets a new number, each report has its host's, and a soak never carries on from a
   report that has another. If both were saved before there were numbers, their dates decide.
 - A failure that leaves a passed ring short of finished soaks takes the patch back to that ring, in
@@ -132,8 +132,9 @@ send or save its answer, is only tested.
 - An offer is made only while the rollout is running, and both the ring that the host is in and any
   that it counts in are open. It has that rollout's patch and artifact. Once that's allowed, a host
   is told to `install`, `retry` or `confirm` just as the top of this page says.
-- An enrolled host's report is saved, with its outcome and what was kept of its detail, whenever its
-  ring has opened and the rollout isn't withdrawn. A repeated success carries on its soak.
+- Until a withdrawal, an enrolled host's report is saved, with its outcome and what was kept of its
+  detail, whenever its ring has opened or it has reported before. A repeated success carries on its
+  soak.
 - A review advances the patch whenever the quota and the soak time are met, and otherwise gives an
   entry whenever the reason for the hold is new. It schedules the next review for when a host's
   standing will change.

@@ -90,7 +90,7 @@ fn is_each_opening_an_advance(before: State, after: State) -> Bool {
   })
 }
 
-// A host's ring is the one that it counts in, or else the one that it's in.
+// A first report waits for the ring that its host counts in, or else the one that it's in.
 fn is_each_report_in_turn(before: State, after: State) -> Bool {
   after.seats.all_changes(before.seats, ((id, name), was, saved) => {
     seat = saved else return true
@@ -98,7 +98,8 @@ fn is_each_report_in_turn(before: State, after: State) -> Bool {
     rollout = before.rollouts.get(id) else return false
     host = before.hosts.get(HostName.of(name) else return false) else return false
     position = seat.counts_in else rollout.position_of(host.ring)
-    rollout.status is not :withdrawn and position <= rollout.most_passed
+    rollout.status is not :withdrawn
+      and (was?.report is not none or position <= rollout.most_passed)
   })
 }
 

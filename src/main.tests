@@ -972,6 +972,45 @@ test "a report does the same whatever its detail, and as much of that is kept as
   })
 }
 
+// ## Hosts that are set up in a passed ring, and then moved
+
+// Enrolls n1 in "test", which the patch has passed, and has it report this outcome there.
+fn Scene.with_latecomer(self, outcome: Str) -> Scene {
+  scene = @with_host("n1", "test")
+  expect scene.report("n1", outcome).status() == 204
+  scene
+}
+
+// Moves a host, and waits for the review that follows.
+fn Scene.move(self, host: Str, ring: Str) {
+  expect move_host(host, ring).status() == 200
+  wait(100ms)
+}
+
+// The ring "newer" isn't one of the rollout's.
+test "a host that has reported may go on until a withdrawal, wherever it goes" {
+  (ring, is_enrolled_again) = (each("fleet", "newer"), each(false, true))
+  with_patch_in_pilot(first => {
+    _ = arrange(["test", "pilot", "fleet", "newer"])
+    var scene = first.with_latecomer("succeeded").with_host("n2", "test")
+    if is_enrolled_again {
+      expect admin().delete("/hosts/n1").status() == 204
+      scene = scene.with_host("n1", ring)
+    } else {
+      scene.move("n1", ring)
+    }
+
+    expect scene.report("n1", "failed").status() == 204
+    expect scene.result_of("n1", "report.outcome") == "failed" and scene.action("n1") == ""
+
+    scene.move("n2", ring)
+    expect scene.report("n2", "failed").text_at("error") == "ring_not_open"
+
+    _ = scene.steer("withdraw")
+    expect scene.report("n1").text_at("error") == "withdrawn"
+  })
+}
+
 // ## Data that the first release saved
 
 // fixtures/record.sh says what happened to each of its rollouts. The test's clock is weeks later.

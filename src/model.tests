@@ -49,7 +49,7 @@ pub fn Model.remove(edit self, name: Str) { @machines[name].ring = none }
 pub fn Model.report(edit self, name: Str, is_success: Bool) -> Int {
   var machine = copy @machines[name]
   ring = machine.ring else return 401
-  if (machine.counts_in else ring) > @most_passed { return 409 }
+  if not machine.has_reported and (machine.counts_in else ring) > @most_passed { return 409 }
 
   since = if machine.is_rebuilt { @now } else { machine.good_since else @now }
   machine.good_since = if is_success { since } else { none }

@@ -108,7 +108,7 @@ pub fn Rollout.waits_on(self, seat: Seat?) -> Bool {
 
 // Returns whether this host may have been offered the patch, and so may have something to report.
 pub fn Rollout.has_reached(self, ring_name: Str, seat: Seat?) -> Bool {
-  (seat?.counts_in else @position_of(ring_name)) <= @most_passed
+  seat?.report is not none or (seat?.counts_in else @position_of(ring_name)) <= @most_passed
 }
 
 // `retry` follows a failure. `confirm` asks a host that has the patch to say that it still works.

@@ -256,13 +256,15 @@ pub fn record(
   }
 }
 
-// The rollout isn't withdrawn, and the ring that the host counts in, or else is in, has been open.
+// The rollout isn't withdrawn. Either the host has reported on it before, or the ring that the host
+// counts in, or else is in, has been open.
 spec fn may_report(state: State, id: Str, host_name: HostName) -> Bool {
+  seat = state.seats.row((id, host_name))
   state.rollouts.row(id) is some(rollout)
     and rollout.status is not :withdrawn
     and state.hosts.row(host_name) is some(host)
-    and (state.seats.row((id, host_name))?.counts_in else rollout.position_of(host.ring))
-      <= rollout.most_passed
+    and (seat?.report is not none
+      or (seat?.counts_in else rollout.position_of(host.ring)) <= rollout.most_passed)
 }
 
 // A ring that has passed has to keep its quota of hosts that have finished their soak, though they

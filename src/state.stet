@@ -287,7 +287,7 @@ pub State is saved_state.Stored {
 
     // Only an agent's change can have a report, so a start is spared a walk of all its seats.
     is_in_turn = speaker is none or is_each_report_in_turn(before, after)
-    kept_turn = tx.keeps_rule("no host reports before its ring has opened", is_in_turn)
+    kept_turn = tx.keeps_rule("a first report waits for its ring to open", is_in_turn)
     proved require kept_turn
 
     is_judged = speaker is none or is_each_late_failure_judged(before, after)

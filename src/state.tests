@@ -217,29 +217,38 @@ test "a ring opens only by an advance" {
     == rule
 }
 
-// Host "a" is in this ring, and counts in that one. Returns the rule that its first report breaks.
-fn broken_by_reporting(start: State, ring: Name, counts_in: Size?) -> Text {
+// Host "a" is in this ring, and counts in that one. Returns the rule that its next report breaks.
+fn broken_by_reporting(
+  start: State,
+  ring: Name,
+  counts_in: Size?,
+  earlier: Report? = none,
+) -> Text {
   var before = copy start
   _ = before.hosts.update("a", host => host.ring = ring)
-  before.seats.put(("r", "a"), Seat { counts_in })
+  before.seats.put(("r", "a"), Seat { counts_in, report: earlier })
   report = lasting(0s)
   broken_rule(before, :agent, by: "host:a", state => {
     state.seats.put(("r", "a"), Seat { counts_in, report })
   })
 }
 
-test "no host reports before its ring has opened, or after a withdrawal" {
-  rule = "no host reports before its ring has opened"
+test "a first report waits for its ring to open, and none comes after a withdrawal" {
+  rule = "a first report waits for its ring to open"
+  failure = lasting(0s, :failed)
   var before = with_a_rollout()
   expect broken_by_reporting(before, "fleet", 0) == ""
   expect broken_by_reporting(before, "test", none) == ""
   expect broken_by_reporting(before, "test", 1) == rule
   expect broken_by_reporting(before, "fleet", none) == rule
+  expect broken_by_reporting(before, "fleet", 1, earlier: failure) == ""
+  expect broken_by_reporting(before, "fleet", none, earlier: failure) == ""
 
   _ = before.rollouts.update("r", rollout => rollout.most_passed = 1)
   expect broken_by_reporting(before, "fleet", 1) == ""
   _ = before.rollouts.update("r", rollout => rollout.status = :withdrawn)
   expect broken_by_reporting(before, "fleet", 1) == rule
+  expect broken_by_reporting(before, "fleet", 1, earlier: failure) == rule
 }
 
 // Returns a report that has just been made, this long after the first with its outcome.
