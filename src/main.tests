@@ -9,6 +9,7 @@ import ./clients {
   add_host, add_patch, add_person, admin, arrange, enroll, move_host, person, roll_out,
   server_settings, with_token,
 }
+import ./gate { FreshSeconds, Percent, Ring, SoakSeconds }
 import ./model { Model, ring_names }
 
 with scenarios
@@ -985,6 +986,119 @@ fn Scene.with_latecomer(self, outcome: Str) -> Scene {
 fn Scene.move(self, host: Str, ring: Str) {
   expect move_host(host, ring).status() == 200
   wait(100ms)
+}
+
+// Returns these figures of the tally of the ring at this position.
+fn Scene.figures(self, position: Int, names: [Str]) -> List<Int> {
+  shown = @show()
+  names.map(name => shown.int_at("rings.{position}.tally.{name}"))
+}
+
+// n1 has failed in "test" and been moved to "pilot", where p1 has succeeded.
+fn with_failure_moved_to_pilot(steps: fn(Scene)) {
+  with_patch_in_pilot(first => {
+    scene = first.with_latecomer("failed")
+    scene.move("n1", "pilot")
+    scene.succeed(["p1"])
+    steps(scene)
+  })
+}
+
+test "a failing host that's moved to the open ring holds it until it succeeds" {
+  with_failure_moved_to_pilot(scene => {
+    expect scene.ring() == "pilot" and scene.events().last() == "too_many_failures"
+    expect scene.show().text_at("rings.1.hold") == "too_many_failures"
+    expect scene.figures(1, ["hosts", "needed", "soaked", "failed"]) == [2, 2, 1, 1]
+    expect scene.result_of("n1", "counts_in") == "pilot" and scene.action("n1") == "retry"
+
+    scene.succeed(["n1"])
+    expect scene.ring() == "fleet" and scene.recorded("advanced", "tally.soaked") == 2
+  })
+}
+
+test "it goes on counting there when it's moved again, and removed" {
+  with_failure_moved_to_pilot(scene => {
+    scene.move("n1", "fleet")
+    expect admin().delete("/hosts/n1").status() == 204
+    wait(100ms)
+    expect scene.ring() == "pilot" and scene.figures(1, ["hosts", "failed"]) == [2, 1]
+    expect scene.figures(0, ["hosts"]) == [1] and scene.figures(2, ["hosts"]) == [1]
+  })
+}
+
+test "a host that's moved to a closed ring counts there, and waits for it to open" {
+  with_patch_in_pilot(first => {
+    scene = first.with_latecomer("succeeded")
+    scene.move("n1", "fleet")
+    expect scene.figures(2, ["hosts", "soaked", "silent"]) == [2, 1, 1]
+
+    expect scene.report("n1", "failed").status() == 204
+    wait(100ms)
+    expect scene.figures(2, ["failed", "silent"]) == [1, 1]
+    expect scene.ring() == "pilot" and scene.action("n1") == ""
+    expect scene.report("f1").status() == 409
+
+    scene.succeed(["p1"])
+    expect scene.action("n1") == "retry" and scene.action("f1") == "install"
+  })
+}
+
+// Starts another rollout, in which only "pilot" has these terms, and takes it to that ring.
+fn Scene.with_pilot_terms(self, soak: SoakSeconds, quota: Percent, fresh: FreshSeconds) -> Scene {
+  var rings = ring_names.map(name => Ring { name, soak_seconds: 0, quota_percent: 100 })
+  rings[1] = Ring {
+    name: "pilot",
+    soak_seconds: soak,
+    quota_percent: quota,
+    stale_after_seconds: fresh,
+  }
+
+  expect admin().put("/rings", json.object().put("rings", rings).finish()).status() == 200
+  scene = Scene { ..self, id: roll_out(@manager, "KB2") }
+  scene.succeed(["t1"])
+  scene
+}
+
+test "a moved host's success is judged by its new ring's soak time" {
+  with_patch_in_pilot(first => {
+    scene = first.with_pilot_terms(soak: 4, quota: 100, fresh: 86_400).with_latecomer("succeeded")
+    scene.succeed(["p1"])
+    wait(1s)
+    scene.move("n1", "pilot")
+    wait(4s)
+    scene.succeed(["p1"])
+    wait(1s)
+    expect scene.ring() == "pilot" and scene.events().last() == "awaiting_reports"
+    expect scene.figures(1, ["soaked", "unconfirmed"]) == [1, 1] and scene.action("n1") == "confirm"
+
+    wait(1s)
+    scene.succeed(["n1"])
+    expect scene.ring() == "fleet" and scene.recorded("advanced", "tally.soaked") == 2
+  })
+}
+
+test "a moved host's success can meet its new ring's quota, unless it's stale there" {
+  (age, ring) = each((50s, "fleet"), (70s, "pilot"))
+  with_patch_in_pilot(first => {
+    scene = first.with_pilot_terms(soak: 0, quota: 50, fresh: 60).with_latecomer("succeeded")
+    wait(age)
+    scene.move("n1", "pilot")
+    expect scene.ring() == ring and scene.figures(1, ["hosts"]) == [2]
+  })
+}
+
+test "a failing host that's enrolled again in the open ring holds it until it succeeds" {
+  with_patch_in_pilot(first => {
+    _ = first.with_latecomer("failed")
+    expect admin().delete("/hosts/n1").status() == 204
+    scene = first.with_host("n1", "pilot")
+    expect scene.action("n1") == "install"
+
+    scene.succeed(["p1"])
+    expect scene.ring() == "pilot" and scene.figures(1, ["hosts", "soaked", "failed"]) == [2, 1, 1]
+    scene.succeed(["n1"])
+    expect scene.ring() == "fleet"
+  })
 }
 
 // The ring "newer" isn't one of the rollout's.

@@ -85,3 +85,19 @@ test "either job counts a reopened ring's latecomers, a batch at a time, and doe
     and rollout.passed == 0
     and rollout.last_hold == some(:awaiting_reports)
 }
+
+// An earlier release left such a host uncounted. The patch has passed "test", and is in "fleet" for
+// the first time.
+test "a review counts a host that reported and was then moved, if its ring has yet to pass" {
+  (ring, counts_in, passed) = each(("test", none, 2), ("fleet", some(Size(1)), 1))
+  var state = with_two_rings(0, 100), tx = saved_state.fake_tx("", Moment.epoch())
+  for host in Machine.all { say(edit state, host, :succeeded, tx.now) }
+  _ = state.rollouts.update("r", rollout => rollout.passed = 1)
+  report = next_report(none, :failed, "no disk", tx.now)
+  state.hosts.put("moved", Host { ring: Name(ring), token_hash: "00", enrolled_at: tx.now })
+  state.seats.put(("r", "moved"), Seat { counts_in: none, report })
+
+  review(edit state, edit tx, "r")
+  expect state.seats.get(("r", "moved")) == some(Seat { counts_in, report })
+  expect state.rollouts.get("r")?.passed == some(Size(passed))
+}
