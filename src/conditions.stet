@@ -218,16 +218,17 @@ spec fn is_each_host_counted_at_start(before: State, after: State) -> Bool {
   }
 }
 
-// So does each rollout that has yet to pass the ring that a host is enrolled in or moved to, unless
-// the host has a seat there already.
+// A host that's enrolled in a ring or moved to it counts there, with any report that it has made,
+// in each rollout that has yet to pass that ring and doesn't count the host already.
 spec fn is_each_newcomer_counted(before: State, after: State) -> Bool {
   every id: Text, name: HostName {
     if after.hosts.row(name) is some(host)
         and before.hosts.row(name)?.ring != some(host.ring)
         and after.rollouts.row(id) is some(rollout)
         and has_yet_to_pass(rollout, host.ring)
-        and before.seats.row((id, name)) is none {
-      is_silent_in(after.seats.row((id, name)), rollout, host.ring)
+        and before.seats.row((id, name))?.counts_in is none {
+      is_counted_in(after.seats.row((id, name)), rollout, host.ring)
+        and after.seats.row((id, name))?.report == before.seats.row((id, name))?.report
     }
   }
 }
@@ -248,7 +249,7 @@ spec fn is_nobody_else_counted(before: State, after: State) -> Bool {
   }
 }
 
-// A host that has reported without counting only begins to in its own ring, if that's reopened.
+// A host that has reported without counting only begins to in its own ring, before that has passed.
 spec fn is_each_latecomer_in_its_ring(before: State, after: State) -> Bool {
   every id: Text, name: Text {
     if before.seats.row((id, name)) is some(seat)
@@ -257,22 +258,33 @@ spec fn is_each_latecomer_in_its_ring(before: State, after: State) -> Bool {
       HostName.of(name) is some(host_name)
         and after.hosts.row(host_name) is some(host)
         and before.rollouts.row(id) is some(rollout)
-        and has_to_pass_again(rollout, host.ring)
+        and has_yet_to_pass(rollout, host.ring)
         and position == rollout.position_of(host.ring)
     }
   }
 }
 
-// A patch never leaves a ring that was reopened while a host that's in it counts nowhere. Nor does
-// a recount end with such a host.
+// A patch never leaves a ring while a host that's in it counts nowhere.
 spec fn is_nobody_left_behind(before: State, after: State) -> Bool {
   every id: Text, name: HostName {
     if before.rollouts.row(id) is some(earlier)
         and after.rollouts.row(id) is some(later)
-        and (later.passed > earlier.passed
-          or (before.recounts.row(id) is not none and after.recounts.row(id) is none))
+        and later.passed > earlier.passed
         and after.hosts.row(name) is some(host)
-        and has_to_pass_again(earlier, host.ring) {
+        and has_yet_to_pass(earlier, host.ring) {
+      after.seats.row((id, name))?.counts_in is not none
+    }
+  }
+}
+
+// A recount never ends while a host that's in a reopened ring counts nowhere.
+spec fn is_each_recount_complete(before: State, after: State) -> Bool {
+  every id: Text, name: HostName {
+    if before.rollouts.row(id) is some(rollout)
+        and before.recounts.row(id) is not none
+        and after.recounts.row(id) is none
+        and after.hosts.row(name) is some(host)
+        and has_to_pass_again(rollout, host.ring) {
       after.seats.row((id, name))?.counts_in is not none
     }
   }
@@ -286,10 +298,12 @@ pub spec fn has_to_pass_again(rollout: Rollout, ring_name: Str) -> Bool {
       < min(rollout.most_passed, rollout.rings.size)
 }
 
-pub spec fn is_silent_in(found: Seat?, rollout: Rollout, ring_name: Str) -> Bool {
-  found is some(seat)
-    and seat.report is none
-    and seat.counts_in is some(position)
+pub spec fn is_silent_in(seat: Seat?, rollout: Rollout, ring_name: Str) -> Bool {
+  is_counted_in(seat, rollout, ring_name) and seat?.report is none
+}
+
+pub spec fn is_counted_in(seat: Seat?, rollout: Rollout, ring_name: Str) -> Bool {
+  seat?.counts_in is some(position)
     and position < rollout.rings.size
     and rollout.rings[position].name == ring_name
 }
@@ -318,13 +332,15 @@ spec fn is_each_review_asked_for(before: State, after: State, now: Moment) -> Bo
   }
 }
 
-// So does a newcomer to the open ring, if it could change the reason that the history gives.
+// So does a newcomer to the open ring, if it brings a report or could change the reason that the
+// history gives.
 spec fn is_each_recount_asked_for(before: State, after: State, now: Moment) -> Bool {
   every id: Text, name: HostName {
     if after.rollouts.row(id) is some(rollout)
-        and rollout.last_hold is some(:soaking | :too_many_failures)
+        and (after.seats.row((id, name))?.report is not none
+          or rollout.last_hold is some(:soaking | :too_many_failures))
         and before.hosts.row(name) != after.hosts.row(name)
-        and before.seats.row((id, name)) is none
+        and before.seats.row((id, name))?.counts_in is none
         and after.seats.row((id, name))?.counts_in == some(rollout.passed) {
       is_soon(after.recounts.row(id)?.at, after, now)
     }

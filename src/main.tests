@@ -1216,6 +1216,8 @@ type Step =
   | all_succeed
   | pass(Hours)
   | place(Machine, Position)
+  // Host f reports from the first ring, and then goes to this one.
+  | set_up_and_move(Bool, Position)
   | remove(Machine)
   | pause_or_resume
   | crash
@@ -1251,6 +1253,13 @@ fn Scene.follow(edit self, edit plain: Model, step: Step) {
       }
 
       plain.place(host.name, position)
+    }
+    :set_up_and_move(is_success, position) => {
+      for part in [Step.place(:f, 0), :report(:f, is_success), :place(:f, position)] {
+        @follow(edit plain, part)
+        wait(1s)
+        plain.promote()
+      }
     }
     :remove(host) => if plain.is_enrolled(host.name) {
       expect admin().delete("/hosts/{host.name}").status() == 204

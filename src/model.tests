@@ -36,10 +36,7 @@ pub fn Model.place(edit self, name: Str, ring: Int) {
   var machine = @machines.get(name) else Machine { ring: none }
   if machine.ring is none { machine.is_rebuilt = true }
   machine.ring = ring
-  if machine.counts_in is none and not machine.has_reported and ring >= @passed {
-    machine.counts_in = ring
-  }
-
+  if machine.counts_in is none and ring >= @passed { machine.counts_in = ring }
   @machines[name] = machine
 }
 

@@ -322,6 +322,7 @@ pub State is saved_state.Stored {
       proved require is_each_host_counted_at_start(before, after)
       proved require is_each_newcomer_counted(before, after)
       proved require is_nobody_left_behind(before, after)
+      proved require is_each_recount_complete(before, after)
       proved require is_each_latecomer_in_its_ring(before, after)
       proved require is_nobody_else_counted(before, after)
       proved require is_each_review_asked_for(before, after, tx.now)
