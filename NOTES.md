@@ -22,8 +22,8 @@ The brief leaves these open. Each says what the program does until the owner dec
 - **Should a rebuilt host count as silent until it reports?** It doesn't. Its old machine's finished
   soak helps the quota until it goes stale, as a removed host's does.
 - **Should every new host count?** One that joins a passed ring doesn't until that ring reopens, so
-  its failures never take a patch back. If it reports and is then moved, it doesn't count in a ring
-  that has never passed. Counting them all would let each new host reopen old, complete rollouts.
+  its failures never take a patch back. Counting them all would let each new host reopen old,
+  complete rollouts.
 - **Should a failure always be accepted?** A report gets 507 on a full disk. The host's last success
   then stands, and the patch stays on offer.
 - **Should callers be limited further, or old data removed?** No rollout, result or history ever
@@ -43,6 +43,8 @@ The brief leaves these open. Each says what the program does until the owner dec
    rollouts.
 7. A host that falls silent before it has finished its soak never keeps a failing patch on offer.
 8. Within the size limit of a request, the length of a `detail` never changes what a report does.
+9. A patch never leaves a ring while a host that's in that ring counts nowhere. A host counts in
+   only one ring.
 
 ## Other rules
 
@@ -50,12 +52,16 @@ The brief leaves these open. Each says what the program does until the owner dec
   withdrawal it can be started again, and earlier reports don't carry over.
 - The successes that a ring needs are its quota of its hosts, rounded up.
 - A host counts in the ring that it was in when the rollout started. One that's enrolled later
-  counts in the first ring that it joins before the patch has passed it.
+  counts in the first ring that it joins before the patch has passed it, whether it's enrolled
+  there, moved there or enrolled there again.
 - A host that joins a ring after the patch has passed it is offered the patch, but doesn't count.
-  If a late failure means that the ring has to pass again, it then counts there, with any report
-  that it has made. That's the only way that a host begins to count once it has reported.
-- A host that's moved still counts in its old ring, and is offered the patch only when both its old
-  ring and its new one are open.
+  If a late failure means that the ring has to pass again, it then counts there.
+- A host that begins to count brings any report that it has made. That's judged by the soak time and
+  staleness of the ring that it now counts in, so it can help the quota as well as hold the patch.
+- An older release didn't count a host that had reported and was then moved. If its ring has yet to
+  pass, it's counted before the patch next advances. Until then it's in no tally.
+- A host that counts goes on counting in that ring when it's moved, and is offered the patch only
+  when both that ring and its new one are open.
 - A removed host that had finished its soak counts as `soaked` until its last success goes stale.
   One that hadn't never does, unless it's enrolled again and soaks anew.
 - A host that's enrolled again under its old name is the same host to a quota. It's offered each

@@ -14,6 +14,8 @@ An HTTP service that moves software patches through rings, which are widening gr
   have finished their soak and haven't failed since. Only those are in the history's `succeeded`.
   Later rings close, and each has to pass again, with any hosts that have joined it since. Age alone
   never undoes a pass.
+- **A host counts in one ring,** for good. One that's set up in a ring that has passed counts once
+  it's moved to a ring that hasn't, and its report goes with it.
 - **A host is asked to `confirm`** its success while the patch is in its ring, and after that until
   it has finished its soak.
 
@@ -118,13 +120,16 @@ before then isn't. **That the counts read the right part of the index is only te
 **Proved for every route and job, and not checked as it runs:**
 
 - A start counts every host, as a silent one, in the ring that it's in. A host that's enrolled or
-  moved is counted in each rollout that has yet to pass its ring, unless it already counts or has
-  reported there. No host begins to count in a ring that it isn't in, or that stands passed.
-- A patch never leaves a ring for a second time while a host that's in it counts nowhere. Each fall
-  back schedules a recount, which ends only when no ring that has to pass again has such a host.
-- A start, a resumption, an advance, a fall back, a report from the open ring, and a newcomer that
-  could change the reason for a hold each schedule a review of a running rollout that isn't
-  complete, within the delay that NOTES.md gives. No request puts one off or cancels it.
+  moved is counted, with any report that it has made, in each rollout that has yet to pass its ring,
+  unless it already counts there. No host begins to count in a ring that it isn't in, or that stands
+  passed.
+- A patch never leaves a ring while a host that's in it counts nowhere, whatever an earlier release
+  saved. Each fall back schedules a recount, which ends only when no ring that has to pass again has
+  such a host.
+- A start, a resumption, an advance, a fall back, a report from the open ring, and a newcomer there
+  that brings a report or could change the reason for a hold each schedule a review of a running
+  rollout that isn't complete, within the delay that NOTES.md gives. No request puts one off or
+  cancels it.
 
 **Proved of the function that decides it.** That the routes and jobs pass it the right things, and
 send or save its answer, is only tested.

@@ -291,7 +291,7 @@ spec fn is_each_recount_complete(before: State, after: State) -> Bool {
 }
 
 // The patch has passed this ring before, and has since been taken back to it or to an earlier one.
-pub spec fn has_to_pass_again(rollout: Rollout, ring_name: Str) -> Bool {
+spec fn has_to_pass_again(rollout: Rollout, ring_name: Str) -> Bool {
   rollout.status is not :withdrawn
     and rollout.passed
       <= rollout.position_of(ring_name)

@@ -1362,6 +1362,24 @@ test "a patch never advances after a pause that raced with the report that it wa
   })
 }
 
+// The patch may leave "pilot" before n1 comes, but then n1 doesn't count there.
+test "a failing host that's moved twice as a ring earns its pass counts once, and holds its ring" {
+  with_patch_in_pilot(first => {
+    scene = first.with_latecomer("failed")
+    statuses = simulate(only: [], () => tasks.map_index(4, i => match i {
+      0 => scene.report("p1").status()
+      1 => move_host("n1", "pilot").status()
+      2 => move_host("n1", "fleet").status()
+      else => scene.report("n1", "failed").status()
+    }))
+
+    wait(5s)
+    expect statuses == [204, 200, 200, 204]
+    expect scene.result_of("n1", "counts_in") == scene.ring()
+    expect [0, 1, 2].sum(ring => scene.figures(ring, ["failed"])[0]) == 1
+  })
+}
+
 test "whatever fails, an acknowledged report is kept" {
   set_time_limit(120s)
   with_rollout(scene => {

@@ -88,9 +88,14 @@ pub fn Rollout.fall_back(edit self, position: Size) {
   @last_hold = none
 }
 
-// Returns whether the patch has passed this ring before, and has to pass it again.
-pub fn Rollout.has_reopened(self, position: Size) -> Bool {
-  @status is not :withdrawn and @passed <= position < min(@most_passed, @rings.size)
+// Returns whether the patch is in a ring that it has passed before, and has to pass again.
+pub fn Rollout.has_fallen_back(self) -> Bool {
+  @status is not :withdrawn and @passed < @most_passed
+}
+
+// Returns whether the patch is in this ring, or has yet to reach it.
+pub fn Rollout.has_ahead(self, ring_name: Str) -> Bool {
+  @status is not :withdrawn and @rings[@passed..].any(ring => ring.name == ring_name)
 }
 
 // A ring that was added after the rollout started comes after all the others.

@@ -6,8 +6,7 @@ import ./history { Decision, Entry, Event, FellBack, Reason, Started }
 import ./names { HostName, Name }
 import ./progress { Rollout, Status }
 import ./state {
-  has_to_pass_again, has_yet_to_pass, is_no_later, is_silent_in, is_soon, own_report, Recount,
-  State,
+  has_yet_to_pass, is_counted_in, is_no_later, is_silent_in, is_soon, own_report, Recount, State,
 }
 
 const max_live_rollouts = 5_000
@@ -69,14 +68,14 @@ fn seat_fleet(edit state: State, id: Str, rollout: Rollout) {
   }
 }
 
-// Counts a host that has just come into a ring, in each rollout that has yet to pass that ring and
-// doesn't have a seat for it already.
+// Counts a host that has just come into a ring, with any report that it has made, in each rollout
+// that has yet to pass that ring and doesn't count the host already.
 pub fn seat_newcomer(edit state: State, host: HostName, ring_name: Name, now: Moment) {
   claim every id: Text {
     if state.rollouts.row(id) is some(rollout)
         and has_yet_to_pass(rollout, ring_name)
-        and (old state).seats.row((id, host)) is none {
-      is_silent_in(state.seats.row((id, host)), rollout, ring_name)
+        and (old state).seats.row((id, host))?.counts_in is none {
+      is_counted_in(state.seats.row((id, host)), rollout, ring_name)
     }
   }
 
@@ -92,17 +91,25 @@ pub fn seat_newcomer(edit state: State, host: HostName, ring_name: Name, now: Mo
   }
 
   for done, id in ids {
-    invariant every i in 0..done { state.seats.row((ids[i], host)) is not none }
-    invariant every other: Text {
-      state.seats.row((other, host)) == (old state).seats.row((other, host))
-        or (state.rollouts.row(other) is some(rollout)
-          and is_silent_in(state.seats.row((other, host)), rollout, ring_name))
+    invariant every i in 0..done { state.seats.row((ids[i], host))?.counts_in is not none }
+
+    // No other seat has changed, and nor has any report.
+    invariant every key: (Text, Text) {
+      was = (old state).seats.row(key)
+      state.seats.row(key) == was
+        or (key.1 == host
+          and was?.counts_in is none
+          and state.rollouts.row(key.0) is some(rollout)
+          and has_yet_to_pass(rollout, ring_name)
+          and state.seats.row(key)?.counts_in == some(rollout.position_of(ring_name))
+          and state.seats.row(key)?.report == was?.report)
     }
 
     invariant every key: (Text, Text) {
       if state.rollouts.row(key.0) is some(rollout)
-          and rollout.last_hold is some(:soaking | :too_many_failures)
-          and (old state).seats.row(key) is none
+          and (state.seats.row(key)?.report is not none
+            or rollout.last_hold is some(:soaking | :too_many_failures))
+          and (old state).seats.row(key)?.counts_in is none
           and state.seats.row(key)?.counts_in == some(rollout.passed) {
         is_soon(state.recounts.row(key.0)?.at, state, now)
       }
@@ -112,67 +119,71 @@ pub fn seat_newcomer(edit state: State, host: HostName, ring_name: Name, now: Mo
       is_no_later(state.recounts.row(other)?.at, (old state).recounts.row(other)?.at)
     }
 
-    if state.seats.get((id, host)) is some(seat) {
-      // It has reported without counting, so it only begins to if this ring was reopened.
-      if seat.counts_in is none { ask_for_recount(edit state, id, now) }
-      continue
-    }
+    found = state.seats.get((id, host))
+    if found?.counts_in is not none { continue }
 
     rollout = state.rollouts.get(id) else panic("the index has just found it")
     position = rollout.position_of(ring_name)
-    state.seats.insert((id, host), Seat { counts_in: position })
+    state.seats.put((id, host), Seat { counts_in: position, report: found?.report })
 
-    // A silent host can't help a patch, but it can change the reason for any other hold.
-    if position == rollout.passed and rollout.last_hold is some(:soaking | :too_many_failures) {
-      ask_for_recount(edit state, id, now)
-    }
+    // A silent host changes nothing for a ring that's already awaiting reports.
+    may_matter =
+      found?.report is not none or rollout.last_hold is some(:soaking | :too_many_failures)
+    if position == rollout.passed and may_matter { ask_for_recount(edit state, id, now) }
   }
 }
 
 const max_latecomers_at_once = 5_000
 
-// Counts the hosts that joined a ring while it was passed, in each ring that has to pass again.
-// Returns false if there are more of them than one change may count.
+// Counts each host that counts nowhere, though it's in a ring that the patch has yet to pass.
+// Either it joined that ring while it was passed, or an earlier release moved it there after it
+// reported. Returns false if there are more of them than one change may count.
 fn seat_latecomers(edit state: State, id: Str, rollout: Rollout) -> Bool {
   claim every name: HostName {
-    if result and state.hosts.row(name) is some(host) and has_to_pass_again(rollout, host.ring) {
+    if result and state.hosts.row(name) is some(host) and has_yet_to_pass(rollout, host.ring) {
       state.seats.row((id, name))?.counts_in is not none
     }
   }
+
+  claim has_only_seated_latecomers(old state, state, id, rollout)
 
   var seated = 0
   for row in state.hosts.all() {
     invariant every name: HostName {
       if state.hosts.row(name) is some(host)
-          and has_to_pass_again(rollout, host.ring)
+          and has_yet_to_pass(rollout, host.ring)
           and _rest.rows_left().get(name) is none {
         state.seats.row((id, name))?.counts_in is not none
       }
     }
 
-    // No other seat has changed, and nor has any report.
-    invariant every key: (Text, Text) {
-      was = (old state).seats.row(key)
-      state.seats.row(key) == was
-        or (key.0 == id
-          and was?.counts_in is none
-          and HostName.of(key.1) is some(name)
-          and state.hosts.row(name) is some(host)
-          and has_to_pass_again(rollout, host.ring)
-          and state.seats.row(key)?.counts_in == some(rollout.position_of(host.ring))
-          and state.seats.row(key)?.report == was?.report)
-    }
+    invariant has_only_seated_latecomers(old state, state, id, rollout)
 
-    position = row.read(host => rollout.position_of(host.ring))
-    if not rollout.has_reopened(position) { continue }
+    if not row.read(host => rollout.has_ahead(host.ring)) { continue }
     found = state.seats.get((id, row.key()))
     if found?.counts_in is not none { continue }
     if seated >= max_latecomers_at_once { return false }
+    position = row.read(host => rollout.position_of(host.ring))
     state.seats.put((id, row.key()), Seat { counts_in: position, report: found?.report })
     seated += 1
   }
 
   true
+}
+
+// No other seat has changed, and nor has any report.
+spec fn has_only_seated_latecomers(before: State, after: State, id: Str, rollout: Rollout) -> Bool {
+  every key: (Text, Text) {
+    (was, seat) = (before.seats.row(key), after.seats.row(key))
+    seat == was
+      or (key.0 == id
+        and was?.counts_in is none
+        and HostName.of(key.1) is some(name)
+        and after.hosts.row(name) is some(host)
+        and has_yet_to_pass(rollout, host.ring)
+        and seat?.counts_in == some(rollout.position_of(host.ring))
+        and seat?.report == was?.report)
+  }
 }
 
 // Pauses, resumes or withdraws a rollout.
@@ -293,17 +304,20 @@ pub fn review(edit state: State, edit tx: Tx, id: Str) {
   var rollout = state.rollouts.get(id) else panic("a rollout is never removed")
   if not rollout.may_advance() { panic("only a rollout that may advance comes due") }
 
-  // A review may come before the recount that follows a fall back.
-  if rollout.has_reopened(rollout.passed)
-      and rollout.has_earned_advance(state.seats_of(id), tx.now)
-      and not seat_latecomers(edit state, id, rollout) {
-    // A recount will count the rest, and review it then.
-    state.recounts.put(id, Recount { at: tx.now + 1ms })
-    state.rollouts.put(id, Rollout { ..rollout, review_at: none })
-    return
+  // No ring passes until each host in it has been counted.
+  var seats = state.seats_of(id)
+  if rollout.has_earned_advance(seats, tx.now) {
+    if not seat_latecomers(edit state, id, rollout) {
+      // The next change will go on from here.
+      state.recounts.put(id, Recount { at: tx.now + 1ms })
+      state.rollouts.put(id, Rollout { ..rollout, review_at: none })
+      return
+    }
+
+    seats = state.seats_of(id)
   }
 
-  news = rollout.review(state.seats_of(id), tx.now, tx.now + review_delay(state))
+  news = rollout.review(seats, tx.now, tx.now + review_delay(state))
   if news is some(event) { add_to_history(edit state, id, edit rollout, tx.now, event) }
   state.rollouts.put(id, rollout)
 }
@@ -312,7 +326,7 @@ pub fn review(edit state: State, edit tx: Tx, id: Str) {
 pub fn recount(edit state: State, edit tx: Tx, id: Str) {
   state.recounts.remove(id)
   rollout = state.rollouts.get(id) else panic("a rollout is never removed")
-  if rollout.has_reopened(rollout.passed) and not seat_latecomers(edit state, id, rollout) {
+  if rollout.has_fallen_back() and not seat_latecomers(edit state, id, rollout) {
     state.recounts.put(id, Recount { at: tx.now + 1ms })
     return
   }
