@@ -5,7 +5,7 @@ import server/rate
 import server/rules
 import server/verbs { Verbs }
 import ./access { Agent }
-import ./gate { max_detail_bytes, Detail, Outcome }
+import ./gate { cut_detail, Outcome }
 import ./names { HostName, Name }
 import ./paging { Listing, Wanted }
 import ./progress { Action, Rollout }
@@ -76,9 +76,7 @@ data NewReport is Json { outcome: Outcome, detail: Text? = none }
 
 fn report(agent: Agent, request: Request, id: Str, new: NewReport) -> Response {
   rate.enforce(report_rate, agent.host)
-
-  // A long detail is cut, since refusing it would leave a failure unheard.
-  detail = Detail((new.detail else "").first_bytes(max_detail_bytes))
+  detail = cut_detail(new.detail else "")
 
   // A repeated report has to be saved again, since that's what keeps it fresh.
   author = rules.caller(agent.caller).ignore_idempotency_key()

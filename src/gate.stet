@@ -30,10 +30,10 @@ pub fn Ring.needed(self, hosts: Size) -> Int {
 // ## One host
 
 pub type Outcome = succeeded | failed
+pub type Detail = Text where it.size <= 500
 
-pub const max_detail_bytes = 500
-
-pub type Detail = Text where it.size <= max_detail_bytes
+// A long detail is cut, since refusing it would leave a failure unheard.
+pub fn cut_detail(sent: Str) -> Detail { Detail(sent.first_bytes(500)) }
 
 // A host's latest report. It has been reporting this outcome, and no other, from `since` on.
 pub data Report {
