@@ -2,33 +2,11 @@
 
 ## Open questions
 
-The brief leaves these open. Each says what the program does until the owner decides otherwise.
+Each says what the program does until the owner decides otherwise.
 
 - **May a host that has reported, and is then enrolled again in a ring that hasn't opened, go on
   reporting?** It may, like one that's moved there. It might have been rebuilt, and so not have the
   patch. But if it wasn't, refusing its failure would leave its old success standing.
-- **What if a ring can never meet its quota, because too many of its hosts were retired?** They go
-  on counting against it, so it stays held. There's no override: a release manager withdraws the
-  rollout and starts another, which counts the fleet as it is then.
-- **Should failures stop the offers within the ring that's failing?** They don't. They hold back
-  later rings, and a release manager can pause the rollout.
-- **Should withdrawing a patch uninstall it?** It doesn't. The patch is only no longer offered.
-- **Should a change to the rings reach rollouts that have started?** It doesn't, so lowering a
-  quota can't push a held patch through. Raising one doesn't slow a patch down either.
-- **Can the server's clock be trusted not to jump forward?** It is, since a jump looks like
-  downtime. A success that's reported after one can finish a soak early. Once the clock is put
-  right, that report stays fresh until its own date, and a soak that began then can't end before
-  its date. Treating such reports as stale would also hold rings after each small correction.
-- **Should a rebuilt host count as silent until it reports?** It doesn't. Its old machine's finished
-  soak helps the quota until it goes stale, as a removed host's does.
-- **Should every new host count?** One that joins a passed ring doesn't until that ring reopens, so
-  its failures never take a patch back. Counting them all would let each new host reopen old,
-  complete rollouts.
-- **Should a failure always be accepted?** A report gets 507 on a full disk. The host's last success
-  then stands, and the patch stays on offer.
-- **Should callers be limited further, or old data removed?** No rollout, result or history ever
-  is. An agent that decides its ring's result can add about 25 entries a second by changing its
-  report, and may ask for offers as often as it likes, at 10 to 50 ms each with 5,000 rollouts.
 
 ## What must always hold
 
@@ -51,11 +29,17 @@ The brief leaves these open. Each says what the program does until the owner dec
 - A rollout can't start while a ring has no hosts, and a patch has one rollout at a time. After a
   withdrawal it can be started again, and earlier reports don't carry over.
 - The successes that a ring needs are its quota of its hosts, rounded up.
+- There's no override for a ring that retired hosts keep under its quota. A release manager
+  withdraws the rollout and starts another, which counts the fleet as it is then.
+- Failures hold back later rings, but don't stop the offers within the ring that's failing.
+- A withdrawal doesn't uninstall a patch, which is only no longer offered.
+- A change to the rings doesn't reach a rollout that has started.
 - A host counts in the ring that it was in when the rollout started. One that's enrolled later
   counts in the first ring that it joins before the patch has passed it, whether it's enrolled
   there, moved there or enrolled there again.
-- A host that joins a ring after the patch has passed it is offered the patch, but doesn't count.
-  If a late failure means that the ring has to pass again, it then counts there.
+- A host that joins a ring after the patch has passed it is offered the patch. While it stays there
+  it doesn't count, so its failures never take the patch back. If another host's late failure means
+  that the ring has to pass again, it then counts there.
 - A host that begins to count brings any report that it has made. That's judged by the soak time and
   staleness of the ring that it now counts in, so it can help the quota as well as hold the patch.
 - An older release didn't count a host that had reported and was then moved. If its ring has yet to
@@ -79,6 +63,9 @@ The brief leaves these open. Each says what the program does until the owner dec
 - Reports are timed by the server's clock, and the last to arrive wins. An idempotency key has no
   effect on one. If the clock is set back, a host that then reports may have to finish its soak
   again.
+- The server's clock is trusted, so a jump forward looks like downtime. Once the clock is put right,
+  a report from that time stays fresh until its own date, and a soak that began then can't end
+  before its date.
 - Soak time passes, and reports go stale, during a pause and while the server is down.
 - A ring is held for `soaking` only if its soaked and soaking hosts would meet the quota. So the
   hold may go back and forth with `awaiting_reports`, as hosts become `unconfirmed` and confirm.
@@ -89,7 +76,8 @@ The brief leaves these open. Each says what the program does until the owner dec
   before tallies had `unconfirmed` keeps its figures, and has 0 for it.
 - No role includes another, so an administrator can't steer a rollout without issuing a release
   manager's token. Every person may read everything but the list of people.
-- A token can be ended, and a rollout paused or withdrawn, even when the disk is full.
+- A token can be ended, and a rollout paused or withdrawn, even when the disk is full. The room
+  that's kept is for those, so a report then gets 507, even a failure.
 - A removed person's name can be given to someone else, who doesn't inherit their idempotency keys.
   If there are very many, that takes some seconds.
 - A name has up to 253 letters, digits or `._+-`, and begins with a letter or a digit. A host's is
@@ -97,3 +85,4 @@ The brief leaves these open. Each says what the program does until the owner dec
 - The limits are 100 rings, 50,000 hosts, 10,000 people, 100,000 patches, 5,000 rollouts that aren't
   withdrawn, 365 days for a soak or until a report is stale, and 600 reports a minute from a host.
   An artifact has up to 2,000 bytes, and a reason 1,000.
+- Callers aren't limited further, and no rollout, result or history is ever removed.

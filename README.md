@@ -19,7 +19,7 @@ An HTTP service that moves software patches through rings, which are widening gr
 - **A host is asked to `confirm`** its success while the patch is in its ring, and after that until
   it has finished its soak.
 
-NOTES.md has the finer points, and the questions that the brief leaves open.
+NOTES.md has the finer points, and any open questions.
 
 ## Running it
 
@@ -30,6 +30,11 @@ NOTES.md has the finer points, and the questions that the brief leaves open.
 `ADMIN_TOKENS` has a `name:token` pair for each administrator, with commas between them. The server
 listens on `HOST` and `PORT` (127.0.0.1:8080), and keeps its data in `DATA` (data/). It speaks plain
 HTTP, so put it behind a proxy that has TLS, and list its names in `HOSTS`.
+
+- **Keep its clock right.** The server trusts it, so a clock that jumps forward can end a soak
+  early.
+- **The data only grows.** No rollout, result or history is ever removed, so watch the free space.
+  On a full disk, reports get 507.
 
 This takes a patch through a ring of one host:
 
