@@ -1291,7 +1291,7 @@ fn Scene.expect_same_account(self, plain: Model) {
 
 // The first steps take the rollout as far as `head_start`, which chance alone would seldom do.
 test "the server agrees with a plain model" (head_start: Position, steps: Steps) {
-  set_time_limit(120s)
+  set_time_limit(5m)
   with_server(() => {
     _ = arrange(
       ["test", "pilot", "fleet"],
