@@ -2,18 +2,15 @@
 
 ## Open questions
 
-Each says what the program does until the owner decides otherwise.
-
-- **May a host that has reported, and is then enrolled again in a ring that hasn't opened, go on
-  reporting?** It may, like one that's moved there. It might have been rebuilt, and so not have the
-  patch. But if it wasn't, refusing its failure would leave its old success standing.
+There are none.
 
 ## What must always hold
 
 1. A patch never leaves a ring until the quota of that ring's hosts have run it, with success, for
    the whole soak time. It never leaves on the word of a host that hasn't been heard from since its
    soak time ended.
-2. No host is offered a patch before its ring opens, or while the rollout is paused or withdrawn.
+2. No host is offered a patch before its ring opens, or while the rollout is paused, halted or
+   withdrawn.
 3. A silent host counts against success, and removing or moving it can't improve the result.
 4. An agent speaks only for its own host, which counts once however often it reports.
 5. An auditor can read why a patch advanced or was held, and nobody can rewrite that.
@@ -23,6 +20,10 @@ Each says what the program does until the owner decides otherwise.
 8. Within the size limit of a request, the length of a `detail` never changes what a report does.
 9. A patch never leaves a ring while a host that's in that ring counts nowhere. A host counts in
    only one ring.
+10. Once the report that puts a ring over its failure limit has been answered, no host is offered
+    that patch until a release manager acts.
+11. No patch advances, and no rollout resumes, while a ring is left over its limit.
+12. Only a release manager accepts a failure, and that never helps a ring to meet its quota.
 
 ## Other rules
 
@@ -31,7 +32,17 @@ Each says what the program does until the owner decides otherwise.
 - The successes that a ring needs are its quota of its hosts, rounded up.
 - There's no override for a ring that retired hosts keep under its quota. A release manager
   withdraws the rollout and starts another, which counts the fleet as it is then.
-- Failures hold back later rings, but don't stop the offers within the ring that's failing.
+- Failures hold back later rings. They stop the offers within the ring that's failing only when they
+  take it over its `max_failures`.
+- A host that's removed or moved while it's `failed` is still a new failure of the ring that it
+  counts in. So is one that's enrolled again, until it succeeds. Accepting the failure clears it.
+- A host that brings a failure as it begins to count halts the rollout a little late. A success that
+  comes in between doesn't avert the halt, whose entry has the figure from before that success.
+- An acceptance also covers the failures of hosts that don't count yet, which stay accepted when
+  they begin to. Those aren't in `accepted_failures`.
+- A host that's enrolled again keeps an accepted failure until its next report.
+- A running rollout can't be resumed, so its failures can be accepted only by pausing it first.
+- An empty `?ring=` or `?standing=` gets 400. A host that counts nowhere matches neither filter.
 - A withdrawal doesn't uninstall a patch, which is only no longer offered.
 - A change to the rings doesn't reach a rollout that has started.
 - A host counts in the ring that it was in when the rollout started. One that's enrolled later
@@ -58,26 +69,28 @@ Each says what the program does until the owner decides otherwise.
 - A complete rollout stays on offer to new hosts and stragglers until it's paused or withdrawn.
 - A host's first report on a rollout is refused until its ring has opened. For a host that counts,
   that's the ring that it counts in, wherever it has been moved. A host that has reported may go on
-  doing so from any ring. A report is accepted during a pause, and in a ring that a late failure has
-  closed again, but never after a withdrawal.
+  doing so from any ring, even if it's enrolled again in one that hasn't opened. A report is
+  accepted during a pause or a halt, and in a ring that a late failure has closed again, but never
+  after a withdrawal.
 - Reports are timed by the server's clock, and the last to arrive wins. An idempotency key has no
   effect on one. If the clock is set back, a host that then reports may have to finish its soak
   again.
 - The server's clock is trusted, so a jump forward looks like downtime. Once the clock is put right,
   a report from that time stays fresh until its own date, and a soak that began then can't end
   before its date.
-- Soak time passes, and reports go stale, during a pause and while the server is down.
+- Soak time passes, and reports go stale, during a pause or a halt, and while the server is down.
 - A ring is held for `soaking` only if its soaked and soaking hosts would meet the quota. So the
   hold may go back and forth with `awaiting_reports`, as hosts become `unconfirmed` and confirm.
-- A promotion, a new reason for a hold, or the counting of latecomers after a fall back may come a
-  little late: 1 ms, and 0.2 ms for each host in the fleet. A latecomer that's removed before it has
-  been counted doesn't count. Pauses, withdrawals and late failures take effect at once.
+- A promotion, a new reason for a hold, the counting of latecomers after a fall back, or a halt for
+  a failure that a host brings with it may come a little late: 1 ms, and 0.2 ms for each host in the
+  fleet. A latecomer that's removed before it has been counted doesn't count. Pauses, withdrawals,
+  late failures and a report's halt take effect at once.
 - The history has a hold when its reason changes, and not for each report. An entry that was saved
   before tallies had `unconfirmed` keeps its figures, and has 0 for it.
 - No role includes another, so an administrator can't steer a rollout without issuing a release
   manager's token. Every person may read everything but the list of people.
 - A token can be ended, and a rollout paused or withdrawn, even when the disk is full. The room
-  that's kept is for those, so a report then gets 507, even a failure.
+  that's kept is for those, so a report then gets 507, even a failure, and halts nothing.
 - A removed person's name can be given to someone else, who doesn't inherit their idempotency keys.
   If there are very many, that takes some seconds.
 - A name has up to 253 letters, digits or `._+-`, and begins with a letter or a digit. A host's is
