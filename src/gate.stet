@@ -8,12 +8,14 @@ const year_seconds = 365 * 86_400
 pub type SoakSeconds = Int where 0 <= it <= year_seconds
 pub type FreshSeconds = Int where 1 <= it <= year_seconds
 pub type Percent = Int where 1 <= it <= 100
+pub type FailureLimit = Int where 0 <= it <= 50_000
 
 pub data Ring is Json {
   name: Name,
   soak_seconds: SoakSeconds,
   quota_percent: Percent,
   stale_after_seconds: FreshSeconds = 86_400,
+  max_failures: FailureLimit? = none,
 }
 
 pub fn Ring.soak(self) -> Duration { Duration.from_seconds(@soak_seconds) }

@@ -1125,6 +1125,65 @@ test "a host that has reported may go on until a withdrawal, wherever it goes" {
   })
 }
 
+// ## Failure limits
+
+// Sets the rings, which have no soak time. These are the JSON of their `max_failures`.
+fn set_limits(pilot: Str, fleet: Str = "null") -> Reply {
+  rings = [("test", 100, "null"), ("pilot", 50, pilot), ("fleet", 100, fleet)]
+  listed = rings.map(((name, quota, limit)) => {
+    "\{\"name\":\"{name}\",\"soak_seconds\":0,\"quota_percent\":{quota},\"max_failures\":{limit}}"
+  })
+
+  admin().put("/rings", "\{\"rings\":[{listed.join(",")}]}")
+}
+
+// The patch has passed "test", which has t1, and is in "pilot". That has p1 to p6, and a limit of
+// one failure. "fleet" has f1.
+fn with_limited_pilot(fleet_limit: Str = "null", steps: fn(Scene)) {
+  with_server(() => {
+    expect set_limits("1", fleet_limit).status() == 200
+    var agents = Map<Text, TestClient>()
+    for (host, ring) in [("t1", "test"), ("f1", "fleet")] { agents[host] = enroll(host, ring) }
+    for number in 1..=6 { agents["p{number}"] = enroll("p{number}", "pilot") }
+    manager = person("rita", "release_manager")
+    scene = Scene { manager, agents, id: roll_out(manager, "KB1") }
+    scene.succeed(["t1"])
+    steps(scene)
+  })
+}
+
+// Has these hosts report a failure, and waits for the review that follows each.
+fn Scene.fail_on(self, hosts: [Str]) {
+  for host in hosts {
+    expect @report(host, "failed").status() == 204
+    wait(100ms)
+  }
+}
+
+fn Scene.new_failures(self) -> Int { @show().int_at("rings.1.new_failures") }
+
+test "a limit is a whole number up to 50,000, and is shown only when it's set" {
+  with_server(() => {
+    for limit in ["-1", "1.5", "50001", `"1"`, "true"] { expect set_limits(limit).status() == 400 }
+    expect set_limits("0", "50000").status() == 200
+    rings = admin().get("/rings")
+    expect not rings.json_at("rings.0").contains("max_failures")
+    expect rings.int_at("rings.1.max_failures") == 0
+    expect rings.int_at("rings.2.max_failures") == 50_000
+  })
+}
+
+test "a ring that has a limit shows its new failures, which count each host once" {
+  with_limited_pilot(scene => {
+    expect scene.new_failures() == 0 and scene.show().int_at("rings.1.max_failures") == 1
+    scene.fail_on(["p1", "p1", "p1"])
+    expect scene.new_failures() == 1
+    scene.succeed(["p1"])
+    expect scene.new_failures() == 0
+    expect not scene.show().json_at(each("rings.0", "rings.2")).contains("_failures")
+  })
+}
+
 // ## Data that the first release saved
 
 // fixtures/record.sh says what happened to each of its rollouts. The test's clock is weeks later.
@@ -1157,6 +1216,15 @@ test "the first release's history keeps its figures, and has 0 for unconfirmed" 
     for i, entry in old_entries {
       expect entries.json_at("items.{i}") == entry.replace(`"stale":`, `"unconfirmed":0,"stale":`)
     }
+  })
+}
+
+test "the first release's rings and rollouts have no limits" {
+  with_old_rollout("KB1", scene => {
+    expect not admin().get("/rings").contains("max_failures")
+    for host in scene.agents.keys().reversed() { scene.fail_on([host]) }
+    shown = scene.show()
+    expect shown.text_at("status") == "running" and not shown.contains("new_failures")
   })
 }
 

@@ -49,8 +49,15 @@ fn list(_: Reader, request: Request, wanted: Wanted) -> Listing<Summary> {
 
 type RingState = passed | open | closed
 
-// Only the open ring can have a `hold`.
-data RingView { terms: format.Flat<Ring>, state: RingState, hold: Hold?, tally: Tally }
+// Only the open ring can have a `hold`, and only a ring with a limit has `new_failures`.
+data RingView {
+  terms: format.Flat<Ring>,
+  state: RingState,
+  hold: Hold?,
+  tally: Tally,
+  new_failures: Size?,
+}
+
 data RolloutView is Json { summary: format.Flat<Summary>, rings: List<RingView> }
 
 fn show(_: Reader, request: Request, id: Str) -> RolloutView {
@@ -61,14 +68,22 @@ fn show(_: Reader, request: Request, id: Str) -> RolloutView {
     rings = List.filled_by(rollout.rings.size, position => {
       terms = rollout.rings[position]
       tally = terms.tally(position, seats, now)
+      new_failures = terms.max_failures.map(_ => state.count_new_failures(id, position))
       if position == rollout.passed {
-        RingView { terms: format.Flat(terms), state: :open, hold: tally.hold(), tally }
+        RingView {
+          terms: format.Flat(terms),
+          state: :open,
+          hold: tally.hold(),
+          tally,
+          new_failures,
+        }
       } else {
         RingView {
           terms: format.Flat(terms),
           state: if position < rollout.passed { :passed } else { :closed },
           hold: none,
           tally,
+          new_failures,
         }
       }
     })

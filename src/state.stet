@@ -95,9 +95,13 @@ RolloutIndexes is store.Indexes<Text, Rollout> {
   }
 }
 
-// Both are by rollout and the ring's position. A seat doesn't know its ring's soak time, so
+// Each is by rollout and the ring's position. A seat doesn't know its ring's soak time, so
 // `succeeded` then goes by how many microseconds the success has lasted.
-pub data SeatIndexes { counted: store.Index<(Text, Int)>, succeeded: store.Index<(Text, Int, Int)> }
+pub data SeatIndexes {
+  counted: store.Index<(Text, Int)>,
+  succeeded: store.Index<(Text, Int, Int)>,
+  failed: store.Index<(Text, Int)>,
+}
 
 SeatIndexes is store.Indexes<(Text, Text), Seat> {
   fn add_keys(edit self, key: (Text, Text), seat: Seat) {
@@ -121,8 +125,10 @@ SeatIndexes is store.Indexes<(Text, Text), Seat> {
 
     position = seat.counts_in else return
     @counted.add((key.0, position))
-    if seat.report is some(report) and report.outcome is :succeeded {
-      @succeeded.add((key.0, position, report.lasted().micros()))
+    report = seat.report else return
+    match report.outcome {
+      :succeeded => @succeeded.add((key.0, position, report.lasted().micros()))
+      :failed => @failed.add((key.0, position))
     }
   }
 }
@@ -182,7 +188,7 @@ pub spec fn own_report(state: State, id: Str, name: HostName) -> Report? {
 pub fn State.has_ring(self, name: Str) -> Bool { @rings.count_by(it => it.name, name) > 0 }
 
 // Returns how many hosts count in a rollout's ring. A proof can't follow an index on disk, so this
-// count and the next rest on the claims of `SeatIndexes.add_keys`, and on tests.
+// count and those below rest on the claims of `SeatIndexes.add_keys`, and on tests.
 pub fn State.count_hosts(self, id: Str, position: Size) -> Size {
   Size(@seats.count_by(it => it.counted, (id, position)))
 }
@@ -191,6 +197,11 @@ pub fn State.count_hosts(self, id: Str, position: Size) -> Size {
 pub fn State.count_finished(self, id: Str, position: Size, ring: Ring) -> Size {
   successes = @seats.all_by(it => it.succeeded).under((id, position))
   successes.from((id, position, least_to_finish(ring))).count()
+}
+
+// Returns how many of those have failed.
+pub fn State.count_new_failures(self, id: Str, position: Size) -> Size {
+  Size(@seats.count_by(it => it.failed, (id, position)))
 }
 
 pub fn State.seats_of(self, rollout_id: Str) -> List<Seat> {

@@ -321,6 +321,8 @@ test "the indexes count what a plain walk of the seats would" (
       })
 
       expect state.count_hosts(id.name, position) == counted.size
+      expect state.count_new_failures(id.name, position)
+        == counted.count(seat => seat.outcome == some(:failed))
       expect state.count_finished(id.name, position, Ring { ..test_ring, soak_seconds: soak })
         == finished
     }
