@@ -18,12 +18,14 @@ pub fn arrange(
   soak: Duration = 1h,
   quota: Int = 100,
   stale_after: Duration? = none,
+  max_failures: Int? = none,
 ) -> Reply {
   rings = names.map(name => {
-    ring = json.object()
+    var ring = json.object()
       .put("name", name)
       .put("soak_seconds", soak.seconds())
       .put("quota_percent", quota)
+    if max_failures is some(limit) { ring = ring.put("max_failures", limit) }
     if stale_after is some(time) {
       ring.put("stale_after_seconds", time.seconds()).finish()
     } else {

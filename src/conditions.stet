@@ -14,6 +14,13 @@ fn is_each_in_a_ring(before: State, after: State) -> Bool {
     })
 }
 
+// A halt needs no release manager. Its entry in the history has to show a ring over its limit.
+fn is_each_status_kept_or_halted(before: State, after: State) -> Bool {
+  after.rollouts.all_changes(before.rollouts, (_, was, saved) => {
+    was?.status == saved?.status or (was is not none and saved?.status == some(:halted))
+  })
+}
+
 fn are_terms_fixed(before: State, after: State) -> Bool {
   after.rollouts.all_changes(before.rollouts, (_, was, saved) => {
     earlier = was else return true
@@ -121,7 +128,36 @@ fn has_quota_of_finished(state: State, id: Str, position: Size, ring: Ring) -> B
   finished > 0 and finished * 100 >= state.count_hosts(id, position) * ring.quota_percent
 }
 
+// ## Failure limits
+
+fn is_each_excess_halted(before: State, after: State) -> Bool {
+  after.seats.all_changes(before.seats, ((id, _), was, saved) => {
+    if was?.report == saved?.report { return true }
+    rollout = after.rollouts.get(id) else return false
+    rollout.status is :halted or after.first_over_limit(id, rollout) is none
+  })
+}
+
+fn is_each_go_ahead_within_limits(before: State, after: State) -> Bool {
+  after.rollouts.all_changes(before.rollouts, (id, was, saved) => {
+    earlier = was else return true
+    later = saved else return true
+    has_resumed = later.status is :running and earlier.status is not :running
+    if later.passed <= earlier.passed and not has_resumed { return true }
+    after.first_over_limit(id, later) is none
+  })
+}
+
 // ## The history
+
+// A change takes a rollout one step, unless a report both takes it back and halts it. If that's so,
+// this returns the rollout as it was between the two.
+fn midway(was: Rollout?, later: Rollout) -> Rollout? {
+  earlier = try was
+  if later.passed >= earlier.passed or later.status == earlier.status { return none }
+  if later.status is not :halted or later.history_size <= earlier.history_size { return none }
+  Rollout { ..later, status: earlier.status, history_size: later.history_size - 1 }
+}
 
 fn is_each_step_explained(before: State, after: State) -> Bool {
   after.rollouts.all_changes(before.rollouts, (id, was, saved) => {
@@ -132,11 +168,17 @@ fn is_each_step_explained(before: State, after: State) -> Bool {
       and earlier.last_hold == later.last_hold
       and earlier.history_size == later.history_size
     if is_same { return true }
-    key = (id, was?.history_size else 0)
-    not before.history.has(key)
-      and after.history.get(key) is some(entry)
-      and explains(entry, was, later)
+    middle = midway(was, later) else return has_new_entry(before, after, id, was, later)
+    has_new_entry(before, after, id, was, middle)
+      and has_new_entry(before, after, id, middle, later)
   })
+}
+
+fn has_new_entry(before: State, after: State, id: Str, was: Rollout?, later: Rollout) -> Bool {
+  key = (id, was?.history_size else 0)
+  not before.history.has(key)
+    and after.history.get(key) is some(entry)
+    and explains(entry, was, later)
 }
 
 // Returns whether this entry describes the step that a rollout took from `was` to `later`, and the
@@ -158,7 +200,8 @@ fn explains(entry: Entry, was: Rollout?, later: Rollout) -> Bool {
       and later.passed < earlier.passed
       and later.rings.get(later.passed) == some(step.ring)
     :held(step) => has_same_status and is_in_same_ring and open_ring == some(step.ring)
-    :paused(_) => is_in_same_ring and not has_same_status and later.status is :paused
+    :paused(_) => is_in_same_ring and earlier.status is :running and later.status is :paused
+    :halted(_) => is_in_same_ring and not has_same_status and later.status is :halted
     :resumed(_) => is_in_same_ring and not has_same_status and later.status is :running
     :withdrawn(_) => is_in_same_ring and not has_same_status and later.status is :withdrawn
     :started(_) => false
@@ -171,11 +214,18 @@ fn is_each_entry_true(before: State, after: State, user_id: Str, now: Moment) ->
     entry = saved else return false
     later = after.rollouts.get(id) else return false
     was = before.rollouts.get(id)
-    number == (was?.history_size else 0)
-      and entry.at == now
-      and explains(entry, was, later)
-      and has_true_facts(entry, after, id, later, user_id)
+    is_about_a_step = if midway(was, later) is some(middle) {
+      is_about(entry, number, was, middle) or is_about(entry, number, middle, later)
+    } else {
+      is_about(entry, number, was, later)
+    }
+
+    is_about_a_step and entry.at == now and has_true_facts(entry, after, id, later, user_id)
   })
+}
+
+fn is_about(entry: Entry, number: Int, was: Rollout?, later: Rollout) -> Bool {
+  number == (was?.history_size else 0) and explains(entry, was, later)
 }
 
 fn has_true_facts(entry: Entry, state: State, id: Str, rollout: Rollout, user_id: Str) -> Bool {
@@ -186,6 +236,7 @@ fn has_true_facts(entry: Entry, state: State, id: Str, rollout: Rollout, user_id
       step.tally == step.ring.tally(rollout.passed - 1, state.seats_of(id), entry.at)
     :held(step) => step.tally == step.ring.tally(rollout.passed, state.seats_of(id), entry.at)
       and step.tally.hold() == some(step.because)
+    :halted(step) => state.first_over_limit(id, rollout) == some(step)
     :fell_back(step) => state.seats.get((id, step.host)) is some(seat)
       and seat.counts_in == some(rollout.passed)
       and seat.report is some(report)

@@ -14,6 +14,9 @@ pub data Held { because: Hold, ring: Ring, tally: Tally }
 // `succeeded` counts the hosts that had finished their soak, and hadn't failed since.
 pub data FellBack { ring: Ring, host: Text, detail: Text, succeeded: Int, needed: Int }
 
+// `ring` is the earliest that had more new failures than its limit.
+pub data OverLimit { ring: Ring, new_failures: Size }
+
 pub type Reason = Text where not it.is_blank() and it.size <= 1_000, "must be 1 to 1,000 bytes"
 pub data Decision { by: Text, reason: Reason }
 
@@ -25,6 +28,7 @@ pub type Event =
   | paused(Decision)
   | resumed(Decision)
   | withdrawn(Decision)
+  | halted(OverLimit)
 
 pub Event is Json { tag = :member("event") }
 

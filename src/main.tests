@@ -1184,6 +1184,126 @@ test "a ring that has a limit shows its new failures, which count each host once
   })
 }
 
+// ## Halting
+
+fn Scene.status(self) -> Text { @show().text_at("status") }
+
+fn Scene.is_on_offer(self) -> Bool { @agents.keys().any(host => @action(host) != "") }
+
+test "the failure that takes a ring over its limit halts the rollout at once, and just once" {
+  with_limited_pilot(scene => {
+    scene.fail_on(["p1", "p1", "p1"])
+    expect scene.status() == "running" and scene.new_failures() == 1
+    expect scene.action("p3") == "install"
+
+    expect scene.report("p2", "failed").status() == 204
+    expect scene.status() == "halted" and not scene.is_on_offer()
+    expect scene.events().last() == "halted" and scene.recorded("halted", "new_failures") == 2
+    entries = scene.history()
+    expect entries.json_at("items.{scene.events().size - 1}.ring")
+      == `{"name":"pilot","soak_seconds":0,"quota_percent":50,"stale_after_seconds":86400,"max_failures":1}`
+
+    scene.fail_on(["p3"])
+    expect scene.history().body == entries.body
+    kill()
+    start([])
+    expect scene.status() == "halted" and scene.steer("pause").status() == 409
+    expect scene.steer("withdraw").status() == 200
+    expect scene.steer("resume").text_at("error") == "withdrawn"
+  })
+}
+
+test "a halted patch doesn't advance, and can be resumed once its ring is within the limit" {
+  with_limited_pilot(scene => {
+    scene.fail_on(["p1", "p2"])
+    scene.succeed(["p3", "p4", "p5"])
+    expect scene.ring() == "pilot"
+    refused = scene.steer("resume")
+    expect refused.status() == 409 and refused.text_at("error") == "over_failure_limit"
+    expect refused.text_at("message") == "the ring pilot has new_failures 2, and max_failures 1"
+
+    scene.succeed(["p1"])
+    expect scene.status() == "halted" and scene.steer("resume").status() == 200
+    wait(5s)
+    expect scene.ring() == "fleet"
+  })
+}
+
+test "a paused rollout is halted too, and removing or moving the failed hosts doesn't help" {
+  with_limited_pilot(scene => {
+    scene.fail_on(["p1"])
+    expect admin().delete("/hosts/p1").status() == 204 and scene.steer("pause").status() == 200
+    scene.fail_on(["p2"])
+    expect scene.status() == "halted" and scene.new_failures() == 2
+    scene.move("p2", "fleet")
+    expect scene.steer("resume").status() == 409
+  })
+}
+
+test "one failure can take a patch back and then halt it" {
+  is_paused = each(false, true)
+  with_limited_pilot(scene => {
+    scene.succeed(["p1", "p2", "p3"])
+    scene.fail_on(["p4"])
+    expect scene.ring() == "fleet" and scene.status() == "running"
+    if is_paused { _ = scene.steer("pause") }
+
+    _ = scene.report("p1", "failed")
+    expect scene.ring() == "pilot" and scene.status() == "halted"
+    wait(100ms)
+    expect scene.events().last_items(2) == ["fell_back", "halted"]
+    expect scene.recorded("fell_back", "succeeded") == 2
+    expect scene.recorded("fell_back", "needed") == 3
+    expect scene.recorded("halted", "new_failures") == 2
+  })
+}
+
+test "a complete rollout is halted by the hosts that count, and a late failure still takes it back" {
+  with_limited_pilot(first => {
+    first.succeed(["p1", "p2", "p3"])
+    first.succeed(["f1"])
+    scene = first.with_host("n1", "pilot")
+    scene.fail_on(["n1"])
+    expect scene.ring() == "complete" and scene.new_failures() == 0
+
+    scene.fail_on(["p4", "p5"])
+    expect scene.status() == "halted" and scene.ring() == "complete"
+    expect not scene.events().has("fell_back") and scene.action("p6") == ""
+
+    scene.fail_on(["t1"])
+    expect scene.status() == "halted" and scene.ring() == "test"
+    expect scene.events().last_items(2) == ["halted", "fell_back"]
+  })
+}
+
+test "a rollout keeps the limits that it started with, and its halt stops no other" {
+  with_limited_pilot(scene => {
+    expect set_limits("0").status() == 200
+    scene.fail_on(["p1"])
+    expect scene.status() == "running"
+
+    second = Scene { ..scene, id: roll_out(scene.manager, "KB2") }
+    second.succeed(["t1"])
+    second.fail_on(["p1"])
+    expect second.status() == "halted" and second.action("p2") == ""
+    expect scene.action("p2") == "install"
+  })
+}
+
+test "a closed ring halts a rollout, and a refusal names the earliest ring that's over" {
+  with_limited_pilot(fleet_limit: "0", scene => {
+    scene.succeed(["p1", "p2", "p3"])
+    scene.fail_on(["p1", "f1"])
+    expect scene.ring() == "pilot" and scene.status() == "halted"
+    expect scene.recorded("halted", "ring.max_failures") == 0
+
+    scene.fail_on(["p2"])
+    expect scene.steer("resume").text_at("message").contains("pilot")
+    scene.succeed(["p2"])
+    expect scene.steer("resume").text_at("message").contains("fleet")
+  })
+}
+
 // ## Data that the first release saved
 
 // fixtures/record.sh says what happened to each of its rollouts. The test's clock is weeks later.
@@ -1448,6 +1568,32 @@ test "a failing host that's moved twice as a ring earns its pass counts once, an
   })
 }
 
+test "failures that arrive together halt a rollout once, before the second is answered" {
+  with_limited_pilot(scene => {
+    offers = simulate(only: [], () => tasks.map_index(3, i => {
+      expect scene.report("p{i + 1}", "failed").status() == 204
+      scene.action("p6")
+    }))
+
+    expect offers.count(action => action == "install") <= 1
+    expect scene.events().count(event => event == "halted") == 1
+    expect scene.recorded("halted", "new_failures") == 2 and scene.new_failures() == 3
+  })
+}
+
+test "whatever fails, the failure that's over the limit is saved with its halt" {
+  set_time_limit(120s)
+  with_limited_pilot(scene => {
+    scene.fail_on(["p1"])
+    reply = simulate(() => scene.report("p2", "failed"))
+    wait(1m)
+    shown = scene.show()
+    is_saved = shown.int_at("rings.1.new_failures") == 2
+    expect is_saved or reply.end is not :status(204)
+    expect shown.text_at("status") == if is_saved { "halted" } else { "running" }
+  })
+}
+
 test "whatever fails, an acknowledged report is kept" {
   set_time_limit(120s)
   with_rollout(scene => {
@@ -1580,7 +1726,7 @@ test "a person keeps their idempotency keys when their name is refused to anothe
 // There's one fleet, which all of its people share. The ring has no soak time, so that a few
 // requests can take a rollout through it.
 fn set_up_fleet(name: Str) -> Customer {
-  _ = arrange(["test", "fleet"], soak: 0s, quota: 50, stale_after: 1h)
+  _ = arrange(["test", "fleet"], soak: 0s, quota: 50, stale_after: 1h, max_failures: 1)
   manager = person("{name}-manager", "release_manager")
   auditor = person("{name}-auditor", "auditor")
   agent = enroll("{name}-host".lower_ascii(), "test")
@@ -1593,6 +1739,9 @@ fn set_up_fleet(name: Str) -> Customer {
 
   for outcome in ["succeeded", "failed"] { _ = scene.report("host", outcome) }
   for verb in ["pause", "resume"] { _ = scene.steer(verb) }
+
+  // The test makes up a list of just one ring, which mustn't leave a host without its own.
+  _ = move_host("{name}-server".lower_ascii(), "test")
   Customer {
     people: [admin(), manager, auditor, agent],
     refused: [

@@ -3,7 +3,7 @@ import ./gate { Hold, Ring, Seat }
 import ./history { Advanced, Event, Held }
 import ./names { Name }
 
-pub type Status = running | paused | withdrawn
+pub type Status = running | paused | withdrawn | halted
 
 // `rings` is a copy from when it started, so later edits can't change what it has to meet.
 //

@@ -2,7 +2,7 @@
 import error
 import server/saved_state { Tx }
 import ./gate { next_report, Detail, Outcome, Report, Ring, Seat }
-import ./history { Decision, Entry, Event, FellBack, Reason, Started }
+import ./history { Decision, Entry, Event, FellBack, OverLimit, Reason, Started }
 import ./names { HostName, Name }
 import ./progress { Rollout, Status }
 import ./state {
@@ -190,13 +190,16 @@ spec fn has_only_seated_latecomers(before: State, after: State, id: Str, rollout
 pub fn set_status(edit state: State, tx: Tx, id: Str, status: Status, reason: Reason) {
   var rollout = error.found(state.rollouts.get(id))
   if rollout.status is :withdrawn { fail error.conflict(code: "withdrawn") }
+  if status is :running and state.first_over_limit(id, rollout) is some(over) { fail refusal(over) }
   if rollout.status == status { fail error.conflict(code: "same_status") }
+  if rollout.status is :halted and status is :paused { fail error.conflict(code: "halted") }
 
   decision = Decision { by: tx.user_id, reason }
   event: Event = match status {
     :running => :resumed(decision)
     :paused => :paused(decision)
     :withdrawn => :withdrawn(decision)
+    :halted => panic("nobody asks for a halt")
   }
 
   rollout.status = status
@@ -204,6 +207,27 @@ pub fn set_status(edit state: State, tx: Tx, id: Str, status: Status, reason: Re
   add_to_history(edit state, id, edit rollout, tx.now, event)
   ask_for_review(state, edit rollout, tx.now)
   state.rollouts.put(id, rollout)
+}
+
+// Says why a rollout can't be resumed.
+fn refusal(over: OverLimit) -> error.Error {
+  limit = over.ring.max_failures else panic("it's over that limit")
+  error.with_sentence(
+    error.conflict("a ring is over its limit", code: "over_failure_limit"),
+    `the ring {ring} has new_failures {new_failures}, and max_failures {limit}`,
+    [("ring", over.ring.name), ("new_failures", "{over.new_failures}"), ("limit", "{limit}")],
+  )
+}
+
+// Halts a running or paused rollout that has a ring over its limit, and returns whether it did.
+fn halt_if_over_limit(edit state: State, id: Str, edit rollout: Rollout, now: Moment) -> Bool {
+  if rollout.status is :halted | :withdrawn { return false }
+  over = state.first_over_limit(id, rollout) else return false
+  rollout.status = :halted
+  rollout.last_hold = none
+  add_to_history(edit state, id, edit rollout, now, :halted(over))
+  state.rollouts.put(id, rollout)
+  true
 }
 
 fn add_to_history(
@@ -217,7 +241,8 @@ fn add_to_history(
   rollout.history_size += 1
 }
 
-// Saves a host's report, in place of its last one. A late failure takes effect in the same change.
+// Saves a host's report, in place of its last one. A late failure or a halt takes effect in the
+// same change.
 pub fn record(
   edit state: State,
   tx: Tx,
@@ -265,6 +290,8 @@ pub fn record(
     ask_for_review(state, edit rollout, tx.now)
     state.rollouts.put(id, rollout)
   }
+
+  _ = halt_if_over_limit(edit state, id, edit rollout, tx.now)
 }
 
 // The rollout isn't withdrawn. Either the host has reported on it before, or the ring that the host
@@ -317,6 +344,7 @@ pub fn review(edit state: State, edit tx: Tx, id: Str) {
     seats = state.seats_of(id)
   }
 
+  if halt_if_over_limit(edit state, id, edit rollout, tx.now) { return }
   news = rollout.review(seats, tx.now, tx.now + review_delay(state))
   if news is some(event) { add_to_history(edit state, id, edit rollout, tx.now, event) }
   state.rollouts.put(id, rollout)

@@ -19,7 +19,7 @@ pub fn add_routes(edit router: http.Router<Text>) {
   router.read("GET /rollouts/:id/history", list_history)
   router.read("GET /rollouts/:id/results", list_results)
   router.write("POST /rollouts/:id/pause", pause)
-  router.write("POST /rollouts/:id/resume", resume)
+  router.with_errors(in_full, group => group.write("POST /rollouts/:id/resume", resume))
   router.write("POST /rollouts/:id/withdraw", withdraw)
 
   // A start saves a seat for each host, which can take more than the second that a change is given.
@@ -138,6 +138,15 @@ fn pause(manager: ReleaseManager, request: Request, id: Str, why: Why) -> Respon
 
 fn resume(manager: ReleaseManager, request: Request, id: Str, why: Why) -> Response {
   set_status(manager, request, id, :running, why)
+}
+
+// Sends a refusal's sentence as its message. An error's own reason can't have a ring's name in it.
+fn in_full(_request: Request, failure: error.Error) -> Response {
+  (sentence, values) = failure.sentence() else fail failure
+  var message = copy sentence
+  for (name, value) in values { message = message.replace("\{{name}}", value) }
+  body = json.object().put("error", failure.client_code()).put("message", message)
+  http.json(failure.status, body.finish())
 }
 
 fn withdraw(manager: ReleaseManager, request: Request, id: Str, why: Why) -> Response {

@@ -5,7 +5,7 @@ import error
 import server/saved_state { Tx }
 import server/store
 import ./gate { Report, Ring, Seat }
-import ./history { Entry }
+import ./history { Entry, OverLimit }
 import ./names { HostName, Name }
 import ./progress { Rollout }
 
@@ -204,6 +204,17 @@ pub fn State.count_new_failures(self, id: Str, position: Size) -> Size {
   Size(@seats.count_by(it => it.failed, (id, position)))
 }
 
+// Returns the earliest of a rollout's rings that has more new failures than its limit.
+pub fn State.first_over_limit(self, id: Str, rollout: Rollout) -> OverLimit? {
+  for position, ring in rollout.rings {
+    limit = ring.max_failures else continue
+    new_failures = @count_new_failures(id, position)
+    if new_failures > limit { return OverLimit { ring, new_failures } }
+  }
+
+  none
+}
+
 pub fn State.seats_of(self, rollout_id: Str) -> List<Seat> {
   @seats.all().under(rollout_id).values()
 }
@@ -261,8 +272,7 @@ pub State is saved_state.Stored {
 
     tx.guard_rule(
       "only a release manager starts or stops a rollout",
-      is_manager
-        or rollouts.all_changes(before.rollouts, (_, was, saved) => was?.status == saved?.status),
+      is_manager or is_each_status_kept_or_halted(before, after),
     )
 
     kept_terms = tx.keeps_rule(
@@ -305,6 +315,15 @@ pub State is saved_state.Stored {
     kept_judged =
       tx.keeps_rule("a failure that leaves a ring short takes the patch back", is_judged)
     proved require kept_judged
+
+    is_halted = speaker is none or is_each_excess_halted(before, after)
+    kept_halt =
+      tx.keeps_rule("a report that leaves a ring over its limit halts the rollout", is_halted)
+    proved require kept_halt
+
+    is_within = is_each_go_ahead_within_limits(before, after)
+    kept_limits = tx.keeps_rule("nothing advances or resumes over a limit", is_within)
+    proved require kept_limits
 
     is_anew = is_each_enrollment_new(before, after, tx.now)
       and (speaker is none or is_each_soak_since_enrollment(before, after, tx.now))

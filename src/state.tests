@@ -481,3 +481,78 @@ test "a soak carries on only between two reports that have their host's enrollme
 
   expect broken == if (earlier, later) == (0, 0) { "" } else { rule }
 }
+
+// ## Failure limits
+
+const limited_ring = Ring { ..test_ring, max_failures: 0 }
+
+// Rollout "r" has this status, and its first ring allows no failures.
+fn with_a_limit(status: progress.Status) -> State {
+  var state = with_a_rollout()
+  _ = state.rollouts.update("r", it => (it.rings[0], it.status) = (limited_ring, status))
+  state
+}
+
+fn halt(edit state: State, new_failures: Size) {
+  take_step(edit state, :halted(OverLimit { ring: limited_ring, new_failures }), rollout => {
+    rollout.status = :halted
+  })
+}
+
+test "a report that leaves a ring over its limit halts the rollout" {
+  before = with_a_limit(each(progress.Status.running, :paused))
+  expect broken_rule(before, :agent, by: "host:a", fail_a)
+    == "a report that leaves a ring over its limit halts the rollout"
+  expect broken_rule(with_a_limit(:halted), :agent, by: "host:a", fail_a) == ""
+}
+
+test "a halt's entry has a ring that's truly over its limit, and the true figure" {
+  (has_failed, figure) = (each(false, true), each(0, 1, 2))
+  broken = broken_rule(with_a_limit(:running), :agent, by: "host:a", state => {
+    if has_failed { fail_a(edit state) }
+    halt(edit state, Size(figure))
+  })
+
+  expect broken == if has_failed and figure == 1 { "" } else { untrue }
+}
+
+test "only a release manager ends a halt, and never by a pause" {
+  expect broken_by_editing(with_a_limit(:halted), :agent, it => it.status = :running)
+    == "only a release manager starts or stops a rollout"
+  expect broken_by_pausing(with_a_limit(:halted), "someone", it => it.status = :paused)
+    == "each step of a rollout is in its history"
+}
+
+test "nothing advances or resumes over a limit" {
+  rule = "nothing advances or resumes over a limit"
+  var stopped = with_a_limit(each(progress.Status.paused, :halted))
+  fail_a(edit stopped)
+  expect broken_by_editing(stopped, :release_manager, it => it.status = :running) == rule
+
+  // The first ring has earned its pass, and the second is over its limit.
+  var earned = with_a_success(0)
+  _ = earned.rollouts.update("r", rollout => rollout.rings[1].max_failures = 0)
+  earned.seats.put(("r", "b"), Seat { counts_in: 1, report: lasting(0s, :failed) })
+  expect broken_rule(earned, :admin, state => advance(edit state, :advanced)) == rule
+}
+
+test "a fall back that comes with a halt needs both entries, in that order" {
+  ring = Ring { ..limited_ring, quota_percent: 50 }
+  fell_back = history.FellBack { ring, host: "a", detail: "", succeeded: 0, needed: 1 }
+  events = [history.Event.fell_back(fell_back), :halted(OverLimit { ring, new_failures: 1 })]
+  var before = with_a_passed_ring(0s)
+  _ = before.rollouts.update("r", rollout => rollout.rings[0] = ring)
+  order = each([0, 1][..], [1, 0], [0], [1], [0, 1, 1])
+  broken = broken_rule(before, :agent, by: "host:a", state => {
+    fail_a(edit state)
+    for number, i in order {
+      state.history.put(("r", number), Entry { at: Moment.epoch(), event: events[i] })
+    }
+
+    _ = state.rollouts.update("r", rollout => {
+      (rollout.passed, rollout.status, rollout.history_size) = (0, :halted, order.size)
+    })
+  })
+
+  expect broken == if order == [0, 1] { "" } else { "each step of a rollout is in its history" }
+}
