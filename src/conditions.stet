@@ -138,6 +138,15 @@ fn is_each_excess_halted(before: State, after: State) -> Bool {
   })
 }
 
+// A failure that a host brings with it is left to a recount.
+fn is_each_recount_judged(before: State, after: State) -> Bool {
+  after.recounts.all_changes(before.recounts, (id, _, saved) => {
+    if saved is not none { return true }
+    rollout = after.rollouts.get(id) else return false
+    rollout.status is :halted | :withdrawn or after.first_over_limit(id, rollout) is none
+  })
+}
+
 fn is_each_go_ahead_within_limits(before: State, after: State) -> Bool {
   after.rollouts.all_changes(before.rollouts, (id, was, saved) => {
     earlier = was else return true
@@ -220,7 +229,7 @@ fn is_each_entry_true(before: State, after: State, user_id: Str, now: Moment) ->
       is_about(entry, number, was, later)
     }
 
-    is_about_a_step and entry.at == now and has_true_facts(entry, after, id, later, user_id)
+    is_about_a_step and entry.at == now and has_true_facts(entry, before, after, id, later, user_id)
   })
 }
 
@@ -228,7 +237,14 @@ fn is_about(entry: Entry, number: Int, was: Rollout?, later: Rollout) -> Bool {
   number == (was?.history_size else 0) and explains(entry, was, later)
 }
 
-fn has_true_facts(entry: Entry, state: State, id: Str, rollout: Rollout, user_id: Str) -> Bool {
+fn has_true_facts(
+  entry: Entry,
+  before: State,
+  state: State,
+  id: Str,
+  rollout: Rollout,
+  user_id: Str,
+) -> Bool {
   match entry.event {
     :started(step) => step.by == user_id
     :paused(step) | :resumed(step) | :withdrawn(step) => step.by == user_id
@@ -237,6 +253,7 @@ fn has_true_facts(entry: Entry, state: State, id: Str, rollout: Rollout, user_id
     :held(step) => step.tally == step.ring.tally(rollout.passed, state.seats_of(id), entry.at)
       and step.tally.hold() == some(step.because)
     :halted(step) => state.first_over_limit(id, rollout) == some(step)
+      or before.first_over_limit(id, rollout) == some(step)
     :fell_back(step) => state.seats.get((id, step.host)) is some(seat)
       and seat.counts_in == some(rollout.passed)
       and seat.report is some(report)

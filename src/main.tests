@@ -1304,6 +1304,84 @@ test "a closed ring halts a rollout, and a refusal names the earliest ring that'
   })
 }
 
+// ## Failures that a host brings with it
+
+test "a failing host that's moved to a ring, or enrolled again there, can halt the rollout" {
+  (is_enrolled_again, is_paused) = (each(false, true), each(false, true))
+  with_limited_pilot(first => {
+    first.fail_on(["p1"])
+    scene = first.with_latecomer("failed")
+    wait(100ms)
+    expect scene.status() == "running"
+    if is_paused { _ = scene.steer("pause") }
+
+    if is_enrolled_again { _ = admin().delete("/hosts/n1") }
+    _ = if is_enrolled_again { add_host("n1", "pilot") } else { move_host("n1", "pilot") }
+    wait(100ms)
+    expect scene.status() == "halted" and scene.recorded("halted", "new_failures") == 2
+    expect scene.figures(1, ["hosts"]) == [7] and scene.new_failures() == 2
+  })
+}
+
+test "it halts the rollout from a closed ring, and even if the server crashes first" {
+  has_crash = each(false, true)
+  with_limited_pilot(fleet_limit: "0", first => {
+    scene = first.with_latecomer("failed")
+    _ = move_host("n1", "fleet")
+    if has_crash {
+      kill()
+      start([])
+    }
+
+    wait(if has_crash { 5s } else { 100ms })
+    expect scene.status() == "halted" and scene.recorded("halted", "ring.max_failures") == 0
+  })
+}
+
+test "the latecomers that a fall back counts can halt the rollout, which a withdrawal forestalls" {
+  verb = each("resume", "pause", "withdraw")
+  with_limited_pilot(first => {
+    first.succeed(["p1", "p2", "p3"])
+    scene = first.with_host("n1", "pilot").with_host("n2", "pilot")
+    scene.fail_on(["n1", "n2"])
+    enlarge_fleet()
+    _ = scene.report("t1", "failed")
+    _ = scene.steer(verb)
+    wait(5s)
+    expect scene.status() == if verb == "withdraw" { "withdrawn" } else { "halted" }
+  })
+}
+
+// Enrolls enough hosts that several requests fit in the delay before a review or a recount.
+fn enlarge_fleet() {
+  for number in 0..400 { _ = add_host("spare-{number}", "test") }
+}
+
+test "until the halt comes, the patch doesn't advance or resume, and a success doesn't avert it" {
+  next = each("advance", "resume", "recover")
+  with_limited_pilot(fleet_limit: "0", first => {
+    scene = first.with_latecomer("failed")
+    enlarge_fleet()
+    scene.succeed(["p1", "p2"])
+
+    // The review that this asks for comes before the recount.
+    if next == "advance" { _ = scene.report("p3") }
+    if next == "resume" { _ = scene.steer("pause") }
+    _ = move_host("n1", "fleet")
+    expect scene.status() != "halted"
+    if next == "resume" {
+      expect scene.steer("resume").text_at("error") == "over_failure_limit"
+    }
+
+    if next == "recover" { _ = scene.report("n1") }
+
+    wait(5s)
+    expect scene.status() == "halted" and scene.ring() == "pilot"
+    expect scene.events().count(event => event == "halted") == 1
+    expect scene.recorded("halted", "new_failures") == 1
+  })
+}
+
 // ## Data that the first release saved
 
 // fixtures/record.sh says what happened to each of its rollouts. The test's clock is weeks later.

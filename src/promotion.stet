@@ -129,7 +129,11 @@ pub fn seat_newcomer(edit state: State, host: HostName, ring_name: Name, now: Mo
     // A silent host changes nothing for a ring that's already awaiting reports.
     may_matter =
       found?.report is not none or rollout.last_hold is some(:soaking | :too_many_failures)
-    if position == rollout.passed and may_matter { ask_for_recount(edit state, id, now) }
+    may_halt =
+      found?.report?.outcome == some(:failed) and rollout.rings[position].max_failures is not none
+    if may_halt or (position == rollout.passed and may_matter) {
+      ask_for_recount(edit state, id, now)
+    }
   }
 }
 
@@ -272,6 +276,11 @@ pub fn record(
   found = state.seats.get((id, host_name))
   if not rollout.has_reached(host.ring, found) { fail error.conflict(code: "ring_not_open") }
 
+  // A newcomer's failure may have a halt still to come, which a success mustn't avert.
+  if outcome is :succeeded and state.recounts.has(id) {
+    _ = halt_if_over_limit(edit state, id, edit rollout, tx.now)
+  }
+
   var seat = host.without_earlier_report(found else Seat { counts_in: none })
   latest = next_report(seat.report, outcome, detail, tx.now)
   seat.report = Report { ..latest, enrollment: host.enrollment }
@@ -353,11 +362,12 @@ pub fn review(edit state: State, edit tx: Tx, id: Str) {
 // The job that runs when a recount's time has come.
 pub fn recount(edit state: State, edit tx: Tx, id: Str) {
   state.recounts.remove(id)
-  rollout = state.rollouts.get(id) else panic("a rollout is never removed")
+  var rollout = state.rollouts.get(id) else panic("a rollout is never removed")
   if rollout.has_fallen_back() and not seat_latecomers(edit state, id, rollout) {
     state.recounts.put(id, Recount { at: tx.now + 1ms })
     return
   }
 
+  if halt_if_over_limit(edit state, id, edit rollout, tx.now) { return }
   if rollout.may_advance() { review(edit state, edit tx, id) }
 }

@@ -101,3 +101,18 @@ test "a review counts a host that reported and was then moved, if its ring has y
   expect state.seats.get(("r", "moved")) == some(Seat { counts_in, report })
   expect state.rollouts.get("r")?.passed == some(Size(passed))
 }
+
+// The host is still uncounted after a fall back. "test" has earned its pass, even with that host.
+test "a review that counts a failed host halts the rollout, and doesn't advance the patch" {
+  var state = with_two_rings(0, 50), tx = saved_state.fake_tx("", Moment.epoch())
+  for host in Machine.all { say(edit state, host, :succeeded, tx.now) }
+  _ = state.rollouts.update("r", rollout => rollout.rings[0].max_failures = 0)
+  state.hosts.put("moved", Host { ring: "test", token_hash: "00", enrolled_at: tx.now })
+  report = next_report(none, :failed, "", tx.now)
+  state.seats.put(("r", "moved"), Seat { counts_in: none, report })
+
+  review(edit state, edit tx, "r")
+  expect state.rollouts.get("r") is some(rollout)
+    and rollout.passed == 0
+    and rollout.status is :halted
+}

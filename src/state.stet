@@ -321,6 +321,10 @@ pub State is saved_state.Stored {
       tx.keeps_rule("a report that leaves a ring over its limit halts the rollout", is_halted)
     proved require kept_halt
 
+    is_settled = is_each_recount_judged(before, after)
+    kept_settled = tx.keeps_rule("a recount halts a rollout that's over a limit", is_settled)
+    proved require kept_settled
+
     is_within = is_each_go_ahead_within_limits(before, after)
     kept_limits = tx.keeps_rule("nothing advances or resumes over a limit", is_within)
     proved require kept_limits

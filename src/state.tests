@@ -506,6 +506,19 @@ test "a report that leaves a ring over its limit halts the rollout" {
   expect broken_rule(with_a_limit(:halted), :agent, by: "host:a", fail_a) == ""
 }
 
+test "a recount halts a rollout that's over a limit" {
+  status = each(progress.Status.all)
+  var before = with_a_limit(status)
+  fail_a(edit before)
+  before.recounts.put("r", Recount { at: Moment.epoch() })
+  expect broken_rule(before, :admin, state => state.recounts.remove("r"))
+    == if status is :running | :paused {
+      "a recount halts a rollout that's over a limit"
+    } else {
+      ""
+    }
+}
+
 test "a halt's entry has a ring that's truly over its limit, and the true figure" {
   (has_failed, figure) = (each(false, true), each(0, 1, 2))
   broken = broken_rule(with_a_limit(:running), :agent, by: "host:a", state => {
