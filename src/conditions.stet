@@ -157,6 +157,32 @@ fn is_each_go_ahead_within_limits(before: State, after: State) -> Bool {
   })
 }
 
+// A rollout's first round is 0, and only a resumption begins the next.
+fn is_each_round_begun_by_resuming(before: State, after: State) -> Bool {
+  after.rollouts.all_changes(before.rollouts, (_, was, saved) => {
+    later = saved else return true
+    earlier = was else return later.round == 0
+    has_resumed = later.status is :running and earlier.status is not :running
+    later.round == earlier.round or (has_resumed and later.round - 1 == earlier.round)
+  })
+}
+
+// A report is in the present round, unless it repeats what the same machine last reported.
+fn is_each_report_in_its_round(before: State, after: State) -> Bool {
+  after.seats.all_changes(before.seats, ((id, name), was, saved) => {
+    report = saved?.report else return true
+    if was?.report == some(report) { return true }
+    host = before.hosts.get(HostName.of(name) else return false) else return false
+    if was?.report is some(earlier)
+        and earlier.outcome == report.outcome
+        and host.has_sent(earlier) {
+      return report.round == earlier.round
+    }
+
+    after.rollouts.get(id)?.round == some(report.round)
+  })
+}
+
 // ## The history
 
 // A change takes a rollout one step, unless a report both takes it back and halts it. If that's so,
@@ -247,7 +273,8 @@ fn has_true_facts(
 ) -> Bool {
   match entry.event {
     :started(step) => step.by == user_id
-    :paused(step) | :resumed(step) | :withdrawn(step) => step.by == user_id
+    :paused(step) | :resumed(step) | :withdrawn(step) =>
+      step.by == user_id and step.accepted_failures == newly_accepted(before, id, rollout)
     :advanced(step) =>
       step.tally == step.ring.tally(rollout.passed - 1, state.seats_of(id), entry.at)
     :held(step) => step.tally == step.ring.tally(rollout.passed, state.seats_of(id), entry.at)
@@ -264,6 +291,12 @@ fn has_true_facts(
       and step.needed == step.ring.needed(state.count_hosts(id, rollout.passed))
       and step.succeeded < step.needed
   }
+}
+
+// Returns how many counted hosts' failures a change has accepted, or none if it began no round.
+fn newly_accepted(before: State, id: Str, later: Rollout) -> Size? {
+  round = try before.rollouts.get(id)?.round
+  if later.round == round { none } else { before.count_all_new_failures(id, round) }
 }
 
 // ## Who counts

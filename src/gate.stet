@@ -44,9 +44,14 @@ pub data Report {
   at: Moment,
   since: Moment,
   enrollment: Int? = none,  // its host's, or none if it was saved before those had numbers
+  round: Int = 0,           // its rollout's, when the host began to report this outcome
 }
 
-pub Report is Json { skip enrollment }
+pub Report is Json {
+  skip enrollment
+  skip round
+}
+
 pub Report is store.Row
 
 // Returns for how long the host is known to have had this outcome. Silence adds nothing to it.

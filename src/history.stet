@@ -18,7 +18,10 @@ pub data FellBack { ring: Ring, host: Text, detail: Text, succeeded: Int, needed
 pub data OverLimit { ring: Ring, new_failures: Size }
 
 pub type Reason = Text where not it.is_blank() and it.size <= 1_000, "must be 1 to 1,000 bytes"
-pub data Decision { by: Text, reason: Reason }
+
+// Only a resumption that accepted failures has their number. It leaves out those that had been
+// accepted already, and those of hosts that count nowhere.
+pub data Decision { by: Text, reason: Reason, accepted_failures: Size? = none }
 
 pub type Event =
   | started(Started)

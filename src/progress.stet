@@ -1,5 +1,5 @@
 // A rollout, and how far it has come.
-import ./gate { Hold, Ring, Seat }
+import ./gate { Hold, Report, Ring, Seat }
 import ./history { Advanced, Event, Held }
 import ./names { Name }
 
@@ -9,6 +9,8 @@ pub type Status = running | paused | withdrawn | halted
 //
 // `passed` counts the rings that the patch has left behind, so it's also the position of the ring
 // that it's in. Once it has passed them all, it's complete.
+//
+// Accepting its failures begins a new `round`, so that none of their reports has to be rewritten.
 pub data Rollout {
   patch: Name,
   rings: List<Ring>,
@@ -18,11 +20,17 @@ pub data Rollout {
   review_at: Moment? = none,  // when to look again at whether it may advance
   last_hold: Hold? = none,    // what its history says that it's held for
   history_size: Int = 0,
+  round: Int = 0,
 } where passed <= rings.size
 
 pub fn Rollout.may_advance(self) -> Bool { @status is :running and not @is_complete() }
 
 pub fn Rollout.is_complete(self) -> Bool { @passed == @rings.size }
+
+// Returns whether this is a failure that a release manager has accepted.
+pub fn Rollout.has_accepted(self, report: Report?) -> Bool {
+  report is some(latest) and latest.outcome is :failed and latest.round < @round
+}
 
 pub fn Rollout.has_earned_advance(self, seats: [Seat], now: Moment) -> Bool {
   claim result

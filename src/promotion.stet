@@ -190,21 +190,28 @@ spec fn has_only_seated_latecomers(before: State, after: State, id: Str, rollout
   }
 }
 
-// Pauses, resumes or withdraws a rollout.
-pub fn set_status(edit state: State, tx: Tx, id: Str, status: Status, reason: Reason) {
+// What a release manager can ask of a rollout that has started.
+pub type Command = pause | resume | accept_and_resume | withdraw
+
+pub fn steer(edit state: State, tx: Tx, id: Str, command: Command, reason: Reason) {
   var rollout = error.found(state.rollouts.get(id))
   if rollout.status is :withdrawn { fail error.conflict(code: "withdrawn") }
+
+  var decision = Decision { by: tx.user_id, reason }
+  if command is :accept_and_resume {
+    decision.accepted_failures = state.count_all_new_failures(id, rollout.round)
+    rollout.round += 1
+  }
+
+  (status, event): (Status, Event) = match command {
+    :pause => (:paused, :paused(decision))
+    :resume | :accept_and_resume => (:running, :resumed(decision))
+    :withdraw => (:withdrawn, :withdrawn(decision))
+  }
+
   if status is :running and state.first_over_limit(id, rollout) is some(over) { fail refusal(over) }
   if rollout.status == status { fail error.conflict(code: "same_status") }
   if rollout.status is :halted and status is :paused { fail error.conflict(code: "halted") }
-
-  decision = Decision { by: tx.user_id, reason }
-  event: Event = match status {
-    :running => :resumed(decision)
-    :paused => :paused(decision)
-    :withdrawn => :withdrawn(decision)
-    :halted => panic("nobody asks for a halt")
-  }
 
   rollout.status = status
   rollout.last_hold = none
@@ -283,7 +290,13 @@ pub fn record(
 
   var seat = host.without_earlier_report(found else Seat { counts_in: none })
   latest = next_report(seat.report, outcome, detail, tx.now)
-  seat.report = Report { ..latest, enrollment: host.enrollment }
+  round = if seat.report is some(last) and last.outcome == outcome {
+    last.round
+  } else {
+    rollout.round
+  }
+
+  seat.report = Report { ..latest, enrollment: host.enrollment, round }
   state.seats.put((id, host_name), seat)
   if seat.counts_in is some(position) and position < rollout.passed and outcome is :failed {
     ring = rollout.rings[position]

@@ -10,7 +10,7 @@ import ./history { Event, Reason }
 import ./names { Name }
 import ./paging { Listing, Wanted }
 import ./progress { Rollout, Status }
-import ./promotion
+import ./promotion { Command }
 import ./state { database }
 
 pub fn add_routes(edit router: http.Router<Text>) {
@@ -68,7 +68,8 @@ fn show(_: Reader, request: Request, id: Str) -> RolloutView {
     rings = List.filled_by(rollout.rings.size, position => {
       terms = rollout.rings[position]
       tally = terms.tally(position, seats, now)
-      new_failures = terms.max_failures.map(_ => state.count_new_failures(id, position))
+      new_failures =
+        terms.max_failures.map(_ => state.count_new_failures(id, rollout.round, position))
       if position == rollout.passed {
         RingView {
           terms: format.Flat(terms),
@@ -105,8 +106,14 @@ fn list_history(_: Reader, request: Request, id: Str, wanted: Wanted) -> Listing
   })
 }
 
-// A host that counts in no ring has no `standing`.
-data HostResult is Json { host: Text, counts_in: Name?, standing: Standing?, report: Report? }
+// A host that counts in no ring has no `standing`. `accepted` is either true or left out.
+data HostResult is Json {
+  host: Text,
+  counts_in: Name?,
+  standing: Standing?,
+  report: Report?,
+  accepted: Bool?,
+}
 
 fn list_results(_: Reader, request: Request, id: Str, wanted: Wanted) -> Listing<HostResult> {
   now = Clock.now()
@@ -116,7 +123,8 @@ fn list_results(_: Reader, request: Request, id: Str, wanted: Wanted) -> Listing
     Listing(seats.page(wanted.from, wanted.limit, ((_, host), seat) => {
       ring = seat.counts_in.map(position => rollout.rings[position])
       standing = ring.map(terms => terms.standing(seat, now))
-      HostResult { host, counts_in: ring?.name, standing, report: seat.report }
+      accepted = if rollout.has_accepted(seat.report) { some(true) } else { none }
+      HostResult { host, counts_in: ring?.name, standing, report: seat.report, accepted }
     }))
   })
 }
@@ -131,13 +139,15 @@ fn start(manager: ReleaseManager, request: Request, new: NewRollout) -> Response
 }
 
 data Why is Json { reason: Reason }
+data Resumption is Json { reason: Reason, accept_failures: Bool = false }
 
 fn pause(manager: ReleaseManager, request: Request, id: Str, why: Why) -> Response {
-  set_status(manager, request, id, :paused, why)
+  steer(manager, request, id, :pause, why.reason)
 }
 
-fn resume(manager: ReleaseManager, request: Request, id: Str, why: Why) -> Response {
-  set_status(manager, request, id, :running, why)
+fn resume(manager: ReleaseManager, request: Request, id: Str, asked: Resumption) -> Response {
+  command: Command = if asked.accept_failures { :accept_and_resume } else { :resume }
+  steer(manager, request, id, command, asked.reason)
 }
 
 // Sends a refusal's sentence as its message. An error's own reason can't have a ring's name in it.
@@ -150,20 +160,20 @@ fn in_full(_request: Request, failure: error.Error) -> Response {
 }
 
 fn withdraw(manager: ReleaseManager, request: Request, id: Str, why: Why) -> Response {
-  set_status(manager, request, id, :withdrawn, why)
+  steer(manager, request, id, :withdraw, why.reason)
 }
 
-fn set_status(
+fn steer(
   manager: ReleaseManager,
   request: Request,
   id: Str,
-  status: Status,
-  why: Why,
+  command: Command,
+  reason: Reason,
 ) -> Response {
   database.write(request, manager.caller, (state, tx) => {
     // A full disk mustn't keep a bad patch on offer.
-    if status is not :running { tx.allow_when_full() }
-    promotion.set_status(edit state, tx, id, status, why.reason)
+    if command is :pause | :withdraw { tx.allow_when_full() }
+    promotion.steer(edit state, tx, id, command, reason)
     http.json_of(200, summarize(id, state.rollouts.get(id) else panic("it has just been saved")))
   })
 }

@@ -96,11 +96,12 @@ RolloutIndexes is store.Indexes<Text, Rollout> {
 }
 
 // Each is by rollout and the ring's position. A seat doesn't know its ring's soak time, so
-// `succeeded` then goes by how many microseconds the success has lasted.
+// `succeeded` then goes by how many microseconds the success has lasted. `failed` has the failure's
+// round before the position.
 pub data SeatIndexes {
   counted: store.Index<(Text, Int)>,
   succeeded: store.Index<(Text, Int, Int)>,
-  failed: store.Index<(Text, Int)>,
+  failed: store.Index<(Text, Int, Int)>,
 }
 
 SeatIndexes is store.Indexes<(Text, Text), Seat> {
@@ -128,7 +129,7 @@ SeatIndexes is store.Indexes<(Text, Text), Seat> {
     report = seat.report else return
     match report.outcome {
       :succeeded => @succeeded.add((key.0, position, report.lasted().micros()))
-      :failed => @failed.add((key.0, position))
+      :failed => @failed.add((key.0, report.round, position))
     }
   }
 }
@@ -199,16 +200,21 @@ pub fn State.count_finished(self, id: Str, position: Size, ring: Ring) -> Size {
   successes.from((id, position, least_to_finish(ring))).count()
 }
 
-// Returns how many of those have failed.
-pub fn State.count_new_failures(self, id: Str, position: Size) -> Size {
-  Size(@seats.count_by(it => it.failed, (id, position)))
+// Returns how many of the ring's hosts have a failure that began in this round of the rollout.
+pub fn State.count_new_failures(self, id: Str, round: Int, position: Size) -> Size {
+  Size(@seats.count_by(it => it.failed, (id, round, position)))
+}
+
+// Returns the same for all of its rings together.
+pub fn State.count_all_new_failures(self, id: Str, round: Int) -> Size {
+  @seats.all_by(it => it.failed).under((id, round)).count()
 }
 
 // Returns the earliest of a rollout's rings that has more new failures than its limit.
 pub fn State.first_over_limit(self, id: Str, rollout: Rollout) -> OverLimit? {
   for position, ring in rollout.rings {
     limit = ring.max_failures else continue
-    new_failures = @count_new_failures(id, position)
+    new_failures = @count_new_failures(id, rollout.round, position)
     if new_failures > limit { return OverLimit { ring, new_failures } }
   }
 
@@ -328,6 +334,11 @@ pub State is saved_state.Stored {
     is_within = is_each_go_ahead_within_limits(before, after)
     kept_limits = tx.keeps_rule("nothing advances or resumes over a limit", is_within)
     proved require kept_limits
+
+    is_kept_new = is_each_round_begun_by_resuming(before, after)
+      and (speaker is none or is_each_report_in_its_round(before, after))
+    kept_new = tx.keeps_rule("only a resumption accepts a failure", is_kept_new)
+    proved require kept_new
 
     is_anew = is_each_enrollment_new(before, after, tx.now)
       and (speaker is none or is_each_soak_since_enrollment(before, after, tx.now))

@@ -298,15 +298,18 @@ data DrawnSeat {
   outcome: gate.Outcome?,
   seconds: Few,
   micros: Few,
+  round: Position,
 }
 
 test "the indexes count what a plain walk of the seats would" (
   drawn: List<DrawnSeat>,
   soak: Position,
+  round: Position,
 ) {
   var state = State {}
   for i, seat in drawn {
-    report = seat.outcome.map(outcome => lasting(1s * seat.seconds + 1us * seat.micros, outcome))
+    lasted = 1s * seat.seconds + 1us * seat.micros
+    report = seat.outcome.map(outcome => Report { ..lasting(lasted, outcome), round: seat.round })
     state.seats.put((seat.id.name, "{i}"), Seat {
       counts_in: seat.counts_in.map(it => Size(it)),
       report,
@@ -314,6 +317,10 @@ test "the indexes count what a plain walk of the seats would" (
   }
 
   for id in RolloutId.all {
+    failed =
+      drawn.filter(seat => seat.id == id and seat.outcome == some(:failed) and seat.round == round)
+    expect state.count_all_new_failures(id.name, round)
+      == failed.count(seat => seat.counts_in is not none)
     for position in 0..=2 {
       counted = drawn.filter(seat => seat.id == id and seat.counts_in == some(position))
       finished = counted.count(seat => {
@@ -321,8 +328,8 @@ test "the indexes count what a plain walk of the seats would" (
       })
 
       expect state.count_hosts(id.name, position) == counted.size
-      expect state.count_new_failures(id.name, position)
-        == counted.count(seat => seat.outcome == some(:failed))
+      expect state.count_new_failures(id.name, round, position)
+        == failed.count(seat => seat.counts_in == some(position))
       expect state.count_finished(id.name, position, Ring { ..test_ring, soak_seconds: soak })
         == finished
     }
@@ -568,4 +575,47 @@ test "a fall back that comes with a halt needs both entries, in that order" {
   })
 
   expect broken == if order == [0, 1] { "" } else { "each step of a rollout is in its history" }
+}
+
+// ## Accepting failures
+
+const unaccepted = "only a resumption accepts a failure"
+
+test "a resumption begins at most one round, and nothing else begins any" {
+  before = with_a_limit(:halted)
+  expect broken_by_editing(before, each(Role.all), it => it.round = 1) == unaccepted
+  expect broken_by_editing(before, :release_manager, it => (it.status, it.round) = (:running, 2))
+    == unaccepted
+}
+
+test "a resumption's entry has the number of failures that it accepted, if it began a round" {
+  (round, accepted_failures) = (each(0, 1), each(none, some(Size(0)), some(Size(1))))
+  var before = with_a_rollout()
+  fail_a(edit before)
+  _ = before.rollouts.update("r", rollout => rollout.status = :paused)
+  decision = history.Decision { by: "someone", reason: "why", accepted_failures }
+  broken = broken_rule(before, :release_manager, state => {
+    take_step(edit state, :resumed(copy decision), it => (it.status, it.round) = (:running, round))
+  })
+
+  is_true = accepted_failures == if round == 1 { some(Size(1)) } else { none }
+  expect broken == if is_true { "" } else { untrue }
+}
+
+// The rollout is in round 1. Host "a" has enrollment 0, and its earlier report is from round 0.
+test "a failure stays in an earlier round only when the same machine repeats it" {
+  (outcome, enrollment, round) = (each(gate.Outcome.all), each(0, 1), each(0, 1, 2))
+  var before = with_a_rollout()
+  _ = before.rollouts.update("r", rollout => rollout.round = 1)
+  earlier = Report { ..lasting(0s, outcome), detail: "earlier", enrollment }
+  before.seats.put(("r", "a"), Seat { counts_in: 0, report: earlier })
+  broken = broken_rule(before, :agent, by: "host:a", state => {
+    state.seats.put(("r", "a"), Seat {
+      counts_in: 0,
+      report: Report { ..lasting(0s, :failed), round },
+    })
+  })
+
+  is_repeat = outcome is :failed and enrollment == 0
+  expect broken == if round == (if is_repeat { 0 } else { 1 }) { "" } else { unaccepted }
 }
