@@ -1420,6 +1420,8 @@ test "an accepted failure isn't new until its host has succeeded, and is still a
     expect scene.accepted() == ["p1"]
     scene.fail_on(["p2"])
     expect scene.status() == "halted" and scene.new_failures() == 2 and scene.accepted() == ["p1"]
+    failed = scene.results("ring=pilot&standing=failed")
+    expect hosts_in(failed) == ["p1", "p2", "p3"] and failed.json_at("items.0.accepted") == "true"
 
     kill()
     start([])
@@ -1486,6 +1488,60 @@ test "any resumption may accept failures, and nothing else may" {
       _ = scene.steer("pause")
       expect scene.accept() == newly_accepted and scene.new_failures() == 0
     }
+  })
+}
+
+// ## Seeing who failed
+
+fn Scene.results(self, query: Str) -> Reply { @manager.get("/rollouts/{@id}/results?{query}") }
+
+fn hosts_in(results: Reply) -> List<Text> {
+  List.filled_by(Size(results.int_at("items.size")), i => results.text_at("items.{i}.host"))
+}
+
+test "the results can be narrowed to a standing, the ring that a host counts in, or both" {
+  with_limited_pilot(first => {
+    scene = first.with_latecomer("failed")
+    scene.fail_on(["p3", "p1", "p2", "t1"])
+    _ = admin().delete("/hosts/n1")
+    scene.move("p2", "fleet")
+    expect hosts_in(scene.results("ring=pilot&standing=failed")) == ["p1", "p2", "p3"]
+    expect hosts_in(scene.results("ring=fleet")) == ["f1"]
+    expect hosts_in(scene.results("ring=fleet&standing=failed")).is_empty()
+
+    // The fall back has counted n1.
+    expect hosts_in(scene.results("standing=failed")) == ["n1", "p1", "p2", "p3", "t1"]
+  })
+}
+
+test "a host that counts nowhere is only in the whole list" {
+  with_limited_pilot(first => {
+    scene = first.with_latecomer("failed")
+    expect hosts_in(scene.results("")).has("n1")
+    expect not hosts_in(scene.results(each("ring=test", "standing=failed"))).has("n1")
+  })
+}
+
+test "narrowed results are read a page at a time" {
+  with_limited_pilot(scene => {
+    scene.fail_on(["p1"])
+    first = scene.results("standing=silent&limit=5")
+    last = scene.results("standing=silent&limit=5&from={first.text_at("next")}")
+    expect hosts_in(first) == ["f1", "p2", "p3", "p4", "p5"]
+    expect hosts_in(last) == ["p6"] and last.json_at("next") == "null"
+    expect scene.results("standing=failed&limit=1").json_at("next") == "null"
+  })
+}
+
+// The ring "newer" isn't one of the rollout's.
+test "the results refuse a standing or a ring that there isn't" {
+  with_limited_pilot(scene => {
+    _ = arrange(["test", "pilot", "fleet", "newer"])
+    for query in ["standing=broken", "standing=", "ring=nowhere", "ring=newer", "ring="] {
+      expect scene.results(query).status() == 400
+    }
+
+    expect admin().get("/rollouts/unknown/results?ring=pilot").status() == 404
   })
 }
 

@@ -115,14 +115,31 @@ data HostResult is Json {
   accepted: Bool?,
 }
 
-fn list_results(_: Reader, request: Request, id: Str, wanted: Wanted) -> Listing<HostResult> {
+// `ring` is the one that a host counts in.
+data ResultFilter { ring: Text?, standing: Standing? }
+ResultFilter is http.Query { null_is_none = false }
+
+fn list_results(
+  _: Reader,
+  request: Request,
+  id: Str,
+  wanted: Wanted,
+  only: ResultFilter,
+) -> Listing<HostResult> {
   now = Clock.now()
   database.read(request, state => {
     rollout = error.found(state.rollouts.get(id))
+    position_wanted = only.ring.map(name => rollout.position_of(name))
+    if position_wanted == some(rollout.rings.size) {
+      fail error.bad_request("the rollout has no such ring", code: "unknown_ring")
+    }
+
     seats = state.seats.all().under(id)
     Listing(seats.page(wanted.from, wanted.limit, ((_, host), seat) => {
+      if position_wanted is not none and seat.counts_in != position_wanted { return none }
       ring = seat.counts_in.map(position => rollout.rings[position])
       standing = ring.map(terms => terms.standing(seat, now))
+      if only.standing is not none and standing != only.standing { return none }
       accepted = if rollout.has_accepted(seat.report) { some(true) } else { none }
       HostResult { host, counts_in: ring?.name, standing, report: seat.report, accepted }
     }))
