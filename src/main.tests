@@ -1649,6 +1649,7 @@ type Step =
   | set_up_and_move(Bool, Position)
   | remove(Machine)
   | pause_or_resume
+  | accept_failures
   | crash
 
 type Steps = List<Step> where it.size <= 24
@@ -1659,6 +1660,7 @@ fn Scene.follow(edit self, edit plain: Model, step: Step) {
       passed_before = plain.passed
       reply = @report(host.name, if is_success { "succeeded" } else { "failed" })
       expect reply.status() == plain.report(host.name, is_success)
+      if plain.status == "halted" { expect @status() == "halted" }
       if plain.passed < passed_before {
         expect @recorded("fell_back", "succeeded") == plain.finished(plain.passed)
         expect @recorded("fell_back", "needed") == plain.needed(plain.passed)
@@ -1694,9 +1696,15 @@ fn Scene.follow(edit self, edit plain: Model, step: Step) {
       expect admin().delete("/hosts/{host.name}").status() == 204
       plain.remove(host.name)
     }
-    :pause_or_resume => {
-      expect @steer(if plain.is_paused { "resume" } else { "pause" }).status() == 200
-      plain.is_paused = not plain.is_paused
+    :pause_or_resume => if plain.status == "running" {
+      expect @steer("pause").status() == 200
+      plain.pause()
+    } else {
+      expect @steer("resume").status() == plain.resume()
+    }
+    :accept_failures => {
+      if plain.status == "running" { @follow(edit plain, :pause_or_resume) }
+      expect @accept() == plain.accept()
     }
     :crash => {
       kill()
@@ -1710,26 +1718,30 @@ fn Scene.expect_same_account(self, plain: Model) {
   shown = @show()
   for ring in 0..ring_names.size {
     expect shown.json_at("rings.{ring}.tally") == plain.tally(ring)
+    if plain.max_failures is not none {
+      expect shown.int_at("rings.{ring}.new_failures") == plain.new_failures(ring)
+    }
   }
 
-  if plain.is_paused or plain.passed == ring_names.size { return }
+  expect shown.text_at("status") == plain.status and @accepted() == plain.accepted()
+  if plain.status != "running" or plain.passed == ring_names.size { return }
 
   entries = @history()
   expect entries.text_at("items.{entries.int_at("items.size") - 1}.because") == plain.hold()
 }
 
 // The first steps take the rollout as far as `head_start`, which chance alone would seldom do.
-test "the server agrees with a plain model" (head_start: Position, steps: Steps) {
-  set_time_limit(5m)
+fn compare_with_model(max_failures: Int?, head_start: Position, steps: [Step]) {
   with_server(() => {
     _ = arrange(
       ["test", "pilot", "fleet"],
       1m * model.soak_minutes,
       model.quota_percent,
       1m * model.stale_minutes,
+      max_failures,
     )
     var scene = Scene { manager: person("rita", "release_manager"), agents: Map(), id: "" }
-    var plain = Model()
+    var plain = Model(max_failures)
     for (host, position) in [(Machine.a, 0), (:b, 0), (:c, 0), (:d, 1), (:e, 2)] {
       scene.follow(edit plain, :place(host, Position(position)))
     }
@@ -1748,6 +1760,26 @@ test "the server agrees with a plain model" (head_start: Position, steps: Steps)
       }
     }
   })
+}
+
+test "the server agrees with a plain model" (head_start: Position, steps: Steps) {
+  set_time_limit(5m)
+  compare_with_model(none, head_start, steps)
+}
+
+// Each drawn step follows a failure, since chance alone would seldom reach a limit twice.
+type Limit = Int where 0 <= it <= 1
+type Troubles = List<(Machine, Step)> where it.size <= 12
+
+test "it agrees when the rings have a limit too" (
+  limit: Limit,
+  head_start: Position,
+  troubles: Troubles,
+) {
+  set_time_limit(5m)
+  var steps = List<Step>()
+  for (host, step) in troubles { steps.extend([Step.report(host, false), step]) }
+  compare_with_model(limit, head_start, steps)
 }
 
 // ## Races and faults

@@ -17,17 +17,21 @@ data Machine {
   good_since: Int? = none,
   has_finished: Bool = false,  // its soak, and hasn't failed or begun another since
   heard_at: Int = 0,
+  is_accepted: Bool = false,  // the failure that it last reported
 }
+
+fn Machine.has_failed(self) -> Bool { @has_reported and @good_since is none }
 
 pub type Model {
   machines: Map<Text, Machine> = Map(),
   now: Int = 0,
   pub readonly passed: Int = 0,
   most_passed: Int = 0,
-  pub is_paused: Bool = false,
+  pub readonly status: Text = "running",
+  pub readonly max_failures: Int?,  // of each ring
 }
 
-pub fn Model.new() -> Model { Model {} }
+pub fn Model.new(max_failures: Int?) -> Model { Model { max_failures } }
 
 pub fn Model.is_enrolled(self, name: Str) -> Bool { @machines.get(name)?.ring is not none }
 
@@ -53,6 +57,7 @@ pub fn Model.report(edit self, name: Str, is_success: Bool) -> Int {
   machine.has_finished = is_success and @now >= since + soak_minutes
   machine.heard_at = @now
   machine.has_reported = true
+  if is_success or machine.is_rebuilt { machine.is_accepted = false }
   machine.is_rebuilt = false
   @machines[name] = machine
 
@@ -63,7 +68,42 @@ pub fn Model.report(edit self, name: Str, is_success: Bool) -> Int {
     @passed = earlier
   }
 
+  @halt_if_due()
   204
+}
+
+pub fn Model.new_failures(self, ring: Int) -> Int {
+  @counted(ring).count(machine => machine.has_failed() and not machine.is_accepted)
+}
+
+fn Model.is_over_limit(self) -> Bool {
+  limit = @max_failures else return false
+  [0, 1, 2].any(ring => @new_failures(ring) > limit)
+}
+
+fn Model.halt_if_due(edit self) {
+  if @is_over_limit() { @status = "halted" }
+}
+
+pub fn Model.pause(edit self) { @status = "paused" }
+
+// Returns the status that the release manager should get.
+pub fn Model.resume(edit self) -> Int {
+  if @is_over_limit() { return 409 }
+  @status = "running"
+  200
+}
+
+// Resumes the rollout, and returns how many counted hosts' failures that newly accepts.
+pub fn Model.accept(edit self) -> Int {
+  newly_accepted = [0, 1, 2].sum(ring => @new_failures(ring))
+  for name in @machines.keys() { @machines[name].is_accepted = @machines[name].has_failed() }
+  @status = "running"
+  newly_accepted
+}
+
+pub fn Model.accepted(self) -> List<Text> {
+  @machines.keys().filter(name => @machines[name].is_accepted).sorted()
 }
 
 fn Model.meets_quota(self, ring: Int, is_good: fn(Machine) -> Bool) -> Bool {
@@ -119,7 +159,8 @@ pub fn Model.promote(edit self) {
     }
   }
 
-  while not @is_paused
+  @halt_if_due()
+  while @status == "running"
       and @passed < ring_names.size
       and @meets_quota(@passed, machine => @has_soaked(machine)) {
     @passed += 1
@@ -138,7 +179,7 @@ pub fn Model.wait(edit self, minutes: Int) {
 pub fn Model.action(self, name: Str) -> Text {
   machine = @machines[name]
   is_open = machine.ring is some(ring) and ring <= @passed and (machine.counts_in else 0) <= @passed
-  if @is_paused or not is_open { return "" }
+  if @status != "running" or not is_open { return "" }
   if machine.is_rebuilt { return "install" }
   if machine.good_since is none { return "retry" }
   counts_in = machine.counts_in else return ""
