@@ -134,7 +134,7 @@ fn is_each_excess_halted(before: State, after: State) -> Bool {
   after.seats.all_changes(before.seats, ((id, _), was, saved) => {
     if was?.report == saved?.report { return true }
     rollout = after.rollouts.get(id) else return false
-    rollout.status is :halted or after.first_over_limit(id, rollout) is none
+    rollout.status is :halted or after.first_over_limit(id, rollout.round, rollout.rings) is none
   })
 }
 
@@ -143,7 +143,8 @@ fn is_each_recount_judged(before: State, after: State) -> Bool {
   after.recounts.all_changes(before.recounts, (id, _, saved) => {
     if saved is not none { return true }
     rollout = after.rollouts.get(id) else return false
-    rollout.status is :halted | :withdrawn or after.first_over_limit(id, rollout) is none
+    rollout.status is :halted | :withdrawn
+      or after.first_over_limit(id, rollout.round, rollout.rings) is none
   })
 }
 
@@ -153,7 +154,7 @@ fn is_each_go_ahead_within_limits(before: State, after: State) -> Bool {
     later = saved else return true
     has_resumed = later.status is :running and earlier.status is not :running
     if later.passed <= earlier.passed and not has_resumed { return true }
-    after.first_over_limit(id, later) is none
+    after.first_over_limit(id, later.round, later.rings) is none
   })
 }
 
@@ -255,7 +256,7 @@ fn is_each_entry_true(before: State, after: State, user_id: Str, now: Moment) ->
       is_about(entry, number, was, later)
     }
 
-    is_about_a_step and entry.at == now and has_true_facts(entry, before, after, id, later, user_id)
+    is_about_a_step and entry.at == now and has_true_facts(entry, after, id, later, user_id)
   })
 }
 
@@ -263,24 +264,15 @@ fn is_about(entry: Entry, number: Int, was: Rollout?, later: Rollout) -> Bool {
   number == (was?.history_size else 0) and explains(entry, was, later)
 }
 
-fn has_true_facts(
-  entry: Entry,
-  before: State,
-  state: State,
-  id: Str,
-  rollout: Rollout,
-  user_id: Str,
-) -> Bool {
+fn has_true_facts(entry: Entry, state: State, id: Str, rollout: Rollout, user_id: Str) -> Bool {
   match entry.event {
     :started(step) => step.by == user_id
-    :paused(step) | :resumed(step) | :withdrawn(step) =>
-      step.by == user_id and step.accepted_failures == newly_accepted(before, id, rollout)
+    :paused(step) | :resumed(step) | :withdrawn(step) => step.by == user_id
     :advanced(step) =>
       step.tally == step.ring.tally(rollout.passed - 1, state.seats_of(id), entry.at)
     :held(step) => step.tally == step.ring.tally(rollout.passed, state.seats_of(id), entry.at)
       and step.tally.hold() == some(step.because)
-    :halted(step) => state.first_over_limit(id, rollout) == some(step)
-      or before.first_over_limit(id, rollout) == some(step)
+    :halted(_) => true  // That's left to `is_each_failure_count_true`.
     :fell_back(step) => state.seats.get((id, step.host)) is some(seat)
       and seat.counts_in == some(rollout.passed)
       and seat.report is some(report)
@@ -291,6 +283,28 @@ fn has_true_facts(
       and step.needed == step.ring.needed(state.count_hosts(id, rollout.passed))
       and step.succeeded < step.needed
   }
+}
+
+fn is_each_failure_count_true(before: State, after: State) -> Bool {
+  after.history.all_changes(before.history, ((id, _), _, saved) => {
+    entry = saved else return false
+    later = after.rollouts.get(id) else return false
+    match entry.event {
+      :halted(step) => is_over_limit(step, before, after, id, later)
+      :paused(step) | :resumed(step) | :withdrawn(step) =>
+        step.accepted_failures == newly_accepted(before, id, later)
+      :started(_) | :advanced(_) | :held(_) | :fell_back(_) => true
+    }
+  })
+}
+
+// A halt's figure may be from just before the change, if that's a success which came too late.
+fn is_over_limit(step: OverLimit, before: State, after: State, id: Str, rollout: Rollout) -> Bool {
+  limit = step.ring.max_failures else return false
+  rollout.rings.get(step.position) == some(step.ring)
+    and step.new_failures > limit
+    and (step.new_failures == after.count_new_failures(id, rollout.round, step.position)
+      or step.new_failures == before.count_new_failures(id, rollout.round, step.position))
 }
 
 // Returns how many counted hosts' failures a change has accepted, or none if it began no round.
@@ -446,6 +460,25 @@ spec fn is_each_recount_asked_for(before: State, after: State, now: Moment) -> B
       is_soon(after.recounts.row(id)?.at, after, now)
     }
   }
+}
+
+// A newcomer that brings a failure to a ring with a limit brings on a recount, even if that ring is
+// closed or the rollout is paused.
+spec fn is_each_brought_failure_recounted(before: State, after: State, now: Moment) -> Bool {
+  every id: Text, name: HostName {
+    if before.hosts.row(name) != after.hosts.row(name)
+        and before.seats.row((id, name))?.counts_in is none
+        and after.rollouts.row(id) is some(rollout)
+        and fails_under_a_limit(rollout, after.seats.row((id, name))) {
+      is_soon(after.recounts.row(id)?.at, after, now)
+    }
+  }
+}
+
+pub spec fn fails_under_a_limit(rollout: Rollout, seat: Seat?) -> Bool {
+  seat?.report?.outcome == some(:failed)
+    and seat?.counts_in is some(position)
+    and rollout.rings.get(position)?.max_failures is not none
 }
 
 // A fall back brings on a recount, even during a pause.

@@ -1,5 +1,6 @@
 // What an auditor reads: each thing that happened to a rollout, with the facts that it rested on.
 import json { Json }
+import server/store
 import ./gate { Hold, Ring, Tally }
 
 // `by` is the release manager's id.
@@ -15,7 +16,9 @@ pub data Held { because: Hold, ring: Ring, tally: Tally }
 pub data FellBack { ring: Ring, host: Text, detail: Text, succeeded: Int, needed: Int }
 
 // `ring` is the earliest that had more new failures than its limit.
-pub data OverLimit { ring: Ring, new_failures: Size }
+pub data OverLimit { ring: Ring, position: Size = 0, new_failures: Size }
+pub OverLimit is Json { skip position }
+pub OverLimit is store.Row
 
 pub type Reason = Text where not it.is_blank() and it.size <= 1_000, "must be 1 to 1,000 bytes"
 

@@ -1200,8 +1200,9 @@ test "the failure that takes a ring over its limit halts the rollout at once, an
     expect scene.status() == "halted" and not scene.is_on_offer()
     expect scene.events().last() == "halted" and scene.recorded("halted", "new_failures") == 2
     entries = scene.history()
-    expect entries.json_at("items.{scene.events().size - 1}.ring")
-      == `{"name":"pilot","soak_seconds":0,"quota_percent":50,"stale_after_seconds":86400,"max_failures":1}`
+    expect entries.json_at("items.{scene.events().size - 1}").ends_with(
+      `Z","ring":{"name":"pilot","soak_seconds":0,"quota_percent":50,"stale_after_seconds":86400,"max_failures":1},"new_failures":2}`
+    )
 
     scene.fail_on(["p3"])
     expect scene.history().body == entries.body

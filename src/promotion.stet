@@ -6,7 +6,8 @@ import ./history { Decision, Entry, Event, FellBack, OverLimit, Reason, Started 
 import ./names { HostName, Name }
 import ./progress { Rollout, Status }
 import ./state {
-  has_yet_to_pass, is_counted_in, is_no_later, is_silent_in, is_soon, own_report, Recount, State,
+  fails_under_a_limit, has_yet_to_pass, is_counted_in, is_no_later, is_silent_in, is_soon,
+  own_report, Recount, State,
 }
 
 const max_live_rollouts = 5_000
@@ -115,6 +116,14 @@ pub fn seat_newcomer(edit state: State, host: HostName, ring_name: Name, now: Mo
       }
     }
 
+    invariant every key: (Text, Text) {
+      if state.rollouts.row(key.0) is some(rollout)
+          and (old state).seats.row(key)?.counts_in is none
+          and fails_under_a_limit(rollout, state.seats.row(key)) {
+        is_soon(state.recounts.row(key.0)?.at, state, now)
+      }
+    }
+
     invariant every other: Text {
       is_no_later(state.recounts.row(other)?.at, (old state).recounts.row(other)?.at)
     }
@@ -209,7 +218,10 @@ pub fn steer(edit state: State, tx: Tx, id: Str, command: Command, reason: Reaso
     :withdraw => (:withdrawn, :withdrawn(decision))
   }
 
-  if status is :running and state.first_over_limit(id, rollout) is some(over) { fail refusal(over) }
+  if status is :running and state.first_over_limit(id, rollout.round, rollout.rings) is some(over) {
+    fail refusal(over)
+  }
+
   if rollout.status == status { fail error.conflict(code: "same_status") }
   if rollout.status is :halted and status is :paused { fail error.conflict(code: "halted") }
 
@@ -233,7 +245,7 @@ fn refusal(over: OverLimit) -> error.Error {
 // Halts a running or paused rollout that has a ring over its limit, and returns whether it did.
 fn halt_if_over_limit(edit state: State, id: Str, edit rollout: Rollout, now: Moment) -> Bool {
   if rollout.status is :halted | :withdrawn { return false }
-  over = state.first_over_limit(id, rollout) else return false
+  over = state.first_over_limit(id, rollout.round, rollout.rings) else return false
   rollout.status = :halted
   rollout.last_hold = none
   add_to_history(edit state, id, edit rollout, now, :halted(over))
@@ -381,6 +393,6 @@ pub fn recount(edit state: State, edit tx: Tx, id: Str) {
     return
   }
 
-  if halt_if_over_limit(edit state, id, edit rollout, tx.now) { return }
-  if rollout.may_advance() { review(edit state, edit tx, id) }
+  if rollout.may_advance() { return review(edit state, edit tx, id) }
+  _ = halt_if_over_limit(edit state, id, edit rollout, tx.now)
 }

@@ -124,6 +124,16 @@ SeatIndexes is store.Indexes<(Text, Text), Seat> {
       }
     }
 
+    claim every id: Text, round: Int, at: Size {
+      @failed.has((id, round, at))
+        == (old @failed.has((id, round, at))
+          or (id == key.0
+            and seat.counts_in == some(at)
+            and seat.report is some(report)
+            and report.outcome is :failed
+            and report.round == round))
+    }
+
     position = seat.counts_in else return
     @counted.add((key.0, position))
     report = seat.report else return
@@ -211,11 +221,11 @@ pub fn State.count_all_new_failures(self, id: Str, round: Int) -> Size {
 }
 
 // Returns the earliest of a rollout's rings that has more new failures than its limit.
-pub fn State.first_over_limit(self, id: Str, rollout: Rollout) -> OverLimit? {
-  for position, ring in rollout.rings {
+pub fn State.first_over_limit(self, id: Str, round: Int, rings: [Ring]) -> OverLimit? {
+  for position, ring in rings {
     limit = ring.max_failures else continue
-    new_failures = @count_new_failures(id, rollout.round, position)
-    if new_failures > limit { return OverLimit { ring, new_failures } }
+    new_failures = @count_new_failures(id, round, position)
+    if new_failures > limit { return OverLimit { ring, position, new_failures } }
   }
 
   none
@@ -357,6 +367,10 @@ pub State is saved_state.Stored {
     kept_true = tx.keeps_rule("each entry in the history is true", is_true)
     proved require kept_true
 
+    is_counted = is_each_failure_count_true(before, after)
+    kept_counts = tx.keeps_rule("each count of failures in the history is true", is_counted)
+    proved require kept_counts
+
     is_as_arranged = is_each_start_as_arranged(before, after)
     kept_start =
       tx.keeps_rule("a rollout starts with the rings as they're arranged", is_as_arranged)
@@ -372,6 +386,7 @@ pub State is saved_state.Stored {
       proved require is_nobody_else_counted(before, after)
       proved require is_each_review_asked_for(before, after, tx.now)
       proved require is_each_recount_asked_for(before, after, tx.now)
+      proved require is_each_brought_failure_recounted(before, after, tx.now)
       proved require is_each_fall_back_recounted(before, after, tx.now)
 
       // Only a job has no caller.

@@ -491,6 +491,7 @@ test "a soak carries on only between two reports that have their host's enrollme
 
 // ## Failure limits
 
+const miscounted = "each count of failures in the history is true"
 const limited_ring = Ring { ..test_ring, max_failures: 0 }
 
 // Rollout "r" has this status, and its first ring allows no failures.
@@ -533,7 +534,7 @@ test "a halt's entry has a ring that's truly over its limit, and the true figure
     halt(edit state, Size(figure))
   })
 
-  expect broken == if has_failed and figure == 1 { "" } else { untrue }
+  expect broken == if has_failed and figure == 1 { "" } else { miscounted }
 }
 
 test "only a release manager ends a halt, and never by a pause" {
@@ -599,7 +600,7 @@ test "a resumption's entry has the number of failures that it accepted, if it be
   })
 
   is_true = accepted_failures == if round == 1 { some(Size(1)) } else { none }
-  expect broken == if is_true { "" } else { untrue }
+  expect broken == if is_true { "" } else { miscounted }
 }
 
 // The rollout is in round 1. Host "a" has enrollment 0, and its earlier report is from round 0.
