@@ -27,11 +27,13 @@ fn report_on_each(edit server: exec.Child, agent: Str, ids: [Text], outcome: Str
   }
 }
 
-fn main() {
+fn main() { run(max_failures: none) }
+
+pub fn run(max_failures: Int?) {
   with Http = client.new_pool() {
     var server = service.start()
     rings = List.filled_by(100, i => "{i}".pad_end(253, 'x'))
-    service.arrange(rings)
+    service.arrange(rings, max_failures)
     agents = List.filled_by(rings.size, i => enroll("host-{i}", rings[i]))
     manager = service.add_manager()
     ids = tasks.map_index(5_000, 8, i => service.roll_out(manager, "KB{i}"))
@@ -46,7 +48,9 @@ fn main() {
     _ = service.admin()
       .request("/hosts/{name}/ring", web.Request { method: "PUT", body: :json(body) })
     for id in ids {
-      await_history(manager, id, entry => entry.because == "too_many_failures")
+      await_history(manager, id, entry => {
+        if max_failures is none { entry.because == "too_many_failures" } else { entry.event == "halted" }
+      })
     }
 
     check(exec.stop(server, :term, 30s) is :exited(0), "the server stops cleanly")

@@ -32,10 +32,10 @@ pub fn admin() -> web.Client { client(admin_token) }
 
 data Issued is Json { token: Text }
 data Started is Json { id: Text }
-data Ring is Json { name: Text, soak_seconds: Int = 1, quota_percent: Int = 90 }
+data Ring is Json { name: Text, soak_seconds: Int = 1, quota_percent: Int = 90, max_failures: Int? }
 
-pub fn arrange(names: [Text]) {
-  body = json.object().put("rings", names.map(name => Ring { name })).finish()
+pub fn arrange(names: [Text], max_failures: Int? = none) {
+  body = json.object().put("rings", names.map(name => Ring { name, max_failures })).finish()
   _ = admin().request("/rings", web.Request { method: "PUT", body: :json(body) })
 }
 
