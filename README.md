@@ -18,6 +18,12 @@ An HTTP service that moves software patches through rings, which are widening gr
   it's moved to a ring that hasn't, and its report goes with it.
 - **A host is asked to `confirm`** its success while the patch is in its ring, and after that until
   it has finished its soak.
+- **A rollout halts** when any ring has more new failures than its `max_failures`. Those are the
+  hosts that count there and are `failed`, less any whose failure has been accepted. A halted
+  rollout is like a paused one, and never resumes by itself.
+- **A resumption is refused** with `over_failure_limit` while a ring is over its limit, unless it
+  has `"accept_failures": true`. That accepts every failure that stands, and changes no tally or
+  quota. A host's failures are new again once it has succeeded or been enrolled again.
 
 NOTES.md has the finer points, and any open questions.
 
@@ -34,7 +40,7 @@ HTTP, so put it behind a proxy that has TLS, and list its names in `HOSTS`.
 - **Keep its clock right.** The server trusts it, so a clock that jumps forward can end a soak
   early.
 - **The data only grows.** No rollout, result or history is ever removed, so watch the free space.
-  On a full disk, reports get 507.
+  On a full disk, reports get 507, so failures can't halt a rollout.
 
 This takes a patch through a ring of one host:
 
@@ -61,7 +67,7 @@ Send a token as `authorization: Bearer TOKEN`. A new token is shown once, and on
 
 | Who | Route | Body, or what it gives |
 |-|-|-|
-| Administrator | `PUT /rings` | `rings`, in order, each with `name`, `soak_seconds`, `quota_percent` and optionally `stale_after_seconds` |
+| Administrator | `PUT /rings` | `rings`, in order, each with `name`, `soak_seconds`, `quota_percent` and optionally `stale_after_seconds` and `max_failures` (0 to 50,000) |
 | | `POST /hosts` | `name`, `ring`. Gives the agent's `token` |
 | | `PUT /hosts/:name/ring` | `ring` |
 | | `POST /hosts/:name/token` | Gives a new `token`, and ends the old one |
@@ -69,19 +75,20 @@ Send a token as `authorization: Bearer TOKEN`. A new token is shown once, and on
 | | `GET /people`, `DELETE /people/:name`, `DELETE /hosts/:name` | |
 | Release manager | `POST /patches` | `name`, and `artifact`, a text that's passed on to agents |
 | | `POST /rollouts` | `patch` |
-| | `POST /rollouts/:id/pause`, `/resume`, `/withdraw` | `reason` |
+| | `POST /rollouts/:id/pause`, `/resume`, `/withdraw` | `reason`, and for a resumption optionally `accept_failures` |
 | Auditor, or either of those | `GET /rings`, `/hosts`, `/patches`, `/rollouts` | |
-| | `GET /rollouts/:id` | Each ring's terms and tally, and what the open one is held for |
-| | `GET /rollouts/:id/history` | Each start, hold, advance, fall back, pause, resumption and withdrawal, and why |
-| | `GET /rollouts/:id/results` | Each host's standing and latest report |
+| | `GET /rollouts/:id` | Each ring's terms and tally, its `new_failures` if it has a limit, and what the open one is held for |
+| | `GET /rollouts/:id/history` | Each start, hold, advance, fall back, halt, pause, resumption and withdrawal, and why |
+| | `GET /rollouts/:id/results` | Each host's standing and latest report, and `accepted` if that's an accepted failure. Takes `?standing=`, and `?ring=` for the ring that a host counts in |
 | Agent | `GET /agent/offers` | Each patch to `install`, to `retry` after a failure, or to `confirm` by reporting again |
 | | `PUT /agent/reports/:id` | `outcome`, which is `succeeded` or `failed`, and optionally `detail`. The id is the offer's `rollout` |
 | Anyone | `GET /healthz` | |
 
-A host's standing is `silent`, `failed`, `stale`, `soaking`, `unconfirmed` or `soaked`, and a tally
-counts each. A ring is held for `soaking`, `awaiting_reports` or `too_many_failures`. A list other
-than the rings is `{"items": […], "next": …}`, and takes `?limit=` and `?from=`, which is the
-previous page's `next`. A refusal is `{"error": CODE, "message": …}`.
+A rollout is `running`, `paused`, `halted` or `withdrawn`. A host's standing is `silent`, `failed`,
+`stale`, `soaking`, `unconfirmed` or `soaked`, and a tally counts each. A ring is held for
+`soaking`, `awaiting_reports` or `too_many_failures`. A list other than the rings is
+`{"items": […], "next": …}`, and takes `?limit=` and `?from=`, which is the previous page's `next`.
+A refusal is `{"error": CODE, "message": …}`.
 
 ## Writing an agent
 
@@ -103,24 +110,32 @@ an earlier release saved.
 - A patch advances one ring at a time, only while it's running, and only if the quota of the hosts
   counted in that ring have a fresh success that arrived at least the soak time after their first,
   with no failure in between.
-- A rollout starts with the rings as they're arranged. Its soak times and quotas never change, and a
-  host that's counted in a ring never stops counting there. A withdrawn rollout never moves or
-  resumes.
+- A rollout starts with the rings as they're arranged. Its soak times, quotas and limits never
+  change, and a host that's counted in a ring never stops counting there. A withdrawn rollout never
+  moves or resumes.
 - A host's report is changed only by a request that's signed in as that host's agent, and is never
   backdated. None is saved after a withdrawal, and no first one before the host's ring has opened.
 - Each enrollment gets a new number, each report has its host's, and a soak never carries on from a
   report that has another. If both were saved before there were numbers, their dates decide.
 - A failure that leaves a passed ring short of finished soaks takes the patch back to that ring, in
   the same change, and nothing else takes a patch back.
-- Each start, advance, fall back, pause, resumption and withdrawal adds an entry of that kind to
-  the history, and no entry is ever changed or removed.
+- A report that leaves a ring over its limit halts the rollout in the same change. No patch
+  advances, and no rollout resumes, while a ring is left over its limit. A recount doesn't end with
+  one over unless the rollout is halted or withdrawn.
+- Only a resumption accepts failures. An accepted failure stays so while the same enrollment repeats
+  it, and any other that's reported is new. Neither counts as a success in the rules above.
+- Each start, advance, fall back, halt, pause, resumption and withdrawal adds an entry of that kind
+  to the history, and no entry is ever changed or removed.
 - Each entry is about a step that has just been taken, and has its time. It names the person who
   took it, or has the ring's terms with the figures and the reason that its hosts' reports gave
-  then. A fall back's names the host that failed.
+  then. A fall back's names the host that failed. A halt's has a ring that was over its limit, and
+  an acceptance's has the number of new failures that there were.
 
-A late failure, and the figures in its entry, go by two counts of an index on disk. It's proved that
-the index lists a host as finished just when it has finished its soak, so one that fell silent
-before then isn't. **That the counts read the right part of the index is only tested.**
+A late failure, a limit, and the figures in their entries go by counts of indexes on disk. It's
+proved that one lists a host as finished just when it has finished its soak, so a host that fell
+silent before then isn't, and that another lists just the counted hosts that have failed. **That the
+counts read the right part of an index is only tested, and so is the search for the earliest ring
+that's over its limit,** which the rules share with the code.
 
 **Proved for every route and job, and not checked as it runs:**
 
@@ -135,6 +150,8 @@ before then isn't. **That the counts read the right part of the index is only te
   that brings a report or could change the reason for a hold each schedule a review of a running
   rollout that isn't complete, within the delay that NOTES.md gives. No request puts one off or
   cancels it.
+- A host that's enrolled or moved, and so brings a failure to a ring that has a limit, schedules a
+  recount within that delay.
 
 **Proved of the function that decides it.** That the routes and jobs pass it the right things, and
 send or save its answer, is only tested.
@@ -145,18 +162,21 @@ send or save its answer, is only tested.
 - Until a withdrawal, an enrolled host's report is saved, with its outcome and what was kept of its
   detail, whenever its ring has opened or it has reported before. A repeated success carries on its
   soak.
-- A review advances the patch whenever the quota and the soak time are met, and otherwise gives an
-  entry whenever the reason for the hold is new. It schedules the next review for when a host's
-  standing will change.
+- A review that doesn't halt the rollout advances the patch whenever the quota and the soak time are
+  met, and otherwise gives an entry whenever the reason for the hold is new. It schedules the next
+  review for when a host's standing will change.
 - A tally has each of the ring's hosts in one count, by its standing. A silent host never helps a
   patch through, nor does one that hasn't been heard from since its soak time ended.
 
-**Checked before each change is saved, and tested:** which role may change what, that a patch never
-changes, and that each host is in a ring.
+**Checked before each change is saved, and tested:** which role may change what, and so that only
+a release manager resumes a rollout or accepts a failure, that a patch never changes, and that each
+host is in a ring.
 
 **Only tested:** signing in, who may read what, that a scheduled review is run, that a valid start,
-enrollment, pause or withdrawal is accepted, that a token can be ended, that a host which is
-enrolled again is offered each patch again, how a detail is cut, that its length changes nothing
-else, and what the routes show of the saved data. The tests compare the server with a plain model,
-run it through races, crashes and disk faults, open data that the first release saved, and take the
-built program to 50,000 hosts and to 5,000 rollouts. slow/ has scripts that are run by hand.
+enrollment, pause, resumption or withdrawal is accepted, that a success doesn't avert a halt that's
+on its way, that a review halts for a failure that it counts, that a token can be ended, that a host
+which is enrolled again is offered each patch again, how a detail is cut, that its length changes
+nothing else, and what the routes show of the saved data, with or without a filter. The tests
+compare the server with a plain model, run it through races, crashes and disk faults, open data that
+the first release saved, and take the built program to 50,000 hosts, even if they all fail, and to
+5,000 rollouts. slow/ has scripts that are run by hand.
