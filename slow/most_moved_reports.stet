@@ -49,7 +49,11 @@ pub fn run(max_failures: Int?) {
       .request("/hosts/{name}/ring", web.Request { method: "PUT", body: :json(body) })
     for id in ids {
       await_history(manager, id, entry => {
-        if max_failures is none { entry.because == "too_many_failures" } else { entry.event == "halted" }
+        if max_failures is none {
+          entry.because == "too_many_failures"
+        } else {
+          entry.event == "halted"
+        }
       })
     }
 

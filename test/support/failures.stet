@@ -21,13 +21,16 @@ fn resume(manager: web.Client, id: Str, accepts: Bool) -> Int? {
 fn count_accepted(manager: web.Client, id: Str, ring: Str, standing: Str) -> Int {
   var count = 0, from = ""
   loop {
-    page = manager.get_json<Results>("/rollouts/{id}/results?ring={ring}&standing={standing}&limit=1000&from={from}")
+    page = manager.get_json<Results>(
+      "/rollouts/{id}/results?ring={ring}&standing={standing}&limit=1000&from={from}"
+    )
     count += page.items.count(item => item.accepted)
     from = page.next else return count
   }
 }
 
-// Each ring but the first has one host, and each has a limit that the first ring's last host breaks.
+// Each ring but the first has one host, and each has a limit that the first ring's last host
+// breaks.
 pub fn run(ring_count: Size, name_size: Size) {
   wide_hosts = Size(50_000 - (ring_count - 1))
   with Http = client.new_pool() {
