@@ -1225,7 +1225,7 @@ test "a halted patch doesn't advance, and can be resumed once its ring is within
 
     scene.succeed(["p1"])
     expect scene.status() == "halted" and scene.steer("resume").status() == 200
-    wait(5s)
+    wait(100ms)
     expect scene.ring() == "fleet"
   })
 }

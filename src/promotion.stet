@@ -230,6 +230,9 @@ pub fn steer(edit state: State, tx: Tx, id: Str, command: Command, reason: Reaso
   add_to_history(edit state, id, edit rollout, tx.now, event)
   ask_for_review(state, edit rollout, tx.now)
   state.rollouts.put(id, rollout)
+
+  // A review that came due while it was stopped can take the job up to a second to notice.
+  if status is :running { ask_for_recount(edit state, id, tx.now) }
 }
 
 // Says why a rollout can't be resumed.

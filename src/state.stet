@@ -146,8 +146,9 @@ SeatIndexes is store.Indexes<(Text, Text), Seat> {
 
 fn least_to_finish(ring: Ring) -> Int { ring.soak().micros() }
 
-// When to count a rollout's hosts again and review it, after a new host or a fall back. It's kept
-// apart from `review_at`, since thousands of rollouts are too large to rewrite in one change.
+// When to count a rollout's hosts again and review it, after a new host, a fall back or a
+// resumption. It's kept apart from `review_at`, since thousands of rollouts are too large to
+// rewrite in one change.
 pub data Recount { at: Moment }
 pub data RecountIndexes { at: store.Due }
 
