@@ -24,6 +24,8 @@ There are none.
     that patch until a release manager acts.
 11. No patch advances, and no rollout resumes, while a ring is left over its limit.
 12. Only a release manager accepts a failure, and that never helps a ring to meet its quota.
+13. Only an administrator renames a host, and a rename that's refused changes nothing.
+14. A rename never ends a host's token, or makes it install or soak a patch again.
 
 ## Other rules
 
@@ -62,6 +64,15 @@ There are none.
 - A host that's enrolled again under its old name is the same host to a quota. It's offered each
   patch again, and its next success starts a new soak. Its old report stands until then. From then
   until it finishes the new soak it doesn't help the quota, even when a late failure is judged.
+- A renamed host is the same host to every rollout, and to its limit on reports. A machine that's
+  enrolled under the name that it gave up is another, and has none of its reports.
+- A removed host's name isn't in use, so a host can be renamed to it. The two stay apart, and each
+  goes on counting where it did. The results then have that name twice, the removed host first.
+- A removed host's old name is the one that it had when it was removed. If several had that name,
+  the one that's enrolled again is the last to have been given it.
+- Even a withdrawn rollout's results have a host's latest name. An entry in the history keeps the
+  name that the host had then.
+- A host that's renamed while a list is being read may be on two of its pages, or on none.
 - A passed ring is judged again only when one of its own hosts reports a failure. That goes too for
   one that an older release passed on unconfirmed hosts.
 - A ring is known by its name. One that's added after a rollout has started gets the patch once
@@ -90,7 +101,8 @@ There are none.
 - No role includes another, so an administrator can't steer a rollout without issuing a release
   manager's token. Every person may read everything but the list of people.
 - A token can be ended, and a rollout paused or withdrawn, even when the disk is full. The room
-  that's kept is for those, so a report then gets 507, even a failure, and halts nothing.
+  that's kept is for those, so a report then gets 507, even a failure, and halts nothing. A rename
+  gets 507 too.
 - A removed person's name can be given to someone else, who doesn't inherit their idempotency keys.
   If there are very many, that takes some seconds.
 - A name has up to 253 letters, digits or `._+-`, and begins with a letter or a digit. A host's is
