@@ -5,7 +5,7 @@ import server/auth
 import server/config
 import server/http { SignedIn }
 import server/verbs { NoDatabase }
-import ./names { HostName }
+import ./names { HostId }
 import ./state { database, host_of, Role }
 
 pub fn sign_in(admins: config.Tokens, request: http.SignInRequest) -> auth.SignIn<Text> {
@@ -43,14 +43,14 @@ pub ReleaseManager is verbs.Caller<Text> {
   }
 }
 
-pub check Agent { pub readonly caller: SignedIn<Text>, pub readonly host: HostName }
+pub check Agent { pub readonly caller: SignedIn<Text>, pub readonly host_id: HostId }
 
 pub Agent is verbs.Caller<Text> {
   checks = ["agent"]
   fn admit(take by: SignedIn<Text>, _given: (), edit _tx: NoDatabase) -> Agent {
     permit(by, [:agent])
-    host = host_of(by.id) else panic("an agent's id names its host")
-    Agent { caller: by, host }
+    host_id = host_of(by.id) else panic("an agent's id names its host")
+    Agent { caller: by, host_id }
   }
 }
 

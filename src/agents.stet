@@ -1,4 +1,4 @@
-// The routes for agents. None takes a host's name, which only ever comes from the token.
+// The routes for agents. None says which host it's for, since that only ever comes from the token.
 import json { Json }
 import server/http { Request, Response }
 import server/rate
@@ -6,7 +6,7 @@ import server/rules
 import server/verbs { Verbs }
 import ./access { Agent }
 import ./gate { cut_detail, Outcome }
-import ./names { HostName, Name }
+import ./names { HostId, Name }
 import ./paging { Listing, Wanted }
 import ./progress { Action, Rollout }
 import ./promotion
@@ -27,19 +27,20 @@ data Offer is Json {
 
 fn list_offers(agent: Agent, request: Request, wanted: Wanted) -> Listing<Offer> {
   database.read(request, state => {
-    Listing(state.rollouts.all()
-      .page(wanted.from, wanted.limit, (id, rollout) => { offer(state, agent.host, id, rollout) }))
+    Listing(state.rollouts.all().page(wanted.from, wanted.limit, (id, rollout) => {
+      offer(state, agent.host_id, id, rollout)
+    }))
   })
 }
 
-spec fn may_offer(state: State, host_name: HostName, id: Str, rollout: Rollout) -> Bool {
-  state.hosts.row(host_name) is some(host)
-    and progress.is_offered_to(rollout, host.ring, state.seats.row((id, host_name)))
+spec fn may_offer(state: State, host_id: HostId, id: Str, rollout: Rollout) -> Bool {
+  state.hosts.row(host_id) is some(host)
+    and progress.is_offered_to(rollout, host.ring, state.seats.row((id, host_id)))
 }
 
-fn offer(state: State, host_name: HostName, id: Str, rollout: Rollout) -> Offer? {
+fn offer(state: State, host_id: HostId, id: Str, rollout: Rollout) -> Offer? {
   claim if result is some(made) {
-    may_offer(state, host_name, id, rollout)
+    may_offer(state, host_id, id, rollout)
       and made.rollout == id
       and made.patch == rollout.patch
       and state.patches.row(rollout.patch)?.artifact == some(made.artifact)
@@ -47,14 +48,14 @@ fn offer(state: State, host_name: HostName, id: Str, rollout: Rollout) -> Offer?
 
   // Once that's allowed, a host is told to install the patch until it reports, and to retry it
   // after a failure.
-  claim if may_offer(state, host_name, id, rollout) {
-    outcome = own_report(state, id, host_name)?.outcome
+  claim if may_offer(state, host_id, id, rollout) {
+    outcome = own_report(state, id, host_id)?.outcome
     (result?.action == some(:install)) == (outcome is none)
       and (result?.action == some(:retry)) == (outcome == some(:failed))
   }
 
-  host = try state.hosts.get(host_name)
-  seat = state.seats.get((id, host_name)).map(found => host.without_earlier_report(found))
+  host = try state.hosts.get(host_id)
+  seat = state.seats.get((id, host_id)).map(found => host.without_earlier_report(found))
   action = try rollout.action_for(host.ring, seat)
   patch = state.patches.get(rollout.patch) else panic("a patch is never removed")
   Offer {
@@ -75,14 +76,14 @@ const report_rate = rate.Rate { name: "reports", n: 600, per: 1m }
 data NewReport is Json { outcome: Outcome, detail: Text? = none }
 
 fn report(agent: Agent, request: Request, id: Str, new: NewReport) -> Response {
-  rate.enforce(report_rate, agent.host)
+  rate.enforce(report_rate, agent.host_id)
   detail = cut_detail(new.detail else "")
 
   // A repeated report has to be saved again, since that's what keeps it fresh.
   author = rules.caller(agent.caller).ignore_idempotency_key()
   database.write(request, author, (state, tx) => {
-    host = host_of(tx.user_id) else panic("an agent's id names its host")
-    promotion.record(edit state, tx, id, host, new.outcome, detail)
+    host_id = host_of(tx.user_id) else panic("an agent's id names its host")
+    promotion.record(edit state, tx, id, host_id, new.outcome, detail)
     http.empty(204)
   })
 }

@@ -45,9 +45,9 @@ fn are_seats_fixed(before: State, after: State) -> Bool {
   })
 }
 
-fn is_each_report_from(before: State, after: State, speaker: HostName?) -> Bool {
-  after.seats.all_changes(before.seats, ((_, host), was, saved) => {
-    was?.report == saved?.report or speaker == some(host)
+fn is_each_report_from(before: State, after: State, speaker: HostId?) -> Bool {
+  after.seats.all_changes(before.seats, ((_, host_id), was, saved) => {
+    was?.report == saved?.report or speaker == some(host_id)
   })
 }
 
@@ -78,10 +78,10 @@ fn is_each_enrollment_new(before: State, after: State, now: Moment) -> Bool {
 
 // A new report has its host's enrollment, and doesn't carry on from one that had another.
 fn is_each_soak_since_enrollment(before: State, after: State, now: Moment) -> Bool {
-  after.seats.all_changes(before.seats, ((_, name), was, saved) => {
+  after.seats.all_changes(before.seats, ((_, host_id), was, saved) => {
     report = saved?.report else return true
     if was?.report == some(report) { return true }
-    host = before.hosts.get(HostName.of(name) else return false) else return false
+    host = before.hosts.get(host_id) else return false
     report.enrollment == some(host.enrollment)
       and (report.since == now or (was?.report is some(earlier) and host.has_sent(earlier)))
   })
@@ -99,11 +99,11 @@ fn is_each_opening_an_advance(before: State, after: State) -> Bool {
 
 // A first report waits for the ring that its host counts in, or else the one that it's in.
 fn is_each_report_in_turn(before: State, after: State) -> Bool {
-  after.seats.all_changes(before.seats, ((id, name), was, saved) => {
+  after.seats.all_changes(before.seats, ((id, host_id), was, saved) => {
     seat = saved else return true
     if was?.report == seat.report { return true }
     rollout = before.rollouts.get(id) else return false
-    host = before.hosts.get(HostName.of(name) else return false) else return false
+    host = before.hosts.get(host_id) else return false
     position = seat.counts_in else rollout.position_of(host.ring)
     rollout.status is not :withdrawn
       and (was?.report is not none or position <= rollout.most_passed)
@@ -170,10 +170,10 @@ fn is_each_round_begun_by_resuming(before: State, after: State) -> Bool {
 
 // A report is in the present round, unless it repeats what the same machine last reported.
 fn is_each_report_in_its_round(before: State, after: State) -> Bool {
-  after.seats.all_changes(before.seats, ((id, name), was, saved) => {
+  after.seats.all_changes(before.seats, ((id, host_id), was, saved) => {
     report = saved?.report else return true
     if was?.report == some(report) { return true }
-    host = before.hosts.get(HostName.of(name) else return false) else return false
+    host = before.hosts.get(host_id) else return false
     if was?.report is some(earlier)
         and earlier.outcome == report.outcome
         and host.has_sent(earlier) {
@@ -324,11 +324,11 @@ fn is_each_start_as_arranged(before: State, after: State) -> Bool {
 
 // A new rollout counts every host, as a silent one, in the ring that the host is in.
 spec fn is_each_host_counted_at_start(before: State, after: State) -> Bool {
-  every id: Text, name: HostName {
+  every id: Text, host_id: HostId {
     if before.rollouts.row(id) is none
         and after.rollouts.row(id) is some(rollout)
-        and after.hosts.row(name) is some(host) {
-      is_silent_in(after.seats.row((id, name)), rollout, host.ring)
+        and after.hosts.row(host_id) is some(host) {
+      is_silent_in(after.seats.row((id, host_id)), rollout, host.ring)
     }
   }
 }
@@ -336,14 +336,14 @@ spec fn is_each_host_counted_at_start(before: State, after: State) -> Bool {
 // A host that's enrolled in a ring or moved to it counts there, with any report that it has made,
 // in each rollout that has yet to pass that ring and doesn't count the host already.
 spec fn is_each_newcomer_counted(before: State, after: State) -> Bool {
-  every id: Text, name: HostName {
-    if after.hosts.row(name) is some(host)
-        and before.hosts.row(name)?.ring != some(host.ring)
+  every id: Text, host_id: HostId {
+    if after.hosts.row(host_id) is some(host)
+        and before.hosts.row(host_id)?.ring != some(host.ring)
         and after.rollouts.row(id) is some(rollout)
         and has_yet_to_pass(rollout, host.ring)
-        and before.seats.row((id, name))?.counts_in is none {
-      is_counted_in(after.seats.row((id, name)), rollout, host.ring)
-        and after.seats.row((id, name))?.report == before.seats.row((id, name))?.report
+        and before.seats.row((id, host_id))?.counts_in is none {
+      is_counted_in(after.seats.row((id, host_id)), rollout, host.ring)
+        and after.seats.row((id, host_id))?.report == before.seats.row((id, host_id))?.report
     }
   }
 }
@@ -351,12 +351,11 @@ spec fn is_each_newcomer_counted(before: State, after: State) -> Bool {
 // Only a host that's enrolled begins to count, and only in its own ring, before that has passed.
 // A seat that doesn't count could keep its host from doing so, and is only made for a report.
 spec fn is_nobody_else_counted(before: State, after: State) -> Bool {
-  every id: Text, name: Text {
-    if before.seats.row((id, name)) is none
-        and after.seats.row((id, name)) is some(seat)
+  every id: Text, host_id: HostId {
+    if before.seats.row((id, host_id)) is none
+        and after.seats.row((id, host_id)) is some(seat)
         and (seat.counts_in is not none or seat.report is none) {
-      HostName.of(name) is some(host_name)
-        and after.hosts.row(host_name) is some(host)
+      after.hosts.row(host_id) is some(host)
         and (before.rollouts.row(id) else after.rollouts.row(id)) is some(rollout)
         and has_yet_to_pass(rollout, host.ring)
         and is_silent_in(seat, rollout, host.ring)
@@ -366,12 +365,11 @@ spec fn is_nobody_else_counted(before: State, after: State) -> Bool {
 
 // A host that has reported without counting only begins to in its own ring, before that has passed.
 spec fn is_each_latecomer_in_its_ring(before: State, after: State) -> Bool {
-  every id: Text, name: Text {
-    if before.seats.row((id, name)) is some(seat)
+  every id: Text, host_id: HostId {
+    if before.seats.row((id, host_id)) is some(seat)
         and seat.counts_in is none
-        and after.seats.row((id, name))?.counts_in is some(position) {
-      HostName.of(name) is some(host_name)
-        and after.hosts.row(host_name) is some(host)
+        and after.seats.row((id, host_id))?.counts_in is some(position) {
+      after.hosts.row(host_id) is some(host)
         and before.rollouts.row(id) is some(rollout)
         and has_yet_to_pass(rollout, host.ring)
         and position == rollout.position_of(host.ring)
@@ -381,26 +379,26 @@ spec fn is_each_latecomer_in_its_ring(before: State, after: State) -> Bool {
 
 // A patch never leaves a ring while a host that's in it counts nowhere.
 spec fn is_nobody_left_behind(before: State, after: State) -> Bool {
-  every id: Text, name: HostName {
+  every id: Text, host_id: HostId {
     if before.rollouts.row(id) is some(earlier)
         and after.rollouts.row(id) is some(later)
         and later.passed > earlier.passed
-        and after.hosts.row(name) is some(host)
+        and after.hosts.row(host_id) is some(host)
         and has_yet_to_pass(earlier, host.ring) {
-      after.seats.row((id, name))?.counts_in is not none
+      after.seats.row((id, host_id))?.counts_in is not none
     }
   }
 }
 
 // A recount never ends while a host that's in a reopened ring counts nowhere.
 spec fn is_each_recount_complete(before: State, after: State) -> Bool {
-  every id: Text, name: HostName {
+  every id: Text, host_id: HostId {
     if before.rollouts.row(id) is some(rollout)
         and before.recounts.row(id) is not none
         and after.recounts.row(id) is none
-        and after.hosts.row(name) is some(host)
+        and after.hosts.row(host_id) is some(host)
         and has_to_pass_again(rollout, host.ring) {
-      after.seats.row((id, name))?.counts_in is not none
+      after.seats.row((id, host_id))?.counts_in is not none
     }
   }
 }
@@ -432,16 +430,16 @@ pub spec fn has_yet_to_pass(rollout: Rollout, ring_name: Str) -> Bool {
 
 // A start, a resumption, a change of ring and a report from the open ring each bring on a review.
 spec fn is_each_review_asked_for(before: State, after: State, now: Moment) -> Bool {
-  every id: Text, name: Text {
+  every id: Text, host_id: HostId {
     if after.rollouts.row(id) is some(later)
         and later.status is :running
         and later.passed < later.rings.size {
       was = before.rollouts.row(id)
-      seat = after.seats.row((id, name))
+      seat = after.seats.row((id, host_id))
       has_news = was?.status != some(later.status)
         or was?.passed != some(later.passed)
         or (seat?.counts_in == some(later.passed)
-          and seat?.report != before.seats.row((id, name))?.report)
+          and seat?.report != before.seats.row((id, host_id))?.report)
       if has_news { is_soon(later.review_at, after, now) }
     }
   }
@@ -450,13 +448,13 @@ spec fn is_each_review_asked_for(before: State, after: State, now: Moment) -> Bo
 // So does a newcomer to the open ring, if it brings a report or could change the reason that the
 // history gives.
 spec fn is_each_recount_asked_for(before: State, after: State, now: Moment) -> Bool {
-  every id: Text, name: HostName {
+  every id: Text, host_id: HostId {
     if after.rollouts.row(id) is some(rollout)
-        and (after.seats.row((id, name))?.report is not none
+        and (after.seats.row((id, host_id))?.report is not none
           or rollout.last_hold is some(:soaking | :too_many_failures))
-        and before.hosts.row(name) != after.hosts.row(name)
-        and before.seats.row((id, name))?.counts_in is none
-        and after.seats.row((id, name))?.counts_in == some(rollout.passed) {
+        and before.hosts.row(host_id) != after.hosts.row(host_id)
+        and before.seats.row((id, host_id))?.counts_in is none
+        and after.seats.row((id, host_id))?.counts_in == some(rollout.passed) {
       is_soon(after.recounts.row(id)?.at, after, now)
     }
   }
@@ -465,11 +463,11 @@ spec fn is_each_recount_asked_for(before: State, after: State, now: Moment) -> B
 // A newcomer that brings a failure to a ring with a limit brings on a recount, even if that ring is
 // closed or the rollout is paused.
 spec fn is_each_brought_failure_recounted(before: State, after: State, now: Moment) -> Bool {
-  every id: Text, name: HostName {
-    if before.hosts.row(name) != after.hosts.row(name)
-        and before.seats.row((id, name))?.counts_in is none
+  every id: Text, host_id: HostId {
+    if before.hosts.row(host_id) != after.hosts.row(host_id)
+        and before.seats.row((id, host_id))?.counts_in is none
         and after.rollouts.row(id) is some(rollout)
-        and fails_under_a_limit(rollout, after.seats.row((id, name))) {
+        and fails_under_a_limit(rollout, after.seats.row((id, host_id))) {
       is_soon(after.recounts.row(id)?.at, after, now)
     }
   }

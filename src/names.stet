@@ -6,6 +6,10 @@ pub type Name = Text
 // A host has only one spelling, so that one machine can't be counted as both Web1 and web1.
 pub type HostName = Name where it == it.lower_ascii(), "must be in lower case"
 
+// What a host is saved under, and what its seats and its agent know it by. It never changes, and
+// callers never see it.
+pub type HostId = Text
+
 fn is_name(text: Str) -> Bool {
   first = text.bytes.first() else return false
   text.size <= 253

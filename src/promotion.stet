@@ -3,7 +3,7 @@ import error
 import server/saved_state { Tx }
 import ./gate { next_report, Detail, Outcome, Report, Ring, Seat }
 import ./history { Decision, Entry, Event, FellBack, OverLimit, Reason, Started }
-import ./names { HostName, Name }
+import ./names { HostId, Name }
 import ./progress { Rollout, Status }
 import ./state {
   fails_under_a_limit, has_yet_to_pass, is_counted_in, is_no_later, is_silent_in, is_soon,
@@ -40,16 +40,16 @@ pub fn start(edit state: State, edit tx: Tx, patch: Name) -> Text {
 
 // Counts each host in the ring that it's in.
 fn seat_fleet(edit state: State, id: Str, rollout: Rollout) {
-  claim every name: HostName {
-    if state.hosts.row(name) is some(host) {
-      is_silent_in(state.seats.row((id, name)), rollout, host.ring)
+  claim every host_id: HostId {
+    if state.hosts.row(host_id) is some(host) {
+      is_silent_in(state.seats.row((id, host_id)), rollout, host.ring)
     }
   }
 
   for row in state.hosts.all() {
-    invariant every name: HostName {
-      if state.hosts.row(name) is some(host) and _rest.rows_left().get(name) is none {
-        is_silent_in(state.seats.row((id, name)), rollout, host.ring)
+    invariant every host_id: HostId {
+      if state.hosts.row(host_id) is some(host) and _rest.rows_left().get(host_id) is none {
+        is_silent_in(state.seats.row((id, host_id)), rollout, host.ring)
       }
     }
 
@@ -58,8 +58,7 @@ fn seat_fleet(edit state: State, id: Str, rollout: Rollout) {
       state.seats.row(key) == (old state).seats.row(key)
         or (key.0 == id
           and (old state).seats.row(key) is none
-          and HostName.of(key.1) is some(name)
-          and state.hosts.row(name) is some(host)
+          and state.hosts.row(key.1) is some(host)
           and is_silent_in(state.seats.row(key), rollout, host.ring))
     }
 
@@ -71,12 +70,12 @@ fn seat_fleet(edit state: State, id: Str, rollout: Rollout) {
 
 // Counts a host that has just come into a ring, with any report that it has made, in each rollout
 // that has yet to pass that ring and doesn't count the host already.
-pub fn seat_newcomer(edit state: State, host: HostName, ring_name: Name, now: Moment) {
+pub fn seat_newcomer(edit state: State, host_id: HostId, ring_name: Name, now: Moment) {
   claim every id: Text {
     if state.rollouts.row(id) is some(rollout)
         and has_yet_to_pass(rollout, ring_name)
-        and (old state).seats.row((id, host))?.counts_in is none {
-      is_counted_in(state.seats.row((id, host)), rollout, ring_name)
+        and (old state).seats.row((id, host_id))?.counts_in is none {
+      is_counted_in(state.seats.row((id, host_id)), rollout, ring_name)
     }
   }
 
@@ -92,13 +91,13 @@ pub fn seat_newcomer(edit state: State, host: HostName, ring_name: Name, now: Mo
   }
 
   for done, id in ids {
-    invariant every i in 0..done { state.seats.row((ids[i], host))?.counts_in is not none }
+    invariant every i in 0..done { state.seats.row((ids[i], host_id))?.counts_in is not none }
 
     // No other seat has changed, and nor has any report.
     invariant every key: (Text, Text) {
       was = (old state).seats.row(key)
       state.seats.row(key) == was
-        or (key.1 == host
+        or (key.1 == host_id
           and was?.counts_in is none
           and state.rollouts.row(key.0) is some(rollout)
           and has_yet_to_pass(rollout, ring_name)
@@ -128,12 +127,12 @@ pub fn seat_newcomer(edit state: State, host: HostName, ring_name: Name, now: Mo
       is_no_later(state.recounts.row(other)?.at, (old state).recounts.row(other)?.at)
     }
 
-    found = state.seats.get((id, host))
+    found = state.seats.get((id, host_id))
     if found?.counts_in is not none { continue }
 
     rollout = state.rollouts.get(id) else panic("the index has just found it")
     position = rollout.position_of(ring_name)
-    state.seats.put((id, host), Seat { counts_in: position, report: found?.report })
+    state.seats.put((id, host_id), Seat { counts_in: position, report: found?.report })
 
     // A silent host changes nothing for a ring that's already awaiting reports.
     may_matter =
@@ -152,9 +151,9 @@ const max_latecomers_at_once = 5_000
 // Either it joined that ring while it was passed, or an earlier release moved it there after it
 // reported. Returns false if there are more of them than one change may count.
 fn seat_latecomers(edit state: State, id: Str, rollout: Rollout) -> Bool {
-  claim every name: HostName {
-    if result and state.hosts.row(name) is some(host) and has_yet_to_pass(rollout, host.ring) {
-      state.seats.row((id, name))?.counts_in is not none
+  claim every host_id: HostId {
+    if result and state.hosts.row(host_id) is some(host) and has_yet_to_pass(rollout, host.ring) {
+      state.seats.row((id, host_id))?.counts_in is not none
     }
   }
 
@@ -162,11 +161,11 @@ fn seat_latecomers(edit state: State, id: Str, rollout: Rollout) -> Bool {
 
   var seated = 0
   for row in state.hosts.all() {
-    invariant every name: HostName {
-      if state.hosts.row(name) is some(host)
+    invariant every host_id: HostId {
+      if state.hosts.row(host_id) is some(host)
           and has_yet_to_pass(rollout, host.ring)
-          and _rest.rows_left().get(name) is none {
-        state.seats.row((id, name))?.counts_in is not none
+          and _rest.rows_left().get(host_id) is none {
+        state.seats.row((id, host_id))?.counts_in is not none
       }
     }
 
@@ -191,8 +190,7 @@ spec fn has_only_seated_latecomers(before: State, after: State, id: Str, rollout
     seat == was
       or (key.0 == id
         and was?.counts_in is none
-        and HostName.of(key.1) is some(name)
-        and after.hosts.row(name) is some(host)
+        and after.hosts.row(key.1) is some(host)
         and has_yet_to_pass(rollout, host.ring)
         and seat?.counts_in == some(rollout.position_of(host.ring))
         and seat?.report == was?.report)
@@ -273,13 +271,13 @@ pub fn record(
   edit state: State,
   tx: Tx,
   id: Str,
-  host_name: HostName,
+  host_id: HostId,
   outcome: Outcome,
   detail: Detail,
 ) {
-  claim succeeds == may_report(old state, id, host_name)
+  claim succeeds == may_report(old state, id, host_id)
   claim if succeeds {
-    state.seats.row((id, host_name))?.report is some(report)
+    state.seats.row((id, host_id))?.report is some(report)
       and report.outcome == outcome
       and report.detail == detail
       and report.at == tx.now
@@ -287,15 +285,15 @@ pub fn record(
 
   // Saying the same again doesn't start a soak again.
   claim if succeeds
-      and own_report(old state, id, host_name) is some(earlier)
+      and own_report(old state, id, host_id) is some(earlier)
       and earlier.outcome == outcome {
-    state.seats.row((id, host_name))?.report?.since == some(earlier.since)
+    state.seats.row((id, host_id))?.report?.since == some(earlier.since)
   }
 
   var rollout = error.found(state.rollouts.get(id))
   if rollout.status is :withdrawn { fail error.conflict(code: "withdrawn") }
-  host = state.hosts.get(host_name) else panic("a removed host's token is refused")
-  found = state.seats.get((id, host_name))
+  host = state.hosts.get(host_id) else panic("a removed host's token is refused")
+  found = state.seats.get((id, host_id))
   if not rollout.has_reached(host.ring, found) { fail error.conflict(code: "ring_not_open") }
 
   // A newcomer's failure may have a halt still to come, which a success mustn't avert.
@@ -312,12 +310,12 @@ pub fn record(
   }
 
   seat.report = Report { ..latest, enrollment: host.enrollment, round }
-  state.seats.put((id, host_name), seat)
+  state.seats.put((id, host_id), seat)
   if seat.counts_in is some(position) and position < rollout.passed and outcome is :failed {
     ring = rollout.rings[position]
     if shortfall(state, id, position, ring) is some((succeeded, needed)) {
       rollout.fall_back(position)
-      event = Event.fell_back(FellBack { ring, host: host_name, detail, succeeded, needed })
+      event = Event.fell_back(FellBack { ring, host: host_id, detail, succeeded, needed })
       add_to_history(edit state, id, edit rollout, tx.now, event)
       ask_for_recount(edit state, id, tx.now)
     }
@@ -333,11 +331,11 @@ pub fn record(
 
 // The rollout isn't withdrawn. Either the host has reported on it before, or the ring that the host
 // counts in, or else is in, has been open.
-spec fn may_report(state: State, id: Str, host_name: HostName) -> Bool {
-  seat = state.seats.row((id, host_name))
+spec fn may_report(state: State, id: Str, host_id: HostId) -> Bool {
+  seat = state.seats.row((id, host_id))
   state.rollouts.row(id) is some(rollout)
     and rollout.status is not :withdrawn
-    and state.hosts.row(host_name) is some(host)
+    and state.hosts.row(host_id) is some(host)
     and (seat?.report is not none
       or (seat?.counts_in else rollout.position_of(host.ring)) <= rollout.most_passed)
 }

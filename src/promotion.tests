@@ -73,7 +73,7 @@ test "either job counts a reopened ring's latecomers, a batch at a time, and doe
   var state = with_two_rings(0, 100), tx = saved_state.fake_tx("", Moment.epoch())
   for host in Machine.all { say(edit state, host, :succeeded, tx.now) }
   for i in 0..latecomers {
-    state.hosts.put(HostName("{i}"), Host { ring: "test", token_hash: "{i}", enrolled_at: tx.now })
+    state.hosts.put("{i}", Host { ring: "test", token_hash: "{i}", enrolled_at: tx.now })
   }
 
   if job is :review { review(edit state, edit tx, "r") } else { recount(edit state, edit tx, "r") }

@@ -6,7 +6,7 @@ import server/saved_state { Tx }
 import server/store
 import ./gate { Report, Ring, Seat }
 import ./history { Entry, OverLimit }
-import ./names { HostName, Name }
+import ./names { HostId, Name }
 import ./progress { Rollout }
 
 // `code` is the role's number in the server library. No role includes another.
@@ -58,17 +58,17 @@ pub fn Host.without_earlier_report(self, seat: Seat) -> Seat {
 
 pub data HostIndexes { ring: store.Index<Text>, token_hash: store.Index<Text> }
 
-HostIndexes is store.Indexes<HostName, Host> {
-  fn add_keys(edit self, _name: HostName, host: Host) {
+HostIndexes is store.Indexes<HostId, Host> {
+  fn add_keys(edit self, _id: HostId, host: Host) {
     @ring.add(host.ring)
     @token_hash.add_unique(host.token_hash)
   }
 }
 
-fn agent_id(host: Str) -> Text { "host:{host}" }
+fn agent_id(host_id: Str) -> Text { "host:{host_id}" }
 
 // Returns the host whose agent has this id, or none if it's a person's.
-pub fn host_of(user_id: Str) -> HostName? { HostName.of(try user_id.strip_prefix("host:")) }
+pub fn host_of(user_id: Str) -> HostId? { copy try user_id.strip_prefix("host:") }
 
 // What an agent needs to find and check a patch, such as a URL and a hash. It's only passed on.
 pub type Artifact = Text where 1 <= it.size <= 2_000
@@ -159,12 +159,12 @@ RecountIndexes is store.Indexes<Text, Recount> {
 pub type State {
   pub people: store.Table<Name, Person, store.InMemory, PersonIndexes> = store.Table(),
   pub rings: store.Table<Int, Ring, store.InMemory, RingIndexes> = store.Table(),  // by position
-  pub hosts: store.Table<HostName, Host, store.InMemory, HostIndexes> = store.Table(),
+  pub hosts: store.Table<HostId, Host, store.InMemory, HostIndexes> = store.Table(),
   pub patches: store.Table<Name, Patch> = store.Table(),
   pub rollouts: store.Table<Text, Rollout, store.InMemory, RolloutIndexes> = store.Table(),
   pub recounts: store.Table<Text, Recount, store.InMemory, RecountIndexes> = store.Table(),
 
-  // By rollout and host, so a host can't count twice. A seat outlasts its host's removal.
+  // By rollout and host's id, so a host can't count twice. A seat outlasts its host's removal.
   pub seats: store.Table<(Text, Text), Seat, store.OnDisk, SeatIndexes> = store.Table(),
 
   // By rollout, and numbered from 0.
@@ -179,8 +179,8 @@ pub const database = saved_state.Database<State>.new()
 
 // Returns the id and the role of whoever was given this token, unless it has been revoked.
 pub fn State.holder_of(self, token_hash: Str) -> (Text, Role)? {
-  if @hosts.find(it => it.token_hash, token_hash) is some((host, _)) {
-    return (agent_id(host), :agent)
+  if @hosts.find(it => it.token_hash, token_hash) is some((host_id, _)) {
+    return (agent_id(host_id), :agent)
   }
 
   (name, person) = try @people.find(it => it.token_hash, token_hash)
@@ -188,9 +188,9 @@ pub fn State.holder_of(self, token_hash: Str) -> (Text, Role)? {
 }
 
 // What the host has last reported since it was enrolled.
-pub spec fn own_report(state: State, id: Str, name: HostName) -> Report? {
-  report = try state.seats.row((id, name))?.report
-  host = try state.hosts.row(name)
+pub spec fn own_report(state: State, id: Str, host_id: HostId) -> Report? {
+  report = try state.seats.row((id, host_id))?.report
+  host = try state.hosts.row(host_id)
   has_no_numbers = report.enrollment is none and host.enrollment == 0
   is_own =
     report.enrollment == some(host.enrollment) or (has_no_numbers and report.at >= host.enrolled_at)

@@ -467,7 +467,7 @@ test "an enrollment isn't backdated, and its number is new and never changes" {
 
   host = Host { ring: "test", token_hash: "0b", enrolled_at: Moment.epoch() - age, enrollment }
   broken = broken_rule(State { ..with_one_host(), last_enrollment: 5 }, :admin, state => {
-    state.hosts.put(HostName(name), host)
+    state.hosts.put(name, host)
     state.last_enrollment = last
   })
 
