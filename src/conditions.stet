@@ -5,6 +5,7 @@ fn is_same_set_up(before: State, after: State) -> Bool {
   after.people.all_changes(before.people, (_, _, _) => false)
     and after.rings.all_changes(before.rings, (_, _, _) => false)
     and after.hosts.all_changes(before.hosts, (_, _, _) => false)
+    and after.aliases.all_changes(before.aliases, (_, _, _) => false)
 }
 
 fn is_each_in_a_ring(before: State, after: State) -> Bool {
@@ -12,6 +13,30 @@ fn is_each_in_a_ring(before: State, after: State) -> Bool {
     and after.rings.all_old_rows(before.rings, ring => {
       after.has_ring(ring.name) or after.hosts.count_by(it => it.ring, ring.name) == 0
     })
+}
+
+fn is_each_name_its_own(before: State, after: State) -> Bool {
+  after.aliases.all_changes(before.aliases, (host_id, _, _) => has_own_name(before, after, host_id))
+    and after.hosts.all_changes(before.hosts, (host_id, _, saved) => {
+      saved is none or has_own_name(before, after, host_id)
+    })
+}
+
+// The host is enrolled, and is found by its name, which it hasn't taken from another.
+fn has_own_name(before: State, after: State, host_id: Str) -> Bool {
+  name = HostName.of(after.name_of(host_id)) else return false
+  after.host_named(name)?.0 == some(host_id)
+    and (before.host_named(name)?.0 else host_id) == host_id
+}
+
+// These tables have all that a token, an offer or a tally depends on.
+fn is_each_rename_alone(before: State, after: State) -> Bool {
+  is_none_renamed =
+    after.aliases.all_changes(before.aliases, (host_id, _, _) => not before.hosts.has(host_id))
+  is_none_renamed
+    or (after.hosts.all_changes(before.hosts, (_, _, _) => false)
+      and after.seats.all_changes(before.seats, (_, _, _) => false)
+      and after.rollouts.all_changes(before.rollouts, (_, _, _) => false))
 }
 
 // A halt needs no release manager. Its entry in the history has to show a ring over its limit.

@@ -6,7 +6,7 @@ import server/saved_state { Tx }
 import server/store
 import ./gate { Report, Ring, Seat }
 import ./history { Entry, OverLimit }
-import ./names { HostId, Name }
+import ./names { HostId, HostName, Name }
 import ./progress { Rollout }
 
 // `code` is the role's number in the server library. No role includes another.
@@ -63,6 +63,17 @@ HostIndexes is store.Indexes<HostId, Host> {
     @ring.add(host.ring)
     @token_hash.add_unique(host.token_hash)
   }
+}
+
+// A host's name is its id, unless it has an alias. That outlasts its removal, as its seats do.
+//
+// So several hosts can have one name, though only the last to be given it can still be enrolled.
+// `rank` puts them in that order, after any host that has the name as its id.
+pub data Alias { name: HostName, rank: Int }
+pub data AliasIndexes { name: store.Index<(Text, Int)> }
+
+AliasIndexes is store.Indexes<HostId, Alias> {
+  fn add_keys(edit self, _id: HostId, alias: Alias) { @name.add_unique((alias.name, alias.rank)) }
 }
 
 fn agent_id(host_id: Str) -> Text { "host:{host_id}" }
@@ -160,6 +171,7 @@ pub type State {
   pub people: store.Table<Name, Person, store.InMemory, PersonIndexes> = store.Table(),
   pub rings: store.Table<Int, Ring, store.InMemory, RingIndexes> = store.Table(),  // by position
   pub hosts: store.Table<HostId, Host, store.InMemory, HostIndexes> = store.Table(),
+  pub aliases: store.Table<HostId, Alias, store.InMemory, AliasIndexes> = store.Table(),
   pub patches: store.Table<Name, Patch> = store.Table(),
   pub rollouts: store.Table<Text, Rollout, store.InMemory, RolloutIndexes> = store.Table(),
   pub recounts: store.Table<Text, Recount, store.InMemory, RecountIndexes> = store.Table(),
@@ -185,6 +197,29 @@ pub fn State.holder_of(self, token_hash: Str) -> (Text, Role)? {
 
   (name, person) = try @people.find(it => it.token_hash, token_hash)
   (person_id(name), person.role.role)
+}
+
+pub fn State.name_of(self, host_id: Str) -> Text { @aliases.get(host_id)?.name else host_id }
+
+// Returns the id that goes with a name, whether or not a host is enrolled under it. It's none if
+// the name was an id whose host has been renamed, and no other has been given it.
+pub fn State.id_for(self, name: HostName) -> HostId? {
+  if @last_alias(name) is some((host_id, _)) { return host_id }
+  if @aliases.has(name) { none } else { name }
+}
+
+// Returns the host that's enrolled under this name.
+pub fn State.host_named(self, name: HostName) -> (HostId, Host)? {
+  host_id = try @id_for(name)
+  (host_id, try @hosts.get(host_id))
+}
+
+pub fn State.give_name(edit self, host_id: Str, name: HostName) {
+  @aliases.put(host_id, Alias { name, rank: (@last_alias(name)?.1.rank else 0) + 1 })
+}
+
+fn State.last_alias(self, name: HostName) -> (HostId, Alias)? {
+  @aliases.all_by(it => it.name).under(name).reversed().limit(1).to_list().first()
 }
 
 // What the host has last reported since it was enrolled.
@@ -266,6 +301,7 @@ pub State is saved_state.Stored {
       people: _,
       rings: _,
       hosts: _,
+      aliases: _,
       patches,
       rollouts,
       recounts: _,
@@ -282,6 +318,7 @@ pub State is saved_state.Stored {
       is_admin or is_same_set_up(before, after),
     )
     tx.guard_rule("each host is in a ring", is_each_in_a_ring(before, after))
+    tx.guard_rule("each host has a name of its own", is_each_name_its_own(before, after))
     tx.guard_rule(
       "a release manager adds a patch, and it never changes",
       patches.all_changes(before.patches, (_, was, _) => was is none and is_manager),
@@ -291,6 +328,10 @@ pub State is saved_state.Stored {
       "only a release manager starts or stops a rollout",
       is_manager or is_each_status_kept_or_halted(before, after),
     )
+
+    kept_rename =
+      tx.keeps_rule("a rename changes nothing but a name", is_each_rename_alone(before, after))
+    proved require kept_rename
 
     kept_terms = tx.keeps_rule(
       "a rollout keeps its patch and its rings' terms",

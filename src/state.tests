@@ -620,3 +620,58 @@ test "a failure stays in an earlier round only when the same machine repeats it"
   is_repeat = outcome is :failed and enrollment == 0
   expect broken == if round == (if is_repeat { 0 } else { 1 }) { "" } else { unaccepted }
 }
+
+// ## Renaming
+
+test "only an administrator renames a host" {
+  role = each(Role.all)
+  expect broken_rule(with_one_host(), role, state => state.give_name("a", "b"))
+    == if role == :admin { "" } else { "only an administrator changes the set-up" }
+}
+
+test "each host has a name of its own, and a removed host's never changes" {
+  rule = "each host has a name of its own"
+  host = Host { ring: "test", token_hash: "0b", enrolled_at: Moment.epoch() }
+  var before = with_one_host()
+  before.hosts.put("b", host)
+  before.give_name("b", "c")
+  before.give_name("removed", "d")
+  for name in ["b", "d"] {
+    expect broken_rule(before, :admin, state => state.give_name("a", HostName(name))) == ""
+  }
+
+  expect broken_rule(before, :admin, state => state.give_name("a", "c")) == rule
+  expect broken_rule(before, :admin, state => state.give_name("b", "a")) == rule
+  expect broken_rule(before, :admin, state => state.give_name("removed", "e")) == rule
+  expect broken_rule(before, :admin, state => state.aliases.remove("removed")) == rule
+  expect broken_rule(before, :admin, state => state.hosts.put("c", Host {
+    ..host,
+    token_hash: "0c",
+  })) == rule
+}
+
+test "a rename changes nothing but a name" {
+  table_name = each("hosts", "seats", "rollouts")
+  broken = broken_rule(with_a_success(0), :admin, state => {
+    state.give_name("a", "b")
+    _ = match table_name {
+      "hosts" => state.hosts.update("a", host => host.token_hash = "0b")
+      "seats" => state.seats.update(("r", "a"), seat => seat.report = none)
+      else => state.rollouts.update("r", rollout => rollout.passed = 1)
+    }
+  })
+
+  expect broken == "a rename changes nothing but a name"
+}
+
+test "a name goes with the last host that was given it and still has it" {
+  var state = State {}
+  expect state.id_for("a") == some("a")
+  for host_id in ["z", "y"] { state.give_name(host_id, "a") }
+  expect state.id_for("a") == some("y") and state.name_of("y") == "a" and state.id_for("y") is none
+
+  state.give_name("y", "ab")
+  expect state.id_for("a") == some("z")
+  state.give_name("z", "z")
+  expect state.id_for("a") == some("a") and state.id_for("z") == some("z")
+}
