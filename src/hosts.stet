@@ -6,6 +6,7 @@ import server/auth
 import server/http { Request, Response }
 import server/verbs { Verbs }
 import ./access { Admin, Reader }
+import ./by_name { page_of_hosts }
 import ./names { HostName, Name }
 import ./paging { Listing, Wanted }
 import ./promotion
@@ -25,11 +26,10 @@ data Placement is Json { name: HostName, ring: Name }
 
 fn list(_: Reader, request: Request, wanted: Wanted) -> Listing<Placement> {
   database.read(request, state => {
-    hosts = state.hosts.all()
-    Listing(hosts.page(wanted.from, wanted.limit, (name, host) => Placement {
-      name,
+    page_of_hosts(state, wanted, (name, host) => Placement {
+      name: HostName(name),
       ring: host.ring,
-    }))
+    })
   })
 }
 

@@ -5,6 +5,7 @@ import json { Json }
 import server/http { Request, Response }
 import server/verbs { Verbs }
 import ./access { Reader, ReleaseManager }
+import ./by_name { page_of_seats }
 import ./gate { Hold, Report, Ring, Standing, Tally }
 import ./history { Event, Reason }
 import ./names { Name }
@@ -134,15 +135,14 @@ fn list_results(
       fail error.bad_request("the rollout has no such ring", code: "unknown_ring")
     }
 
-    seats = state.seats.all().under(id)
-    Listing(seats.page(wanted.from, wanted.limit, ((_, host), seat) => {
+    page_of_seats(state, id, wanted, (host, seat) => {
       if position_wanted is not none and seat.counts_in != position_wanted { return none }
       ring = seat.counts_in.map(position => rollout.rings[position])
       standing = ring.map(terms => terms.standing(seat, now))
       if only.standing is not none and standing != only.standing { return none }
       accepted = if rollout.has_accepted(seat.report) { some(true) } else { none }
       HostResult { host, counts_in: ring?.name, standing, report: seat.report, accepted }
-    }))
+    })
   })
 }
 
