@@ -57,6 +57,10 @@ pub fn move_host(name: Str, ring: Str) -> Reply {
   admin().put("/hosts/{name}/ring", json.object().put("ring", ring).finish())
 }
 
+pub fn rename_host(name: Str, new_name: Str, by: TestClient = admin()) -> Reply {
+  by.put("/hosts/{name}/name", json.object().put("name", new_name).finish())
+}
+
 pub fn add_patch(manager: TestClient, name: Str) -> Reply {
   manager.post("/patches", json.object().put("name", name).put("artifact", "{name}.deb").finish())
 }

@@ -298,7 +298,9 @@ fn has_true_facts(entry: Entry, state: State, id: Str, rollout: Rollout, user_id
     :held(step) => step.tally == step.ring.tally(rollout.passed, state.seats_of(id), entry.at)
       and step.tally.hold() == some(step.because)
     :halted(_) => true  // That's left to `is_each_failure_count_true`.
-    :fell_back(step) => state.seats.get((id, step.host)) is some(seat)
+    :fell_back(step) => host_of(user_id) is some(host_id)
+      and step.host == state.name_of(host_id)
+      and state.seats.get((id, host_id)) is some(seat)
       and seat.counts_in == some(rollout.passed)
       and seat.report is some(report)
       and report.outcome is :failed

@@ -11,8 +11,9 @@ pub data Advanced { ring: Ring, tally: Tally }
 
 pub data Held { because: Hold, ring: Ring, tally: Tally }
 
-// A failure on `host` left `ring`, which had passed, with fewer successes than it needs.
-// `succeeded` counts the hosts that had finished their soak, and hadn't failed since.
+// A failure on `host`, as it was then named, left `ring`, which had passed, with fewer successes
+// than it needs. `succeeded` counts the hosts that had finished their soak, and hadn't failed
+// since.
 pub data FellBack { ring: Ring, host: Text, detail: Text, succeeded: Int, needed: Int }
 
 // `ring` is the earliest that had more new failures than its limit.

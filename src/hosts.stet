@@ -7,7 +7,7 @@ import server/http { Request, Response }
 import server/verbs { Verbs }
 import ./access { Admin, Reader }
 import ./by_name { page_of_hosts }
-import ./names { HostName, Name }
+import ./names { HostId, HostName, Name }
 import ./paging { Listing, Wanted }
 import ./promotion
 import ./state { database, Host, State }
@@ -15,6 +15,7 @@ import ./state { database, Host, State }
 pub fn add_routes(edit router: http.Router<Text>) {
   router.read("GET /hosts", list)
   router.write("POST /hosts", enroll)
+  router.write("PUT /hosts/:name/name", rename)
   router.write("PUT /hosts/:name/ring", move)
   router.write("POST /hosts/:name/token", replace_token)
   router.write("DELETE /hosts/:name", remove)
@@ -41,18 +42,42 @@ fn enroll(admin: Admin, request: Request, new: Placement) -> Response {
   token = auth.new_token()
   database.write(request, admin.caller, (state, tx) => {
     check_ring(state, new.ring)
-    if state.hosts.has(new.name) { fail error.conflict(code: "name_taken") }
+    if state.host_named(new.name) is not none { fail error.conflict(code: "name_taken") }
     if state.hosts.size() >= max_hosts { fail error.conflict(code: "too_many_hosts") }
     state.last_enrollment += 1
-    state.hosts.insert(new.name, Host {
+    host_id = id_for_newcomer(edit state, new.name)
+    state.hosts.insert(host_id, Host {
       ring: new.ring,
       token_hash: codec.hex(token.hash),
       enrolled_at: tx.now,
       enrollment: state.last_enrollment,
     })
 
-    promotion.seat_newcomer(edit state, new.name, new.ring, tx.now)
+    promotion.seat_newcomer(edit state, host_id, new.ring, tx.now)
     http.json_of(201, new).with_token("token", token)
+  })
+}
+
+// A host that's enrolled again gets its old id, and so its seats. But a renamed host has kept its
+// id, so the next to have its name gets one that's made from the enrollment's number.
+fn id_for_newcomer(edit state: State, name: HostName) -> HostId {
+  if state.id_for(name) is some(host_id) { return host_id }
+  unused = "#{state.last_enrollment}"
+  state.give_name(unused, name)
+  unused
+}
+
+data NewName is Json { name: HostName }
+
+fn rename(admin: Admin, request: Request, name: HostName, to: NewName) -> Response {
+  database.write(request, admin.caller, (state, _) => {
+    (host_id, host) = error.found(state.host_named(name))
+    if to.name != name {
+      if state.host_named(to.name) is not none { fail error.conflict(code: "name_taken") }
+      state.give_name(host_id, to.name)
+    }
+
+    http.json_of(200, Placement { name: to.name, ring: host.ring })
   })
 }
 
@@ -60,11 +85,10 @@ data Destination is Json { ring: Name }
 
 fn move(admin: Admin, request: Request, name: HostName, to: Destination) -> Response {
   database.write(request, admin.caller, (state, tx) => {
-    var host = error.found(state.hosts.get(name))
+    (host_id, host) = error.found(state.host_named(name))
     check_ring(state, to.ring)
-    host.ring = to.ring
-    state.hosts.put(name, host)
-    promotion.seat_newcomer(edit state, name, to.ring, tx.now)
+    state.hosts.put(host_id, Host { ..host, ring: to.ring })
+    promotion.seat_newcomer(edit state, host_id, to.ring, tx.now)
     http.json_of(200, Placement { name, ring: to.ring })
   })
 }
@@ -74,17 +98,16 @@ fn replace_token(admin: Admin, request: Request, name: HostName) -> Response {
   database.write(request, admin.caller, (state, tx) => {
     // A full disk mustn't keep a stolen token working.
     tx.allow_when_full()
-    var host = error.found(state.hosts.get(name))
-    host.token_hash = codec.hex(token.hash)
-    state.hosts.put(name, host)
+    (host_id, host) = error.found(state.host_named(name))
+    state.hosts.put(host_id, Host { ..host, token_hash: codec.hex(token.hash) })
     http.json_of(200, Placement { name, ring: host.ring }).with_token("token", token)
   })
 }
 
 fn remove(admin: Admin, request: Request, name: HostName) -> Response {
   database.write(request, admin.caller, (state, _) => {
-    if not state.hosts.has(name) { fail error.not_found() }
-    state.hosts.remove(name)
+    (host_id, _) = error.found(state.host_named(name))
+    state.hosts.remove(host_id)
     http.empty(204)
   })
 }

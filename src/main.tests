@@ -6,7 +6,7 @@ import server/access_test { Customer }
 import server/request_search
 import server/scenarios { Reply, TestClient, anonymous, kill, start, wait }
 import ./clients {
-  add_host, add_patch, add_person, admin, arrange, enroll, move_host, person, roll_out,
+  add_host, add_patch, add_person, admin, arrange, enroll, move_host, person, rename_host, roll_out,
   server_settings, with_token,
 }
 import ./gate { FreshSeconds, Percent, Ring, SoakSeconds }
@@ -1543,6 +1543,131 @@ test "the results refuse a standing or a ring that there isn't" {
     }
 
     expect admin().get("/rollouts/unknown/results?ring=pilot").status() == 404
+  })
+}
+
+// ## Renaming a host
+
+// "test" has a1 and a2, and soaks for 2 seconds. "fleet" has f1, and no soak time. Both have a
+// quota of 100%, and there's no rollout yet. A scene knows each agent by its host's first name.
+fn with_hosts_to_rename(steps: fn(Scene)) {
+  with_server(() => {
+    rings = [
+      Ring { name: "test", soak_seconds: 2, quota_percent: 100 },
+      Ring { name: "fleet", soak_seconds: 0, quota_percent: 100 },
+    ]
+
+    expect admin().put("/rings", json.object().put("rings", rings).finish()).status() == 200
+    var agents = Map<Text, TestClient>()
+    for (host, ring) in [("a1", "test"), ("a2", "test"), ("f1", "fleet")] {
+      agents[host] = enroll(host, ring)
+    }
+
+    steps(Scene { manager: person("rita", "release_manager"), agents, id: "" })
+  })
+}
+
+fn Scene.started(self) -> Scene { Scene { ..self, id: roll_out(@manager, "KB1") } }
+
+fn rename(host: Str, new_name: Str) { expect rename_host(host, new_name).status() == 200 }
+
+fn enrolled() -> List<Text> {
+  hosts = admin().get("/hosts")
+  List.filled_by(Size(hosts.int_at("items.size")), i => hosts.text_at("items.{i}.name"))
+}
+
+test "a renamed host keeps its ring and its token, and the routes know only its new name" {
+  with_hosts_to_rename(scene => {
+    reply = rename_host("a1", "b1")
+    expect reply.status() == 200 and reply.body == `{"name":"b1","ring":"test"}`
+    for _ in 0..2 {
+      expect enrolled() == ["a2", "b1", "f1"]
+      expect scene.agent("a1").get("/agent/offers").status() == 200
+      expect move_host("a1", "fleet").status() == 404 and rename_host("a1", "c1").status() == 404
+      expect admin().delete("/hosts/a1").status() == 404
+      expect admin().post("/hosts/a1/token", "").status() == 404
+      expect add_host("b1", "test").text_at("error") == "name_taken"
+      kill()
+      start([])
+    }
+
+    moved = move_host("b1", "fleet")
+    expect moved.status() == 200 and moved.body == `{"name":"b1","ring":"fleet"}`
+    expect admin().post("/hosts/b1/token", "").text_at("name") == "b1"
+    expect scene.agent("a1").get("/agent/offers").status() == 401
+    expect admin().delete("/hosts/b1").status() == 204 and enrolled() == ["a2", "f1"]
+  })
+}
+
+test "a rename that's refused changes nothing, nor does one to the same name" {
+  with_hosts_to_rename(scene => {
+    taken = rename_host("a1", "a2")
+    expect taken.status() == 409 and taken.text_at("error") == "name_taken"
+    for name in ["B1", "a b", "", "#1", "x".repeat(254)] {
+      expect rename_host("a1", name).status() == 400
+    }
+
+    for name in ["b1", "zz", "a2"] { expect rename_host("zz", name).status() == 404 }
+    for caller in [copy scene.manager, person("aud", "auditor"), scene.agent("a1")] {
+      expect rename_host("a1", "b1", by: caller).status() == 403
+    }
+
+    same = rename_host("a1", "a1")
+    expect same.status() == 200 and same.body == `{"name":"a1","ring":"test"}`
+    expect enrolled() == ["a1", "a2", "f1"]
+  })
+}
+
+test "a rollout that starts after a rename has the new name" {
+  with_hosts_to_rename(first => {
+    rename("a1", "b1")
+    scene = first.started()
+    expect hosts_in(scene.results(each("", "standing=silent"))) == ["a2", "b1", "f1"]
+    expect scene.action("a1") == "install"
+  })
+}
+
+test "a soak carries on through a rename" {
+  with_hosts_to_rename(first => {
+    scene = first.started()
+    scene.succeed(["a1", "a2"])
+    rename("a1", "b1")
+    expect scene.action("a1") == "confirm"
+    wait(3s)
+    scene.succeed(["a1", "a2"])
+    expect scene.ring() == "fleet" and scene.result_of("b1", "standing") == "soaked"
+  })
+}
+
+test "a failure stays with its host through each rename" {
+  with_hosts_to_rename(first => {
+    scene = first.started()
+    expect scene.report_detail("a1", "failed", `"disk full"`) == 204
+    rename("a1", "b1")
+    rename("b1", "c1")
+    expect scene.action("a1") == "retry" and hosts_in(scene.results("standing=failed")) == ["c1"]
+    expect scene.result_of("c1", "report.detail") == "disk full"
+  })
+}
+
+test "another machine can be enrolled under the old name" {
+  with_hosts_to_rename(first => {
+    rename("a1", "b1")
+    reply = add_host("a1", "fleet")
+    expect reply.status() == 201 and enrolled() == ["a1", "a2", "b1", "f1"]
+    var scene = first.started()
+    scene.agents["new"] = with_token("new", reply.text_at("token"))
+    expect scene.action("a1") == "install" and scene.action("new") == ""
+  })
+}
+
+test "a fall back names a host as it was called then" {
+  with_patch_in_pilot(scene => {
+    rename("t1", "u1")
+    scene.fail_on(["t1"])
+    rename("u1", "v1")
+    expect scene.events().find("fell_back") is some(i)
+      and scene.history().text_at("items.{i}.host") == "u1"
   })
 }
 

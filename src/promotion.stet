@@ -315,7 +315,8 @@ pub fn record(
     ring = rollout.rings[position]
     if shortfall(state, id, position, ring) is some((succeeded, needed)) {
       rollout.fall_back(position)
-      event = Event.fell_back(FellBack { ring, host: host_id, detail, succeeded, needed })
+      name = state.name_of(host_id)
+      event = Event.fell_back(FellBack { ring, host: name, detail, succeeded, needed })
       add_to_history(edit state, id, edit rollout, tx.now, event)
       ask_for_recount(edit state, id, tx.now)
     }
