@@ -1661,6 +1661,85 @@ test "another machine can be enrolled under the old name" {
   })
 }
 
+test "a machine that's enrolled under the old name midway counts too, and starts from nothing" {
+  with_hosts_to_rename(first => {
+    soaked = first.started()
+    soaked.soak(["a1"])
+    rename("a1", "b1")
+    var scene = copy soaked
+    scene.agents["new"] = enroll("a1", "test")
+    expect scene.action("new") == "install" and scene.action("a1") == "confirm"
+
+    scene.fail_on(["new"])
+    expect scene.standings() == ["a1 failed", "a2 silent", "b1 soaked", "f1 silent"]
+  })
+}
+
+// Returns each host in the results, with its standing, or "uncounted".
+fn Scene.standings(self) -> List<Text> {
+  results = json.parse(@results("").body)
+  results.at("items").list(item => {
+    "{item.at("host").text()} {item.at("standing").opt_text() else "uncounted"}"
+  })
+}
+
+test "a host that takes a removed host's name keeps its soak, and the other still counts" {
+  has_failed = each(false, true)
+  with_hosts_to_rename(first => {
+    scene = first.started()
+    if has_failed { scene.fail_on(["a2"]) }
+    scene.succeed(["a1"])
+    expect admin().delete("/hosts/a2").status() == 204
+    rename("a1", "a2")
+    expect scene.action("a1") == "confirm" and enrolled() == ["a2", "f1"]
+
+    wait(3s)
+    scene.succeed(["a1"])
+    removed = if has_failed { "a2 failed" } else { "a2 silent" }
+    expect scene.ring() == "test" and scene.standings() == [removed, "a2 soaked", "f1 silent"]
+
+    // Once the name is free again, the removed host can come back as itself.
+    rename("a2", "b1")
+    scene.with_host("a2", "test").soak(["a2"])
+    expect scene.ring() == "fleet" and scene.standings() == ["a2 soaked", "b1 soaked", "f1 silent"]
+  })
+}
+
+test "a host that counts nowhere doesn't get the seat of the removed host whose name it takes" {
+  with_limited_pilot(first => {
+    first.fail_on(["p1"])
+    expect admin().delete("/hosts/p1").status() == 204
+    scene = first.with_host("n1", "test")
+    rename("n1", "p1")
+    expect scene.action("n1") == "install"
+    scene.succeed(["n1"])
+    expect scene.new_failures() == 1 and scene.standings()[1..3] == ["p1 failed", "p1 uncounted"]
+  })
+}
+
+test "a renamed host that's removed and enrolled again counts once" {
+  with_hosts_to_rename(first => {
+    started = first.started()
+    started.soak(["a1"])
+    rename("a1", "b1")
+    expect admin().delete("/hosts/b1").status() == 204
+    scene = started.with_host("b1", "test")
+    expect scene.action("b1") == "install"
+    scene.succeed(["b1"])
+    expect scene.standings() == ["a2 silent", "b1 soaking", "f1 silent"]
+  })
+}
+
+test "a rename neither lifts a host's limit on reports, nor leaves it to the next with its name" {
+  with_rollout(first => {
+    for _ in 0..700 { _ = first.report("t1") }
+    rename("t1", "u1")
+    expect List.filled_by(20, _ => first.report("t1").status()).has(429)
+    scene = first.with_host("t1", "test")
+    expect List.filled_by(20, _ => scene.report("t1").status()).all(status => status == 204)
+  })
+}
+
 test "a fall back names a host as it was called then" {
   with_patch_in_pilot(scene => {
     rename("t1", "u1")
@@ -1757,6 +1836,15 @@ test "a host that's enrolled again doesn't keep a soak that the first release sa
     expect first.action("t1") == ""
     _ = admin().delete("/hosts/t1")
     expect first.with_host("t1", "test").action("t1") == "install"
+  })
+}
+
+test "a host that the first release saved can be renamed, and keeps its soak" {
+  with_old_rollout("KB3", scene => {
+    rename("t1", "u1")
+    expect enrolled() == ["f1", "t2", "t3", "t4", "u1"] and scene.action("t1") == "confirm"
+    scene.succeed(["t1", "t2"])
+    expect scene.ring() == "fleet" and scene.result_of("u1", "standing") == "soaked"
   })
 }
 
@@ -1992,6 +2080,55 @@ test "a failure that races with two acceptances is either accepted once or new" 
     expect replies.map(reply => reply.status()).sorted() == [200, 204, 409]
     accepted = scene.recorded("resumed", "accepted_failures")
     expect scene.accepted().size == accepted and accepted + scene.new_failures() == 3
+  })
+}
+
+test "of two renames and an enrollment that race for a name, just one gets it" {
+  with_hosts_to_rename(_ => {
+    statuses = simulate(only: [], () => tasks.map_index(3, i => {
+      if i == 0 { add_host("b1", "test").status() } else { rename_host("a{i}", "b1").status() }
+    }))
+
+    expected: List<Text> = match statuses {
+      [201, 409, 409] => ["a1", "a2", "b1", "f1"]
+      [409, 200, 409] => ["a2", "b1", "f1"]
+      [409, 409, 200] => ["a1", "b1", "f1"]
+      else => panic("just one gets the name")
+    }
+
+    expect enrolled() == expected
+  })
+}
+
+test "a report is its own host's, even if another gets that host's name while it's being sent" {
+  takes = each(0s, 200ms, 4s)
+  with_hosts_to_rename(first => {
+    var scene = first.started()
+    scene.agents["a1"] = scene.agent("a1").with_slow_body(takes)
+    _ = simulate(only: [], () => tasks.map_index(2, i => {
+      if i == 0 {
+        expect scene.report("a1", "failed").status() == 204
+      } else {
+        wait(takes / 2)
+        rename("a1", "b1")
+        rename("a2", "a1")
+      }
+    }))
+
+    expect scene.standings() == ["a1 silent", "b1 failed", "f1 silent"]
+  })
+}
+
+test "whatever fails, a rename is saved whole or not at all, and the agent carries on" {
+  set_time_limit(120s)
+  with_hosts_to_rename(first => {
+    scene = first.started()
+    scene.succeed(["a1"])
+    reply = simulate(() => rename_host("a1", "a0"))
+    wait(1m)
+    name = if reply.end is :status(200) or enrolled().has("a0") { "a0" } else { "a1" }
+    expect enrolled() == [name, "a2", "f1"] and hosts_in(scene.results("")) == [name, "a2", "f1"]
+    expect scene.action("a1") == "confirm"
   })
 }
 
