@@ -1862,6 +1862,9 @@ type Step =
   // Host f reports from the first ring, and then goes to this one.
   | set_up_and_move(Bool, Position)
   | remove(Machine)
+  | rename(Machine, Machine)
+  // The second host is removed, and the first is given its name.
+  | take_over(Machine, Machine)
   | pause_or_resume
   | accept_failures
   | crash
@@ -1910,6 +1913,16 @@ fn Scene.follow(edit self, edit plain: Model, step: Step) {
       expect admin().delete("/hosts/{host.name}").status() == 204
       plain.remove(host.name)
     }
+    :rename(host, to) => {
+      status = plain.rename(host.name, to.name)
+      expect rename_host(host.name, to.name).status() == status
+      if status == 200 and @agents.swap_remove(host.name) is some(agent) {
+        @agents[to.name] = agent
+      }
+    }
+    :take_over(host, to) => for part in [Step.remove(to), :rename(host, to)] {
+      @follow(edit plain, part)
+    }
     :pause_or_resume => if plain.status == "running" {
       expect @steer("pause").status() == 200
       plain.pause()
@@ -1938,6 +1951,7 @@ fn Scene.expect_same_account(self, plain: Model) {
   }
 
   expect shown.text_at("status") == plain.status and @accepted() == plain.accepted()
+  expect @standings() == plain.standings()
   if plain.status != "running" or plain.passed == ring_names.size { return }
 
   entries = @history()

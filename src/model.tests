@@ -10,6 +10,7 @@ pub const soak_minutes = 80
 pub const stale_minutes = 220
 
 data Machine {
+  name: Text,
   ring: Int?,  // none once it's removed
   counts_in: Int? = none,
   has_reported: Bool = false,
@@ -23,7 +24,7 @@ data Machine {
 fn Machine.has_failed(self) -> Bool { @has_reported and @good_since is none }
 
 pub type Model {
-  machines: Map<Text, Machine> = Map(),
+  machines: List<Machine> = [],  // in the order that they were given their names
   now: Int = 0,
   pub readonly passed: Int = 0,
   most_passed: Int = 0,
@@ -33,22 +34,42 @@ pub type Model {
 
 pub fn Model.new(max_failures: Int?) -> Model { Model { max_failures } }
 
-pub fn Model.is_enrolled(self, name: Str) -> Bool { @machines.get(name)?.ring is not none }
+pub fn Model.is_enrolled(self, name: Str) -> Bool {
+  @machines.any(machine => machine.name == name and machine.ring is not none)
+}
+
+fn Model.find(self, name: Str) -> Size {
+  @machines.find_last_where(machine => machine.name == name) else panic("no host has that name")
+}
 
 // Enrolls a host, or moves it.
 pub fn Model.place(edit self, name: Str, ring: Int) {
-  var machine = @machines.get(name) else Machine { ring: none }
+  if not @machines.any(machine => machine.name == name) {
+    @machines.push(Machine { name, ring: none })
+  }
+
+  var machine = copy @machines[@find(name)]
   if machine.ring is none { machine.is_rebuilt = true }
   machine.ring = ring
   if machine.counts_in is none and ring >= @passed { machine.counts_in = ring }
-  @machines[name] = machine
+  @machines[@find(name)] = machine
 }
 
-pub fn Model.remove(edit self, name: Str) { @machines[name].ring = none }
+pub fn Model.remove(edit self, name: Str) { @machines[@find(name)].ring = none }
+
+// Returns the status that the administrator should get.
+pub fn Model.rename(edit self, name: Str, new_name: Str) -> Int {
+  if not @is_enrolled(name) { return 404 }
+  if new_name == name { return 200 }
+  if @is_enrolled(new_name) { return 409 }
+  machine = @machines.remove(@find(name))
+  @machines.push(Machine { ..machine, name: new_name })
+  200
+}
 
 // Returns the status that the agent should get.
 pub fn Model.report(edit self, name: Str, is_success: Bool) -> Int {
-  var machine = copy @machines[name]
+  var machine = copy @machines[@find(name)]
   ring = machine.ring else return 401
   if not machine.has_reported and (machine.counts_in else ring) > @most_passed { return 409 }
 
@@ -59,7 +80,7 @@ pub fn Model.report(edit self, name: Str, is_success: Bool) -> Int {
   machine.has_reported = true
   if is_success or machine.is_rebuilt { machine.is_accepted = false }
   machine.is_rebuilt = false
-  @machines[name] = machine
+  @machines[@find(name)] = machine
 
   if not is_success
       and machine.counts_in is some(earlier)
@@ -97,13 +118,21 @@ pub fn Model.resume(edit self) -> Int {
 // Resumes the rollout, and returns how many counted hosts' failures that newly accepts.
 pub fn Model.accept(edit self) -> Int {
   newly_accepted = [0, 1, 2].sum(ring => @new_failures(ring))
-  for name in @machines.keys() { @machines[name].is_accepted = @machines[name].has_failed() }
+  for edit machine in @machines { machine.is_accepted = machine.has_failed() }
   @status = "running"
   newly_accepted
 }
 
 pub fn Model.accepted(self) -> List<Text> {
-  @machines.keys().filter(name => @machines[name].is_accepted).sorted()
+  @machines.filter(machine => machine.is_accepted).map(machine => copy machine.name).sorted()
+}
+
+// Returns each host that the results should have, with its standing.
+pub fn Model.standings(self) -> List<Text> {
+  @machines.sorted_by(machine => machine.name[..]).filter_map(machine => {
+    if machine.counts_in is not none { return "{machine.name} {@standing(machine)}" }
+    if machine.has_reported { "{machine.name} uncounted" } else { none }
+  })
 }
 
 fn Model.meets_quota(self, ring: Int, is_good: fn(Machine) -> Bool) -> Bool {
@@ -124,7 +153,7 @@ fn Model.standing(self, machine: Machine) -> Text {
 }
 
 fn Model.counted(self, ring: Int) -> List<Machine> {
-  @machines.values().filter(machine => machine.counts_in == some(ring))
+  @machines.filter(machine => machine.counts_in == some(ring))
 }
 
 fn Model.count(self, ring: Int, standing: Str) -> Int {
@@ -152,8 +181,7 @@ pub fn Model.hold(self) -> Text {
 }
 
 pub fn Model.promote(edit self) {
-  for name in @machines.keys() {
-    edit machine = @machines[name]
+  for edit machine in @machines {
     if machine.counts_in is none and machine.ring is some(ring) and @passed <= ring < @most_passed {
       machine.counts_in = ring
     }
@@ -177,7 +205,7 @@ pub fn Model.wait(edit self, minutes: Int) {
 
 // Returns what the host's agent should be told to do, or "" for nothing.
 pub fn Model.action(self, name: Str) -> Text {
-  machine = @machines[name]
+  machine = @machines[@find(name)]
   is_open = machine.ring is some(ring) and ring <= @passed and (machine.counts_in else 0) <= @passed
   if @status != "running" or not is_open { return "" }
   if machine.is_rebuilt { return "install" }
