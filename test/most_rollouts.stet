@@ -1,5 +1,5 @@
-// Enrolls a host in the built server while it has as many rollouts, and as many rings, as it
-// allows, and then ends the tokens that have the most saved under them.
+// Enrolls and renames a host in the built server while it has as many rollouts, and as many rings,
+// as it allows, and then ends the tokens that have the most saved under them.
 import client
 import exec
 import tasks
@@ -16,7 +16,10 @@ fn main() {
     _ = tasks.map_index(5_000, 8, i => service.roll_out(manager, "KB{i}"))
 
     check(count_offers(agents[1]) == 0, "the second ring is offered nothing")
-    check(count_offers(enroll("newcomer", rings[0])) > 100, "a new host is offered the patches")
+    newcomer = enroll("unnamed", rings[0])
+    check(count_offers(newcomer) > 100, "a new host is offered the patches")
+    service.rename("unnamed", "newcomer")
+    check(count_offers(newcomer) > 100, "it still is once it's renamed")
 
     admin = service.admin()
     _ = admin.request("/hosts/newcomer/token", web.Request { method: "POST" })

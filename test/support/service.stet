@@ -45,6 +45,11 @@ pub fn enroll(name: Str, ring: Str) -> Text {
   admin().post_json<Issued>("/hosts", body).token
 }
 
+pub fn rename(name: Str, new_name: Str) {
+  body = json.object().put("name", new_name).finish()
+  _ = admin().request("/hosts/{name}/name", web.Request { method: "PUT", body: :json(body) })
+}
+
 pub fn add_manager() -> web.Client {
   body = json.object().put("name", "rita").put("role", "release_manager").finish()
 
