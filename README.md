@@ -16,6 +16,8 @@ An HTTP service that moves software patches through rings, which are widening gr
   never undoes a pass.
 - **A host counts in one ring,** for good. One that's set up in a ring that has passed counts once
   it's moved to a ring that hasn't, and its report goes with it.
+- **A renamed host is the same host,** with its ring, its token and its reports, so its agent
+  carries on. If it takes the name of a removed host that still counts, the results have both.
 - **A host is asked to `confirm`** its success while the patch is in its ring, and after that until
   it has finished its soak.
 - **A rollout halts** when any ring has more new failures than its `max_failures`. Those are the
@@ -69,6 +71,7 @@ Send a token as `authorization: Bearer TOKEN`. A new token is shown once, and on
 |-|-|-|
 | Administrator | `PUT /rings` | `rings`, in order, each with `name`, `soak_seconds`, `quota_percent` and optionally `stale_after_seconds` and `max_failures` (0 to 50,000) |
 | | `POST /hosts` | `name`, `ring`. Gives the agent's `token` |
+| | `PUT /hosts/:name/name` | `name`, the new one, which gets 409 with `name_taken` if another host has it. Gives the `name` and `ring` |
 | | `PUT /hosts/:name/ring` | `ring` |
 | | `POST /hosts/:name/token` | Gives a new `token`, and ends the old one |
 | | `POST /people` | `name`, and `role`, which is `release_manager` or `auditor`. Gives a `token` |
@@ -117,6 +120,8 @@ an earlier release saved.
   backdated. None is saved after a withdrawal, and no first one before the host's ring has opened.
 - Each enrollment gets a new number, each report has its host's, and a soak never carries on from a
   report that has another. If both were saved before there were numbers, their dates decide.
+- A change that gives an enrolled host another name changes no token, ring, enrollment, report or
+  rollout, nor where any host counts.
 - A failure that leaves a passed ring short of finished soaks takes the patch back to that ring, in
   the same change, and nothing else takes a patch back.
 - A report that leaves a ring over its limit halts the rollout in the same change. No patch
@@ -169,14 +174,16 @@ send or save its answer, is only tested.
   patch through, nor does one that hasn't been heard from since its soak time ended.
 
 **Checked before each change is saved, and tested:** which role may change what, and so that only
-a release manager resumes a rollout or accepts a failure, that a patch never changes, and that each
-host is in a ring.
+an administrator renames a host, and only a release manager resumes a rollout or accepts a failure,
+that a patch never changes, and that each host is in a ring and has a name that no other enrolled
+host has.
 
 **Only tested:** signing in, who may read what, that a scheduled review is run, that a valid start,
-enrollment, pause, resumption or withdrawal is accepted, that a success doesn't avert a halt that's
-on its way, that a review halts for a failure that it counts, that a token can be ended, that a host
-which is enrolled again is offered each patch again, how a detail is cut, that its length changes
-nothing else, and what the routes show of the saved data, with or without a filter. The tests
-compare the server with a plain model, run it through races, crashes and disk faults, open data that
-the first release saved, and take the built program to 50,000 hosts, even if they all fail, and to
-5,000 rollouts. slow/ has scripts that are run by hand.
+enrollment, rename, pause, resumption or withdrawal is accepted, that a success doesn't avert a halt
+that's on its way, that a review halts for a failure that it counts, that a token can be ended, that
+a host which is enrolled again is offered each patch again, which host a name leads to, that a
+renamed host's agent carries on, that a refused rename changes nothing, how a detail is cut, that
+its length changes nothing else, and what the routes show of the saved data, with or without a
+filter. The tests compare the server with a plain model, run it through races, crashes and disk
+faults, open data that the first release saved, and take the built program to 50,000 hosts, even if
+they all fail or are all renamed, and to 5,000 rollouts. slow/ has scripts that are run by hand.
