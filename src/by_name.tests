@@ -52,3 +52,21 @@ test "anything but a cursor from the same list gets the first page" {
   other = read_page(state, "", 1, id: "r2").next else panic("there are more")
   for from in [other[..], "!", "bgHQ32ErMQ"] { expect read_page(state, from, 1).items[0].0 == "a" }
 }
+
+test "a made-up cursor may have any name and rank, even a name that's too long for a key" (
+  name: Text,
+  rank: Int,
+  is_long: Bool,
+) {
+  var state = State {}
+  for host in pool { state.seats.put(("r", host), Seat { counts_in: 0 }) }
+  state.give_name("a", "z")
+  cursor = Cursor {
+    list: "r",
+    name: "y{name}" + "x".repeat(if is_long { 40_000 } else { 0 }),
+    rank,
+  }
+
+  expect read_page(state, codec.base64_url(json.encode(cursor)), 3).items.map(item => copy item.0)
+    == ["z"]
+}

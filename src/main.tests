@@ -2223,6 +2223,13 @@ test "a patch can be paused or withdrawn when the disk is full" {
   })
 }
 
+test "a rename is refused when the disk is full" {
+  with_hosts_to_rename(_ => {
+    fill_disk()
+    expect rename_host("a1", "b".repeat(253)).status() == 507 and enrolled() == ["a1", "a2", "f1"]
+  })
+}
+
 // ## Ending a token
 
 type Ending = remove_person | remove_host | replace_token
