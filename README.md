@@ -108,39 +108,43 @@ A refusal is `{"error": CODE, "message": …}`.
 The proofs assume that the store works as it says. They're about each new change, and not about what
 an earlier release saved.
 
+Quotas, late failures and limits go by the hosts that count in a ring. A new host in a ring that
+has passed doesn't count there while that pass stands. If a host that counts is removed, or enrolled
+again, its last report stands until it makes another.
+
+Two jobs run in the background. A *review* advances a patch, or records why it's held. A *recount*
+counts the hosts that joined a ring late, and checks the limits.
+
 **Proved for every route and job, and checked again before each change is saved:**
 
-- A patch advances one ring at a time, only while it's running, and only if the quota of the hosts
-  counted in that ring have a fresh success that arrived at least the soak time after their first,
-  with no failure in between.
+- A patch advances one ring at a time, only while it's running, and only if that ring's quota of
+  hosts have finished their soak, and haven't failed or gone stale since.
 - A rollout starts with the rings as they're arranged. Its soak times, quotas and limits never
   change, and a host that's counted in a ring never stops counting there. A withdrawn rollout never
   moves or resumes.
 - A host's report is changed only by a request that's signed in as that host's agent, and is never
-  backdated. None is saved after a withdrawal, and no first one before the host's ring has opened.
-- Each enrollment gets a new number, each report has its host's, and a soak never carries on from a
-  report that has another. If both were saved before there were numbers, their dates decide.
-- A change that gives an enrolled host another name changes no token, ring, enrollment, report or
-  rollout, nor where any host counts.
+  backdated. None is saved after a withdrawal. A first report waits for the ring that the host
+  counts in to open, or for the one that it's in if it counts nowhere.
+- When a host has been enrolled again, its next success starts a new soak.
+- Saving a host's new name changes no host's token, ring or reports, nor where any host counts, nor
+  any rollout.
 - A failure that leaves a passed ring short of finished soaks takes the patch back to that ring, in
   the same change, and nothing else takes a patch back.
-- A report that leaves a ring over its limit halts the rollout in the same change. No patch
-  advances, and no rollout resumes, while a ring is left over its limit. A recount doesn't end with
-  one over unless the rollout is halted or withdrawn.
-- Only a resumption accepts failures. An accepted failure stays so while the same enrollment repeats
-  it, and any other that's reported is new. Neither counts as a success in the rules above.
+- A report after which a ring is found to be over its limit halts the rollout in the same change,
+  and so does a recount. No patch advances, and no rollout resumes, while one is found to be over.
+- Only a resumption accepts failures. A failure stays accepted until its host succeeds, or is
+  enrolled again and reports. An accepted failure never counts as a success.
 - Each start, advance, fall back, halt, pause, resumption and withdrawal adds an entry of that kind
   to the history, and no entry is ever changed or removed.
-- Each entry is about a step that has just been taken, and has its time. It names the person who
-  took it, or has the ring's terms with the figures and the reason that its hosts' reports gave
-  then. A fall back's names the host that failed. A halt's has a ring that was over its limit, and
-  an acceptance's has the number of new failures that there were.
+- Each entry is about a step that has just been taken, and has its time. If a person took the step,
+  it names them. An advance or a hold has the ring's terms and its tally at that time, and a hold
+  has the reason that this tally gives. A fall back names the host that failed, a halt has a ring
+  that was over its limit, and an acceptance has the number of new failures.
 
-A late failure, a limit, and the figures in their entries go by counts of indexes on disk. It's
-proved that one lists a host as finished just when it has finished its soak, so a host that fell
-silent before then isn't, and that another lists just the counted hosts that have failed. **That the
-counts read the right part of an index is only tested, and so is the search for the earliest ring
-that's over its limit,** which the rules share with the code.
+**Finding a ring that's over its limit is only tested. So is counting the hosts for a late failure
+or a limit,** which gives the figures in their entries too. The checks above find and count in the
+same way as the code, so they wouldn't catch a mistake there. What's proved is that the lists which
+are counted have just the hosts that have finished their soak, and just those that have failed.
 
 **Proved for every route and job, and not checked as it runs:**
 
@@ -151,39 +155,54 @@ that's over its limit,** which the rules share with the code.
 - A patch never leaves a ring while a host that's in it counts nowhere, whatever an earlier release
   saved. Each fall back schedules a recount, which ends only when no ring that has to pass again has
   such a host.
-- A start, a resumption, an advance, a fall back, a report from the open ring, and a newcomer there
-  that brings a report or could change the reason for a hold each schedule a review of a running
-  rollout that isn't complete, within the delay that NOTES.md gives. No request puts one off or
-  cancels it.
-- A host that's enrolled or moved, and so brings a failure to a ring that has a limit, schedules a
-  recount within that delay.
+- While a rollout is running and isn't complete, a review is scheduled by its start, a resumption,
+  an advance, a fall back, and each report from the open ring.
+- When an enrollment or a move makes a host count in the open ring, a recount is scheduled if the
+  host brings a report or could change the reason for a hold. In any ring that has a limit, one is
+  scheduled if it brings a failure.
+- Those jobs are scheduled within the delay that NOTES.md gives, and no request puts one off or
+  cancels it. That they run on time isn't proved, and they can be seconds late when hundreds come
+  due together.
 
 **Proved of the function that decides it.** That the routes and jobs pass it the right things, and
 send or save its answer, is only tested.
 
 - An offer is made only while the rollout is running, and both the ring that the host is in and any
   that it counts in are open. It has that rollout's patch and artifact. Once that's allowed, a host
-  is told to `install`, `retry` or `confirm` just as the top of this page says.
+  is told to `install` until it reports, to `retry` after a failure, and to `confirm` as the top of
+  this page says.
 - Until a withdrawal, an enrolled host's report is saved, with its outcome and what was kept of its
   detail, whenever its ring has opened or it has reported before. A repeated success carries on its
-  soak.
+  soak. The refusals under "Writing an agent" still apply.
 - A review that doesn't halt the rollout advances the patch whenever the quota and the soak time are
   met, and otherwise gives an entry whenever the reason for the hold is new. It schedules the next
   review for when a host's standing will change.
-- A tally has each of the ring's hosts in one count, by its standing. A silent host never helps a
-  patch through, nor does one that hasn't been heard from since its soak time ended.
+- A tally has each of the ring's hosts in one count, by its standing. A host that has never reported
+  doesn't help a patch through, nor does one that hasn't been heard from since its soak time ended.
 
-**Checked before each change is saved, and tested:** which role may change what, and so that only
-an administrator renames a host, and only a release manager resumes a rollout or accepts a failure,
-that a patch never changes, and that each host is in a ring and has a name that no other enrolled
-host has.
+**Checked before each change is saved, and tested:**
 
-**Only tested:** signing in, who may read what, that a scheduled review is run, that a valid start,
-enrollment, rename, pause, resumption or withdrawal is accepted, that a success doesn't avert a halt
-that's on its way, that a review halts for a failure that it counts, that a token can be ended, that
-a host which is enrolled again is offered each patch again, which host a name leads to, that a
-renamed host's agent carries on, that a refused rename changes nothing, how a detail is cut, that
-its length changes nothing else, and what the routes show of the saved data, with or without a
-filter. The tests compare the server with a plain model, run it through races, crashes and disk
-faults, open data that the first release saved, and take the built program to 50,000 hosts, even if
-they all fail or are all renamed, and to 5,000 rollouts. slow/ has scripts that are run by hand.
+- Only an administrator changes the rings, hosts, hosts' names and people.
+- Only a release manager adds a patch, accepts a failure, or starts, pauses, resumes or withdraws a
+  rollout. A patch never changes.
+- Each host is in a ring, and has a name that no other enrolled host has.
+
+**Only tested:**
+
+- Signing in, who may read what, and that a token can be ended.
+- That a valid start, enrollment, rename, pause, resumption or withdrawal is accepted.
+- That a resumption accepts failures only when it's asked to, and that the history has the `reason`
+  that a release manager gave.
+- That a scheduled review or recount is run, that a recount goes on to review the rollout, that a
+  review halts for a failure that it counts, and that a success doesn't avert a halt that's on its
+  way.
+- Which host a name leads to, and which name a host is shown by. So it's only tested that a host
+  which is enrolled again counts once, and is offered each patch again.
+- That a renamed host's agent carries on, and that a refused rename changes nothing.
+- How a detail is cut, and that its length changes nothing else.
+- What the routes show of the saved data, with or without a filter.
+
+The tests compare the server with a plain model, run it through races, crashes and disk faults, and
+open data that the first release saved. They take the built program to 50,000 hosts, even if they
+all fail or are all renamed, and separately to 5,000 rollouts. slow/ has scripts that are run by
+hand.
