@@ -72,3 +72,73 @@ quotas 100 unless one is given.
 8. **Should the history tell apart those who had one name?** After a1 took a patch back, it was
    renamed to b1 and f1 to a1. The `fell_back` entry then seemed to blame a host that had never
    reported. Two people who were each `rita` in turn are both `person:rita`.
+
+## 2027-01-07, second review, at 85e6a55
+
+The code is the same as above, so those bugs and questions stand. I found two more bugs, and that
+the second one above can last longer than it says. None loses data or moves a patch early.
+
+### What I tried
+
+All of it was against a release build, on four cores. A tracer shifted the server's clock, and
+capped the size of its data, so the full disk wasn't a real one.
+
+- 16 random runs of 400 steps, against a model with soaks, stale reports, clocks that jump forward,
+  and rings that are rearranged midway. They all agreed. With jumps back as well, 17 of 24 runs met
+  bug 2. I ran 16 of the 24 again without comparing the history's holds, and the rest agreed.
+- A full disk. Reports and renames got 507, while 300 pauses, 290 withdrawals and 5,000 new tokens
+  went through. The server restarted there, and the patch went on once there was room.
+- Data from acc18b8, 709b547 and 1e6e24c, each killed with 20,000 hosts and 25 rollouts. It read the
+  same after the upgrade, and a late failure and an acceptance had the right figures. Each older
+  release then refused to open it.
+- Pauses and failures during over 1,000 reports a second, with 50,000 hosts and 300 rollouts. Each
+  was answered within 0.4 s.
+- 200,000 hosts that were renamed and removed, and 20,000 bad tokens from the agents' address.
+- A rollout with 595,000 hosts counted. It can't be shown, as above, but it still advanced.
+
+### Bugs
+
+**1. Every withdrawn rollout slows every agent's poll, for good.**
+
+- Input: start and withdraw 4,000 rollouts while the fleet has two hosts. Grow it to 50,000, start
+  one rollout, and have each agent call `GET /agent/offers` once, 48 at a time. A withdrawal is the
+  only way to retire a patch, so 15 patches a week get there in five years.
+- Right: about the 2 s that it takes without those rollouts, since none can ever be offered.
+  NOTES.md limits only the rollouts that aren't withdrawn, so their number only grows.
+- Seen: 162 s, so the server can't keep up with that fleet polling every two minutes. With 90,000
+  withdrawn rollouts and just 21 hosts, one poll took 0.55 s to say that there was nothing to
+  install. Of 400 polls, 48 at a time, 59 then got 429, 503 or 504.
+
+**2. After the clock is set back, a patch that has met its quota can stay held.** The next report
+from the open ring mends it.
+
+- Input: a1 in `test`, with a soak of 2 and a quota of 100, and f1 in `fleet`. a1 succeeds, the
+  rollout is paused, and a1 succeeds again 3 s later. The clock jumps two days forward, the rollout
+  is resumed, and 2 s later the clock is put right.
+- Right: the patch advances, since its soak time and quota are met, and NOTES.md allows it to be
+  only a little late.
+- Seen: `GET /rollouts/:id` had `test` open, with 1 of 1 `soaked` and no hold. The history ended
+  with a hold for `awaiting_reports`, and f1 was offered nothing. The patch was still held 30 s
+  later, and after a restart. In the random runs too, the history went on giving `awaiting_reports`
+  after a jump back, when the reason had become `soaking`.
+
+**More on the first review's bug 2: promotions can be over a minute late.**
+
+- Input: one host in `test`, with a soak of 0, and 49,999 in `fleet`. Start 300 rollouts, and wait
+  40 s. The first host then reports success on 299 of them, and the server has no other work.
+- Right: each advances within 10 s of its report.
+- Seen: the last advanced 94 s after its report.
+
+### For the owner to decide
+
+I saw each of these. The numbers go on from the first review's.
+
+9. **Should a ring's `stale_after_seconds` be allowed to be shorter than a promotion's delay?** With
+   50,000 hosts and a value of 5, a ring's only host succeeded three times, 15 s apart. Each time
+   the quota showed as met, but the patch never advanced, and the history didn't mention it.
+10. **Should README.md say that the data needs a disk of its own?** NOTES.md says that a pause works
+    on a full disk. When something else took each byte that was freed, as a growing log would, 53
+    pauses worked and the next 147 got 507. Those patches stayed on offer.
+11. **Should a report be refused for a member that the server doesn't know, or a byte order mark?**
+    `{"outcome":"failed","exit_code":3}` got 400, as did a failure that began with a UTF-8 mark,
+    which some Windows tools write. As in question 2, the failure goes unheard.
