@@ -9,7 +9,7 @@ import ./clients {
   add_host, add_patch, add_person, admin, arrange, enroll, move_host, person, rename_host, roll_out,
   server_settings, with_token,
 }
-import ./gate { FreshSeconds, Percent, Ring, SoakSeconds }
+import ./gate { FailureLimit, FreshSeconds, Percent, Ring, SoakSeconds }
 import ./model { Model, ring_names }
 
 with scenarios
@@ -970,6 +970,93 @@ test "a report does the same whatever its detail, and as much of that is kept as
     if padding is :up_to_the_limit {
       expect scene.report_detail(host, outcome, json.quote(sent + "x")) == 413
     }
+  })
+}
+
+// ## Bad text in a detail
+
+// Starts a rollout through "test", which has a1, and "fleet", which has f1. Each has a quota of
+// 100%, and "fleet" has no soak time.
+fn with_two_hosts(
+  test_limit: FailureLimit? = none,
+  fleet_limit: FailureLimit? = none,
+  test_soak: SoakSeconds = 0,
+  steps: fn(Scene),
+) {
+  with_server(() => {
+    rings = [
+      Ring { name: "test", soak_seconds: test_soak, quota_percent: 100, max_failures: test_limit },
+      Ring { name: "fleet", soak_seconds: 0, quota_percent: 100, max_failures: fleet_limit },
+    ]
+
+    expect admin().put("/rings", json.object().put("rings", rings).finish()).status() == 200
+    scene = Scene { manager: person("rita", "release_manager"), agents: Map(), id: "" }
+    steps(scene.with_host("a1", "test").with_host("f1", "fleet").started())
+  })
+}
+
+// Has a1 send these bytes as its report, waits for the review that follows, and returns the status.
+fn Scene.report_bytes(self, body: [u8]) -> Int {
+  reply = @agent("a1").call_with_bytes("PUT", "/agent/reports/{@id}", body)
+  wait(100ms)
+  reply.status()
+}
+
+// Returns a report's body, with these bytes between the quotes of its detail.
+fn with_raw_detail(outcome: Str, detail: [u8]) -> List<u8> {
+  concat([`{"outcome":"`, outcome, `","detail":"`, detail, `"}`])
+}
+
+const latin_1_e: [u8] = [0xE9]
+const replacement = "\u{FFFD}"
+
+test "a late failure with bad text in its detail takes the patch back, and halts it" {
+  detail = each(concat(["caf", latin_1_e]), concat([`caf\udce9`]))
+  with_two_hosts(test_limit: 0, scene => {
+    scene.succeed(["a1"])
+    expect scene.ring() == "fleet"
+    expect scene.report_bytes(with_raw_detail("failed", detail)) == 204
+    events = scene.events()
+    expect events.last_items(2) == ["fell_back", "halted"] and scene.action("f1") == ""
+    expect scene.history().text_at("items.{events.size - 2}.detail") == "caf{replacement}"
+    expect scene.result_of("a1", "report.detail") == "caf{replacement}"
+  })
+}
+
+test "bad text is replaced before a detail is cut, and good text is left alone" {
+  with_two_hosts(scene => {
+    expect scene.report_bytes(with_raw_detail("succeeded", List.filled(600, u8(0xFF)))) == 204
+    expect scene.ring() == "fleet"
+    expect scene.result_of("a1", "report.detail") == replacement.repeat(166)
+
+    for (sent, kept) in [(`\ud83d\ude00`, "\u{1F600}"), (`\\udce9`, `\udce9`)] {
+      expect scene.report_bytes(with_raw_detail("succeeded", sent)) == 204
+      expect scene.result_of("a1", "report.detail") == kept
+    }
+  })
+}
+
+test "a report that's bad in any other way is refused, and changes nothing" {
+  with_two_hosts(test_limit: 0, scene => {
+    scene.succeed(["a1"])
+    before = (scene.show().body, scene.history().body, scene.results("").body)
+    bodies = [
+      concat([`{"outcome":"failed","exit_code":3}`]),
+      concat([`{"outcome":"failed","detail":"\udce9","exit_code":3}`]),
+      concat(["\u{FEFF}", `{"outcome":"failed"}`]),
+      concat(["\u{FEFF}", with_raw_detail("failed", latin_1_e)]),
+      concat([`{"outcome":"failed`, latin_1_e, `"}`]),
+      concat([`{"outcome":"failed\udce9"}`]),
+      concat([`{"outcome":"failed"}`, latin_1_e]),
+      concat([`{"outcome":"failed","outcome":"failed"}`]),
+      concat([`{"outcome":"failed","detail":"\udce9",}`]),
+      concat([`{"outcome":"failed","detail":NaN}`]),
+      concat([`{"outcome":"failed"/* why */}`]),
+      with_raw_detail("failed", "a line\nthat isn't escaped"),
+    ]
+
+    for body in bodies { expect scene.report_bytes(body) == 400 }
+    expect (scene.show().body, scene.history().body, scene.results("").body) == before
   })
 }
 
