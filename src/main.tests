@@ -1036,6 +1036,78 @@ test "bad text is replaced before a detail is cut, and good text is left alone" 
   })
 }
 
+// What a detail can be made of. `cut_char` is the first bytes of a four-byte character, and `high`
+// and `low` are escapes for the halves of a surrogate pair.
+type StrayByte = u8 where it >= 0x80
+type Few = Int where 1 <= it <= 3
+type Half = Int where 0 <= it <= 0x3FF
+type Piece = char(Char) | stray(StrayByte) | cut_char(Few) | high(Half) | low(Half) | backslash_u
+type Pieces = List<Piece> where it.size <= 12
+
+// Returns the pieces as they're written in JSON, and the bytes that they stand for.
+fn spell(pieces: [Piece]) -> (List<u8>, List<u8>) {
+  var sent = List<u8>(), meant = List<u8>()
+  for i, piece in pieces {
+    match piece {
+      :char(char) => {
+        quoted = json.quote("{char}")
+        sent.extend(quoted[1..quoted.size - 1])
+        meant.extend("{char}")
+      }
+      :stray(byte) => {
+        sent.push(byte)
+        meant.push(byte)
+      }
+      :cut_char(size) => {
+        sent.extend("\u{1F600}".bytes[..size])
+        meant.extend("\u{1F600}".bytes[..size])
+      }
+      :high(half) => {
+        sent.extend("\\u{(0xD800 + half).hex(4)}")
+        if pieces.get(i + 1) is not some(:low(_)) { meant.extend(replacement) }
+      }
+      :low(half) => {
+        sent.extend("\\u{(0xDC00 + half).hex(4)}")
+        code = if pieces.get(i - 1) is some(:high(first)) {
+          0x10000 + first * 0x400 + half
+        } else {
+          0xFFFD
+        }
+
+        meant.extend("{Char.of(u32(code)) else panic("a pair is a character")}")
+      }
+      :backslash_u => {
+        sent.extend(`\\udce9`)
+        meant.extend(`\udce9`)
+      }
+    }
+  }
+
+  (sent, meant)
+}
+
+test "a report does the same whatever is wrong with its detail's text, and keeps the rest of that" (
+  pieces: Pieces,
+  padding: Padding,
+  is_success: Bool,
+) {
+  outcome = if is_success { "succeeded" } else { "failed" }
+  (sent, meant) = spell(pieces)
+  (ahead, behind) = match padding {
+    :bare => ("", "")
+    :up_to_the_cut => ("x".repeat(500 - meant.size / 2), "")
+    :up_to_the_limit => ("", "x".repeat(65_536 - with_raw_detail(outcome, sent).size))
+  }
+
+  with_two_hosts(test_limit: 0, scene => {
+    expect scene.report_bytes(with_raw_detail(outcome, concat([ahead, sent, behind]))) == 204
+    expect scene.action("f1") == if is_success { "install" } else { "" }
+    expect scene.status() == if is_success { "running" } else { "halted" }
+    expect scene.result_of("a1", "report.detail")
+      == concat([ahead, meant, behind]).utf8_lossy().first_bytes(500)
+  })
+}
+
 test "a report that's bad in any other way is refused, and changes nothing" {
   with_two_hosts(test_limit: 0, scene => {
     scene.succeed(["a1"])
