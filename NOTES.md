@@ -17,7 +17,8 @@ There are none.
 6. Only administrators arrange rings and hosts, and only release managers start, pause or withdraw
    rollouts.
 7. A host that falls silent before it has finished its soak never keeps a failing patch on offer.
-8. Within the size limit of a request, the length of a `detail` never changes what a report does.
+8. Within the size limit of a request, neither bad text in a `detail` nor its length changes what a
+   report does.
 9. A patch never leaves a ring while a host that's in that ring counts nowhere. A host counts in
    only one ring.
 10. Once the report that puts a ring over its failure limit has been answered, no host is offered

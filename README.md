@@ -96,7 +96,12 @@ A refusal is `{"error": CODE, "message": …}`.
 ## Writing an agent
 
 - **A report's body may have up to 65,536 bytes,** counting JSON's escapes. A larger one gets 413
-  and isn't saved, so shorten an installer's output to fit. Any other bad body gets 400.
+  and isn't saved, so shorten an installer's output to fit.
+- **Bad text in `detail` is replaced.** Bytes that aren't valid UTF-8, and an escape for half a
+  surrogate pair, become U+FFFD before it's cut. Quotes, backslashes and control characters still
+  need JSON's escapes.
+- **Any other bad body gets 400,** and isn't saved, even if it's a failure. That includes one with
+  an unknown member, such as `exit_code`, and one that begins with a byte order mark.
 - **`detail` is cut** to its first 500 bytes, or just under if that would split a character, and
   nothing is added to it. The results and the history show what was kept, so put what matters first.
   A `detail` of `null` is an empty one.
@@ -199,7 +204,7 @@ send or save its answer, is only tested.
 - Which host a name leads to, and which name a host is shown by. So it's only tested that a host
   which is enrolled again counts once, and is offered each patch again.
 - That a renamed host's agent carries on, and that a refused rename changes nothing.
-- How a detail is cut, and that its length changes nothing else.
+- How a detail is mended and cut, and that neither bad text nor its length changes anything else.
 - What the routes show of the saved data, with or without a filter.
 
 The tests compare the server with a plain model, run it through races, crashes and disk faults, and

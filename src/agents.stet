@@ -75,7 +75,24 @@ const report_rate = rate.Rate { name: "reports", n: 600, per: 1m }
 
 data NewReport is Json { outcome: Outcome, detail: Text? = none }
 
-fn report(agent: Agent, request: Request, id: Str, new: NewReport) -> Response {
+// Reads a report whose bytes that aren't UTF-8, and halves of surrogate pairs, have been replaced
+// with U+FFFD. That can only mend a detail, so it's none if anything else is wrong.
+fn read_mended(body: [u8]) -> NewReport? {
+  text = body.utf8_lossy()
+
+  // `make_strict` replaces the halves, but it would drop comments and a byte order mark too.
+  if json.find_error(text, from_request: true) is not none { return none }
+  json.decode_strict<NewReport>(json.make_strict(text, :null)) catch _ { none }
+}
+
+fn report(
+  agent: Agent,
+  request: Request,
+  id: Str,
+  body: http.Body,
+  as_sent: http.Later<NewReport>,
+) -> Response {
+  new = as_sent.read() catch refusal { read_mended(body.bytes) else fail refusal }
   rate.enforce(report_rate, agent.host_id)
   detail = cut_detail(new.detail else "")
 

@@ -1128,6 +1128,8 @@ test "a report that's bad in any other way is refused, and changes nothing" {
     ]
 
     for body in bodies { expect scene.report_bytes(body) == 400 }
+    unknown = scene.agent("a1").call_with_bytes("PUT", "/agent/reports/{scene.id}", bodies[0])
+    expect unknown.text_at("error") == "unknown_name"
     expect (scene.show().body, scene.history().body, scene.results("").body) == before
   })
 }
