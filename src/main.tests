@@ -2107,6 +2107,7 @@ test "a host that the first release saved can be renamed, and keeps its soak" {
 
 type Machine = a | b | c | d | e | f
 type Position = Int where 0 <= it <= 2
+type RingsPassed = Int where 0 <= it <= 3
 type Hours = Int where 1 <= it <= 4
 
 type Step =
@@ -2116,6 +2117,8 @@ type Step =
   | place(Machine, Position)
   // Host f reports from the first ring, and then goes to this one.
   | set_up_and_move(Bool, Position)
+  // Host f goes to this ring, and fails there.
+  | join_and_fail(Position)
   | remove(Machine)
   | rename(Machine, Machine)
   // The second host is removed, and the first is given its name.
@@ -2157,13 +2160,9 @@ fn Scene.follow(edit self, edit plain: Model, step: Step) {
 
       plain.place(host.name, position)
     }
-    :set_up_and_move(is_success, position) => {
-      for part in [Step.place(:f, 0), :report(:f, is_success), :place(:f, position)] {
-        @follow(edit plain, part)
-        wait(1s)
-        plain.promote()
-      }
-    }
+    :set_up_and_move(is_success, position) =>
+      @follow_each(edit plain, [:place(:f, 0), :report(:f, is_success), :place(:f, position)])
+    :join_and_fail(position) => @follow_each(edit plain, [:place(:f, position), :report(:f, false)])
     :remove(host) => if plain.is_enrolled(host.name) {
       expect admin().delete("/hosts/{host.name}").status() == 204
       plain.remove(host.name)
@@ -2195,11 +2194,20 @@ fn Scene.follow(edit self, edit plain: Model, step: Step) {
   }
 }
 
+fn Scene.follow_each(edit self, edit plain: Model, parts: [Step]) {
+  for part in parts {
+    @follow(edit plain, part)
+    wait(1s)
+    plain.promote()
+  }
+}
+
 // An auditor is shown the model's figures, and the history ends with the present reason for a hold.
 fn Scene.expect_same_account(self, plain: Model) {
   shown = @show()
   for ring in 0..ring_names.size {
     expect shown.json_at("rings.{ring}.tally") == plain.tally(ring)
+    expect hosts_in(@results("standing=failed&ring={ring_names[ring]}")) == plain.failed(ring)
     if plain.max_failures is not none {
       expect shown.int_at("rings.{ring}.new_failures") == plain.new_failures(ring)
     }
@@ -2214,7 +2222,7 @@ fn Scene.expect_same_account(self, plain: Model) {
 }
 
 // The first steps take the rollout as far as `head_start`, which chance alone would seldom do.
-fn compare_with_model(max_failures: Int?, head_start: Position, steps: [Step]) {
+fn compare_with_model(max_failures: Int?, head_start: RingsPassed, steps: [Step]) {
   with_server(() => {
     _ = arrange(
       ["test", "pilot", "fleet"],
@@ -2245,7 +2253,7 @@ fn compare_with_model(max_failures: Int?, head_start: Position, steps: [Step]) {
   })
 }
 
-test "the server agrees with a plain model" (head_start: Position, steps: Steps) {
+test "the server agrees with a plain model" (head_start: RingsPassed, steps: Steps) {
   set_time_limit(5m)
   compare_with_model(none, head_start, steps)
 }
@@ -2256,7 +2264,7 @@ type Troubles = List<(Machine, Step)> where it.size <= 12
 
 test "it agrees when the rings have a limit too" (
   limit: Limit,
-  head_start: Position,
+  head_start: RingsPassed,
   troubles: Troubles,
 ) {
   set_time_limit(5m)

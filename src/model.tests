@@ -14,7 +14,8 @@ data Machine {
   ring: Int?,  // none once it's removed
   counts_in: Int? = none,
   has_reported: Bool = false,
-  is_rebuilt: Bool = false,  // since its last report
+  reported_from: Int? = none,  // the ring that it was then in
+  is_rebuilt: Bool = false,    // since its last report
   good_since: Int? = none,
   has_finished: Bool = false,  // its soak, and hasn't failed or begun another since
   heard_at: Int = 0,
@@ -78,6 +79,7 @@ pub fn Model.report(edit self, name: Str, is_success: Bool) -> Int {
   machine.has_finished = is_success and @now >= since + soak_minutes
   machine.heard_at = @now
   machine.has_reported = true
+  machine.reported_from = ring
   if is_success or machine.is_rebuilt { machine.is_accepted = false }
   machine.is_rebuilt = false
   @machines[@find(name)] = machine
@@ -93,8 +95,19 @@ pub fn Model.report(edit self, name: Str, is_success: Bool) -> Int {
   204
 }
 
+fn Model.failures(self, ring: Int) -> List<Machine> {
+  @machines.filter(machine => {
+    machine.has_failed() and (machine.counts_in else machine.reported_from) == some(ring)
+  })
+}
+
+// Returns the hosts whose failures belong to this ring.
+pub fn Model.failed(self, ring: Int) -> List<Text> {
+  @failures(ring).map(machine => copy machine.name).sorted()
+}
+
 pub fn Model.new_failures(self, ring: Int) -> Int {
-  @counted(ring).count(machine => machine.has_failed() and not machine.is_accepted)
+  @failures(ring).count(machine => not machine.is_accepted)
 }
 
 fn Model.is_over_limit(self) -> Bool {
@@ -115,7 +128,7 @@ pub fn Model.resume(edit self) -> Int {
   200
 }
 
-// Resumes the rollout, and returns how many counted hosts' failures that newly accepts.
+// Resumes the rollout, and returns how many failures that newly accepts.
 pub fn Model.accept(edit self) -> Int {
   newly_accepted = [0, 1, 2].sum(ring => @new_failures(ring))
   for edit machine in @machines { machine.is_accepted = machine.has_failed() }
@@ -130,7 +143,10 @@ pub fn Model.accepted(self) -> List<Text> {
 // Returns each host that the results should have, with its standing.
 pub fn Model.standings(self) -> List<Text> {
   @machines.sorted_by(machine => machine.name[..]).filter_map(machine => {
-    if machine.counts_in is not none { return "{machine.name} {@standing(machine)}" }
+    if machine.counts_in is not none or machine.has_failed() {
+      return "{machine.name} {@standing(machine)}"
+    }
+
     if machine.has_reported { "{machine.name} uncounted" } else { none }
   })
 }
