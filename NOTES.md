@@ -2,7 +2,10 @@
 
 ## Open questions
 
-There are none.
+1. Should a ring that was added after a rollout started be able to halt it? Its hosts get the patch
+   once the rollout is complete. A rollout keeps the rings that it started with, so for now their
+   failures have no limit, and `?ring=` gets 400 for that ring. `?standing=failed` finds them, and
+   they're in `accepted_failures`.
 
 ## What must always hold
 
@@ -20,9 +23,9 @@ There are none.
 8. Within the size limit of a request, neither bad text in a `detail` nor its length changes what a
    report does.
 9. A patch never leaves a ring while a host that's in that ring counts nowhere. A host counts in
-   only one ring.
-10. Once the report that puts a ring over its failure limit has been answered, no host is offered
-    that patch until a release manager acts.
+   only one ring, and its failure is counted once.
+10. Once a failure has put a ring over its limit and been answered, nobody is offered that patch
+    until a release manager acts, whether or not that host counts.
 11. No patch advances, and no rollout resumes, while a ring is left over its limit.
 12. Only a release manager accepts a failure, and that never helps a ring to meet its quota.
 13. Only an administrator renames a host, and a rename that's refused changes nothing.
@@ -38,14 +41,19 @@ There are none.
 - Failures hold back later rings. They stop the offers within the ring that's failing only when they
   take it over its `max_failures`.
 - A host that's removed or moved while it's `failed` is still a new failure of the ring that it
-  counts in. So is one that's enrolled again, until it succeeds. Accepting the failure clears it.
-- A host that brings a failure as it begins to count halts the rollout a little late. A success that
-  comes in between doesn't avert the halt, whose entry has the figure from before that success.
-- An acceptance also covers the failures of hosts that don't count yet, which stay accepted when
-  they begin to. Those aren't in `accepted_failures`.
+  counts in, or else last reported from. So is one that's enrolled again, until it succeeds.
+  Accepting the failure clears it.
+- A failure that an earlier release saved, from a host that counts nowhere, is in no ring and has no
+  standing until it's repeated or the host begins to count. An acceptance covers it, but it isn't in
+  `accepted_failures`.
+- A host that brings a failure as it begins to count halts the rollout a little late. A report that
+  comes in between doesn't avert the halt, whose entry may have the figure from before it. But
+  there's no halt if another host has by then begun to count elsewhere, and taken its failure along.
+- An accepted failure stays accepted when it moves to another ring.
 - A host that's enrolled again keeps an accepted failure until its next report.
 - A running rollout can't be resumed, so its failures can be accepted only by pausing it first.
-- An empty `?ring=` or `?standing=` gets 400. A host that counts nowhere matches neither filter.
+- An empty `?ring=` or `?standing=` gets 400. A host that counts nowhere matches neither filter,
+  unless it has failed.
 - A withdrawal doesn't uninstall a patch, which is only no longer offered.
 - A change to the rings doesn't reach a rollout that has started.
 - A host counts in the ring that it was in when the rollout started. One that's enrolled later

@@ -21,8 +21,11 @@ An HTTP service that moves software patches through rings, which are widening gr
 - **A host is asked to `confirm`** its success while the patch is in its ring, and after that until
   it has finished its soak.
 - **A rollout halts** when any ring has more new failures than its `max_failures`. Those are the
-  hosts that count there and are `failed`, less any whose failure has been accepted. A halted
-  rollout is like a paused one, and never resumes by itself.
+  failures that belong to it, less any that have been accepted. A halted rollout is like a paused
+  one, and never resumes by itself.
+- **A failure belongs to one ring,** which is the one that its host counts in. If the host counts
+  nowhere, it's the one that the host was in when it last reported. Such a failure is in no tally,
+  and never takes a patch back. Either kind stands until its host succeeds, even if it's removed.
 - **A resumption is refused** with `over_failure_limit` while a ring is over its limit, unless it
   has `"accept_failures": true`. That accepts every failure that stands, and changes no tally or
   quota. A host's failures are new again once it has succeeded or been enrolled again.
@@ -82,14 +85,15 @@ Send a token as `authorization: Bearer TOKEN`. A new token is shown once, and on
 | Auditor, or either of those | `GET /rings`, `/hosts`, `/patches`, `/rollouts` | |
 | | `GET /rollouts/:id` | Each ring's terms and tally, its `new_failures` if it has a limit, and what the open one is held for |
 | | `GET /rollouts/:id/history` | Each start, hold, advance, fall back, halt, pause, resumption and withdrawal, and why |
-| | `GET /rollouts/:id/results` | Each host's standing and latest report, and `accepted` if that's an accepted failure. Takes `?standing=`, and `?ring=` for the ring that a host counts in |
+| | `GET /rollouts/:id/results` | Each host's standing and latest report, and `accepted` if that's an accepted failure. Takes `?standing=`, and `?ring=` for the ring that a host counts in or that its failure belongs to |
 | Agent | `GET /agent/offers` | Each patch to `install`, to `retry` after a failure, or to `confirm` by reporting again |
 | | `PUT /agent/reports/:id` | `outcome`, which is `succeeded` or `failed`, and optionally `detail`. The id is the offer's `rollout` |
 | Anyone | `GET /healthz` | |
 
 A rollout is `running`, `paused`, `halted` or `withdrawn`. A host's standing is `silent`, `failed`,
-`stale`, `soaking`, `unconfirmed` or `soaked`, and a tally counts each. A ring is held for
-`soaking`, `awaiting_reports` or `too_many_failures`. A list other than the rings is
+`stale`, `soaking`, `unconfirmed` or `soaked`, and a tally counts each. A host that counts nowhere
+has no `counts_in`, and no standing unless it's `failed`. A ring is held for `soaking`,
+`awaiting_reports` or `too_many_failures`. A list other than the rings is
 `{"items": […], "next": …}`, and takes `?limit=` and `?from=`, which is the previous page's `next`.
 A refusal is `{"error": CODE, "message": …}`.
 
@@ -113,8 +117,8 @@ A refusal is `{"error": CODE, "message": …}`.
 The proofs assume that the store works as it says. They're about each new change, and not about what
 an earlier release saved.
 
-Quotas, late failures and limits go by the hosts that count in a ring. A new host in a ring that
-has passed doesn't count there while that pass stands. If a host that counts is removed, or enrolled
+Quotas and late failures go by the hosts that count in a ring. A new host in a ring that has passed
+doesn't count there while that pass stands. If a host that counts is removed, or enrolled
 again, its last report stands until it makes another.
 
 Two jobs run in the background. A *review* advances a patch, or records why it's held. A *recount*
@@ -135,6 +139,8 @@ counts the hosts that joined a ring late, and checks the limits.
   any rollout.
 - A failure that leaves a passed ring short of finished soaks takes the patch back to that ring, in
   the same change, and nothing else takes a patch back.
+- Each failure that's reported belongs to the ring that its host counts in, or else to the one that
+  the host is then in.
 - A report after which a ring is found to be over its limit halts the rollout in the same change,
   and so does a recount. No patch advances, and no rollout resumes, while one is found to be over.
 - Only a resumption accepts failures. A failure stays accepted until its host succeeds, or is
@@ -149,7 +155,7 @@ counts the hosts that joined a ring late, and checks the limits.
 **Finding a ring that's over its limit is only tested. So is counting the hosts for a late failure
 or a limit,** which gives the figures in their entries too. The checks above find and count in the
 same way as the code, so they wouldn't catch a mistake there. What's proved is that the lists which
-are counted have just the hosts that have finished their soak, and just those that have failed.
+are counted have just the hosts that have finished their soak, and just the failures that belong to that ring.
 
 **Proved for every route and job, and not checked as it runs:**
 
@@ -199,7 +205,7 @@ send or save its answer, is only tested.
 - That a resumption accepts failures only when it's asked to, and that the history has the `reason`
   that a release manager gave.
 - That a scheduled review or recount is run, that a recount goes on to review the rollout, that a
-  review halts for a failure that it counts, and that a success doesn't avert a halt that's on its
+  review halts for a failure that it counts, and that a report doesn't avert a halt that's on its
   way.
 - Which host a name leads to, and which name a host is shown by. So it's only tested that a host
   which is enrolled again counts once, and is offered each patch again.

@@ -155,6 +155,17 @@ fn has_quota_of_finished(state: State, id: Str, position: Size, ring: Ring) -> B
 
 // ## Failure limits
 
+// If its host counts nowhere, that's the ring that the host is in as it reports.
+fn is_each_failure_in_a_ring(before: State, after: State) -> Bool {
+  after.seats.all_changes(before.seats, ((id, host_id), was, saved) => {
+    seat = saved else return true
+    if was?.report == seat.report or seat.report?.outcome != some(:failed) { return true }
+    rollout = before.rollouts.get(id) else return false
+    host = before.hosts.get(host_id) else return false
+    seat.fails_in() == some(seat.counts_in else rollout.position_of(host.ring))
+  })
+}
+
 fn is_each_excess_halted(before: State, after: State) -> Bool {
   after.seats.all_changes(before.seats, ((id, _), was, saved) => {
     if was?.report == saved?.report { return true }
@@ -334,7 +345,7 @@ fn is_over_limit(step: OverLimit, before: State, after: State, id: Str, rollout:
       or step.new_failures == before.count_new_failures(id, rollout.round, step.position))
 }
 
-// Returns how many counted hosts' failures a change has accepted, or none if it began no round.
+// Returns how many failures a change has accepted, or none if it began no round.
 fn newly_accepted(before: State, id: Str, later: Rollout) -> Size? {
   round = try before.rollouts.get(id)?.round
   if later.round == round { none } else { before.count_all_new_failures(id, round) }

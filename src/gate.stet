@@ -45,11 +45,13 @@ pub data Report {
   since: Moment,
   enrollment: Int? = none,  // its host's, or none if it was saved before those had numbers
   round: Int = 0,           // its rollout's, when the host began to report this outcome
+  sent_from: Size? = none,  // the position of its host's ring, unless an earlier release saved it
 }
 
 pub Report is Json {
   skip enrollment
   skip round
+  skip sent_from
 }
 
 pub Report is store.Row
@@ -84,6 +86,12 @@ pub fn next_report(
 
 // A host's part in one rollout. `counts_in` is the position of the ring whose quota it's part of.
 pub data Seat { counts_in: Size?, report: Report? = none }
+
+// If the host has failed, returns the position of the ring that its failure belongs to.
+pub fn Seat.fails_in(self) -> Size? {
+  report = try @report
+  if report.outcome is :failed { @counts_in else report.sent_from } else { none }
+}
 
 // A host is `unconfirmed` if its soak time is up, but it hasn't reported since then.
 pub type Standing = silent | failed | stale | soaking | unconfirmed | soaked

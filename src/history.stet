@@ -24,7 +24,7 @@ pub OverLimit is store.Row
 pub type Reason = Text where not it.is_blank() and it.size <= 1_000, "must be 1 to 1,000 bytes"
 
 // Only a resumption that accepted failures has their number. It leaves out those that had been
-// accepted already, and those of hosts that count nowhere.
+// accepted already.
 pub data Decision { by: Text, reason: Reason, accepted_failures: Size? = none }
 
 pub type Event =

@@ -1420,13 +1420,14 @@ test "one failure can take a patch back and then halt it" {
   })
 }
 
-test "a complete rollout is halted by the hosts that count, and a late failure still takes it back" {
+test "a complete rollout can be halted, and a late failure still takes it back" {
   with_limited_pilot(first => {
     first.succeed(["p1", "p2", "p3"])
     first.succeed(["f1"])
     scene = first.with_host("n1", "pilot")
     scene.fail_on(["n1"])
-    expect scene.ring() == "complete" and scene.new_failures() == 0
+    expect scene.ring() == "complete" and scene.new_failures() == 1
+    scene.succeed(["n1"])
 
     scene.fail_on(["p4", "p5"])
     expect scene.status() == "halted" and scene.ring() == "complete"
@@ -1504,8 +1505,10 @@ test "the latecomers that a fall back counts can halt the rollout, which a withd
   verb = each("resume", "pause", "withdraw")
   with_limited_pilot(first => {
     first.succeed(["p1", "p2", "p3"])
-    scene = first.with_host("n1", "pilot").with_host("n2", "pilot")
+    scene = first.with_host("n1", "test").with_host("n2", "test")
     scene.fail_on(["n1", "n2"])
+    for host in ["n1", "n2"] { scene.move(host, "pilot") }
+    expect scene.status() == "running"
     enlarge_fleet()
     _ = scene.report("t1", "failed")
     _ = scene.steer(verb)
@@ -1624,7 +1627,7 @@ test "an acceptance covers every ring, and a host that has yet to count, whateve
     scene = first.with_latecomer("failed")
     scene.fail_on(["f1", "p4", "p5"])
     scenarios.move_clock(each(-1h, 1h))
-    expect scene.accept() == 3 and scene.accepted() == ["f1", "n1", "p4", "p5"]
+    expect scene.accept() == 4 and scene.accepted() == ["f1", "n1", "p4", "p5"]
 
     scenarios.move_clock(-2h)
     scene.fail_on(["p1"])
@@ -1736,6 +1739,24 @@ test "a new host's failure stays in the ring that it last reported from, until i
   })
 }
 
+// n1 leaves its failure in "fleet", which has to pass again, and n2 then brings a second.
+test "a failure that's repeated from another ring doesn't avert a halt that's on its way" {
+  with_two_hosts(fleet_limit: 1, first => {
+    for host in ["a1", "f1"] { first.succeed([host]) }
+    scene = first.with_host("n1", "fleet").with_host("n2", "test")
+    scene.fail_on(["n1", "n2"])
+    _ = arrange(["test", "fleet", "newer"])
+    for host in ["n1", "n2"] { scene.move(host, "newer") }
+    scene.fail_on(["a1"])
+    enlarge_fleet()
+
+    _ = move_host("n2", "fleet")
+    expect scene.status() == "running" and scene.new_failures() == 2
+    scene.fail_on(["n1"])
+    expect scene.status() == "halted" and scene.new_failures() == 1
+  })
+}
+
 test "a failure in a ring that's newer than the rollout is shown and accepted, but has no limit" {
   with_new_hosts(first => {
     _ = arrange(["test", "fleet", "newer"], max_failures: 0)
@@ -1770,11 +1791,14 @@ test "the results can be narrowed to a standing, the ring that a host counts in,
   })
 }
 
-test "a host that counts nowhere is only in the whole list" {
+test "a host that counts nowhere is only in the whole list, unless it has failed" {
+  outcome = each("succeeded", "failed")
   with_limited_pilot(first => {
-    scene = first.with_latecomer("failed")
+    scene = first.with_latecomer(outcome)
     expect hosts_in(scene.results("")).has("n1")
-    expect not hosts_in(scene.results(each("ring=test", "standing=failed"))).has("n1")
+    expect hosts_in(scene.results(each("ring=test", "standing=failed"))).has("n1")
+      == (outcome == "failed")
+    expect not hosts_in(scene.results(each("ring=pilot", "standing=soaked"))).has("n1")
   })
 }
 

@@ -296,8 +296,9 @@ pub fn record(
   found = state.seats.get((id, host_id))
   if not rollout.has_reached(host.ring, found) { fail error.conflict(code: "ring_not_open") }
 
-  // A newcomer's failure may have a halt still to come, which a success mustn't avert.
-  if outcome is :succeeded and state.recounts.has(id) {
+  // A newcomer's failure may have a halt still to come, which mustn't be averted by a success, or
+  // by a failure that moves to another ring.
+  if (outcome is :succeeded or found?.counts_in is none) and state.recounts.has(id) {
     _ = halt_if_over_limit(edit state, id, edit rollout, tx.now)
   }
 
@@ -309,7 +310,8 @@ pub fn record(
     rollout.round
   }
 
-  seat.report = Report { ..latest, enrollment: host.enrollment, round }
+  sent_from = rollout.position_of(host.ring)
+  seat.report = Report { ..latest, enrollment: host.enrollment, round, sent_from }
   state.seats.put((id, host_id), seat)
   if seat.counts_in is some(position) and position < rollout.passed and outcome is :failed {
     ring = rollout.rings[position]

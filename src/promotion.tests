@@ -116,3 +116,17 @@ test "a review that counts a failed host halts the rollout, and doesn't advance 
     and rollout.passed == 0
     and rollout.status is :halted
 }
+
+test "an uncounted failure that an earlier release saved is in no ring until it's repeated" {
+  var state = with_two_rings(0, 100)
+  _ = state.rollouts.update("r", rollout => {
+    (rollout.passed, rollout.rings[0].max_failures) = (1, 0)
+  })
+
+  report = next_report(none, :failed, "", Moment.epoch())
+  state.seats.put(("r", "a"), Seat { counts_in: none, report })
+  expect state.count_all_new_failures("r", 0) == 0
+
+  say(edit state, :a, :failed, Moment.epoch())
+  expect state.rollouts.get("r")?.status == some(:halted)
+}

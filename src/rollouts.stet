@@ -107,7 +107,8 @@ fn list_history(_: Reader, request: Request, id: Str, wanted: Wanted) -> Listing
   })
 }
 
-// A host that counts in no ring has no `standing`. `accepted` is either true or left out.
+// A host that counts in no ring has a `standing` only if it has failed. `accepted` is either true
+// or left out.
 data HostResult is Json {
   host: Text,
   counts_in: Name?,
@@ -116,7 +117,7 @@ data HostResult is Json {
   accepted: Bool?,
 }
 
-// `ring` is the one that a host counts in.
+// `ring` is the one that a host counts in, or else that its failure belongs to.
 data ResultFilter { ring: Text?, standing: Standing? }
 ResultFilter is http.Query { null_is_none = false }
 
@@ -136,9 +137,11 @@ fn list_results(
     }
 
     page_of_seats(state, id, wanted, (host, seat) => {
-      if position_wanted is not none and seat.counts_in != position_wanted { return none }
+      belongs_to = seat.counts_in else seat.fails_in()
+      if position_wanted is not none and belongs_to != position_wanted { return none }
       ring = seat.counts_in.map(position => rollout.rings[position])
-      standing = ring.map(terms => terms.standing(seat, now))
+      standing =
+        ring.map(terms => terms.standing(seat, now)) else belongs_to.map(_ => Standing.failed)
       if only.standing is not none and standing != only.standing { return none }
       accepted = if rollout.has_accepted(seat.report) { some(true) } else { none }
       HostResult { host, counts_in: ring?.name, standing, report: seat.report, accepted }

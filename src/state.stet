@@ -139,18 +139,17 @@ SeatIndexes is store.Indexes<(Text, Text), Seat> {
       @failed.has((id, round, at))
         == (old @failed.has((id, round, at))
           or (id == key.0
-            and seat.counts_in == some(at)
             and seat.report is some(report)
+            and (seat.counts_in else report.sent_from) == some(at)
             and report.outcome is :failed
             and report.round == round))
     }
 
-    position = seat.counts_in else return
-    @counted.add((key.0, position))
+    if seat.counts_in is some(position) { @counted.add((key.0, position)) }
     report = seat.report else return
-    match report.outcome {
-      :succeeded => @succeeded.add((key.0, position, report.lasted().micros()))
-      :failed => @failed.add((key.0, report.round, position))
+    if seat.fails_in() is some(position) { @failed.add((key.0, report.round, position)) }
+    if seat.counts_in is some(position) and report.outcome is :succeeded {
+      @succeeded.add((key.0, position, report.lasted().micros()))
     }
   }
 }
@@ -246,12 +245,12 @@ pub fn State.count_finished(self, id: Str, position: Size, ring: Ring) -> Size {
   successes.from((id, position, least_to_finish(ring))).count()
 }
 
-// Returns how many of the ring's hosts have a failure that began in this round of the rollout.
+// Returns how many of the failures that belong to a ring began in this round of the rollout.
 pub fn State.count_new_failures(self, id: Str, round: Int, position: Size) -> Size {
   Size(@seats.count_by(it => it.failed, (id, round, position)))
 }
 
-// Returns the same for all of its rings together.
+// Returns the same for all rings together, even those that are newer than the rollout.
 pub fn State.count_all_new_failures(self, id: Str, round: Int) -> Size {
   @seats.all_by(it => it.failed).under((id, round)).count()
 }
@@ -373,6 +372,10 @@ pub State is saved_state.Stored {
     kept_judged =
       tx.keeps_rule("a failure that leaves a ring short takes the patch back", is_judged)
     proved require kept_judged
+
+    is_placed = speaker is none or is_each_failure_in_a_ring(before, after)
+    kept_placed = tx.keeps_rule("each failure belongs to a ring", is_placed)
+    proved require kept_placed
 
     is_halted = speaker is none or is_each_excess_halted(before, after)
     kept_halt =

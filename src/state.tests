@@ -295,6 +295,7 @@ type Few = Int where -2 <= it <= 2
 data DrawnSeat {
   id: RolloutId,
   counts_in: Position?,
+  sent_from: Position?,
   outcome: gate.Outcome?,
   seconds: Few,
   micros: Few,
@@ -309,7 +310,13 @@ test "the indexes count what a plain walk of the seats would" (
   var state = State {}
   for i, seat in drawn {
     lasted = 1s * seat.seconds + 1us * seat.micros
-    report = seat.outcome.map(outcome => Report { ..lasting(lasted, outcome), round: seat.round })
+    sent_from = seat.sent_from.map(it => Size(it))
+    report = seat.outcome.map(outcome => Report {
+      ..lasting(lasted, outcome),
+      round: seat.round,
+      sent_from,
+    })
+
     state.seats.put((seat.id.name, "{i}"), Seat {
       counts_in: seat.counts_in.map(it => Size(it)),
       report,
@@ -320,7 +327,7 @@ test "the indexes count what a plain walk of the seats would" (
     failed =
       drawn.filter(seat => seat.id == id and seat.outcome == some(:failed) and seat.round == round)
     expect state.count_all_new_failures(id.name, round)
-      == failed.count(seat => seat.counts_in is not none)
+      == failed.count(seat => (seat.counts_in else seat.sent_from) is not none)
     for position in 0..=2 {
       counted = drawn.filter(seat => seat.id == id and seat.counts_in == some(position))
       finished = counted.count(seat => {
@@ -329,7 +336,7 @@ test "the indexes count what a plain walk of the seats would" (
 
       expect state.count_hosts(id.name, position) == counted.size
       expect state.count_new_failures(id.name, round, position)
-        == failed.count(seat => seat.counts_in == some(position))
+        == failed.count(seat => (seat.counts_in else seat.sent_from) == some(position))
       expect state.count_finished(id.name, position, Ring { ..test_ring, soak_seconds: soak })
         == finished
     }
@@ -505,6 +512,18 @@ fn halt(edit state: State, new_failures: Size) {
   take_step(edit state, :halted(OverLimit { ring: limited_ring, new_failures }), rollout => {
     rollout.status = :halted
   })
+}
+
+test "a failure from a host that counts nowhere belongs to the ring that the host is in" {
+  sent_from = each(none, some(Size(0)), some(Size(1)))
+  var before = with_a_rollout()
+  before.seats.remove(("r", "a"))
+  report = Report { ..lasting(0s, :failed), sent_from }
+  broken = broken_rule(before, :agent, by: "host:a", state => {
+    state.seats.put(("r", "a"), Seat { counts_in: none, report })
+  })
+
+  expect broken == if sent_from == some(0) { "" } else { "each failure belongs to a ring" }
 }
 
 test "a report that leaves a ring over its limit halts the rollout" {
