@@ -39,6 +39,9 @@ spec fn may_offer(state: State, host_id: HostId, id: Str, rollout: Rollout) -> B
 }
 
 fn offer(state: State, host_id: HostId, id: Str, rollout: Rollout) -> Offer? {
+  // Nothing limits how many rollouts are withdrawn, so a poll mustn't even look at those.
+  require rollout.status is not :withdrawn
+
   claim if result is some(made) {
     may_offer(state, host_id, id, rollout)
       and made.rollout == id
