@@ -215,5 +215,5 @@ send or save its answer, is only tested.
 
 The tests compare the server with a plain model, run it through races, crashes and disk faults, and
 open data that the first release saved. They take the built program to 50,000 hosts, even if they
-all fail or are all renamed, and separately to 5,000 rollouts. slow/ has scripts that are run by
-hand.
+all fail or are all renamed, and separately to 5,000 rollouts. They time those hosts' polls after
+4,000 withdrawals. slow/ has scripts that are run by hand.

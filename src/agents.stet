@@ -27,7 +27,8 @@ data Offer is Json {
 
 fn list_offers(agent: Agent, request: Request, wanted: Wanted) -> Listing<Offer> {
   database.read(request, state => {
-    Listing(state.rollouts.all().page(wanted.from, wanted.limit, (id, rollout) => {
+    running = state.rollouts.all_by(it => it.running_id)
+    Listing(running.page(wanted.from, wanted.limit, (id, rollout) => {
       offer(state, agent.host_id, id, rollout)
     }))
   })

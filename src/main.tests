@@ -424,6 +424,21 @@ test "a withdrawal is final, and a new rollout of the patch starts from nothing"
   })
 }
 
+test "offers come a page at a time, oldest first, and only from the rollouts that are running" {
+  with_rollout(first => {
+    scenes = List.filled_by(5, i => Scene { ..first, id: roll_out(first.manager, "KB{i + 2}") })
+    for (i, verb) in [(0, "withdraw"), (1, "pause"), (2, "pause"), (2, "resume"), (4, "withdraw")] {
+      expect scenes[i].steer(verb).status() == 200
+    }
+
+    page = first.agent("t1").get("/agent/offers?limit=2")
+    last = first.agent("t1").get("/agent/offers?limit=2&from={page.text_at("next")}")
+    expect page.text_at("items.0.patch") == "KB1" and page.text_at("items.1.patch") == "KB4"
+    expect last.int_at("items.size") == 1 and last.text_at("items.0.patch") == "KB5"
+    expect last.json_at("next") == "null"
+  })
+}
+
 test "only a release manager steers a rollout, and has to say why" {
   with_rollout(scene => {
     callers = [admin(), person("aud", "auditor"), scene.agent("t1")]

@@ -89,18 +89,20 @@ pub data Patch { artifact: Artifact }
 // A rollout is live until it's withdrawn, and a patch has at most one such.
 pub data RolloutIndexes {
   live_patch: store.Index<Text>,
+  running_id: store.Index<Text>,
   unpassed_ring: store.Index<Text>,
   review_at: store.Due,
 }
 
 RolloutIndexes is store.Indexes<Text, Rollout> {
-  fn add_keys(edit self, _id: Text, rollout: Rollout) {
+  fn add_keys(edit self, id: Text, rollout: Rollout) {
     claim every name: Text {
       @unpassed_ring.has(name) == (old @unpassed_ring.has(name) or has_yet_to_pass(rollout, name))
     }
 
     if rollout.status is :withdrawn { return }
     @live_patch.add_unique(rollout.patch)
+    if rollout.status is :running { @running_id.add(id) }
     for ring in rollout.rings[rollout.passed..] { @unpassed_ring.add(ring.name) }
     if rollout.may_advance() { @review_at.add(rollout.review_at) }
   }
