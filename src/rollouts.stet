@@ -12,7 +12,7 @@ import ./names { Name }
 import ./paging { Listing, Wanted }
 import ./progress { Rollout, Status }
 import ./promotion { Command }
-import ./state { database }
+import ./state { database, State }
 
 pub fn add_routes(edit router: http.Router<Text>) {
   router.read("GET /rollouts", list)
@@ -63,35 +63,31 @@ data RolloutView is Json { summary: format.Flat<Summary>, rings: List<RingView> 
 
 fn show(_: Reader, request: Request, id: Str) -> RolloutView {
   now = Clock.now()
-  database.read(request, state => {
-    rollout = error.found(state.rollouts.get(id))
-    seats = state.seats_of(id)
-    rings = List.filled_by(rollout.rings.size, position => {
-      terms = rollout.rings[position]
-      tally = terms.tally(position, seats, now)
-      new_failures =
-        terms.max_failures.map(_ => state.count_new_failures(id, rollout.round, position))
-      if position == rollout.passed {
-        RingView {
-          terms: format.Flat(terms),
-          state: :open,
-          hold: tally.hold(),
-          tally,
-          new_failures,
-        }
-      } else {
-        RingView {
-          terms: format.Flat(terms),
-          state: if position < rollout.passed { :passed } else { :closed },
-          hold: none,
-          tally,
-          new_failures,
-        }
-      }
-    })
+  database.read(request, state => view(state, id, now))
+}
 
-    RolloutView { summary: format.Flat(summarize(id, rollout)), rings }
+fn view(state: State, id: Str, now: Moment) -> RolloutView {
+  rollout = error.found(state.rollouts.get(id))
+  seats = state.seats_of(id)
+  rings = List.filled_by(rollout.rings.size, position => {
+    terms = rollout.rings[position]
+    tally = terms.tally(position, seats, now)
+    new_failures =
+      terms.max_failures.map(_ => state.count_new_failures(id, rollout.round, position))
+    if position == rollout.passed {
+      RingView { terms: format.Flat(terms), state: :open, hold: tally.hold(), tally, new_failures }
+    } else {
+      RingView {
+        terms: format.Flat(terms),
+        state: if position < rollout.passed { :passed } else { :closed },
+        hold: none,
+        tally,
+        new_failures,
+      }
+    }
   })
+
+  RolloutView { summary: format.Flat(summarize(id, rollout)), rings }
 }
 
 data EntryView is Json { at: Moment, event: format.Flat<Event> }
