@@ -46,6 +46,10 @@ HTTP, so put it behind a proxy that has TLS, and list its names in `HOSTS`.
   early.
 - **The data only grows.** No rollout, result or history is ever removed, so watch the free space.
   On a full disk, reports get 507, so failures can't halt a rollout.
+- **A rollout slows as it counts more hosts,** and those that were removed stay counted. Showing it
+  takes about a second for each million, and so does a review, while other changes wait. Time is
+  the only limit: a request gets 30 seconds, and may get 429 if many long ones are under way. So
+  replace a rollout that has come to count several million.
 
 This takes a patch through a ring of one host:
 

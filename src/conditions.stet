@@ -58,8 +58,7 @@ fn is_each_advance_earned(before: State, after: State, now: Moment) -> Bool {
     later = saved else return true
     earlier = was else return later.passed == 0
     later.passed <= earlier.passed
-      or (later.passed == earlier.passed + 1
-        and earlier.has_earned_advance(after.seats_of(id), now))
+      or (later.passed == earlier.passed + 1 and after.has_earned_advance(id, earlier, now))
   })
 }
 
@@ -305,8 +304,8 @@ fn has_true_facts(entry: Entry, state: State, id: Str, rollout: Rollout, user_id
     :started(step) => step.by == user_id
     :paused(step) | :resumed(step) | :withdrawn(step) => step.by == user_id
     :advanced(step) =>
-      step.tally == step.ring.tally(rollout.passed - 1, state.seats_of(id), entry.at)
-    :held(step) => step.tally == step.ring.tally(rollout.passed, state.seats_of(id), entry.at)
+      step.tally == state.survey(id, rollout.rings, entry.at)[rollout.passed - 1].tally
+    :held(step) => step.tally == state.survey(id, rollout.rings, entry.at)[rollout.passed].tally
       and step.tally.hold() == some(step.because)
     :halted(_) => true  // That's left to `is_each_failure_count_true`.
     :fell_back(step) => host_of(user_id) is some(host_id)

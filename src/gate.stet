@@ -169,33 +169,103 @@ pub data Tally is Json {
   silent: Size,
 }
 
-// Counts this ring's hosts, among all of a rollout's seats.
-pub fn Ring.tally(self, position: Size, seats: [Seat], now: Moment) -> Tally {
-  claim (result.soaked >= result.needed) == has_passed(self, position, seats, now)
-  claim is_tally_of(result, self, position, seats, now)
-  claim result.hosts
-    == result.soaked
-      + result.soaking
-      + result.unconfirmed
-      + result.stale
-      + result.failed
-      + result.silent
+// How a ring stands at one moment. `next_change` is the earliest of its hosts'.
+pub data Survey { tally: Tally, next_change: Moment? = none }
 
-  hosts = seats.count(seat => seat.counts_in == some(position))
-  Tally {
-    hosts,
-    needed: @needed(hosts),
-    soaked: @count(position, seats, now, :soaked),
-    soaking: @count(position, seats, now, :soaking),
-    unconfirmed: @count(position, seats, now, :unconfirmed),
-    stale: @count(position, seats, now, :stale),
-    failed: @count(position, seats, now, :failed),
-    silent: @count(position, seats, now, :silent),
+pub fn Ring.empty_survey(self) -> Survey {
+  claim every position: Size, now: Moment { is_survey_of(result, self, position, [], now) }
+
+  Survey {
+    tally: Tally {
+      hosts: 0,
+      needed: @needed(0),
+      soaked: 0,
+      soaking: 0,
+      stale: 0,
+      failed: 0,
+      silent: 0,
+    },
   }
 }
 
-fn Ring.count(self, position: Size, seats: [Seat], now: Moment, standing: Standing) -> Size {
-  seats.count(seat => seat.counts_in == some(position) and @standing(seat, now) == standing)
+// Adds a host to the survey of the ring that it counts in, if any.
+pub fn add_seat(edit surveys: [Survey], rings: [Ring], seat: Seat, now: Moment) {
+  claim every earlier: List<Seat> {
+    if are_surveys_of(old surveys, rings, earlier, now) {
+      are_surveys_of(surveys, rings, earlier + [seat], now)
+    }
+  }
+
+  position = seat.counts_in else return
+  surveys[position].add(rings[position], seat, now)
+}
+
+fn Survey.add(edit self, ring: Ring, seat: Seat, now: Moment) {
+  claim every position: Size, earlier: List<Seat> {
+    if seat.counts_in == some(position) and is_survey_of(old self, ring, position, earlier, now) {
+      is_survey_of(self, ring, position, earlier + [seat], now)
+    }
+  }
+
+  @tally.hosts += 1
+  @tally.needed = ring.needed(@tally.hosts)
+  match ring.standing(seat, now) {
+    :soaked => @tally.soaked += 1
+    :soaking => @tally.soaking += 1
+    :unconfirmed => @tally.unconfirmed += 1
+    :stale => @tally.stale += 1
+    :failed => @tally.failed += 1
+    :silent => @tally.silent += 1
+  }
+
+  change = ring.next_change(seat, now) else return
+  @next_change = min(@next_change else change, change)
+}
+
+// It's the survey of the ring at this position, among all of a rollout's seats.
+spec fn is_survey_of(
+  survey: Survey,
+  ring: Ring,
+  position: Size,
+  seats: [Seat],
+  now: Moment,
+) -> Bool {
+  opaque
+  tally = survey.tally
+  is_tally_of(tally, ring, position, seats, now)
+    and tally.hosts
+      == tally.soaked
+        + tally.soaking
+        + tally.unconfirmed
+        + tally.stale
+        + tally.failed
+        + tally.silent
+    and every seat in seats {
+      if seat.counts_in == some(position) and ring.next_change(seat, now) is some(change) {
+        survey.next_change is some(first) and first <= change
+      }
+    }
+}
+
+pub spec fn are_surveys_of(surveys: [Survey], rings: [Ring], seats: [Seat], now: Moment) -> Bool {
+  surveys.size == rings.size
+    and every i in 0..rings.size { is_survey_of(surveys[i], rings[i], i, seats, now) }
+}
+
+// The order of the seats doesn't matter.
+pub proof fn order_is_ignored(rings: [Ring], seats: [Seat], others: [Seat], now: Moment) {
+  require is_permutation(seats, others)
+
+  claim every surveys: List<Survey> {
+    if are_surveys_of(surveys, rings, seats, now) { are_surveys_of(surveys, rings, others, now) }
+  }
+}
+
+// A tally meets the quota just when the brief's rule is met.
+pub proof fn tally_decides(survey: Survey, ring: Ring, position: Size, seats: [Seat], now: Moment) {
+  require is_survey_of(survey, ring, position, seats, now)
+
+  claim (survey.tally.soaked >= survey.tally.needed) == has_passed(ring, position, seats, now)
 }
 
 // Each figure is what the ring's hosts have reported.

@@ -16,6 +16,13 @@ fn Seat.confirmed(self, after: Duration) -> Seat {
   Seat { ..self, report: next_report(@report, :succeeded, "", start + after) }
 }
 
+// Returns this ring's tally, as the first of two.
+fn Ring.tally(self, seats: [Seat], now: Moment) -> Tally {
+  var surveys = [@empty_survey(), @empty_survey()]
+  for seat in seats { add_seat(edit surveys, [self, self], seat, now) }
+  surveys[0].tally
+}
+
 test "a quota is rounded up, and always takes at least one success" {
   expect pilot.needed(0) == 1 and pilot.needed(1) == 1
   expect pilot.needed(4) == 2 and pilot.needed(5) == 3
@@ -64,7 +71,7 @@ test "a tally has each of the ring's hosts once, and no other ring's" {
     Seat { ..reported(:succeeded).confirmed(1h), counts_in: none },
   ]
 
-  expect pilot.tally(0, seats, start + 2h) == Tally {
+  expect pilot.tally(seats, start + 2h) == Tally {
     hosts: 6,
     needed: 3,
     soaked: 1,
@@ -79,10 +86,10 @@ test "a tally has each of the ring's hosts once, and no other ring's" {
 test "a hold says what the ring is waiting for" {
   (fresh, bad, quiet) = (reported(:succeeded), reported(:failed), Seat { counts_in: 0 })
   good = fresh.confirmed(1h)
-  expect pilot.tally(0, [good, quiet], start + 1h).hold() is none
-  expect pilot.tally(0, [fresh, quiet], start).hold() == :soaking
-  expect pilot.tally(0, [fresh, bad], start + 1h).hold() == :awaiting_reports
-  expect pilot.tally(0, [good, quiet, bad], start + 1h).hold() == :awaiting_reports
-  expect pilot.tally(0, [good, bad, bad], start + 1h).hold() == :too_many_failures
-  expect pilot.tally(0, [], start + 1h).hold() is not none
+  expect pilot.tally([good, quiet], start + 1h).hold() is none
+  expect pilot.tally([fresh, quiet], start).hold() == :soaking
+  expect pilot.tally([fresh, bad], start + 1h).hold() == :awaiting_reports
+  expect pilot.tally([good, quiet, bad], start + 1h).hold() == :awaiting_reports
+  expect pilot.tally([good, bad, bad], start + 1h).hold() == :too_many_failures
+  expect pilot.tally([], start + 1h).hold() is not none
 }

@@ -1,5 +1,5 @@
 // A rollout, and how far it has come.
-import ./gate { Hold, Report, Ring, Seat }
+import ./gate { Hold, Report, Ring, Seat, Survey }
 import ./history { Advanced, Event, Held }
 import ./names { Name }
 
@@ -32,24 +32,15 @@ pub fn Rollout.has_accepted(self, report: Report?) -> Bool {
   report is some(latest) and latest.outcome is :failed and latest.round < @round
 }
 
-pub fn Rollout.has_earned_advance(self, seats: [Seat], now: Moment) -> Bool {
-  claim result
-    == (@status is :running
-      and @passed < @rings.size
-      and gate.has_passed(@rings[@passed], @passed, seats, now))
-
-  @may_advance() and @rings[@passed].tally(@passed, seats, now).hold() is none
-}
-
-// Opens the next ring if the patch has earned it, and returns anything new for the history. The
-// next review won't be before `soonest`.
-pub fn Rollout.review(edit self, seats: [Seat], now: Moment, soonest: Moment) -> Event? {
+// Opens the next ring if this survey of the open one has earned it, and returns anything new for
+// the history. The next review won't be before `soonest`.
+pub fn Rollout.review(edit self, survey: Survey, soonest: Moment) -> Event? {
   require @may_advance()
-  claim @passed == old @passed + if (old self).has_earned_advance(seats, now) { 1 } else { 0 }
+  claim @passed == old @passed + if survey.tally.soaked >= survey.tally.needed { 1 } else { 0 }
 
   // The history hears of each advance, and of each new reason for a hold.
   spec open_ring = (old @rings)[old @passed]
-  spec figures = open_ring.tally(old @passed, seats, now)
+  spec figures = survey.tally
   claim @last_hold == figures.hold()
   claim match result {
     some(:advanced(step)) =>
@@ -62,16 +53,11 @@ pub fn Rollout.review(edit self, seats: [Seat], now: Moment, soonest: Moment) ->
 
   // The next review comes as soon as it may after an advance, or else once a standing has changed.
   claim if figures.hold() is none { @review_at == some(soonest) }
-  claim every seat in seats {
-    if figures.hold() is not none
-        and seat.counts_in == some(@passed)
-        and open_ring.next_change(seat, now) is some(change) {
-      @review_at is some(time) and time <= max(change, soonest)
-    }
+  claim if figures.hold() is not none and survey.next_change is some(change) {
+    @review_at is some(time) and time <= max(change, soonest)
   }
 
-  ring = @rings[@passed]
-  tally = ring.tally(@passed, seats, now)
+  (ring, tally) = (@rings[@passed], survey.tally)
   because = tally.hold() else {
     @passed += 1
     @most_passed = max(@most_passed, @passed)
@@ -80,9 +66,7 @@ pub fn Rollout.review(edit self, seats: [Seat], now: Moment, soonest: Moment) ->
     return :advanced(Advanced { ring, tally })
   }
 
-  changes =
-    seats.filter_map(seat => if @waits_on(seat) { ring.next_change(seat, now) } else { none })
-  @review_at = changes.min().map(first => max(first, soonest))
+  @review_at = survey.next_change.map(first => max(first, soonest))
   if @last_hold == some(because) { return none }
   @last_hold = because
   :held(Held { because, ring, tally })

@@ -370,8 +370,8 @@ pub fn review(edit state: State, edit tx: Tx, id: Str) {
   if not rollout.may_advance() { panic("only a rollout that may advance comes due") }
 
   // No ring passes until each host in it has been counted.
-  var seats = state.seats_of(id)
-  if rollout.has_earned_advance(seats, tx.now) {
+  var survey = state.survey(id, rollout.rings, tx.now)[rollout.passed]
+  if survey.tally.hold() is none {
     if not seat_latecomers(edit state, id, rollout) {
       // The next change will go on from here.
       state.recounts.put(id, Recount { at: tx.now + 1ms })
@@ -379,11 +379,11 @@ pub fn review(edit state: State, edit tx: Tx, id: Str) {
       return
     }
 
-    seats = state.seats_of(id)
+    survey = state.survey(id, rollout.rings, tx.now)[rollout.passed]
   }
 
   if halt_if_over_limit(edit state, id, edit rollout, tx.now) { return }
-  news = rollout.review(seats, tx.now, tx.now + review_delay(state))
+  news = rollout.review(survey, tx.now + review_delay(state))
   if news is some(event) { add_to_history(edit state, id, edit rollout, tx.now, event) }
   state.rollouts.put(id, rollout)
 }

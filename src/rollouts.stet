@@ -68,10 +68,10 @@ fn show(_: Reader, request: Request, id: Str) -> RolloutView {
 
 fn view(state: State, id: Str, now: Moment) -> RolloutView {
   rollout = error.found(state.rollouts.get(id))
-  seats = state.seats_of(id)
+  surveys = state.survey(id, rollout.rings, now)
   rings = List.filled_by(rollout.rings.size, position => {
     terms = rollout.rings[position]
-    tally = terms.tally(position, seats, now)
+    tally = surveys[position].tally
     new_failures =
       terms.max_failures.map(_ => state.count_new_failures(id, rollout.round, position))
     if position == rollout.passed {

@@ -4,7 +4,7 @@ part conditions
 import error
 import server/saved_state { Tx }
 import server/store
-import ./gate { Report, Ring, Seat }
+import ./gate { are_surveys_of, has_passed, Report, Ring, Seat, Survey }
 import ./history { Entry, OverLimit }
 import ./names { HostId, HostName, Name }
 import ./progress { Rollout }
@@ -268,16 +268,56 @@ pub fn State.first_over_limit(self, id: Str, round: Int, rings: [Ring]) -> OverL
   none
 }
 
-pub fn State.seats_of(self, rollout_id: Str) -> List<Seat> {
-  @seats.all().under(rollout_id).values()
+// Returns how each of a rollout's rings stands. Nothing limits how many hosts a rollout counts, so
+// this keeps none of their seats.
+pub fn State.survey(self, id: Str, rings: [Ring], now: Moment) -> List<Survey> {
+  claim are_surveys_of(result, rings, seats_in(rows_of(self, id)), now)
+
+  var surveys = rings.map(ring => ring.empty_survey())
+  spec var done = SpecMap<(Text, Text), Seat>()
+  for row in @seats.all().under(id) {
+    invariant every key: (Text, Text) {
+      done.get(key) == if _rest.rows_left().has(key) { none } else { rows_of(self, id).get(key) }
+    }
+
+    invariant are_surveys_of(surveys, rings, seats_in(done), now)
+
+    seat = row.value()
+    gate.add_seat(edit surveys, rings, seat, now)
+    prove seats_in(done.with_entry(row.key(), seat)) == seats_in(done) + [seat]
+    spec done = done.with_entry(row.key(), seat)
+  }
+
+  proof same_rows(done, rows_of(self, id))
+  proof gate.order_is_ignored(rings, seats_in(done), seats_in(rows_of(self, id)), now)
+  surveys
 }
 
-// `seats_of` gives each of a rollout's seats, and no other. Nothing calls this. With the claim on
-// `seats_of` itself, a proof would no longer know that a review and the rules get the same list.
+spec fn rows_of(state: State, id: Str) -> SpecMap<(Text, Text), Seat> {
+  state.seats.contents().filter((key, _) => key.0 == id)
+}
+
+spec fn seats_in(rows: SpecMap<(Text, Text), Seat>) -> [Seat] {
+  rows.entry_list().map(entry => entry.value)
+}
+
+proof fn same_rows(rows: SpecMap<(Text, Text), Seat>, others: SpecMap<(Text, Text), Seat>) {
+  require every key: (Text, Text) { rows.get(key) == others.get(key) }
+
+  claim is_permutation(seats_in(rows), seats_in(others))
+
+  prove rows == others
+  prove is_permutation(rows.entry_list(), others.entry_list())
+}
+
+// A survey is of each of a rollout's seats, and no other. Nothing calls this. It isn't a lemma,
+// since its proof has to begin a walk.
 pub fn reads_the_right_seats(state: State, id: Str) -> ProofOnly<Bool> {
   claim result
 
-  seats = state.seats_of(id)
+  walk = state.seats.all().under(id)
+  proof same_rows(walk.rows_left(), rows_of(state, id))
+  spec seats = seats_in(rows_of(state, id))
   spec has_each = every host: Text {
     if state.seats.row((id, host)) is some(seat) { seats.has(seat) }
   }
@@ -287,6 +327,30 @@ pub fn reads_the_right_seats(state: State, id: Str) -> ProofOnly<Bool> {
   }
 
   proof_only(has_each and has_no_other and seats.size == state.seats.count_in(:under(id)))
+}
+
+// Returns whether the patch may leave the ring that it's in.
+pub fn State.has_earned_advance(self, id: Str, rollout: Rollout, now: Moment) -> Bool {
+  claim result
+    == (rollout.status is :running
+      and rollout.passed < rollout.rings.size
+      and has_passed(
+        rollout.rings[rollout.passed],
+        rollout.passed,
+        seats_in(rows_of(self, id)),
+        now,
+      ))
+
+  if not rollout.may_advance() { return false }
+  survey = @survey(id, rollout.rings, now)[rollout.passed]
+  proof gate.tally_decides(
+    survey,
+    rollout.rings[rollout.passed],
+    rollout.passed,
+    seats_in(rows_of(self, id)),
+    now,
+  )
+  survey.tally.hold() is none
 }
 
 pub State is saved_state.Stored {

@@ -133,7 +133,7 @@ fn advance(edit state: State, excuse: Excuse) {
   })
 
   ring = Ring { ..test_ring, soak_seconds: 0 }
-  tally = ring.tally(0, state.seats_of("r"), Moment.epoch())
+  tally = state.survey("r", [ring, ring], Moment.epoch())[0].tally
   event: history.Event = match excuse {
     :advanced => :advanced(history.Advanced { ring, tally })
     :held => :held(history.Held { because: :soaking, ring, tally })
@@ -302,7 +302,7 @@ data DrawnSeat {
   round: Position,
 }
 
-test "the indexes count what a plain walk of the seats would" (
+test "the indexes and a survey count what a plain walk of the seats would" (
   drawn: List<DrawnSeat>,
   soak: Position,
   round: Position,
@@ -323,6 +323,7 @@ test "the indexes count what a plain walk of the seats would" (
     })
   }
 
+  ring = Ring { ..test_ring, soak_seconds: soak }
   for id in RolloutId.all {
     failed =
       drawn.filter(seat => seat.id == id and seat.outcome == some(:failed) and seat.round == round)
@@ -335,10 +336,12 @@ test "the indexes count what a plain walk of the seats would" (
       })
 
       expect state.count_hosts(id.name, position) == counted.size
+      tally = state.survey(id.name, [ring, ring, ring], Moment.epoch())[position].tally
+      expect (tally.hosts, tally.soaked) == (counted.size, finished)
+      expect tally.failed == counted.count(seat => seat.outcome == some(:failed))
       expect state.count_new_failures(id.name, round, position)
         == failed.count(seat => (seat.counts_in else seat.sent_from) == some(position))
-      expect state.count_finished(id.name, position, Ring { ..test_ring, soak_seconds: soak })
-        == finished
+      expect state.count_finished(id.name, position, ring) == finished
     }
   }
 }
