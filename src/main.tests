@@ -2044,6 +2044,60 @@ test "a fall back names a host as it was called then" {
   })
 }
 
+// ## A clock that's put right
+
+// Sets the clock back or forward, perhaps while the server is stopped.
+fn set_clock(by: Duration, is_stopped: Bool = false) {
+  if is_stopped { kill() }
+  scenarios.move_clock(by)
+  if is_stopped { start([]) }
+}
+
+test "a patch that was held while the clock was ahead advances once the clock is put right" {
+  is_stopped = each(false, true)
+  with_two_hosts(test_soak: 2, scene => {
+    scene.succeed(["a1"])
+    _ = scene.steer("pause")
+    wait(3s)
+    scene.succeed(["a1"])
+    set_clock(48h)
+    _ = scene.steer("resume")
+    wait(2s)
+    expect scene.events().last() == "awaiting_reports"
+
+    set_clock(-48h, is_stopped)
+    wait(1m)
+    expect scene.ring() == "fleet" and scene.action("f1") == "install"
+  })
+}
+
+test "the history gets the true reason for a hold once the clock is put right" {
+  with_two_hosts(test_soak: 3_600, scene => {
+    scene.succeed(["a1"])
+    set_clock(2h)
+    wait(5s)
+    set_clock(-2h, is_stopped: each(false, true))
+    wait(1m)
+    expect scene.events().last_items(3) == ["soaking", "awaiting_reports", "soaking"]
+  })
+}
+
+test "a halt that was on its way when the clock was set back still comes" {
+  is_paused = each(false, true)
+  with_limited_pilot(fleet_limit: "0", first => {
+    scene = first.with_latecomer("failed")
+    enlarge_fleet()
+    if is_paused { _ = scene.steer("pause") }
+    set_clock(48h)
+    wait(5s)
+    _ = move_host("n1", "fleet")
+    set_clock(-48h)
+    expect scene.status() != "halted"
+    wait(1m)
+    expect scene.status() == "halted"
+  })
+}
+
 // ## Data that the first release saved
 
 // fixtures/record.sh says what happened to each of its rollouts. The test's clock is weeks later.
