@@ -2098,6 +2098,71 @@ test "a halt that was on its way when the clock was set back still comes" {
   })
 }
 
+type Reporter = t1 | t2 | p1 | n1
+
+type Incident =
+  | report(Reporter, Bool)
+  | all_succeed
+  | move_newcomer(Position)
+  | pause_or_resume
+  | pass(Hours)
+  | restart
+
+// The clock is put `ahead` before the incident, and `back` as soon as that's over, perhaps before
+// its review.
+data Upset {
+  ahead: ClockShift,
+  incident: Incident,
+  is_reviewed: Bool,
+  back: Hours,
+  is_stopped: Bool,
+}
+
+type Upsets = List<Upset> where it.size <= 8
+
+// The rings have the model's times, so no standing changes near the hour, when the test looks.
+test "a minute after the clock is changed, no advance, halt or reason for a hold is missing" (
+  upsets: Upsets,
+) {
+  set_time_limit(5m)
+  with_server(() => {
+    rings = ["test", "pilot", "fleet"]
+    _ = arrange(rings, 1m * model.soak_minutes, 50, 1m * model.stale_minutes, max_failures: 0)
+    var scene = Scene { manager: person("rita", "release_manager"), agents: Map(), id: "" }
+    scene = scene.with_host("t1", "test").with_host("t2", "test").with_host("p1", "pilot")
+    for number in 0..100 { _ = add_host("f{number}", "fleet") }  // These lengthen the delay.
+    scene = scene.started()
+    scene.succeed(["t1"])
+    for upset in upsets {
+      set_clock(1h * upset.ahead)
+      match upset.incident {
+        :report(host, is_success) => if scene.agents.has(host.name) {
+          _ = scene.report(host.name, if is_success { "succeeded" } else { "failed" })
+        }
+        :all_succeed => for host in scene.agents.keys() { _ = scene.report(host) }
+        :move_newcomer(position) => if scene.agents.has("n1") {
+          _ = move_host("n1", rings[position])
+        } else {
+          scene = scene.with_host("n1", "test")
+        }
+        :pause_or_resume =>
+          _ = scene.steer(if scene.status() == "running" { "pause" } else { "resume" })
+        :pass(hours) => wait(1h * hours)
+        :restart => set_clock(0s, is_stopped: true)
+      }
+
+      if upset.is_reviewed { wait(2s) }
+      set_clock(-1h * upset.back, upset.is_stopped)
+      wait(1m)
+      status = scene.status()
+      expect status == "halted" or scene.new_failures_by_ring() == [0, 0, 0]
+      if status == "running" and rings.find(scene.ring()) is some(open) {
+        expect scene.events().last() == scene.show().text_at("rings.{open}.hold")
+      }
+    }
+  })
+}
+
 // ## Data that the first release saved
 
 // fixtures/record.sh says what happened to each of its rollouts. The test's clock is weeks later.
