@@ -98,6 +98,8 @@
 - The server's clock is trusted, so a jump forward looks like downtime. Once the clock is put right,
   a report from that time stays fresh until its own date, and a soak that began then can't end
   before its date.
+- Once the clock has been set back, a patch advances, halts or gets its true reason for a hold with
+  a minute's extra delay at most. It needs no further report, and the server may have been stopped.
 - Soak time passes, and reports go stale, during a pause or a halt, and while the server is down.
 - A ring is held for `soaking` only if its soaked and soaking hosts would meet the quota. So the
   hold may go back and forth with `awaiting_reports`, as hosts become `unconfirmed` and confirm.

@@ -43,7 +43,7 @@ listens on `HOST` and `PORT` (127.0.0.1:8080), and keeps its data in `DATA` (dat
 HTTP, so put it behind a proxy that has TLS, and list its names in `HOSTS`.
 
 - **Keep its clock right.** The server trusts it, so a clock that jumps forward can end a soak
-  early.
+  early. Once it's set back, rollouts catch up within a minute more than the usual delay.
 - **The data only grows.** No rollout, result or history is ever removed, so watch the free space.
   On a full disk, reports get 507, so failures can't halt a rollout.
 - **A rollout slows as it counts more hosts,** and those that were removed stay counted. Showing it
@@ -126,7 +126,8 @@ doesn't count there while that pass stands. If a host that counts is removed, or
 again, its last report stands until it makes another.
 
 Two jobs run in the background. A *review* advances a patch, or records why it's held. A *recount*
-counts the hosts that joined a ring late, and checks the limits.
+counts the hosts that joined a ring late, and checks the limits. A third asks for a recount when it
+finds that the clock has been set back.
 
 **Proved for every route and job, and checked again before each change is saved:**
 
@@ -211,6 +212,7 @@ send or save its answer, is only tested.
 - That a scheduled review or recount is run, that a recount goes on to review the rollout, that a
   review halts for a failure that it counts, and that a report doesn't avert a halt that's on its
   way.
+- That a rollout catches up once the clock has been set back.
 - Which host a name leads to, and which name a host is shown by. So it's only tested that a host
   which is enrolled again counts once, and is offered each patch again.
 - That a renamed host's agent carries on, and that a refused rename changes nothing.

@@ -477,7 +477,9 @@ spec fn is_each_review_asked_for(before: State, after: State, now: Moment) -> Bo
         or was?.passed != some(later.passed)
         or (seat?.counts_in == some(later.passed)
           and seat?.report != before.seats.row((id, host_id))?.report)
-      if has_news { is_soon(later.review_at, after, now) }
+      if has_news {
+        is_soon(later.review_at, after, now) and later.planned_at == some(now)
+      }
     }
   }
 }

@@ -36,6 +36,7 @@ fn add_routes(edit router: http.Router<Text>) {
     jobs.when_due(database, state => state.recounts.times(it => it.at), promotion.recount)
   })
 
+  router.background(() => promotion.watch_clock())
   router.health("/healthz", () => true)
 }
 

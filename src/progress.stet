@@ -16,9 +16,10 @@ pub data Rollout {
   rings: List<Ring>,
   status: Status = :running,
   passed: Size = 0,
-  most_passed: Size = 0,      // higher than `passed` if it has fallen back
-  review_at: Moment? = none,  // when to look again at whether it may advance
-  last_hold: Hold? = none,    // what its history says that it's held for
+  most_passed: Size = 0,       // higher than `passed` if it has fallen back
+  review_at: Moment? = none,   // when to look again at whether it may advance
+  planned_at: Moment? = none,  // what the clock said when that was last decided
+  last_hold: Hold? = none,     // what its history says that it's held for
   history_size: Int = 0,
   round: Int = 0,
 } where passed <= rings.size
@@ -34,7 +35,7 @@ pub fn Rollout.has_accepted(self, report: Report?) -> Bool {
 
 // Opens the next ring if this survey of the open one has earned it, and returns anything new for
 // the history. The next review won't be before `soonest`.
-pub fn Rollout.review(edit self, survey: Survey, soonest: Moment) -> Event? {
+pub fn Rollout.review(edit self, survey: Survey, now: Moment, soonest: Moment) -> Event? {
   require @may_advance()
   claim @passed == old @passed + if survey.tally.soaked >= survey.tally.needed { 1 } else { 0 }
 
@@ -52,11 +53,13 @@ pub fn Rollout.review(edit self, survey: Survey, soonest: Moment) -> Event? {
   }
 
   // The next review comes as soon as it may after an advance, or else once a standing has changed.
+  claim @planned_at == some(now)
   claim if figures.hold() is none { @review_at == some(soonest) }
   claim if figures.hold() is not none and survey.next_change is some(change) {
     @review_at is some(time) and time <= max(change, soonest)
   }
 
+  @planned_at = now
   (ring, tally) = (@rings[@passed], survey.tally)
   because = tally.hold() else {
     @passed += 1

@@ -1,12 +1,14 @@
 // The changes that take a rollout through its rings.
 import error
+import tasks
+import server/rules
 import server/saved_state { Tx }
 import ./gate { next_report, Detail, Outcome, Report, Ring, Seat }
 import ./history { Decision, Entry, Event, FellBack, OverLimit, Reason, Started }
 import ./names { HostId, Name }
 import ./progress { Rollout, Status }
 import ./state {
-  fails_under_a_limit, has_yet_to_pass, is_counted_in, is_no_later, is_silent_in, is_soon,
+  database, fails_under_a_limit, has_yet_to_pass, is_counted_in, is_no_later, is_silent_in, is_soon,
   own_report, Recount, State,
 }
 
@@ -357,6 +359,7 @@ fn review_delay(state: State) -> Duration { 1ms + 200us * state.hosts.size() }
 fn ask_for_review(state: State, edit rollout: Rollout, now: Moment) {
   soon = now + review_delay(state)
   rollout.review_at = min(rollout.review_at else soon, soon)
+  rollout.planned_at = now
 }
 
 fn ask_for_recount(edit state: State, id: Str, now: Moment) {
@@ -383,7 +386,7 @@ pub fn review(edit state: State, edit tx: Tx, id: Str) {
   }
 
   if halt_if_over_limit(edit state, id, edit rollout, tx.now) { return }
-  news = rollout.review(survey, tx.now + review_delay(state))
+  news = rollout.review(survey, tx.now, tx.now + review_delay(state))
   if news is some(event) { add_to_history(edit state, id, edit rollout, tx.now, event) }
   state.rollouts.put(id, rollout)
 }
@@ -399,4 +402,26 @@ pub fn recount(edit state: State, edit tx: Tx, id: Str) {
 
   if rollout.may_advance() { return review(edit state, edit tx, id) }
   _ = halt_if_over_limit(edit state, id, edit rollout, tx.now)
+}
+
+// A plan only looks forward from when it was made. This returns the rollouts whose review or
+// recount was planned at a later time than the clock now gives, and isn't coming soon.
+fn planned_too_late(state: State, now: Moment) -> List<Text> {
+  reviews = state.rollouts.all_by(it => it.planned_at).after(now).keys()
+  recounts = state.recounts.all_by(it => it.at.index).after(now + review_delay(state)).keys()
+  reviews.filter(id => not state.recounts.has(id)) + recounts
+}
+
+// The job that has those rollouts looked at again once the clock has been set back, even if that
+// was while the server was stopped.
+pub fn watch_clock() {
+  loop {
+    if not planned_too_late(database.state(), Clock.now()).is_empty() {
+      database.change(rules.no_caller(), (state, tx) => {
+        for id in planned_too_late(state, tx.now) { ask_for_recount(edit state, id, tx.now) }
+      })
+    }
+
+    if tasks.sleep(5s) is not :woke { return }
+  }
 }

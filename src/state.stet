@@ -92,6 +92,7 @@ pub data RolloutIndexes {
   running_id: store.Index<Text>,
   unpassed_ring: store.Index<Text>,
   review_at: store.Due,
+  planned_at: store.Index<Moment>,
 }
 
 RolloutIndexes is store.Indexes<Text, Rollout> {
@@ -104,7 +105,11 @@ RolloutIndexes is store.Indexes<Text, Rollout> {
     @live_patch.add_unique(rollout.patch)
     if rollout.status is :running { @running_id.add(id) }
     for ring in rollout.rings[rollout.passed..] { @unpassed_ring.add(ring.name) }
-    if rollout.may_advance() { @review_at.add(rollout.review_at) }
+    if not rollout.may_advance() { return }
+    @review_at.add(rollout.review_at)
+
+    // An earlier release didn't date its plans, so any of them may be from a clock that was ahead.
+    @planned_at.add(rollout.planned_at else Moment.epoch() + forever)
   }
 }
 
@@ -158,9 +163,9 @@ SeatIndexes is store.Indexes<(Text, Text), Seat> {
 
 fn least_to_finish(ring: Ring) -> Int { ring.soak().micros() }
 
-// When to count a rollout's hosts again and review it, after a new host, a fall back or a
-// resumption. It's kept apart from `review_at`, since thousands of rollouts are too large to
-// rewrite in one change.
+// When to count a rollout's hosts again and review it, after a new host, a fall back, a resumption
+// or a clock that's set back. It's kept apart from `review_at`, since thousands of rollouts are too
+// large to rewrite in one change.
 pub data Recount { at: Moment }
 pub data RecountIndexes { at: store.Due }
 
