@@ -304,8 +304,9 @@ fn has_true_facts(entry: Entry, state: State, id: Str, rollout: Rollout, user_id
     :started(step) => step.by == user_id
     :paused(step) | :resumed(step) | :withdrawn(step) => step.by == user_id
     :advanced(step) =>
-      step.tally == state.survey(id, rollout.rings, entry.at)[rollout.passed - 1].tally
-    :held(step) => step.tally == state.survey(id, rollout.rings, entry.at)[rollout.passed].tally
+      step.tally == state.survey_ring(id, rollout.rings, rollout.passed - 1, entry.at).tally
+    :held(step) => step.tally
+        == state.survey_ring(id, rollout.rings, rollout.passed, entry.at).tally
       and step.tally.hold() == some(step.because)
     :halted(_) => true  // That's left to `is_each_failure_count_true`.
     :fell_back(step) => host_of(user_id) is some(host_id)

@@ -190,7 +190,7 @@ pub fn Ring.empty_survey(self) -> Survey {
 
 // Adds a host to the survey of the ring that it counts in, if any.
 pub fn add_seat(edit surveys: [Survey], rings: [Ring], seat: Seat, now: Moment) {
-  claim every earlier: List<Seat> {
+  claim every earlier: [Seat] {
     if are_surveys_of(old surveys, rings, earlier, now) {
       are_surveys_of(surveys, rings, earlier + [seat], now)
     }
@@ -201,7 +201,7 @@ pub fn add_seat(edit surveys: [Survey], rings: [Ring], seat: Seat, now: Moment) 
 }
 
 fn Survey.add(edit self, ring: Ring, seat: Seat, now: Moment) {
-  claim every position: Size, earlier: List<Seat> {
+  claim every position: Size, earlier: [Seat] {
     if seat.counts_in == some(position) and is_survey_of(old self, ring, position, earlier, now) {
       is_survey_of(self, ring, position, earlier + [seat], now)
     }
@@ -248,6 +248,7 @@ spec fn is_survey_of(
 }
 
 pub spec fn are_surveys_of(surveys: [Survey], rings: [Ring], seats: [Seat], now: Moment) -> Bool {
+  opaque
   surveys.size == rings.size
     and every i in 0..rings.size { is_survey_of(surveys[i], rings[i], i, seats, now) }
 }
@@ -265,20 +266,32 @@ pub proof fn order_is_ignored(rings: [Ring], seats: [Seat], others: [Seat], now:
 pub proof fn tally_decides(survey: Survey, ring: Ring, position: Size, seats: [Seat], now: Moment) {
   require is_survey_of(survey, ring, position, seats, now)
 
+  claim is_tally_of(survey.tally, ring, position, seats, now)
   claim (survey.tally.soaked >= survey.tally.needed) == has_passed(ring, position, seats, now)
 }
 
-// Each figure is what the ring's hosts have reported.
-spec fn is_tally_of(tally: Tally, ring: Ring, position: Size, seats: [Seat], now: Moment) -> Bool {
-  opaque
-  tally.hosts == seats.count(seat => seat.counts_in == some(position))
-    and tally.needed == max((tally.hosts * ring.quota_percent).ceil_div(100), 1)
+// Each figure is what the ring's hosts have reported. A proof can tell from this that two tallies
+// of the same seats agree, without counting them.
+pub spec fn is_tally_of(
+  tally: Tally,
+  ring: Ring,
+  position: Size,
+  seats: [Seat],
+  now: Moment,
+) -> Bool {
+  (tally.hosts, tally.needed) == hosts_and_needed(ring, position, seats)
     and tally.soaked == number_standing(ring, position, seats, now, :soaked)
     and tally.soaking == number_standing(ring, position, seats, now, :soaking)
     and tally.unconfirmed == number_standing(ring, position, seats, now, :unconfirmed)
     and tally.stale == number_standing(ring, position, seats, now, :stale)
     and tally.failed == number_standing(ring, position, seats, now, :failed)
     and tally.silent == number_standing(ring, position, seats, now, :silent)
+}
+
+spec fn hosts_and_needed(ring: Ring, position: Size, seats: [Seat]) -> (Int, Int) {
+  opaque
+  hosts = seats.count(seat => seat.counts_in == some(position))
+  (hosts, max((hosts * ring.quota_percent).ceil_div(100), 1))
 }
 
 spec fn number_standing(
@@ -288,6 +301,7 @@ spec fn number_standing(
   now: Moment,
   standing: Standing,
 ) -> Int {
+  opaque
   seats.count(seat => seat.counts_in == some(position) and stands_as(ring, seat, now, standing))
 }
 

@@ -373,7 +373,7 @@ pub fn review(edit state: State, edit tx: Tx, id: Str) {
   if not rollout.may_advance() { panic("only a rollout that may advance comes due") }
 
   // No ring passes until each host in it has been counted.
-  var survey = state.survey(id, rollout.rings, tx.now)[rollout.passed]
+  var survey = state.survey_ring(id, rollout.rings, rollout.passed, tx.now)
   if survey.tally.hold() is none {
     if not seat_latecomers(edit state, id, rollout) {
       // The next change will go on from here.
@@ -382,7 +382,7 @@ pub fn review(edit state: State, edit tx: Tx, id: Str) {
       return
     }
 
-    survey = state.survey(id, rollout.rings, tx.now)[rollout.passed]
+    survey = state.survey_ring(id, rollout.rings, rollout.passed, tx.now)
   }
 
   if halt_if_over_limit(edit state, id, edit rollout, tx.now) { return }
@@ -412,14 +412,22 @@ fn planned_too_late(state: State, now: Moment) -> List<Text> {
   reviews.filter(id => not state.recounts.has(id)) + recounts
 }
 
+fn plan_again(edit state: State, now: Moment) {
+  for id in planned_too_late(state, now) {
+    invariant every other: Text {
+      is_no_later(state.recounts.row(other)?.at, (old state).recounts.row(other)?.at)
+    }
+
+    ask_for_recount(edit state, id, now)
+  }
+}
+
 // The job that has those rollouts looked at again once the clock has been set back, even if that
 // was while the server was stopped.
 pub fn watch_clock() {
   loop {
     if not planned_too_late(database.state(), Clock.now()).is_empty() {
-      database.change(rules.no_caller(), (state, tx) => {
-        for id in planned_too_late(state, tx.now) { ask_for_recount(edit state, id, tx.now) }
-      })
+      database.change(rules.no_caller(), (state, tx) => plan_again(edit state, tx.now))
     }
 
     if tasks.sleep(5s) is not :woke { return }

@@ -4,7 +4,7 @@ part conditions
 import error
 import server/saved_state { Tx }
 import server/store
-import ./gate { are_surveys_of, has_passed, Report, Ring, Seat, Survey }
+import ./gate { are_surveys_of, has_passed, is_tally_of, Report, Ring, Seat, Survey }
 import ./history { Entry, OverLimit }
 import ./names { HostId, HostName, Name }
 import ./progress { Rollout }
@@ -276,13 +276,14 @@ pub fn State.first_over_limit(self, id: Str, round: Int, rings: [Ring]) -> OverL
 // Returns how each of a rollout's rings stands. Nothing limits how many hosts a rollout counts, so
 // this keeps none of their seats.
 pub fn State.survey(self, id: Str, rings: [Ring], now: Moment) -> List<Survey> {
-  claim are_surveys_of(result, rings, seats_in(rows_of(self, id)), now)
+  claim are_surveys_of(result, rings, seats_of(@seats.contents(), id), now)
 
   var surveys = rings.map(ring => ring.empty_survey())
+  spec wanted = rows_of(@seats.contents(), id)
   spec var done = SpecMap<(Text, Text), Seat>()
   for row in @seats.all().under(id) {
     invariant every key: (Text, Text) {
-      done.get(key) == if _rest.rows_left().has(key) { none } else { rows_of(self, id).get(key) }
+      done.get(key) == if _rest.rows_left().has(key) { none } else { wanted.get(key) }
     }
 
     invariant are_surveys_of(surveys, rings, seats_in(done), now)
@@ -293,20 +294,36 @@ pub fn State.survey(self, id: Str, rings: [Ring], now: Moment) -> List<Survey> {
     spec done = done.with_entry(row.key(), seat)
   }
 
-  proof same_rows(done, rows_of(self, id))
-  proof gate.order_is_ignored(rings, seats_in(done), seats_in(rows_of(self, id)), now)
+  proof same_rows(done, wanted)
+  proof gate.order_is_ignored(rings, seats_in(done), seats_in(wanted), now)
   surveys
 }
 
-spec fn rows_of(state: State, id: Str) -> SpecMap<(Text, Text), Seat> {
-  state.seats.contents().filter((key, _) => key.0 == id)
+// The same for one of those rings.
+pub fn State.survey_ring(self, id: Str, rings: [Ring], position: Size, now: Moment) -> Survey {
+  require position < rings.size
+  spec seats = seats_of(@seats.contents(), id)
+  claim is_tally_of(result.tally, rings[position], position, seats, now)
+  claim (result.tally.soaked >= result.tally.needed)
+    == has_passed(rings[position], position, seats, now)
+
+  survey = @survey(id, rings, now)[position]
+  proof gate.tally_decides(survey, rings[position], position, seats, now)
+  survey
 }
 
-spec fn seats_in(rows: SpecMap<(Text, Text), Seat>) -> [Seat] {
-  rows.entry_list().map(entry => entry.value)
+type SeatRows = SpecMap<(Text, Text), Seat>
+
+spec fn seats_of(rows: SeatRows, id: Str) -> [Seat] {
+  opaque
+  seats_in(rows_of(rows, id))
 }
 
-proof fn same_rows(rows: SpecMap<(Text, Text), Seat>, others: SpecMap<(Text, Text), Seat>) {
+spec fn rows_of(rows: SeatRows, id: Str) -> SeatRows { rows.filter((key, _) => key.0 == id) }
+
+spec fn seats_in(rows: SeatRows) -> [Seat] { rows.entry_list().map(entry => entry.value) }
+
+proof fn same_rows(rows: SeatRows, others: SeatRows) {
   require every key: (Text, Text) { rows.get(key) == others.get(key) }
 
   claim is_permutation(seats_in(rows), seats_in(others))
@@ -321,8 +338,8 @@ pub fn reads_the_right_seats(state: State, id: Str) -> ProofOnly<Bool> {
   claim result
 
   walk = state.seats.all().under(id)
-  proof same_rows(walk.rows_left(), rows_of(state, id))
-  spec seats = seats_in(rows_of(state, id))
+  proof same_rows(walk.rows_left(), rows_of(state.seats.contents(), id))
+  spec seats = seats_of(state.seats.contents(), id)
   spec has_each = every host: Text {
     if state.seats.row((id, host)) is some(seat) { seats.has(seat) }
   }
@@ -342,20 +359,12 @@ pub fn State.has_earned_advance(self, id: Str, rollout: Rollout, now: Moment) ->
       and has_passed(
         rollout.rings[rollout.passed],
         rollout.passed,
-        seats_in(rows_of(self, id)),
+        seats_of(@seats.contents(), id),
         now,
       ))
 
-  if not rollout.may_advance() { return false }
-  survey = @survey(id, rollout.rings, now)[rollout.passed]
-  proof gate.tally_decides(
-    survey,
-    rollout.rings[rollout.passed],
-    rollout.passed,
-    seats_in(rows_of(self, id)),
-    now,
-  )
-  survey.tally.hold() is none
+  rollout.may_advance()
+    and @survey_ring(id, rollout.rings, rollout.passed, now).tally.hold() is none
 }
 
 pub State is saved_state.Stored {
