@@ -71,21 +71,25 @@
 - A removed host that had finished its soak counts as `soaked` until its last success goes stale.
   One that hadn't never does, unless it's enrolled again and soaks anew.
 - A host that's enrolled again under its old name is the same host to a quota. It's offered each
-  patch again, and its next success starts a new soak. Its old report stands until then. From then
-  until it finishes the new soak it doesn't help the quota, even when a late failure is judged.
+  patch again, and its next success starts a new soak. Its old report stands until then, so a patch
+  can advance on its old success. From then until it finishes the new soak it doesn't help the
+  quota, even when a late failure is judged.
 - A renamed host is the same host to every rollout, and to its limit on reports. A machine that's
   enrolled under the name that it gave up is another, and has none of its reports.
 - A removed host's name isn't in use, so a host can be renamed to it. The two stay apart, and each
   goes on counting where it did. The results then have that name twice, the removed host first.
+  So a machine that's removed, enrolled under another name and renamed to its old one counts twice.
 - A removed host's old name is the one that it had when it was removed. If several had that name,
-  the one that's enrolled again is the last to have been given it.
+  the one that's enrolled again is the last to have been given it. It counts where that one did,
+  whichever ring it's enrolled in.
 - Even a withdrawn rollout's results have a host's latest name. An entry in the history keeps the
-  name that the host had then.
+  name that the host had then, and doesn't tell apart hosts, or people, that had one name in turn.
 - A host that's renamed while a list is being read may be on two of its pages, or on none.
 - A passed ring is judged again only when one of its own hosts reports a failure. That goes too for
   one that an older release passed on unconfirmed hosts.
 - A ring is known by its name. One that's added after a rollout has started gets the patch once
-  that rollout is complete. A ring that has hosts can't be dropped.
+  that rollout is complete. So a host that's moved to it is offered nothing until then, and the ring
+  that it counts in goes on waiting for it. A ring that has hosts can't be dropped.
 - A complete rollout stays on offer to new hosts and stragglers until it's paused or withdrawn.
 - A host's first report on a rollout is refused until its ring has opened. For a host that counts,
   that's the ring that it counts in, wherever it has been moved. A host that has reported may go on
@@ -104,16 +108,20 @@
 - A ring is held for `soaking` only if its soaked and soaking hosts would meet the quota. So the
   hold may go back and forth with `awaiting_reports`, as hosts become `unconfirmed` and confirm.
 - A promotion, a new reason for a hold, the counting of latecomers after a fall back, or a halt for
-  a failure that a host brings with it may come a little late: 1 ms, and 0.2 ms for each host in the
-  fleet. A latecomer that's removed before it has been counted doesn't count. Pauses, withdrawals,
-  late failures and a report's halt take effect at once.
+  a failure that a host brings with it comes due a little late: 1 ms, and 0.2 ms for each host in
+  the fleet, so 10 s at most. Those that come due together then wait their turn, each taking about
+  0.2 s with 50,000 hosts. So the last of 300 promotions came 66 s after its report.
+- A latecomer that's removed before it has been counted doesn't count. Pauses, withdrawals, late
+  failures and a report's halt take effect at once.
+- A `stale_after_seconds` may be shorter than that delay. A success can then go stale before it's
+  reviewed, so the patch doesn't advance, and the history doesn't say that the quota was ever met.
 - The history has a hold when its reason changes, and not for each report. An entry that was saved
   before tallies had `unconfirmed` keeps its figures, and has 0 for it.
 - No role includes another, so an administrator can't steer a rollout without issuing a release
   manager's token. Every person may read everything but the list of people.
 - A token can be ended, and a rollout paused or withdrawn, even when the disk is full. The room
   that's kept is for those, so a report then gets 507, even a failure, and halts nothing. A rename
-  gets 507 too.
+  gets 507 too. If something else keeps filling that disk, the room runs out, and a pause gets 507.
 - A removed person's name can be given to someone else, who doesn't inherit their idempotency keys.
   If there are very many, that takes some seconds.
 - A name has up to 253 letters, digits or `._+-`, and begins with a letter or a digit. A host's is
@@ -121,4 +129,5 @@
 - The limits are 100 rings, 50,000 hosts, 10,000 people, 100,000 patches, 5,000 rollouts that aren't
   withdrawn, 365 days for a soak or until a report is stale, and 600 reports a minute from a host.
   An artifact has up to 2,000 bytes, and a reason 1,000.
+- A failure counts toward a host's 600 reports like any other, and gets 429 beyond them.
 - Callers aren't limited further, and no rollout, result or history is ever removed.

@@ -46,6 +46,16 @@ HTTP, so put it behind a proxy that has TLS, and list its names in `HOSTS`.
   early. Once it's set back, rollouts catch up within a minute more than the usual delay.
 - **The data only grows.** No rollout, result or history is ever removed, so watch the free space.
   On a full disk, reports get 507, so failures can't halt a rollout.
+- **Give the data a disk of its own.** Room is kept for pauses and withdrawals, but something else
+  that fills the disk, such as a log, can take it. They then get 507, and the patch stays on offer.
+- **Promotions come a little late.** One is due 1 ms after its report, and 0.2 ms more for each host
+  in the fleet, which makes 10 s for 50,000. Those that come due together then wait their turn. With
+  that many hosts, the last of 300 took 66 s.
+- **Keep `stale_after_seconds` well above that delay.** Otherwise successes go stale before they're
+  reviewed, and the patch never advances.
+- **Moving hosts to a newly added ring stalls their rollouts.** A rollout keeps the rings that it
+  started with, so it offers those hosts nothing until it's complete, and still waits for them. That
+  goes for renaming a ring too. Move them back, or withdraw the rollout and start another.
 - **A rollout slows as it counts more hosts,** and those that were removed stay counted. Showing it
   takes about a second for each million, and so does a review, while other changes wait. Time is
   the only limit: a request gets 30 seconds, and may get 429 if many long ones are under way. So
@@ -176,9 +186,9 @@ are counted have just the hosts that have finished their soak, and just the fail
 - When an enrollment or a move makes a host count in the open ring, a recount is scheduled if the
   host brings a report or could change the reason for a hold. In any ring that has a limit, one is
   scheduled if it brings a failure.
-- Those jobs are scheduled within the delay that NOTES.md gives, and no request puts one off or
-  cancels it. That they run on time isn't proved, and they can be seconds late when hundreds come
-  due together.
+- Those jobs are scheduled within 1 ms, and 0.2 ms for each host, and no request puts one off or
+  cancels it. That they run on time isn't proved, and they can be a minute late, or more, when
+  hundreds come due together.
 
 **Proved of the function that decides it.** That the routes and jobs pass it the right things, and
 send or save its answer, is only tested.
@@ -218,8 +228,11 @@ send or save its answer, is only tested.
 - That a renamed host's agent carries on, and that a refused rename changes nothing.
 - How a detail is mended and cut, and that neither bad text nor its length changes anything else.
 - What the routes show of the saved data, with or without a filter.
+- That withdrawn rollouts don't slow a poll, and that showing or reviewing a rollout takes no more
+  memory as it counts more hosts.
 
 The tests compare the server with a plain model, run it through races, crashes and disk faults, and
 open data that the first release saved. They take the built program to 50,000 hosts, even if they
 all fail or are all renamed, and separately to 5,000 rollouts. They time those hosts' polls after
-4,000 withdrawals. slow/ has scripts that are run by hand.
+4,000 withdrawals. slow/ has scripts that are run by hand, one of which has a rollout count a
+million hosts.

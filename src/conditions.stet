@@ -543,7 +543,7 @@ pub spec fn is_no_later(time: Moment?, planned: Moment?) -> Bool {
   time is some(at) and at <= limit
 }
 
-// It's within the delay that NOTES.md allows.
+// It comes due within the delay that NOTES.md allows.
 pub spec fn is_soon(time: Moment?, state: State, now: Moment) -> Bool {
   time is some(at) and (at - now).micros() <= 1_000 + 200 * state.hosts.count_in(:all)
 }
