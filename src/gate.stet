@@ -188,12 +188,16 @@ pub fn Ring.empty_survey(self) -> Survey {
   }
 }
 
-// Adds a host to the survey of the ring that it counts in, if any.
-pub fn add_seat(edit surveys: [Survey], rings: [Ring], seat: Seat, now: Moment) {
-  claim every earlier: [Seat] {
-    if are_surveys_of(old surveys, rings, earlier, now) {
-      are_surveys_of(surveys, rings, earlier + [seat], now)
-    }
+// Adds a host to the survey of the ring that it counts in, if any. They're of the `earlier` seats.
+pub fn add_seat(
+  edit surveys: [Survey],
+  rings: [Ring],
+  seat: Seat,
+  now: Moment,
+  earlier: ProofOnly<[Seat]>,
+) {
+  claim if are_surveys_of(old surveys, rings, earlier, now) {
+    are_surveys_of(surveys, rings, earlier + [seat], now)
   }
 
   position = seat.counts_in else return
@@ -201,12 +205,6 @@ pub fn add_seat(edit surveys: [Survey], rings: [Ring], seat: Seat, now: Moment) 
 }
 
 fn Survey.add(edit self, ring: Ring, seat: Seat, now: Moment) {
-  claim every position: Size, earlier: [Seat] {
-    if seat.counts_in == some(position) and is_survey_of(old self, ring, position, earlier, now) {
-      is_survey_of(self, ring, position, earlier + [seat], now)
-    }
-  }
-
   @tally.hosts += 1
   @tally.needed = ring.needed(@tally.hosts)
   match ring.standing(seat, now) {

@@ -19,7 +19,10 @@ fn Seat.confirmed(self, after: Duration) -> Seat {
 // Returns this ring's tally, as the first of two.
 fn Ring.tally(self, seats: [Seat], now: Moment) -> Tally {
   var surveys = [@empty_survey(), @empty_survey()]
-  for seat in seats { add_seat(edit surveys, [self, self], seat, now) }
+  for seat in seats {
+    add_seat(edit surveys, [self, self], seat, now, proof_only([]))
+  }
+
   surveys[0].tally
 }
 

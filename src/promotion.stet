@@ -3,7 +3,7 @@ import error
 import tasks
 import server/rules
 import server/saved_state { Tx }
-import ./gate { next_report, Detail, Outcome, Report, Ring, Seat }
+import ./gate { next_report, Detail, Outcome, Report, Ring, Seat, Survey }
 import ./history { Decision, Entry, Event, FellBack, OverLimit, Reason, Started }
 import ./names { HostId, Name }
 import ./progress { Rollout, Status }
@@ -369,39 +369,46 @@ fn ask_for_recount(edit state: State, id: Str, now: Moment) {
 
 // The job that runs when a rollout's `review_at` has come.
 pub fn review(edit state: State, edit tx: Tx, id: Str) {
-  var rollout = state.rollouts.get(id) else panic("a rollout is never removed")
+  rollout = state.rollouts.get(id) else panic("a rollout is never removed")
   if not rollout.may_advance() { panic("only a rollout that may advance comes due") }
-
-  // No ring passes until each host in it has been counted.
-  var survey = state.survey_ring(id, rollout.rings, rollout.passed, tx.now)
-  if survey.tally.hold() is none {
-    if not seat_latecomers(edit state, id, rollout) {
-      // The next change will go on from here.
-      state.recounts.put(id, Recount { at: tx.now + 1ms })
-      state.rollouts.put(id, Rollout { ..rollout, review_at: none })
-      return
-    }
-
-    survey = state.survey_ring(id, rollout.rings, rollout.passed, tx.now)
-  }
-
-  if halt_if_over_limit(edit state, id, edit rollout, tx.now) { return }
-  news = rollout.review(survey, tx.now, tx.now + review_delay(state))
-  if news is some(event) { add_to_history(edit state, id, edit rollout, tx.now, event) }
-  state.rollouts.put(id, rollout)
+  look_again(edit state, id, rollout, tx.now, must_count: false)
 }
 
 // The job that runs when a recount's time has come.
 pub fn recount(edit state: State, edit tx: Tx, id: Str) {
   state.recounts.remove(id)
-  var rollout = state.rollouts.get(id) else panic("a rollout is never removed")
-  if rollout.has_fallen_back() and not seat_latecomers(edit state, id, rollout) {
-    state.recounts.put(id, Recount { at: tx.now + 1ms })
-    return
+  rollout = state.rollouts.get(id) else panic("a rollout is never removed")
+  look_again(edit state, id, rollout, tx.now, must_count: rollout.has_fallen_back())
+}
+
+// Counts the latecomers if it must, halts the rollout if it's over a limit, and otherwise reviews
+// it if it may advance.
+fn look_again(edit state: State, id: Str, take rollout: Rollout, now: Moment, must_count: Bool) {
+  // No ring passes until each host in it has been counted.
+  var survey: Survey? = none
+  if rollout.may_advance() and not must_count {
+    survey = state.survey_ring(id, rollout.rings, rollout.passed, now)
   }
 
-  if rollout.may_advance() { return review(edit state, edit tx, id) }
-  _ = halt_if_over_limit(edit state, id, edit rollout, tx.now)
+  if must_count or (survey is some(first) and first.tally.hold() is none) {
+    if not seat_latecomers(edit state, id, rollout) {
+      // The next change will go on from here.
+      state.recounts.put(id, Recount { at: now + 1ms })
+      if rollout.may_advance() {
+        state.rollouts.put(id, Rollout { ..rollout, review_at: none })
+      }
+
+      return
+    }
+
+    survey = none
+  }
+
+  if halt_if_over_limit(edit state, id, edit rollout, now) or not rollout.may_advance() { return }
+  latest = survey else state.survey_ring(id, rollout.rings, rollout.passed, now)
+  news = rollout.review(latest, now, now + review_delay(state))
+  if news is some(event) { add_to_history(edit state, id, edit rollout, now, event) }
+  state.rollouts.put(id, rollout)
 }
 
 // A plan only looks forward from when it was made. This returns the rollouts whose review or

@@ -289,7 +289,7 @@ pub fn State.survey(self, id: Str, rings: [Ring], now: Moment) -> List<Survey> {
     invariant are_surveys_of(surveys, rings, seats_in(done), now)
 
     seat = row.value()
-    gate.add_seat(edit surveys, rings, seat, now)
+    gate.add_seat(edit surveys, rings, seat, now, proof_only(seats_in(done)))
     prove seats_in(done.with_entry(row.key(), seat)) == seats_in(done) + [seat]
     spec done = done.with_entry(row.key(), seat)
   }
