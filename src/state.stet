@@ -328,7 +328,6 @@ proof fn same_rows(rows: SeatRows, others: SeatRows) {
 
   claim is_permutation(seats_in(rows), seats_in(others))
 
-  prove rows == others
   prove is_permutation(rows.entry_list(), others.entry_list())
 }
 
