@@ -6,6 +6,9 @@
    once the rollout is complete. A rollout keeps the rings that it started with, so for now their
    failures have no limit, and `?ring=` gets 400 for that ring. `?standing=failed` finds them, and
    they're in `accepted_failures`.
+2. Does rule 10 cover a move too? For now it's about the report of a failure. If an administrator
+   moves a failed host, and that puts its new ring over the limit, the halt comes after the usual
+   delay, and the patch is on offer until then.
 
 ## What must always hold
 
@@ -104,6 +107,7 @@
   before its date.
 - Once the clock has been set back, a patch advances, halts or gets its true reason for a hold with
   a minute's extra delay at most. It needs no further report, and the server may have been stopped.
+  For that, each running rollout that an earlier release saved is reviewed once after the upgrade.
 - Soak time passes, and reports go stale, during a pause or a halt, and while the server is down.
 - A ring is held for `soaking` only if its soaked and soaking hosts would meet the quota. So the
   hold may go back and forth with `awaiting_reports`, as hosts become `unconfirmed` and confirm.

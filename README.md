@@ -132,12 +132,12 @@ The proofs assume that the store works as it says. They're about each new change
 an earlier release saved.
 
 Quotas and late failures go by the hosts that count in a ring. A new host in a ring that has passed
-doesn't count there while that pass stands. If a host that counts is removed, or enrolled
-again, its last report stands until it makes another.
+doesn't count there while that pass stands. If a host is removed, or enrolled again, its last report
+stands until it makes another.
 
 Two jobs run in the background. A *review* advances a patch, or records why it's held. A *recount*
-counts the hosts that joined a ring late, and checks the limits. A third asks for a recount when it
-finds that the clock has been set back.
+counts the hosts that joined a ring late, and checks the limits. A recount is also asked for when the
+clock is found to have been set back.
 
 **Proved for every route and job, and checked again before each change is saved:**
 
@@ -170,7 +170,8 @@ finds that the clock has been set back.
 **Finding a ring that's over its limit is only tested. So is counting the hosts for a late failure
 or a limit,** which gives the figures in their entries too. The checks above find and count in the
 same way as the code, so they wouldn't catch a mistake there. What's proved is that the lists which
-are counted have just the hosts that have finished their soak, and just the failures that belong to that ring.
+are counted have just the hosts that have finished their soak, and just the failures that belong to
+that ring.
 
 **Proved for every route and job, and not checked as it runs:**
 
