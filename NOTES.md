@@ -2,13 +2,7 @@
 
 ## Open questions
 
-1. Should a ring that was added after a rollout started be able to halt it? Its hosts get the patch
-   once the rollout is complete. A rollout keeps the rings that it started with, so for now their
-   failures have no limit, and `?ring=` gets 400 for that ring. `?standing=failed` finds them, and
-   they're in `accepted_failures`.
-2. Does rule 10 cover a move too? For now it's about the report of a failure. If an administrator
-   moves a failed host, and that puts its new ring over the limit, the halt comes after the usual
-   delay, and the patch is on offer until then.
+There are none.
 
 ## What must always hold
 
@@ -27,7 +21,7 @@
    report does.
 9. A patch never leaves a ring while a host that's in that ring counts nowhere. A host counts in
    only one ring, and its failure is counted once.
-10. Once a failure has put a ring over its limit and been answered, nobody is offered that patch
+10. Once a report has put a ring over its limit and been answered, nobody is offered that patch
     until a release manager acts, whether or not that host counts.
 11. No patch advances, and no rollout resumes, while a ring is left over its limit.
 12. Only a release manager accepts a failure, and that never helps a ring to meet its quota.
@@ -36,6 +30,11 @@
 
 ## Other rules
 
+- A ring that was added after a rollout started can't halt that rollout. Its hosts' failures have no
+  limit, and `?ring=` gets 400 for it. `?standing=failed` finds them, and they're in
+  `accepted_failures`.
+- Rule 10 is about a report. When a move or an enrollment puts a ring over its limit, the halt comes
+  after the usual delay, and the patch is on offer until then.
 - A rollout can't start while a ring has no hosts, and a patch has one rollout at a time. After a
   withdrawal it can be started again, and earlier reports don't carry over.
 - The successes that a ring needs are its quota of its hosts, rounded up.
