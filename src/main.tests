@@ -5,12 +5,15 @@ import tasks
 import server/access_test { Customer }
 import server/request_search
 import server/scenarios { Reply, TestClient, anonymous, kill, start, wait }
-import ./clients {
+import ./scenes/support/clients {
   add_host, add_patch, add_person, admin, arrange, enroll, move_host, person, rename_host, roll_out,
   server_settings, with_token,
 }
 import ./gate { FailureLimit, FreshSeconds, Percent, Ring, SoakSeconds }
-import ./model { Model, ring_names }
+import ./scenes/support/model { Model, ring_names }
+import ./scenes/support/scene {
+  acceptance, crash, enlarge_fleet, enrolled, fill_disk, hosts_in, rename, Scene,
+}
 
 with scenarios
 
@@ -22,8 +25,7 @@ test "rings keep their order, and outlast a crash" {
   with_server(() => {
     expect arrange(["test", "pilot", "fleet"]).status() == 200
     expect arrange(["pilot", "canary"], soak: 2h, quota: 90).status() == 200
-    kill()
-    start([])
+    crash()
     rings = admin().get("/rings")
     expect rings.int_at("rings.size") == 2 and rings.text_at("rings.1.name") == "canary"
     expect rings.json_at("rings.0")
@@ -138,8 +140,6 @@ test "a release manager adds a patch, whose name can't be used again" {
 
 // Hosts t1, t2 and t3 are in the ring "test", p1 is in "pilot" and f1 is in "fleet". Each ring
 // soaks for an hour and has a quota of 60%, so "test" needs two successes.
-data Scene { manager: TestClient, agents: Map<Text, TestClient>, id: Text }
-
 fn with_rollout(steps: fn(Scene)) {
   with_server(() => {
     _ = arrange(["test", "pilot", "fleet"], soak: 1h, quota: 60)
@@ -150,8 +150,6 @@ fn with_rollout(steps: fn(Scene)) {
     steps(Scene { manager, agents, id: roll_out(manager, "KB1") })
   })
 }
-
-fn Scene.show(self) -> Reply { @manager.get("/rollouts/{@id}") }
 
 test "a rollout starts in the first ring, with every host silent" {
   with_rollout(scene => {
@@ -194,22 +192,6 @@ test "removing or moving hosts, or easing the quota, doesn't change what a ring 
 }
 
 // ## Offers and reports
-
-fn Scene.agent(self, host: Str) -> TestClient { @agents.get(host) else panic("no such host") }
-
-fn Scene.report(self, host: Str, outcome: Str = "succeeded") -> Reply {
-  @agent(host).put("/agent/reports/{@id}", json.object().put("outcome", outcome).finish())
-}
-
-// Returns what the host's agent is told to do about this rollout, or "" if it isn't offered it.
-fn Scene.action(self, host: Str) -> Text {
-  offers = @agent(host).get("/agent/offers")
-  for i in 0..offers.int_at("items.size") {
-    if offers.text_at("items.{i}.rollout") == @id { return offers.text_at("items.{i}.action") }
-  }
-
-  ""
-}
 
 test "only the first ring's hosts are offered a new patch, or may report on it" {
   with_rollout(scene => {
@@ -256,24 +238,6 @@ test "an agent that floods the server is slowed down, and no other is" {
 }
 
 // ## Promotion
-
-fn Scene.ring(self) -> Text {
-  shown = @show()
-  if shown.json_at("is_complete") == "true" { "complete" } else { shown.text_at("ring") }
-}
-
-// Has these hosts report success, and waits for the review that follows.
-fn Scene.succeed(self, hosts: [Str]) {
-  for host in hosts { expect @report(host).status() == 204 }
-  wait(100ms)
-}
-
-// Has these hosts report success, wait out the soak, and report it again.
-fn Scene.soak(self, hosts: [Str]) {
-  @succeed(hosts)
-  wait(1h)
-  @succeed(hosts)
-}
 
 test "a patch goes through each ring in turn" {
   with_rollout(scene => {
@@ -342,17 +306,6 @@ test "a soak goes on, and a report goes stale, while the server is down" {
 
 // ## The history
 
-fn Scene.history(self) -> Reply { @manager.get("/rollouts/{@id}/history?limit=1000") }
-
-// Returns each entry's event, or for a hold, its reason.
-fn Scene.events(self) -> List<Text> {
-  entries = @history()
-  List.filled_by(Size(entries.int_at("items.size")), i => {
-    event = entries.text_at("items.{i}.event")
-    if event == "held" { entries.text_at("items.{i}.because") } else { event }
-  })
-}
-
 test "an auditor reads why a patch was held, and why it advanced" {
   with_rollout(scene => {
     for outcome in ["failed", "failed", "succeeded"] {
@@ -391,10 +344,6 @@ test "the results name each host, even one that has been removed" {
 }
 
 // ## Pausing and withdrawing
-
-fn Scene.steer(self, verb: Str) -> Reply {
-  @manager.post("/rollouts/{@id}/{verb}", `{"reason":"ticket 7"}`)
-}
 
 test "a paused patch is neither offered nor promoted, but it goes on soaking" {
   with_rollout(scene => {
@@ -494,12 +443,6 @@ test "a late failure counts while a rollout is paused, and once it's complete" {
 
 // ## Hosts that come midway
 
-fn Scene.with_host(self, name: Str, ring: Str) -> Scene {
-  var agents = copy @agents
-  agents[name] = enroll(name, ring)
-  Scene { ..self, agents }
-}
-
 test "a new host counts in a ring that the patch has yet to pass" {
   with_rollout(first => {
     scene = first.with_host("t4", "test").with_host("p2", "pilot")
@@ -524,10 +467,7 @@ test "a newcomer that changes the reason for a hold changes it in the history to
     wait(100ms)
     expect scene.events().last() == "too_many_failures"
     _ = add_host("t5", "test")
-    if has_crash {
-      kill()
-      start([])
-    }
+    if has_crash { crash() }
 
     wait(5s)
     expect scene.events().last() == "awaiting_reports"
@@ -566,7 +506,9 @@ test "a ring doesn't pass again without the hosts that joined it while it was pa
     for host in ["t4", "t1"] { _ = scene.report(host, "failed") }
     scene.soak(["t1", "t2"])
     expect scene.ring() == "test" and scene.action("p1") == ""
-    expect scene.count("hosts") == 6 and scene.count("silent") == 3 and scene.count("failed") == 1
+    expect scene.count("test", "hosts") == 6
+      and scene.count("test", "silent") == 3
+      and scene.count("test", "failed") == 1
 
     scene.soak(["t4", "t5"])
     expect scene.ring() == "pilot"
@@ -640,7 +582,7 @@ test "a host that's enrolled again after the clock is set back doesn't keep its 
 
     wait(15m)
     scene.succeed(["t1"])
-    expect scene.count("soaking") == 1 and scene.count("soaked") == 0
+    expect scene.count("test", "soaking") == 1 and scene.count("test", "soaked") == 0
   })
 }
 
@@ -683,10 +625,7 @@ test "only a new enrollment makes a host start again, whatever the clock does" (
             with_token("t1", admin().post("/hosts/t1/token", "").text_at("token"))
         }
         :move_clock(hours) => scenarios.move_clock(1h * hours)
-        :crash => {
-          kill()
-          start([])
-        }
+        :crash => crash()
       }
 
       expect scene.action("t1") == match run?.0 {
@@ -742,20 +681,11 @@ test "a patch that kills each host after its first success stays in the first ri
   })
 }
 
-// Returns how many of the first ring's hosts have this standing.
-fn Scene.count(self, standing: Str) -> Int { @show().int_at("rings.0.tally.{standing}") }
-
-// Returns a field of the history's last entry of this kind.
-fn Scene.recorded(self, event: Str, field: Str) -> Int {
-  index = @events().find_last_where(it => it == event) else panic("there's no such entry")
-  @history().int_at("items.{index}.{field}")
-}
-
 test "a ring waits for its unconfirmed hosts, and passes when the last of them reports" {
   with_quick_rollout([("test", 3), ("fleet", 1)], scene => {
     scene.succeed(["t1", "t2", "t3"])
     wait(2s)
-    expect scene.show().text_at("rings.0.hold") == "soaking" and scene.count("soaking") == 3
+    expect scene.show().text_at("rings.0.hold") == "soaking" and scene.count("test", "soaking") == 3
 
     wait(4s)
     expect scene.ring() == "test" and scene.show().text_at("rings.0.hold") == "awaiting_reports"
@@ -771,7 +701,9 @@ test "a ring waits for its unconfirmed hosts, and passes when the last of them r
 
     wait(1s)
     scene.succeed(["t1", "t2"])
-    expect scene.ring() == "test" and scene.count("soaked") == 2 and scene.count("unconfirmed") == 1
+    expect scene.ring() == "test"
+      and scene.count("test", "soaked") == 2
+      and scene.count("test", "unconfirmed") == 1
 
     wait(1s)
     scene.succeed(["t3"])
@@ -786,7 +718,7 @@ test "an early success doesn't finish a soak, nor does one that follows a failur
       wait(3s)
     }
 
-    expect scene.count("unconfirmed") == 1
+    expect scene.count("test", "unconfirmed") == 1
     wait(1s)
     _ = scene.report("t1", "failed")
     for gap in [1s, 2s] {
@@ -795,7 +727,7 @@ test "an early success doesn't finish a soak, nor does one that follows a failur
     }
 
     wait(1s)
-    expect scene.ring() == "test" and scene.count("soaking") == 1
+    expect scene.ring() == "test" and scene.count("test", "soaking") == 1
     wait(2s)
     scene.succeed(["t1"])
     expect scene.ring() == "fleet"
@@ -808,12 +740,14 @@ test "a host that's removed just after its one success hasn't soaked, and starts
     wait(1s)
     expect admin().delete("/hosts/t1").status() == 204
     wait(5s)
-    expect first.ring() == "test" and first.count("soaked") == 0 and first.count("unconfirmed") == 1
+    expect first.ring() == "test"
+      and first.count("test", "soaked") == 0
+      and first.count("test", "unconfirmed") == 1
 
     wait(1s)
     scene = first.with_host("t1", "test")
     scene.succeed(["t1"])
-    expect scene.ring() == "test" and scene.count("soaking") == 1
+    expect scene.ring() == "test" and scene.count("test", "soaking") == 1
     wait(5s)
     scene.succeed(["t1"])
     expect scene.ring() == "fleet"
@@ -825,7 +759,7 @@ test "a stale host isn't also unconfirmed, and its next success can finish its s
     scene.succeed(["t1"])
     for _ in 0..2 {
       wait(3s)
-      expect scene.count("stale") == 1 and scene.count("unconfirmed") == 0
+      expect scene.count("test", "stale") == 1 and scene.count("test", "unconfirmed") == 0
     }
 
     wait(1s)
@@ -891,24 +825,6 @@ fn with_patch_in_pilot(steps: fn(Scene)) {
     expect scene.ring() == "pilot"
     steps(scene)
   })
-}
-
-// Reports with this JSON as the detail, waits for the review that follows, and returns the status.
-fn Scene.report_detail(self, host: Str, outcome: Str, detail_json: Str) -> Int {
-  body = "\{\"outcome\":\"{outcome}\",\"detail\":{detail_json}}"
-  reply = @agent(host).put("/agent/reports/{@id}", body)
-  wait(100ms)
-  reply.status()
-}
-
-// Returns a field of what the results say about this host.
-fn Scene.result_of(self, host: Str, field: Str) -> Text {
-  results = @manager.get("/rollouts/{@id}/results")
-  for i in 0..results.int_at("items.size") {
-    if results.text_at("items.{i}.host") == host { return results.text_at("items.{i}.{field}") }
-  }
-
-  panic("the results don't have that host")
 }
 
 test "a late failure with a long detail takes the patch back" {
@@ -1151,25 +1067,6 @@ test "a report that's bad in any other way is refused, and changes nothing" {
 
 // ## Hosts that are set up in a passed ring, and then moved
 
-// Enrolls n1 in "test", which the patch has passed, and has it report this outcome there.
-fn Scene.with_latecomer(self, outcome: Str) -> Scene {
-  scene = @with_host("n1", "test")
-  expect scene.report("n1", outcome).status() == 204
-  scene
-}
-
-// Moves a host, and waits for the review that follows.
-fn Scene.move(self, host: Str, ring: Str) {
-  expect move_host(host, ring).status() == 200
-  wait(100ms)
-}
-
-// Returns these figures of the tally of the ring at this position.
-fn Scene.figures(self, position: Int, names: [Str]) -> List<Int> {
-  shown = @show()
-  names.map(name => shown.int_at("rings.{position}.tally.{name}"))
-}
-
 // n1 has failed in "test" and been moved to "pilot", where p1 has succeeded.
 fn with_failure_moved_to_pilot(steps: fn(Scene)) {
   with_patch_in_pilot(first => {
@@ -1184,7 +1081,7 @@ test "a failing host that's moved to the open ring holds it until it succeeds" {
   with_failure_moved_to_pilot(scene => {
     expect scene.ring() == "pilot" and scene.events().last() == "too_many_failures"
     expect scene.show().text_at("rings.1.hold") == "too_many_failures"
-    expect scene.figures(1, ["hosts", "needed", "soaked", "failed"]) == [2, 2, 1, 1]
+    expect scene.counts("pilot", ["hosts", "needed", "soaked", "failed"]) == [2, 2, 1, 1]
     expect scene.result_of("n1", "counts_in") == "pilot" and scene.action("n1") == "retry"
 
     scene.succeed(["n1"])
@@ -1197,8 +1094,8 @@ test "it goes on counting there when it's moved again, and removed" {
     scene.move("n1", "fleet")
     expect admin().delete("/hosts/n1").status() == 204
     wait(100ms)
-    expect scene.ring() == "pilot" and scene.figures(1, ["hosts", "failed"]) == [2, 1]
-    expect scene.figures(0, ["hosts"]) == [1] and scene.figures(2, ["hosts"]) == [1]
+    expect scene.ring() == "pilot" and scene.counts("pilot", ["hosts", "failed"]) == [2, 1]
+    expect scene.count("test", "hosts") == 1 and scene.count("fleet", "hosts") == 1
   })
 }
 
@@ -1206,11 +1103,11 @@ test "a host that's moved to a closed ring counts there, and waits for it to ope
   with_patch_in_pilot(first => {
     scene = first.with_latecomer("succeeded")
     scene.move("n1", "fleet")
-    expect scene.figures(2, ["hosts", "soaked", "silent"]) == [2, 1, 1]
+    expect scene.counts("fleet", ["hosts", "soaked", "silent"]) == [2, 1, 1]
 
     expect scene.report("n1", "failed").status() == 204
     wait(100ms)
-    expect scene.figures(2, ["failed", "silent"]) == [1, 1]
+    expect scene.counts("fleet", ["failed", "silent"]) == [1, 1]
     expect scene.ring() == "pilot" and scene.action("n1") == ""
     expect scene.report("f1").status() == 409
 
@@ -1245,7 +1142,8 @@ test "a moved host's success is judged by its new ring's soak time" {
     scene.succeed(["p1"])
     wait(1s)
     expect scene.ring() == "pilot" and scene.events().last() == "awaiting_reports"
-    expect scene.figures(1, ["soaked", "unconfirmed"]) == [1, 1] and scene.action("n1") == "confirm"
+    expect scene.counts("pilot", ["soaked", "unconfirmed"]) == [1, 1]
+      and scene.action("n1") == "confirm"
 
     wait(1s)
     scene.succeed(["n1"])
@@ -1259,7 +1157,7 @@ test "a moved host's success can meet its new ring's quota, unless it's stale th
     scene = first.with_pilot_terms(soak: 0, quota: 50, fresh: 60).with_latecomer("succeeded")
     wait(age)
     scene.move("n1", "pilot")
-    expect scene.ring() == ring and scene.figures(1, ["hosts"]) == [2]
+    expect scene.ring() == ring and scene.count("pilot", "hosts") == 2
   })
 }
 
@@ -1271,7 +1169,8 @@ test "a failing host that's enrolled again in the open ring holds it until it su
     expect scene.action("n1") == "install"
 
     scene.succeed(["p1"])
-    expect scene.ring() == "pilot" and scene.figures(1, ["hosts", "soaked", "failed"]) == [2, 1, 1]
+    expect scene.ring() == "pilot"
+      and scene.counts("pilot", ["hosts", "soaked", "failed"]) == [2, 1, 1]
     scene.succeed(["n1"])
     expect scene.ring() == "fleet"
   })
@@ -1328,16 +1227,6 @@ fn with_limited_pilot(fleet_limit: Str = "null", steps: fn(Scene)) {
   })
 }
 
-// Has these hosts report a failure, and waits for the review that follows each.
-fn Scene.fail_on(self, hosts: [Str]) {
-  for host in hosts {
-    expect @report(host, "failed").status() == 204
-    wait(100ms)
-  }
-}
-
-fn Scene.new_failures(self) -> Int { @show().int_at("rings.1.new_failures") }
-
 test "a limit is a whole number up to 50,000, and is shown only when it's set" {
   with_server(() => {
     for limit in ["-1", "1.5", "50001", `"1"`, "true"] { expect set_limits(limit).status() == 400 }
@@ -1351,25 +1240,23 @@ test "a limit is a whole number up to 50,000, and is shown only when it's set" {
 
 test "a ring that has a limit shows its new failures, which count each host once" {
   with_limited_pilot(scene => {
-    expect scene.new_failures() == 0 and scene.show().int_at("rings.1.max_failures") == 1
+    expect scene.new_failures("pilot") == 0 and scene.show().int_at("rings.1.max_failures") == 1
     scene.fail_on(["p1", "p1", "p1"])
-    expect scene.new_failures() == 1
+    expect scene.new_failures("pilot") == 1
     scene.succeed(["p1"])
-    expect scene.new_failures() == 0
+    expect scene.new_failures("pilot") == 0
     expect not scene.show().json_at(each("rings.0", "rings.2")).contains("_failures")
   })
 }
 
 // ## Halting
 
-fn Scene.status(self) -> Text { @show().text_at("status") }
-
 fn Scene.is_on_offer(self) -> Bool { @agents.keys().any(host => @action(host) != "") }
 
 test "the failure that takes a ring over its limit halts the rollout at once, and just once" {
   with_limited_pilot(scene => {
     scene.fail_on(["p1", "p1", "p1"])
-    expect scene.status() == "running" and scene.new_failures() == 1
+    expect scene.status() == "running" and scene.new_failures("pilot") == 1
     expect scene.action("p3") == "install"
 
     expect scene.report("p2", "failed").status() == 204
@@ -1382,8 +1269,7 @@ test "the failure that takes a ring over its limit halts the rollout at once, an
 
     scene.fail_on(["p3"])
     expect scene.history().body == entries.body
-    kill()
-    start([])
+    crash()
     expect scene.status() == "halted" and scene.steer("pause").status() == 409
     expect scene.steer("withdraw").status() == 200
     expect scene.steer("resume").text_at("error") == "withdrawn"
@@ -1411,7 +1297,7 @@ test "a paused rollout is halted too, and removing or moving the failed hosts do
     scene.fail_on(["p1"])
     expect admin().delete("/hosts/p1").status() == 204 and scene.steer("pause").status() == 200
     scene.fail_on(["p2"])
-    expect scene.status() == "halted" and scene.new_failures() == 2
+    expect scene.status() == "halted" and scene.new_failures("pilot") == 2
     scene.move("p2", "fleet")
     expect scene.steer("resume").status() == 409
   })
@@ -1441,7 +1327,7 @@ test "a complete rollout can be halted, and a late failure still takes it back" 
     first.succeed(["f1"])
     scene = first.with_host("n1", "pilot")
     scene.fail_on(["n1"])
-    expect scene.ring() == "complete" and scene.new_failures() == 1
+    expect scene.ring() == "complete" and scene.new_failures("pilot") == 1
     scene.succeed(["n1"])
 
     scene.fail_on(["p4", "p5"])
@@ -1497,7 +1383,7 @@ test "a failing host that's moved to a ring, or enrolled again there, can halt t
     _ = if is_enrolled_again { add_host("n1", "pilot") } else { move_host("n1", "pilot") }
     wait(100ms)
     expect scene.status() == "halted" and scene.recorded("halted", "new_failures") == 2
-    expect scene.figures(1, ["hosts"]) == [7] and scene.new_failures() == 2
+    expect scene.count("pilot", "hosts") == 7 and scene.new_failures("pilot") == 2
   })
 }
 
@@ -1506,10 +1392,7 @@ test "it halts the rollout from a closed ring, and even if the server crashes fi
   with_limited_pilot(fleet_limit: "0", first => {
     scene = first.with_latecomer("failed")
     _ = move_host("n1", "fleet")
-    if has_crash {
-      kill()
-      start([])
-    }
+    if has_crash { crash() }
 
     wait(if has_crash { 5s } else { 100ms })
     expect scene.status() == "halted" and scene.recorded("halted", "ring.max_failures") == 0
@@ -1530,11 +1413,6 @@ test "the latecomers that a fall back counts can halt the rollout, which a withd
     wait(5s)
     expect scene.status() == if verb == "withdraw" { "withdrawn" } else { "halted" }
   })
-}
-
-// Enrolls enough hosts that several requests fit in the delay before a review or a recount.
-fn enlarge_fleet() {
-  for number in 0..400 { _ = add_host("spare-{number}", "test") }
 }
 
 test "until the halt comes, the patch doesn't advance or resume, and a success doesn't avert it" {
@@ -1564,47 +1442,28 @@ test "until the halt comes, the patch doesn't advance or resume, and a success d
 
 // ## Accepting failures
 
-const acceptance = `{"reason":"known issue","accept_failures":true}`
-
-// Resumes the rollout, and returns how many failures the history says that this accepted.
-fn Scene.accept(self) -> Int {
-  expect @manager.post("/rollouts/{@id}/resume", acceptance).status() == 200
-  @recorded("resumed", "accepted_failures")
-}
-
-// Returns the hosts whose results have `accepted`.
-fn Scene.accepted(self) -> List<Text> {
-  results = @manager.get("/rollouts/{@id}/results")
-  var hosts = List<Text>()
-  for i in 0..results.int_at("items.size") {
-    if not results.json_at("items.{i}").contains("accepted") { continue }
-    expect results.json_at("items.{i}.accepted") == "true"
-    hosts.push(results.text_at("items.{i}.host"))
-  }
-
-  hosts
-}
-
 test "an accepted failure isn't new until its host has succeeded, and is still a failure" {
   with_limited_pilot(scene => {
     scene.fail_on(["p1", "p2"])
     tally = scene.show().json_at("rings.1.tally")
     expect admin().post("/rollouts/{scene.id}/resume", acceptance).status() == 403
     expect scene.accept() == 2 and scene.show().json_at("rings.1.tally") == tally
-    expect scene.figures(1, ["failed", "needed"]) == [2, 3] and scene.new_failures() == 0
+    expect scene.counts("pilot", ["failed", "needed"]) == [2, 3]
+      and scene.new_failures("pilot") == 0
     expect scene.action("p1") == "retry"
 
     scene.fail_on(["p1", "p3"])
-    expect scene.status() == "running" and scene.new_failures() == 1
+    expect scene.status() == "running" and scene.new_failures("pilot") == 1
     scene.succeed(["p2"])
     expect scene.accepted() == ["p1"]
     scene.fail_on(["p2"])
-    expect scene.status() == "halted" and scene.new_failures() == 2 and scene.accepted() == ["p1"]
+    expect scene.status() == "halted"
+      and scene.new_failures("pilot") == 2
+      and scene.accepted() == ["p1"]
     failed = scene.results("ring=pilot&standing=failed")
     expect hosts_in(failed) == ["p1", "p2", "p3"] and failed.json_at("items.0.accepted") == "true"
 
-    kill()
-    start([])
+    crash()
     expect scene.accept() == 2 and scene.accepted() == ["p1", "p2", "p3"]
   })
 }
@@ -1630,9 +1489,9 @@ test "a host that's enrolled again keeps its accepted failure, but its next one 
     _ = first.accept()
     _ = admin().delete("/hosts/p1")
     scene = first.with_host("p1", "pilot")
-    expect scene.new_failures() == 0 and scene.accepted() == ["p1", "p2"]
+    expect scene.new_failures("pilot") == 0 and scene.accepted() == ["p1", "p2"]
     scene.fail_on(["p1"])
-    expect scene.new_failures() == 1 and scene.accepted() == ["p2"]
+    expect scene.new_failures("pilot") == 1 and scene.accepted() == ["p2"]
   })
 }
 
@@ -1647,7 +1506,7 @@ test "an acceptance covers every ring, and a host that has yet to count, whateve
     scenarios.move_clock(-2h)
     scene.fail_on(["p1"])
     scene.move("n1", "pilot")
-    expect scene.figures(1, ["failed"]) == [4] and scene.new_failures() == 1
+    expect scene.count("pilot", "failed") == 4 and scene.new_failures("pilot") == 1
     expect scene.status() == "running"
   })
 }
@@ -1663,10 +1522,10 @@ test "any resumption may accept failures, and nothing else may" {
 
     _ = scene.steer("pause")
     expect scene.manager.post("{path}/resume", acceptance.replace("true", "false")).status() == 200
-    expect scene.new_failures() == 1 and not scene.history().contains("accepted_failures")
+    expect scene.new_failures("pilot") == 1 and not scene.history().contains("accepted_failures")
     for newly_accepted in [1, 0] {
       _ = scene.steer("pause")
-      expect scene.accept() == newly_accepted and scene.new_failures() == 0
+      expect scene.accept() == newly_accepted and scene.new_failures("pilot") == 0
     }
   })
 }
@@ -1685,14 +1544,14 @@ fn with_new_hosts(steps: fn(Scene)) {
 test "new hosts' failures halt a complete rollout at once, and are in the results but no tally" {
   with_new_hosts(scene => {
     scene.fail_on(["n1", "n1"])
-    expect scene.status() == "running" and scene.new_failures() == 1
+    expect scene.status() == "running" and scene.new_failures("fleet") == 1
 
     expect scene.report("n2", "failed").status() == 204
     expect scene.status() == "halted" and scene.action("n3") == ""
     expect scene.recorded("halted", "new_failures") == 2
     expect scene.history().text_at("items.{scene.events().size - 1}.ring.name") == "fleet"
     expect scene.ring() == "complete"
-    expect scene.figures(1, ["hosts", "soaked", "failed"]) == [1, 1, 0]
+    expect scene.counts("fleet", ["hosts", "soaked", "failed"]) == [1, 1, 0]
     for query in ["standing=failed", "standing=failed&ring=fleet"] {
       failed = scene.results(query)
       expect hosts_in(failed) == ["n1", "n2"] and not failed.body.contains("counts_in")
@@ -1707,19 +1566,13 @@ test "new hosts' failures are accepted like any others, and outlast their hosts"
     expect refused.status() == 409 and refused.text_at("error") == "over_failure_limit"
     expect scene.accept() == 2
     scene.fail_on(["n1"])
-    expect scene.new_failures() == 0 and scene.action("n3") == "install"
+    expect scene.new_failures("fleet") == 0 and scene.action("n3") == "install"
 
     scene.fail_on(["n3"])
-    expect admin().delete("/hosts/n3").status() == 204 and scene.new_failures() == 1
-    kill()
-    start([])
-    expect scene.new_failures() == 1
+    expect admin().delete("/hosts/n3").status() == 204 and scene.new_failures("fleet") == 1
+    crash()
+    expect scene.new_failures("fleet") == 1
   })
-}
-
-fn Scene.new_failures_by_ring(self) -> List<Int> {
-  shown = @show()
-  List.filled_by(Size(shown.int_at("rings.size")), i => shown.int_at("rings.{i}.new_failures"))
 }
 
 test "a new host's failure never takes a patch back, and goes along when the host begins to count" {
@@ -1727,11 +1580,13 @@ test "a new host's failure never takes a patch back, and goes along when the hos
     first.succeed(["a1"])
     scene = first.with_latecomer("failed")
     wait(100ms)
-    expect scene.ring() == "fleet" and scene.new_failures_by_ring() == [1, 0]
+    expect scene.ring() == "fleet"
+      and scene.new_failures("test") == 1
+      and scene.new_failures("fleet") == 0
 
     scene.move("n1", "fleet")
-    expect scene.new_failures_by_ring() == [0, 1]
-    expect scene.figures(1, ["hosts", "failed", "silent"]) == [2, 1, 1]
+    expect scene.new_failures("test") == 0 and scene.new_failures("fleet") == 1
+    expect scene.counts("fleet", ["hosts", "failed", "silent"]) == [2, 1, 1]
   })
 }
 
@@ -1740,16 +1595,16 @@ test "a new host's failure stays in the ring that it last reported from, until i
     for host in ["a1", "f1"] { first.succeed([host]) }
     moved = first.with_latecomer("failed")
     moved.move("n1", "fleet")
-    expect moved.new_failures_by_ring() == [1, 0]
+    expect moved.new_failures("test") == 1 and moved.new_failures("fleet") == 0
     expect hosts_in(moved.results("ring=test")) == ["a1", "n1"]
 
     moved.fail_on(["n1"])
     expect admin().delete("/hosts/n1").status() == 204
     scene = moved.with_host("n1", "test")
-    expect scene.new_failures_by_ring() == [0, 1]
+    expect scene.new_failures("test") == 0 and scene.new_failures("fleet") == 1
 
     scene.succeed(["n1"])
-    expect scene.new_failures_by_ring() == [0, 0]
+    expect scene.new_failures("test") == 0 and scene.new_failures("fleet") == 0
     expect hosts_in(scene.results(each("ring=test", "ring=fleet"))).size == 1
   })
 }
@@ -1766,9 +1621,9 @@ test "a failure that's repeated from another ring doesn't avert a halt that's on
     enlarge_fleet()
 
     _ = move_host("n2", "fleet")
-    expect scene.status() == "running" and scene.new_failures() == 2
+    expect scene.status() == "running" and scene.new_failures("fleet") == 2
     scene.fail_on(["n1"])
-    expect scene.status() == "halted" and scene.new_failures() == 1
+    expect scene.status() == "halted" and scene.new_failures("fleet") == 1
   })
 }
 
@@ -1777,19 +1632,13 @@ test "a failure in a ring that's newer than the rollout is shown and accepted, b
     _ = arrange(["test", "fleet", "newer"], max_failures: 0)
     scene = first.with_host("n4", "newer")
     scene.fail_on(["n4"])
-    expect scene.status() == "running" and scene.new_failures() == 0
+    expect scene.status() == "running" and scene.new_failures("fleet") == 0
     expect hosts_in(scene.results("standing=failed")) == ["n4"]
     expect scene.steer("pause").status() == 200 and scene.accept() == 1
   })
 }
 
 // ## Seeing who failed
-
-fn Scene.results(self, query: Str) -> Reply { @manager.get("/rollouts/{@id}/results?{query}") }
-
-fn hosts_in(results: Reply) -> List<Text> {
-  List.filled_by(Size(results.int_at("items.size")), i => results.text_at("items.{i}.host"))
-}
 
 test "the results can be narrowed to a standing, the ring that a host counts in, or both" {
   with_limited_pilot(first => {
@@ -1861,15 +1710,6 @@ fn with_hosts_to_rename(steps: fn(Scene)) {
   })
 }
 
-fn Scene.started(self) -> Scene { Scene { ..self, id: roll_out(@manager, "KB1") } }
-
-fn rename(host: Str, new_name: Str) { expect rename_host(host, new_name).status() == 200 }
-
-fn enrolled() -> List<Text> {
-  hosts = admin().get("/hosts")
-  List.filled_by(Size(hosts.int_at("items.size")), i => hosts.text_at("items.{i}.name"))
-}
-
 test "a renamed host keeps its ring and its token, and the routes know only its new name" {
   with_hosts_to_rename(scene => {
     reply = rename_host("a1", "b1")
@@ -1881,8 +1721,7 @@ test "a renamed host keeps its ring and its token, and the routes know only its 
       expect admin().delete("/hosts/a1").status() == 404
       expect admin().post("/hosts/a1/token", "").status() == 404
       expect add_host("b1", "test").text_at("error") == "name_taken"
-      kill()
-      start([])
+      crash()
     }
 
     moved = move_host("b1", "fleet")
@@ -1969,14 +1808,6 @@ test "a machine that's enrolled under the old name midway counts too, and starts
   })
 }
 
-// Returns each host in the results, with its standing, or "uncounted".
-fn Scene.standings(self) -> List<Text> {
-  results = json.parse(@results("").body)
-  results.at("items").list(item => {
-    "{item.at("host").text()} {item.at("standing").opt_text() else "uncounted"}"
-  })
-}
-
 test "a host that takes a removed host's name keeps its soak, and the other still counts" {
   has_failed = each(false, true)
   with_hosts_to_rename(first => {
@@ -2007,7 +1838,8 @@ test "a host that counts nowhere doesn't get the seat of the removed host whose 
     rename("n1", "p1")
     expect scene.action("n1") == "install"
     scene.succeed(["n1"])
-    expect scene.new_failures() == 1 and scene.standings()[1..3] == ["p1 failed", "p1 uncounted"]
+    expect scene.new_failures("pilot") == 1
+      and scene.standings()[1..3] == ["p1 failed", "p1 uncounted"]
   })
 }
 
@@ -2155,7 +1987,7 @@ test "a minute after the clock is changed, no advance, halt or reason for a hold
       set_clock(-1h * upset.back, upset.is_stopped)
       wait(1m)
       status = scene.status()
-      expect status == "halted" or scene.new_failures_by_ring() == [0, 0, 0]
+      expect status == "halted" or rings.all(ring => scene.new_failures(ring) == 0)
       if status == "running" and rings.find(scene.ring()) is some(open) {
         expect scene.events().last() == scene.show().text_at("rings.{open}.hold")
       }
@@ -2209,7 +2041,7 @@ test "the first release's rings and rollouts have no limits" {
 
 test "a ring that the first release passed on unconfirmed hosts stays passed until one fails" {
   with_old_rollout("KB2", scene => {
-    expect scene.ring() == "fleet" and scene.count("unconfirmed") == 4
+    expect scene.ring() == "fleet" and scene.count("test", "unconfirmed") == 4
     expect scene.action("f1") == "install" and scene.action("t1") == "confirm"
 
     _ = scene.report("t1", "failed")
@@ -2237,8 +2069,7 @@ test "a soak that began under the first release needs confirming, and then goes 
 
     scene.succeed(["t1", "t2"])
     scene.soak(["f1"])
-    kill()
-    start([])
+    crash()
     expect scene.ring() == "complete"
   })
 }
@@ -2345,10 +2176,7 @@ fn Scene.follow(edit self, edit plain: Model, step: Step) {
       if plain.status == "running" { @follow(edit plain, :pause_or_resume) }
       expect @accept() == plain.accept()
     }
-    :crash => {
-      kill()
-      start([])
-    }
+    :crash => crash()
   }
 }
 
@@ -2486,7 +2314,7 @@ test "a failing host that's moved twice as a ring earns its pass counts once, an
     wait(5s)
     expect statuses == [204, 200, 200, 204]
     expect scene.result_of("n1", "counts_in") == scene.ring()
-    expect [0, 1, 2].sum(ring => scene.figures(ring, ["failed"])[0]) == 1
+    expect ring_names.sum(ring => scene.count(ring, "failed")) == 1
   })
 }
 
@@ -2499,7 +2327,7 @@ test "failures that arrive together halt a rollout once, before the second is an
 
     expect offers.count(action => action == "install") <= 1
     expect scene.events().count(event => event == "halted") == 1
-    expect scene.recorded("halted", "new_failures") == 2 and scene.new_failures() == 3
+    expect scene.recorded("halted", "new_failures") == 2 and scene.new_failures("pilot") == 3
   })
 }
 
@@ -2513,7 +2341,7 @@ test "new hosts' failures that arrive together halt a rollout once, before the s
 
     expect offers.count(action => action == "install") <= 1
     expect scene.events().count(event => event == "halted") == 1
-    expect scene.recorded("halted", "new_failures") == 2 and scene.new_failures() == 3
+    expect scene.recorded("halted", "new_failures") == 2 and scene.new_failures("fleet") == 3
   })
 }
 
@@ -2528,7 +2356,7 @@ test "a failure that races with two acceptances is either accepted once or new" 
 
     expect replies.map(reply => reply.status()).sorted() == [200, 204, 409]
     accepted = scene.recorded("resumed", "accepted_failures")
-    expect scene.accepted().size == accepted and accepted + scene.new_failures() == 3
+    expect scene.accepted().size == accepted and accepted + scene.new_failures("pilot") == 3
   })
 }
 
@@ -2617,8 +2445,7 @@ fn expect_one_advance(despite_faults: fn()) {
     _ = scene.steer("pause")
     scene.soak(["t1", "t2"])
     wait(2h)
-    kill()
-    start([])
+    crash()
     wait(1m)
     expect scene.steer("resume").text_at("ring") == "test"
     despite_faults()
@@ -2640,14 +2467,6 @@ test "a patch advances just once through errors of the disk" {
     sim.allow_panics(20)
     simulate(only: [:error], () => wait(5s))
   })
-}
-
-// Unlike `set_disk_fault(:full)`, this lets the store use the room that it has set aside.
-fn fill_disk() {
-  scenarios.main_host().edit_disk(disk => disk.free_bytes = 0)
-  var added = 0
-  while add_person("{added}".pad_end(253, 'x'), "auditor").status() == 201 { added += 1 }
-  expect add_person("one-too-many", "auditor").status() == 507
 }
 
 test "a patch can be paused or withdrawn when the disk is full" {
