@@ -6,25 +6,25 @@ import server/access_test { Customer }
 import server/request_search
 import server/scenarios { Reply, TestClient, anonymous, kill, start, wait }
 import ./scenes/support/clients {
-  add_host, add_patch, add_person, admin, arrange, enroll, move_host, person, rename_host, roll_out,
-  server_settings, with_token,
+  add_host, add_patch, add_person, admin, arrange, enroll, move_host, person, rename_host, ring,
+  roll_out, RingPlan, server_settings, with_token,
 }
-import ./gate { FailureLimit, FreshSeconds, Percent, Ring, SoakSeconds }
 import ./scenes/support/model { Model, ring_names }
 import ./scenes/support/scene {
-  acceptance, crash, enlarge_fleet, enrolled, fill_disk, hosts_in, rename, Scene,
+  acceptance, crash, enlarge_fleet, enrolled, fill_disk, hosts_in, numbered, rename, usual_rings,
+  with_fleet, with_limited_pilot, with_patch_in_pilot, with_rollout, Scene,
 }
 
 with scenarios
 
-fn with_server(scene: fn()) { scenarios.run(main, settings: server_settings(), scene) }
+pub fn with_server(scene: fn()) { scenarios.run(main, settings: server_settings(), scene) }
 
 // ## Rings
 
 test "rings keep their order, and outlast a crash" {
   with_server(() => {
-    expect arrange(["test", "pilot", "fleet"]).status() == 200
-    expect arrange(["pilot", "canary"], soak: 2h, quota: 90).status() == 200
+    expect arrange([ring("test"), ring("pilot"), ring("fleet")]).status() == 200
+    expect arrange(["pilot", "canary"].map(name => ring(name, soak: 2h, quota: 90))).status() == 200
     crash()
     rings = admin().get("/rings")
     expect rings.int_at("rings.size") == 2 and rings.text_at("rings.1.name") == "canary"
@@ -35,11 +35,11 @@ test "rings keep their order, and outlast a crash" {
 
 test "a ring needs a name of its own, and a quota and soak time that make sense" {
   with_server(() => {
-    expect arrange(["test", "test"]).status() == 400
-    expect arrange(["a/b"]).status() == 400
-    expect arrange(["test"], quota: 0).status() == 400
-    expect arrange(["test"], quota: 101).status() == 400
-    expect arrange(["test"], soak: -1s).status() == 400
+    expect arrange([ring("test"), ring("test")]).status() == 400
+    expect arrange([ring("a/b")]).status() == 400
+    expect arrange([ring("test", quota: 0)]).status() == 400
+    expect arrange([ring("test", quota: 101)]).status() == 400
+    expect arrange([ring("test", soak: -1s)]).status() == 400
     expect admin().get("/rings").int_at("rings.size") == 0
   })
 }
@@ -84,24 +84,24 @@ test "only an administrator arranges rings and issues tokens, and never an admin
 
 test "a host is in exactly one ring, which can't be dropped from under it" {
   with_server(() => {
-    _ = arrange(["test", "fleet"])
+    _ = arrange([ring("test"), ring("fleet")])
     expect add_host("a", "test").status() == 201
     expect add_host("a", "fleet").text_at("error") == "name_taken"
     expect add_host("A", "fleet").status() == 400
     expect add_host("b", "nowhere").text_at("error") == "unknown_ring"
     expect move_host("a", "nowhere").text_at("error") == "unknown_ring"
-    expect arrange(["fleet"]).text_at("error") == "ring_in_use"
+    expect arrange([ring("fleet")]).text_at("error") == "ring_in_use"
 
     expect move_host("a", "fleet").status() == 200
     expect admin().get("/hosts").json_at("items") == `[{"name":"a","ring":"fleet"}]`
-    expect arrange(["fleet"]).status() == 200
+    expect arrange([ring("fleet")]).status() == 200
   })
 }
 
 // A token that still signs in gets 403 here, since agents can't list the fleet.
 test "an agent's token ends when it's replaced, or its host is removed" {
   with_server(() => {
-    _ = arrange(["test"])
+    _ = arrange([ring("test")])
     first = enroll("a", "test")
     expect first.get("/hosts").status() == 403
 
@@ -115,7 +115,7 @@ test "an agent's token ends when it's replaced, or its host is removed" {
 
 test "a list is read a page at a time" {
   with_server(() => {
-    _ = arrange(["test"])
+    _ = arrange([ring("test")])
     for name in ["a", "b", "c"] { _ = add_host(name, "test") }
     first = admin().get("/hosts?limit=2")
     last = admin().get("/hosts?limit=2&from={first.text_at("next")}")
@@ -138,21 +138,8 @@ test "a release manager adds a patch, whose name can't be used again" {
 
 // ## Starting a rollout
 
-// Hosts t1, t2 and t3 are in the ring "test", p1 is in "pilot" and f1 is in "fleet". Each ring
-// soaks for an hour and has a quota of 60%, so "test" needs two successes.
-fn with_rollout(steps: fn(Scene)) {
-  with_server(() => {
-    _ = arrange(["test", "pilot", "fleet"], soak: 1h, quota: 60)
-    hosts = [("t1", "test"), ("t2", "test"), ("t3", "test"), ("p1", "pilot"), ("f1", "fleet")]
-    var agents = Map<Text, TestClient>()
-    for (name, ring) in hosts { agents[name] = enroll(name, ring) }
-    manager = person("rita", "release_manager")
-    steps(Scene { manager, agents, id: roll_out(manager, "KB1") })
-  })
-}
-
 test "a rollout starts in the first ring, with every host silent" {
-  with_rollout(scene => {
+  with_rollout(usual_rings(), scene => {
     shown = scene.show()
     expect shown.text_at("status") == "running" and shown.text_at("ring") == "test"
     expect shown.text_at("rings.0.state") == "open" and shown.text_at("rings.1.state") == "closed"
@@ -171,7 +158,7 @@ test "a rollout needs a patch that has none yet, and hosts in every ring" {
     expect manager.post("/rollouts", body).text_at("error") == "unknown_patch"
     _ = add_patch(manager, "KB1")
     expect manager.post("/rollouts", body).text_at("error") == "no_rings"
-    _ = arrange(["test", "fleet"])
+    _ = arrange([ring("test"), ring("fleet")])
     _ = add_host("f1", "fleet")
     expect manager.post("/rollouts", body).text_at("error") == "empty_ring"
     _ = add_host("t1", "test")
@@ -182,11 +169,11 @@ test "a rollout needs a patch that has none yet, and hosts in every ring" {
 }
 
 test "removing or moving hosts, or easing the quota, doesn't change what a ring needs" {
-  with_rollout(scene => {
+  with_rollout(usual_rings(), scene => {
     before = scene.show().body
     expect admin().delete("/hosts/t2").status() == 204
     expect move_host("t3", "fleet").status() == 200
-    expect arrange(["fleet", "pilot", "test"], soak: 0s, quota: 1).status() == 200
+    expect arrange(["fleet", "pilot", "test"].map(name => ring(name, quota: 1))).status() == 200
     expect scene.show().body == before
   })
 }
@@ -194,7 +181,7 @@ test "removing or moving hosts, or easing the quota, doesn't change what a ring 
 // ## Offers and reports
 
 test "only the first ring's hosts are offered a new patch, or may report on it" {
-  with_rollout(scene => {
+  with_rollout(usual_rings(), scene => {
     offers = scene.agent("t1").get("/agent/offers")
     expect offers.text_at("items.0.rollout") == scene.id
     expect offers.text_at("items.0.artifact") == "KB1.deb"
@@ -205,7 +192,7 @@ test "only the first ring's hosts are offered a new patch, or may report on it" 
 }
 
 test "a host counts once, by its latest report" {
-  with_rollout(scene => {
+  with_rollout(usual_rings(), scene => {
     for _ in 0..3 { expect scene.report("t1").status() == 204 }
     expect scene.show().int_at("rings.0.tally.soaking") == 1 and scene.action("t1") == "confirm"
 
@@ -217,7 +204,7 @@ test "a host counts once, by its latest report" {
 }
 
 test "nobody can report for another host" {
-  with_rollout(scene => {
+  with_rollout(usual_rings(), scene => {
     path = "/agent/reports/{scene.id}"
     expect scene.agent("t1").put(path, `{"outcome":"succeeded","host":"t2"}`).status() == 400
     for caller in [admin(), scene.manager, person("t2", "auditor")] {
@@ -231,7 +218,7 @@ test "nobody can report for another host" {
 }
 
 test "an agent that floods the server is slowed down, and no other is" {
-  with_rollout(scene => {
+  with_rollout(usual_rings(), scene => {
     expect List.filled_by(700, _ => scene.report("t1").status()).has(429)
     expect scene.report("t2").status() == 204
   })
@@ -240,7 +227,7 @@ test "an agent that floods the server is slowed down, and no other is" {
 // ## Promotion
 
 test "a patch goes through each ring in turn" {
-  with_rollout(scene => {
+  with_rollout(usual_rings(), scene => {
     scene.soak(["t1", "t2"])
     expect scene.ring() == "pilot"
     expect ["t1", "t3", "p1", "f1"].map(host => scene.action(host))
@@ -254,7 +241,7 @@ test "a patch goes through each ring in turn" {
 }
 
 test "time alone doesn't promote a patch, and the soak counts from each host's success" {
-  with_rollout(scene => {
+  with_rollout(usual_rings(), scene => {
     for _ in 0..3 { scene.soak(["t1"]) }
     expect scene.ring() == "test"
 
@@ -269,7 +256,7 @@ test "time alone doesn't promote a patch, and the soak counts from each host's s
 }
 
 test "removing the silent hosts doesn't promote a patch" {
-  with_rollout(scene => {
+  with_rollout(usual_rings(), scene => {
     for host in ["t2", "t3"] { expect admin().delete("/hosts/{host}").status() == 204 }
     scene.soak(["t1"])
     expect scene.ring() == "test" and scene.action("p1") == ""
@@ -277,7 +264,7 @@ test "removing the silent hosts doesn't promote a patch" {
 }
 
 test "a success that has gone stale counts only once it's confirmed" {
-  with_rollout(scene => {
+  with_rollout(usual_rings(), scene => {
     _ = scene.report("t1")
     wait(24h)
     scene.soak(["t2"])
@@ -291,7 +278,7 @@ test "a success that has gone stale counts only once it's confirmed" {
 
 test "a soak goes on, and a report goes stale, while the server is down" {
   downtime = each(2h, 25h)
-  with_rollout(scene => {
+  with_rollout(usual_rings(), scene => {
     scene.soak(["t1"])
     _ = scene.report("t2")
     kill()
@@ -307,7 +294,7 @@ test "a soak goes on, and a report goes stale, while the server is down" {
 // ## The history
 
 test "an auditor reads why a patch was held, and why it advanced" {
-  with_rollout(scene => {
+  with_rollout(usual_rings(), scene => {
     for outcome in ["failed", "failed", "succeeded"] {
       wait(5s)
       for host in ["t1", "t2"] { _ = scene.report(host, outcome) }
@@ -331,7 +318,7 @@ test "an auditor reads why a patch was held, and why it advanced" {
 }
 
 test "the results name each host, even one that has been removed" {
-  with_rollout(scene => {
+  with_rollout(usual_rings(), scene => {
     _ = scene.agent("t1")
       .put("/agent/reports/{scene.id}", `{"outcome":"failed","detail":"no disk"}`)
     _ = admin().delete("/hosts/t2")
@@ -346,7 +333,7 @@ test "the results name each host, even one that has been removed" {
 // ## Pausing and withdrawing
 
 test "a paused patch is neither offered nor promoted, but it goes on soaking" {
-  with_rollout(scene => {
+  with_rollout(usual_rings(), scene => {
     expect scene.steer("resume").text_at("error") == "same_status"
     expect scene.steer("pause").text_at("status") == "paused"
     scene.soak(["t1", "t2"])
@@ -360,22 +347,22 @@ test "a paused patch is neither offered nor promoted, but it goes on soaking" {
 }
 
 test "a withdrawal is final, and a new rollout of the patch starts from nothing" {
-  with_rollout(scene => {
+  with_rollout(usual_rings(), scene => {
     scene.soak(["t1", "t2"])
     expect scene.steer("withdraw").text_at("status") == "withdrawn"
     expect scene.action("p1") == "" and scene.report("p1").text_at("error") == "withdrawn"
     expect scene.steer("resume").text_at("error") == "withdrawn"
     expect scene.manager.get("/rollouts/{scene.id}/history").contains("ticket 7")
 
-    again = Scene { ..scene, id: roll_out(scene.manager, "KB1") }
+    again = scene.started("KB1")
     wait(2h)
     expect again.ring() == "test" and again.show().int_at("rings.0.tally.silent") == 3
   })
 }
 
 test "offers come a page at a time, oldest first, and only from the rollouts that are running" {
-  with_rollout(first => {
-    scenes = List.filled_by(5, i => Scene { ..first, id: roll_out(first.manager, "KB{i + 2}") })
+  with_rollout(usual_rings(), first => {
+    scenes = List.filled_by(5, i => first.started("KB{i + 2}"))
     for (i, verb) in [(0, "withdraw"), (1, "pause"), (2, "pause"), (2, "resume"), (4, "withdraw")] {
       expect scenes[i].steer(verb).status() == 200
     }
@@ -389,7 +376,7 @@ test "offers come a page at a time, oldest first, and only from the rollouts tha
 }
 
 test "only a release manager steers a rollout, and has to say why" {
-  with_rollout(scene => {
+  with_rollout(usual_rings(), scene => {
     callers = [admin(), person("aud", "auditor"), scene.agent("t1")]
     for verb in ["pause", "resume", "withdraw"] {
       path = "/rollouts/{scene.id}/{verb}"
@@ -402,7 +389,7 @@ test "only a release manager steers a rollout, and has to say why" {
 // ## Late failures
 
 test "a late failure that leaves a ring short closes the later rings, until it passes again" {
-  with_rollout(scene => {
+  with_rollout(usual_rings(), scene => {
     scene.soak(["t1", "t2"])
     scene.soak(["p1"])
     _ = scene.report("t1", "failed")
@@ -423,7 +410,7 @@ test "a late failure that leaves a ring short closes the later rings, until it p
 }
 
 test "a late failure that the quota allows for changes nothing, nor does a passed ring's silence" {
-  with_rollout(scene => {
+  with_rollout(usual_rings(), scene => {
     scene.soak(["t1", "t2", "t3"])
     wait(48h)
     _ = scene.report("t1", "failed")
@@ -433,7 +420,7 @@ test "a late failure that the quota allows for changes nothing, nor does a passe
 
 test "a late failure counts while a rollout is paused, and once it's complete" {
   is_paused = each(true, false)
-  with_rollout(scene => {
+  with_rollout(usual_rings(), scene => {
     for hosts in [["t1", "t2"][..], ["p1"], ["f1"]] { scene.soak(hosts) }
     if is_paused { _ = scene.steer("pause") }
     _ = scene.report("p1", "failed")
@@ -444,7 +431,7 @@ test "a late failure counts while a rollout is paused, and once it's complete" {
 // ## Hosts that come midway
 
 test "a new host counts in a ring that the patch has yet to pass" {
-  with_rollout(first => {
+  with_rollout(usual_rings(), first => {
     scene = first.with_host("t4", "test").with_host("p2", "pilot")
     scene.soak(["t1", "t2"])
     expect scene.ring() == "test" and scene.action("p2") == ""
@@ -456,7 +443,7 @@ test "a new host counts in a ring that the patch has yet to pass" {
 // With a fourth host, "test" needs three successes. With a fifth it still does.
 test "a newcomer that changes the reason for a hold changes it in the history too" {
   has_crash = each(false, true)
-  with_rollout(scene => {
+  with_rollout(usual_rings(), scene => {
     scene.succeed(["t1", "t2"])
     expect scene.events().last() == "soaking"
     _ = add_host("t4", "test")
@@ -477,7 +464,7 @@ test "a newcomer that changes the reason for a hold changes it in the history to
 
 test "a newcomer adds no hold to a rollout that's stopped before it's recounted" {
   (verb, event) = each(("pause", "paused"), ("withdraw", "withdrawn"))
-  with_rollout(scene => {
+  with_rollout(usual_rings(), scene => {
     scene.succeed(["t1", "t2"])
     _ = simulate(only: [], () => {
       tasks.map_index(2, i => if i == 0 { add_host("t4", "test") } else { scene.steer(verb) })
@@ -489,7 +476,7 @@ test "a newcomer adds no hold to a rollout that's stopped before it's recounted"
 }
 
 test "a new host in a ring that has passed gets the patch, but doesn't count" {
-  with_rollout(first => {
+  with_rollout(usual_rings(), first => {
     first.soak(["t1", "t2"])
     scene = first.with_host("t4", "test")
     expect scene.action("t4") == "install"
@@ -500,7 +487,7 @@ test "a new host in a ring that has passed gets the patch, but doesn't count" {
 
 // "test" passes with three hosts and is joined by three more, so it then needs four successes.
 test "a ring doesn't pass again without the hosts that joined it while it was passed" {
-  with_rollout(first => {
+  with_rollout(usual_rings(), first => {
     first.soak(["t1", "t2"])
     scene = first.with_host("t4", "test").with_host("t5", "test").with_host("t6", "test")
     for host in ["t4", "t1"] { _ = scene.report(host, "failed") }
@@ -517,7 +504,7 @@ test "a ring doesn't pass again without the hosts that joined it while it was pa
 
 test "each reopened ring counts its latecomers, and removing them then doesn't help" {
   is_paused = each(false, true)
-  with_rollout(first => {
+  with_rollout(usual_rings(), first => {
     for hosts in [["t1", "t2"][..], ["p1"], ["f1"]] { first.soak(hosts) }
     scene = first.with_host("t4", "test").with_host("p2", "pilot").with_host("f2", "fleet")
     if is_paused { _ = scene.steer("pause") }
@@ -535,7 +522,7 @@ test "each reopened ring counts its latecomers, and removing them then doesn't h
 }
 
 test "a host that's moved on with the patch isn't counted a second time" {
-  with_rollout(scene => {
+  with_rollout(usual_rings(), scene => {
     scene.soak(["t1", "t2"])
     _ = move_host("t1", "pilot")
     scene.soak(["t1"])
@@ -544,7 +531,7 @@ test "a host that's moved on with the patch isn't counted a second time" {
 }
 
 test "a host that's moved to an open ring waits for the one that it counts in" {
-  with_rollout(scene => {
+  with_rollout(usual_rings(), scene => {
     _ = move_host("p1", "test")
     expect scene.action("p1") == "" and scene.report("p1").text_at("error") == "ring_not_open"
     scene.soak(["t1", "t2"])
@@ -553,7 +540,7 @@ test "a host that's moved to an open ring waits for the one that it counts in" {
 }
 
 test "a host that's moved to a closed ring is offered nothing, but may report on what it has" {
-  with_rollout(scene => {
+  with_rollout(usual_rings(), scene => {
     _ = move_host("t1", "fleet")
     expect scene.action("t1") == "" and scene.report("t1", "failed").status() == 204
     expect scene.show().int_at("rings.0.tally.failed") == 1
@@ -561,7 +548,7 @@ test "a host that's moved to a closed ring is offered nothing, but may report on
 }
 
 test "a host that's enrolled again counts once, and has to install and soak the patch again" {
-  with_rollout(first => {
+  with_rollout(usual_rings(), first => {
     first.soak(["t1"])
     _ = admin().delete("/hosts/t1")
     scene = first.with_host("t1", "test")
@@ -573,7 +560,7 @@ test "a host that's enrolled again counts once, and has to install and soak the 
 }
 
 test "a host that's enrolled again after the clock is set back doesn't keep its old soak" {
-  with_rollout(first => {
+  with_rollout(usual_rings(), first => {
     first.soak(["t1"])
     scenarios.move_clock(-10m)
     _ = admin().delete("/hosts/t1")
@@ -587,7 +574,7 @@ test "a host that's enrolled again after the clock is set back doesn't keep its 
 }
 
 test "a host can soak a patch after the clock is set back past its enrollment" {
-  with_rollout(scene => {
+  with_rollout(usual_rings(), scene => {
     scenarios.move_clock(-24h)
     scene.soak(["t1", "t2"])
     expect scene.ring() == "pilot" and scene.action("t1") == ""
@@ -600,7 +587,7 @@ type Life = List<Happening> where it.size <= 16
 
 // The other hosts are silent, so the patch stays in the first ring.
 test "only a new enrollment makes a host start again, whatever the clock does" (life: Life) {
-  with_rollout(first => {
+  with_rollout(usual_rings(), first => {
     var scene = copy first
 
     // what t1 has been reporting since it was enrolled, and from when
@@ -639,32 +626,13 @@ test "only a new enrollment makes a host start again, whatever the clock does" (
 
 // ## Hosts that die
 
-// Starts a rollout through these rings, which each soak for 4 seconds unless `soak` says otherwise.
-// A ring's hosts are named by its first letter and a number, from 1 up to its size.
-fn with_quick_rollout(
-  rings: [(Str, Int)],
-  soak: Duration = 4s,
-  quota: Int = 100,
-  stale_after: Duration? = none,
-  steps: fn(Scene),
-) {
-  with_server(() => {
-    _ = arrange(rings.map(ring => ring.0), soak, quota, stale_after)
-    var agents = Map<Text, TestClient>()
-    for (ring, size) in rings {
-      for number in 1..=size {
-        name = "{ring.first_bytes(1)}{number}"
-        agents[name] = enroll(name, ring)
-      }
-    }
-
-    manager = person("rita", "release_manager")
-    steps(Scene { manager, agents, id: roll_out(manager, "KB1") })
-  })
-}
-
 test "a patch that kills each host after its first success stays in the first ring" {
-  with_quick_rollout([("test", 3), ("pilot", 10), ("fleet", 50)], scene => {
+  rings = [
+    ring("test", numbered("t", 3), soak: 4s),
+    ring("pilot", numbered("p", 10), soak: 4s),
+    ring("fleet", numbered("f", 50), soak: 4s),
+  ]
+  with_rollout(rings, scene => {
     var reached = List<Text>()
     for _ in 0..3 {
       for host in scene.agents.keys() {
@@ -682,7 +650,8 @@ test "a patch that kills each host after its first success stays in the first ri
 }
 
 test "a ring waits for its unconfirmed hosts, and passes when the last of them reports" {
-  with_quick_rollout([("test", 3), ("fleet", 1)], scene => {
+  rings = [ring("test", numbered("t", 3), soak: 4s), ring("fleet", ["f1"], soak: 4s)]
+  with_rollout(rings, scene => {
     scene.succeed(["t1", "t2", "t3"])
     wait(2s)
     expect scene.show().text_at("rings.0.hold") == "soaking" and scene.count("test", "soaking") == 3
@@ -712,7 +681,7 @@ test "a ring waits for its unconfirmed hosts, and passes when the last of them r
 }
 
 test "an early success doesn't finish a soak, nor does one that follows a failure" {
-  with_quick_rollout([("test", 1), ("fleet", 1)], scene => {
+  with_rollout([ring("test", ["t1"], soak: 4s), ring("fleet", ["f1"], soak: 4s)], scene => {
     for _ in 0..2 {
       scene.succeed(["t1"])
       wait(3s)
@@ -735,7 +704,7 @@ test "an early success doesn't finish a soak, nor does one that follows a failur
 }
 
 test "a host that's removed just after its one success hasn't soaked, and starts again if it's back" {
-  with_quick_rollout([("test", 1), ("fleet", 1)], first => {
+  with_rollout([ring("test", ["t1"], soak: 4s), ring("fleet", ["f1"], soak: 4s)], first => {
     _ = first.report("t1")
     wait(1s)
     expect admin().delete("/hosts/t1").status() == 204
@@ -755,7 +724,11 @@ test "a host that's removed just after its one success hasn't soaked, and starts
 }
 
 test "a stale host isn't also unconfirmed, and its next success can finish its soak" {
-  with_quick_rollout([("test", 1), ("fleet", 1)], stale_after: 2s, scene => {
+  rings = [
+    ring("test", ["t1"], soak: 4s, stale_after: 2s),
+    ring("fleet", ["f1"], soak: 4s, stale_after: 2s),
+  ]
+  with_rollout(rings, scene => {
     scene.succeed(["t1"])
     for _ in 0..2 {
       wait(3s)
@@ -769,7 +742,7 @@ test "a stale host isn't also unconfirmed, and its next success can finish its s
 }
 
 test "with no soak time, one success is enough" {
-  with_quick_rollout([("test", 1), ("fleet", 1)], soak: 0s, scene => {
+  with_rollout([ring("test", ["t1"]), ring("fleet", ["f1"])], scene => {
     scene.succeed(["t1"])
     expect scene.ring() == "fleet" and scene.action("t1") == ""
   })
@@ -777,7 +750,11 @@ test "with no soak time, one success is enough" {
 
 // At 0 seconds t1 to t4 succeed, and at 5 t1 and t2 do again, which meets the quota of 50%.
 fn with_half_confirmed(steps: fn(Scene)) {
-  with_quick_rollout([("test", 4), ("fleet", 1)], quota: 50, scene => {
+  rings = [
+    ring("test", numbered("t", 4), soak: 4s, quota: 50),
+    ring("fleet", ["f1"], soak: 4s, quota: 50),
+  ]
+  with_rollout(rings, scene => {
     scene.succeed(["t1", "t2", "t3", "t4"])
     wait(5s)
     scene.succeed(["t1", "t2"])
@@ -817,15 +794,6 @@ test "a host that confirms after its ring has passed counts when a late failure 
 }
 
 // ## A report's detail
-
-// Each ring has one host, no soak time and a quota of 100%, and t1 has taken the patch to "pilot".
-fn with_patch_in_pilot(steps: fn(Scene)) {
-  with_quick_rollout([("test", 1), ("pilot", 1), ("fleet", 1)], soak: 0s, scene => {
-    scene.succeed(["t1"])
-    expect scene.ring() == "pilot"
-    steps(scene)
-  })
-}
 
 test "a late failure with a long detail takes the patch back" {
   with_patch_in_pilot(scene => {
@@ -906,26 +874,6 @@ test "a report does the same whatever its detail, and as much of that is kept as
 
 // ## Bad text in a detail
 
-// Starts a rollout through "test", which has a1, and "fleet", which has f1. Each has a quota of
-// 100%, and "fleet" has no soak time.
-fn with_two_hosts(
-  test_limit: FailureLimit? = none,
-  fleet_limit: FailureLimit? = none,
-  test_soak: SoakSeconds = 0,
-  steps: fn(Scene),
-) {
-  with_server(() => {
-    rings = [
-      Ring { name: "test", soak_seconds: test_soak, quota_percent: 100, max_failures: test_limit },
-      Ring { name: "fleet", soak_seconds: 0, quota_percent: 100, max_failures: fleet_limit },
-    ]
-
-    expect admin().put("/rings", json.object().put("rings", rings).finish()).status() == 200
-    scene = Scene { manager: person("rita", "release_manager"), agents: Map(), id: "" }
-    steps(scene.with_host("a1", "test").with_host("f1", "fleet").started())
-  })
-}
-
 // Has a1 send these bytes as its report, waits for the review that follows, and returns the status.
 fn Scene.report_bytes(self, body: [u8]) -> Int {
   reply = @agent("a1").call_with_bytes("PUT", "/agent/reports/{@id}", body)
@@ -943,7 +891,7 @@ const replacement = "\u{FFFD}"
 
 test "a late failure with bad text in its detail takes the patch back, and halts it" {
   detail = each(concat(["caf", latin_1_e]), concat([`caf\udce9`]))
-  with_two_hosts(test_limit: 0, scene => {
+  with_rollout([ring("test", ["a1"], limit: 0), ring("fleet", ["f1"])], scene => {
     scene.succeed(["a1"])
     expect scene.ring() == "fleet"
     expect scene.report_bytes(with_raw_detail("failed", detail)) == 204
@@ -955,7 +903,7 @@ test "a late failure with bad text in its detail takes the patch back, and halts
 }
 
 test "bad text is replaced before a detail is cut, and good text is left alone" {
-  with_two_hosts(scene => {
+  with_rollout([ring("test", ["a1"]), ring("fleet", ["f1"])], scene => {
     expect scene.report_bytes(with_raw_detail("succeeded", List.filled(600, u8(0xFF)))) == 204
     expect scene.ring() == "fleet"
     expect scene.result_of("a1", "report.detail") == replacement.repeat(166)
@@ -1030,7 +978,7 @@ test "a report does the same whatever is wrong with its detail's text, and keeps
     :up_to_the_limit => ("", "x".repeat(65_536 - with_raw_detail(outcome, sent).size))
   }
 
-  with_two_hosts(test_limit: 0, scene => {
+  with_rollout([ring("test", ["a1"], limit: 0), ring("fleet", ["f1"])], scene => {
     expect scene.report_bytes(with_raw_detail(outcome, concat([ahead, sent, behind]))) == 204
     expect scene.action("f1") == if is_success { "install" } else { "" }
     expect scene.status() == if is_success { "running" } else { "halted" }
@@ -1040,7 +988,7 @@ test "a report does the same whatever is wrong with its detail's text, and keeps
 }
 
 test "a report that's bad in any other way is refused, and changes nothing" {
-  with_two_hosts(test_limit: 0, scene => {
+  with_rollout([ring("test", ["a1"], limit: 0), ring("fleet", ["f1"])], scene => {
     scene.succeed(["a1"])
     before = (scene.show().body, scene.history().body, scene.results("").body)
     bodies = [
@@ -1116,25 +1064,17 @@ test "a host that's moved to a closed ring counts there, and waits for it to ope
   })
 }
 
-// Starts another rollout, in which only "pilot" has these terms, and takes it to that ring.
-fn Scene.with_pilot_terms(self, soak: SoakSeconds, quota: Percent, fresh: FreshSeconds) -> Scene {
-  var rings = ring_names.map(name => Ring { name, soak_seconds: 0, quota_percent: 100 })
-  rings[1] = Ring {
-    name: "pilot",
-    soak_seconds: soak,
-    quota_percent: quota,
-    stale_after_seconds: fresh,
-  }
-
-  expect admin().put("/rings", json.object().put("rings", rings).finish()).status() == 200
-  scene = Scene { ..self, id: roll_out(@manager, "KB2") }
+// Starts another rollout, in which "pilot" has other terms, and takes it to that ring.
+fn Scene.with_pilot_terms(self, pilot: RingPlan) -> Scene {
+  expect arrange([ring("test"), pilot, ring("fleet")]).status() == 200
+  scene = @started("KB2")
   scene.succeed(["t1"])
   scene
 }
 
 test "a moved host's success is judged by its new ring's soak time" {
   with_patch_in_pilot(first => {
-    scene = first.with_pilot_terms(soak: 4, quota: 100, fresh: 86_400).with_latecomer("succeeded")
+    scene = first.with_pilot_terms(ring("pilot", soak: 4s)).with_latecomer("succeeded")
     scene.succeed(["p1"])
     wait(1s)
     scene.move("n1", "pilot")
@@ -1152,12 +1092,13 @@ test "a moved host's success is judged by its new ring's soak time" {
 }
 
 test "a moved host's success can meet its new ring's quota, unless it's stale there" {
-  (age, ring) = each((50s, "fleet"), (70s, "pilot"))
+  (age, reached) = each((50s, "fleet"), (70s, "pilot"))
   with_patch_in_pilot(first => {
-    scene = first.with_pilot_terms(soak: 0, quota: 50, fresh: 60).with_latecomer("succeeded")
+    scene =
+      first.with_pilot_terms(ring("pilot", quota: 50, stale_after: 1m)).with_latecomer("succeeded")
     wait(age)
     scene.move("n1", "pilot")
-    expect scene.ring() == ring and scene.count("pilot", "hosts") == 2
+    expect scene.ring() == reached and scene.count("pilot", "hosts") == 2
   })
 }
 
@@ -1178,21 +1119,21 @@ test "a failing host that's enrolled again in the open ring holds it until it su
 
 // The ring "newer" isn't one of the rollout's.
 test "a host that has reported may go on until a withdrawal, wherever it goes" {
-  (ring, is_enrolled_again) = (each("fleet", "newer"), each(false, true))
+  (destination, is_enrolled_again) = (each("fleet", "newer"), each(false, true))
   with_patch_in_pilot(first => {
-    _ = arrange(["test", "pilot", "fleet", "newer"])
+    _ = arrange([ring("test"), ring("pilot"), ring("fleet"), ring("newer")])
     var scene = first.with_latecomer("succeeded").with_host("n2", "test")
     if is_enrolled_again {
       expect admin().delete("/hosts/n1").status() == 204
-      scene = scene.with_host("n1", ring)
+      scene = scene.with_host("n1", destination)
     } else {
-      scene.move("n1", ring)
+      scene.move("n1", destination)
     }
 
     expect scene.report("n1", "failed").status() == 204
     expect scene.result_of("n1", "report.outcome") == "failed" and scene.action("n1") == ""
 
-    scene.move("n2", ring)
+    scene.move("n2", destination)
     expect scene.report("n2", "failed").text_at("error") == "ring_not_open"
 
     _ = scene.steer("withdraw")
@@ -1202,35 +1143,22 @@ test "a host that has reported may go on until a withdrawal, wherever it goes" {
 
 // ## Failure limits
 
-// Sets the rings, which have no soak time. These are the JSON of their `max_failures`.
-fn set_limits(pilot: Str, fleet: Str = "null") -> Reply {
-  rings = [("test", 100, "null"), ("pilot", 50, pilot), ("fleet", 100, fleet)]
-  listed = rings.map(((name, quota, limit)) => {
-    "\{\"name\":\"{name}\",\"soak_seconds\":0,\"quota_percent\":{quota},\"max_failures\":{limit}}"
-  })
-
-  admin().put("/rings", "\{\"rings\":[{listed.join(",")}]}")
-}
-
-// The patch has passed "test", which has t1, and is in "pilot". That has p1 to p6, and a limit of
-// one failure. "fleet" has f1.
-fn with_limited_pilot(fleet_limit: Str = "null", steps: fn(Scene)) {
-  with_server(() => {
-    expect set_limits("1", fleet_limit).status() == 200
-    var agents = Map<Text, TestClient>()
-    for (host, ring) in [("t1", "test"), ("f1", "fleet")] { agents[host] = enroll(host, ring) }
-    for number in 1..=6 { agents["p{number}"] = enroll("p{number}", "pilot") }
-    manager = person("rita", "release_manager")
-    scene = Scene { manager, agents, id: roll_out(manager, "KB1") }
-    scene.succeed(["t1"])
-    steps(scene)
-  })
+// Returns a ring that has this JSON as its `max_failures`.
+fn limited_to(name: Str, limit_json: Str) -> RingPlan {
+  RingPlan {
+    ..ring(name),
+    max_failures: json.RawJson.read_json(limit_json) else panic("it's JSON"),
+  }
 }
 
 test "a limit is a whole number up to 50,000, and is shown only when it's set" {
   with_server(() => {
-    for limit in ["-1", "1.5", "50001", `"1"`, "true"] { expect set_limits(limit).status() == 400 }
-    expect set_limits("0", "50000").status() == 200
+    for limit in ["-1", "1.5", "50001", `"1"`, "true"] {
+      expect arrange([limited_to("pilot", limit)]).status() == 400
+    }
+
+    valid = [limited_to("test", "null"), ring("pilot", limit: 0), ring("fleet", limit: 50_000)]
+    expect arrange(valid).status() == 200
     rings = admin().get("/rings")
     expect not rings.json_at("rings.0").contains("max_failures")
     expect rings.int_at("rings.1.max_failures") == 0
@@ -1342,11 +1270,12 @@ test "a complete rollout can be halted, and a late failure still takes it back" 
 
 test "a rollout keeps the limits that it started with, and its halt stops no other" {
   with_limited_pilot(scene => {
-    expect set_limits("0").status() == 200
+    expect arrange([ring("test"), ring("pilot", quota: 50, limit: 0), ring("fleet")]).status()
+      == 200
     scene.fail_on(["p1"])
     expect scene.status() == "running"
 
-    second = Scene { ..scene, id: roll_out(scene.manager, "KB2") }
+    second = scene.started("KB2")
     second.succeed(["t1"])
     second.fail_on(["p1"])
     expect second.status() == "halted" and second.action("p2") == ""
@@ -1355,7 +1284,7 @@ test "a rollout keeps the limits that it started with, and its halt stops no oth
 }
 
 test "a closed ring halts a rollout, and a refusal names the earliest ring that's over" {
-  with_limited_pilot(fleet_limit: "0", scene => {
+  with_limited_pilot(fleet_limit: 0, scene => {
     scene.succeed(["p1", "p2", "p3"])
     scene.fail_on(["p1", "f1"])
     expect scene.ring() == "pilot" and scene.status() == "halted"
@@ -1389,7 +1318,7 @@ test "a failing host that's moved to a ring, or enrolled again there, can halt t
 
 test "it halts the rollout from a closed ring, and even if the server crashes first" {
   has_crash = each(false, true)
-  with_limited_pilot(fleet_limit: "0", first => {
+  with_limited_pilot(fleet_limit: 0, first => {
     scene = first.with_latecomer("failed")
     _ = move_host("n1", "fleet")
     if has_crash { crash() }
@@ -1417,7 +1346,7 @@ test "the latecomers that a fall back counts can halt the rollout, which a withd
 
 test "until the halt comes, the patch doesn't advance or resume, and a success doesn't avert it" {
   next = each("advance", "resume", "recover")
-  with_limited_pilot(fleet_limit: "0", first => {
+  with_limited_pilot(fleet_limit: 0, first => {
     scene = first.with_latecomer("failed")
     enlarge_fleet()
     scene.succeed(["p1", "p2"])
@@ -1534,7 +1463,7 @@ test "any resumption may accept failures, and nothing else may" {
 
 // The rollout is complete, and "fleet" allows one failure. n1, n2 and n3 have joined that ring.
 fn with_new_hosts(steps: fn(Scene)) {
-  with_two_hosts(fleet_limit: 1, scene => {
+  with_rollout([ring("test", ["a1"]), ring("fleet", ["f1"], limit: 1)], scene => {
     for host in ["a1", "f1"] { scene.succeed([host]) }
     expect scene.ring() == "complete"
     steps(scene.with_host("n1", "fleet").with_host("n2", "fleet").with_host("n3", "fleet"))
@@ -1576,7 +1505,7 @@ test "new hosts' failures are accepted like any others, and outlast their hosts"
 }
 
 test "a new host's failure never takes a patch back, and goes along when the host begins to count" {
-  with_two_hosts(test_limit: 5, fleet_limit: 5, first => {
+  with_rollout([ring("test", ["a1"], limit: 5), ring("fleet", ["f1"], limit: 5)], first => {
     first.succeed(["a1"])
     scene = first.with_latecomer("failed")
     wait(100ms)
@@ -1591,7 +1520,7 @@ test "a new host's failure never takes a patch back, and goes along when the hos
 }
 
 test "a new host's failure stays in the ring that it last reported from, until it succeeds" {
-  with_two_hosts(test_limit: 5, fleet_limit: 5, first => {
+  with_rollout([ring("test", ["a1"], limit: 5), ring("fleet", ["f1"], limit: 5)], first => {
     for host in ["a1", "f1"] { first.succeed([host]) }
     moved = first.with_latecomer("failed")
     moved.move("n1", "fleet")
@@ -1611,11 +1540,11 @@ test "a new host's failure stays in the ring that it last reported from, until i
 
 // n1 leaves its failure in "fleet", which has to pass again, and n2 then brings a second.
 test "a failure that's repeated from another ring doesn't avert a halt that's on its way" {
-  with_two_hosts(fleet_limit: 1, first => {
+  with_rollout([ring("test", ["a1"]), ring("fleet", ["f1"], limit: 1)], first => {
     for host in ["a1", "f1"] { first.succeed([host]) }
     scene = first.with_host("n1", "fleet").with_host("n2", "test")
     scene.fail_on(["n1", "n2"])
-    _ = arrange(["test", "fleet", "newer"])
+    _ = arrange([ring("test"), ring("fleet"), ring("newer")])
     for host in ["n1", "n2"] { scene.move(host, "newer") }
     scene.fail_on(["a1"])
     enlarge_fleet()
@@ -1629,7 +1558,7 @@ test "a failure that's repeated from another ring doesn't avert a halt that's on
 
 test "a failure in a ring that's newer than the rollout is shown and accepted, but has no limit" {
   with_new_hosts(first => {
-    _ = arrange(["test", "fleet", "newer"], max_failures: 0)
+    _ = arrange(["test", "fleet", "newer"].map(name => ring(name, limit: 0)))
     scene = first.with_host("n4", "newer")
     scene.fail_on(["n4"])
     expect scene.status() == "running" and scene.new_failures("fleet") == 0
@@ -1680,7 +1609,7 @@ test "narrowed results are read a page at a time" {
 // The ring "newer" isn't one of the rollout's.
 test "the results refuse a standing or a ring that there isn't" {
   with_limited_pilot(scene => {
-    _ = arrange(["test", "pilot", "fleet", "newer"])
+    _ = arrange([ring("test"), ring("pilot"), ring("fleet"), ring("newer")])
     for query in ["standing=broken", "standing=", "ring=nowhere", "ring=newer", "ring="] {
       expect scene.results(query).status() == 400
     }
@@ -1691,27 +1620,12 @@ test "the results refuse a standing or a ring that there isn't" {
 
 // ## Renaming a host
 
-// "test" has a1 and a2, and soaks for 2 seconds. "fleet" has f1, and no soak time. Both have a
-// quota of 100%, and there's no rollout yet. A scene knows each agent by its host's first name.
-fn with_hosts_to_rename(steps: fn(Scene)) {
-  with_server(() => {
-    rings = [
-      Ring { name: "test", soak_seconds: 2, quota_percent: 100 },
-      Ring { name: "fleet", soak_seconds: 0, quota_percent: 100 },
-    ]
-
-    expect admin().put("/rings", json.object().put("rings", rings).finish()).status() == 200
-    var agents = Map<Text, TestClient>()
-    for (host, ring) in [("a1", "test"), ("a2", "test"), ("f1", "fleet")] {
-      agents[host] = enroll(host, ring)
-    }
-
-    steps(Scene { manager: person("rita", "release_manager"), agents, id: "" })
-  })
+fn rings_to_rename() -> List<RingPlan> {
+  [ring("test", ["a1", "a2"], soak: 2s), ring("fleet", ["f1"])]
 }
 
 test "a renamed host keeps its ring and its token, and the routes know only its new name" {
-  with_hosts_to_rename(scene => {
+  with_fleet(rings_to_rename(), scene => {
     reply = rename_host("a1", "b1")
     expect reply.status() == 200 and reply.body == `{"name":"b1","ring":"test"}`
     for _ in 0..2 {
@@ -1733,7 +1647,7 @@ test "a renamed host keeps its ring and its token, and the routes know only its 
 }
 
 test "a rename that's refused changes nothing, nor does one to the same name" {
-  with_hosts_to_rename(scene => {
+  with_fleet(rings_to_rename(), scene => {
     taken = rename_host("a1", "a2")
     expect taken.status() == 409 and taken.text_at("error") == "name_taken"
     for name in ["B1", "a b", "", "#1", "x".repeat(254)] {
@@ -1752,7 +1666,7 @@ test "a rename that's refused changes nothing, nor does one to the same name" {
 }
 
 test "a rollout that starts after a rename has the new name" {
-  with_hosts_to_rename(first => {
+  with_fleet(rings_to_rename(), first => {
     rename("a1", "b1")
     scene = first.started()
     expect hosts_in(scene.results(each("", "standing=silent"))) == ["a2", "b1", "f1"]
@@ -1761,8 +1675,7 @@ test "a rollout that starts after a rename has the new name" {
 }
 
 test "a soak carries on through a rename" {
-  with_hosts_to_rename(first => {
-    scene = first.started()
+  with_rollout(rings_to_rename(), scene => {
     scene.succeed(["a1", "a2"])
     rename("a1", "b1")
     expect scene.action("a1") == "confirm"
@@ -1773,8 +1686,7 @@ test "a soak carries on through a rename" {
 }
 
 test "a failure stays with its host through each rename" {
-  with_hosts_to_rename(first => {
-    scene = first.started()
+  with_rollout(rings_to_rename(), scene => {
     expect scene.report_detail("a1", "failed", `"disk full"`) == 204
     rename("a1", "b1")
     rename("b1", "c1")
@@ -1784,7 +1696,7 @@ test "a failure stays with its host through each rename" {
 }
 
 test "another machine can be enrolled under the old name" {
-  with_hosts_to_rename(first => {
+  with_fleet(rings_to_rename(), first => {
     rename("a1", "b1")
     reply = add_host("a1", "fleet")
     expect reply.status() == 201 and enrolled() == ["a1", "a2", "b1", "f1"]
@@ -1795,11 +1707,10 @@ test "another machine can be enrolled under the old name" {
 }
 
 test "a machine that's enrolled under the old name midway counts too, and starts from nothing" {
-  with_hosts_to_rename(first => {
-    soaked = first.started()
-    soaked.soak(["a1"])
+  with_rollout(rings_to_rename(), first => {
+    first.soak(["a1"])
     rename("a1", "b1")
-    var scene = copy soaked
+    var scene = copy first
     scene.agents["new"] = enroll("a1", "test")
     expect scene.action("new") == "install" and scene.action("a1") == "confirm"
 
@@ -1810,8 +1721,7 @@ test "a machine that's enrolled under the old name midway counts too, and starts
 
 test "a host that takes a removed host's name keeps its soak, and the other still counts" {
   has_failed = each(false, true)
-  with_hosts_to_rename(first => {
-    scene = first.started()
+  with_rollout(rings_to_rename(), scene => {
     if has_failed { scene.fail_on(["a2"]) }
     scene.succeed(["a1"])
     expect admin().delete("/hosts/a2").status() == 204
@@ -1844,12 +1754,11 @@ test "a host that counts nowhere doesn't get the seat of the removed host whose 
 }
 
 test "a renamed host that's removed and enrolled again counts once" {
-  with_hosts_to_rename(first => {
-    started = first.started()
-    started.soak(["a1"])
+  with_rollout(rings_to_rename(), first => {
+    first.soak(["a1"])
     rename("a1", "b1")
     expect admin().delete("/hosts/b1").status() == 204
-    scene = started.with_host("b1", "test")
+    scene = first.with_host("b1", "test")
     expect scene.action("b1") == "install"
     scene.succeed(["b1"])
     expect scene.standings() == ["a2 silent", "b1 soaking", "f1 silent"]
@@ -1857,7 +1766,7 @@ test "a renamed host that's removed and enrolled again counts once" {
 }
 
 test "a rename neither lifts a host's limit on reports, nor leaves it to the next with its name" {
-  with_rollout(first => {
+  with_rollout(usual_rings(), first => {
     for _ in 0..700 { _ = first.report("t1") }
     rename("t1", "u1")
     expect List.filled_by(20, _ => first.report("t1").status()).has(429)
@@ -1887,7 +1796,7 @@ fn set_clock(by: Duration, is_stopped: Bool = false) {
 
 test "a patch that was held while the clock was ahead advances once the clock is put right" {
   is_stopped = each(false, true)
-  with_two_hosts(test_soak: 2, scene => {
+  with_rollout([ring("test", ["a1"], soak: 2s), ring("fleet", ["f1"])], scene => {
     scene.succeed(["a1"])
     _ = scene.steer("pause")
     wait(3s)
@@ -1904,7 +1813,7 @@ test "a patch that was held while the clock was ahead advances once the clock is
 }
 
 test "the history gets the true reason for a hold once the clock is put right" {
-  with_two_hosts(test_soak: 3_600, scene => {
+  with_rollout([ring("test", ["a1"], soak: 1h), ring("fleet", ["f1"])], scene => {
     scene.succeed(["a1"])
     set_clock(2h)
     wait(5s)
@@ -1916,7 +1825,7 @@ test "the history gets the true reason for a hold once the clock is put right" {
 
 test "a halt that was on its way when the clock was set back still comes" {
   is_paused = each(false, true)
-  with_limited_pilot(fleet_limit: "0", first => {
+  with_limited_pilot(fleet_limit: 0, first => {
     scene = first.with_latecomer("failed")
     enlarge_fleet()
     if is_paused { _ = scene.steer("pause") }
@@ -1957,11 +1866,8 @@ test "a minute after the clock is changed, no advance, halt or reason for a hold
   upsets: Upsets,
 ) {
   set_time_limit(5m)
-  with_server(() => {
-    rings = ["test", "pilot", "fleet"]
-    _ = arrange(rings, 1m * model.soak_minutes, 50, 1m * model.stale_minutes, max_failures: 0)
-    var scene = Scene { manager: person("rita", "release_manager"), agents: Map(), id: "" }
-    scene = scene.with_host("t1", "test").with_host("t2", "test").with_host("p1", "pilot")
+  with_fleet(model_rings(limit: 0), first => {
+    var scene = first.with_host("t1", "test").with_host("t2", "test").with_host("p1", "pilot")
     for number in 0..100 { _ = add_host("f{number}", "fleet") }  // These lengthen the delay.
     scene = scene.started()
     scene.succeed(["t1"])
@@ -1973,7 +1879,7 @@ test "a minute after the clock is changed, no advance, halt or reason for a hold
         }
         :all_succeed => for host in scene.agents.keys() { _ = scene.report(host) }
         :move_newcomer(position) => if scene.agents.has("n1") {
-          _ = move_host("n1", rings[position])
+          _ = move_host("n1", ring_names[position])
         } else {
           scene = scene.with_host("n1", "test")
         }
@@ -1987,8 +1893,8 @@ test "a minute after the clock is changed, no advance, halt or reason for a hold
       set_clock(-1h * upset.back, upset.is_stopped)
       wait(1m)
       status = scene.status()
-      expect status == "halted" or rings.all(ring => scene.new_failures(ring) == 0)
-      if status == "running" and rings.find(scene.ring()) is some(open) {
+      expect status == "halted" or ring_names.all(name => scene.new_failures(name) == 0)
+      if status == "running" and ring_names.find(scene.ring()) is some(open) {
         expect scene.events().last() == scene.show().text_at("rings.{open}.hold")
       }
     }
@@ -2093,6 +1999,12 @@ test "a host that the first release saved can be renamed, and keeps its soak" {
 }
 
 // ## Against the model
+
+// Returns rings that have the model's terms, and no hosts.
+fn model_rings(limit: Int?) -> List<RingPlan> {
+  (soak, stale_after) = (1m * model.soak_minutes, 1m * model.stale_minutes)
+  ring_names.map(name => ring(name, [], soak, model.quota_percent, stale_after, limit))
+}
 
 type Machine = a | b | c | d | e | f
 type Position = Int where 0 <= it <= 2
@@ -2209,21 +2121,14 @@ fn Scene.expect_same_account(self, plain: Model) {
 
 // The first steps take the rollout as far as `head_start`, which chance alone would seldom do.
 fn compare_with_model(max_failures: Int?, head_start: RingsPassed, steps: [Step]) {
-  with_server(() => {
-    _ = arrange(
-      ["test", "pilot", "fleet"],
-      1m * model.soak_minutes,
-      model.quota_percent,
-      1m * model.stale_minutes,
-      max_failures,
-    )
-    var scene = Scene { manager: person("rita", "release_manager"), agents: Map(), id: "" }
+  with_fleet(model_rings(max_failures), empty => {
+    var scene = copy empty
     var plain = Model(max_failures)
     for (host, position) in [(Machine.a, 0), (:b, 0), (:c, 0), (:d, 1), (:e, 2)] {
       scene.follow(edit plain, :place(host, Position(position)))
     }
 
-    scene.id = roll_out(scene.manager, "KB1")
+    scene = scene.started()
     first_steps =
       List.filled_by(3 * head_start, i => if i % 3 == 1 { Step.pass(2) } else { :all_succeed })
     for step in first_steps + steps {
@@ -2262,7 +2167,7 @@ test "it agrees when the rings have a limit too" (
 // ## Races and faults
 
 test "reports that arrive together count each host once" {
-  with_rollout(scene => {
+  with_rollout(usual_rings(), scene => {
     hosts = ["t1", "t1", "t2", "t1"]
     statuses = simulate(only: [], () => tasks.map_index(4, i => scene.report(hosts[i]).status()))
     expect statuses == [204, 204, 204, 204]
@@ -2272,7 +2177,7 @@ test "reports that arrive together count each host once" {
 }
 
 test "when two managers start a patch as a host is enrolled, there's one rollout and it has the host" {
-  with_rollout(scene => {
+  with_rollout(usual_rings(), scene => {
     _ = add_patch(scene.manager, "KB2")
     managers = [scene.manager, person("rob", "release_manager")]
     replies = simulate(only: [], () => tasks.map_index(3, i => {
@@ -2286,7 +2191,7 @@ test "when two managers start a patch as a host is enrolled, there's one rollout
 }
 
 test "a patch never advances after a pause that raced with the report that it was waiting for" {
-  with_rollout(scene => {
+  with_rollout(usual_rings(), scene => {
     scene.soak(["t1"])
     wait(24h)
     scene.soak(["t2"])
@@ -2361,7 +2266,7 @@ test "a failure that races with two acceptances is either accepted once or new" 
 }
 
 test "of two renames and an enrollment that race for a name, just one gets it" {
-  with_hosts_to_rename(_ => {
+  with_fleet(rings_to_rename(), _ => {
     statuses = simulate(only: [], () => tasks.map_index(3, i => {
       if i == 0 { add_host("b1", "test").status() } else { rename_host("a{i}", "b1").status() }
     }))
@@ -2379,7 +2284,7 @@ test "of two renames and an enrollment that race for a name, just one gets it" {
 
 test "a report is its own host's, even if another gets that host's name while it's being sent" {
   takes = each(0s, 200ms, 4s)
-  with_hosts_to_rename(first => {
+  with_fleet(rings_to_rename(), first => {
     var scene = first.started()
     scene.agents["a1"] = scene.agent("a1").with_slow_body(takes)
     _ = simulate(only: [], () => tasks.map_index(2, i => {
@@ -2398,8 +2303,7 @@ test "a report is its own host's, even if another gets that host's name while it
 
 test "whatever fails, a rename is saved whole or not at all, and the agent carries on" {
   set_time_limit(120s)
-  with_hosts_to_rename(first => {
-    scene = first.started()
+  with_rollout(rings_to_rename(), scene => {
     scene.succeed(["a1"])
     reply = simulate(() => rename_host("a1", "a0"))
     wait(1m)
@@ -2424,7 +2328,7 @@ test "whatever fails, the failure that's over the limit is saved with its halt" 
 
 test "whatever fails, an acknowledged report is kept" {
   set_time_limit(120s)
-  with_rollout(scene => {
+  with_rollout(usual_rings(), scene => {
     hosts = ["t1", "t2"]
     replies = simulate(() => tasks.map_index(2, i => scene.report(hosts[i])))
     for i, reply in replies {
@@ -2441,7 +2345,7 @@ test "whatever fails, an acknowledged report is kept" {
 // The faults begin just as the review that promotes the patch comes due. The pause puts that off
 // until the reports are in the store's files and out of its cache, so that it has to read the disk.
 fn expect_one_advance(despite_faults: fn()) {
-  with_rollout(scene => {
+  with_rollout(usual_rings(), scene => {
     _ = scene.steer("pause")
     scene.soak(["t1", "t2"])
     wait(2h)
@@ -2471,14 +2375,14 @@ test "a patch advances just once through errors of the disk" {
 
 test "a patch can be paused or withdrawn when the disk is full" {
   verb = each("pause", "withdraw")
-  with_rollout(scene => {
+  with_rollout(usual_rings(), scene => {
     fill_disk()
     expect scene.steer(verb).status() == 200 and scene.action("t1") == ""
   })
 }
 
 test "a rename is refused when the disk is full" {
-  with_hosts_to_rename(_ => {
+  with_fleet(rings_to_rename(), _ => {
     fill_disk()
     expect rename_host("a1", "b".repeat(253)).status() == 507 and enrolled() == ["a1", "a2", "f1"]
   })
@@ -2506,7 +2410,7 @@ fn Scene.use_token(self, ending: Ending, key: Int, takes: Duration = 0s) -> Repl
 
 test "a token can be ended whatever its holder has saved, even if the disk is full" {
   (ending, writes, is_full) = (each(Ending.all), each(0, 300), each(false, true))
-  with_rollout(scene => {
+  with_rollout(usual_rings(), scene => {
     for key in 0..writes { expect scene.use_token(ending, key).status() is 201 | 204 }
     if is_full { fill_disk() }
     expect ending.send().status() == if ending is :replace_token { 200 } else { 204 }
@@ -2519,7 +2423,7 @@ test "a token can be ended whatever its holder has saved, even if the disk is fu
 test "a write is refused if its token ends while it's being sent" {
   ending = each(Ending.all)
   (takes, refusal) = each((200ms, 401), (4s, 503))
-  with_rollout(scene => {
+  with_rollout(usual_rings(), scene => {
     replies = tasks.map_index(2, i => {
       if i == 0 { return scene.use_token(ending, key: 0, takes: takes) }
       wait(takes / 2)
@@ -2531,7 +2435,7 @@ test "a write is refused if its token ends while it's being sent" {
 }
 
 test "whoever is given a removed person's name doesn't get their idempotency keys" {
-  with_rollout(scene => {
+  with_rollout(usual_rings(), scene => {
     expect scene.use_token(:remove_person, key: 0).status() == 201
     expect Ending.remove_person.send().status() == 204
     successor = Scene { ..scene, manager: person("rita", "release_manager") }
@@ -2540,7 +2444,7 @@ test "whoever is given a removed person's name doesn't get their idempotency key
 }
 
 test "a person keeps their idempotency keys when their name is refused to another" {
-  with_rollout(scene => {
+  with_rollout(usual_rings(), scene => {
     expect scene.use_token(:remove_person, key: 0).status() == 201
     expect add_person("rita", "auditor").text_at("error") == "name_taken"
     expect scene.use_token(:remove_person, key: 0).status() == 201
@@ -2552,7 +2456,7 @@ test "a person keeps their idempotency keys when their name is refused to anothe
 // There's one fleet, which all of its people share. The ring has no soak time, so that a few
 // requests can take a rollout through it.
 fn set_up_fleet(name: Str) -> Customer {
-  _ = arrange(["test", "fleet"], soak: 0s, quota: 50, stale_after: 1h, max_failures: 1)
+  _ = arrange(["test", "fleet"].map(it => ring(it, quota: 50, stale_after: 1h, limit: 1)))
   manager = person("{name}-manager", "release_manager")
   auditor = person("{name}-auditor", "auditor")
   agent = enroll("{name}-host".lower_ascii(), "test")

@@ -1,5 +1,5 @@
 // The callers and requests that the scenario tests share.
-import json
+import json { Json }
 import server/scenarios { Reply, TestClient, as_user }
 
 const admin_token = "the-administrators-token"
@@ -12,28 +12,40 @@ pub fn with_token(name: Str, token: Str) -> TestClient {
 
 pub fn admin() -> TestClient { with_token("ada", admin_token) }
 
-// Sets the rings, which all get the same soak time and quota.
-pub fn arrange(
-  names: [Str],
-  soak: Duration = 1h,
+// A ring's terms, and the hosts that a scene enrolls in it. Nothing is checked, so that a test can
+// send terms that the server has to refuse.
+pub data RingPlan {
+  name: Text,
+  soak_seconds: Int,
+  quota_percent: Int,
+  stale_after_seconds: Int?,
+  max_failures: json.RawJson?,
+  hosts: List<Text> = [],
+}
+
+RingPlan is Json { skip hosts }
+
+pub fn ring(
+  name: Str,
+  hosts: List<Text> = [],
+  soak: Duration = 0s,
   quota: Int = 100,
   stale_after: Duration? = none,
-  max_failures: Int? = none,
-) -> Reply {
-  rings = names.map(name => {
-    var ring = json.object()
-      .put("name", name)
-      .put("soak_seconds", soak.seconds())
-      .put("quota_percent", quota)
-    if max_failures is some(limit) { ring = ring.put("max_failures", limit) }
-    if stale_after is some(time) {
-      ring.put("stale_after_seconds", time.seconds()).finish()
-    } else {
-      ring.finish()
-    }
-  })
+  limit: Int? = none,
+) -> RingPlan {
+  RingPlan {
+    name,
+    soak_seconds: soak.seconds(),
+    quota_percent: quota,
+    stale_after_seconds: stale_after.map(time => time.seconds()),
+    max_failures: limit.map(number => json.encode_raw(number)),
+    hosts,
+  }
+}
 
-  admin().put("/rings", "\{\"rings\":[{rings.join(",")}]}")
+// Sets the rings, and enrolls nobody.
+pub fn arrange(rings: [RingPlan]) -> Reply {
+  admin().put("/rings", json.object().put("rings", rings).finish())
 }
 
 pub fn add_person(name: Str, role: Str) -> Reply {

@@ -2,18 +2,44 @@
 // read it back.
 import json
 import server/scenarios { Reply, TestClient, kill, start, wait }
-import ./clients { add_host, add_person, admin, enroll, move_host, rename_host, roll_out }
+import ../../main { with_server }
+import ./clients {
+  add_host, add_person, admin, arrange, enroll, move_host, person, rename_host, ring, roll_out,
+  RingPlan,
+}
 
 // `id` is the rollout's. An agent is known by the name that its host was enrolled under.
 pub data Scene { manager: TestClient, agents: Map<Text, TestClient>, id: Text }
 
 // ## Setting up
 
-pub fn Scene.started(self) -> Scene { Scene { ..self, id: roll_out(@manager, "KB1") } }
+// Arranges these rings, enrolls their hosts, and adds the release manager rita. There's no rollout
+// until the scene is `started`.
+pub fn with_fleet(rings: [RingPlan], steps: fn(Scene)) {
+  with_server(() => {
+    expect arrange(rings).status() == 200
+    var agents = Map<Text, TestClient>()
+    for plan in rings {
+      for host in plan.hosts { agents[host] = enroll(host, plan.name) }
+    }
 
-pub fn Scene.with_host(self, name: Str, ring: Str) -> Scene {
+    steps(Scene { manager: person("rita", "release_manager"), agents, id: "" })
+  })
+}
+
+// The same, with a rollout of the patch KB1.
+pub fn with_rollout(rings: [RingPlan], steps: fn(Scene)) {
+  with_fleet(rings, scene => steps(scene.started()))
+}
+
+// Starts a rollout, and returns the scene that's about it.
+pub fn Scene.started(self, patch: Str = "KB1") -> Scene {
+  Scene { ..self, id: roll_out(@manager, patch) }
+}
+
+pub fn Scene.with_host(self, name: Str, ring_name: Str) -> Scene {
   var agents = copy @agents
-  agents[name] = enroll(name, ring)
+  agents[name] = enroll(name, ring_name)
   Scene { ..self, agents }
 }
 
@@ -27,6 +53,45 @@ pub fn Scene.with_latecomer(self, outcome: Str) -> Scene {
 // Enrolls enough hosts that several requests fit in the delay before a review or a recount.
 pub fn enlarge_fleet() {
   for number in 0..400 { _ = add_host("spare-{number}", "test") }
+}
+
+// Returns names for this many hosts, such as t1, t2 and t3.
+pub fn numbered(prefix: Str, count: Size) -> List<Text> {
+  List.filled_by(count, i => "{prefix}{i + 1}")
+}
+
+// ## Starting points that several subjects share
+
+// "test" needs two successes.
+pub fn usual_rings() -> List<RingPlan> {
+  [
+    ring("test", ["t1", "t2", "t3"], soak: 1h, quota: 60),
+    ring("pilot", ["p1"], soak: 1h, quota: 60),
+    ring("fleet", ["f1"], soak: 1h, quota: 60),
+  ]
+}
+
+// Each ring has one host, and t1 has taken the patch to "pilot".
+pub fn with_patch_in_pilot(steps: fn(Scene)) {
+  with_rollout([ring("test", ["t1"]), ring("pilot", ["p1"]), ring("fleet", ["f1"])], scene => {
+    scene.succeed(["t1"])
+    expect scene.ring() == "pilot"
+    steps(scene)
+  })
+}
+
+// The same, but "pilot" has p1 to p6, needs three successes and allows one failure.
+pub fn with_limited_pilot(fleet_limit: Int? = none, steps: fn(Scene)) {
+  rings = [
+    ring("test", ["t1"]),
+    ring("pilot", numbered("p", 6), quota: 50, limit: 1),
+    ring("fleet", ["f1"], limit: fleet_limit),
+  ]
+
+  with_rollout(rings, scene => {
+    scene.succeed(["t1"])
+    steps(scene)
+  })
 }
 
 // ## What agents do
@@ -91,8 +156,8 @@ pub fn Scene.accept(self) -> Int {
 }
 
 // Moves a host, and waits for the review that follows.
-pub fn Scene.move(self, host: Str, ring: Str) {
-  expect move_host(host, ring).status() == 200
+pub fn Scene.move(self, host: Str, ring_name: Str) {
+  expect move_host(host, ring_name).status() == 200
   wait(100ms)
 }
 
@@ -115,18 +180,20 @@ pub fn Scene.ring(self) -> Text {
 }
 
 // Returns one figure of the named ring's tally, such as "soaked".
-pub fn Scene.count(self, ring: Str, figure: Str) -> Int { @of_ring(ring, "tally.{figure}") }
-
-pub fn Scene.counts(self, ring: Str, figures: [Str]) -> List<Int> {
-  figures.map(figure => @count(ring, figure))
+pub fn Scene.count(self, ring_name: Str, figure: Str) -> Int {
+  @of_ring(ring_name, "tally.{figure}")
 }
 
-pub fn Scene.new_failures(self, ring: Str) -> Int { @of_ring(ring, "new_failures") }
+pub fn Scene.counts(self, ring_name: Str, figures: [Str]) -> List<Int> {
+  figures.map(figure => @count(ring_name, figure))
+}
 
-fn Scene.of_ring(self, ring: Str, field: Str) -> Int {
+pub fn Scene.new_failures(self, ring_name: Str) -> Int { @of_ring(ring_name, "new_failures") }
+
+fn Scene.of_ring(self, ring_name: Str, field: Str) -> Int {
   shown = @show()
   for i in 0..shown.int_at("rings.size") {
-    if shown.text_at("rings.{i}.name") == ring { return shown.int_at("rings.{i}.{field}") }
+    if shown.text_at("rings.{i}.name") == ring_name { return shown.int_at("rings.{i}.{field}") }
   }
 
   panic("the rollout doesn't have that ring")
