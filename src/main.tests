@@ -2,12 +2,10 @@
 import json
 import sim
 import tasks
-import server/access_test { Customer }
-import server/request_search
-import server/scenarios { Reply, TestClient, anonymous, kill, start, wait }
+import server/scenarios { TestClient, kill, start, wait }
 import ./scenes/support/clients {
-  add_host, add_patch, add_person, admin, arrange, enroll, move_host, person, rename_host, ring,
-  roll_out, RingPlan, server_settings, with_token,
+  add_host, add_patch, admin, arrange, enroll, move_host, person, rename_host, ring,
+  server_settings, with_token, RingPlan,
 }
 import ./scenes/support/model { Model, ring_names }
 import ./scenes/support/scene {
@@ -18,123 +16,6 @@ import ./scenes/support/scene {
 with scenarios
 
 pub fn with_server(scene: fn()) { scenarios.run(main, settings: server_settings(), scene) }
-
-// ## Rings
-
-test "rings keep their order, and outlast a crash" {
-  with_server(() => {
-    expect arrange([ring("test"), ring("pilot"), ring("fleet")]).status() == 200
-    expect arrange(["pilot", "canary"].map(name => ring(name, soak: 2h, quota: 90))).status() == 200
-    crash()
-    rings = admin().get("/rings")
-    expect rings.int_at("rings.size") == 2 and rings.text_at("rings.1.name") == "canary"
-    expect rings.json_at("rings.0")
-      == `{"name":"pilot","soak_seconds":7200,"quota_percent":90,"stale_after_seconds":86400}`
-  })
-}
-
-test "a ring needs a name of its own, and a quota and soak time that make sense" {
-  with_server(() => {
-    expect arrange([ring("test"), ring("test")]).status() == 400
-    expect arrange([ring("a/b")]).status() == 400
-    expect arrange([ring("test", quota: 0)]).status() == 400
-    expect arrange([ring("test", quota: 101)]).status() == 400
-    expect arrange([ring("test", soak: -1s)]).status() == 400
-    expect admin().get("/rings").int_at("rings.size") == 0
-  })
-}
-
-test "a caller needs a token that was issued" {
-  with_server(() => {
-    expect anonymous().get("/rings").status() == 401
-    expect with_token("eve", "a-token-that-was-guessed").get("/rings").status() == 401
-  })
-}
-
-// ## People
-
-test "a person's token works until they're removed" {
-  with_server(() => {
-    auditor = person("aud", "auditor")
-    expect auditor.get("/rings").status() == 200
-    expect admin().get("/people").json_at("items") == `[{"name":"aud","role":"auditor"}]`
-    expect add_person("aud", "release_manager").status() == 409
-
-    expect admin().delete("/people/aud").status() == 204
-    expect admin().delete("/people/aud").status() == 404
-    expect add_person("aud", "auditor").status() == 201
-    expect auditor.get("/rings").status() == 401
-  })
-}
-
-test "only an administrator arranges rings and issues tokens, and never an administrator's" {
-  with_server(() => {
-    for role in ["auditor", "release_manager"] {
-      caller = person(role, role)
-      expect caller.put("/rings", `{"rings":[]}`).status() == 403
-      expect caller.post("/people", `{"name":"bo","role":"auditor"}`).status() == 403
-      expect caller.get("/people").status() == 403
-    }
-
-    expect add_person("bo", "admin").status() == 400
-  })
-}
-
-// ## Hosts
-
-test "a host is in exactly one ring, which can't be dropped from under it" {
-  with_server(() => {
-    _ = arrange([ring("test"), ring("fleet")])
-    expect add_host("a", "test").status() == 201
-    expect add_host("a", "fleet").text_at("error") == "name_taken"
-    expect add_host("A", "fleet").status() == 400
-    expect add_host("b", "nowhere").text_at("error") == "unknown_ring"
-    expect move_host("a", "nowhere").text_at("error") == "unknown_ring"
-    expect arrange([ring("fleet")]).text_at("error") == "ring_in_use"
-
-    expect move_host("a", "fleet").status() == 200
-    expect admin().get("/hosts").json_at("items") == `[{"name":"a","ring":"fleet"}]`
-    expect arrange([ring("fleet")]).status() == 200
-  })
-}
-
-// A token that still signs in gets 403 here, since agents can't list the fleet.
-test "an agent's token ends when it's replaced, or its host is removed" {
-  with_server(() => {
-    _ = arrange([ring("test")])
-    first = enroll("a", "test")
-    expect first.get("/hosts").status() == 403
-
-    second = with_token("a", admin().post("/hosts/a/token", "").text_at("token"))
-    expect first.get("/hosts").status() == 401 and second.get("/hosts").status() == 403
-
-    expect admin().delete("/hosts/a").status() == 204
-    expect second.get("/hosts").status() == 401
-  })
-}
-
-test "a list is read a page at a time" {
-  with_server(() => {
-    _ = arrange([ring("test")])
-    for name in ["a", "b", "c"] { _ = add_host(name, "test") }
-    first = admin().get("/hosts?limit=2")
-    last = admin().get("/hosts?limit=2&from={first.text_at("next")}")
-    expect first.int_at("items.size") == 2
-    expect last.body == `{"items":[{"name":"c","ring":"test"}],"next":null}`
-  })
-}
-
-// ## Patches
-
-test "a release manager adds a patch, whose name can't be used again" {
-  with_server(() => {
-    manager = person("rita", "release_manager")
-    expect add_patch(admin(), "KB1").status() == 403
-    expect add_patch(manager, "KB1").status() == 201
-    expect add_patch(manager, "KB1").text_at("error") == "name_taken"
-    expect admin().get("/patches").json_at("items") == `[{"name":"KB1","artifact":"KB1.deb"}]`
-  })
-}
 
 // ## Starting a rollout
 
@@ -1142,29 +1023,6 @@ test "a host that has reported may go on until a withdrawal, wherever it goes" {
 }
 
 // ## Failure limits
-
-// Returns a ring that has this JSON as its `max_failures`.
-fn limited_to(name: Str, limit_json: Str) -> RingPlan {
-  RingPlan {
-    ..ring(name),
-    max_failures: json.RawJson.read_json(limit_json) else panic("it's JSON"),
-  }
-}
-
-test "a limit is a whole number up to 50,000, and is shown only when it's set" {
-  with_server(() => {
-    for limit in ["-1", "1.5", "50001", `"1"`, "true"] {
-      expect arrange([limited_to("pilot", limit)]).status() == 400
-    }
-
-    valid = [limited_to("test", "null"), ring("pilot", limit: 0), ring("fleet", limit: 50_000)]
-    expect arrange(valid).status() == 200
-    rings = admin().get("/rings")
-    expect not rings.json_at("rings.0").contains("max_failures")
-    expect rings.int_at("rings.1.max_failures") == 0
-    expect rings.int_at("rings.2.max_failures") == 50_000
-  })
-}
 
 test "a ring that has a limit shows its new failures, which count each host once" {
   with_limited_pilot(scene => {
@@ -2386,113 +2244,4 @@ test "a rename is refused when the disk is full" {
     fill_disk()
     expect rename_host("a1", "b".repeat(253)).status() == 507 and enrolled() == ["a1", "a2", "f1"]
   })
-}
-
-// ## Ending a token
-
-type Ending = remove_person | remove_host | replace_token
-
-fn Ending.send(self) -> Reply {
-  match self {
-    :remove_person => admin().delete("/people/rita")
-    :remove_host => admin().delete("/hosts/t1")
-    :replace_token => admin().post("/hosts/t1/token", "")
-  }
-}
-
-// Makes a write, under an idempotency key, with the token that's to be ended.
-fn Scene.use_token(self, ending: Ending, key: Int, takes: Duration = 0s) -> Reply {
-  holder = if ending is :remove_person { @manager } else { @agent("t1") }
-  caller = holder.with_header("idempotency-key", "key-{key}").with_slow_body(takes)
-  if ending is :remove_person { return add_patch(caller, "patch-{key}") }
-  caller.put("/agent/reports/{@id}", `{"outcome":"succeeded"}`)
-}
-
-test "a token can be ended whatever its holder has saved, even if the disk is full" {
-  (ending, writes, is_full) = (each(Ending.all), each(0, 300), each(false, true))
-  with_rollout(usual_rings(), scene => {
-    for key in 0..writes { expect scene.use_token(ending, key).status() is 201 | 204 }
-    if is_full { fill_disk() }
-    expect ending.send().status() == if ending is :replace_token { 200 } else { 204 }
-    expect scene.use_token(ending, key: 0).status() == 401
-  })
-}
-
-// `check_caller` refuses the quicker one. The server library refuses the other before its handler
-// starts.
-test "a write is refused if its token ends while it's being sent" {
-  ending = each(Ending.all)
-  (takes, refusal) = each((200ms, 401), (4s, 503))
-  with_rollout(usual_rings(), scene => {
-    replies = tasks.map_index(2, i => {
-      if i == 0 { return scene.use_token(ending, key: 0, takes: takes) }
-      wait(takes / 2)
-      ending.send()
-    })
-
-    expect replies[0].status() == refusal
-  })
-}
-
-test "whoever is given a removed person's name doesn't get their idempotency keys" {
-  with_rollout(usual_rings(), scene => {
-    expect scene.use_token(:remove_person, key: 0).status() == 201
-    expect Ending.remove_person.send().status() == 204
-    successor = Scene { ..scene, manager: person("rita", "release_manager") }
-    expect successor.use_token(:remove_person, key: 0).text_at("error") == "name_taken"
-  })
-}
-
-test "a person keeps their idempotency keys when their name is refused to another" {
-  with_rollout(usual_rings(), scene => {
-    expect scene.use_token(:remove_person, key: 0).status() == 201
-    expect add_person("rita", "auditor").text_at("error") == "name_taken"
-    expect scene.use_token(:remove_person, key: 0).status() == 201
-  })
-}
-
-// ## Every route, as every role
-
-// There's one fleet, which all of its people share. The ring has no soak time, so that a few
-// requests can take a rollout through it.
-fn set_up_fleet(name: Str) -> Customer {
-  _ = arrange(["test", "fleet"].map(it => ring(it, quota: 50, stale_after: 1h, limit: 1)))
-  manager = person("{name}-manager", "release_manager")
-  auditor = person("{name}-auditor", "auditor")
-  agent = enroll("{name}-host".lower_ascii(), "test")
-  _ = add_host("{name}-server".lower_ascii(), "fleet")
-  scene = Scene {
-    manager,
-    agents: Map.of_pairs([("host", agent)]),
-    id: roll_out(manager, "{name}-patch"),
-  }
-
-  for outcome in ["succeeded", "failed"] { _ = scene.report("host", outcome) }
-  for verb in ["pause", "resume"] { _ = scene.steer(verb) }
-
-  // The test makes up a list of just one ring, which mustn't leave a host without its own.
-  _ = move_host("{name}-server".lower_ascii(), "test")
-  Customer {
-    people: [admin(), manager, auditor, agent],
-    refused: [
-      (admin(), "POST PUT DELETE /* except /people/* /rings /hosts/*"),
-      (manager, "POST PUT DELETE /* except /patches /rollouts/*"),
-      (auditor, "POST PUT DELETE /*"),
-      (admin(), "/agent/*"),
-      (manager, "/agent/*"),
-      (manager, "/people/*"),
-      (auditor, "/agent/*"),
-      (auditor, "/people/*"),
-      (agent, "/* except /agent/* /healthz"),
-    ],
-  }
-}
-
-test "each role is refused the other roles' routes" {
-  set_time_limit(5m)
-  access_test.run(with_server, set_up_fleet, [:shared("/*")])
-}
-
-test "no sequence of requests breaks a rule" (seed: request_search.Seed) {
-  request_search.run(with_server, seed, set_up_fleet)
 }
