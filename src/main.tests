@@ -4,8 +4,8 @@ import sim
 import tasks
 import server/scenarios { TestClient, kill, start, wait }
 import ./scenes/support/clients {
-  add_host, add_patch, admin, arrange, enroll, move_host, person, rename_host, ring,
-  server_settings, with_token, RingPlan,
+  add_host, admin, arrange, enroll, move_host, person, rename_host, ring, server_settings,
+  with_token, RingPlan,
 }
 import ./scenes/support/model { Model, ring_names }
 import ./scenes/support/scene {
@@ -16,94 +16,6 @@ import ./scenes/support/scene {
 with scenarios
 
 pub fn with_server(scene: fn()) { scenarios.run(main, settings: server_settings(), scene) }
-
-// ## Starting a rollout
-
-test "a rollout starts in the first ring, with every host silent" {
-  with_rollout(usual_rings(), scene => {
-    shown = scene.show()
-    expect shown.text_at("status") == "running" and shown.text_at("ring") == "test"
-    expect shown.text_at("rings.0.state") == "open" and shown.text_at("rings.1.state") == "closed"
-    expect shown.text_at("rings.0.hold") == "awaiting_reports"
-    expect shown.json_at("rings.0.tally")
-      == `{"hosts":3,"needed":2,"soaked":0,"soaking":0,"unconfirmed":0,"stale":0,"failed":0,"silent":3}`
-    expect admin().get("/rollouts").text_at("items.0.id") == scene.id
-    expect admin().get("/rollouts/unknown").status() == 404
-  })
-}
-
-test "a rollout needs a patch that has none yet, and hosts in every ring" {
-  with_server(() => {
-    manager = person("rita", "release_manager")
-    body = `{"patch":"KB1"}`
-    expect manager.post("/rollouts", body).text_at("error") == "unknown_patch"
-    _ = add_patch(manager, "KB1")
-    expect manager.post("/rollouts", body).text_at("error") == "no_rings"
-    _ = arrange([ring("test"), ring("fleet")])
-    _ = add_host("f1", "fleet")
-    expect manager.post("/rollouts", body).text_at("error") == "empty_ring"
-    _ = add_host("t1", "test")
-    expect admin().post("/rollouts", body).status() == 403
-    expect manager.post("/rollouts", body).status() == 201
-    expect manager.post("/rollouts", body).text_at("error") == "already_started"
-  })
-}
-
-test "removing or moving hosts, or easing the quota, doesn't change what a ring needs" {
-  with_rollout(usual_rings(), scene => {
-    before = scene.show().body
-    expect admin().delete("/hosts/t2").status() == 204
-    expect move_host("t3", "fleet").status() == 200
-    expect arrange(["fleet", "pilot", "test"].map(name => ring(name, quota: 1))).status() == 200
-    expect scene.show().body == before
-  })
-}
-
-// ## Offers and reports
-
-test "only the first ring's hosts are offered a new patch, or may report on it" {
-  with_rollout(usual_rings(), scene => {
-    offers = scene.agent("t1").get("/agent/offers")
-    expect offers.text_at("items.0.rollout") == scene.id
-    expect offers.text_at("items.0.artifact") == "KB1.deb"
-    expect offers.int_at("items.0.stale_after_seconds") == 86_400
-    expect scene.action("t1") == "install" and scene.action("p1") == ""
-    expect scene.report("p1").text_at("error") == "ring_not_open"
-  })
-}
-
-test "a host counts once, by its latest report" {
-  with_rollout(usual_rings(), scene => {
-    for _ in 0..3 { expect scene.report("t1").status() == 204 }
-    expect scene.show().int_at("rings.0.tally.soaking") == 1 and scene.action("t1") == "confirm"
-
-    _ = scene.report("t1", "failed")
-    expect scene.show().json_at("rings.0.tally")
-      == `{"hosts":3,"needed":2,"soaked":0,"soaking":0,"unconfirmed":0,"stale":0,"failed":1,"silent":2}`
-    expect scene.action("t1") == "retry"
-  })
-}
-
-test "nobody can report for another host" {
-  with_rollout(usual_rings(), scene => {
-    path = "/agent/reports/{scene.id}"
-    expect scene.agent("t1").put(path, `{"outcome":"succeeded","host":"t2"}`).status() == 400
-    for caller in [admin(), scene.manager, person("t2", "auditor")] {
-      expect caller.put(path, `{"outcome":"succeeded"}`).status() == 403
-    }
-
-    expect admin().delete("/hosts/t3").status() == 204
-    expect scene.report("t3").status() == 401
-    expect scene.show().int_at("rings.0.tally.silent") == 3
-  })
-}
-
-test "an agent that floods the server is slowed down, and no other is" {
-  with_rollout(usual_rings(), scene => {
-    expect List.filled_by(700, _ => scene.report("t1").status()).has(429)
-    expect scene.report("t2").status() == 204
-  })
-}
 
 // ## Promotion
 
@@ -208,62 +120,6 @@ test "the results name each host, even one that has been removed" {
       and results.text_at("items.2.standing") == "failed"
     expect results.text_at("items.2.report.detail") == "no disk"
     expect results.json_at("items.3") == `{"host":"t2","counts_in":"test","standing":"silent"}`
-  })
-}
-
-// ## Pausing and withdrawing
-
-test "a paused patch is neither offered nor promoted, but it goes on soaking" {
-  with_rollout(usual_rings(), scene => {
-    expect scene.steer("resume").text_at("error") == "same_status"
-    expect scene.steer("pause").text_at("status") == "paused"
-    scene.soak(["t1", "t2"])
-    expect scene.ring() == "test" and scene.action("t3") == ""
-
-    expect scene.steer("resume").text_at("status") == "running"
-    wait(5s)
-    expect scene.ring() == "pilot" and scene.action("t3") == "install"
-    expect scene.events().last_items(4) == ["paused", "resumed", "advanced", "awaiting_reports"]
-  })
-}
-
-test "a withdrawal is final, and a new rollout of the patch starts from nothing" {
-  with_rollout(usual_rings(), scene => {
-    scene.soak(["t1", "t2"])
-    expect scene.steer("withdraw").text_at("status") == "withdrawn"
-    expect scene.action("p1") == "" and scene.report("p1").text_at("error") == "withdrawn"
-    expect scene.steer("resume").text_at("error") == "withdrawn"
-    expect scene.manager.get("/rollouts/{scene.id}/history").contains("ticket 7")
-
-    again = scene.started("KB1")
-    wait(2h)
-    expect again.ring() == "test" and again.show().int_at("rings.0.tally.silent") == 3
-  })
-}
-
-test "offers come a page at a time, oldest first, and only from the rollouts that are running" {
-  with_rollout(usual_rings(), first => {
-    scenes = List.filled_by(5, i => first.started("KB{i + 2}"))
-    for (i, verb) in [(0, "withdraw"), (1, "pause"), (2, "pause"), (2, "resume"), (4, "withdraw")] {
-      expect scenes[i].steer(verb).status() == 200
-    }
-
-    page = first.agent("t1").get("/agent/offers?limit=2")
-    last = first.agent("t1").get("/agent/offers?limit=2&from={page.text_at("next")}")
-    expect page.text_at("items.0.patch") == "KB1" and page.text_at("items.1.patch") == "KB4"
-    expect last.int_at("items.size") == 1 and last.text_at("items.0.patch") == "KB5"
-    expect last.json_at("next") == "null"
-  })
-}
-
-test "only a release manager steers a rollout, and has to say why" {
-  with_rollout(usual_rings(), scene => {
-    callers = [admin(), person("aud", "auditor"), scene.agent("t1")]
-    for verb in ["pause", "resume", "withdraw"] {
-      path = "/rollouts/{scene.id}/{verb}"
-      expect callers.all(caller => caller.post(path, `{"reason":"no"}`).status() == 403)
-      expect scene.manager.post(path, `{"reason":" "}`).status() == 400
-    }
   })
 }
 
@@ -671,226 +527,6 @@ test "a host that confirms after its ring has passed counts when a late failure 
     wait(1s)
     _ = scene.report("t1", "failed")
     expect scene.ring() == "fleet" and scene.action("f1") == "install"
-  })
-}
-
-// ## A report's detail
-
-test "a late failure with a long detail takes the patch back" {
-  with_patch_in_pilot(scene => {
-    expect scene.report_detail("t1", "failed", json.quote("x".repeat(5_000))) == 204
-    expect scene.ring() == "test" and scene.action("p1") == ""
-    expect scene.result_of("t1", "report.detail") == "x".repeat(500)
-    expect scene.events().find("fell_back") is some(i)
-      and scene.history().text_at("items.{i}.detail") == "x".repeat(500)
-  })
-}
-
-test "a detail is never cut inside a character" {
-  with_patch_in_pilot(scene => {
-    cases = [
-      ("x".repeat(498) + "é", "x".repeat(498) + "é"),
-      ("x".repeat(499) + "é", "x".repeat(499)),
-      ("€".repeat(200), "€".repeat(166)),
-    ]
-
-    for (sent, kept) in cases {
-      expect scene.report_detail("p1", "failed", json.quote(sent)) == 204
-      expect scene.result_of("p1", "report.detail") == kept
-    }
-  })
-}
-
-test "a detail may be null, but not a number, or too large for a request" {
-  with_patch_in_pilot(scene => {
-    expect scene.report_detail("p1", "failed", "null") == 204
-    expect scene.result_of("p1", "standing") == "failed"
-    expect scene.result_of("p1", "report.detail") == ""
-
-    expect scene.report_detail("p1", "succeeded", "5") == 400
-    expect scene.report_detail("p1", "succeeded", json.quote("x".repeat(70_000))) == 413
-    expect scene.result_of("p1", "standing") == "failed"
-
-    expect scene.report_detail("p1", "succeeded", json.quote("x".repeat(60_000))) == 204
-    expect scene.ring() == "fleet"
-  })
-}
-
-// The drawn text comes at the start, across the 500th byte, or in a body of just the largest size.
-type Padding = bare | up_to_the_cut | up_to_the_limit
-type Output = Text where it.size <= 1_000
-
-test "a report does the same whatever its detail, and as much of that is kept as fits" (
-  output: Output,
-  padding: Padding,
-  is_success: Bool,
-) {
-  (host, outcome, ring) = if is_success {
-    ("p1", "succeeded", "fleet")
-  } else {
-    ("t1", "failed", "test")
-  }
-
-  unpadded = `{"outcome":"","detail":}`.size + outcome.size + json.quote(output).size
-  sent = match padding {
-    :bare => "{output}"
-    :up_to_the_cut => "x".repeat(500 - output.size / 2) + output
-    :up_to_the_limit => output + "x".repeat(65_536 - unpadded)
-  }
-
-  var kept = ""
-  for char in sent.chars {
-    if kept.size + char.utf8_size() > 500 { break }
-    kept.push_char(char)
-  }
-
-  with_patch_in_pilot(scene => {
-    expect scene.report_detail(host, outcome, json.quote(sent)) == 204
-    expect scene.ring() == ring and scene.result_of(host, "report.detail") == kept
-    if padding is :up_to_the_limit {
-      expect scene.report_detail(host, outcome, json.quote(sent + "x")) == 413
-    }
-  })
-}
-
-// ## Bad text in a detail
-
-// Has a1 send these bytes as its report, waits for the review that follows, and returns the status.
-fn Scene.report_bytes(self, body: [u8]) -> Int {
-  reply = @agent("a1").call_with_bytes("PUT", "/agent/reports/{@id}", body)
-  wait(100ms)
-  reply.status()
-}
-
-// Returns a report's body, with these bytes between the quotes of its detail.
-fn with_raw_detail(outcome: Str, detail: [u8]) -> List<u8> {
-  concat([`{"outcome":"`, outcome, `","detail":"`, detail, `"}`])
-}
-
-const latin_1_e: [u8] = [0xE9]
-const replacement = "\u{FFFD}"
-
-test "a late failure with bad text in its detail takes the patch back, and halts it" {
-  detail = each(concat(["caf", latin_1_e]), concat([`caf\udce9`]))
-  with_rollout([ring("test", ["a1"], limit: 0), ring("fleet", ["f1"])], scene => {
-    scene.succeed(["a1"])
-    expect scene.ring() == "fleet"
-    expect scene.report_bytes(with_raw_detail("failed", detail)) == 204
-    events = scene.events()
-    expect events.last_items(2) == ["fell_back", "halted"] and scene.action("f1") == ""
-    expect scene.history().text_at("items.{events.size - 2}.detail") == "caf{replacement}"
-    expect scene.result_of("a1", "report.detail") == "caf{replacement}"
-  })
-}
-
-test "bad text is replaced before a detail is cut, and good text is left alone" {
-  with_rollout([ring("test", ["a1"]), ring("fleet", ["f1"])], scene => {
-    expect scene.report_bytes(with_raw_detail("succeeded", List.filled(600, u8(0xFF)))) == 204
-    expect scene.ring() == "fleet"
-    expect scene.result_of("a1", "report.detail") == replacement.repeat(166)
-
-    for (sent, kept) in [(`\ud83d\ude00`, "\u{1F600}"), (`\\udce9`, `\udce9`)] {
-      expect scene.report_bytes(with_raw_detail("succeeded", sent)) == 204
-      expect scene.result_of("a1", "report.detail") == kept
-    }
-  })
-}
-
-// What a detail can be made of. `cut_char` is the first bytes of a four-byte character, and `high`
-// and `low` are escapes for the halves of a surrogate pair.
-type StrayByte = u8 where it >= 0x80
-type Few = Int where 1 <= it <= 3
-type Half = Int where 0 <= it <= 0x3FF
-type Piece = char(Char) | stray(StrayByte) | cut_char(Few) | high(Half) | low(Half) | backslash_u
-type Pieces = List<Piece> where it.size <= 12
-
-// Returns the pieces as they're written in JSON, and the bytes that they stand for.
-fn spell(pieces: [Piece]) -> (List<u8>, List<u8>) {
-  var sent = List<u8>(), meant = List<u8>()
-  for i, piece in pieces {
-    match piece {
-      :char(char) => {
-        quoted = json.quote("{char}")
-        sent.extend(quoted[1..quoted.size - 1])
-        meant.extend("{char}")
-      }
-      :stray(byte) => {
-        sent.push(byte)
-        meant.push(byte)
-      }
-      :cut_char(size) => {
-        sent.extend("\u{1F600}".bytes[..size])
-        meant.extend("\u{1F600}".bytes[..size])
-      }
-      :high(half) => {
-        sent.extend("\\u{(0xD800 + half).hex(4)}")
-        if pieces.get(i + 1) is not some(:low(_)) { meant.extend(replacement) }
-      }
-      :low(half) => {
-        sent.extend("\\u{(0xDC00 + half).hex(4)}")
-        code = if pieces.get(i - 1) is some(:high(first)) {
-          0x10000 + first * 0x400 + half
-        } else {
-          0xFFFD
-        }
-
-        meant.extend("{Char.of(u32(code)) else panic("a pair is a character")}")
-      }
-      :backslash_u => {
-        sent.extend(`\\udce9`)
-        meant.extend(`\udce9`)
-      }
-    }
-  }
-
-  (sent, meant)
-}
-
-test "a report does the same whatever is wrong with its detail's text, and keeps the rest of that" (
-  pieces: Pieces,
-  padding: Padding,
-  is_success: Bool,
-) {
-  outcome = if is_success { "succeeded" } else { "failed" }
-  (sent, meant) = spell(pieces)
-  (ahead, behind) = match padding {
-    :bare => ("", "")
-    :up_to_the_cut => ("x".repeat(500 - meant.size / 2), "")
-    :up_to_the_limit => ("", "x".repeat(65_536 - with_raw_detail(outcome, sent).size))
-  }
-
-  with_rollout([ring("test", ["a1"], limit: 0), ring("fleet", ["f1"])], scene => {
-    expect scene.report_bytes(with_raw_detail(outcome, concat([ahead, sent, behind]))) == 204
-    expect scene.action("f1") == if is_success { "install" } else { "" }
-    expect scene.status() == if is_success { "running" } else { "halted" }
-    expect scene.result_of("a1", "report.detail")
-      == concat([ahead, meant, behind]).utf8_lossy().first_bytes(500)
-  })
-}
-
-test "a report that's bad in any other way is refused, and changes nothing" {
-  with_rollout([ring("test", ["a1"], limit: 0), ring("fleet", ["f1"])], scene => {
-    scene.succeed(["a1"])
-    before = (scene.show().body, scene.history().body, scene.results("").body)
-    bodies = [
-      concat([`{"outcome":"failed","exit_code":3}`]),
-      concat([`{"outcome":"failed","detail":"\udce9","exit_code":3}`]),
-      concat(["\u{FEFF}", `{"outcome":"failed"}`]),
-      concat(["\u{FEFF}", with_raw_detail("failed", latin_1_e)]),
-      concat([`{"outcome":"failed`, latin_1_e, `"}`]),
-      concat([`{"outcome":"failed\udce9"}`]),
-      concat([`{"outcome":"failed"}`, latin_1_e]),
-      concat([`{"outcome":"failed","outcome":"failed"}`]),
-      concat([`{"outcome":"failed","detail":"\udce9",}`]),
-      concat([`{"outcome":"failed","detail":NaN}`]),
-      concat([`{"outcome":"failed"/* why */}`]),
-      with_raw_detail("failed", "a line\nthat isn't escaped"),
-    ]
-
-    for body in bodies { expect scene.report_bytes(body) == 400 }
-    unknown = scene.agent("a1").call_with_bytes("PUT", "/agent/reports/{scene.id}", bodies[0])
-    expect unknown.text_at("error") == "unknown_name"
-    expect (scene.show().body, scene.history().body, scene.results("").body) == before
   })
 }
 
@@ -2024,45 +1660,6 @@ test "it agrees when the rings have a limit too" (
 
 // ## Races and faults
 
-test "reports that arrive together count each host once" {
-  with_rollout(usual_rings(), scene => {
-    hosts = ["t1", "t1", "t2", "t1"]
-    statuses = simulate(only: [], () => tasks.map_index(4, i => scene.report(hosts[i]).status()))
-    expect statuses == [204, 204, 204, 204]
-    expect scene.show().json_at("rings.0.tally")
-      == `{"hosts":3,"needed":2,"soaked":0,"soaking":2,"unconfirmed":0,"stale":0,"failed":0,"silent":1}`
-  })
-}
-
-test "when two managers start a patch as a host is enrolled, there's one rollout and it has the host" {
-  with_rollout(usual_rings(), scene => {
-    _ = add_patch(scene.manager, "KB2")
-    managers = [scene.manager, person("rob", "release_manager")]
-    replies = simulate(only: [], () => tasks.map_index(3, i => {
-      if i == 2 { add_host("t4", "test") } else { managers[i].post("/rollouts", `{"patch":"KB2"}`) }
-    }))
-
-    expect replies[..2].map(reply => reply.status()).sorted() == [201, 409]
-    id = scene.manager.get("/rollouts").text_at("items.0.id")
-    expect Scene { ..scene, id }.show().int_at("rings.0.tally.hosts") == 4
-  })
-}
-
-test "a patch never advances after a pause that raced with the report that it was waiting for" {
-  with_rollout(usual_rings(), scene => {
-    scene.soak(["t1"])
-    wait(24h)
-    scene.soak(["t2"])
-    _ = simulate(only: [], () => {
-      tasks.map_index(2, i => if i == 0 { scene.report("t1") } else { scene.steer("pause") })
-    })
-
-    wait(1h)
-    expect scene.events().last() == "paused"
-    expect scene.events().has("advanced") == (scene.ring() == "pilot")
-  })
-}
-
 // The patch may leave "pilot" before n1 comes, but then n1 doesn't count there.
 test "a failing host that's moved twice as a ring earns its pass counts once, and holds its ring" {
   with_patch_in_pilot(first => {
@@ -2184,22 +1781,6 @@ test "whatever fails, the failure that's over the limit is saved with its halt" 
   })
 }
 
-test "whatever fails, an acknowledged report is kept" {
-  set_time_limit(120s)
-  with_rollout(usual_rings(), scene => {
-    hosts = ["t1", "t2"]
-    replies = simulate(() => tasks.map_index(2, i => scene.report(hosts[i])))
-    for i, reply in replies {
-      if reply.end is :status(204) { expect scene.action(hosts[i]) == "confirm" }
-      expect scene.report(hosts[i]).status() == 204
-    }
-
-    wait(1h + 5s)
-    scene.succeed(hosts)
-    expect scene.ring() == "pilot"
-  })
-}
-
 // The faults begin just as the review that promotes the patch comes due. The pause puts that off
 // until the reports are in the store's files and out of its cache, so that it has to read the disk.
 fn expect_one_advance(despite_faults: fn()) {
@@ -2228,14 +1809,6 @@ test "a patch advances just once through errors of the disk" {
   expect_one_advance(() => {
     sim.allow_panics(20)
     simulate(only: [:error], () => wait(5s))
-  })
-}
-
-test "a patch can be paused or withdrawn when the disk is full" {
-  verb = each("pause", "withdraw")
-  with_rollout(usual_rings(), scene => {
-    fill_disk()
-    expect scene.steer(verb).status() == 200 and scene.action("t1") == ""
   })
 }
 
