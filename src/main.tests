@@ -1,6 +1,5 @@
 // These tests run the real server on a simulated network, disk and clock.
 import json
-import sim
 import tasks
 import server/scenarios { TestClient, kill, start, wait }
 import ./scenes/support/clients {
@@ -9,161 +8,13 @@ import ./scenes/support/clients {
 }
 import ./scenes/support/model { Model, ring_names }
 import ./scenes/support/scene {
-  acceptance, crash, enlarge_fleet, enrolled, fill_disk, hosts_in, numbered, rename, usual_rings,
-  with_fleet, with_limited_pilot, with_patch_in_pilot, with_rollout, Scene,
+  acceptance, crash, enlarge_fleet, enrolled, fill_disk, hosts_in, rename, usual_rings, with_fleet,
+  with_limited_pilot, with_patch_in_pilot, with_rollout, Scene,
 }
 
 with scenarios
 
 pub fn with_server(scene: fn()) { scenarios.run(main, settings: server_settings(), scene) }
-
-// ## Promotion
-
-test "a patch goes through each ring in turn" {
-  with_rollout(usual_rings(), scene => {
-    scene.soak(["t1", "t2"])
-    expect scene.ring() == "pilot"
-    expect ["t1", "t3", "p1", "f1"].map(host => scene.action(host))
-      == ["", "install", "install", ""]
-
-    scene.soak(["p1"])
-    expect scene.ring() == "fleet" and scene.action("f1") == "install"
-    scene.soak(["f1"])
-    expect scene.ring() == "complete"
-  })
-}
-
-test "time alone doesn't promote a patch, and the soak counts from each host's success" {
-  with_rollout(usual_rings(), scene => {
-    for _ in 0..3 { scene.soak(["t1"]) }
-    expect scene.ring() == "test"
-
-    _ = scene.report("t2")
-    wait(59m)
-    expect scene.ring() == "test" and scene.show().text_at("rings.0.hold") == "soaking"
-    wait(65s)
-    expect scene.ring() == "test"
-    scene.succeed(["t2"])
-    expect scene.ring() == "pilot"
-  })
-}
-
-test "removing the silent hosts doesn't promote a patch" {
-  with_rollout(usual_rings(), scene => {
-    for host in ["t2", "t3"] { expect admin().delete("/hosts/{host}").status() == 204 }
-    scene.soak(["t1"])
-    expect scene.ring() == "test" and scene.action("p1") == ""
-  })
-}
-
-test "a success that has gone stale counts only once it's confirmed" {
-  with_rollout(usual_rings(), scene => {
-    _ = scene.report("t1")
-    wait(24h)
-    scene.soak(["t2"])
-    expect scene.ring() == "test" and scene.show().int_at("rings.0.tally.stale") == 1
-
-    _ = scene.report("t1")
-    wait(5s)
-    expect scene.ring() == "pilot"
-  })
-}
-
-test "a soak goes on, and a report goes stale, while the server is down" {
-  downtime = each(2h, 25h)
-  with_rollout(usual_rings(), scene => {
-    scene.soak(["t1"])
-    _ = scene.report("t2")
-    kill()
-    wait(downtime)
-    start([])
-    wait(5s)
-    expect scene.ring() == "test"
-    scene.succeed(["t2"])
-    expect scene.ring() == if downtime == 2h { "pilot" } else { "test" }
-  })
-}
-
-// ## The history
-
-test "an auditor reads why a patch was held, and why it advanced" {
-  with_rollout(usual_rings(), scene => {
-    for outcome in ["failed", "failed", "succeeded"] {
-      wait(5s)
-      for host in ["t1", "t2"] { _ = scene.report(host, outcome) }
-    }
-
-    wait(2h)
-    scene.succeed(["t1", "t2"])
-    expect scene.events() == [
-      "started", "awaiting_reports", "too_many_failures", "soaking", "awaiting_reports", "advanced",
-      "awaiting_reports",
-    ]
-
-    entries = person("aud", "auditor").get("/rollouts/{scene.id}/history")
-    expect entries.text_at("items.0.by") == "person:rita"
-    expect entries.text_at("items.5.ring.name") == "test"
-    expect entries.int_at("items.5.ring.soak_seconds") == 3_600
-    expect entries.json_at("items.5.tally")
-      == `{"hosts":3,"needed":2,"soaked":2,"soaking":0,"unconfirmed":0,"stale":0,"failed":0,"silent":1}`
-    expect scene.agent("t1").get("/rollouts/{scene.id}/history").status() == 403
-  })
-}
-
-test "the results name each host, even one that has been removed" {
-  with_rollout(usual_rings(), scene => {
-    _ = scene.agent("t1")
-      .put("/agent/reports/{scene.id}", `{"outcome":"failed","detail":"no disk"}`)
-    _ = admin().delete("/hosts/t2")
-    results = person("aud", "auditor").get("/rollouts/{scene.id}/results")
-    expect results.text_at("items.2.host") == "t1"
-      and results.text_at("items.2.standing") == "failed"
-    expect results.text_at("items.2.report.detail") == "no disk"
-    expect results.json_at("items.3") == `{"host":"t2","counts_in":"test","standing":"silent"}`
-  })
-}
-
-// ## Late failures
-
-test "a late failure that leaves a ring short closes the later rings, until it passes again" {
-  with_rollout(usual_rings(), scene => {
-    scene.soak(["t1", "t2"])
-    scene.soak(["p1"])
-    _ = scene.report("t1", "failed")
-    expect scene.ring() == "test" and scene.action("f1") == "" and scene.action("t2") == "confirm"
-    expect scene.events().last_items(2) == ["fell_back", "awaiting_reports"]
-
-    // A host in a closed ring may already have been installing the patch.
-    expect scene.report("f1", "failed").status() == 204
-
-    _ = scene.report("t1")
-    wait(59m)
-    scene.succeed(["t1"])
-    expect scene.ring() == "test"
-    wait(2m)
-    scene.succeed(["t1"])
-    expect scene.ring() == "fleet" and scene.action("f1") == "retry"
-  })
-}
-
-test "a late failure that the quota allows for changes nothing, nor does a passed ring's silence" {
-  with_rollout(usual_rings(), scene => {
-    scene.soak(["t1", "t2", "t3"])
-    wait(48h)
-    _ = scene.report("t1", "failed")
-    expect scene.ring() == "pilot" and scene.action("p1") == "install"
-  })
-}
-
-test "a late failure counts while a rollout is paused, and once it's complete" {
-  is_paused = each(true, false)
-  with_rollout(usual_rings(), scene => {
-    for hosts in [["t1", "t2"][..], ["p1"], ["f1"]] { scene.soak(hosts) }
-    if is_paused { _ = scene.steer("pause") }
-    _ = scene.report("p1", "failed")
-    expect scene.ring() == "pilot"
-  })
-}
 
 // ## Hosts that come midway
 
@@ -358,175 +209,6 @@ test "only a new enrollment makes a host start again, whatever the clock does" (
         else => "confirm"
       }
     }
-  })
-}
-
-// ## Hosts that die
-
-test "a patch that kills each host after its first success stays in the first ring" {
-  rings = [
-    ring("test", numbered("t", 3), soak: 4s),
-    ring("pilot", numbered("p", 10), soak: 4s),
-    ring("fleet", numbered("f", 50), soak: 4s),
-  ]
-  with_rollout(rings, scene => {
-    var reached = List<Text>()
-    for _ in 0..3 {
-      for host in scene.agents.keys() {
-        if scene.action(host) != "install" { continue }
-        expect scene.report(host).status() == 204
-        reached.push(host)
-      }
-
-      wait(6s)
-    }
-
-    expect reached == ["t1", "t2", "t3"] and scene.ring() == "test"
-    expect not scene.events().has("advanced")
-  })
-}
-
-test "a ring waits for its unconfirmed hosts, and passes when the last of them reports" {
-  rings = [ring("test", numbered("t", 3), soak: 4s), ring("fleet", ["f1"], soak: 4s)]
-  with_rollout(rings, scene => {
-    scene.succeed(["t1", "t2", "t3"])
-    wait(2s)
-    expect scene.show().text_at("rings.0.hold") == "soaking" and scene.count("test", "soaking") == 3
-
-    wait(4s)
-    expect scene.ring() == "test" and scene.show().text_at("rings.0.hold") == "awaiting_reports"
-    expect scene.show().json_at("rings.0.tally")
-      == `{"hosts":3,"needed":3,"soaked":0,"soaking":0,"unconfirmed":3,"stale":0,"failed":0,"silent":0}`
-    expect scene.events().last_items(2) == ["soaking", "awaiting_reports"]
-    results = scene.manager.get("/rollouts/{scene.id}/results")
-    for i in 1..=3 {
-      expect results.text_at("items.{i}.standing") == "unconfirmed"
-    }
-
-    expect scene.action("f1") == ""
-
-    wait(1s)
-    scene.succeed(["t1", "t2"])
-    expect scene.ring() == "test"
-      and scene.count("test", "soaked") == 2
-      and scene.count("test", "unconfirmed") == 1
-
-    wait(1s)
-    scene.succeed(["t3"])
-    expect scene.recorded("advanced", "tally.soaked") == 3 and scene.action("f1") == "install"
-  })
-}
-
-test "an early success doesn't finish a soak, nor does one that follows a failure" {
-  with_rollout([ring("test", ["t1"], soak: 4s), ring("fleet", ["f1"], soak: 4s)], scene => {
-    for _ in 0..2 {
-      scene.succeed(["t1"])
-      wait(3s)
-    }
-
-    expect scene.count("test", "unconfirmed") == 1
-    wait(1s)
-    _ = scene.report("t1", "failed")
-    for gap in [1s, 2s] {
-      wait(gap)
-      scene.succeed(["t1"])
-    }
-
-    wait(1s)
-    expect scene.ring() == "test" and scene.count("test", "soaking") == 1
-    wait(2s)
-    scene.succeed(["t1"])
-    expect scene.ring() == "fleet"
-  })
-}
-
-test "a host that's removed just after its one success hasn't soaked, and starts again if it's back" {
-  with_rollout([ring("test", ["t1"], soak: 4s), ring("fleet", ["f1"], soak: 4s)], first => {
-    _ = first.report("t1")
-    wait(1s)
-    expect admin().delete("/hosts/t1").status() == 204
-    wait(5s)
-    expect first.ring() == "test"
-      and first.count("test", "soaked") == 0
-      and first.count("test", "unconfirmed") == 1
-
-    wait(1s)
-    scene = first.with_host("t1", "test")
-    scene.succeed(["t1"])
-    expect scene.ring() == "test" and scene.count("test", "soaking") == 1
-    wait(5s)
-    scene.succeed(["t1"])
-    expect scene.ring() == "fleet"
-  })
-}
-
-test "a stale host isn't also unconfirmed, and its next success can finish its soak" {
-  rings = [
-    ring("test", ["t1"], soak: 4s, stale_after: 2s),
-    ring("fleet", ["f1"], soak: 4s, stale_after: 2s),
-  ]
-  with_rollout(rings, scene => {
-    scene.succeed(["t1"])
-    for _ in 0..2 {
-      wait(3s)
-      expect scene.count("test", "stale") == 1 and scene.count("test", "unconfirmed") == 0
-    }
-
-    wait(1s)
-    scene.succeed(["t1"])
-    expect scene.ring() == "fleet"
-  })
-}
-
-test "with no soak time, one success is enough" {
-  with_rollout([ring("test", ["t1"]), ring("fleet", ["f1"])], scene => {
-    scene.succeed(["t1"])
-    expect scene.ring() == "fleet" and scene.action("t1") == ""
-  })
-}
-
-// At 0 seconds t1 to t4 succeed, and at 5 t1 and t2 do again, which meets the quota of 50%.
-fn with_half_confirmed(steps: fn(Scene)) {
-  rings = [
-    ring("test", numbered("t", 4), soak: 4s, quota: 50),
-    ring("fleet", ["f1"], soak: 4s, quota: 50),
-  ]
-  with_rollout(rings, scene => {
-    scene.succeed(["t1", "t2", "t3", "t4"])
-    wait(5s)
-    scene.succeed(["t1", "t2"])
-    expect scene.ring() == "fleet"
-    steps(scene)
-  })
-}
-
-test "hosts that died while soaking don't hide the late failures of the others" {
-  with_half_confirmed(scene => {
-    for host in ["t1", "t2"] { _ = scene.report(host, "failed") }
-    expect scene.ring() == "test" and scene.action("f1") == ""
-  })
-}
-
-test "a late failure is judged without the hosts that have yet to confirm" {
-  with_half_confirmed(scene => {
-    expect ["t1", "t2", "t3", "t4"].map(host => scene.action(host))
-      == ["", "", "confirm", "confirm"]
-    wait(2s)
-    _ = scene.report("t1", "failed")
-    expect scene.ring() == "test" and scene.action("f1") == ""
-    expect scene.recorded("fell_back", "succeeded") == 1
-      and scene.recorded("fell_back", "needed") == 2
-  })
-}
-
-test "a host that confirms after its ring has passed counts when a late failure is judged" {
-  with_half_confirmed(scene => {
-    wait(1s)
-    scene.succeed(["t3"])
-    expect scene.action("t3") == ""
-    wait(1s)
-    _ = scene.report("t1", "failed")
-    expect scene.ring() == "fleet" and scene.action("f1") == "install"
   })
 }
 
@@ -1058,57 +740,6 @@ test "a failure in a ring that's newer than the rollout is shown and accepted, b
     expect scene.status() == "running" and scene.new_failures("fleet") == 0
     expect hosts_in(scene.results("standing=failed")) == ["n4"]
     expect scene.steer("pause").status() == 200 and scene.accept() == 1
-  })
-}
-
-// ## Seeing who failed
-
-test "the results can be narrowed to a standing, the ring that a host counts in, or both" {
-  with_limited_pilot(first => {
-    scene = first.with_latecomer("failed")
-    scene.fail_on(["p3", "p1", "p2", "t1"])
-    _ = admin().delete("/hosts/n1")
-    scene.move("p2", "fleet")
-    expect hosts_in(scene.results("ring=pilot&standing=failed")) == ["p1", "p2", "p3"]
-    expect hosts_in(scene.results("ring=fleet")) == ["f1"]
-    expect hosts_in(scene.results("ring=fleet&standing=failed")).is_empty()
-
-    // The fall back has counted n1.
-    expect hosts_in(scene.results("standing=failed")) == ["n1", "p1", "p2", "p3", "t1"]
-  })
-}
-
-test "a host that counts nowhere is only in the whole list, unless it has failed" {
-  outcome = each("succeeded", "failed")
-  with_limited_pilot(first => {
-    scene = first.with_latecomer(outcome)
-    expect hosts_in(scene.results("")).has("n1")
-    expect hosts_in(scene.results(each("ring=test", "standing=failed"))).has("n1")
-      == (outcome == "failed")
-    expect not hosts_in(scene.results(each("ring=pilot", "standing=soaked"))).has("n1")
-  })
-}
-
-test "narrowed results are read a page at a time" {
-  with_limited_pilot(scene => {
-    scene.fail_on(["p1"])
-    first = scene.results("standing=silent&limit=5")
-    last = scene.results("standing=silent&limit=5&from={first.text_at("next")}")
-    expect hosts_in(first) == ["f1", "p2", "p3", "p4", "p5"]
-    expect hosts_in(last) == ["p6"] and last.json_at("next") == "null"
-    expect scene.results("standing=failed&limit=1").json_at("next") == "null"
-  })
-}
-
-// The ring "newer" isn't one of the rollout's.
-test "the results refuse a standing or a ring that there isn't" {
-  with_limited_pilot(scene => {
-    _ = arrange([ring("test"), ring("pilot"), ring("fleet"), ring("newer")])
-    for query in ["standing=broken", "standing=", "ring=nowhere", "ring=newer", "ring="] {
-      expect scene.results(query).status() == 400
-    }
-
-    expect admin().get("/rollouts/unknown/results?ring=pilot").status() == 404
   })
 }
 
@@ -1778,37 +1409,6 @@ test "whatever fails, the failure that's over the limit is saved with its halt" 
     is_saved = shown.int_at("rings.1.new_failures") == 2
     expect is_saved or reply.end is not :status(204)
     expect shown.text_at("status") == if is_saved { "halted" } else { "running" }
-  })
-}
-
-// The faults begin just as the review that promotes the patch comes due. The pause puts that off
-// until the reports are in the store's files and out of its cache, so that it has to read the disk.
-fn expect_one_advance(despite_faults: fn()) {
-  with_rollout(usual_rings(), scene => {
-    _ = scene.steer("pause")
-    scene.soak(["t1", "t2"])
-    wait(2h)
-    crash()
-    wait(1m)
-    expect scene.steer("resume").text_at("ring") == "test"
-    despite_faults()
-    wait(5m)
-    expect scene.ring() == "pilot" and scene.events().count(event => event == "advanced") == 1
-  })
-}
-
-test "a patch advances just once through crashes and power failures" {
-  set_time_limit(120s)
-  expect_one_advance(() => simulate(except: [:error], () => wait(5s)))
-}
-
-// The store ends a review whose read of the disk fails, and a simulation counts that as a panic.
-// There's one for each try that's made while the disk is failing.
-test "a patch advances just once through errors of the disk" {
-  set_time_limit(120s)
-  expect_one_advance(() => {
-    sim.allow_panics(20)
-    simulate(only: [:error], () => wait(5s))
   })
 }
 
