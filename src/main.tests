@@ -1,344 +1,20 @@
 // These tests run the real server on a simulated network, disk and clock.
 import json
 import tasks
-import server/scenarios { TestClient, kill, start, wait }
+import server/scenarios { TestClient, wait }
 import ./scenes/support/clients {
   add_host, admin, arrange, enroll, move_host, person, rename_host, ring, server_settings,
   with_token, RingPlan,
 }
 import ./scenes/support/model { Model, ring_names }
 import ./scenes/support/scene {
-  acceptance, crash, enlarge_fleet, enrolled, fill_disk, hosts_in, rename, usual_rings, with_fleet,
-  with_limited_pilot, with_patch_in_pilot, with_rollout, Scene,
+  acceptance, crash, enlarge_fleet, enrolled, fill_disk, hosts_in, model_rings, rename, usual_rings,
+  with_fleet, with_limited_pilot, with_patch_in_pilot, with_rollout, Scene,
 }
 
 with scenarios
 
 pub fn with_server(scene: fn()) { scenarios.run(main, settings: server_settings(), scene) }
-
-// ## Hosts that come midway
-
-test "a new host counts in a ring that the patch has yet to pass" {
-  with_rollout(usual_rings(), first => {
-    scene = first.with_host("t4", "test").with_host("p2", "pilot")
-    scene.soak(["t1", "t2"])
-    expect scene.ring() == "test" and scene.action("p2") == ""
-    scene.soak(["t4"])
-    expect scene.ring() == "pilot" and scene.show().int_at("rings.1.tally.hosts") == 2
-  })
-}
-
-// With a fourth host, "test" needs three successes. With a fifth it still does.
-test "a newcomer that changes the reason for a hold changes it in the history too" {
-  has_crash = each(false, true)
-  with_rollout(usual_rings(), scene => {
-    scene.succeed(["t1", "t2"])
-    expect scene.events().last() == "soaking"
-    _ = add_host("t4", "test")
-    wait(100ms)
-    expect scene.events().last() == "awaiting_reports"
-
-    for host in ["t1", "t2"] { _ = scene.report(host, "failed") }
-    wait(100ms)
-    expect scene.events().last() == "too_many_failures"
-    _ = add_host("t5", "test")
-    if has_crash { crash() }
-
-    wait(5s)
-    expect scene.events().last() == "awaiting_reports"
-    expect scene.recorded("awaiting_reports", "tally.hosts") == 5
-  })
-}
-
-test "a newcomer adds no hold to a rollout that's stopped before it's recounted" {
-  (verb, event) = each(("pause", "paused"), ("withdraw", "withdrawn"))
-  with_rollout(usual_rings(), scene => {
-    scene.succeed(["t1", "t2"])
-    _ = simulate(only: [], () => {
-      tasks.map_index(2, i => if i == 0 { add_host("t4", "test") } else { scene.steer(verb) })
-    })
-
-    wait(5s)
-    expect scene.events().last() == event
-  })
-}
-
-test "a new host in a ring that has passed gets the patch, but doesn't count" {
-  with_rollout(usual_rings(), first => {
-    first.soak(["t1", "t2"])
-    scene = first.with_host("t4", "test")
-    expect scene.action("t4") == "install"
-    expect scene.report("t4").status() == 204 and scene.action("t4") == ""
-    expect scene.show().int_at("rings.0.tally.hosts") == 3
-  })
-}
-
-// "test" passes with three hosts and is joined by three more, so it then needs four successes.
-test "a ring doesn't pass again without the hosts that joined it while it was passed" {
-  with_rollout(usual_rings(), first => {
-    first.soak(["t1", "t2"])
-    scene = first.with_host("t4", "test").with_host("t5", "test").with_host("t6", "test")
-    for host in ["t4", "t1"] { _ = scene.report(host, "failed") }
-    scene.soak(["t1", "t2"])
-    expect scene.ring() == "test" and scene.action("p1") == ""
-    expect scene.count("test", "hosts") == 6
-      and scene.count("test", "silent") == 3
-      and scene.count("test", "failed") == 1
-
-    scene.soak(["t4", "t5"])
-    expect scene.ring() == "pilot"
-  })
-}
-
-test "each reopened ring counts its latecomers, and removing them then doesn't help" {
-  is_paused = each(false, true)
-  with_rollout(usual_rings(), first => {
-    for hosts in [["t1", "t2"][..], ["p1"], ["f1"]] { first.soak(hosts) }
-    scene = first.with_host("t4", "test").with_host("p2", "pilot").with_host("f2", "fleet")
-    if is_paused { _ = scene.steer("pause") }
-    _ = scene.report("p1", "failed")
-    wait(100ms)
-    for host in ["p2", "f2"] { _ = admin().delete("/hosts/{host}") }
-    expect [0, 1, 2].map(ring => scene.show().int_at("rings.{ring}.tally.hosts")) == [3, 2, 2]
-
-    // A latecomer that has reported counts too, if it's moved to a reopened ring.
-    _ = scene.report("t4", "failed")
-    _ = move_host("t4", "pilot")
-    wait(100ms)
-    expect scene.show().int_at("rings.1.tally.failed") == 2
-  })
-}
-
-test "a host that's moved on with the patch isn't counted a second time" {
-  with_rollout(usual_rings(), scene => {
-    scene.soak(["t1", "t2"])
-    _ = move_host("t1", "pilot")
-    scene.soak(["t1"])
-    expect scene.ring() == "pilot" and scene.show().int_at("rings.1.tally.hosts") == 1
-  })
-}
-
-test "a host that's moved to an open ring waits for the one that it counts in" {
-  with_rollout(usual_rings(), scene => {
-    _ = move_host("p1", "test")
-    expect scene.action("p1") == "" and scene.report("p1").text_at("error") == "ring_not_open"
-    scene.soak(["t1", "t2"])
-    expect scene.action("p1") == "install" and scene.report("p1").status() == 204
-  })
-}
-
-test "a host that's moved to a closed ring is offered nothing, but may report on what it has" {
-  with_rollout(usual_rings(), scene => {
-    _ = move_host("t1", "fleet")
-    expect scene.action("t1") == "" and scene.report("t1", "failed").status() == 204
-    expect scene.show().int_at("rings.0.tally.failed") == 1
-  })
-}
-
-test "a host that's enrolled again counts once, and has to install and soak the patch again" {
-  with_rollout(usual_rings(), first => {
-    first.soak(["t1"])
-    _ = admin().delete("/hosts/t1")
-    scene = first.with_host("t1", "test")
-    expect scene.action("t1") == "install"
-    _ = scene.report("t1")
-    expect scene.show().json_at("rings.0.tally")
-      == `{"hosts":3,"needed":2,"soaked":0,"soaking":1,"unconfirmed":0,"stale":0,"failed":0,"silent":2}`
-  })
-}
-
-test "a host that's enrolled again after the clock is set back doesn't keep its old soak" {
-  with_rollout(usual_rings(), first => {
-    first.soak(["t1"])
-    scenarios.move_clock(-10m)
-    _ = admin().delete("/hosts/t1")
-    scene = first.with_host("t1", "test")
-    expect scene.action("t1") == "install"
-
-    wait(15m)
-    scene.succeed(["t1"])
-    expect scene.count("test", "soaking") == 1 and scene.count("test", "soaked") == 0
-  })
-}
-
-test "a host can soak a patch after the clock is set back past its enrollment" {
-  with_rollout(usual_rings(), scene => {
-    scenarios.move_clock(-24h)
-    scene.soak(["t1", "t2"])
-    expect scene.ring() == "pilot" and scene.action("t1") == ""
-  })
-}
-
-type ClockShift = Int where -3 <= it <= 3  // in hours
-type Happening = report(Bool) | enroll_again | move | new_token | move_clock(ClockShift) | crash
-type Life = List<Happening> where it.size <= 16
-
-// The other hosts are silent, so the patch stays in the first ring.
-test "only a new enrollment makes a host start again, whatever the clock does" (life: Life) {
-  with_rollout(usual_rings(), first => {
-    var scene = copy first
-
-    // what t1 has been reporting since it was enrolled, and from when
-    var run: (Text, Text)? = none
-    for happening in [Happening.report(true)] + life {
-      match happening {
-        :report(is_success) => {
-          outcome: Text = if is_success { "succeeded" } else { "failed" }
-          expect scene.report("t1", outcome).status() == 204
-          results = scene.manager.get("/rollouts/{scene.id}/results")
-          if run?.0 != some(outcome) { run = (outcome, results.text_at("items.2.report.at")) }
-          expect run?.1 == some(results.text_at("items.2.report.since"))
-        }
-        :enroll_again => {
-          expect admin().delete("/hosts/t1").status() == 204
-          scene = scene.with_host("t1", "test")
-          run = none
-        }
-        :move => expect move_host("t1", "test").status() == 200
-        :new_token => {
-          scene.agents["t1"] =
-            with_token("t1", admin().post("/hosts/t1/token", "").text_at("token"))
-        }
-        :move_clock(hours) => scenarios.move_clock(1h * hours)
-        :crash => crash()
-      }
-
-      expect scene.action("t1") == match run?.0 {
-        none => "install"
-        some("failed") => "retry"
-        else => "confirm"
-      }
-    }
-  })
-}
-
-// ## Hosts that are set up in a passed ring, and then moved
-
-// n1 has failed in "test" and been moved to "pilot", where p1 has succeeded.
-fn with_failure_moved_to_pilot(steps: fn(Scene)) {
-  with_patch_in_pilot(first => {
-    scene = first.with_latecomer("failed")
-    scene.move("n1", "pilot")
-    scene.succeed(["p1"])
-    steps(scene)
-  })
-}
-
-test "a failing host that's moved to the open ring holds it until it succeeds" {
-  with_failure_moved_to_pilot(scene => {
-    expect scene.ring() == "pilot" and scene.events().last() == "too_many_failures"
-    expect scene.show().text_at("rings.1.hold") == "too_many_failures"
-    expect scene.counts("pilot", ["hosts", "needed", "soaked", "failed"]) == [2, 2, 1, 1]
-    expect scene.result_of("n1", "counts_in") == "pilot" and scene.action("n1") == "retry"
-
-    scene.succeed(["n1"])
-    expect scene.ring() == "fleet" and scene.recorded("advanced", "tally.soaked") == 2
-  })
-}
-
-test "it goes on counting there when it's moved again, and removed" {
-  with_failure_moved_to_pilot(scene => {
-    scene.move("n1", "fleet")
-    expect admin().delete("/hosts/n1").status() == 204
-    wait(100ms)
-    expect scene.ring() == "pilot" and scene.counts("pilot", ["hosts", "failed"]) == [2, 1]
-    expect scene.count("test", "hosts") == 1 and scene.count("fleet", "hosts") == 1
-  })
-}
-
-test "a host that's moved to a closed ring counts there, and waits for it to open" {
-  with_patch_in_pilot(first => {
-    scene = first.with_latecomer("succeeded")
-    scene.move("n1", "fleet")
-    expect scene.counts("fleet", ["hosts", "soaked", "silent"]) == [2, 1, 1]
-
-    expect scene.report("n1", "failed").status() == 204
-    wait(100ms)
-    expect scene.counts("fleet", ["failed", "silent"]) == [1, 1]
-    expect scene.ring() == "pilot" and scene.action("n1") == ""
-    expect scene.report("f1").status() == 409
-
-    scene.succeed(["p1"])
-    expect scene.action("n1") == "retry" and scene.action("f1") == "install"
-  })
-}
-
-// Starts another rollout, in which "pilot" has other terms, and takes it to that ring.
-fn Scene.with_pilot_terms(self, pilot: RingPlan) -> Scene {
-  expect arrange([ring("test"), pilot, ring("fleet")]).status() == 200
-  scene = @started("KB2")
-  scene.succeed(["t1"])
-  scene
-}
-
-test "a moved host's success is judged by its new ring's soak time" {
-  with_patch_in_pilot(first => {
-    scene = first.with_pilot_terms(ring("pilot", soak: 4s)).with_latecomer("succeeded")
-    scene.succeed(["p1"])
-    wait(1s)
-    scene.move("n1", "pilot")
-    wait(4s)
-    scene.succeed(["p1"])
-    wait(1s)
-    expect scene.ring() == "pilot" and scene.events().last() == "awaiting_reports"
-    expect scene.counts("pilot", ["soaked", "unconfirmed"]) == [1, 1]
-      and scene.action("n1") == "confirm"
-
-    wait(1s)
-    scene.succeed(["n1"])
-    expect scene.ring() == "fleet" and scene.recorded("advanced", "tally.soaked") == 2
-  })
-}
-
-test "a moved host's success can meet its new ring's quota, unless it's stale there" {
-  (age, reached) = each((50s, "fleet"), (70s, "pilot"))
-  with_patch_in_pilot(first => {
-    scene =
-      first.with_pilot_terms(ring("pilot", quota: 50, stale_after: 1m)).with_latecomer("succeeded")
-    wait(age)
-    scene.move("n1", "pilot")
-    expect scene.ring() == reached and scene.count("pilot", "hosts") == 2
-  })
-}
-
-test "a failing host that's enrolled again in the open ring holds it until it succeeds" {
-  with_patch_in_pilot(first => {
-    _ = first.with_latecomer("failed")
-    expect admin().delete("/hosts/n1").status() == 204
-    scene = first.with_host("n1", "pilot")
-    expect scene.action("n1") == "install"
-
-    scene.succeed(["p1"])
-    expect scene.ring() == "pilot"
-      and scene.counts("pilot", ["hosts", "soaked", "failed"]) == [2, 1, 1]
-    scene.succeed(["n1"])
-    expect scene.ring() == "fleet"
-  })
-}
-
-// The ring "newer" isn't one of the rollout's.
-test "a host that has reported may go on until a withdrawal, wherever it goes" {
-  (destination, is_enrolled_again) = (each("fleet", "newer"), each(false, true))
-  with_patch_in_pilot(first => {
-    _ = arrange([ring("test"), ring("pilot"), ring("fleet"), ring("newer")])
-    var scene = first.with_latecomer("succeeded").with_host("n2", "test")
-    if is_enrolled_again {
-      expect admin().delete("/hosts/n1").status() == 204
-      scene = scene.with_host("n1", destination)
-    } else {
-      scene.move("n1", destination)
-    }
-
-    expect scene.report("n1", "failed").status() == 204
-    expect scene.result_of("n1", "report.outcome") == "failed" and scene.action("n1") == ""
-
-    scene.move("n2", destination)
-    expect scene.report("n2", "failed").text_at("error") == "ring_not_open"
-
-    _ = scene.steer("withdraw")
-    expect scene.report("n1").text_at("error") == "withdrawn"
-  })
-}
 
 // ## Failure limits
 
@@ -910,122 +586,6 @@ test "a fall back names a host as it was called then" {
   })
 }
 
-// ## A clock that's put right
-
-// Sets the clock back or forward, perhaps while the server is stopped.
-fn set_clock(by: Duration, is_stopped: Bool = false) {
-  if is_stopped { kill() }
-  scenarios.move_clock(by)
-  if is_stopped { start([]) }
-}
-
-test "a patch that was held while the clock was ahead advances once the clock is put right" {
-  is_stopped = each(false, true)
-  with_rollout([ring("test", ["a1"], soak: 2s), ring("fleet", ["f1"])], scene => {
-    scene.succeed(["a1"])
-    _ = scene.steer("pause")
-    wait(3s)
-    scene.succeed(["a1"])
-    set_clock(48h)
-    _ = scene.steer("resume")
-    wait(2s)
-    expect scene.events().last() == "awaiting_reports"
-
-    set_clock(-48h, is_stopped)
-    wait(1m)
-    expect scene.ring() == "fleet" and scene.action("f1") == "install"
-  })
-}
-
-test "the history gets the true reason for a hold once the clock is put right" {
-  with_rollout([ring("test", ["a1"], soak: 1h), ring("fleet", ["f1"])], scene => {
-    scene.succeed(["a1"])
-    set_clock(2h)
-    wait(5s)
-    set_clock(-2h, is_stopped: each(false, true))
-    wait(1m)
-    expect scene.events().last_items(3) == ["soaking", "awaiting_reports", "soaking"]
-  })
-}
-
-test "a halt that was on its way when the clock was set back still comes" {
-  is_paused = each(false, true)
-  with_limited_pilot(fleet_limit: 0, first => {
-    scene = first.with_latecomer("failed")
-    enlarge_fleet()
-    if is_paused { _ = scene.steer("pause") }
-    set_clock(48h)
-    wait(5s)
-    _ = move_host("n1", "fleet")
-    set_clock(-48h)
-    expect scene.status() != "halted"
-    wait(1m)
-    expect scene.status() == "halted"
-  })
-}
-
-type Reporter = t1 | t2 | p1 | n1
-
-type Incident =
-  | report(Reporter, Bool)
-  | all_succeed
-  | move_newcomer(Position)
-  | pause_or_resume
-  | pass(Hours)
-  | restart
-
-// The clock is put `ahead` before the incident, and `back` as soon as that's over, perhaps before
-// its review.
-data Upset {
-  ahead: ClockShift,
-  incident: Incident,
-  is_reviewed: Bool,
-  back: Hours,
-  is_stopped: Bool,
-}
-
-type Upsets = List<Upset> where it.size <= 8
-
-// The rings have the model's times, so no standing changes near the hour, when the test looks.
-test "a minute after the clock is changed, no advance, halt or reason for a hold is missing" (
-  upsets: Upsets,
-) {
-  set_time_limit(5m)
-  with_fleet(model_rings(limit: 0), first => {
-    var scene = first.with_host("t1", "test").with_host("t2", "test").with_host("p1", "pilot")
-    for number in 0..100 { _ = add_host("f{number}", "fleet") }  // These lengthen the delay.
-    scene = scene.started()
-    scene.succeed(["t1"])
-    for upset in upsets {
-      set_clock(1h * upset.ahead)
-      match upset.incident {
-        :report(host, is_success) => if scene.agents.has(host.name) {
-          _ = scene.report(host.name, if is_success { "succeeded" } else { "failed" })
-        }
-        :all_succeed => for host in scene.agents.keys() { _ = scene.report(host) }
-        :move_newcomer(position) => if scene.agents.has("n1") {
-          _ = move_host("n1", ring_names[position])
-        } else {
-          scene = scene.with_host("n1", "test")
-        }
-        :pause_or_resume =>
-          _ = scene.steer(if scene.status() == "running" { "pause" } else { "resume" })
-        :pass(hours) => wait(1h * hours)
-        :restart => set_clock(0s, is_stopped: true)
-      }
-
-      if upset.is_reviewed { wait(2s) }
-      set_clock(-1h * upset.back, upset.is_stopped)
-      wait(1m)
-      status = scene.status()
-      expect status == "halted" or ring_names.all(name => scene.new_failures(name) == 0)
-      if status == "running" and ring_names.find(scene.ring()) is some(open) {
-        expect scene.events().last() == scene.show().text_at("rings.{open}.hold")
-      }
-    }
-  })
-}
-
 // ## Data that the first release saved
 
 // fixtures/record.sh says what happened to each of its rollouts. The test's clock is weeks later.
@@ -1124,12 +684,6 @@ test "a host that the first release saved can be renamed, and keeps its soak" {
 }
 
 // ## Against the model
-
-// Returns rings that have the model's terms, and no hosts.
-fn model_rings(limit: Int?) -> List<RingPlan> {
-  (soak, stale_after) = (1m * model.soak_minutes, 1m * model.stale_minutes)
-  ring_names.map(name => ring(name, [], soak, model.quota_percent, stale_after, limit))
-}
 
 type Machine = a | b | c | d | e | f
 type Position = Int where 0 <= it <= 2
@@ -1290,24 +844,6 @@ test "it agrees when the rings have a limit too" (
 }
 
 // ## Races and faults
-
-// The patch may leave "pilot" before n1 comes, but then n1 doesn't count there.
-test "a failing host that's moved twice as a ring earns its pass counts once, and holds its ring" {
-  with_patch_in_pilot(first => {
-    scene = first.with_latecomer("failed")
-    statuses = simulate(only: [], () => tasks.map_index(4, i => match i {
-      0 => scene.report("p1").status()
-      1 => move_host("n1", "pilot").status()
-      2 => move_host("n1", "fleet").status()
-      else => scene.report("n1", "failed").status()
-    }))
-
-    wait(5s)
-    expect statuses == [204, 200, 200, 204]
-    expect scene.result_of("n1", "counts_in") == scene.ring()
-    expect ring_names.sum(ring => scene.count(ring, "failed")) == 1
-  })
-}
 
 test "failures that arrive together halt a rollout once, before the second is answered" {
   with_limited_pilot(scene => {

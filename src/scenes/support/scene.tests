@@ -7,6 +7,7 @@ import ./clients {
   add_host, add_person, admin, arrange, enroll, move_host, person, rename_host, ring, roll_out,
   RingPlan,
 }
+import ./model { ring_names }
 
 // `id` is the rollout's. An agent is known by the name that its host was enrolled under.
 pub data Scene { manager: TestClient, agents: Map<Text, TestClient>, id: Text }
@@ -69,6 +70,12 @@ pub fn usual_rings() -> List<RingPlan> {
     ring("pilot", ["p1"], soak: 1h, quota: 60),
     ring("fleet", ["f1"], soak: 1h, quota: 60),
   ]
+}
+
+// Returns rings that have the model's terms, and no hosts.
+pub fn model_rings(limit: Int?) -> List<RingPlan> {
+  (soak, stale_after) = (1m * model.soak_minutes, 1m * model.stale_minutes)
+  ring_names.map(name => ring(name, [], soak, model.quota_percent, stale_after, limit))
 }
 
 // Each ring has one host, and t1 has taken the patch to "pilot".
