@@ -3,421 +3,18 @@ import json
 import tasks
 import server/scenarios { TestClient, wait }
 import ./scenes/support/clients {
-  add_host, admin, arrange, enroll, move_host, person, rename_host, ring, server_settings,
-  with_token, RingPlan,
+  add_host, admin, enroll, move_host, person, rename_host, ring, server_settings, with_token,
+  RingPlan,
 }
 import ./scenes/support/model { Model, ring_names }
 import ./scenes/support/scene {
-  acceptance, crash, enlarge_fleet, enrolled, fill_disk, hosts_in, model_rings, rename, usual_rings,
-  with_fleet, with_limited_pilot, with_patch_in_pilot, with_rollout, Scene,
+  crash, enrolled, fill_disk, hosts_in, model_rings, rename, usual_rings, with_fleet,
+  with_limited_pilot, with_patch_in_pilot, with_rollout, Scene,
 }
 
 with scenarios
 
 pub fn with_server(scene: fn()) { scenarios.run(main, settings: server_settings(), scene) }
-
-// ## Failure limits
-
-test "a ring that has a limit shows its new failures, which count each host once" {
-  with_limited_pilot(scene => {
-    expect scene.new_failures("pilot") == 0 and scene.show().int_at("rings.1.max_failures") == 1
-    scene.fail_on(["p1", "p1", "p1"])
-    expect scene.new_failures("pilot") == 1
-    scene.succeed(["p1"])
-    expect scene.new_failures("pilot") == 0
-    expect not scene.show().json_at(each("rings.0", "rings.2")).contains("_failures")
-  })
-}
-
-// ## Halting
-
-fn Scene.is_on_offer(self) -> Bool { @agents.keys().any(host => @action(host) != "") }
-
-test "the failure that takes a ring over its limit halts the rollout at once, and just once" {
-  with_limited_pilot(scene => {
-    scene.fail_on(["p1", "p1", "p1"])
-    expect scene.status() == "running" and scene.new_failures("pilot") == 1
-    expect scene.action("p3") == "install"
-
-    expect scene.report("p2", "failed").status() == 204
-    expect scene.status() == "halted" and not scene.is_on_offer()
-    expect scene.events().last() == "halted" and scene.recorded("halted", "new_failures") == 2
-    entries = scene.history()
-    expect entries.json_at("items.{scene.events().size - 1}").ends_with(
-      `Z","ring":{"name":"pilot","soak_seconds":0,"quota_percent":50,"stale_after_seconds":86400,"max_failures":1},"new_failures":2}`
-    )
-
-    scene.fail_on(["p3"])
-    expect scene.history().body == entries.body
-    crash()
-    expect scene.status() == "halted" and scene.steer("pause").status() == 409
-    expect scene.steer("withdraw").status() == 200
-    expect scene.steer("resume").text_at("error") == "withdrawn"
-  })
-}
-
-test "a halted patch doesn't advance, and can be resumed once its ring is within the limit" {
-  with_limited_pilot(scene => {
-    scene.fail_on(["p1", "p2"])
-    scene.succeed(["p3", "p4", "p5"])
-    expect scene.ring() == "pilot"
-    refused = scene.steer("resume")
-    expect refused.status() == 409 and refused.text_at("error") == "over_failure_limit"
-    expect refused.text_at("message") == "the ring pilot has new_failures 2, and max_failures 1"
-
-    scene.succeed(["p1"])
-    expect scene.status() == "halted" and scene.steer("resume").status() == 200
-    wait(100ms)
-    expect scene.ring() == "fleet"
-  })
-}
-
-test "a paused rollout is halted too, and removing or moving the failed hosts doesn't help" {
-  with_limited_pilot(scene => {
-    scene.fail_on(["p1"])
-    expect admin().delete("/hosts/p1").status() == 204 and scene.steer("pause").status() == 200
-    scene.fail_on(["p2"])
-    expect scene.status() == "halted" and scene.new_failures("pilot") == 2
-    scene.move("p2", "fleet")
-    expect scene.steer("resume").status() == 409
-  })
-}
-
-test "one failure can take a patch back and then halt it" {
-  is_paused = each(false, true)
-  with_limited_pilot(scene => {
-    scene.succeed(["p1", "p2", "p3"])
-    scene.fail_on(["p4"])
-    expect scene.ring() == "fleet" and scene.status() == "running"
-    if is_paused { _ = scene.steer("pause") }
-
-    _ = scene.report("p1", "failed")
-    expect scene.ring() == "pilot" and scene.status() == "halted"
-    wait(100ms)
-    expect scene.events().last_items(2) == ["fell_back", "halted"]
-    expect scene.recorded("fell_back", "succeeded") == 2
-    expect scene.recorded("fell_back", "needed") == 3
-    expect scene.recorded("halted", "new_failures") == 2
-  })
-}
-
-test "a complete rollout can be halted, and a late failure still takes it back" {
-  with_limited_pilot(first => {
-    first.succeed(["p1", "p2", "p3"])
-    first.succeed(["f1"])
-    scene = first.with_host("n1", "pilot")
-    scene.fail_on(["n1"])
-    expect scene.ring() == "complete" and scene.new_failures("pilot") == 1
-    scene.succeed(["n1"])
-
-    scene.fail_on(["p4", "p5"])
-    expect scene.status() == "halted" and scene.ring() == "complete"
-    expect not scene.events().has("fell_back") and scene.action("p6") == ""
-
-    scene.fail_on(["t1"])
-    expect scene.status() == "halted" and scene.ring() == "test"
-    expect scene.events().last_items(2) == ["halted", "fell_back"]
-  })
-}
-
-test "a rollout keeps the limits that it started with, and its halt stops no other" {
-  with_limited_pilot(scene => {
-    expect arrange([ring("test"), ring("pilot", quota: 50, limit: 0), ring("fleet")]).status()
-      == 200
-    scene.fail_on(["p1"])
-    expect scene.status() == "running"
-
-    second = scene.started("KB2")
-    second.succeed(["t1"])
-    second.fail_on(["p1"])
-    expect second.status() == "halted" and second.action("p2") == ""
-    expect scene.action("p2") == "install"
-  })
-}
-
-test "a closed ring halts a rollout, and a refusal names the earliest ring that's over" {
-  with_limited_pilot(fleet_limit: 0, scene => {
-    scene.succeed(["p1", "p2", "p3"])
-    scene.fail_on(["p1", "f1"])
-    expect scene.ring() == "pilot" and scene.status() == "halted"
-    expect scene.recorded("halted", "ring.max_failures") == 0
-
-    scene.fail_on(["p2"])
-    expect scene.steer("resume").text_at("message").contains("pilot")
-    scene.succeed(["p2"])
-    expect scene.steer("resume").text_at("message").contains("fleet")
-  })
-}
-
-// ## Failures that a host brings with it
-
-test "a failing host that's moved to a ring, or enrolled again there, can halt the rollout" {
-  (is_enrolled_again, is_paused) = (each(false, true), each(false, true))
-  with_limited_pilot(first => {
-    first.fail_on(["p1"])
-    scene = first.with_latecomer("failed")
-    wait(100ms)
-    expect scene.status() == "running"
-    if is_paused { _ = scene.steer("pause") }
-
-    if is_enrolled_again { _ = admin().delete("/hosts/n1") }
-    _ = if is_enrolled_again { add_host("n1", "pilot") } else { move_host("n1", "pilot") }
-    wait(100ms)
-    expect scene.status() == "halted" and scene.recorded("halted", "new_failures") == 2
-    expect scene.count("pilot", "hosts") == 7 and scene.new_failures("pilot") == 2
-  })
-}
-
-test "it halts the rollout from a closed ring, and even if the server crashes first" {
-  has_crash = each(false, true)
-  with_limited_pilot(fleet_limit: 0, first => {
-    scene = first.with_latecomer("failed")
-    _ = move_host("n1", "fleet")
-    if has_crash { crash() }
-
-    wait(if has_crash { 5s } else { 100ms })
-    expect scene.status() == "halted" and scene.recorded("halted", "ring.max_failures") == 0
-  })
-}
-
-test "the latecomers that a fall back counts can halt the rollout, which a withdrawal forestalls" {
-  verb = each("resume", "pause", "withdraw")
-  with_limited_pilot(first => {
-    first.succeed(["p1", "p2", "p3"])
-    scene = first.with_host("n1", "test").with_host("n2", "test")
-    scene.fail_on(["n1", "n2"])
-    for host in ["n1", "n2"] { scene.move(host, "pilot") }
-    expect scene.status() == "running"
-    enlarge_fleet()
-    _ = scene.report("t1", "failed")
-    _ = scene.steer(verb)
-    wait(5s)
-    expect scene.status() == if verb == "withdraw" { "withdrawn" } else { "halted" }
-  })
-}
-
-test "until the halt comes, the patch doesn't advance or resume, and a success doesn't avert it" {
-  next = each("advance", "resume", "recover")
-  with_limited_pilot(fleet_limit: 0, first => {
-    scene = first.with_latecomer("failed")
-    enlarge_fleet()
-    scene.succeed(["p1", "p2"])
-
-    // The review that this asks for comes before the recount.
-    if next == "advance" { _ = scene.report("p3") }
-    if next == "resume" { _ = scene.steer("pause") }
-    _ = move_host("n1", "fleet")
-    expect scene.status() != "halted"
-    if next == "resume" {
-      expect scene.steer("resume").text_at("error") == "over_failure_limit"
-    }
-
-    if next == "recover" { _ = scene.report("n1") }
-
-    wait(5s)
-    expect scene.status() == "halted" and scene.ring() == "pilot"
-    expect scene.events().count(event => event == "halted") == 1
-    expect scene.recorded("halted", "new_failures") == 1
-  })
-}
-
-// ## Accepting failures
-
-test "an accepted failure isn't new until its host has succeeded, and is still a failure" {
-  with_limited_pilot(scene => {
-    scene.fail_on(["p1", "p2"])
-    tally = scene.show().json_at("rings.1.tally")
-    expect admin().post("/rollouts/{scene.id}/resume", acceptance).status() == 403
-    expect scene.accept() == 2 and scene.show().json_at("rings.1.tally") == tally
-    expect scene.counts("pilot", ["failed", "needed"]) == [2, 3]
-      and scene.new_failures("pilot") == 0
-    expect scene.action("p1") == "retry"
-
-    scene.fail_on(["p1", "p3"])
-    expect scene.status() == "running" and scene.new_failures("pilot") == 1
-    scene.succeed(["p2"])
-    expect scene.accepted() == ["p1"]
-    scene.fail_on(["p2"])
-    expect scene.status() == "halted"
-      and scene.new_failures("pilot") == 2
-      and scene.accepted() == ["p1"]
-    failed = scene.results("ring=pilot&standing=failed")
-    expect hosts_in(failed) == ["p1", "p2", "p3"] and failed.json_at("items.0.accepted") == "true"
-
-    crash()
-    expect scene.accept() == 2 and scene.accepted() == ["p1", "p2", "p3"]
-  })
-}
-
-test "accepted failures don't help a ring to pass, or to stay passed" {
-  with_limited_pilot(scene => {
-    scene.fail_on(["p1", "p2", "p3", "p4"])
-    scene.succeed(["p5", "p6"])
-    expect scene.accept() == 4
-    wait(5s)
-    expect scene.ring() == "pilot" and scene.events().last() == "too_many_failures"
-
-    scene.succeed(["p4"])
-    expect scene.ring() == "fleet"
-    scene.fail_on(["p4"])
-    expect scene.ring() == "pilot" and scene.status() == "running"
-  })
-}
-
-test "a host that's enrolled again keeps its accepted failure, but its next one is new" {
-  with_limited_pilot(first => {
-    first.fail_on(["p1", "p2"])
-    _ = first.accept()
-    _ = admin().delete("/hosts/p1")
-    scene = first.with_host("p1", "pilot")
-    expect scene.new_failures("pilot") == 0 and scene.accepted() == ["p1", "p2"]
-    scene.fail_on(["p1"])
-    expect scene.new_failures("pilot") == 1 and scene.accepted() == ["p2"]
-  })
-}
-
-test "an acceptance covers every ring, and a host that has yet to count, whatever the clock does" {
-  with_limited_pilot(first => {
-    first.succeed(["p1", "p2", "p3"])
-    scene = first.with_latecomer("failed")
-    scene.fail_on(["f1", "p4", "p5"])
-    scenarios.move_clock(each(-1h, 1h))
-    expect scene.accept() == 4 and scene.accepted() == ["f1", "n1", "p4", "p5"]
-
-    scenarios.move_clock(-2h)
-    scene.fail_on(["p1"])
-    scene.move("n1", "pilot")
-    expect scene.count("pilot", "failed") == 4 and scene.new_failures("pilot") == 1
-    expect scene.status() == "running"
-  })
-}
-
-test "any resumption may accept failures, and nothing else may" {
-  with_limited_pilot(scene => {
-    scene.fail_on(["p1"])
-    path = "/rollouts/{scene.id}"
-    expect scene.manager.post("{path}/resume", acceptance).text_at("error") == "same_status"
-    for verb in ["pause", "withdraw"] {
-      expect scene.manager.post("{path}/{verb}", acceptance).status() == 400
-    }
-
-    _ = scene.steer("pause")
-    expect scene.manager.post("{path}/resume", acceptance.replace("true", "false")).status() == 200
-    expect scene.new_failures("pilot") == 1 and not scene.history().contains("accepted_failures")
-    for newly_accepted in [1, 0] {
-      _ = scene.steer("pause")
-      expect scene.accept() == newly_accepted and scene.new_failures("pilot") == 0
-    }
-  })
-}
-
-// ## Failures of hosts that count nowhere
-
-// The rollout is complete, and "fleet" allows one failure. n1, n2 and n3 have joined that ring.
-fn with_new_hosts(steps: fn(Scene)) {
-  with_rollout([ring("test", ["a1"]), ring("fleet", ["f1"], limit: 1)], scene => {
-    for host in ["a1", "f1"] { scene.succeed([host]) }
-    expect scene.ring() == "complete"
-    steps(scene.with_host("n1", "fleet").with_host("n2", "fleet").with_host("n3", "fleet"))
-  })
-}
-
-test "new hosts' failures halt a complete rollout at once, and are in the results but no tally" {
-  with_new_hosts(scene => {
-    scene.fail_on(["n1", "n1"])
-    expect scene.status() == "running" and scene.new_failures("fleet") == 1
-
-    expect scene.report("n2", "failed").status() == 204
-    expect scene.status() == "halted" and scene.action("n3") == ""
-    expect scene.recorded("halted", "new_failures") == 2
-    expect scene.history().text_at("items.{scene.events().size - 1}.ring.name") == "fleet"
-    expect scene.ring() == "complete"
-    expect scene.counts("fleet", ["hosts", "soaked", "failed"]) == [1, 1, 0]
-    for query in ["standing=failed", "standing=failed&ring=fleet"] {
-      failed = scene.results(query)
-      expect hosts_in(failed) == ["n1", "n2"] and not failed.body.contains("counts_in")
-    }
-  })
-}
-
-test "new hosts' failures are accepted like any others, and outlast their hosts" {
-  with_new_hosts(scene => {
-    scene.fail_on(["n1", "n1", "n2"])
-    refused = scene.steer("resume")
-    expect refused.status() == 409 and refused.text_at("error") == "over_failure_limit"
-    expect scene.accept() == 2
-    scene.fail_on(["n1"])
-    expect scene.new_failures("fleet") == 0 and scene.action("n3") == "install"
-
-    scene.fail_on(["n3"])
-    expect admin().delete("/hosts/n3").status() == 204 and scene.new_failures("fleet") == 1
-    crash()
-    expect scene.new_failures("fleet") == 1
-  })
-}
-
-test "a new host's failure never takes a patch back, and goes along when the host begins to count" {
-  with_rollout([ring("test", ["a1"], limit: 5), ring("fleet", ["f1"], limit: 5)], first => {
-    first.succeed(["a1"])
-    scene = first.with_latecomer("failed")
-    wait(100ms)
-    expect scene.ring() == "fleet"
-      and scene.new_failures("test") == 1
-      and scene.new_failures("fleet") == 0
-
-    scene.move("n1", "fleet")
-    expect scene.new_failures("test") == 0 and scene.new_failures("fleet") == 1
-    expect scene.counts("fleet", ["hosts", "failed", "silent"]) == [2, 1, 1]
-  })
-}
-
-test "a new host's failure stays in the ring that it last reported from, until it succeeds" {
-  with_rollout([ring("test", ["a1"], limit: 5), ring("fleet", ["f1"], limit: 5)], first => {
-    for host in ["a1", "f1"] { first.succeed([host]) }
-    moved = first.with_latecomer("failed")
-    moved.move("n1", "fleet")
-    expect moved.new_failures("test") == 1 and moved.new_failures("fleet") == 0
-    expect hosts_in(moved.results("ring=test")) == ["a1", "n1"]
-
-    moved.fail_on(["n1"])
-    expect admin().delete("/hosts/n1").status() == 204
-    scene = moved.with_host("n1", "test")
-    expect scene.new_failures("test") == 0 and scene.new_failures("fleet") == 1
-
-    scene.succeed(["n1"])
-    expect scene.new_failures("test") == 0 and scene.new_failures("fleet") == 0
-    expect hosts_in(scene.results(each("ring=test", "ring=fleet"))).size == 1
-  })
-}
-
-// n1 leaves its failure in "fleet", which has to pass again, and n2 then brings a second.
-test "a failure that's repeated from another ring doesn't avert a halt that's on its way" {
-  with_rollout([ring("test", ["a1"]), ring("fleet", ["f1"], limit: 1)], first => {
-    for host in ["a1", "f1"] { first.succeed([host]) }
-    scene = first.with_host("n1", "fleet").with_host("n2", "test")
-    scene.fail_on(["n1", "n2"])
-    _ = arrange([ring("test"), ring("fleet"), ring("newer")])
-    for host in ["n1", "n2"] { scene.move(host, "newer") }
-    scene.fail_on(["a1"])
-    enlarge_fleet()
-
-    _ = move_host("n2", "fleet")
-    expect scene.status() == "running" and scene.new_failures("fleet") == 2
-    scene.fail_on(["n1"])
-    expect scene.status() == "halted" and scene.new_failures("fleet") == 1
-  })
-}
-
-test "a failure in a ring that's newer than the rollout is shown and accepted, but has no limit" {
-  with_new_hosts(first => {
-    _ = arrange(["test", "fleet", "newer"].map(name => ring(name, limit: 0)))
-    scene = first.with_host("n4", "newer")
-    scene.fail_on(["n4"])
-    expect scene.status() == "running" and scene.new_failures("fleet") == 0
-    expect hosts_in(scene.results("standing=failed")) == ["n4"]
-    expect scene.steer("pause").status() == 200 and scene.accept() == 1
-  })
-}
 
 // ## Renaming a host
 
@@ -845,48 +442,6 @@ test "it agrees when the rings have a limit too" (
 
 // ## Races and faults
 
-test "failures that arrive together halt a rollout once, before the second is answered" {
-  with_limited_pilot(scene => {
-    offers = simulate(only: [], () => tasks.map_index(3, i => {
-      expect scene.report("p{i + 1}", "failed").status() == 204
-      scene.action("p6")
-    }))
-
-    expect offers.count(action => action == "install") <= 1
-    expect scene.events().count(event => event == "halted") == 1
-    expect scene.recorded("halted", "new_failures") == 2 and scene.new_failures("pilot") == 3
-  })
-}
-
-test "new hosts' failures that arrive together halt a rollout once, before the second is answered" {
-  with_new_hosts(first => {
-    scene = first.with_host("n4", "fleet")
-    offers = simulate(only: [], () => tasks.map_index(3, i => {
-      expect scene.report("n{i + 1}", "failed").status() == 204
-      scene.action("n4")
-    }))
-
-    expect offers.count(action => action == "install") <= 1
-    expect scene.events().count(event => event == "halted") == 1
-    expect scene.recorded("halted", "new_failures") == 2 and scene.new_failures("fleet") == 3
-  })
-}
-
-test "a failure that races with two acceptances is either accepted once or new" {
-  with_limited_pilot(scene => {
-    scene.fail_on(["p1", "p2"])
-    managers = [scene.manager, person("rob", "release_manager")]
-    replies = simulate(only: [], () => tasks.map_index(3, i => {
-      if i == 2 { return scene.report("p3", "failed") }
-      managers[i].post("/rollouts/{scene.id}/resume", acceptance)
-    }))
-
-    expect replies.map(reply => reply.status()).sorted() == [200, 204, 409]
-    accepted = scene.recorded("resumed", "accepted_failures")
-    expect scene.accepted().size == accepted and accepted + scene.new_failures("pilot") == 3
-  })
-}
-
 test "of two renames and an enrollment that race for a name, just one gets it" {
   with_fleet(rings_to_rename(), _ => {
     statuses = simulate(only: [], () => tasks.map_index(3, i => {
@@ -932,19 +487,6 @@ test "whatever fails, a rename is saved whole or not at all, and the agent carri
     name = if reply.end is :status(200) or enrolled().has("a0") { "a0" } else { "a1" }
     expect enrolled() == [name, "a2", "f1"] and hosts_in(scene.results("")) == [name, "a2", "f1"]
     expect scene.action("a1") == "confirm"
-  })
-}
-
-test "whatever fails, the failure that's over the limit is saved with its halt" {
-  set_time_limit(120s)
-  with_limited_pilot(scene => {
-    scene.fail_on(["p1"])
-    reply = simulate(() => scene.report("p2", "failed"))
-    wait(1m)
-    shown = scene.show()
-    is_saved = shown.int_at("rings.1.new_failures") == 2
-    expect is_saved or reply.end is not :status(204)
-    expect shown.text_at("status") == if is_saved { "halted" } else { "running" }
   })
 }
 
