@@ -22,6 +22,22 @@ test "a patch goes through each ring in turn" {
   })
 }
 
+test "only the open ring has a hold, and a complete rollout is in no ring" {
+  with_rollout([ring("test", ["a1", "a2"], quota: 50), ring("fleet", ["f1"])], scene => {
+    scene.succeed(["a1"])
+    midway = scene.show()
+    expect midway.text_at("rings.0.state") == "passed"
+    expect not midway.json_at("rings.0").contains("hold")
+    expect midway.text_at("rings.1.state") == "open"
+    expect midway.text_at("rings.1.hold") == "awaiting_reports"
+
+    scene.succeed(["f1"])
+    complete = scene.show()
+    expect [0, 1].all(i => complete.text_at("rings.{i}.state") == "passed")
+    expect not complete.body.contains("hold") and complete.json_at("ring") == "null"
+  })
+}
+
 test "time alone doesn't promote a patch, and the soak counts from each host's success" {
   with_rollout(usual_rings(), scene => {
     for _ in 0..3 { scene.soak(["t1"]) }
@@ -55,6 +71,20 @@ test "a success that has gone stale counts only once it's confirmed" {
     _ = scene.report("t1")
     wait(5s)
     expect scene.ring() == "pilot"
+  })
+}
+
+test "a removed host's success counts until it goes stale" {
+  with_rollout([ring("test", ["a1", "a2"], stale_after: 2s), ring("fleet", ["f1"])], scene => {
+    scene.succeed(["a1"])
+    expect admin().delete("/hosts/a1").status() == 204
+    wait(100ms)
+    expect scene.result_of("a1", "standing") == "soaked"
+
+    wait(3s)
+    scene.succeed(["a2"])
+    expect scene.ring() == "test" and scene.show().text_at("rings.0.hold") == "awaiting_reports"
+    expect scene.counts("test", ["soaked", "stale"]) == [1, 1]
   })
 }
 

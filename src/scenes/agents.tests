@@ -1,7 +1,7 @@
 // What agents are offered, and the reports that they send. details.tests has a report's `detail`.
 import tasks
 import server/scenarios { wait }
-import ./support/clients { admin, person }
+import ./support/clients { admin, person, ring }
 import ./support/scene { usual_rings, with_rollout }
 
 with scenarios
@@ -16,6 +16,18 @@ test "only the first ring's hosts are offered a new patch, or may report on it" 
     expect offers.int_at("items.0.stale_after_seconds") == 86_400
     expect scene.action("t1") == "install" and scene.action("p1") == ""
     expect scene.report("p1").text_at("error") == "ring_not_open"
+  })
+}
+
+test "an offer says when a success goes stale only while the patch is in its host's ring" {
+  with_rollout([ring("test", ["a1", "a2"], quota: 50), ring("fleet", ["f1"])], scene => {
+    field = "items.0.stale_after_seconds"
+    expect scene.agent("a2").get("/agent/offers").int_at(field) == 86_400
+
+    scene.succeed(["a1"])
+    expect scene.action("a2") == "install"
+    expect not scene.agent("a2").get("/agent/offers").contains("stale_after_seconds")
+    expect scene.agent("f1").get("/agent/offers").int_at(field) == 86_400
   })
 }
 
@@ -45,6 +57,17 @@ test "a host counts once, by its latest report" {
     expect scene.show().json_at("rings.0.tally")
       == `{"hosts":3,"needed":2,"soaked":0,"soaking":0,"unconfirmed":0,"stale":0,"failed":1,"silent":2}`
     expect scene.action("t1") == "retry"
+  })
+}
+
+test "an idempotency key has no effect on a report" {
+  with_rollout([ring("test", ["a1"]), ring("fleet", ["f1"])], first => {
+    var scene = copy first
+    scene.agents["a1"] = first.agent("a1").with_header("idempotency-key", "the-same")
+    scene.succeed(["a1"])
+    expect scene.ring() == "fleet"
+    scene.fail_on(["a1"])
+    expect scene.ring() == "test" and scene.action("f1") == ""
   })
 }
 

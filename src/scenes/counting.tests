@@ -112,6 +112,20 @@ test "a host that's enrolled again counts once, and has to install and soak the 
   })
 }
 
+test "a patch can advance on the old success of a host that's enrolled again" {
+  with_rollout([ring("test", ["a1", "a2"]), ring("fleet", ["f1"])], first => {
+    first.succeed(["a1"])
+    expect admin().delete("/hosts/a1").status() == 204
+    scene = first.with_host("a1", "test")
+    wait(100ms)
+    expect scene.action("a1") == "install" and scene.result_of("a1", "standing") == "soaked"
+
+    scene.succeed(["a2"])
+    expect scene.ring() == "fleet" and scene.recorded("advanced", "tally.hosts") == 2
+    expect scene.recorded("advanced", "tally.soaked") == 2
+  })
+}
+
 // ## Hosts that count, and are moved
 
 test "a host that's moved on with the patch isn't counted a second time" {
@@ -137,6 +151,16 @@ test "a host that's moved to a closed ring is offered nothing, but may report on
     _ = move_host("t1", "fleet")
     expect scene.action("t1") == "" and scene.report("t1", "failed").status() == 204
     expect scene.show().int_at("rings.0.tally.failed") == 1
+  })
+}
+
+test "a host that's moved to a newer ring is offered nothing, and is still waited for" {
+  with_rollout([ring("test", ["a1"]), ring("fleet", ["f1"])], scene => {
+    expect arrange([ring("canary"), ring("test"), ring("fleet")]).status() == 200
+    scene.move("a1", "canary")
+    expect scene.action("a1") == "" and scene.counts("test", ["hosts", "silent"]) == [1, 1]
+    scene.move("a1", "test")
+    expect scene.action("a1") == "install"
   })
 }
 

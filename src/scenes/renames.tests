@@ -156,6 +156,19 @@ test "a renamed host that's removed and enrolled again counts once" {
   })
 }
 
+test "a machine that's enrolled under another name, and renamed to its old one, counts twice" {
+  with_rollout([ring("test", ["a1", "a2"], quota: 60), ring("fleet", ["f1"])], first => {
+    first.succeed(["a1"])
+    expect admin().delete("/hosts/a1").status() == 204
+    scene = first.with_host("tmp", "test")
+    rename("tmp", "a1")
+    scene.succeed(["tmp"])
+    figures = ["hosts", "needed", "soaked", "silent"]
+    expect figures.map(figure => scene.recorded("advanced", "tally.{figure}")) == [3, 2, 2, 1]
+    expect scene.ring() == "fleet" and hosts_in(scene.results("")) == ["a1", "a1", "a2", "f1"]
+  })
+}
+
 test "a rename neither lifts a host's limit on reports, nor leaves it to the next with its name" {
   with_rollout(usual_rings(), first => {
     for _ in 0..700 { _ = first.report("t1") }

@@ -3,7 +3,7 @@ import json
 import server/scenarios
 import ../main { with_server }
 import ./support/clients { add_host, add_patch, admin, arrange, move_host, person, ring, RingPlan }
-import ./support/scene { crash }
+import ./support/scene { crash, numbered, with_rollout }
 
 with scenarios
 
@@ -29,6 +29,24 @@ test "a ring needs a name of its own, and a quota and soak time that make sense"
     expect arrange([ring("test", quota: 101)]).status() == 400
     expect arrange([ring("test", soak: -1s)]).status() == 400
     expect admin().get("/rings").int_at("rings.size") == 0
+  })
+}
+
+test "there are at most 100 rings, and their times are at most 365 days" {
+  rings = [ring("test", ["a1"]), ring("fleet", ["f1"])]
+  with_rollout(rings, _ => {
+    for (more, status) in [(98, 200), (99, 400)] {
+      expect arrange(rings + numbered("r", Size(more)).map(name => ring(name))).status() == status
+    }
+
+    year = 1s * 31_536_000
+    for (time, status) in [(year, 200), (year + 1s, 400)] {
+      expect arrange([ring("test", soak: time), ring("fleet")]).status() == status
+    }
+
+    for (time, status) in [(year, 200), (year + 1s, 400), (1s, 200), (0s, 400)] {
+      expect arrange([ring("test", stale_after: time), ring("fleet")]).status() == status
+    }
   })
 }
 
@@ -85,6 +103,14 @@ test "a release manager adds a patch, whose name can't be used again" {
   })
 }
 
+test "an artifact has 1 to 2,000 bytes" {
+  (size, status) = each((2_000, 201), (2_001, 400), (0, 400))
+  with_rollout([ring("test", ["a1"]), ring("fleet", ["f1"])], scene => {
+    body = json.object().put("name", "KB2").put("artifact", "a".repeat(size)).finish()
+    expect scene.manager.post("/patches", body).status() == status
+  })
+}
+
 // ## Lists
 
 test "a list is read a page at a time" {
@@ -95,5 +121,15 @@ test "a list is read a page at a time" {
     last = admin().get("/hosts?limit=2&from={first.text_at("next")}")
     expect first.int_at("items.size") == 2
     expect last.body == `{"items":[{"name":"c","ring":"test"}],"next":null}`
+  })
+}
+
+test "a page has 100 items, unless 1 to 1,000 are asked for" {
+  with_rollout([ring("test", ["a1"]), ring("fleet", ["f1"])], _ => {
+    for name in numbered("n", 99) { expect add_host(name, "fleet").status() == 201 }
+    first = admin().get("/hosts")
+    expect first.int_at("items.size") == 100 and first.json_at("next") != "null"
+    expect admin().get("/hosts?limit=1000").int_at("items.size") == 101
+    for limit in [0, 1_001] { expect admin().get("/hosts?limit={limit}").status() == 400 }
   })
 }

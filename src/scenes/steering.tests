@@ -1,4 +1,5 @@
 // Starting, pausing, resuming and withdrawing a rollout.
+import json
 import tasks
 import server/scenarios { wait }
 import ../main { with_server }
@@ -36,6 +37,14 @@ test "a rollout needs a patch that has none yet, and hosts in every ring" {
     expect admin().post("/rollouts", body).status() == 403
     expect manager.post("/rollouts", body).status() == 201
     expect manager.post("/rollouts", body).text_at("error") == "already_started"
+  })
+}
+
+test "the rollouts are listed newest first" {
+  with_rollout([ring("test", ["a1"]), ring("fleet", ["f1"])], first => {
+    (second, third) = (first.started("a"), first.started("z"))
+    listed = json.parse(admin().get("/rollouts").body).at("items").list(it => it.at("id").text())
+    expect listed == [third.id, second.id, first.id]
   })
 }
 
@@ -86,6 +95,15 @@ test "only a release manager steers a rollout, and has to say why" {
       path = "/rollouts/{scene.id}/{verb}"
       expect callers.all(caller => caller.post(path, `{"reason":"no"}`).status() == 403)
       expect scene.manager.post(path, `{"reason":" "}`).status() == 400
+    }
+  })
+}
+
+test "a reason has at most 1,000 bytes" {
+  with_rollout([ring("test", ["a1"]), ring("fleet", ["f1"])], scene => {
+    for (size, status) in [(1_001, 400), (1_000, 200)] {
+      body = json.object().put("reason", "r".repeat(size)).finish()
+      expect scene.manager.post("/rollouts/{scene.id}/pause", body).status() == status
     }
   })
 }
