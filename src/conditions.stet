@@ -173,9 +173,9 @@ fn is_each_excess_halted(before: State, after: State) -> Bool {
   })
 }
 
-// A failure that a host brings with it is left to a recount.
-fn is_each_recount_judged(before: State, after: State) -> Bool {
-  after.recounts.all_changes(before.recounts, (id, _, saved) => {
+// A failure that a host brings with it is left to a checkup.
+fn is_each_checkup_judged(before: State, after: State) -> Bool {
+  after.checkups.all_changes(before.checkups, (id, _, saved) => {
     if saved is not none { return true }
     rollout = after.rollouts.get(id) else return false
     rollout.status is :halted | :withdrawn
@@ -373,7 +373,7 @@ spec fn is_each_host_counted_at_start(before: State, after: State) -> Bool {
 
 // A host that's enrolled in a ring or moved to it counts there, with any report that it has made,
 // in each rollout that has yet to pass that ring and doesn't count the host already.
-spec fn is_each_newcomer_counted(before: State, after: State) -> Bool {
+spec fn is_each_arrival_counted(before: State, after: State) -> Bool {
   every id: Text, host_id: HostId {
     if after.hosts.row(host_id) is some(host)
         and before.hosts.row(host_id)?.ring != some(host.ring)
@@ -402,7 +402,7 @@ spec fn is_nobody_else_counted(before: State, after: State) -> Bool {
 }
 
 // A host that has reported without counting only begins to in its own ring, before that has passed.
-spec fn is_each_latecomer_in_its_ring(before: State, after: State) -> Bool {
+spec fn is_each_late_count_in_own_ring(before: State, after: State) -> Bool {
   every id: Text, host_id: HostId {
     if before.seats.row((id, host_id)) is some(seat)
         and seat.counts_in is none
@@ -428,12 +428,12 @@ spec fn is_nobody_left_behind(before: State, after: State) -> Bool {
   }
 }
 
-// A recount never ends while a host that's in a reopened ring counts nowhere.
-spec fn is_each_recount_complete(before: State, after: State) -> Bool {
+// A checkup never ends while a host that's in a reopened ring counts nowhere.
+spec fn is_each_checkup_complete(before: State, after: State) -> Bool {
   every id: Text, host_id: HostId {
     if before.rollouts.row(id) is some(rollout)
-        and before.recounts.row(id) is not none
-        and after.recounts.row(id) is none
+        and before.checkups.row(id) is not none
+        and after.checkups.row(id) is none
         and after.hosts.row(host_id) is some(host)
         and has_to_pass_again(rollout, host.ring) {
       after.seats.row((id, host_id))?.counts_in is not none
@@ -485,9 +485,9 @@ spec fn is_each_review_asked_for(before: State, after: State, now: Moment) -> Bo
   }
 }
 
-// So does a newcomer to the open ring, if it brings a report or could change the reason that the
+// So does an arrival to the open ring, if it brings a report or could change the reason that the
 // history gives.
-spec fn is_each_recount_asked_for(before: State, after: State, now: Moment) -> Bool {
+spec fn is_each_checkup_asked_for(before: State, after: State, now: Moment) -> Bool {
   every id: Text, host_id: HostId {
     if after.rollouts.row(id) is some(rollout)
         and (after.seats.row((id, host_id))?.report is not none
@@ -495,20 +495,20 @@ spec fn is_each_recount_asked_for(before: State, after: State, now: Moment) -> B
         and before.hosts.row(host_id) != after.hosts.row(host_id)
         and before.seats.row((id, host_id))?.counts_in is none
         and after.seats.row((id, host_id))?.counts_in == some(rollout.passed) {
-      is_soon(after.recounts.row(id)?.at, after, now)
+      is_soon(after.checkups.row(id)?.at, after, now)
     }
   }
 }
 
-// A newcomer that brings a failure to a ring with a limit brings on a recount, even if that ring is
+// An arrival that brings a failure to a ring with a limit brings on a checkup, even if that ring is
 // closed or the rollout is paused.
-spec fn is_each_brought_failure_recounted(before: State, after: State, now: Moment) -> Bool {
+spec fn has_each_brought_failure_a_checkup(before: State, after: State, now: Moment) -> Bool {
   every id: Text, host_id: HostId {
     if before.hosts.row(host_id) != after.hosts.row(host_id)
         and before.seats.row((id, host_id))?.counts_in is none
         and after.rollouts.row(id) is some(rollout)
         and fails_under_a_limit(rollout, after.seats.row((id, host_id))) {
-      is_soon(after.recounts.row(id)?.at, after, now)
+      is_soon(after.checkups.row(id)?.at, after, now)
     }
   }
 }
@@ -519,13 +519,13 @@ pub spec fn fails_under_a_limit(rollout: Rollout, seat: Seat?) -> Bool {
     and rollout.rings.get(position)?.max_failures is not none
 }
 
-// A fall back brings on a recount, even during a pause.
-spec fn is_each_fall_back_recounted(before: State, after: State, now: Moment) -> Bool {
+// A fall back brings on a checkup, even during a pause.
+spec fn has_each_fall_back_a_checkup(before: State, after: State, now: Moment) -> Bool {
   every id: Text {
     if before.rollouts.row(id) is some(earlier)
         and after.rollouts.row(id) is some(later)
         and later.passed < earlier.passed {
-      is_soon(after.recounts.row(id)?.at, after, now)
+      is_soon(after.checkups.row(id)?.at, after, now)
     }
   }
 }
@@ -534,7 +534,7 @@ spec fn is_each_fall_back_recounted(before: State, after: State, now: Moment) ->
 spec fn is_nothing_put_off(before: State, after: State) -> Bool {
   every id: Text {
     is_no_later(after.rollouts.row(id)?.review_at, before.rollouts.row(id)?.review_at)
-      and is_no_later(after.recounts.row(id)?.at, before.recounts.row(id)?.at)
+      and is_no_later(after.checkups.row(id)?.at, before.checkups.row(id)?.at)
   }
 }
 

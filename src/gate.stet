@@ -344,7 +344,7 @@ pub proof fn silence_never_helps(
 }
 
 // A ring that's awaiting reports still is once a silent host has joined it.
-pub proof fn newcomer_is_awaited_too(ring: Ring, tally: Tally, joined: Tally) {
+pub proof fn arrival_is_awaited_too(ring: Ring, tally: Tally, joined: Tally) {
   require tally.needed == ring.needed(tally.hosts) and tally.hold() == some(:awaiting_reports)
   require joined.hosts == tally.hosts + 1 and joined.needed == ring.needed(joined.hosts)
   require (joined.soaked, joined.soaking, joined.failed)

@@ -45,7 +45,7 @@ fn enroll(admin: Admin, request: Request, new: Placement) -> Response {
     if state.host_named(new.name) is not none { fail error.conflict(code: "name_taken") }
     if state.hosts.size() >= max_hosts { fail error.conflict(code: "too_many_hosts") }
     state.last_enrollment += 1
-    host_id = id_for_newcomer(edit state, new.name)
+    host_id = id_for_enrollment(edit state, new.name)
     state.hosts.insert(host_id, Host {
       ring: new.ring,
       token_hash: codec.hex(token.hash),
@@ -53,14 +53,14 @@ fn enroll(admin: Admin, request: Request, new: Placement) -> Response {
       enrollment: state.last_enrollment,
     })
 
-    promotion.seat_newcomer(edit state, host_id, new.ring, tx.now)
+    promotion.seat_arrival(edit state, host_id, new.ring, tx.now)
     http.json_of(201, new).with_token("token", token)
   })
 }
 
 // A host that's enrolled again gets its old id, and so its seats. But a renamed host has kept its
 // id, so the next to have its name gets one that's made from the enrollment's number.
-fn id_for_newcomer(edit state: State, name: HostName) -> HostId {
+fn id_for_enrollment(edit state: State, name: HostName) -> HostId {
   if state.id_for(name) is some(host_id) { return host_id }
   unused = "#{state.last_enrollment}"
   state.give_name(unused, name)
@@ -88,7 +88,7 @@ fn move(admin: Admin, request: Request, name: HostName, to: Destination) -> Resp
     (host_id, host) = error.found(state.host_named(name))
     check_ring(state, to.ring)
     state.hosts.put(host_id, Host { ..host, ring: to.ring })
-    promotion.seat_newcomer(edit state, host_id, to.ring, tx.now)
+    promotion.seat_arrival(edit state, host_id, to.ring, tx.now)
     http.json_of(200, Placement { name, ring: to.ring })
   })
 }

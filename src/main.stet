@@ -33,7 +33,7 @@ fn add_routes(edit router: http.Router<Text>) {
   })
 
   router.background(() => {
-    jobs.when_due(database, state => state.recounts.times(it => it.at), promotion.recount)
+    jobs.when_due(database, state => state.checkups.times(it => it.at), promotion.check_up)
   })
 
   router.background(() => promotion.watch_clock())

@@ -9,7 +9,7 @@ import ./names { HostId, Name }
 import ./progress { Rollout, Status }
 import ./state {
   database, fails_under_a_limit, has_yet_to_pass, is_counted_in, is_no_later, is_silent_in, is_soon,
-  own_report, Recount, State,
+  own_report, Checkup, State,
 }
 
 const max_live_rollouts = 5_000
@@ -72,7 +72,7 @@ fn seat_fleet(edit state: State, id: Str, rollout: Rollout) {
 
 // Counts a host that has just come into a ring, with any report that it has made, in each rollout
 // that has yet to pass that ring and doesn't count the host already.
-pub fn seat_newcomer(edit state: State, host_id: HostId, ring_name: Name, now: Moment) {
+pub fn seat_arrival(edit state: State, host_id: HostId, ring_name: Name, now: Moment) {
   claim every id: Text {
     if state.rollouts.row(id) is some(rollout)
         and has_yet_to_pass(rollout, ring_name)
@@ -113,7 +113,7 @@ pub fn seat_newcomer(edit state: State, host_id: HostId, ring_name: Name, now: M
             or rollout.last_hold is some(:soaking | :too_many_failures))
           and (old state).seats.row(key)?.counts_in is none
           and state.seats.row(key)?.counts_in == some(rollout.passed) {
-        is_soon(state.recounts.row(key.0)?.at, state, now)
+        is_soon(state.checkups.row(key.0)?.at, state, now)
       }
     }
 
@@ -121,12 +121,12 @@ pub fn seat_newcomer(edit state: State, host_id: HostId, ring_name: Name, now: M
       if state.rollouts.row(key.0) is some(rollout)
           and (old state).seats.row(key)?.counts_in is none
           and fails_under_a_limit(rollout, state.seats.row(key)) {
-        is_soon(state.recounts.row(key.0)?.at, state, now)
+        is_soon(state.checkups.row(key.0)?.at, state, now)
       }
     }
 
     invariant every other: Text {
-      is_no_later(state.recounts.row(other)?.at, (old state).recounts.row(other)?.at)
+      is_no_later(state.checkups.row(other)?.at, (old state).checkups.row(other)?.at)
     }
 
     found = state.seats.get((id, host_id))
@@ -142,24 +142,24 @@ pub fn seat_newcomer(edit state: State, host_id: HostId, ring_name: Name, now: M
     may_halt =
       found?.report?.outcome == some(:failed) and rollout.rings[position].max_failures is not none
     if may_halt or (position == rollout.passed and may_matter) {
-      ask_for_recount(edit state, id, now)
+      ask_for_checkup(edit state, id, now)
     }
   }
 }
 
-const max_latecomers_at_once = 5_000
+const max_seated_at_once = 5_000
 
 // Counts each host that counts nowhere, though it's in a ring that the patch has yet to pass.
 // Either it joined that ring while it was passed, or an earlier release moved it there after it
 // reported. Returns false if there are more of them than one change may count.
-fn seat_latecomers(edit state: State, id: Str, rollout: Rollout) -> Bool {
+fn seat_uncounted(edit state: State, id: Str, rollout: Rollout) -> Bool {
   claim every host_id: HostId {
     if result and state.hosts.row(host_id) is some(host) and has_yet_to_pass(rollout, host.ring) {
       state.seats.row((id, host_id))?.counts_in is not none
     }
   }
 
-  claim has_only_seated_latecomers(old state, state, id, rollout)
+  claim has_only_seated_uncounted(old state, state, id, rollout)
 
   var seated = 0
   for row in state.hosts.all() {
@@ -171,12 +171,12 @@ fn seat_latecomers(edit state: State, id: Str, rollout: Rollout) -> Bool {
       }
     }
 
-    invariant has_only_seated_latecomers(old state, state, id, rollout)
+    invariant has_only_seated_uncounted(old state, state, id, rollout)
 
     if not row.read(host => rollout.has_ahead(host.ring)) { continue }
     found = state.seats.get((id, row.key()))
     if found?.counts_in is not none { continue }
-    if seated >= max_latecomers_at_once { return false }
+    if seated >= max_seated_at_once { return false }
     position = row.read(host => rollout.position_of(host.ring))
     state.seats.put((id, row.key()), Seat { counts_in: position, report: found?.report })
     seated += 1
@@ -186,7 +186,7 @@ fn seat_latecomers(edit state: State, id: Str, rollout: Rollout) -> Bool {
 }
 
 // No other seat has changed, and nor has any report.
-spec fn has_only_seated_latecomers(before: State, after: State, id: Str, rollout: Rollout) -> Bool {
+spec fn has_only_seated_uncounted(before: State, after: State, id: Str, rollout: Rollout) -> Bool {
   every key: (Text, Text) {
     (was, seat) = (before.seats.row(key), after.seats.row(key))
     seat == was
@@ -232,7 +232,7 @@ pub fn steer(edit state: State, tx: Tx, id: Str, command: Command, reason: Reaso
   state.rollouts.put(id, rollout)
 
   // A review that came due while it was stopped can take the job up to a second to notice.
-  if status is :running { ask_for_recount(edit state, id, tx.now) }
+  if status is :running { ask_for_checkup(edit state, id, tx.now) }
 }
 
 // Says why a rollout can't be resumed.
@@ -298,9 +298,9 @@ pub fn record(
   found = state.seats.get((id, host_id))
   if not rollout.has_reached(host.ring, found) { fail error.conflict(code: "ring_not_open") }
 
-  // A newcomer's failure may have a halt still to come, which mustn't be averted by a success, or
+  // An arrival's failure may have a halt still to come, which mustn't be averted by a success, or
   // by a failure that moves to another ring.
-  if (outcome is :succeeded or found?.counts_in is none) and state.recounts.has(id) {
+  if (outcome is :succeeded or found?.counts_in is none) and state.checkups.has(id) {
     _ = halt_if_over_limit(edit state, id, edit rollout, tx.now)
   }
 
@@ -322,7 +322,7 @@ pub fn record(
       name = state.name_of(host_id)
       event = Event.fell_back(FellBack { ring, host: name, detail, succeeded, needed })
       add_to_history(edit state, id, edit rollout, tx.now, event)
-      ask_for_recount(edit state, id, tx.now)
+      ask_for_checkup(edit state, id, tx.now)
     }
   }
 
@@ -362,9 +362,9 @@ fn ask_for_review(state: State, edit rollout: Rollout, now: Moment) {
   rollout.planned_at = now
 }
 
-fn ask_for_recount(edit state: State, id: Str, now: Moment) {
+fn ask_for_checkup(edit state: State, id: Str, now: Moment) {
   soon = now + review_delay(state)
-  state.recounts.put(id, Recount { at: min(state.recounts.get(id)?.at else soon, soon) })
+  state.checkups.put(id, Checkup { at: min(state.checkups.get(id)?.at else soon, soon) })
 }
 
 // The job that runs when a rollout's `review_at` has come.
@@ -374,15 +374,15 @@ pub fn review(edit state: State, edit tx: Tx, id: Str) {
   look_again(edit state, id, rollout, tx.now, must_count: false)
 }
 
-// The job that runs when a recount's time has come.
-pub fn recount(edit state: State, edit tx: Tx, id: Str) {
-  state.recounts.remove(id)
+// The job that runs when a checkup's time has come.
+pub fn check_up(edit state: State, edit tx: Tx, id: Str) {
+  state.checkups.remove(id)
   rollout = state.rollouts.get(id) else panic("a rollout is never removed")
   look_again(edit state, id, rollout, tx.now, must_count: rollout.has_fallen_back())
 }
 
-// Counts the latecomers if it must, halts the rollout if it's over a limit, and otherwise reviews
-// it if it may advance.
+// Seats the uncounted hosts if it must, halts the rollout if it's over a limit, and otherwise
+// reviews it if it may advance.
 fn look_again(edit state: State, id: Str, take rollout: Rollout, now: Moment, must_count: Bool) {
   // No ring passes until each host in it has been counted.
   var survey: Survey? = none
@@ -391,9 +391,9 @@ fn look_again(edit state: State, id: Str, take rollout: Rollout, now: Moment, mu
   }
 
   if must_count or (survey is some(first) and first.tally.hold() is none) {
-    if not seat_latecomers(edit state, id, rollout) {
+    if not seat_uncounted(edit state, id, rollout) {
       // The next change will go on from here.
-      state.recounts.put(id, Recount { at: now + 1ms })
+      state.checkups.put(id, Checkup { at: now + 1ms })
       if rollout.may_advance() {
         state.rollouts.put(id, Rollout { ..rollout, review_at: none })
       }
@@ -412,20 +412,20 @@ fn look_again(edit state: State, id: Str, take rollout: Rollout, now: Moment, mu
 }
 
 // A plan only looks forward from when it was made. This returns the rollouts whose review or
-// recount was planned at a later time than the clock now gives, and isn't coming soon.
+// checkup was planned at a later time than the clock now gives, and isn't coming soon.
 fn planned_too_late(state: State, now: Moment) -> List<Text> {
   reviews = state.rollouts.all_by(it => it.planned_at).after(now).keys()
-  recounts = state.recounts.all_by(it => it.at.index).after(now + review_delay(state)).keys()
-  reviews.filter(id => not state.recounts.has(id)) + recounts
+  checkups = state.checkups.all_by(it => it.at.index).after(now + review_delay(state)).keys()
+  reviews.filter(id => not state.checkups.has(id)) + checkups
 }
 
 fn plan_again(edit state: State, now: Moment) {
   for id in planned_too_late(state, now) {
     invariant every other: Text {
-      is_no_later(state.recounts.row(other)?.at, (old state).recounts.row(other)?.at)
+      is_no_later(state.checkups.row(other)?.at, (old state).checkups.row(other)?.at)
     }
 
-    ask_for_recount(edit state, id, now)
+    ask_for_checkup(edit state, id, now)
   }
 }
 

@@ -65,22 +65,22 @@ test "a late failure is judged by the hosts that finished their soak and haven't
   }
 }
 
-type Job = review | recount
+type Job = review | checkup
 
-// A review has to manage alone, since an earlier release took patches back without a recount.
-test "either job counts a reopened ring's latecomers, a batch at a time, and doesn't pass it" {
-  (job, latecomers) = (each(Job.all), each(1, max_latecomers_at_once + 1))
+// A review has to manage alone, since an earlier release took patches back without a checkup.
+test "either job counts a reopened ring's uncounted hosts in batches, and doesn't pass it" {
+  (job, uncounted) = (each(Job.all), each(1, max_seated_at_once + 1))
   var state = with_two_rings(0, 100), tx = saved_state.fake_tx("", Moment.epoch())
   for host in Machine.all { say(edit state, host, :succeeded, tx.now) }
-  for i in 0..latecomers {
+  for i in 0..uncounted {
     state.hosts.put("{i}", Host { ring: "test", token_hash: "{i}", enrolled_at: tx.now })
   }
 
-  if job is :review { review(edit state, edit tx, "r") } else { recount(edit state, edit tx, "r") }
-  expect state.count_hosts("r", 0) == 4 + min(latecomers, max_latecomers_at_once)
+  if job is :review { review(edit state, edit tx, "r") } else { check_up(edit state, edit tx, "r") }
+  expect state.count_hosts("r", 0) == 4 + min(uncounted, max_seated_at_once)
 
-  if state.recounts.has("r") { recount(edit state, edit tx, "r") }
-  expect state.count_hosts("r", 0) == 4 + latecomers and not state.recounts.has("r")
+  if state.checkups.has("r") { check_up(edit state, edit tx, "r") }
+  expect state.count_hosts("r", 0) == 4 + uncounted and not state.checkups.has("r")
   expect state.rollouts.get("r") is some(rollout)
     and rollout.passed == 0
     and rollout.last_hold == some(:awaiting_reports)
@@ -139,6 +139,6 @@ test "a rollout is looked at again only if its plan has a later date than the cl
   review(edit state, edit tx, "r")
   expect planned_too_late(state, now).is_empty() and planned_too_late(state, now - 1us) == ["r"]
 
-  ask_for_recount(edit state, "r", now - 1h)
+  ask_for_checkup(edit state, "r", now - 1h)
   expect planned_too_late(state, now - 1h).is_empty() and planned_too_late(state, now - 2h) == ["r"]
 }

@@ -48,7 +48,7 @@ test "nor does a change to a rollout" {
     var state = copy start
     var tx = saved_state.fake_tx("host:a", Moment.epoch())
     match work {
-      :hold | :advance => promotion.recount(edit state, edit tx, "r")
+      :hold | :advance => promotion.check_up(edit state, edit tx, "r")
       :fall_back => promotion.record(edit state, tx, "r", "a", :failed, "")
       :accept => promotion.steer(edit state, tx, "r", :accept_and_resume, "known")
     }

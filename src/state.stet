@@ -163,14 +163,14 @@ SeatIndexes is store.Indexes<(Text, Text), Seat> {
 
 fn least_to_finish(ring: Ring) -> Int { ring.soak().micros() }
 
-// When to count a rollout's hosts again and review it, after a new host, a fall back, a resumption
-// or a clock that's set back. It's kept apart from `review_at`, since thousands of rollouts are too
-// large to rewrite in one change.
-pub data Recount { at: Moment }
-pub data RecountIndexes { at: store.Due }
+// When to check a rollout's limits, count its hosts and review it, after an arrival, a fall back, a
+// resumption or a clock that's set back. It's kept apart from `review_at`, since thousands of
+// rollouts are too large to rewrite in one change.
+pub data Checkup { at: Moment }
+pub data CheckupIndexes { at: store.Due }
 
-RecountIndexes is store.Indexes<Text, Recount> {
-  fn add_keys(edit self, _id: Text, recount: Recount) { @at.add(recount.at) }
+CheckupIndexes is store.Indexes<Text, Checkup> {
+  fn add_keys(edit self, _id: Text, checkup: Checkup) { @at.add(checkup.at) }
 }
 
 pub type State {
@@ -180,7 +180,7 @@ pub type State {
   pub aliases: store.Table<HostId, Alias, store.InMemory, AliasIndexes> = store.Table(),
   pub patches: store.Table<Name, Patch> = store.Table(),
   pub rollouts: store.Table<Text, Rollout, store.InMemory, RolloutIndexes> = store.Table(),
-  pub recounts: store.Table<Text, Recount, store.InMemory, RecountIndexes> = store.Table(),
+  pub checkups: store.Table<Text, Checkup, store.InMemory, CheckupIndexes> = store.Table(),
 
   // By rollout and host's id, so a host can't count twice. A seat outlasts its host's removal.
   pub seats: store.Table<(Text, Text), Seat, store.OnDisk, SeatIndexes> = store.Table(),
@@ -191,7 +191,7 @@ pub type State {
   pub last_enrollment: Int = 0,
 }
 
-pub State is store.Tables
+pub State is store.Tables { checkups as "recounts" }
 
 pub const database = saved_state.Database<State>.new()
 
@@ -382,7 +382,7 @@ pub State is saved_state.Stored {
       aliases: _,
       patches,
       rollouts,
-      recounts: _,
+      checkups: _,
       seats: _,
       history,
       last_enrollment: _,
@@ -461,8 +461,8 @@ pub State is saved_state.Stored {
       tx.keeps_rule("a report that leaves a ring over its limit halts the rollout", is_halted)
     proved require kept_halt
 
-    is_settled = is_each_recount_judged(before, after)
-    kept_settled = tx.keeps_rule("a recount halts a rollout that's over a limit", is_settled)
+    is_settled = is_each_checkup_judged(before, after)
+    kept_settled = tx.keeps_rule("a checkup halts a rollout that's over a limit", is_settled)
     proved require kept_settled
 
     is_within = is_each_go_ahead_within_limits(before, after)
@@ -503,15 +503,15 @@ pub State is saved_state.Stored {
     // These are only proved, since testing them would repeat the largest changes' work.
     if not tx.skips_proof {
       proved require is_each_host_counted_at_start(before, after)
-      proved require is_each_newcomer_counted(before, after)
+      proved require is_each_arrival_counted(before, after)
       proved require is_nobody_left_behind(before, after)
-      proved require is_each_recount_complete(before, after)
-      proved require is_each_latecomer_in_its_ring(before, after)
+      proved require is_each_checkup_complete(before, after)
+      proved require is_each_late_count_in_own_ring(before, after)
       proved require is_nobody_else_counted(before, after)
       proved require is_each_review_asked_for(before, after, tx.now)
-      proved require is_each_recount_asked_for(before, after, tx.now)
-      proved require is_each_brought_failure_recounted(before, after, tx.now)
-      proved require is_each_fall_back_recounted(before, after, tx.now)
+      proved require is_each_checkup_asked_for(before, after, tx.now)
+      proved require has_each_brought_failure_a_checkup(before, after, tx.now)
+      proved require has_each_fall_back_a_checkup(before, after, tx.now)
 
       // Only a job has no caller.
       proved require tx.user_id == "" or is_nothing_put_off(before, after)

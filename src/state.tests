@@ -536,14 +536,14 @@ test "a report that leaves a ring over its limit halts the rollout" {
   expect broken_rule(with_a_limit(:halted), :agent, by: "host:a", fail_a) == ""
 }
 
-test "a recount halts a rollout that's over a limit" {
+test "a checkup halts a rollout that's over a limit" {
   status = each(progress.Status.all)
   var before = with_a_limit(status)
   fail_a(edit before)
-  before.recounts.put("r", Recount { at: Moment.epoch() })
-  expect broken_rule(before, :admin, state => state.recounts.remove("r"))
+  before.checkups.put("r", Checkup { at: Moment.epoch() })
+  expect broken_rule(before, :admin, state => state.checkups.remove("r"))
     == if status is :running | :paused {
-      "a recount halts a rollout that's over a limit"
+      "a checkup halts a rollout that's over a limit"
     } else {
       ""
     }

@@ -62,7 +62,7 @@ test "a host that's enrolled again keeps its accepted failure, but its next one 
 test "an acceptance covers every ring, and a host that has yet to count, whatever the clock does" {
   with_limited_pilot(first => {
     first.succeed(["p1", "p2", "p3"])
-    scene = first.with_latecomer("failed")
+    scene = first.with_uncounted_host("failed")
     scene.fail_on(["f1", "p4", "p5"])
     scenarios.move_clock(each(-1h, 1h))
     expect scene.accept() == 4 and scene.accepted() == ["f1", "n1", "p4", "p5"]

@@ -48,7 +48,7 @@ test "the results name each host, even one that has been removed" {
 
 test "the results can be narrowed to a standing, the ring that a host counts in, or both" {
   with_limited_pilot(first => {
-    scene = first.with_latecomer("failed")
+    scene = first.with_uncounted_host("failed")
     scene.fail_on(["p3", "p1", "p2", "t1"])
     _ = admin().delete("/hosts/n1")
     scene.move("p2", "fleet")
@@ -64,7 +64,7 @@ test "the results can be narrowed to a standing, the ring that a host counts in,
 test "a host that counts nowhere is only in the whole list, unless it has failed" {
   outcome = each("succeeded", "failed")
   with_limited_pilot(first => {
-    scene = first.with_latecomer(outcome)
+    scene = first.with_uncounted_host(outcome)
     expect hosts_in(scene.results("")).has("n1")
     expect hosts_in(scene.results(each("ring=test", "standing=failed"))).has("n1")
       == (outcome == "failed")

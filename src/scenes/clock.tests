@@ -116,7 +116,7 @@ test "the history gets the true reason for a hold once the clock is put right" {
 test "a halt that was on its way when the clock was set back still comes" {
   is_paused = each(false, true)
   with_limited_pilot(fleet_limit: 0, first => {
-    scene = first.with_latecomer("failed")
+    scene = first.with_uncounted_host("failed")
     enlarge_fleet()
     if is_paused { _ = scene.steer("pause") }
     set_clock(48h)
@@ -136,7 +136,7 @@ type Hours = Int where 1 <= it <= 4
 type Incident =
   | report(Reporter, Bool)
   | all_succeed
-  | move_newcomer(Position)
+  | enroll_or_move_n1(Position)
   | pause_or_resume
   | pass(Hours)
   | restart
@@ -170,7 +170,7 @@ test "a minute after the clock is changed, no advance, halt or reason for a hold
           _ = scene.report(host.name, if is_success { "succeeded" } else { "failed" })
         }
         :all_succeed => for host in scene.agents.keys() { _ = scene.report(host) }
-        :move_newcomer(position) => if scene.agents.has("n1") {
+        :enroll_or_move_n1(position) => if scene.agents.has("n1") {
           _ = move_host("n1", ring_names[position])
         } else {
           scene = scene.with_host("n1", "test")

@@ -20,7 +20,7 @@ test "a new host counts in a ring that the patch has yet to pass" {
 }
 
 // With a fourth host, "test" needs three successes. With a fifth it still does.
-test "a newcomer that changes the reason for a hold changes it in the history too" {
+test "an arrival that changes the reason for a hold changes it in the history too" {
   has_crash = each(false, true)
   with_rollout(usual_rings(), scene => {
     scene.succeed(["t1", "t2"])
@@ -41,7 +41,7 @@ test "a newcomer that changes the reason for a hold changes it in the history to
   })
 }
 
-test "a newcomer adds no hold to a rollout that's stopped before it's recounted" {
+test "an arrival adds no hold to a rollout that's stopped before its checkup" {
   (verb, event) = each(("pause", "paused"), ("withdraw", "withdrawn"))
   with_rollout(usual_rings(), scene => {
     scene.succeed(["t1", "t2"])
@@ -81,7 +81,7 @@ test "a ring doesn't pass again without the hosts that joined it while it was pa
   })
 }
 
-test "each reopened ring counts its latecomers, and removing them then doesn't help" {
+test "each reopened ring counts the hosts that joined it, and removing them then doesn't help" {
   is_paused = each(false, true)
   with_rollout(usual_rings(), first => {
     for hosts in [["t1", "t2"][..], ["p1"], ["f1"]] { first.soak(hosts) }
@@ -92,7 +92,7 @@ test "each reopened ring counts its latecomers, and removing them then doesn't h
     for host in ["p2", "f2"] { _ = admin().delete("/hosts/{host}") }
     expect [0, 1, 2].map(ring => scene.show().int_at("rings.{ring}.tally.hosts")) == [3, 2, 2]
 
-    // A latecomer that has reported counts too, if it's moved to a reopened ring.
+    // An uncounted host that has reported counts too, if it's moved to a reopened ring.
     _ = scene.report("t4", "failed")
     _ = move_host("t4", "pilot")
     wait(100ms)
@@ -169,7 +169,7 @@ test "a host that's moved to a newer ring is offered nothing, and is still waite
 // n1 has failed in "test" and been moved to "pilot", where p1 has succeeded.
 fn with_failure_moved_to_pilot(steps: fn(Scene)) {
   with_patch_in_pilot(first => {
-    scene = first.with_latecomer("failed")
+    scene = first.with_uncounted_host("failed")
     scene.move("n1", "pilot")
     scene.succeed(["p1"])
     steps(scene)
@@ -200,7 +200,7 @@ test "it goes on counting there when it's moved again, and removed" {
 
 test "a host that's moved to a closed ring counts there, and waits for it to open" {
   with_patch_in_pilot(first => {
-    scene = first.with_latecomer("succeeded")
+    scene = first.with_uncounted_host("succeeded")
     scene.move("n1", "fleet")
     expect scene.counts("fleet", ["hosts", "soaked", "silent"]) == [2, 1, 1]
 
@@ -225,7 +225,7 @@ fn Scene.with_pilot_terms(self, pilot: RingPlan) -> Scene {
 
 test "a moved host's success is judged by its new ring's soak time" {
   with_patch_in_pilot(first => {
-    scene = first.with_pilot_terms(ring("pilot", soak: 4s)).with_latecomer("succeeded")
+    scene = first.with_pilot_terms(ring("pilot", soak: 4s)).with_uncounted_host("succeeded")
     scene.succeed(["p1"])
     wait(1s)
     scene.move("n1", "pilot")
@@ -245,8 +245,8 @@ test "a moved host's success is judged by its new ring's soak time" {
 test "a moved host's success can meet its new ring's quota, unless it's stale there" {
   (age, reached) = each((50s, "fleet"), (70s, "pilot"))
   with_patch_in_pilot(first => {
-    scene =
-      first.with_pilot_terms(ring("pilot", quota: 50, stale_after: 1m)).with_latecomer("succeeded")
+    scene = first.with_pilot_terms(ring("pilot", quota: 50, stale_after: 1m))
+      .with_uncounted_host("succeeded")
     wait(age)
     scene.move("n1", "pilot")
     expect scene.ring() == reached and scene.count("pilot", "hosts") == 2
@@ -255,7 +255,7 @@ test "a moved host's success can meet its new ring's quota, unless it's stale th
 
 test "a failing host that's enrolled again in the open ring holds it until it succeeds" {
   with_patch_in_pilot(first => {
-    _ = first.with_latecomer("failed")
+    _ = first.with_uncounted_host("failed")
     expect admin().delete("/hosts/n1").status() == 204
     scene = first.with_host("n1", "pilot")
     expect scene.action("n1") == "install"
@@ -273,7 +273,7 @@ test "a host that has reported may go on until a withdrawal, wherever it goes" {
   (destination, is_enrolled_again) = (each("fleet", "newer"), each(false, true))
   with_patch_in_pilot(first => {
     _ = arrange([ring("test"), ring("pilot"), ring("fleet"), ring("newer")])
-    var scene = first.with_latecomer("succeeded").with_host("n2", "test")
+    var scene = first.with_uncounted_host("succeeded").with_host("n2", "test")
     if is_enrolled_again {
       expect admin().delete("/hosts/n1").status() == 204
       scene = scene.with_host("n1", destination)
@@ -297,7 +297,7 @@ test "a host that has reported may go on until a withdrawal, wherever it goes" {
 // The patch may leave "pilot" before n1 comes, but then n1 doesn't count there.
 test "a failing host that's moved twice as a ring earns its pass counts once, and holds its ring" {
   with_patch_in_pilot(first => {
-    scene = first.with_latecomer("failed")
+    scene = first.with_uncounted_host("failed")
     statuses = simulate(only: [], () => tasks.map_index(4, i => match i {
       0 => scene.report("p1").status()
       1 => move_host("n1", "pilot").status()

@@ -144,7 +144,7 @@ test "a failing host that's moved to a ring, or enrolled again there, can halt t
   (is_enrolled_again, is_paused) = (each(false, true), each(false, true))
   with_limited_pilot(first => {
     first.fail_on(["p1"])
-    scene = first.with_latecomer("failed")
+    scene = first.with_uncounted_host("failed")
     wait(100ms)
     expect scene.status() == "running"
     if is_paused { _ = scene.steer("pause") }
@@ -160,7 +160,7 @@ test "a failing host that's moved to a ring, or enrolled again there, can halt t
 test "it halts the rollout from a closed ring, and even if the server crashes first" {
   has_crash = each(false, true)
   with_limited_pilot(fleet_limit: 0, first => {
-    scene = first.with_latecomer("failed")
+    scene = first.with_uncounted_host("failed")
     _ = move_host("n1", "fleet")
     if has_crash { crash() }
 
@@ -169,7 +169,7 @@ test "it halts the rollout from a closed ring, and even if the server crashes fi
   })
 }
 
-test "the latecomers that a fall back counts can halt the rollout, which a withdrawal forestalls" {
+test "the hosts that a fall back counts can halt the rollout, which a withdrawal forestalls" {
   verb = each("resume", "pause", "withdraw")
   with_limited_pilot(first => {
     first.succeed(["p1", "p2", "p3"])
@@ -188,11 +188,11 @@ test "the latecomers that a fall back counts can halt the rollout, which a withd
 test "until the halt comes, the patch doesn't advance or resume, and a success doesn't avert it" {
   next = each("advance", "resume", "recover")
   with_limited_pilot(fleet_limit: 0, first => {
-    scene = first.with_latecomer("failed")
+    scene = first.with_uncounted_host("failed")
     enlarge_fleet()
     scene.succeed(["p1", "p2"])
 
-    // The review that this asks for comes before the recount.
+    // The review that this asks for comes before the checkup.
     if next == "advance" { _ = scene.report("p3") }
     if next == "resume" { _ = scene.steer("pause") }
     _ = move_host("n1", "fleet")

@@ -52,7 +52,7 @@ test "new hosts' failures are accepted like any others, and outlast their hosts"
 test "a new host's failure never takes a patch back, and goes along when the host begins to count" {
   with_rollout([ring("test", ["a1"], limit: 5), ring("fleet", ["f1"], limit: 5)], first => {
     first.succeed(["a1"])
-    scene = first.with_latecomer("failed")
+    scene = first.with_uncounted_host("failed")
     wait(100ms)
     expect scene.ring() == "fleet"
       and scene.new_failures("test") == 1
@@ -67,7 +67,7 @@ test "a new host's failure never takes a patch back, and goes along when the hos
 test "a new host's failure stays in the ring that it last reported from, until it succeeds" {
   with_rollout([ring("test", ["a1"], limit: 5), ring("fleet", ["f1"], limit: 5)], first => {
     for host in ["a1", "f1"] { first.succeed([host]) }
-    moved = first.with_latecomer("failed")
+    moved = first.with_uncounted_host("failed")
     moved.move("n1", "fleet")
     expect moved.new_failures("test") == 1 and moved.new_failures("fleet") == 0
     expect hosts_in(moved.results("ring=test")) == ["a1", "n1"]

@@ -45,13 +45,13 @@ pub fn Scene.with_host(self, name: Str, ring_name: Str) -> Scene {
 }
 
 // Enrolls n1 in "test", which the patch has passed, and has it report this outcome there.
-pub fn Scene.with_latecomer(self, outcome: Str) -> Scene {
+pub fn Scene.with_uncounted_host(self, outcome: Str) -> Scene {
   scene = @with_host("n1", "test")
   expect scene.report("n1", outcome).status() == 204
   scene
 }
 
-// Enrolls enough hosts that several requests fit in the delay before a review or a recount.
+// Enrolls enough hosts that several requests fit in the delay before a review or a checkup.
 pub fn enlarge_fleet() {
   for number in 0..400 { _ = add_host("spare-{number}", "test") }
 }
