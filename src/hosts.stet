@@ -9,7 +9,7 @@ import ./access { Admin, Reader }
 import ./by_name { page_of_hosts }
 import ./names { HostId, HostName, Name }
 import ./paging { Listing, Wanted }
-import ./promotion
+import ./seating { seat_arrival }
 import ./state { database, Host, State }
 
 pub fn add_routes(edit router: http.Router<Text>) {
@@ -53,7 +53,7 @@ fn enroll(admin: Admin, request: Request, new: Placement) -> Response {
       enrollment: state.last_enrollment,
     })
 
-    promotion.seat_arrival(edit state, host_id, new.ring, tx.now)
+    seat_arrival(edit state, host_id, new.ring, tx.now)
     http.json_of(201, new).with_token("token", token)
   })
 }
@@ -88,7 +88,7 @@ fn move(admin: Admin, request: Request, name: HostName, to: Destination) -> Resp
     (host_id, host) = error.found(state.host_named(name))
     check_ring(state, to.ring)
     state.hosts.put(host_id, Host { ..host, ring: to.ring })
-    promotion.seat_arrival(edit state, host_id, to.ring, tx.now)
+    seat_arrival(edit state, host_id, to.ring, tx.now)
     http.json_of(200, Placement { name, ring: to.ring })
   })
 }

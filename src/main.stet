@@ -19,6 +19,7 @@ import ./people
 import ./promotion
 import ./rings
 import ./rollouts
+import ./schedule
 import ./state { database }
 
 fn add_routes(edit router: http.Router<Text>) {
@@ -36,7 +37,7 @@ fn add_routes(edit router: http.Router<Text>) {
     jobs.when_due(database, state => state.checkups.times(it => it.at), promotion.check_up)
   })
 
-  router.background(() => promotion.watch_clock())
+  router.background(() => schedule.watch_clock())
   router.health("/healthz", () => true)
 }
 

@@ -1,16 +1,13 @@
 // The changes that take a rollout through its rings.
 import error
-import tasks
-import server/rules
 import server/saved_state { Tx }
 import ./gate { next_report, Detail, Outcome, Report, Ring, Seat, Survey }
 import ./history { Decision, Entry, Event, FellBack, OverLimit, Reason, Started }
 import ./names { HostId, Name }
 import ./progress { Rollout, Status }
-import ./state {
-  database, fails_under_a_limit, has_yet_to_pass, is_counted_in, is_no_later, is_silent_in, is_soon,
-  own_report, Checkup, State,
-}
+import ./schedule { ask_for_checkup, ask_for_review, review_delay }
+import ./seating { seat_fleet, seat_uncounted }
+import ./state { own_report, Checkup, State }
 
 const max_live_rollouts = 5_000
 
@@ -38,165 +35,6 @@ pub fn start(edit state: State, edit tx: Tx, patch: Name) -> Text {
   ask_for_review(state, edit rollout, tx.now)
   state.rollouts.insert(id, rollout)
   id
-}
-
-// Counts each host in the ring that it's in.
-fn seat_fleet(edit state: State, id: Str, rollout: Rollout) {
-  claim every host_id: HostId {
-    if state.hosts.row(host_id) is some(host) {
-      is_silent_in(state.seats.row((id, host_id)), rollout, host.ring)
-    }
-  }
-
-  for row in state.hosts.all() {
-    invariant every host_id: HostId {
-      if state.hosts.row(host_id) is some(host) and _rest.rows_left().get(host_id) is none {
-        is_silent_in(state.seats.row((id, host_id)), rollout, host.ring)
-      }
-    }
-
-    // No other seat has changed.
-    invariant every key: (Text, Text) {
-      state.seats.row(key) == (old state).seats.row(key)
-        or (key.0 == id
-          and (old state).seats.row(key) is none
-          and state.hosts.row(key.1) is some(host)
-          and is_silent_in(state.seats.row(key), rollout, host.ring))
-    }
-
-    position = row.read(host => rollout.position_of(host.ring))
-    if position == rollout.rings.size { panic("each host is in a ring") }
-    state.seats.insert((id, row.key()), Seat { counts_in: position })
-  }
-}
-
-// Counts a host that has just come into a ring, with any report that it has made, in each rollout
-// that has yet to pass that ring and doesn't count the host already.
-pub fn seat_arrival(edit state: State, host_id: HostId, ring_name: Name, now: Moment) {
-  claim every id: Text {
-    if state.rollouts.row(id) is some(rollout)
-        and has_yet_to_pass(rollout, ring_name)
-        and (old state).seats.row((id, host_id))?.counts_in is none {
-      is_counted_in(state.seats.row((id, host_id)), rollout, ring_name)
-    }
-  }
-
-  claim every key: (Text, Text) {
-    state.seats.row(key)?.report == (old state).seats.row(key)?.report
-  }
-
-  ids = state.rollouts.all_with_key(it => it.unpassed_ring, ring_name).keys()
-  prove every id: Text {
-    if state.rollouts.row(id) is some(rollout) {
-      has_yet_to_pass(rollout, ring_name) == ids.has(id)
-    }
-  }
-
-  for done, id in ids {
-    invariant every i in 0..done { state.seats.row((ids[i], host_id))?.counts_in is not none }
-
-    // No other seat has changed, and nor has any report.
-    invariant every key: (Text, Text) {
-      was = (old state).seats.row(key)
-      state.seats.row(key) == was
-        or (key.1 == host_id
-          and was?.counts_in is none
-          and state.rollouts.row(key.0) is some(rollout)
-          and has_yet_to_pass(rollout, ring_name)
-          and state.seats.row(key)?.counts_in == some(rollout.position_of(ring_name))
-          and state.seats.row(key)?.report == was?.report)
-    }
-
-    invariant every key: (Text, Text) {
-      if state.rollouts.row(key.0) is some(rollout)
-          and (state.seats.row(key)?.report is not none
-            or rollout.last_hold is some(:soaking | :too_many_failures))
-          and (old state).seats.row(key)?.counts_in is none
-          and state.seats.row(key)?.counts_in == some(rollout.passed) {
-        is_soon(state.checkups.row(key.0)?.at, state, now)
-      }
-    }
-
-    invariant every key: (Text, Text) {
-      if state.rollouts.row(key.0) is some(rollout)
-          and (old state).seats.row(key)?.counts_in is none
-          and fails_under_a_limit(rollout, state.seats.row(key)) {
-        is_soon(state.checkups.row(key.0)?.at, state, now)
-      }
-    }
-
-    invariant every other: Text {
-      is_no_later(state.checkups.row(other)?.at, (old state).checkups.row(other)?.at)
-    }
-
-    found = state.seats.get((id, host_id))
-    if found?.counts_in is not none { continue }
-
-    rollout = state.rollouts.get(id) else panic("the index has just found it")
-    position = rollout.position_of(ring_name)
-    state.seats.put((id, host_id), Seat { counts_in: position, report: found?.report })
-
-    // A silent host changes nothing for a ring that's already awaiting reports.
-    may_matter =
-      found?.report is not none or rollout.last_hold is some(:soaking | :too_many_failures)
-    may_halt =
-      found?.report?.outcome == some(:failed) and rollout.rings[position].max_failures is not none
-    if may_halt or (position == rollout.passed and may_matter) {
-      ask_for_checkup(edit state, id, now)
-    }
-  }
-}
-
-const max_seated_at_once = 5_000
-
-// Counts each host that counts nowhere, though it's in a ring that the patch has yet to pass.
-// Either it joined that ring while it was passed, or an earlier release moved it there after it
-// reported. Returns false if there are more of them than one change may count.
-fn seat_uncounted(edit state: State, id: Str, rollout: Rollout) -> Bool {
-  claim every host_id: HostId {
-    if result and state.hosts.row(host_id) is some(host) and has_yet_to_pass(rollout, host.ring) {
-      state.seats.row((id, host_id))?.counts_in is not none
-    }
-  }
-
-  claim has_only_seated_uncounted(old state, state, id, rollout)
-
-  var seated = 0
-  for row in state.hosts.all() {
-    invariant every host_id: HostId {
-      if state.hosts.row(host_id) is some(host)
-          and has_yet_to_pass(rollout, host.ring)
-          and _rest.rows_left().get(host_id) is none {
-        state.seats.row((id, host_id))?.counts_in is not none
-      }
-    }
-
-    invariant has_only_seated_uncounted(old state, state, id, rollout)
-
-    if not row.read(host => rollout.has_ahead(host.ring)) { continue }
-    found = state.seats.get((id, row.key()))
-    if found?.counts_in is not none { continue }
-    if seated >= max_seated_at_once { return false }
-    position = row.read(host => rollout.position_of(host.ring))
-    state.seats.put((id, row.key()), Seat { counts_in: position, report: found?.report })
-    seated += 1
-  }
-
-  true
-}
-
-// No other seat has changed, and nor has any report.
-spec fn has_only_seated_uncounted(before: State, after: State, id: Str, rollout: Rollout) -> Bool {
-  every key: (Text, Text) {
-    (was, seat) = (before.seats.row(key), after.seats.row(key))
-    seat == was
-      or (key.0 == id
-        and was?.counts_in is none
-        and after.hosts.row(key.1) is some(host)
-        and has_yet_to_pass(rollout, host.ring)
-        and seat?.counts_in == some(rollout.position_of(host.ring))
-        and seat?.report == was?.report)
-  }
 }
 
 // What a release manager can ask of a rollout that has started.
@@ -353,20 +191,6 @@ fn shortfall(state: State, id: Str, position: Size, ring: Ring) -> (Int, Int)? {
   if succeeded < needed { (succeeded, needed) } else { none }
 }
 
-// A review reads all of a rollout's seats, so a large fleet's reports are gathered into fewer.
-fn review_delay(state: State) -> Duration { 1ms + 200us * state.hosts.size() }
-
-fn ask_for_review(state: State, edit rollout: Rollout, now: Moment) {
-  soon = now + review_delay(state)
-  rollout.review_at = min(rollout.review_at else soon, soon)
-  rollout.planned_at = now
-}
-
-fn ask_for_checkup(edit state: State, id: Str, now: Moment) {
-  soon = now + review_delay(state)
-  state.checkups.put(id, Checkup { at: min(state.checkups.get(id)?.at else soon, soon) })
-}
-
 // The job that runs when a rollout's `review_at` has come.
 pub fn review(edit state: State, edit tx: Tx, id: Str) {
   rollout = state.rollouts.get(id) else panic("a rollout is never removed")
@@ -409,34 +233,4 @@ fn look_again(edit state: State, id: Str, take rollout: Rollout, now: Moment, mu
   news = rollout.review(latest, now, now + review_delay(state))
   if news is some(event) { add_to_history(edit state, id, edit rollout, now, event) }
   state.rollouts.put(id, rollout)
-}
-
-// A plan only looks forward from when it was made. This returns the rollouts whose review or
-// checkup was planned at a later time than the clock now gives, and isn't coming soon.
-fn planned_too_late(state: State, now: Moment) -> List<Text> {
-  reviews = state.rollouts.all_by(it => it.planned_at).after(now).keys()
-  checkups = state.checkups.all_by(it => it.at.index).after(now + review_delay(state)).keys()
-  reviews.filter(id => not state.checkups.has(id)) + checkups
-}
-
-fn plan_again(edit state: State, now: Moment) {
-  for id in planned_too_late(state, now) {
-    invariant every other: Text {
-      is_no_later(state.checkups.row(other)?.at, (old state).checkups.row(other)?.at)
-    }
-
-    ask_for_checkup(edit state, id, now)
-  }
-}
-
-// The job that has those rollouts looked at again once the clock has been set back, even if that
-// was while the server was stopped.
-pub fn watch_clock() {
-  loop {
-    if not planned_too_late(database.state(), Clock.now()).is_empty() {
-      database.change(rules.no_caller(), (state, tx) => plan_again(edit state, tx.now))
-    }
-
-    if tasks.sleep(5s) is not :woke { return }
-  }
 }

@@ -1,9 +1,10 @@
 import server/saved_state
 import ./gate { Percent }
+import ./seating { max_seated_at_once }
 import ./state { Host }
 
 type Machine = a | b | c | d | e | f
-type Soak = Int where 0 <= it <= 3
+pub type Soak = Int where 0 <= it <= 3
 
 // A report that comes this many half seconds after the one before it.
 type Gap = Int where 0 <= it <= 4
@@ -11,7 +12,7 @@ data Said { host: Machine, gap: Gap, is_success: Bool }
 
 // Hosts a to d count in the ring "test" of rollout "r", and e and f in the next. The patch has
 // reached both, and is back in "test".
-fn with_two_rings(soak_seconds: Soak, quota_percent: Percent) -> State {
+pub fn with_two_rings(soak_seconds: Soak, quota_percent: Percent) -> State {
   var state = State {}
   rings = ["test", "fleet"].map(name => Ring { name, soak_seconds, quota_percent })
   for host in Machine.all {
@@ -129,16 +130,4 @@ test "an uncounted failure that an earlier release saved is in no ring until it'
 
   say(edit state, :a, :failed, Moment.epoch())
   expect state.rollouts.get("r")?.status == some(:halted)
-}
-
-test "a rollout is looked at again only if its plan has a later date than the clock's, or none" {
-  now = Moment.epoch()
-  var state = with_two_rings(0, 100), tx = saved_state.fake_tx("", now)
-  expect planned_too_late(state, now + 24h) == ["r"]
-
-  review(edit state, edit tx, "r")
-  expect planned_too_late(state, now).is_empty() and planned_too_late(state, now - 1us) == ["r"]
-
-  ask_for_checkup(edit state, "r", now - 1h)
-  expect planned_too_late(state, now - 1h).is_empty() and planned_too_late(state, now - 2h) == ["r"]
 }

@@ -163,9 +163,7 @@ SeatIndexes is store.Indexes<(Text, Text), Seat> {
 
 fn least_to_finish(ring: Ring) -> Int { ring.soak().micros() }
 
-// When to check a rollout's limits, count its hosts and review it, after an arrival, a fall back, a
-// resumption or a clock that's set back. It's kept apart from `review_at`, since thousands of
-// rollouts are too large to rewrite in one change.
+// When a rollout's checkup comes due. schedule.stet says how that differs from a review.
 pub data Checkup { at: Moment }
 pub data CheckupIndexes { at: store.Due }
 
