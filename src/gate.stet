@@ -64,24 +64,35 @@ pub fn Ring.is_finished_by(self, report: Report) -> Bool {
   report.outcome is :succeeded and report.lasted() >= @soak()
 }
 
+// What the server adds to a report as it arrives: the time, its host's enrollment, its rollout's
+// round and the position of the ring that its host is in.
+pub data Stamp { at: Moment, enrollment: Int = 0, round: Int = 0, sent_from: Size = 0 }
+
 // Returns the report that replaces `previous`.
 pub fn next_report(
   previous: Report?,
   outcome: Outcome,
   take detail: Detail,
-  now: Moment,
+  stamp: Stamp,
 ) -> Report {
-  claim result.outcome == outcome and result.detail == detail and result.at == now
+  claim result.outcome == outcome and result.detail == detail and result.at == stamp.at
+  claim result.enrollment == some(stamp.enrollment) and result.sent_from == some(stamp.sent_from)
 
   // The soak starts at the first success. Saying it again changes nothing, and a failure ends it.
+  // In the same way, repeating an accepted failure doesn't make it new.
   claim if previous is some(earlier) and earlier.outcome == outcome {
-    result.since == earlier.since
+    result.since == earlier.since and result.round == earlier.round
   } else {
-    result.since == now
+    result.since == stamp.at and result.round == stamp.round
   }
 
-  since = if previous is some(earlier) and earlier.outcome == outcome { earlier.since } else { now }
-  Report { outcome, detail, at: now, since }
+  Stamp { at, enrollment, round, sent_from } = stamp
+  first = Report { outcome, detail, at, since: at, enrollment, round, sent_from }
+  if previous is some(earlier) and earlier.outcome == outcome {
+    return Report { ..first, since: earlier.since, round: earlier.round }
+  }
+
+  first
 }
 
 // A host's part in one rollout. `counts_in` is the position of the ring whose quota it's part of.

@@ -7,13 +7,18 @@ const pilot = Ring {
 
 const start = Moment.epoch()
 
+// Returns a host's first report as the first release saved it, with no enrollment or ring.
+pub fn bare_report(outcome: Outcome, at: Moment, detail: Detail = "") -> Report {
+  Report { outcome, detail, at, since: at }
+}
+
 fn reported(outcome: Outcome, after: Duration = 0s) -> Seat {
-  Seat { counts_in: 0, report: next_report(none, outcome, "", start + after) }
+  Seat { counts_in: 0, report: next_report(none, outcome, "", Stamp { at: start + after }) }
 }
 
 // Returns the seat once its host has reported success again, this long after the start.
 fn Seat.confirmed(self, after: Duration) -> Seat {
-  Seat { ..self, report: next_report(@report, :succeeded, "", start + after) }
+  Seat { ..self, report: next_report(@report, :succeeded, "", Stamp { at: start + after }) }
 }
 
 // Returns this ring's tally, as the first of two.
@@ -53,12 +58,12 @@ test "a clock that's set back doesn't finish a soak" {
 }
 
 test "repeating a success keeps it fresh, and a failure starts the soak again" {
-  first = next_report(none, :succeeded, "", start)
-  again = next_report(first, :succeeded, "", start + 3h)
+  first = next_report(none, :succeeded, "", Stamp { at: start })
+  again = next_report(first, :succeeded, "", Stamp { at: start + 3h })
   expect pilot.standing(Seat { counts_in: 0, report: again }, start + 3h) == :soaked
 
-  failure = next_report(again, :failed, "crashed", start + 4h)
-  recovery = next_report(failure, :succeeded, "", start + 5h)
+  failure = next_report(again, :failed, "crashed", Stamp { at: start + 4h })
+  recovery = next_report(failure, :succeeded, "", Stamp { at: start + 5h })
   expect pilot.standing(Seat { counts_in: 0, report: recovery }, start + 5h) == :soaking
 }
 

@@ -1,4 +1,4 @@
-import ./gate { Outcome, next_report }
+import ./gate { next_report, Outcome, Stamp }
 
 fn after_passing(passed: Size) -> Rollout {
   rings = ["test", "fleet"].map(name => Ring { name, soak_seconds: 60, quota_percent: 100 })
@@ -6,7 +6,7 @@ fn after_passing(passed: Size) -> Rollout {
 }
 
 fn seat_in(position: Size, outcome: Outcome? = none) -> Seat {
-  Seat { counts_in: position, report: outcome.map(it => next_report(none, it, "", Moment.epoch())) }
+  Seat { counts_in: position, report: outcome.map(it => gate.bare_report(it, Moment.epoch())) }
 }
 
 test "a host installs a patch once its ring opens, and even after the ring has passed" {
@@ -18,7 +18,8 @@ test "a host installs a patch once its ring opens, and even after the ring has p
 // Returns the seat of a host whose latest success came this long after its first.
 fn confirmed_after(time: Duration) -> Seat {
   first = seat_in(0, :succeeded)
-  Seat { ..first, report: next_report(first.report, :succeeded, "", Moment.epoch() + time) }
+  stamp = Stamp { at: Moment.epoch() + time }
+  Seat { ..first, report: next_report(first.report, :succeeded, "", stamp) }
 }
 
 test "a host confirms its success until its ring has passed and it has finished its soak" {

@@ -1,13 +1,15 @@
 // The changes that take a rollout through its rings.
 import error
 import server/saved_state { Tx }
-import ./gate { next_report, Detail, Outcome, Report, Ring, Seat, Survey }
+import ./gate { next_report, Detail, Outcome, Seat, Stamp, Survey }
 import ./history { Decision, Entry, Event, FellBack, OverLimit, Reason, Started }
 import ./names { HostId, Name }
 import ./progress { Rollout, Status }
 import ./schedule { ask_for_checkup, ask_for_review, review_delay }
 import ./seating { seat_fleet, seat_uncounted }
-import ./state { own_report, Checkup, State }
+import ./state { own_report, Checkup, Host, State }
+
+// ## What a release manager does
 
 const max_live_rollouts = 5_000
 
@@ -83,27 +85,7 @@ fn refusal(over: OverLimit) -> error.Error {
   )
 }
 
-// Halts a running or paused rollout that has a ring over its limit, and returns whether it did.
-fn halt_if_over_limit(edit state: State, id: Str, edit rollout: Rollout, now: Moment) -> Bool {
-  if rollout.status is :halted | :withdrawn { return false }
-  over = state.first_over_limit(id, rollout.round, rollout.rings) else return false
-  rollout.status = :halted
-  rollout.last_hold = none
-  add_to_history(edit state, id, edit rollout, now, :halted(over))
-  state.rollouts.put(id, rollout)
-  true
-}
-
-fn add_to_history(
-  edit state: State,
-  id: Str,
-  edit rollout: Rollout,
-  at: Moment,
-  take event: Event,
-) {
-  state.history.insert((id, rollout.history_size), Entry { at, event })
-  rollout.history_size += 1
-}
+// ## What a report does
 
 // Saves a host's report, in place of its last one. A late failure or a halt takes effect in the
 // same change.
@@ -131,45 +113,26 @@ pub fn record(
   }
 
   var rollout = error.found(state.rollouts.get(id))
-  if rollout.status is :withdrawn { fail error.conflict(code: "withdrawn") }
   host = state.hosts.get(host_id) else panic("a removed host's token is refused")
   found = state.seats.get((id, host_id))
-  if not rollout.has_reached(host.ring, found) { fail error.conflict(code: "ring_not_open") }
+  admit_report(rollout, host, found)
+  pending = pending_halt(state, id, rollout, found, outcome)
 
-  // An arrival's failure may have a halt still to come, which mustn't be averted by a success, or
-  // by a failure that moves to another ring.
-  if (outcome is :succeeded or found?.counts_in is none) and state.checkups.has(id) {
-    _ = halt_if_over_limit(edit state, id, edit rollout, tx.now)
-  }
-
-  var seat = host.without_earlier_report(found else Seat { counts_in: none })
-  latest = next_report(seat.report, outcome, detail, tx.now)
-  round = if seat.report is some(last) and last.outcome == outcome {
-    last.round
-  } else {
-    rollout.round
-  }
-
-  sent_from = rollout.position_of(host.ring)
-  seat.report = Report { ..latest, enrollment: host.enrollment, round, sent_from }
+  seat = seat_with_report(rollout, host, found, outcome, detail, tx.now)
   state.seats.put((id, host_id), seat)
-  if seat.counts_in is some(position) and position < rollout.passed and outcome is :failed {
-    ring = rollout.rings[position]
-    if shortfall(state, id, position, ring) is some((succeeded, needed)) {
-      rollout.fall_back(position)
-      name = state.name_of(host_id)
-      event = Event.fell_back(FellBack { ring, host: name, detail, succeeded, needed })
-      add_to_history(edit state, id, edit rollout, tx.now, event)
-      ask_for_checkup(edit state, id, tx.now)
-    }
+  if outcome is :failed and seat.counts_in is some(position) and position < rollout.passed {
+    fall_back_if_short(edit state, id, edit rollout, position, host_id, detail, tx.now)
   }
 
+  // After a fall back, the rollout waits on the host that failed, so this saves that too.
   if rollout.waits_on(seat) {
     ask_for_review(state, edit rollout, tx.now)
     state.rollouts.put(id, rollout)
   }
 
-  _ = halt_if_over_limit(edit state, id, edit rollout, tx.now)
+  if (pending else cause_to_halt(state, id, rollout)) is some(over) {
+    halt(edit state, id, rollout, over, tx.now)
+  }
 }
 
 // The rollout isn't withdrawn. Either the host has reported on it before, or the ring that the host
@@ -183,13 +146,64 @@ spec fn may_report(state: State, id: Str, host_id: HostId) -> Bool {
       or (seat?.counts_in else rollout.position_of(host.ring)) <= rollout.most_passed)
 }
 
+fn admit_report(rollout: Rollout, host: Host, seat: Seat?) {
+  if rollout.status is :withdrawn { fail error.conflict(code: "withdrawn") }
+  if not rollout.has_reached(host.ring, seat) { fail error.conflict(code: "ring_not_open") }
+}
+
+// An arrival's failure may have put a ring over its limit, with the halt left to a checkup. A
+// report mustn't avert that, as a success could, or an uncounted failure that moves to another
+// ring. So this finds the cause before such a report is saved.
+fn pending_halt(
+  state: State,
+  id: Str,
+  rollout: Rollout,
+  seat: Seat?,
+  outcome: Outcome,
+) -> OverLimit? {
+  could_avert = outcome is :succeeded or seat?.counts_in is none
+  if could_avert and state.checkups.has(id) { cause_to_halt(state, id, rollout) } else { none }
+}
+
+fn seat_with_report(
+  rollout: Rollout,
+  host: Host,
+  found: Seat?,
+  outcome: Outcome,
+  detail: Detail,
+  now: Moment,
+) -> Seat {
+  seat = host.without_earlier_report(found else Seat { counts_in: none })
+  sent_from = rollout.position_of(host.ring)
+  stamp = Stamp { at: now, enrollment: host.enrollment, round: rollout.round, sent_from }
+  Seat { ..seat, report: next_report(seat.report, outcome, detail, stamp) }
+}
+
 // A ring that has passed has to keep its quota of hosts that have finished their soak, though they
-// no longer go stale. If it hasn't, this returns how many it has and how many it needs.
-fn shortfall(state: State, id: Str, position: Size, ring: Ring) -> (Int, Int)? {
+// no longer go stale. If this host's failure has left it short, the patch is taken back there.
+fn fall_back_if_short(
+  edit state: State,
+  id: Str,
+  edit rollout: Rollout,
+  position: Size,
+  host_id: HostId,
+  detail: Detail,
+  now: Moment,
+) {
+  require position < rollout.passed
+
+  ring = rollout.rings[position]
   succeeded = state.count_finished(id, position, ring)
   needed = ring.needed(state.count_hosts(id, position))
-  if succeeded < needed { (succeeded, needed) } else { none }
+  if succeeded >= needed { return }
+
+  rollout.fall_back(position)
+  step = FellBack { ring, host: state.name_of(host_id), detail, succeeded, needed }
+  add_to_history(edit state, id, edit rollout, now, :fell_back(step))
+  ask_for_checkup(edit state, id, now)
 }
+
+// ## What the jobs do
 
 // The job that runs when a rollout's `review_at` has come.
 pub fn review(edit state: State, edit tx: Tx, id: Str) {
@@ -228,9 +242,39 @@ fn look_again(edit state: State, id: Str, take rollout: Rollout, now: Moment, mu
     survey = none
   }
 
-  if halt_if_over_limit(edit state, id, edit rollout, now) or not rollout.may_advance() { return }
+  if cause_to_halt(state, id, rollout) is some(over) {
+    return halt(edit state, id, rollout, over, now)
+  }
+
+  if not rollout.may_advance() { return }
   latest = survey else state.survey_ring(id, rollout.rings, rollout.passed, now)
   news = rollout.review(latest, now, now + review_delay(state))
   if news is some(event) { add_to_history(edit state, id, edit rollout, now, event) }
   state.rollouts.put(id, rollout)
+}
+
+// ## Steps that those share
+
+// Returns the ring that a running or paused rollout has to be halted for, if any.
+fn cause_to_halt(state: State, id: Str, rollout: Rollout) -> OverLimit? {
+  if rollout.status is :halted | :withdrawn { return none }
+  state.first_over_limit(id, rollout.round, rollout.rings)
+}
+
+fn halt(edit state: State, id: Str, take rollout: Rollout, over: OverLimit, now: Moment) {
+  rollout.status = :halted
+  rollout.last_hold = none
+  add_to_history(edit state, id, edit rollout, now, :halted(over))
+  state.rollouts.put(id, rollout)
+}
+
+fn add_to_history(
+  edit state: State,
+  id: Str,
+  edit rollout: Rollout,
+  at: Moment,
+  take event: Event,
+) {
+  state.history.insert((id, rollout.history_size), Entry { at, event })
+  rollout.history_size += 1
 }

@@ -1,5 +1,5 @@
 import server/saved_state
-import ./gate { Percent }
+import ./gate { bare_report, Percent, Ring }
 import ./seating { max_seated_at_once }
 import ./state { Host }
 
@@ -94,7 +94,7 @@ test "a review counts a host that reported and was then moved, if its ring has y
   var state = with_two_rings(0, 100), tx = saved_state.fake_tx("", Moment.epoch())
   for host in Machine.all { say(edit state, host, :succeeded, tx.now) }
   _ = state.rollouts.update("r", rollout => rollout.passed = 1)
-  report = next_report(none, :failed, "no disk", tx.now)
+  report = bare_report(:failed, tx.now, "no disk")
   state.hosts.put("moved", Host { ring: Name(ring), token_hash: "00", enrolled_at: tx.now })
   state.seats.put(("r", "moved"), Seat { counts_in: none, report })
 
@@ -109,7 +109,7 @@ test "a review that counts a failed host halts the rollout, and doesn't advance 
   for host in Machine.all { say(edit state, host, :succeeded, tx.now) }
   _ = state.rollouts.update("r", rollout => rollout.rings[0].max_failures = 0)
   state.hosts.put("moved", Host { ring: "test", token_hash: "00", enrolled_at: tx.now })
-  report = next_report(none, :failed, "", tx.now)
+  report = bare_report(:failed, tx.now)
   state.seats.put(("r", "moved"), Seat { counts_in: none, report })
 
   review(edit state, edit tx, "r")
@@ -124,7 +124,7 @@ test "an uncounted failure that an earlier release saved is in no ring until it'
     (rollout.passed, rollout.rings[0].max_failures) = (1, 0)
   })
 
-  report = next_report(none, :failed, "", Moment.epoch())
+  report = bare_report(:failed, Moment.epoch())
   state.seats.put(("r", "a"), Seat { counts_in: none, report })
   expect state.count_all_new_failures("r", 0) == 0
 

@@ -1,6 +1,6 @@
 import tasks
 import server/saved_state
-import ./gate { next_report, Seat }
+import ./gate { bare_report, Seat }
 import ./state { Host }
 
 const gone_hosts = 30_000
@@ -13,7 +13,7 @@ fn with_many_gone(quota_percent: gate.Percent, passed: Size) -> State {
   state.hosts.put("a", Host { ring: "fleet", token_hash: "0a", enrolled_at: Moment.epoch() })
   state.rollouts.put("r", Rollout { patch: "p", rings, passed, most_passed: passed })
   state.seats.put(("r", "a"), Seat { counts_in: 0 })
-  report = next_report(none, :succeeded, gate.Detail("d".repeat(500)), Moment.epoch())
+  report = bare_report(:succeeded, Moment.epoch(), gate.Detail("d".repeat(500)))
   for i in 0..gone_hosts {
     state.seats.put(("r", "gone-{i}"), Seat { counts_in: 0, report })
   }

@@ -118,7 +118,7 @@ test "an agent speaks only for its own host" {
 // Host "a" has just reported a success, and its ring has this soak time.
 fn with_a_success(soak_seconds: gate.SoakSeconds) -> State {
   var state = with_a_rollout()
-  report = gate.next_report(none, :succeeded, "", Moment.epoch())
+  report = gate.bare_report(:succeeded, Moment.epoch())
   state.seats.put(("r", "a"), Seat { counts_in: 0, report })
   _ = state.rollouts.update("r", rollout => rollout.rings[0].soak_seconds = soak_seconds)
   state
@@ -185,7 +185,7 @@ fn may_save_success(earlier: gate.Outcome, at: Moment, since: Moment) -> Bool {
   var before = with_a_rollout()
   before.seats.put(("r", "a"), Seat {
     counts_in: 0,
-    report: gate.next_report(none, earlier, "", Moment.epoch()),
+    report: gate.bare_report(earlier, Moment.epoch()),
   })
 
   var after = copy before, tx = saved_state.fake_tx("host:a", Moment.epoch() + 1h, Role.agent.code)
@@ -451,7 +451,7 @@ test "a host that's enrolled again soaks anew" {
   rule = "a host that's enrolled again soaks anew"
   earlier = Moment.epoch() - 1h
   var before = with_a_rollout()
-  first = gate.next_report(none, :succeeded, "", earlier)
+  first = gate.bare_report(:succeeded, earlier)
   before.seats.put(("r", "a"), Seat { counts_in: 0, report: first })
   for lasted in [0s, 1h] {
     broken = broken_rule(before, :agent, by: "host:a", state => {
