@@ -5,9 +5,9 @@ import ./gate { next_report, Detail, Outcome, Seat, Stamp, Survey }
 import ./history { Decision, Entry, Event, FellBack, OverLimit, Reason, Started }
 import ./names { HostId, Name }
 import ./progress { Rollout, Status }
-import ./schedule { ask_for_checkup, ask_for_review, review_delay }
-import ./seating { seat_fleet, seat_uncounted }
-import ./state { own_report, Checkup, Host, State }
+import ./schedule { ask_for_checkup, ask_for_review, go_on_in_next_change, review_delay }
+import ./seating { has_uncounted, seat_fleet, seat_uncounted }
+import ./state { own_report, Host, State }
 
 // ## What a release manager does
 
@@ -209,46 +209,50 @@ fn fall_back_if_short(
 pub fn review(edit state: State, edit tx: Tx, id: Str) {
   rollout = state.rollouts.get(id) else panic("a rollout is never removed")
   if not rollout.may_advance() { panic("only a rollout that may advance comes due") }
-  look_again(edit state, id, rollout, tx.now, must_count: false)
+  review_open_ring(edit state, id, rollout, tx.now)
 }
 
 // The job that runs when a checkup's time has come.
 pub fn check_up(edit state: State, edit tx: Tx, id: Str) {
   state.checkups.remove(id)
   rollout = state.rollouts.get(id) else panic("a rollout is never removed")
-  look_again(edit state, id, rollout, tx.now, must_count: rollout.has_fallen_back())
+  if rollout.has_fallen_back() {
+    seat_and_review(edit state, id, rollout, tx.now)
+  } else if rollout.may_advance() {
+    review_open_ring(edit state, id, rollout, tx.now)
+  } else if cause_to_halt(state, id, rollout) is some(over) {
+    halt(edit state, id, rollout, over, tx.now)
+  }
 }
 
-// Seats the uncounted hosts if it must, halts the rollout if it's over a limit, and otherwise
-// reviews it if it may advance.
-fn look_again(edit state: State, id: Str, take rollout: Rollout, now: Moment, must_count: Bool) {
-  // No ring passes until each host in it has been counted.
-  var survey: Survey? = none
-  if rollout.may_advance() and not must_count {
+fn review_open_ring(edit state: State, id: Str, take rollout: Rollout, now: Moment) {
+  survey = state.survey_ring(id, rollout.rings, rollout.passed, now)
+
+  // No ring passes on a tally that leaves a host out. Finding one takes a walk of the fleet, which
+  // a ring that's held anyway is spared.
+  if survey.tally.hold() is none and has_uncounted(state, id, rollout) {
+    seat_and_review(edit state, id, rollout, now)
+  } else if cause_to_halt(state, id, rollout) is some(over) {
+    halt(edit state, id, rollout, over, now)
+  } else {
+    advance_or_hold(edit state, id, rollout, survey, now)
+  }
+}
+
+// The hosts that this seats may bring failures, so it checks the limits after that.
+fn seat_and_review(edit state: State, id: Str, take rollout: Rollout, now: Moment) {
+  if not seat_uncounted(edit state, id, rollout) {
+    go_on_in_next_change(edit state, id, rollout, now)
+  } else if cause_to_halt(state, id, rollout) is some(over) {
+    halt(edit state, id, rollout, over, now)
+  } else if rollout.may_advance() {
     survey = state.survey_ring(id, rollout.rings, rollout.passed, now)
+    advance_or_hold(edit state, id, rollout, survey, now)
   }
+}
 
-  if must_count or (survey is some(first) and first.tally.hold() is none) {
-    if not seat_uncounted(edit state, id, rollout) {
-      // The next change will go on from here.
-      state.checkups.put(id, Checkup { at: now + 1ms })
-      if rollout.may_advance() {
-        state.rollouts.put(id, Rollout { ..rollout, review_at: none })
-      }
-
-      return
-    }
-
-    survey = none
-  }
-
-  if cause_to_halt(state, id, rollout) is some(over) {
-    return halt(edit state, id, rollout, over, now)
-  }
-
-  if not rollout.may_advance() { return }
-  latest = survey else state.survey_ring(id, rollout.rings, rollout.passed, now)
-  news = rollout.review(latest, now, now + review_delay(state))
+fn advance_or_hold(edit state: State, id: Str, take rollout: Rollout, survey: Survey, now: Moment) {
+  news = rollout.review(survey, now, now + review_delay(state))
   if news is some(event) { add_to_history(edit state, id, edit rollout, now, event) }
   state.rollouts.put(id, rollout)
 }

@@ -32,6 +32,14 @@ pub fn ask_for_checkup(edit state: State, id: Str, now: Moment) {
   state.checkups.put(id, Checkup { at: min(state.checkups.get(id)?.at else soon, soon) })
 }
 
+// Leaves the rest of a job's work to a checkup that comes at once, and takes the review's place.
+pub fn go_on_in_next_change(edit state: State, id: Str, rollout: Rollout, now: Moment) {
+  state.checkups.put(id, Checkup { at: now + 1ms })
+  if rollout.may_advance() {
+    state.rollouts.put(id, Rollout { ..rollout, review_at: none })
+  }
+}
+
 // ## A clock that's set back
 
 // A plan only looks forward from when it was made. This returns the rollouts whose review or

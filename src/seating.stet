@@ -119,18 +119,34 @@ pub fn seat_arrival(edit state: State, host_id: HostId, ring_name: Name, now: Mo
   }
 }
 
-pub const max_seated_at_once = 5_000
-
-// Counts each host that counts nowhere, though it's in a ring that the patch has yet to pass.
+// Returns whether a host counts nowhere, though it's in a ring that the patch has yet to pass.
 // Either it joined that ring while it was passed, or an earlier release moved it there after it
-// reported. Returns false if there are more of them than one change may count.
-pub fn seat_uncounted(edit state: State, id: Str, rollout: Rollout) -> Bool {
-  claim every host_id: HostId {
-    if result and state.hosts.row(host_id) is some(host) and has_yet_to_pass(rollout, host.ring) {
-      state.seats.row((id, host_id))?.counts_in is not none
+// reported.
+pub fn has_uncounted(state: State, id: Str, rollout: Rollout) -> Bool {
+  claim result or is_everyone_seated(state, id, rollout)
+
+  for row in state.hosts.all() {
+    invariant every host_id: HostId {
+      if state.hosts.row(host_id) is some(host)
+          and has_yet_to_pass(rollout, host.ring)
+          and _rest.rows_left().get(host_id) is none {
+        state.seats.row((id, host_id))?.counts_in is not none
+      }
     }
+
+    if not row.read(host => rollout.has_ahead(host.ring)) { continue }
+    if state.seats.get((id, row.key()))?.counts_in is none { return true }
   }
 
+  false
+}
+
+pub const max_seated_at_once = 5_000
+
+// Seats each of those hosts, with any report that it has made. Returns false if there are more of
+// them than one change may seat.
+pub fn seat_uncounted(edit state: State, id: Str, rollout: Rollout) -> Bool {
+  claim if result { is_everyone_seated(state, id, rollout) }
   claim has_only_seated_uncounted(old state, state, id, rollout)
 
   var seated = 0
@@ -155,6 +171,14 @@ pub fn seat_uncounted(edit state: State, id: Str, rollout: Rollout) -> Bool {
   }
 
   true
+}
+
+pub spec fn is_everyone_seated(state: State, id: Str, rollout: Rollout) -> Bool {
+  every host_id: HostId {
+    if state.hosts.row(host_id) is some(host) and has_yet_to_pass(rollout, host.ring) {
+      state.seats.row((id, host_id))?.counts_in is not none
+    }
+  }
 }
 
 // No other seat has changed, and nor has any report.
