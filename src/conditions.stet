@@ -1,5 +1,7 @@
-// What each of `State.rules` tests.
+// What each rule in rules.stet tests, in the same order.
 part of state
+
+// ## The set-up, and roles
 
 fn is_same_set_up(before: State, after: State) -> Bool {
   after.people.all_changes(before.people, (_, _, _) => false)
@@ -29,6 +31,13 @@ fn has_own_name(before: State, after: State, host_id: Str) -> Bool {
     and (before.host_named(name)?.0 else host_id) == host_id
 }
 
+// A halt needs no release manager. Its entry in the history has to show a ring over its limit.
+fn is_each_status_kept_or_halted(before: State, after: State) -> Bool {
+  after.rollouts.all_changes(before.rollouts, (_, was, saved) => {
+    was?.status == saved?.status or (was is not none and saved?.status == some(:halted))
+  })
+}
+
 // These tables have all that a token, an offer or a tally depends on.
 fn is_each_rename_alone(before: State, after: State) -> Bool {
   is_none_renamed =
@@ -39,18 +48,17 @@ fn is_each_rename_alone(before: State, after: State) -> Bool {
       and after.rollouts.all_changes(before.rollouts, (_, _, _) => false))
 }
 
-// A halt needs no release manager. Its entry in the history has to show a ring over its limit.
-fn is_each_status_kept_or_halted(before: State, after: State) -> Bool {
-  after.rollouts.all_changes(before.rollouts, (_, was, saved) => {
-    was?.status == saved?.status or (was is not none and saved?.status == some(:halted))
-  })
-}
+// ## Rollouts
 
 fn are_terms_fixed(before: State, after: State) -> Bool {
   after.rollouts.all_changes(before.rollouts, (_, was, saved) => {
     earlier = was else return true
     saved is some(later) and later.patch == earlier.patch and later.rings == earlier.rings
   })
+}
+
+fn is_each_withdrawal_final(before: State, after: State) -> Bool {
+  after.rollouts.all_old_rows(before.rollouts, was => was.status is not :withdrawn)
 }
 
 fn is_each_advance_earned(before: State, after: State, now: Moment) -> Bool {
@@ -61,6 +69,25 @@ fn is_each_advance_earned(before: State, after: State, now: Moment) -> Bool {
       or (later.passed == earlier.passed + 1 and after.has_earned_advance(id, earlier, now))
   })
 }
+
+// `most_passed` is how far the patch has ever come, so it says which rings have opened.
+fn is_each_opening_an_advance(before: State, after: State) -> Bool {
+  after.rollouts.all_changes(before.rollouts, (_, was, saved) => {
+    later = saved else return true
+    earlier = was else return later.most_passed == 0
+    reached = if later.passed > earlier.passed { later.passed } else { 0 }
+    later.most_passed == max(earlier.most_passed, reached)
+  })
+}
+
+fn is_each_start_as_arranged(before: State, after: State) -> Bool {
+  after.rollouts.all_changes(before.rollouts, (_, was, saved) => {
+    later = saved else return true
+    was is not none or later.rings == after.rings.all().values()
+  })
+}
+
+// ## Reports
 
 fn are_seats_fixed(before: State, after: State) -> Bool {
   after.seats.all_changes(before.seats, (_, was, saved) => {
@@ -84,6 +111,19 @@ fn is_each_report_dated(before: State, after: State, now: Moment) -> Bool {
       and earlier.outcome == report.outcome
       and earlier.since == report.since
     report.at == now and (report.since == now or is_continued)
+  })
+}
+
+// A first report waits for the ring that its host counts in, or else the one that it's in.
+fn is_each_report_in_turn(before: State, after: State) -> Bool {
+  after.seats.all_changes(before.seats, ((id, host_id), was, saved) => {
+    seat = saved else return true
+    if was?.report == seat.report { return true }
+    rollout = before.rollouts.get(id) else return false
+    host = before.hosts.get(host_id) else return false
+    position = seat.counts_in else rollout.position_of(host.ring)
+    rollout.status is not :withdrawn
+      and (was?.report is not none or position <= rollout.most_passed)
   })
 }
 
@@ -111,29 +151,6 @@ fn is_each_soak_since_enrollment(before: State, after: State, now: Moment) -> Bo
   })
 }
 
-// `most_passed` is how far the patch has ever come, so it says which rings have opened.
-fn is_each_opening_an_advance(before: State, after: State) -> Bool {
-  after.rollouts.all_changes(before.rollouts, (_, was, saved) => {
-    later = saved else return true
-    earlier = was else return later.most_passed == 0
-    reached = if later.passed > earlier.passed { later.passed } else { 0 }
-    later.most_passed == max(earlier.most_passed, reached)
-  })
-}
-
-// A first report waits for the ring that its host counts in, or else the one that it's in.
-fn is_each_report_in_turn(before: State, after: State) -> Bool {
-  after.seats.all_changes(before.seats, ((id, host_id), was, saved) => {
-    seat = saved else return true
-    if was?.report == seat.report { return true }
-    rollout = before.rollouts.get(id) else return false
-    host = before.hosts.get(host_id) else return false
-    position = seat.counts_in else rollout.position_of(host.ring)
-    rollout.status is not :withdrawn
-      and (was?.report is not none or position <= rollout.most_passed)
-  })
-}
-
 // A ring is still passed after one of its hosts has failed only if those that have finished their
 // soak meet its quota.
 fn is_each_late_failure_judged(before: State, after: State) -> Bool {
@@ -154,7 +171,8 @@ fn has_quota_of_finished(state: State, id: Str, position: Size, ring: Ring) -> B
 
 // ## Failure limits
 
-// If its host counts nowhere, that's the ring that the host is in as it reports.
+// A failure belongs to the ring that its host counts in. If the host counts nowhere, it belongs to
+// the ring that the host is in as it reports.
 fn is_each_failure_in_a_ring(before: State, after: State) -> Bool {
   after.seats.all_changes(before.seats, ((id, host_id), was, saved) => {
     seat = saved else return true
@@ -220,6 +238,10 @@ fn is_each_report_in_its_round(before: State, after: State) -> Bool {
 }
 
 // ## The history
+
+fn is_history_fixed(before: State, after: State) -> Bool {
+  after.history.all_old_rows(before.history, _ => false)
+}
 
 // A change takes a rollout one step, unless a report both takes it back and halts it. If that's so,
 // this returns the rollout as it was between the two.
@@ -351,14 +373,7 @@ fn newly_accepted(before: State, id: Str, later: Rollout) -> Size? {
   if later.round == round { none } else { before.count_all_new_failures(id, round) }
 }
 
-// ## Who counts
-
-fn is_each_start_as_arranged(before: State, after: State) -> Bool {
-  after.rollouts.all_changes(before.rollouts, (_, was, saved) => {
-    later = saved else return true
-    was is not none or later.rings == after.rings.all().values()
-  })
-}
+// ## Seating
 
 // A new rollout counts every host, as a silent one, in the ring that the host is in.
 spec fn is_each_host_counted_at_start(before: State, after: State) -> Bool {
@@ -464,7 +479,7 @@ pub spec fn has_yet_to_pass(rollout: Rollout, ring_name: Str) -> Bool {
     and any i in rollout.passed..rollout.rings.size { rollout.rings[i].name == ring_name }
 }
 
-// ## Reviews
+// ## Scheduling
 
 // A start, a resumption, a change of ring and a report from the open ring each bring on a review.
 spec fn is_each_review_asked_for(before: State, after: State, now: Moment) -> Bool {
@@ -485,8 +500,8 @@ spec fn is_each_review_asked_for(before: State, after: State, now: Moment) -> Bo
   }
 }
 
-// So does an arrival to the open ring, if it brings a report or could change the reason that the
-// history gives.
+// An arrival in the open ring brings on a checkup, if it brings a report or could change the reason
+// that the history gives.
 spec fn is_each_checkup_asked_for(before: State, after: State, now: Moment) -> Bool {
   every id: Text, host_id: HostId {
     if after.rollouts.row(id) is some(rollout)
@@ -543,7 +558,7 @@ pub spec fn is_no_later(time: Moment?, planned: Moment?) -> Bool {
   time is some(at) and at <= limit
 }
 
-// It comes due within the delay that NOTES.md allows.
+// It comes due within the delay that README.md gives.
 pub spec fn is_soon(time: Moment?, state: State, now: Moment) -> Bool {
   time is some(at) and (at - now).micros() <= 1_000 + 200 * state.hosts.count_in(:all)
 }
