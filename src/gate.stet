@@ -104,6 +104,9 @@ pub fn Seat.fails_in(self) -> Size? {
   if report.outcome is :failed { @counts_in else report.sent_from } else { none }
 }
 
+// Returns the position of the ring that the host counts in, or else that its failure belongs to.
+pub fn Seat.belongs_to(self) -> Size? { @counts_in else @fails_in() }
+
 // A host is `unconfirmed` if its soak time is up, but it hasn't reported since then.
 pub type Standing = silent | failed | stale | soaking | unconfirmed | soaked
 

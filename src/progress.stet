@@ -1,5 +1,5 @@
 // A rollout, and how far it has come.
-import ./gate { Hold, Report, Ring, Seat, Survey }
+import ./gate { Hold, Report, Ring, Seat, Standing, Survey }
 import ./history { Advanced, Event, Held }
 import ./names { Name }
 
@@ -31,6 +31,12 @@ pub fn Rollout.is_complete(self) -> Bool { @passed == @rings.size }
 // Returns whether this is a failure that a release manager has accepted.
 pub fn Rollout.has_accepted(self, report: Report?) -> Bool {
   report is some(latest) and latest.outcome is :failed and latest.round < @round
+}
+
+// A host that counts nowhere has a standing only if it has a failure that belongs to a ring.
+pub fn Rollout.standing_of(self, seat: Seat, now: Moment) -> Standing? {
+  if seat.counts_in is some(position) { return @rings[position].standing(seat, now) }
+  if seat.fails_in() is none { none } else { :failed }
 }
 
 // Opens the next ring if this survey of the open one has earned it, and returns anything new for

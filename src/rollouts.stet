@@ -6,7 +6,7 @@ import server/http { Request, Response }
 import server/verbs { Verbs }
 import ./access { Reader, ReleaseManager }
 import ./by_name { page_of_seats }
-import ./gate { Hold, Report, Ring, Standing, Tally }
+import ./gate { Hold, Report, Ring, Seat, Standing, Tally }
 import ./history { Event, Reason }
 import ./names { Name }
 import ./paging { Listing, Wanted }
@@ -50,6 +50,11 @@ fn list(_: Reader, request: Request, wanted: Wanted) -> Listing<Summary> {
 
 type RingState = passed | open | closed
 
+fn state_of_ring(rollout: Rollout, position: Size) -> RingState {
+  if position < rollout.passed { return :passed }
+  if position == rollout.passed { :open } else { :closed }
+}
+
 // Only the open ring can have a `hold`, and only a ring with a limit has `new_failures`.
 data RingView {
   terms: format.Flat<Ring>,
@@ -70,24 +75,24 @@ fn view(state: State, id: Str, now: Moment) -> RolloutView {
   rollout = error.found(state.rollouts.get(id))
   surveys = state.survey(id, rollout.rings, now)
   rings = List.filled_by(rollout.rings.size, position => {
-    terms = rollout.rings[position]
-    tally = surveys[position].tally
-    new_failures =
-      terms.max_failures.map(_ => state.count_new_failures(id, rollout.round, position))
-    if position == rollout.passed {
-      RingView { terms: format.Flat(terms), state: :open, hold: tally.hold(), tally, new_failures }
-    } else {
-      RingView {
-        terms: format.Flat(terms),
-        state: if position < rollout.passed { :passed } else { :closed },
-        hold: none,
-        tally,
-        new_failures,
-      }
-    }
+    view_ring(state, id, rollout, position, surveys[position].tally)
   })
 
   RolloutView { summary: format.Flat(summarize(id, rollout)), rings }
+}
+
+fn view_ring(state: State, id: Str, rollout: Rollout, position: Size, tally: Tally) -> RingView {
+  terms = rollout.rings[position]
+  ring_state = state_of_ring(rollout, position)
+  RingView {
+    terms: format.Flat(terms),
+    state: ring_state,
+    hold: if ring_state is :open { tally.hold() } else { none },
+    tally,
+    new_failures: terms.max_failures.map(
+      _ => state.count_new_failures(id, rollout.round, position)
+    ),
+  }
 }
 
 data EntryView is Json { at: Moment, event: format.Flat<Event> }
@@ -103,8 +108,7 @@ fn list_history(_: Reader, request: Request, id: Str, wanted: Wanted) -> Listing
   })
 }
 
-// A host that counts in no ring has a `standing` only if it has failed. `accepted` is either true
-// or left out.
+// `accepted` is either true or left out.
 data HostResult is Json {
   host: Text,
   counts_in: Name?,
@@ -133,16 +137,22 @@ fn list_results(
     }
 
     page_of_seats(state, id, wanted, (host, seat) => {
-      belongs_to = seat.counts_in else seat.fails_in()
-      if position_wanted is not none and belongs_to != position_wanted { return none }
-      ring = seat.counts_in.map(position => rollout.rings[position])
-      standing =
-        ring.map(terms => terms.standing(seat, now)) else belongs_to.map(_ => Standing.failed)
+      if position_wanted is not none and seat.belongs_to() != position_wanted { return none }
+      standing = rollout.standing_of(seat, now)
       if only.standing is not none and standing != only.standing { return none }
-      accepted = if rollout.has_accepted(seat.report) { some(true) } else { none }
-      HostResult { host, counts_in: ring?.name, standing, report: seat.report, accepted }
+      host_result(rollout, host, seat, standing)
     })
   })
+}
+
+fn host_result(rollout: Rollout, host: Str, seat: Seat, standing: Standing?) -> HostResult {
+  HostResult {
+    host,
+    counts_in: seat.counts_in.map(position => copy rollout.rings[position].name),
+    standing,
+    report: seat.report,
+    accepted: if rollout.has_accepted(seat.report) { some(true) } else { none },
+  }
 }
 
 data NewRollout is Json { patch: Name }
