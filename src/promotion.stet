@@ -42,6 +42,7 @@ pub fn start(edit state: State, edit tx: Tx, patch: Name) -> Text {
 // What a release manager can ask of a rollout that has started.
 pub type Command = pause | resume | accept_and_resume | withdraw
 
+// A resumption fails with an `OverLimit` while a ring is over its limit.
 pub fn steer(edit state: State, tx: Tx, id: Str, command: Command, reason: Reason) {
   var rollout = error.found(state.rollouts.get(id))
   if rollout.status is :withdrawn { fail error.conflict(code: "withdrawn") }
@@ -59,7 +60,7 @@ pub fn steer(edit state: State, tx: Tx, id: Str, command: Command, reason: Reaso
   }
 
   if status is :running and state.first_over_limit(id, rollout.round, rollout.rings) is some(over) {
-    fail refusal(over)
+    fail over
   }
 
   if rollout.status == status { fail error.conflict(code: "same_status") }
@@ -73,16 +74,6 @@ pub fn steer(edit state: State, tx: Tx, id: Str, command: Command, reason: Reaso
 
   // A review that came due while it was stopped can take the job up to a second to notice.
   if status is :running { ask_for_checkup(edit state, id, tx.now) }
-}
-
-// Says why a rollout can't be resumed.
-fn refusal(over: OverLimit) -> error.Error {
-  limit = over.ring.max_failures else panic("it's over that limit")
-  error.with_sentence(
-    error.conflict("a ring is over its limit", code: "over_failure_limit"),
-    `the ring {ring} has new_failures {new_failures}, and max_failures {limit}`,
-    [("ring", over.ring.name), ("new_failures", "{over.new_failures}"), ("limit", "{limit}")],
-  )
 }
 
 // ## What a report does

@@ -7,7 +7,7 @@ import server/verbs { Verbs }
 import ./access { Reader, ReleaseManager }
 import ./by_name { page_of_seats }
 import ./gate { Hold, Report, Ring, Seat, Standing, Tally }
-import ./history { Event, Reason }
+import ./history { Event, OverLimit, Reason }
 import ./names { Name }
 import ./paging { Listing, Wanted }
 import ./progress { Rollout, Status }
@@ -20,7 +20,7 @@ pub fn add_routes(edit router: http.Router<Text>) {
   router.read("GET /rollouts/:id/history", list_history)
   router.read("GET /rollouts/:id/results", list_results)
   router.write("POST /rollouts/:id/pause", pause)
-  router.with_errors(in_full, group => group.write("POST /rollouts/:id/resume", resume))
+  router.write("POST /rollouts/:id/resume", resume)
   router.write("POST /rollouts/:id/withdraw", withdraw)
 
   // A start saves a seat for each host, which can take more than the second that a change is given.
@@ -176,15 +176,6 @@ fn resume(manager: ReleaseManager, request: Request, id: Str, asked: Resumption)
   steer(manager, request, id, command, asked.reason)
 }
 
-// Sends a refusal's sentence as its message. An error's own reason can't have a ring's name in it.
-fn in_full(_request: Request, failure: error.Error) -> Response {
-  (sentence, values) = failure.sentence() else fail failure
-  var message = copy sentence
-  for (name, value) in values { message = message.replace("\{{name}}", value) }
-  body = json.object().put("error", failure.client_code()).put("message", message)
-  http.json(failure.status, body.finish())
-}
-
 fn withdraw(manager: ReleaseManager, request: Request, id: Str, why: Why) -> Response {
   steer(manager, request, id, :withdraw, why.reason)
 }
@@ -199,7 +190,19 @@ fn steer(
   database.write(request, manager.caller, (state, tx) => {
     // A full disk mustn't keep a bad patch on offer.
     if command is :pause | :withdraw { tx.allow_when_full() }
-    promotion.steer(edit state, tx, id, command, reason)
+    promotion.steer(edit state, tx, id, command, reason) catch OverLimit(over) {
+      return refuse_over_limit(over)
+    }
+
     http.json_of(200, summarize(id, state.rollouts.get(id) else panic("it has just been saved")))
   })
+}
+
+// This makes its own response, since an error's message can't have a ring's name in it.
+fn refuse_over_limit(over: OverLimit) -> Response {
+  limit = over.ring.max_failures else panic("it's over that limit")
+  message =
+    "the ring {over.ring.name} has new_failures {over.new_failures}, and max_failures {limit}"
+  body = json.object().put("error", "over_failure_limit").put("message", message)
+  http.json(409, body.finish())
 }

@@ -3,7 +3,7 @@
 import tasks
 import server/scenarios { wait }
 import ./support/clients { add_host, admin, arrange, move_host, ring }
-import ./support/scene { crash, enlarge_fleet, with_limited_pilot, Scene }
+import ./support/scene { crash, enlarge_fleet, fill_disk, with_limited_pilot, Scene }
 
 with scenarios
 
@@ -58,6 +58,20 @@ test "a halted patch doesn't advance, and can be resumed once its ring is within
     expect scene.status() == "halted" and scene.steer("resume").status() == 200
     wait(100ms)
     expect scene.ring() == "fleet"
+  })
+}
+
+test "a refused resumption has the same answer when it's repeated, or the disk is full" {
+  with_limited_pilot(first => {
+    first.fail_on(["p1", "p2"])
+    scene = Scene { ..first, manager: first.manager.with_header("idempotency-key", "the-same") }
+    if each(false, true) { fill_disk() }
+    for _ in 0..2 {
+      refused = scene.steer("resume")
+      expect refused.status() == 409
+      expect refused.body
+        == `{"error":"over_failure_limit","message":"the ring pilot has new_failures 2, and max_failures 1"}`
+    }
   })
 }
 
