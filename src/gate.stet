@@ -252,11 +252,22 @@ spec fn is_survey_of(
         + tally.stale
         + tally.failed
         + tally.silent
-    and every seat in seats {
-      if seat.counts_in == some(position) and ring.next_change(seat, now) is some(change) {
-        survey.next_change is some(first) and first <= change
-      }
+    and is_by_each_change(survey.next_change, ring, position, seats, now)
+}
+
+// This time comes no later than the next change in the standing of any of the ring's hosts.
+pub spec fn is_by_each_change(
+  time: Moment?,
+  ring: Ring,
+  position: Size,
+  seats: [Seat],
+  now: Moment,
+) -> Bool {
+  every seat in seats {
+    if seat.counts_in == some(position) and ring.next_change(seat, now) is some(change) {
+      time is some(first) and first <= change
     }
+  }
 }
 
 pub spec fn are_surveys_of(surveys: [Survey], rings: [Ring], seats: [Seat], now: Moment) -> Bool {
@@ -274,12 +285,13 @@ pub proof fn order_is_ignored(rings: [Ring], seats: [Seat], others: [Seat], now:
   }
 }
 
-// A tally meets the quota just when the brief's rule is met.
+// A survey's tally meets the quota just when the brief's rule is met, and it misses no change.
 pub proof fn tally_decides(survey: Survey, ring: Ring, position: Size, seats: [Seat], now: Moment) {
   require is_survey_of(survey, ring, position, seats, now)
 
   claim is_tally_of(survey.tally, ring, position, seats, now)
   claim (survey.tally.soaked >= survey.tally.needed) == has_passed(ring, position, seats, now)
+  claim is_by_each_change(survey.next_change, ring, position, seats, now)
 }
 
 // Each figure is what the ring's hosts have reported. A proof can tell from this that two tallies

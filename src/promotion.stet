@@ -1,13 +1,13 @@
 // The changes that take a rollout through its rings.
 import error
 import server/saved_state { Tx }
-import ./gate { next_report, Detail, Outcome, Seat, Stamp, Survey }
+import ./gate { is_by_each_change, next_report, Detail, Outcome, Seat, Stamp, Survey }
 import ./history { Decision, Entry, Event, FellBack, OverLimit, Reason, Started }
 import ./names { HostId, Name }
 import ./progress { Rollout, Status }
 import ./schedule { ask_for_checkup, ask_for_review, go_on_in_next_change, review_delay }
 import ./seating { has_uncounted, seat_fleet, seat_uncounted }
-import ./state { own_report, Host, State }
+import ./state { is_soon, own_report, seats_of, Host, State }
 
 // ## What a release manager does
 
@@ -198,6 +198,8 @@ fn fall_back_if_short(
 
 // The job that runs when a rollout's `review_at` has come.
 pub fn review(edit state: State, edit tx: Tx, id: Str) {
+  claim is_next_look_planned(state, id, tx.now)
+
   rollout = state.rollouts.get(id) else panic("a rollout is never removed")
   if not rollout.may_advance() { panic("only a rollout that may advance comes due") }
   review_open_ring(edit state, id, rollout, tx.now)
@@ -205,6 +207,8 @@ pub fn review(edit state: State, edit tx: Tx, id: Str) {
 
 // The job that runs when a checkup's time has come.
 pub fn check_up(edit state: State, edit tx: Tx, id: Str) {
+  claim is_next_look_planned(state, id, tx.now)
+
   state.checkups.remove(id)
   rollout = state.rollouts.get(id) else panic("a rollout is never removed")
   if rollout.has_fallen_back() {
@@ -214,6 +218,23 @@ pub fn check_up(edit state: State, edit tx: Tx, id: Str) {
   } else if cause_to_halt(state, id, rollout) is some(over) {
     halt(edit state, id, rollout, over, tx.now)
   }
+}
+
+// If the rollout may advance, it's looked at again soon, or else by the time that any host in its
+// open ring changes its standing.
+spec fn is_next_look_planned(state: State, id: Str, now: Moment) -> Bool {
+  rollout = state.rollouts.row(id) else return false
+  if rollout.status is not :running or rollout.passed == rollout.rings.size { return true }
+  seats = seats_of(state.seats.contents(), id)
+  is_soon(state.checkups.row(id)?.at, state, now)
+    or is_soon(rollout.review_at, state, now)
+    or is_by_each_change(
+      rollout.review_at,
+      rollout.rings[rollout.passed],
+      rollout.passed,
+      seats,
+      now,
+    )
 }
 
 fn review_open_ring(edit state: State, id: Str, take rollout: Rollout, now: Moment) {

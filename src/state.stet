@@ -5,7 +5,9 @@ part host_names, counts, surveys, rules, conditions
 import error
 import server/saved_state { Tx }
 import server/store
-import ./gate { are_surveys_of, has_passed, is_tally_of, Report, Ring, Seat, Survey }
+import ./gate {
+  are_surveys_of, has_passed, is_by_each_change, is_tally_of, Report, Ring, Seat, Survey,
+}
 import ./history { Entry, OverLimit }
 import ./names { HostId, HostName, Name }
 import ./progress { Rollout }

@@ -34,6 +34,7 @@ pub fn State.survey_ring(self, id: Str, rings: [Ring], position: Size, now: Mome
   claim is_tally_of(result.tally, rings[position], position, seats, now)
   claim (result.tally.soaked >= result.tally.needed)
     == has_passed(rings[position], position, seats, now)
+  claim is_by_each_change(result.next_change, rings[position], position, seats, now)
 
   survey = @survey(id, rings, now)[position]
   proof gate.tally_decides(survey, rings[position], position, seats, now)
@@ -58,9 +59,9 @@ pub fn State.has_earned_advance(self, id: Str, rollout: Rollout, now: Moment) ->
 
 // ## For the proofs
 
-type SeatRows = SpecMap<(Text, Text), Seat>
+pub type SeatRows = SpecMap<(Text, Text), Seat>
 
-spec fn seats_of(rows: SeatRows, id: Str) -> [Seat] {
+pub spec fn seats_of(rows: SeatRows, id: Str) -> [Seat] {
   opaque
   seats_in(rows_of(rows, id))
 }
