@@ -1,7 +1,6 @@
 // Removes a release manager who has used as many idempotency keys as the built server keeps for one
 // caller, and gives their name to someone else.
 import client
-import exec
 import json
 import tasks
 import web
@@ -30,6 +29,6 @@ fn main() {
 
     successor = service.add_manager()
     check(add_patch(successor, "last", key: 99_998) == some(201), "the next rita has no old keys")
-    check(exec.stop(server, :term, 30s) is :exited(0), "the server stops cleanly")
+    service.stop(server)
   }
 }

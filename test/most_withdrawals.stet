@@ -1,22 +1,9 @@
 // Has each agent of the largest fleet poll the built server, after 4,000 rollouts were withdrawn.
 import client
-import exec
-import json { Json }
 import tasks
 import web
-import ./support/service { check, count_offers, enroll }
-
-data Listed is Json { id: Text }
-data Page is Json { items: List<Listed>, next: Text? }
-
-fn count_rollouts(manager: web.Client) -> Int {
-  var count = 0, from = ""
-  loop {
-    page = manager.get_json<Page>("/rollouts?limit=1000&from={from}")
-    count += page.items.size
-    from = page.next else return count
-  }
-}
+import ./support/reading { count_offers, count_rollouts }
+import ./support/service { check, enroll }
 
 fn time_calls(agents: [Text], path: Url) -> Duration {
   began = Clock.monotonic()
@@ -49,6 +36,6 @@ fn main() {
 
     Log.line("the polls took {polls}, and as many health checks {health_checks}")
     check(polls < health_checks * 5, "a poll costs little more than a health check")
-    check(exec.stop(server, :term, 30s) is :exited(0), "the server stops cleanly")
+    service.stop(server)
   }
 }

@@ -2,6 +2,7 @@
 import exec
 import json { Json }
 import settings
+import tasks
 import web
 
 const admin_token = "the-administrators-token"
@@ -19,8 +20,31 @@ pub fn start() -> exec.Child {
   server
 }
 
+pub fn stop(server: exec.Child) {
+  check(exec.stop(server, :term, 30s) is :exited(0), "the server stops cleanly")
+}
+
+// Kills the server, and starts it again.
+pub fn crash(edit server: exec.Child) {
+  _ = exec.stop(server, :kill, 0s)
+  server = start()
+}
+
 pub fn check(holds: Bool, what: Literal) {
   if not holds { panic("it isn't so that {what}") }
+}
+
+pub fn wait_until<E>(
+  what: Literal,
+  limit: Duration = 120s,
+  period: Duration = 200ms,
+  holds: fn() -> Bool fails E,
+) {
+  deadline = Clock.monotonic() + limit
+  while not holds() {
+    check(Clock.monotonic() < deadline, what)
+    _ = tasks.sleep(period)
+  }
 }
 
 pub fn client(token: Str) -> web.Client {
@@ -32,10 +56,17 @@ pub fn admin() -> web.Client { client(admin_token) }
 
 data Issued is Json { token: Text }
 data Started is Json { id: Text }
-data Ring is Json { name: Text, soak_seconds: Int = 1, quota_percent: Int = 90, max_failures: Int? }
+data Ring is Json { name: Text, soak_seconds: Int, quota_percent: Int, max_failures: Int? }
 
-pub fn arrange(names: [Text], max_failures: Int? = none) {
-  body = json.object().put("rings", names.map(name => Ring { name, max_failures })).finish()
+// Sets the rings, which all get the same terms.
+pub fn arrange(
+  names: [Text],
+  max_failures: Int? = none,
+  soak_seconds: Int = 1,
+  quota_percent: Int = 90,
+) {
+  rings = names.map(name => Ring { name, soak_seconds, quota_percent, max_failures })
+  body = json.object().put("rings", rings).finish()
   _ = admin().request("/rings", web.Request { method: "PUT", body: :json(body) })
 }
 
@@ -48,6 +79,11 @@ pub fn enroll(name: Str, ring: Str) -> Text {
 pub fn rename(name: Str, new_name: Str) {
   body = json.object().put("name", new_name).finish()
   _ = admin().request("/hosts/{name}/name", web.Request { method: "PUT", body: :json(body) })
+}
+
+pub fn move(name: Str, ring: Str) {
+  body = json.object().put("ring", ring).finish()
+  _ = admin().request("/hosts/{name}/ring", web.Request { method: "PUT", body: :json(body) })
 }
 
 pub fn add_manager() -> web.Client {
@@ -68,12 +104,4 @@ pub fn roll_out(manager: web.Client, patch: Str) -> Text {
 pub fn report(token: Str, id: Str, outcome: Str) {
   body = json.object().put("outcome", outcome).put("detail", "d".repeat(500)).finish()
   _ = client(token).request("/agent/reports/{id}", web.Request { method: "PUT", body: :json(body) })
-}
-
-data Offer is Json { rollout: Text }
-data Offers is Json { items: List<Offer> }
-
-// Returns how many offers are on the agent's first page, which is as long as a page can be.
-pub fn count_offers(token: Str) -> Int {
-  client(token).get_json<Offers>("/agent/offers?limit=1000").items.size
 }
