@@ -202,7 +202,7 @@ pub fn review(edit state: State, edit tx: Tx, id: Str) {
 
   rollout = state.rollouts.get(id) else panic("a rollout is never removed")
   if not rollout.may_advance() { panic("only a rollout that may advance comes due") }
-  review_open_ring(edit state, id, rollout, tx.now)
+  act_on(inspect(state, id, rollout, tx.now), edit state, id, rollout, tx.now)
 }
 
 // The job that runs when a checkup's time has come.
@@ -211,13 +211,15 @@ pub fn check_up(edit state: State, edit tx: Tx, id: Str) {
 
   state.checkups.remove(id)
   rollout = state.rollouts.get(id) else panic("a rollout is never removed")
-  if rollout.has_fallen_back() {
-    seat_and_review(edit state, id, rollout, tx.now)
-  } else if rollout.may_advance() {
-    review_open_ring(edit state, id, rollout, tx.now)
-  } else if cause_to_halt(state, id, rollout) is some(over) {
-    halt(edit state, id, rollout, over, tx.now)
+
+  // A ring that has to pass again counts the hosts that joined it, whether or not it's near a pass.
+  finding = if rollout.has_fallen_back() {
+    Finding.hosts_to_seat
+  } else {
+    inspect(state, id, rollout, tx.now)
   }
+
+  act_on(finding, edit state, id, rollout, tx.now)
 }
 
 // If the rollout may advance, it's looked at again soon, or else by the time that any host in its
@@ -237,33 +239,36 @@ spec fn is_next_look_planned(state: State, id: Str, now: Moment) -> Bool {
     )
 }
 
-fn review_open_ring(edit state: State, id: Str, take rollout: Rollout, now: Moment) {
+// What a job finds before it changes anything. A survey is kept only if no host has to be seated.
+type Finding = hosts_to_seat | surveyed(Survey) | cannot_advance
+
+fn inspect(state: State, id: Str, rollout: Rollout, now: Moment) -> Finding {
+  if not rollout.may_advance() { return :cannot_advance }
   survey = state.survey_ring(id, rollout.rings, rollout.passed, now)
 
   // No ring passes on a tally that leaves a host out. Finding one takes a walk of the fleet, which
   // a ring that's held anyway is spared.
-  if survey.tally.hold() is none and has_uncounted(state, id, rollout) {
-    seat_and_review(edit state, id, rollout, now)
-  } else if cause_to_halt(state, id, rollout) is some(over) {
-    halt(edit state, id, rollout, over, now)
-  } else {
-    advance_or_hold(edit state, id, rollout, survey, now)
-  }
+  if survey.tally.hold() is none and has_uncounted(state, id, rollout) { return :hosts_to_seat }
+  :surveyed(survey)
 }
 
-// The hosts that this seats may bring failures, so it checks the limits after that.
-fn seat_and_review(edit state: State, id: Str, take rollout: Rollout, now: Moment) {
-  if not seat_uncounted(edit state, id, rollout) {
-    go_on_in_next_change(edit state, id, rollout, now)
-  } else if cause_to_halt(state, id, rollout) is some(over) {
-    halt(edit state, id, rollout, over, now)
-  } else if rollout.may_advance() {
-    survey = state.survey_ring(id, rollout.rings, rollout.passed, now)
-    advance_or_hold(edit state, id, rollout, survey, now)
+// Seats any hosts, which may bring failures, then checks the limits, and then advances or holds the
+// patch. Keep each step in one place, or the rules' proofs for the jobs grow too large to find.
+fn act_on(finding: Finding, edit state: State, id: Str, take rollout: Rollout, now: Moment) {
+  if finding is :hosts_to_seat and not seat_uncounted(edit state, id, rollout) {
+    return go_on_in_next_change(edit state, id, rollout, now)
   }
-}
 
-fn advance_or_hold(edit state: State, id: Str, take rollout: Rollout, survey: Survey, now: Moment) {
+  if cause_to_halt(state, id, rollout) is some(over) {
+    return halt(edit state, id, rollout, over, now)
+  }
+
+  if not rollout.may_advance() { return }
+  survey = match finding {
+    :surveyed(taken) => taken
+    else => state.survey_ring(id, rollout.rings, rollout.passed, now)
+  }
+
   news = rollout.review(survey, now, now + review_delay(state))
   if news is some(event) { add_to_history(edit state, id, edit rollout, now, event) }
   state.rollouts.put(id, rollout)
