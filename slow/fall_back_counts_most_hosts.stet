@@ -1,5 +1,4 @@
 // Takes a patch back to a ring that nearly the whole of the largest fleet joined after it passed.
-// On a development build it takes over a minute, so run it by hand, as most_recounts.stet says.
 import client
 import tasks
 import ../test/support/reading { count_offers, show }

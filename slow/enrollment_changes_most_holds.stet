@@ -1,8 +1,4 @@
-// Enrolls a host that changes why each of the most and largest rollouts is held. On a development
-// build it takes over a minute, so the gate doesn't run it. After `stet build`, run it by:
-//
-//     export PROGRAM=tmp/main DATA=$(mktemp -d) PORT=8391 URL=http://127.0.0.1:8391
-//     stet run slow/most_recounts.stet
+// Enrolls a host that changes why each of the most and largest rollouts is held.
 import client
 import tasks
 import web

@@ -1,6 +1,5 @@
 // Rebuilds a desktop under a new name until a rollout counts a million hosts, and then takes the
-// patch through that ring. It takes about ten minutes, so run it by hand, as most_recounts.stet
-// says.
+// patch through that ring.
 import client
 import tasks
 import web

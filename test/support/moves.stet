@@ -1,12 +1,12 @@
-// Moves a host that has reported, without counting, on each of the most and largest rollouts. On a
-// development build it takes over a minute, so run it by hand, as most_recounts.stet says.
+// Moves a host that has failed, without counting, on each of the most and largest rollouts. It then
+// counts in their open ring, which holds each of them, or halts it if the ring has a limit.
 import client
 import exec
 import tasks
 import web
-import ../test/support/reading { history, Entry }
-import ../test/support/service { enroll, report, wait_until }
-import ../test/support/set_ups
+import ./reading { history, Entry }
+import ./service { enroll, report, wait_until }
+import ./set_ups
 
 fn await_history(manager: web.Client, id: Str, is_awaited: fn(Entry) -> Bool) {
   wait_until("the history comes to have the entry", () => history(manager, id).any(is_awaited))
@@ -20,8 +20,6 @@ fn report_on_each(edit server: exec.Child, agent: Str, ids: [Text], outcome: Str
     server = service.start()
   }
 }
-
-fn main() { run(max_failures: none) }
 
 pub fn run(max_failures: Int?) {
   with Http = client.new_pool() {
