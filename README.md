@@ -1,46 +1,112 @@
 # Patch Ring Promoter
 
-An HTTP service that moves software patches through rings, which are widening groups of machines.
+This HTTP service helps an IT department to try a software patch on a few machines before it reaches
+all of them. The machines, or *hosts*, are put in ordered groups called *rings*, which widen from a
+few test hosts to the whole fleet. A *rollout* offers one patch to the first ring, and opens each
+next ring only when enough hosts have run the patch for long enough, and say that it works.
 
-- **A patch advances** when its ring's quota of hosts have each run it for the soak time. A silent
-  host counts against the quota, even after it's removed.
-- **Soaking starts** for each host at its first report of success. A failure starts it again.
-- **Soaking is finished** only by a success that arrives the full soak time later, or more. With a
-  soak of 0, the first is enough. A host whose time is up, but which hasn't reported since, is
-  `unconfirmed`, and counts against the quota like a silent one.
-- **A success goes stale** when its host hasn't repeated it for the ring's `stale_after_seconds`, a
-  day by default. It then counts against the quota until it's repeated.
-- **A late failure** takes the patch back to a ring that had passed, if too few of that ring's hosts
-  have finished their soak and haven't failed since. Only those are in the history's `succeeded`.
-  Later rings close, and each has to pass again, with any hosts that have joined it since. Age alone
-  never undoes a pass.
-- **A host counts in one ring,** for good. One that's set up in a ring that has passed counts once
-  it's moved to a ring that hasn't, and its report goes with it.
-- **A renamed host is the same host,** with its ring, its token and its reports, so its agent
-  carries on. If it takes the name of a removed host that still counts, the results have both.
-- **A host is asked to `confirm`** its success while the patch is in its ring, and after that until
-  it has finished its soak.
-- **A rollout halts** when any ring has more new failures than its `max_failures`. Those are the
-  failures that belong to it, less any that have been accepted. A halted rollout is like a paused
-  one, and never resumes by itself.
-- **A failure belongs to one ring,** which is the one that its host counts in. If the host counts
-  nowhere, it's the one that the host was in when it last reported. Such a failure is in no tally,
-  and never takes a patch back. Either kind stands until its host succeeds, even if it's removed.
-- **A resumption is refused** with `over_failure_limit` while a ring is over its limit, unless it
-  has `"accept_failures": true`. That accepts every failure that stands, and changes no tally or
-  quota. A host's failures are new again once it has succeeded or been enrolled again.
+The service installs nothing itself. A program on each host, its *agent*, asks what to install and
+reports how it went. *Administrators* arrange the rings and enroll the hosts, *release managers*
+start, pause, resume and withdraw rollouts, and *auditors* read why each patch moved on or was held.
 
-NOTES.md has the finer points, and any open questions.
+## Trying it
 
-## Running it
+You need `stet`, `curl` and `openssl`, and port 8080 has to be free. Paste all of this into a shell
+in the project's folder. It builds the server, takes a patch through a ring of one host, and stops
+the server again.
 
-    stet release
-    export ADMIN=$(openssl rand -hex 24)
-    ADMIN_TOKENS=ada:$ADMIN out/main &
+    stet build
+    ADMIN=$(openssl rand -hex 24)
+    ADMIN_TOKENS=ada:$ADMIN DATA=$(mktemp -d) PORT=8080 tmp/main >/dev/null 2>&1 &
+    SERVER=$!
+    URL=http://127.0.0.1:8080
+    curl -s --retry 10 --retry-connrefused -o /dev/null $URL/healthz
 
-`ADMIN_TOKENS` has a `name:token` pair for each administrator, with commas between them. The server
-listens on `HOST` and `PORT` (127.0.0.1:8080), and keeps its data in `DATA` (data/). It speaks plain
-HTTP, so put it behind a proxy that has TLS, and list its names in `HOSTS`.
+    get() { curl -s -w '\n' -H "authorization: Bearer $1" "$URL$2"; }
+    send() { curl -s -w '\n' -H "authorization: Bearer $1" -X "$2" "$URL$3" --json "$4"; }
+    field() { sed "s/.*\"$1\":\"\([^\"]*\)\".*/\1/"; }
+
+    send $ADMIN PUT /rings '{"rings":[{"name":"test","soak_seconds":2,"quota_percent":100}]}'
+    AGENT=$(send $ADMIN POST /hosts '{"name":"lab-1","ring":"test"}' | field token)
+    RITA=$(send $ADMIN POST /people '{"name":"rita","role":"release_manager"}' | field token)
+
+    send $RITA POST /patches '{"name":"KB1","artifact":"https://mirror.example/kb1.deb"}'
+    ID=$(send $RITA POST /rollouts '{"patch":"KB1"}' | field id)
+
+    get $AGENT /agent/offers
+    send $AGENT PUT /agent/reports/$ID '{"outcome":"succeeded"}'
+    sleep 3
+    send $AGENT PUT /agent/reports/$ID '{"outcome":"succeeded"}'
+    sleep 1
+    get $RITA /rollouts/$ID/history
+    kill $SERVER
+
+The administrator makes a ring, enrolls the host lab-1 and gives a token to Rita, who starts the
+rollout. The host's agent is told to `install` the patch. It reports success, and does so again once
+the ring's two seconds have passed. The last reply is the rollout's *history*, which has an entry
+for each step and the reason for it. It ends with an `advanced` event, since the ring has passed.
+
+## How a rollout works
+
+**Passing a ring.** Each ring has a *soak time*, which is how long a host must run the patch, and a
+*quota*, which is the share of its hosts that must do so, rounded up. When the quota is met, the
+ring *passes* and the patch *advances* to the next. Until then the patch is *held*. A rollout is
+*complete* when every ring has passed.
+
+A host's soak starts at its first report of success, and starts again after a failure. It's finished
+only by a success that arrives the full soak time later, or more, so a patch that kills its hosts
+doesn't pass. With a soak time of 0, the first success is enough. A host's *standing* says how far
+it has come, and a ring's *tally* counts its hosts by standing. Only `soaked` helps the quota.
+
+| Standing | What it means |
+|-|-|
+| `silent` | The host hasn't reported. |
+| `failed` | Its latest report is a failure. |
+| `soaking` | It has succeeded, and its soak time isn't up yet. |
+| `unconfirmed` | Its soak time is up, but it hasn't reported since then. |
+| `soaked` | It has finished its soak. |
+| `stale` | It hasn't repeated its success for the ring's `stale_after_seconds`, which is a day by default. Its success counts again once it's repeated. |
+
+**Who counts.** A host *counts* in the ring whose quota it's part of. That's the one that it was in
+when the rollout started, or for a new host, the first that it joins before the patch has passed it.
+It goes on counting there even if it's moved or removed, so removing a silent host doesn't help a
+patch through. A renamed host is the same host, with its ring, its token and its reports.
+
+A new host in a ring that has passed gets the patch, but counts nowhere. It begins to count, with
+any report that it has made, if it's moved to a ring that hasn't passed, or if its own has to pass
+again.
+
+**Falling back.** A failure in a ring that has passed is a *late failure*. If too few of that ring's
+hosts have then finished their soak and not failed since, the patch *falls back* to that ring. The
+history gives their number as `succeeded`. Later rings close, and each has to pass again. Age alone
+never undoes a pass.
+
+**Halting.** A ring may have a *limit* on failures, which is its `max_failures`. A failure *belongs*
+to the ring that its host counts in, or else to the one that the host last reported from. It stands
+until that host succeeds, even if the host is removed. A failure from a host that counts nowhere is
+in no tally, and never takes a patch back.
+
+A failure is *new* until a release manager *accepts* it. When a ring has more new failures than its
+limit, the rollout *halts*. Like a paused rollout, it's then offered to nobody, and it never resumes
+by itself. While a ring is over its limit, a resumption is refused with `over_failure_limit`, unless
+it has `"accept_failures": true`. That accepts every failure that stands, and changes no tally or
+quota. A host's next failure is new again once it has succeeded, or has been removed and enrolled
+again.
+
+**Timing.** Pauses, withdrawals, fall backs and a halt that a report causes take effect at once. Two
+background jobs do the rest. A *review* advances a patch, or records why it's held. A *checkup*
+counts the hosts that joined a ring which has to pass again, checks the limits, and goes on to a
+review. Each comes due after *the usual delay*, which is 1 ms, and 0.2 ms more for each host in the
+fleet. That makes 10 s for 50,000 hosts.
+
+NOTES.md has the finer points.
+
+## Running it for real
+
+`stet release` proves and tests the program, and writes the server to out/main. Start that with
+`ADMIN_TOKENS`, which has a `name:token` pair for each administrator, with commas between them. The
+server listens on `HOST` and `PORT` (127.0.0.1:8080), and keeps its data in `DATA` (data/). It
+speaks plain HTTP, so put it behind a proxy that has TLS, and list its names in `HOSTS`.
 
 - **Keep its clock right.** The server trusts it, so a clock that jumps forward can end a soak
   early. Once it's set back, rollouts catch up within a minute more than the usual delay.
@@ -48,9 +114,8 @@ HTTP, so put it behind a proxy that has TLS, and list its names in `HOSTS`.
   On a full disk, reports get 507, so failures can't halt a rollout.
 - **Give the data a disk of its own.** Room is kept for pauses and withdrawals, but something else
   that fills the disk, such as a log, can take it. They then get 507, and the patch stays on offer.
-- **Promotions come a little late.** One is due 1 ms after its report, and 0.2 ms more for each host
-  in the fleet, which makes 10 s for 50,000. Those that come due together then wait their turn. With
-  that many hosts, the last of 300 took 66 s.
+- **Patches advance a little late.** After the usual delay, jobs that come due together wait their
+  turn, and each takes about 0.2 s with 50,000 hosts. The last of 300 came 66 s after its report.
 - **Keep `stale_after_seconds` well above that delay.** Otherwise successes go stale before they're
   reviewed, and the patch never advances.
 - **Moving hosts to a newly added ring stalls their rollouts.** A rollout keeps the rings that it
@@ -60,25 +125,6 @@ HTTP, so put it behind a proxy that has TLS, and list its names in `HOSTS`.
   takes about a second for each million, and so does a review, while other changes wait. Time is
   the only limit: a request gets 30 seconds, and may get 429 if many long ones are under way. So
   replace a rollout that has come to count several million.
-
-This takes a patch through a ring of one host:
-
-    call() { curl -s -H "authorization: Bearer $1" -X "$2" "127.0.0.1:8080$3" ${4:+--json "$4"}; }
-    field() { sed "s/.*\"$1\":\"\([^\"]*\)\".*/\1/"; }
-
-    call $ADMIN PUT /rings '{"rings":[{"name":"test","soak_seconds":2,"quota_percent":100}]}'
-    AGENT=$(call $ADMIN POST /hosts '{"name":"lab-1","ring":"test"}' | field token)
-    RITA=$(call $ADMIN POST /people '{"name":"rita","role":"release_manager"}' | field token)
-
-    call $RITA POST /patches '{"name":"KB1","artifact":"https://mirror.example/kb1.deb"}'
-    ID=$(call $RITA POST /rollouts '{"patch":"KB1"}' | field id)
-
-    call $AGENT GET /agent/offers
-    call $AGENT PUT /agent/reports/$ID '{"outcome":"succeeded"}'
-    sleep 3
-    call $AGENT PUT /agent/reports/$ID '{"outcome":"succeeded"}'
-    sleep 1
-    call $RITA GET /rollouts/$ID/history
 
 ## Routes
 
@@ -104,14 +150,20 @@ Send a token as `authorization: Bearer TOKEN`. A new token is shown once, and on
 | | `PUT /agent/reports/:id` | `outcome`, which is `succeeded` or `failed`, and optionally `detail`. The id is the offer's `rollout` |
 | Anyone | `GET /healthz` | |
 
-A rollout is `running`, `paused`, `halted` or `withdrawn`. A host's standing is `silent`, `failed`,
-`stale`, `soaking`, `unconfirmed` or `soaked`, and a tally counts each. A host that counts nowhere
-has no `counts_in`, and no standing unless it's `failed`. A ring is held for `soaking`,
-`awaiting_reports` or `too_many_failures`. A list other than the rings is
-`{"items": […], "next": …}`, and takes `?limit=` and `?from=`, which is the previous page's `next`.
-A refusal is `{"error": CODE, "message": …}`.
+A rollout is `running`, `paused`, `halted` or `withdrawn`. A ring is held for `soaking`,
+`awaiting_reports` or `too_many_failures`. In the results, a host that counts nowhere has no
+`counts_in`, and no standing unless it's `failed`.
+
+A list other than the rings is `{"items": […], "next": …}`. It takes `?from=`, which is the previous
+page's `next`, and `?limit=`, which is 1 to 1,000, and 100 by default. A refusal is
+`{"error": CODE, "message": …}`.
 
 ## Writing an agent
+
+An agent asks for its offers from time to time, and reports on each. It's told to `install` a patch
+until it reports, and to `retry` after a failure. If its host counts, it's asked to `confirm` its
+success by reporting it again. That goes on while the patch is in the ring that the host counts in,
+and after that until the host has finished its soak.
 
 - **A report's body may have up to 65,536 bytes,** counting JSON's escapes. A larger one gets 413
   and isn't saved, so shorten an installer's output to fit.
@@ -128,16 +180,15 @@ A refusal is `{"error": CODE, "message": …}`.
 
 ## What's proved, and what's tested
 
-The proofs assume that the store works as it says. They're about each new change, and not about what
-an earlier release saved.
+The central rules are proved, which means that the compiler has shown them for every input. No
+patch leaves a ring before its soak time and quota are met, a silent host never helps it, and an
+agent speaks only for its own host. Signing in, what the routes show, and that the jobs run on time
+are only tested. The lists below say just where each proof stops.
 
-Quotas and late failures go by the hosts that count in a ring. A new host in a ring that has passed
-doesn't count there while that pass stands. If a host is removed, or enrolled again, its last report
+The proofs assume that the store, which is the library that saves the data, works as it says.
+They're about each new change, and not about what an earlier release saved. Quotas and late failures
+go by the hosts that count in a ring. If a host is removed, or enrolled again, its last report
 stands until it makes another.
-
-Two jobs run in the background. A *review* advances a patch, or records why it's held. A *recount*
-counts the hosts that joined a ring late, and checks the limits. A recount is also asked for when the
-clock is found to have been set back.
 
 **Proved for every route and job, and checked again before each change is saved:**
 
@@ -157,7 +208,7 @@ clock is found to have been set back.
 - Each failure that's reported belongs to the ring that its host counts in, or else to the one that
   the host is then in.
 - A report after which a ring is found to be over its limit halts the rollout in the same change,
-  and so does a recount. No patch advances, and no rollout resumes, while one is found to be over.
+  and so does a checkup. No patch advances, and no rollout resumes, while one is found to be over.
 - Only a resumption accepts failures. A failure stays accepted until its host succeeds, or is
   enrolled again and reports. An accepted failure never counts as a success.
 - Each start, advance, fall back, halt, pause, resumption and withdrawal adds an entry of that kind
@@ -180,30 +231,32 @@ that ring.
   unless it already counts there. No host begins to count in a ring that it isn't in, or that stands
   passed.
 - A patch never leaves a ring while a host that's in it counts nowhere, whatever an earlier release
-  saved. Each fall back schedules a recount, which ends only when no ring that has to pass again has
+  saved. Each fall back schedules a checkup, which ends only when no ring that has to pass again has
   such a host.
 - While a rollout is running and isn't complete, a review is scheduled by its start, a resumption,
   an advance, a fall back, and each report from the open ring.
-- When an enrollment or a move makes a host count in the open ring, a recount is scheduled if the
+- When an enrollment or a move makes a host count in the open ring, a checkup is scheduled if the
   host brings a report or could change the reason for a hold. In any ring that has a limit, one is
   scheduled if it brings a failure.
-- Those jobs are scheduled within 1 ms, and 0.2 ms for each host, and no request puts one off or
-  cancels it. That they run on time isn't proved, and they can be a minute late, or more, when
-  hundreds come due together.
+- Those jobs are scheduled within the usual delay, and no request puts one off or cancels it. That
+  they run on time isn't proved, and they can be a minute late, or more, when hundreds come due
+  together.
 
 **Proved of the function that decides it.** That the routes and jobs pass it the right things, and
 send or save its answer, is only tested.
 
 - An offer is made only while the rollout is running, and both the ring that the host is in and any
   that it counts in are open. It has that rollout's patch and artifact. Once that's allowed, a host
-  is told to `install` until it reports, to `retry` after a failure, and to `confirm` as the top of
-  this page says.
+  is told to `install` until it reports, to `retry` after a failure, and to `confirm` as "Writing an
+  agent" says.
 - Until a withdrawal, an enrolled host's report is saved, with its outcome and what was kept of its
   detail, whenever its ring has opened or it has reported before. A repeated success carries on its
   soak. The refusals under "Writing an agent" still apply.
 - A review that doesn't halt the rollout advances the patch whenever the quota and the soak time are
-  met, and otherwise gives an entry whenever the reason for the hold is new. It schedules the next
-  review for when a host's standing will change.
+  met, and otherwise gives an entry whenever the reason for the hold is new.
+- A review or a checkup that leaves a rollout running, and not complete, schedules another if time
+  alone will change the standing of a host in the open ring. That's due by the first such change, or
+  within the usual delay.
 - A tally has each of the ring's hosts in one count, by its standing. A host that has never reported
   doesn't help a patch through, nor does one that hasn't been heard from since its soak time ended.
 
@@ -220,7 +273,7 @@ send or save its answer, is only tested.
 - That a valid start, enrollment, rename, pause, resumption or withdrawal is accepted.
 - That a resumption accepts failures only when it's asked to, and that the history has the `reason`
   that a release manager gave.
-- That a scheduled review or recount is run, that a recount goes on to review the rollout, that a
+- That a scheduled review or checkup is run, that a checkup goes on to review the rollout, that a
   review halts for a failure that it counts, and that a report doesn't avert a halt that's on its
   way.
 - That a rollout catches up once the clock has been set back.
@@ -235,5 +288,5 @@ send or save its answer, is only tested.
 The tests compare the server with a plain model, run it through races, crashes and disk faults, and
 open data that the first release saved. They take the built program to 50,000 hosts, even if they
 all fail or are all renamed, and separately to 5,000 rollouts. They time those hosts' polls after
-4,000 withdrawals. slow/ has scripts that are run by hand, one of which has a rollout count a
-million hosts.
+4,000 withdrawals. slow/README.md lists the scripts that are run by hand, one of which has a
+rollout count a million hosts.
