@@ -1,8 +1,6 @@
 # Notes
 
-## Open questions
-
-There are none.
+README.md has the main rules, and explains the terms that are used here.
 
 ## What must always hold
 
@@ -30,107 +28,96 @@ There are none.
 
 ## Other rules
 
-- A ring that was added after a rollout started can't halt that rollout. Its hosts' failures have no
-  limit, and `?ring=` gets 400 for it. `?standing=failed` finds them, and they're in
-  `accepted_failures`.
-- Rule 10 is about a report. When a move or an enrollment puts a ring over its limit, the halt comes
-  after the usual delay, and the patch is on offer until then.
-- A rollout can't start while a ring has no hosts, and a patch has one rollout at a time. After a
-  withdrawal it can be started again, and earlier reports don't carry over.
-- The successes that a ring needs are its quota of its hosts, rounded up.
+### Rollouts and rings
+
+- A rollout can't start while a ring has no hosts, and a patch has one rollout at a time. Rollouts
+  are listed newest first.
+- A complete rollout stays on offer until it's paused, halted or withdrawn. A withdrawal doesn't
+  uninstall the patch, which can then be started again, with none of the earlier reports.
 - There's no override for a ring that retired hosts keep under its quota. A release manager
   withdraws the rollout and starts another, which counts the fleet as it is then.
-- Failures hold back later rings. They stop the offers within the ring that's failing only when they
-  take it over its `max_failures`.
-- A host that's removed or moved while it's `failed` is still a new failure of the ring that it
-  counts in, or else last reported from. So is one that's enrolled again, until it succeeds.
-  Accepting the failure clears it.
-- A failure that an earlier release saved, from a host that counts nowhere, is in no ring and has no
-  standing until it's repeated or the host begins to count. An acceptance covers it, but it isn't in
-  `accepted_failures`.
-- A host that brings a failure as it begins to count halts the rollout a little late. A report that
-  comes in between doesn't avert the halt, whose entry may have the figure from before it. But
-  there's no halt if another host has by then begun to count elsewhere, and taken its failure along.
-- An accepted failure stays accepted when it moves to another ring.
-- A host that's enrolled again keeps an accepted failure until its next report.
-- A running rollout can't be resumed, so its failures can be accepted only by pausing it first.
-- An empty `?ring=` or `?standing=` gets 400. A host that counts nowhere matches neither filter,
-  unless it has failed.
-- A withdrawal doesn't uninstall a patch, which is only no longer offered.
-- A change to the rings doesn't reach a rollout that has started.
-- A host counts in the ring that it was in when the rollout started. One that's enrolled later
-  counts in the first ring that it joins before the patch has passed it, whether it's enrolled
-  there, moved there or enrolled there again.
-- A host that joins a ring after the patch has passed it is offered the patch. While it stays there
-  it doesn't count, so its failures never take the patch back. If another host's late failure means
-  that the ring has to pass again, it then counts there.
-- A host that begins to count brings any report that it has made. That's judged by the soak time and
-  staleness of the ring that it now counts in, so it can help the quota as well as hold the patch.
-- An older release didn't count a host that had reported and was then moved. If its ring has yet to
-  pass, it's counted before the patch next advances. Until then it's in no tally.
-- A host that counts goes on counting in that ring when it's moved, and is offered the patch only
-  when both that ring and its new one are open.
-- A removed host that had finished its soak counts as `soaked` until its last success goes stale.
-  One that hadn't never does, unless it's enrolled again and soaks anew.
-- A host that's enrolled again under its old name is the same host to a quota. It's offered each
-  patch again, and its next success starts a new soak. Its old report stands until then, so a patch
-  can advance on its old success. From then until it finishes the new soak it doesn't help the
-  quota, even when a late failure is judged.
-- A renamed host is the same host to every rollout, and to its limit on reports. A machine that's
-  enrolled under the name that it gave up is another, and has none of its reports.
-- A removed host's name isn't in use, so a host can be renamed to it. The two stay apart, and each
-  goes on counting where it did. The results then have that name twice, the removed host first.
-  So a machine that's removed, enrolled under another name and renamed to its old one counts twice.
-- A removed host's old name is the one that it had when it was removed. If several had that name,
-  the one that's enrolled again is the last to have been given it. It counts where that one did,
-  whichever ring it's enrolled in.
-- Even a withdrawn rollout's results have a host's latest name. An entry in the history keeps the
-  name that the host had then, and doesn't tell apart hosts, or people, that had one name in turn.
-- A host that's renamed while a list is being read may be on two of its pages, or on none.
-- A passed ring is judged again only when one of its own hosts reports a failure. That goes too for
-  one that an older release passed on unconfirmed hosts.
-- A ring is known by its name. One that's added after a rollout has started gets the patch once
-  that rollout is complete. So a host that's moved to it is offered nothing until then, and the ring
-  that it counts in goes on waiting for it. A ring that has hosts can't be dropped.
-- A complete rollout stays on offer to new hosts and stragglers until it's paused or withdrawn.
-- A host's first report on a rollout is refused until its ring has opened. For a host that counts,
-  that's the ring that it counts in, wherever it has been moved. A host that has reported may go on
-  doing so from any ring, even if it's enrolled again in one that hasn't opened. A report is
-  accepted during a pause or a halt, and in a ring that a late failure has closed again, but never
-  after a withdrawal.
-- Reports are timed by the server's clock, and the last to arrive wins. An idempotency key has no
-  effect on one. If the clock is set back, a host that then reports may have to finish its soak
-  again.
-- The server's clock is trusted, so a jump forward looks like downtime. Once the clock is put right,
-  a report from that time stays fresh until its own date, and a soak that began then can't end
-  before its date.
-- Once the clock has been set back, a patch advances, halts or gets its true reason for a hold with
-  a minute's extra delay at most. It needs no further report, and the server may have been stopped.
-  For that, each running rollout that an earlier release saved is reviewed once after the upgrade.
+- A ring is known by its name, and one that has hosts can't be dropped.
+- A ring that was added after a rollout started gets the patch once that rollout is complete, and
+  can't halt it. `?ring=` gets 400 for that ring, as an empty filter does. Its hosts' failures are
+  found by `?standing=failed`, and are in `accepted_failures`.
+- A ring is held for `soaking` only if its soaked and soaking hosts would meet the quota, so the
+  reason may go back and forth with `awaiting_reports`. The history has a hold each time that the
+  reason changes, and not for each report.
+
+### Reports
+
+- A host that has reported may go on doing so from any ring, even one that's closed, and during a
+  pause or a halt. The last report to arrive wins, and an idempotency key has no effect on it.
+- An offer has `stale_after_seconds` only while the patch is in the ring that its host counts in.
 - Soak time passes, and reports go stale, during a pause or a halt, and while the server is down.
-- A ring is held for `soaking` only if its soaked and soaking hosts would meet the quota. So the
-  hold may go back and forth with `awaiting_reports`, as hosts become `unconfirmed` and confirm.
-- A promotion, a new reason for a hold, the counting of latecomers after a fall back, or a halt for
-  a failure that a host brings with it comes due a little late: 1 ms, and 0.2 ms for each host in
-  the fleet, so 10 s at most. Those that come due together then wait their turn, each taking about
-  0.2 s with 50,000 hosts. So the last of 300 promotions came 66 s after its report.
-- A latecomer that's removed before it has been counted doesn't count. Pauses, withdrawals, late
-  failures and a report's halt take effect at once.
-- A `stale_after_seconds` may be shorter than that delay. A success can then go stale before it's
-  reviewed, so the patch doesn't advance, and the history doesn't say that the quota was ever met.
-- The history has a hold when its reason changes, and not for each report. An entry that was saved
-  before tallies had `unconfirmed` keeps its figures, and has 0 for it.
-- No role includes another, so an administrator can't steer a rollout without issuing a release
-  manager's token. Every person may read everything but the list of people.
-- A token can be ended, and a rollout paused or withdrawn, even when the disk is full. The room
-  that's kept is for those, so a report then gets 507, even a failure, and halts nothing. A rename
-  gets 507 too. If something else keeps filling that disk, the room runs out, and a pause gets 507.
-- A removed person's name can be given to someone else, who doesn't inherit their idempotency keys.
-  If there are very many, that takes some seconds.
+
+### Hosts that move, leave or come back
+
+- A host that begins to count has its report judged by that ring's soak time and staleness, so it
+  can help the quota as well as hold the patch. One that's removed before a checkup has counted it
+  doesn't count.
+- A removed host's success ages like any other. If it had finished its soak, it's `soaked` until
+  that goes stale, and otherwise it never is.
+- A host that's enrolled again under its old name is the same host to a quota, and counts where it
+  did, whichever ring it's enrolled in. It's offered each patch again. Its old report stands until
+  its next, so a patch can advance on its old success, and an accepted failure stays accepted. From
+  its next report until it has finished a new soak, it doesn't help the quota, even when a late
+  failure is judged.
+
+### Names
+
 - A name has up to 253 letters, digits or `._+-`, and begins with a letter or a digit. A host's is
   in lower case.
+- A renamed host keeps its limit on reports. A machine that's enrolled under the name that it gave
+  up is another host, and has none of its reports.
+- A host can be renamed to a removed host's name. Each goes on counting where it did, and the
+  results have that name twice, the removed host first. So a machine that's removed, enrolled under
+  another name and renamed to its old one counts twice.
+- A removed host's old name is the one that it had when it was removed. If several had that name,
+  the one that's enrolled again is the last to have been given it.
+- The results have a host's latest name, even after a withdrawal, so one that's renamed while a list
+  is being read may be on two of its pages, or on none. An entry in the history keeps the name that
+  the host had then, and doesn't tell apart hosts, or people, that had one name in turn.
+- A removed person's name can be given to someone else, who doesn't inherit their idempotency keys.
+  If there are very many, that takes some seconds.
+
+### Failures
+
+- Failures stop the offers within their own ring only when they take it over its limit.
+- Rule 10 is about a report. When a move or an enrollment puts a ring over its limit, the halt comes
+  after the usual delay. A report that comes in between doesn't avert the halt, whose entry may have
+  the figure from before it. But there's no halt if another host has by then begun to count
+  elsewhere, and taken its failure along.
+- A running rollout can't be resumed, so its failures can be accepted only by pausing it first. An
+  accepted failure stays accepted when it moves to another ring.
+- A host that counts nowhere matches neither `?ring=` nor `?standing=`, unless it has failed.
+
+### Time
+
+- A jump forward of the clock looks like downtime. Once the clock is set back, a report from the
+  later time stays fresh until its own date, and a soak that began then can't end before its date. A
+  host that reports may have to finish its soak again. Rollouts catch up with no further report,
+  even if the server was stopped at the time.
+- If a success goes stale before it's reviewed, the history doesn't say that the quota was ever met.
+
+### Access and limits
+
+- No role includes another, so an administrator can't steer a rollout without issuing a release
+  manager's token.
+- A token can be ended even when the disk is full, but a rename then gets 507.
 - The limits are 100 rings, 50,000 hosts, 10,000 people, 100,000 patches, 5,000 rollouts that aren't
-  withdrawn, 365 days for a soak or until a report is stale, and 600 reports a minute from a host.
-  An artifact has up to 2,000 bytes, and a reason 1,000.
-- A failure counts toward a host's 600 reports like any other, and gets 429 beyond them.
-- Callers aren't limited further, and no rollout, result or history is ever removed.
+  withdrawn, 365 days for a soak or until a report is stale, and 600 reports a minute from a host,
+  failures included. An artifact has 1 to 2,000 bytes, and a reason 1 to 1,000. Callers aren't
+  limited further.
+
+### Data from earlier releases
+
+- An earlier release's failure, from a host that counts nowhere, is in no ring and has no standing
+  until it's repeated or the host begins to count. An acceptance covers it, but it isn't in
+  `accepted_failures`.
+- An earlier release didn't count a host that had reported and was then moved. If its ring has yet
+  to pass, it's counted before the patch next advances. Until then it's in no tally.
+- A ring that an earlier release passed on unconfirmed hosts is judged again, like any other, only
+  when one of its own hosts reports a failure. That release's entries in the history keep their
+  figures, and have 0 for `unconfirmed`.
+- A running rollout from a release that didn't watch the clock is reviewed once after the upgrade.

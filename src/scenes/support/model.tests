@@ -1,5 +1,5 @@
-// A plain version of one rollout, written from NOTES.md, which calls none of the server's code.
-// Its times are in minutes.
+// A plain version of one rollout, written from README.md and NOTES.md, which calls none of the
+// server's code. Its times are in minutes.
 
 pub const ring_names: List<Text> = ["test", "pilot", "fleet"]
 pub const quota_percent = 50
