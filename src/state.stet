@@ -1,4 +1,4 @@
-// The stored tables and their indexes. The parts have the lookups that take more than a line or
+// The stored tables and their indexes. The parts look up hosts by name, count and survey the seats,
 // two, and the rules that every change has to follow.
 part host_names, counts, surveys, rules, conditions
 
@@ -192,6 +192,7 @@ pub type State {
   pub last_enrollment: Int = 0,
 }
 
+// Checkups were once called recounts, and are still saved under that name.
 pub State is store.Tables { checkups as "recounts" }
 
 pub const database = saved_state.Database<State>.new()
